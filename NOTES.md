@@ -1,0 +1,21 @@
+# Notes
+
+## Open questions about the spec
+- **What does it mean to skip an edition?** Here it means going straight to a later edition that's
+  already published. A club is never told to sit idle for an edition that might come.
+- **Who measures the speed?** The club does, and sends it whenever it asks what to do. Socket
+  buffers and outages hide the real speed from the server.
+- **How many switches, and how many hours?** The spec gives no numbers. Here they're two switches,
+  and six hours.
+- **Does a commitment ever lapse?** The spec says that an edition is never deleted under a caller,
+  so it doesn't. A club that vanishes partway through a download keeps that one edition stored.
+
+## Rules that must always hold
+1. A club only activates a bundle when it holds every piece of that one edition.
+2. A club's forecast never goes back: each bundle that it activates is newer than the last.
+3. A download is switched at most twice, and then it has to finish.
+4. An edition and its pieces are never deleted while a club is committed to it.
+5. Of the choices that a club has, it's given the one that keeps its forecast freshest, and it's
+   never asked for a piece that it already holds.
+6. The operator can read why each choice was made.
+7. What the server has confirmed survives a crash, and only the operator can publish.
