@@ -1,0 +1,73 @@
+// Handles one connection: it signs the caller in, and then answers each line. A write gets its
+// reply only once it's safely on disk.
+import net
+import server/auth_throttle
+import server/config
+import server/listener
+import ./operator_commands
+import ./pieces
+import ./rejection { Rejection }
+
+const max_line_size = 1_024
+
+pub const options: listener.Options = listener.Options {
+  files_per_connection: 0,
+  memory_per_connection: 2 * pieces.max_piece_size,
+  shutdown_timeout: 4s,
+}
+
+// The tokens that can sign in.
+pub data Accounts { operators: config.Tokens }
+
+type Caller = operator
+
+pub fn handle_connection(edit connection: listener.Connection, accounts: Accounts) {
+  caller = sign_in(edit connection, accounts) catch Rejection(reason) {
+    return connection.send("ERR {reason.name}\n")
+  }
+
+  connection.send("OK\n")
+  loop {
+    connection.mark_idle()  // A shutdown doesn't wait for a connection that is between requests.
+    answer_request(edit connection, caller) catch Rejection(reason) {
+      connection.send("ERR {reason.name}\n")
+      if reason.closes_connection() { return }
+    }
+  }
+}
+
+fn sign_in(edit connection: listener.Connection, accounts: Accounts) -> Caller {
+  connection.mark_idle()
+  line = read_text(edit connection, max_line_size)
+  ["OPERATOR", token] = line.words().list() else fail Rejection.bad
+  _ = owner_of(connection.socket, token, accounts.operators)
+  :operator
+}
+
+fn owner_of(socket: net.Conn, token: Str, tokens: config.Tokens) -> Text {
+  match auth_throttle.verify_token_text(socket, token, tokens) {
+    :valid(name) => name
+    :invalid => fail Rejection.denied
+    :try_later => fail Rejection.later
+  }
+}
+
+fn answer_request(edit connection: listener.Connection, caller: Caller) {
+  line = read_text(edit connection, max_line_size)
+  match caller {
+    :operator => operator_commands.respond(edit connection, line.words().list())
+  }
+}
+
+fn read_text(edit connection: listener.Connection, max_size: Size) -> Text {
+  connection.read_line(max_size).into_text() else fail Rejection.bad
+}
+
+// The listener calls this whenever a connection ends, unless handle_connection returned normally.
+pub fn send_goodbye(socket: net.Conn, reason: listener.EndReason) {
+  match reason {
+    :full => _ = Net.write(socket, "ERR full\n")
+    :too_long => _ = Net.write(socket, "ERR bad\n")
+    :draining | :idle | :stopped(_) | :closed | :aborted => {}
+  }
+}
