@@ -1,5 +1,5 @@
 // These tests run the real main on a simulated network, disk and clock.
-import server/scenarios { checkpoint, send_sigterm, set_disk_fault, write_bytes }
+import server/scenarios { checkpoint, power_loss, send_sigterm, start, set_disk_fault, write_bytes }
 import ./pieces { hash_of }
 
 with scenarios
@@ -30,8 +30,34 @@ fn send_last(connection: Str, request: Str) -> Text {
 
 fn sign_in(name: Str) { expect send(name, "OPERATOR {token_of(name)}") == "OK" }
 
-fn put(piece: Str) -> Text {
-  write_bytes("operator", "PUT {piece.size}\n{piece}", 10s).bytes().utf8_lossy().trim_end()
+fn put(contents: Str) -> Text {
+  write_bytes("operator", "PUT {contents.size}\n{contents}", 10s).bytes().utf8_lossy().trim_end()
+}
+
+// The name of the edition that was issued this many hours into a day in the past.
+fn at(hour: Int) -> Text { "2020-01-01T{hour.zero_pad(2)}:00:00Z" }
+
+// In these tests a piece is one letter, repeated 1,000 times.
+fn piece(letter: Char) -> Text { "{letter}".repeat(1_000) }
+
+fn hash(letter: Char) -> Text { hash_of(piece(letter)) }
+
+// Uploads a piece for each letter, and publishes them as an edition.
+fn publish(hour: Int, letters: Str) {
+  for letter in letters.chars { expect put(piece(letter)) == "OK {hash(letter)}" }
+  hashes = letters.char_list().map(letter => hash(letter)).join(" ")
+  expect send("operator", "PUBLISH {at(hour)} {hashes}") == "OK"
+}
+
+fn reconnect(name: Str) {
+  scenarios.close(name)
+  sign_in(name)
+}
+
+fn restart() {
+  power_loss()
+  start([])
+  reconnect("operator")
 }
 
 // ## Connections
@@ -75,5 +101,37 @@ test "a full disk is reported, and the piece can be sent again" {
     expect put("swell") == "ERR full"
     set_disk_fault(:ok)
     expect put("swell") == "OK {hash_of("swell")}"
+  })
+}
+
+// ## Editions
+
+test "published editions survive a power failure" {
+  with_server(() => {
+    publish(0, "ab")
+    publish(6, "aca")
+    restart()
+    expect send("operator", "EDITIONS")
+      == "OK 2\n{at(0)} pieces=2 bytes=2000\n{at(6)} pieces=3 bytes=3000"
+  })
+}
+
+test "an edition has to be whole, the newest so far, and not from the future" {
+  with_server(() => {
+    publish(6, "a")
+    expect send("operator", "PUBLISH {at(7)} {hash('a')} {hash('b')}") == "ERR missing"
+    expect send("operator", "PUBLISH {at(6)} {hash('a')}") == "ERR exists"
+    expect send("operator", "PUBLISH {at(5)} {hash('a')}") == "ERR stale"
+    expect send("operator", "PUBLISH 2207-01-01T00:00:00Z {hash('a')}") == "ERR future"
+    expect send("operator", "EDITIONS") == "OK 1\n{at(6)} pieces=1 bytes=1000"
+  })
+}
+
+test "an edition has from 1 to 1,000 pieces" {
+  with_server(() => {
+    publish(0, "a")
+    expect send("operator", "PUBLISH {at(1)}{" {hash('a')}".repeat(1_000)}") == "OK"
+    count = each(0, 1_001)
+    expect send_last("operator", "PUBLISH {at(2)}{" {hash('a')}".repeat(count)}") == "ERR bad"
   })
 }

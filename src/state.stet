@@ -3,18 +3,32 @@ import error
 import server/rules
 import server/saved_state
 import server/store
-import ./pieces { Hash, PieceSize }
+import ./editions { Edition, IssueTime, Manifest, Piece }
+import ./pieces { Hash }
 import ./rejection { Rejection }
 
 data StoredPiece { bytes: List<u8>, uploaded_at: Moment }
   where 1 <= bytes.size <= pieces.max_piece_size
 
-pub type State { pieces: store.Table<Hash, StoredPiece> = store.Table() }
+data StoredEdition { manifest: Manifest }
+
+pub type State {
+  pieces: store.Table<Hash, StoredPiece> = store.Table(),
+  editions: store.Table<IssueTime, StoredEdition> = store.Table(),
+}
 
 pub State is store.Tables
 
 pub State is saved_state.Stored {
-  fn rules(_before: State, _after: State, edit _tx: saved_state.Tx) {}
+  // This runs after every change, and nothing is saved if a rule is broken.
+  fn rules(before: State, after: State, edit tx: saved_state.Tx) {
+    editions_are_fixed = after.editions.all_changes(
+      before.editions,
+      (_, old_row, new_row) => old_row is none or new_row is none or old_row == new_row,
+    )
+    kept_editions_fixed = tx.keeps_rule("a published edition never changes", editions_are_fixed)
+    proved require kept_editions_fixed
+  }
 }
 
 pub const database = saved_state.Database<State>.new()
@@ -42,3 +56,30 @@ pub fn State.put_piece(edit self, bytes: [u8], now: Moment) -> Hash {
   @pieces.put(hash, StoredPiece { bytes, uploaded_at: now })
   hash
 }
+
+// ## Editions
+
+pub fn State.publish(edit self, issued: IssueTime, hashes: [Hash], now: Moment) {
+  require 1 <= hashes.size <= editions.max_pieces
+
+  if @editions.has(issued) { fail Rejection.exists }
+  if @editions.all().after(issued).count() > 0 { fail Rejection.stale }
+
+  // Otherwise a mistyped year would make every real edition stale.
+  if issued > now.seconds() { fail Rejection.future }
+
+  manifest = hashes.map(hash => {
+    size = @pieces.read(hash, piece => piece.bytes.size) else fail Rejection.missing
+    Piece { hash, size }
+  })
+
+  @editions.insert(issued, StoredEdition { manifest })
+}
+
+pub fn State.edition(self, issued: IssueTime) -> Edition {
+  stored = @editions.get(issued) else fail Rejection.missing
+  Edition { issued, manifest: stored.manifest }
+}
+
+// Oldest first.
+pub fn State.issue_times(self) -> List<IssueTime> { @editions.all().keys() }

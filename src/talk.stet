@@ -4,11 +4,15 @@ import net
 import server/auth_throttle
 import server/config
 import server/listener
+import ./editions
 import ./operator_commands
 import ./pieces
 import ./rejection { Rejection }
 
 const max_line_size = 1_024
+
+// PUBLISH lists a whole manifest, and each hash takes 65 bytes with its space.
+const max_operator_line_size = max_line_size + 65 * editions.max_pieces
 
 pub const options: listener.Options = listener.Options {
   files_per_connection: 0,
@@ -53,9 +57,11 @@ fn owner_of(socket: net.Conn, token: Str, tokens: config.Tokens) -> Text {
 }
 
 fn answer_request(edit connection: listener.Connection, caller: Caller) {
-  line = read_text(edit connection, max_line_size)
   match caller {
-    :operator => operator_commands.respond(edit connection, line.words().list())
+    :operator => {
+      line = read_text(edit connection, max_operator_line_size)
+      operator_commands.respond(edit connection, line.words().list())
+    }
   }
 }
 
