@@ -17,6 +17,13 @@ data Options is cli.Cli {
   data: cli.File?,      // the folder that holds the editions and downloads (data by default)
 }
 
+fn read_accounts() -> talk.Accounts {
+  operators = config.tokens_from_env("OPERATORS")
+  clubs = config.tokens_from_env("CLUBS")
+  if operators.overlaps(clubs) { fail config.exit_error(2, "a club has an operator's token") }
+  talk.Accounts { operators, clubs }
+}
+
 fn run_listener(address: net.Address, accounts: talk.Accounts) {
   has_listened = listener.serve(
     address.host,
@@ -34,7 +41,7 @@ fn run_listener(address: net.Address, accounts: talk.Accounts) {
 fn main() {
   system.private_file_modes()  // so that this machine's other users can't read what it saves
   options = cli.read<Options>("overtaken")
-  accounts = talk.Accounts { operators: config.tokens_from_env("OPERATORS") }
+  accounts = read_accounts()
   data: Path = options.data?.path() else "data"
   with saved_state.Store = database.open_in(data, saved_state.Options {}) {
     database.upkeep().run(() => run_listener(options.listen, accounts))

@@ -1,16 +1,21 @@
 // These tests run the real main on a simulated network, disk and clock.
-import server/scenarios { checkpoint, power_loss, send_sigterm, start, set_disk_fault, write_bytes }
+import server/scenarios {
+  checkpoint, power_loss, send_sigterm, start, set_disk_fault, wait, write_bytes,
+}
 import ./pieces { hash_of }
 
 with scenarios
 
 // Each caller's name is also the name of its connection.
+const callers: List<Text> = ["operator", "bay", "reef"]
+
 fn token_of(name: Str) -> Text { "{name}-0123456789abcdef" }
 
 fn with_server(scenario: fn()) {
-  settings = ["--listen", "127.0.0.1:8090", "OPERATORS=operator:{token_of("operator")}"]
-  scenarios.run(main, settings: settings.map(setting => setting[..]), () => {
-    sign_in("operator")
+  operators = "OPERATORS=operator:{token_of("operator")}"
+  clubs = "CLUBS=bay:{token_of("bay")},reef:{token_of("reef")}"
+  scenarios.run(main, settings: ["--listen", "127.0.0.1:8090", operators, clubs], () => {
+    for name in callers { sign_in(name) }
     scenario()
   })
 }
@@ -28,7 +33,10 @@ fn send_last(connection: Str, request: Str) -> Text {
   reply.bytes().utf8_lossy().trim_end()
 }
 
-fn sign_in(name: Str) { expect send(name, "OPERATOR {token_of(name)}") == "OK" }
+fn sign_in(name: Str) {
+  role = if name == "operator" { "OPERATOR" } else { "CLUB" }
+  expect send(name, "{role} {token_of(name)}") == "OK"
+}
 
 fn put(contents: Str) -> Text {
   write_bytes("operator", "PUT {contents.size}\n{contents}", 10s).bytes().utf8_lossy().trim_end()
@@ -57,7 +65,7 @@ fn reconnect(name: Str) {
 fn restart() {
   power_loss()
   start([])
-  reconnect("operator")
+  for name in callers { reconnect(name) }
 }
 
 // ## Connections
@@ -67,6 +75,21 @@ test "nothing is allowed without the right token" {
     expect send_last("a", "PUT 1\nx") == "ERR bad"
     expect send_last("b", "OPERATOR guess\nPUT 1\nx") == "ERR denied"
     expect send_last("c", "OPERATOR {"x".repeat(2_000)}") == "ERR bad"
+  })
+}
+
+test "a club can't act as the operator" {
+  with_server(() => {
+    expect send_last("a", "OPERATOR {token_of("bay")}") == "ERR denied"
+    expect send_last("bay", each("PUT 1\nx", "PUBLISH {at(0)} {hash('a')}", "EDITIONS"))
+      == "ERR bad"
+  })
+}
+
+test "a club that's silent for an hour keeps its connection" {
+  with_server(() => {
+    wait(1h, jumps: 10)
+    expect send("bay", "MANIFEST {at(0)}") == "ERR missing"
   })
 }
 
@@ -133,5 +156,20 @@ test "an edition has from 1 to 1,000 pieces" {
     expect send("operator", "PUBLISH {at(1)}{" {hash('a')}".repeat(1_000)}") == "OK"
     count = each(0, 1_001)
     expect send_last("operator", "PUBLISH {at(2)}{" {hash('a')}".repeat(count)}") == "ERR bad"
+  })
+}
+
+// ## Fetching
+
+test "a club reads a manifest and its pieces, and can resume one partway" {
+  with_server(() => {
+    publish(0, "aba")
+    expect send("bay", "MANIFEST {at(0)}")
+      == "OK 3\n{hash('a')} 1000\n{hash('b')} 1000\n{hash('a')} 1000"
+    expect send("bay", "GET {hash('b')}") == "OK 1000\n{piece('b')}"
+    expect send("bay", "GET {hash('b')} 997") == "OK 3\nbbb"
+    expect send("bay", "GET {hash('b')} 1000") == "OK 0"
+    expect send("bay", "GET {hash('b')} 1001") == "ERR range"
+    expect send("bay", "GET {hash('c')}") == "ERR missing"
   })
 }

@@ -7,6 +7,7 @@ pub type Rejection =
   | exists   // That edition has been published already.
   | stale    // A newer edition has been published.
   | future   // The edition's issue time hasn't come yet.
+  | range    // The offset is past the end of the piece.
   | full     // The server has no room for more data.
   | down     // The change couldn't be confirmed, and may or may not have been saved.
 

@@ -57,6 +57,12 @@ pub fn State.put_piece(edit self, bytes: [u8], now: Moment) -> Hash {
   hash
 }
 
+pub fn State.piece_from(self, hash: Hash, offset: Size) -> List<u8> {
+  piece = @pieces.get(hash) else fail Rejection.missing
+  if offset > piece.bytes.size { fail Rejection.range }
+  copy piece.bytes[offset..]
+}
+
 // ## Editions
 
 pub fn State.publish(edit self, issued: IssueTime, hashes: [Hash], now: Moment) {

@@ -4,6 +4,7 @@ import net
 import server/auth_throttle
 import server/config
 import server/listener
+import ./club_commands
 import ./editions
 import ./operator_commands
 import ./pieces
@@ -14,6 +15,10 @@ const max_line_size = 1_024
 // PUBLISH lists a whole manifest, and each hash takes 65 bytes with its space.
 const max_operator_line_size = max_line_size + 65 * editions.max_pieces
 
+// One piece can take a slow club most of an hour, so a caller who has signed in gets this long to
+// read a reply or to send the next request.
+const patience = 2h
+
 pub const options: listener.Options = listener.Options {
   files_per_connection: 0,
   memory_per_connection: 2 * pieces.max_piece_size,
@@ -21,15 +26,17 @@ pub const options: listener.Options = listener.Options {
 }
 
 // The tokens that can sign in.
-pub data Accounts { operators: config.Tokens }
+pub data Accounts { operators: config.Tokens, clubs: config.Tokens }
 
-type Caller = operator
+type Caller = operator | club(name: Text)
 
 pub fn handle_connection(edit connection: listener.Connection, accounts: Accounts) {
   caller = sign_in(edit connection, accounts) catch Rejection(reason) {
     return connection.send("ERR {reason.name}\n")
   }
 
+  connection.idle_timeout = patience
+  connection.write_timeout = patience
   connection.send("OK\n")
   loop {
     connection.mark_idle()  // A shutdown doesn't wait for a connection that is between requests.
@@ -43,9 +50,14 @@ pub fn handle_connection(edit connection: listener.Connection, accounts: Account
 fn sign_in(edit connection: listener.Connection, accounts: Accounts) -> Caller {
   connection.mark_idle()
   line = read_text(edit connection, max_line_size)
-  ["OPERATOR", token] = line.words().list() else fail Rejection.bad
-  _ = owner_of(connection.socket, token, accounts.operators)
-  :operator
+  match line.words().list() {
+    ["CLUB", token] => :club(owner_of(connection.socket, token, accounts.clubs))
+    ["OPERATOR", token] => {
+      _ = owner_of(connection.socket, token, accounts.operators)
+      :operator
+    }
+    else => fail Rejection.bad
+  }
 }
 
 fn owner_of(socket: net.Conn, token: Str, tokens: config.Tokens) -> Text {
@@ -61,6 +73,10 @@ fn answer_request(edit connection: listener.Connection, caller: Caller) {
     :operator => {
       line = read_text(edit connection, max_operator_line_size)
       operator_commands.respond(edit connection, line.words().list())
+    }
+    :club(_) => {
+      line = read_text(edit connection, max_line_size)
+      club_commands.respond(edit connection, line.words().list())
     }
   }
 }
