@@ -4,31 +4,60 @@ import ./editions { IssueTime }
 import ./pieces { Hash }
 import ./rejection { Rejection }
 import ./reply
-import ./state { database, State }
+import ./state { change, database, State }
 
-type Command = manifest(IssueTime) | get(Hash, offset: Size)
+type Command =
+  | plan
+  | manifest(IssueTime)
+  | get(Hash, offset: Size)
+  | got(Hash)
+  | lost(Hash)
+  | activate(IssueTime)
 
 fn parse(words: [Str]) -> Command? {
   match words {
+    ["PLAN"] => :plan
     ["MANIFEST", name] => :manifest(try editions.parse_name(name))
     ["GET", hash] => :get(try Hash.of(hash), 0)
     ["GET", hash, offset] => :get(try Hash.of(hash), try Size.of(try offset.parse_digits(10)))
+    ["GOT", hash] => :got(try Hash.of(hash))
+    ["LOST", hash] => :lost(try Hash.of(hash))
+    ["ACTIVATE", name] => :activate(try editions.parse_name(name))
     else => none
   }
 }
 
-pub fn respond(edit connection: listener.Connection, words: [Str]) {
+pub fn respond(edit connection: listener.Connection, club: Str, words: [Str]) {
   text = match parse(words) else fail Rejection.bad {
-    :manifest(issued) => list_manifest(database.state(), issued)
+    :plan => {
+      issued = change((state, _) => state.plan(club)) else return connection.send("OK current\n")
+      "OK finish {editions.name(issued)}"
+    }
+    :manifest(issued) => list_manifest(database.state(), club, issued)
     :get(hash, offset) => {
       bytes = database.state().piece_from(hash, offset)
       return connection.send(concat(["OK {bytes.size}\n", bytes]))
+    }
+    :got(hash) => {
+      change((state, _) => state.gain_piece(club, hash))
+      "OK"
+    }
+    :lost(hash) => {
+      change((state, _) => state.lose_piece(club, hash))
+      "OK"
+    }
+    :activate(issued) => {
+      change((state, _) => state.activate(club, issued))
+      "OK"
     }
   }
 
   connection.send("{text}\n")
 }
 
-fn list_manifest(state: State, issued: IssueTime) -> Text {
-  reply.listing(state.edition(issued).manifest.map(piece => "{piece.hash} {piece.size}"))
+fn list_manifest(state: State, club: Str, issued: IssueTime) -> Text {
+  held = state.club(club).held
+  reply.listing(state.edition(issued).manifest.map(piece => {
+    "{piece.hash} {piece.size} {if held.has(piece.hash) { "held" } else { "needed" }}"
+  }))
 }

@@ -57,6 +57,14 @@ fn publish(hour: Int, letters: Str) {
   expect send("operator", "PUBLISH {at(hour)} {hashes}") == "OK"
 }
 
+fn plan(club: Str) -> Text { send(club, "PLAN") }
+
+fn report_pieces(club: Str, letters: Str) {
+  for letter in letters.chars { expect send(club, "GOT {hash(letter)}") == "OK" }
+}
+
+fn activate(club: Str, hour: Int) -> Text { send(club, "ACTIVATE {at(hour)}") }
+
 fn reconnect(name: Str) {
   scenarios.close(name)
   sign_in(name)
@@ -165,11 +173,53 @@ test "a club reads a manifest and its pieces, and can resume one partway" {
   with_server(() => {
     publish(0, "aba")
     expect send("bay", "MANIFEST {at(0)}")
-      == "OK 3\n{hash('a')} 1000\n{hash('b')} 1000\n{hash('a')} 1000"
+      == "OK 3\n{hash('a')} 1000 needed\n{hash('b')} 1000 needed\n{hash('a')} 1000 needed"
     expect send("bay", "GET {hash('b')}") == "OK 1000\n{piece('b')}"
     expect send("bay", "GET {hash('b')} 997") == "OK 3\nbbb"
     expect send("bay", "GET {hash('b')} 1000") == "OK 0"
     expect send("bay", "GET {hash('b')} 1001") == "ERR range"
     expect send("bay", "GET {hash('c')}") == "ERR missing"
+  })
+}
+
+// ## Downloading and activating
+
+test "a club can only activate once it holds every piece" {
+  with_server(() => {
+    expect plan("bay") == "ERR empty"
+    publish(0, "ab")
+    expect activate("bay", 0) == "ERR unwanted"
+    expect plan("bay") == "OK finish {at(0)}"
+    report_pieces("bay", "a")
+    expect activate("bay", 0) == "ERR incomplete"
+
+    report_pieces("bay", "b")
+    expect send("bay", "LOST {hash('a')}") == "OK"
+    expect activate("bay", 0) == "ERR incomplete"
+
+    report_pieces("bay", "a")
+    expect activate("reef", 0) == "ERR unwanted"
+    expect activate("bay", 0) == "OK"
+    expect activate("bay", 0) == "ERR already"
+    expect plan("bay") == "OK current"
+  })
+}
+
+test "unchanged pieces are reused, even after a power failure, and a club can't go back" {
+  with_server(() => {
+    publish(0, "ab")
+    _ = plan("bay")
+    report_pieces("bay", "ab")
+    expect activate("bay", 0) == "OK"
+    publish(6, "ac")
+    expect send("bay", "GOT {hash('c')}") == "ERR unwanted"
+    _ = plan("bay")
+
+    restart()
+    expect send("bay", "MANIFEST {at(6)}") == "OK 2\n{hash('a')} 1000 held\n{hash('c')} 1000 needed"
+    expect send("bay", "GOT {hash('b')}") == "ERR unwanted"
+    report_pieces("bay", "c")
+    expect activate("bay", 6) == "OK"
+    expect activate("bay", 0) == "ERR unwanted"
   })
 }

@@ -3,6 +3,7 @@ import error
 import server/rules
 import server/saved_state
 import server/store
+import ./clubs { Club }
 import ./editions { Edition, IssueTime, Manifest, Piece }
 import ./pieces { Hash }
 import ./rejection { Rejection }
@@ -15,6 +16,7 @@ data StoredEdition { manifest: Manifest }
 pub type State {
   pieces: store.Table<Hash, StoredPiece> = store.Table(),
   editions: store.Table<IssueTime, StoredEdition> = store.Table(),
+  clubs: store.Table<Text, Club> = store.Table(),
 }
 
 pub State is store.Tables
@@ -28,7 +30,43 @@ pub State is saved_state.Stored {
     )
     kept_editions_fixed = tx.keeps_rule("a published edition never changes", editions_are_fixed)
     proved require kept_editions_fixed
+
+    activations_are_valid =
+      all_clubs(before, after, (was, now) => is_valid_activation(was, now, before))
+    kept_activations_valid =
+      tx.keeps_rule("an activated bundle is whole, and newer than the last", activations_are_valid)
+    proved require kept_activations_valid
+
+    switches_are_counted = all_clubs(before, after, is_valid_download)
+    kept_switches_counted =
+      tx.keeps_rule("a download is switched at most twice before it finishes", switches_are_counted)
+    proved require kept_switches_counted
   }
+}
+
+// Tests each club that has changed. None may be removed, which would forget what it has activated.
+inline fn all_clubs(before: State, after: State, rule: fn(Club, Club) -> Bool) -> Bool {
+  after.clubs.all_changes(
+    before.clubs,
+    (_, old_row, new_row) => new_row is some(club) and rule(old_row else Club(), club),
+  )
+}
+
+fn is_valid_activation(was: Club, now: Club, before: State) -> Bool {
+  if now.active == was.active { return true }
+  issued = now.active else return false
+  edition = before.editions.get(issued) else return false
+  is_newer = was.active is not some(last) or issued > last
+  is_newer and edition.manifest.all(piece => was.held.has(piece.hash))
+}
+
+fn is_valid_download(was: Club, now: Club) -> Bool {
+  earlier = was.download else return true
+  later = now.download else return now.active == earlier.edition
+  later == earlier
+    or (later.edition > earlier.edition
+      and later.switches == earlier.switches + 1
+      and later.switches <= 2)
 }
 
 pub const database = saved_state.Database<State>.new()
@@ -89,3 +127,37 @@ pub fn State.edition(self, issued: IssueTime) -> Edition {
 
 // Oldest first.
 pub fn State.issue_times(self) -> List<IssueTime> { @editions.all().keys() }
+
+// ## Clubs
+
+// A club that hasn't asked for anything yet has no row.
+pub fn State.club(self, name: Str) -> Club { @clubs.get(name) else Club() }
+
+// Commits the club to an edition, and returns it. Returns none if the club is up to date.
+pub fn State.plan(edit self, name: Str) -> IssueTime? {
+  var club = @club(name)
+  newest = @issue_times().last() else fail Rejection.empty
+  issued = club.download?.edition else newest
+  if not club.may_download(issued) { return none }
+  club.commit_to(issued)
+  @clubs.put(name, club)
+  issued
+}
+
+pub fn State.gain_piece(edit self, name: Str, hash: Hash) {
+  var club = @club(name)
+  download = club.download else fail Rejection.unwanted
+  club.gain_piece(@edition(download.edition), hash)
+  @clubs.put(name, club)
+}
+
+pub fn State.lose_piece(edit self, name: Str, hash: Hash) {
+  _ = @clubs.update(name, club => club.lose_piece(hash))
+}
+
+pub fn State.activate(edit self, name: Str, issued: IssueTime) {
+  var club = @club(name)
+  if club.active == issued { fail Rejection.already }
+  club.activate(@edition(issued))
+  @clubs.put(name, club)
+}

@@ -74,9 +74,9 @@ fn answer_request(edit connection: listener.Connection, caller: Caller) {
       line = read_text(edit connection, max_operator_line_size)
       operator_commands.respond(edit connection, line.words().list())
     }
-    :club(_) => {
+    :club(name) => {
       line = read_text(edit connection, max_line_size)
-      club_commands.respond(edit connection, line.words().list())
+      club_commands.respond(edit connection, name, line.words().list())
     }
   }
 }

@@ -1,0 +1,74 @@
+// One club: what it displays, what it's downloading and the pieces that it holds. Other modules
+// can't write its fields.
+import server/store
+import ./editions { Edition, IssueTime }
+import ./pieces { Hash }
+import ./rejection { Rejection }
+
+pub const max_switches = 2
+
+pub type Switches = Int where 0 <= it <= max_switches
+
+// The edition that a club is committed to, and how often it has switched since it last activated.
+pub data Download { edition: IssueTime, switches: Switches }
+
+pub type Club {
+  pub readonly active: IssueTime? = none,
+  pub readonly download: Download? = none,
+  pub readonly held: Set<Hash> = Set(),
+} where if active is some(shown) and download is some(next) { next.edition > shown }
+
+pub Club is store.Row
+pub Club is Equal
+
+pub fn Club.new() -> Club { Club {} }
+
+// Whether the club may be told to download this edition.
+pub fn Club.may_download(self, issued: IssueTime) -> Bool {
+  if @download is some(current) {
+    issued == current.edition or (issued > current.edition and current.switches < max_switches)
+  } else {
+    @active is not some(shown) or issued > shown
+  }
+}
+
+// Starts a download, carries on with it or switches it. The club keeps its pieces in each case.
+pub fn Club.commit_to(edit self, issued: IssueTime) {
+  proved require @may_download(issued)
+
+  switches = match @download {
+    none => 0
+    some(current) => if current.edition == issued { current.switches } else { current.switches + 1 }
+  }
+
+  @download = Download { edition: issued, switches }
+}
+
+// Only the pieces of its download count, which keeps `held` from growing without limit.
+pub fn Club.gain_piece(edit self, edition: Edition, hash: Hash) {
+  require @download?.edition == edition.issued
+
+  if not edition.manifest.any(piece => piece.hash == hash) { fail Rejection.unwanted }
+  @held.add(hash)
+}
+
+pub fn Club.lose_piece(edit self, hash: Hash) { @held.swap_remove(hash) }
+
+pub fn Club.activate(edit self, edition: Edition) {
+  // A club can activate exactly when it has every piece of the edition that it's committed to.
+  claim succeeds
+    == (old @download?.edition == edition.issued
+      and every piece in edition.manifest { (old @held).has(piece.hash) })
+  claim if succeeds { @active == edition.issued and @download is none }
+
+  // It then holds that edition's pieces and no others, for the next download to reuse.
+  claim if succeeds {
+    every hash: Hash {
+      @held.has(hash) == any piece in edition.manifest { piece.hash == hash }
+    }
+  }
+
+  if @download?.edition != edition.issued { fail Rejection.unwanted }
+  if not edition.manifest.all(piece => @held.has(piece.hash)) { fail Rejection.incomplete }
+  self = Club { active: edition.issued, held: Set.of(edition.manifest.map(piece => piece.hash)) }
+}
