@@ -2,12 +2,13 @@
 import server/listener
 import ./editions { IssueTime }
 import ./pieces { Hash }
+import ./planner { Speed }
 import ./rejection { Rejection }
 import ./reply
 import ./state { change, database, State }
 
 type Command =
-  | plan
+  | plan(Speed)
   | manifest(IssueTime)
   | get(Hash, offset: Size)
   | got(Hash)
@@ -16,7 +17,7 @@ type Command =
 
 fn parse(words: [Str]) -> Command? {
   match words {
-    ["PLAN"] => :plan
+    ["PLAN", speed] => :plan(try Speed.of(try speed.parse_digits(10)))
     ["MANIFEST", name] => :manifest(try editions.parse_name(name))
     ["GET", hash] => :get(try Hash.of(hash), 0)
     ["GET", hash, offset] => :get(try Hash.of(hash), try Size.of(try offset.parse_digits(10)))
@@ -29,9 +30,9 @@ fn parse(words: [Str]) -> Command? {
 
 pub fn respond(edit connection: listener.Connection, club: Str, words: [Str]) {
   text = match parse(words) else fail Rejection.bad {
-    :plan => {
-      issued = change((state, _) => state.plan(club)) else return connection.send("OK current\n")
-      "OK finish {editions.name(issued)}"
+    :plan(speed) => match change((state, _) => state.plan(club, speed)) {
+      some(choice) => "OK {editions.name(choice.edition)} {choice.verdict.name}"
+      none => "OK current"
     }
     :manifest(issued) => list_manifest(database.state(), club, issued)
     :get(hash, offset) => {

@@ -70,5 +70,5 @@ pub fn Club.activate(edit self, edition: Edition) {
 
   if @download?.edition != edition.issued { fail Rejection.unwanted }
   if not edition.manifest.all(piece => @held.has(piece.hash)) { fail Rejection.incomplete }
-  self = Club { active: edition.issued, held: Set.of(edition.manifest.map(piece => piece.hash)) }
+  self = Club { active: edition.issued, held: edition.hashes() }
 }

@@ -15,6 +15,18 @@ pub type Manifest = List<Piece> where 1 <= it.size <= max_pieces
 
 pub data Edition { issued: IssueTime, manifest: Manifest }
 
+pub fn Edition.hashes(self) -> Set<Hash> { Set.of(@manifest.map(piece => piece.hash)) }
+
+// How much is left to fetch. A piece that comes twice is only fetched once.
+pub fn Edition.bytes_missing_from(self, held: Set<Hash>) -> Size {
+  var counted = Set<Hash>(), total = 0
+  for piece in @manifest {
+    if not held.has(piece.hash) and counted.add(piece.hash) { total += piece.size }
+  }
+
+  total
+}
+
 pub fn name(issued: IssueTime) -> Text { "{time.Timestamp.of(Moment.from_seconds(issued))}" }
 
 // Accepts only the spelling that `name` gives.

@@ -57,7 +57,7 @@ fn publish(hour: Int, letters: Str) {
   expect send("operator", "PUBLISH {at(hour)} {hashes}") == "OK"
 }
 
-fn plan(club: Str) -> Text { send(club, "PLAN") }
+fn plan(club: Str) -> Text { send(club, "PLAN 1") }
 
 fn report_pieces(club: Str, letters: Str) {
   for letter in letters.chars { expect send(club, "GOT {hash(letter)}") == "OK" }
@@ -189,7 +189,7 @@ test "a club can only activate once it holds every piece" {
     expect plan("bay") == "ERR empty"
     publish(0, "ab")
     expect activate("bay", 0) == "ERR unwanted"
-    expect plan("bay") == "OK finish {at(0)}"
+    expect plan("bay") == "OK {at(0)} start"
     report_pieces("bay", "a")
     expect activate("bay", 0) == "ERR incomplete"
 
@@ -221,5 +221,50 @@ test "unchanged pieces are reused, even after a power failure, and a club can't 
     report_pieces("bay", "c")
     expect activate("bay", 6) == "OK"
     expect activate("bay", 0) == "ERR unwanted"
+  })
+}
+
+// ## Choosing
+
+test "a download is switched twice and must then finish, even across a power failure" {
+  with_server(() => {
+    publish(0, "a")
+    expect plan("bay") == "OK {at(0)} start"
+    publish(1, "b")
+    expect plan("bay") == "OK {at(1)} switch"
+    expect plan("bay") == "OK {at(1)} finish"
+    publish(2, "c")
+    publish(3, "d")
+    expect plan("bay") == "OK {at(3)} skip"
+
+    restart()
+    publish(4, "e")
+    expect plan("bay") == "OK {at(3)} finish"
+    report_pieces("bay", "d")
+    expect activate("bay", 3) == "OK"
+
+    // The next download has switches of its own.
+    expect plan("bay") == "OK {at(4)} start"
+    publish(5, "f")
+    expect plan("bay") == "OK {at(5)} switch"
+  })
+}
+
+test "a switch keeps the shared pieces, and the edition that was left can't be activated" {
+  with_server(() => {
+    publish(0, "abc")
+    _ = plan("bay")
+    report_pieces("bay", "ab")
+    publish(1, "abd")
+    expect plan("bay") == "OK {at(1)} switch"
+    expect activate("bay", 0) == "ERR unwanted"
+    report_pieces("bay", "d")
+    expect activate("bay", 1) == "OK"
+  })
+}
+
+test "a speed has to be in range" {
+  with_server(() => {
+    expect send_last("bay", "PLAN {each("", "0", "-5", "1.5", "1000000000001")}") == "ERR bad"
   })
 }

@@ -6,7 +6,11 @@ import server/store
 import ./clubs { Club }
 import ./editions { Edition, IssueTime, Manifest, Piece }
 import ./pieces { Hash }
+import ./planner { Choice, Speed }
 import ./rejection { Rejection }
+
+// A club can only start on, or switch to, one of this many newest editions.
+const editions_on_offer = 8
 
 data StoredPiece { bytes: List<u8>, uploaded_at: Moment }
   where 1 <= bytes.size <= pieces.max_piece_size
@@ -133,15 +137,26 @@ pub fn State.issue_times(self) -> List<IssueTime> { @editions.all().keys() }
 // A club that hasn't asked for anything yet has no row.
 pub fn State.club(self, name: Str) -> Club { @clubs.get(name) else Club() }
 
-// Commits the club to an edition, and returns it. Returns none if the club is up to date.
-pub fn State.plan(edit self, name: Str) -> IssueTime? {
+// The newest editions, and the one that the club is downloading, oldest first.
+fn State.offered_to(self, club: Club) -> List<Edition> {
+  times = @issue_times()
+  recent = times.last_items(editions_on_offer)
+  times
+    .filter(issued => recent.has(issued) or club.download?.edition == issued)
+    .map(issued => @edition(issued))
+}
+
+// Chooses an edition for the club, and commits the club to it. Returns none if it's up to date.
+pub fn State.plan(edit self, name: Str, speed: Speed) -> Choice? {
+  if @editions.size() == 0 { fail Rejection.empty }
   var club = @club(name)
-  newest = @issue_times().last() else fail Rejection.empty
-  issued = club.download?.edition else newest
-  if not club.may_download(issued) { return none }
-  club.commit_to(issued)
-  @clubs.put(name, club)
-  issued
+  choice = try planner.choose(club, @offered_to(club), speed)
+  if choice.verdict is not :finish {
+    club.commit_to(choice.edition)
+    @clubs.put(name, club)
+  }
+
+  choice
 }
 
 pub fn State.gain_piece(edit self, name: Str, hash: Hash) {

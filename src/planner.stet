@@ -1,0 +1,127 @@
+// Decides which edition a club should download.
+//
+// Each edition that the club may download gives a route: fetch that edition, activate it, and then
+// go on to the newest one. A route is scored by how far the club's display would lag behind the
+// newest edition, added up over a window of the coming hours.
+import ./clubs { Club }
+import ./editions { Edition, IssueTime }
+import ./pieces { Hash }
+
+// The window opens when the quickest route can first activate. Every route shows the same forecast
+// until then, and on a very slow link a window that opened now would close before any differed.
+pub const window_seconds = 6 * 3_600
+
+// A display with nothing on it counts as this much older than the oldest edition on offer.
+const blank_penalty_seconds = 24 * 3_600
+
+pub type Speed = Int where 1 <= it <= 1_000_000_000_000  // In bytes a second.
+
+pub type Verdict =
+  | finish  // Carry on with the current download.
+  | start  // Begin the next edition. There's no download in progress.
+  | switch  // Leave the current download for the next edition.
+  | skip  // Pass over the next edition for a later one. This counts as a switch during a download.
+
+// Times are in seconds from the decision.
+pub data Route {
+  edition: IssueTime,
+  missing_bytes: Size,
+  ready_in: Size,   // when this edition can be activated
+  newest_in: Size,  // when the newest one can
+}
+
+pub data ScoredRoute { route: Route, staleness: Int }
+
+pub data Choice {
+  verdict: Verdict,
+  edition: IssueTime,
+  newest: IssueTime,
+  window_opens_in: Size,
+  compared: List<ScoredRoute>,
+}
+
+// `offered` is oldest first. Returns none if the club is up to date.
+pub fn choose(club: Club, offered: [Edition], speed: Speed) -> Choice? {
+  // A club is only told to download what it may, and is never left idle when it could catch up.
+  claim (result is not none) == offered.any(edition => club.may_download(edition.issued))
+  claim if result is some(choice) { club.may_download(choice.edition) }
+  claim if result is some(choice) { offered.any(edition => edition.issued == choice.edition) }
+
+  // Every edition that it may download is compared, and none scores better than the chosen one.
+  claim if result is some(choice) {
+    every edition in offered {
+      if club.may_download(edition.issued) {
+        any scored in choice.compared { scored.route.edition == edition.issued }
+      }
+    }
+  }
+
+  claim if result is some(choice) {
+    any best in choice.compared {
+      best.route.edition == choice.edition
+        and every other in choice.compared { best.staleness <= other.staleness }
+    }
+  }
+
+  newest = try offered.last()
+  allowed = offered.filter(edition => club.may_download(edition.issued))
+  routes = allowed.map(edition => route_through(edition, newest, club.held, speed))
+  opens_in = try routes.map(route => route.ready_in).min()
+  shown = if club.active is some(issued) {
+    Int(issued)
+  } else {
+    offered[0].issued - blank_penalty_seconds
+  }
+
+  compared = routes.map(route => ScoredRoute {
+    route,
+    staleness: staleness(route, shown, newest.issued, opens_in),
+  })
+
+  edition = (try least_stale(compared, club.download?.edition)).route.edition
+  Choice {
+    verdict: verdict(club, routes, edition),
+    edition,
+    newest: newest.issued,
+    window_opens_in: opens_in,
+    compared,
+  }
+}
+
+fn route_through(edition: Edition, newest: Edition, held: Set<Hash>, speed: Speed) -> Route {
+  missing_bytes = edition.bytes_missing_from(held)
+  ready_in = missing_bytes.ceil_div(speed)
+
+  // Once a club has activated an edition, it holds just that edition's pieces.
+  onward_bytes = newest.bytes_missing_from(edition.hashes())
+  Route {
+    edition: edition.issued,
+    missing_bytes,
+    ready_in,
+    newest_in: ready_in + onward_bytes.ceil_div(speed),
+  }
+}
+
+// Adds up, over each second of the window, how much older the displayed forecast is than the
+// newest.
+fn staleness(route: Route, shown: Int, newest: IssueTime, opens_in: Size) -> Int {
+  closes_in = opens_in + window_seconds
+  first_change = min(route.ready_in, closes_in)
+  second_change = min(route.newest_in, closes_in)
+  (newest - shown) * (first_change - opens_in)
+    + (newest - route.edition) * (second_change - first_change)
+}
+
+// A tie goes to the current download, which saves a switch, and otherwise to the newer edition.
+fn least_stale(compared: [ScoredRoute], current: IssueTime?) -> ScoredRoute? {
+  compared.min_by(
+    scored => (scored.staleness, current != scored.route.edition, -scored.route.edition)
+  )
+}
+
+fn verdict(club: Club, routes: [Route], chosen: IssueTime) -> Verdict {
+  current = club.download?.edition
+  if current == chosen { return :finish }
+  if routes.any(route => route.edition < chosen and current != route.edition) { return :skip }
+  if current is none { :start } else { :switch }
+}
