@@ -30,7 +30,7 @@ fn parse(words: [Str]) -> Command? {
 
 pub fn respond(edit connection: listener.Connection, club: Str, words: [Str]) {
   text = match parse(words) else fail Rejection.bad {
-    :plan(speed) => match change((state, _) => state.plan(club, speed)) {
+    :plan(speed) => match change((state, now) => state.plan(club, speed, now)) {
       some(choice) => "OK {editions.name(choice.edition)} {choice.verdict.name}"
       none => "OK current"
     }

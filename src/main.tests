@@ -89,7 +89,7 @@ test "nothing is allowed without the right token" {
 test "a club can't act as the operator" {
   with_server(() => {
     expect send_last("a", "OPERATOR {token_of("bay")}") == "ERR denied"
-    expect send_last("bay", each("PUT 1\nx", "PUBLISH {at(0)} {hash('a')}", "EDITIONS"))
+    expect send_last("bay", each("PUT 1\nx", "PUBLISH {at(0)} {hash('a')}", "EDITIONS", "WHY reef"))
       == "ERR bad"
   })
 }
@@ -266,5 +266,42 @@ test "a switch keeps the shared pieces, and the edition that was left can't be a
 test "a speed has to be in range" {
   with_server(() => {
     expect send_last("bay", "PLAN {each("", "0", "-5", "1.5", "1000000000001")}") == "ERR bad"
+  })
+}
+
+// ## Reasons
+
+// Leaves out the time of each decision.
+fn why(arguments: Str) -> Text {
+  lines = send("operator", "WHY {arguments}")
+    .lines()
+    .map(line => if line.starts_with("at ") { line[25..] } else { line })
+  lines.join("\n")
+}
+
+test "the operator reads each choice and its figures, newest first, after a power failure" {
+  with_server(() => {
+    publish(0, "ab")
+    _ = plan("bay")
+    report_pieces("bay", "a")
+    publish(1, "cd")
+    for _ in 0..3 { expect plan("bay") == "OK {at(0)} finish" }
+    restart()
+
+    // Finishing lags an hour for 2,000 s. Switching leaves the display blank for 1,000 s longer,
+    // which counts as 25 hours behind. Both are spread over six hours.
+    expect why("bay") == """
+      OK 7
+      {at(0)} finish, because the display lags 0:05:34 on average, against 1:09:27 with {at(1)}
+        active=none download={at(0)} switches=0/2 speed=1 window_opens=0:16:40
+        option {at(0)} missing=1000 ready=0:16:40 newest_ready=0:50:00 lag=0:05:34
+        option {at(1)} missing=2000 ready=0:33:20 newest_ready=0:33:20 lag=1:09:27
+      {at(0)} start, because there is no other edition to choose
+        active=none download=none switches=0/2 speed=1 window_opens=0:33:20
+        option {at(0)} missing=2000 ready=0:33:20 newest_ready=0:33:20 lag=0:00:00
+      """
+    expect why("bay 1").starts_with("OK 4\n{at(0)} finish")
+    expect why("reef") == "OK 0"
+    expect send("operator", "CLUBS") == "OK 1\nbay active=none download={at(0)} switches=0/2 held=1"
   })
 }

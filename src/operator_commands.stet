@@ -2,11 +2,19 @@
 import server/listener
 import ./editions { IssueTime }
 import ./pieces { Hash, PieceSize }
+import ./reasons
 import ./rejection { Rejection }
 import ./reply
 import ./state { change, database, State }
 
-type Command = put(PieceSize) | publish(IssueTime, List<Hash>) | editions
+const usual_decision_count = 10
+
+type Command =
+  | put(PieceSize)
+  | publish(IssueTime, List<Hash>)
+  | editions
+  | clubs
+  | why(club: Text, count: Size)
 
 fn parse(words: [Str]) -> Command? {
   match words {
@@ -14,6 +22,9 @@ fn parse(words: [Str]) -> Command? {
     ["PUBLISH", name, _, ..] =>
       :publish(try editions.parse_name(name), try parse_hashes(words[2..]))
     ["EDITIONS"] => :editions
+    ["CLUBS"] => :clubs
+    ["WHY", club] => :why(club, usual_decision_count)
+    ["WHY", club, count] => :why(club, try Size.of(try count.parse_digits(10)))
     else => none
   }
 }
@@ -36,6 +47,11 @@ pub fn respond(edit connection: listener.Connection, words: [Str]) {
       "OK"
     }
     :editions => list_editions(database.state())
+    :clubs => list_clubs(database.state())
+    :why(club, count) => {
+      decisions = database.state().latest_decisions(club, count)
+      reply.listing(decisions.flat_map(decision => reasons.explain(decision)))
+    }
   }
 
   connection.send("{text}\n")
@@ -45,5 +61,11 @@ fn list_editions(state: State) -> Text {
   reply.listing(state.issue_times().map(issued => {
     manifest = state.edition(issued).manifest
     "{editions.name(issued)} pieces={manifest.size} bytes={manifest.sum(piece => piece.size)}"
+  }))
+}
+
+fn list_clubs(state: State) -> Text {
+  reply.listing(state.all_clubs().map(((name, club)) => {
+    "{name} {reasons.situation(club.active, club.download)} held={club.held.size}"
   }))
 }

@@ -7,10 +7,13 @@ import ./clubs { Club }
 import ./editions { Edition, IssueTime, Manifest, Piece }
 import ./pieces { Hash }
 import ./planner { Choice, Speed }
+import ./reasons { Decision }
 import ./rejection { Rejection }
 
 // A club can only start on, or switch to, one of this many newest editions.
 const editions_on_offer = 8
+
+const decisions_kept_per_club = 1_000
 
 data StoredPiece { bytes: List<u8>, uploaded_at: Moment }
   where 1 <= bytes.size <= pieces.max_piece_size
@@ -21,6 +24,9 @@ pub type State {
   pieces: store.Table<Hash, StoredPiece> = store.Table(),
   editions: store.Table<IssueTime, StoredEdition> = store.Table(),
   clubs: store.Table<Text, Club> = store.Table(),
+
+  // Each club's decisions are numbered from 1.
+  decisions: store.Table<(Text, Int), Decision> = store.Table(),
 }
 
 pub State is store.Tables
@@ -36,12 +42,12 @@ pub State is saved_state.Stored {
     proved require kept_editions_fixed
 
     activations_are_valid =
-      all_clubs(before, after, (was, now) => is_valid_activation(was, now, before))
+      all_club_changes(before, after, (was, now) => is_valid_activation(was, now, before))
     kept_activations_valid =
       tx.keeps_rule("an activated bundle is whole, and newer than the last", activations_are_valid)
     proved require kept_activations_valid
 
-    switches_are_counted = all_clubs(before, after, is_valid_download)
+    switches_are_counted = all_club_changes(before, after, is_valid_download)
     kept_switches_counted =
       tx.keeps_rule("a download is switched at most twice before it finishes", switches_are_counted)
     proved require kept_switches_counted
@@ -49,7 +55,7 @@ pub State is saved_state.Stored {
 }
 
 // Tests each club that has changed. None may be removed, which would forget what it has activated.
-inline fn all_clubs(before: State, after: State, rule: fn(Club, Club) -> Bool) -> Bool {
+inline fn all_club_changes(before: State, after: State, rule: fn(Club, Club) -> Bool) -> Bool {
   after.clubs.all_changes(
     before.clubs,
     (_, old_row, new_row) => new_row is some(club) and rule(old_row else Club(), club),
@@ -137,6 +143,8 @@ pub fn State.issue_times(self) -> List<IssueTime> { @editions.all().keys() }
 // A club that hasn't asked for anything yet has no row.
 pub fn State.club(self, name: Str) -> Club { @clubs.get(name) else Club() }
 
+pub fn State.all_clubs(self) -> List<(Text, Club)> { @clubs.all().to_list() }
+
 // The newest editions, and the one that the club is downloading, oldest first.
 fn State.offered_to(self, club: Club) -> List<Edition> {
   times = @issue_times()
@@ -147,10 +155,11 @@ fn State.offered_to(self, club: Club) -> List<Edition> {
 }
 
 // Chooses an edition for the club, and commits the club to it. Returns none if it's up to date.
-pub fn State.plan(edit self, name: Str, speed: Speed) -> Choice? {
+pub fn State.plan(edit self, name: Str, speed: Speed, now: Moment) -> Choice? {
   if @editions.size() == 0 { fail Rejection.empty }
   var club = @club(name)
   choice = try planner.choose(club, @offered_to(club), speed)
+  @record(name, Decision { at: now, speed, active: club.active, download: club.download, choice })
   if choice.verdict is not :finish {
     club.commit_to(choice.edition)
     @clubs.put(name, club)
@@ -175,4 +184,25 @@ pub fn State.activate(edit self, name: Str, issued: IssueTime) {
   if club.active == issued { fail Rejection.already }
   club.activate(@edition(issued))
   @clubs.put(name, club)
+}
+
+// ## Decisions
+
+// A club may ask after every piece. Telling it again to carry on isn't a new choice, unless an
+// edition has been published since, and recording each one would soon push out the real choices.
+fn State.record(edit self, name: Str, decision: Decision) {
+  var number = 1
+  if @decisions.all().under(name).reversed().limit(1).to_list() is [((_, last_number), last)] {
+    choice = decision.choice
+    if choice.verdict is :finish and choice.newest == last.choice.newest { return }
+    number = last_number + 1
+  }
+
+  @decisions.insert((name, number), decision)
+  @decisions.remove((name, number - decisions_kept_per_club))
+}
+
+// Newest first.
+pub fn State.latest_decisions(self, name: Str, count: Size) -> List<Decision> {
+  @decisions.all().under(name).reversed().limit(count).values()
 }

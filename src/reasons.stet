@@ -1,0 +1,64 @@
+// The record of a choice, and its explanation for the operator.
+import time
+import ./clubs { Download }
+import ./editions { IssueTime }
+import ./planner { Choice, ScoredRoute, Speed }
+
+// A choice, with the club's situation just before it.
+pub data Decision {
+  at: Moment,
+  speed: Speed,
+  active: IssueTime?,
+  download: Download?,
+  choice: Choice,
+}
+
+pub fn explain(decision: Decision) -> List<Text> {
+  choice = decision.choice
+  at = time.Timestamp.of(decision.at.round_down(1s))
+  opens_in = span(choice.window_opens_in)
+  [
+    "at {at}: {editions.name(choice.edition)} {choice.verdict.name}, because {reason(choice)}",
+    "  {situation(decision.active, decision.download)} speed={decision.speed} window_opens={opens_in}",
+  ] + choice.compared.map(scored => "  {describe(scored)}")
+}
+
+pub fn situation(active: IssueTime?, download: Download?) -> Text {
+  switches = "{download?.switches else 0}/{clubs.max_switches}"
+  "active={name_or_none(active)} download={name_or_none(download?.edition)} switches={switches}"
+}
+
+fn reason(choice: Choice) -> Text {
+  others = choice.compared.filter(scored => scored.route.edition != choice.edition)
+  runner_up = others.min_by(scored => scored.staleness) else {
+    // The newest edition is only left out of the comparison when the club can't switch to it.
+    if choice.edition != choice.newest { return "no switches are left" }
+    return "there is no other edition to choose"
+  }
+
+  chosen = choice.compared.first_where(scored => scored.route.edition == choice.edition)
+    else panic("the chosen edition was compared")
+  rival = editions.name(runner_up.route.edition)
+  if chosen.staleness < runner_up.staleness {
+    "the display lags {mean_lag(chosen)} on average, against {mean_lag(runner_up)} with {rival}"
+  } else if choice.verdict is :finish {
+    "it ties with {rival}, and saves a switch"
+  } else {
+    "it ties with {rival}, and is newer"
+  }
+}
+
+fn describe(scored: ScoredRoute) -> Text {
+  route = scored.route
+  times = "ready={span(route.ready_in)} newest_ready={span(route.newest_in)}"
+  "option {editions.name(route.edition)} missing={route.missing_bytes} {times} lag={mean_lag(scored)}"
+}
+
+fn mean_lag(scored: ScoredRoute) -> Text { span(scored.staleness.ceil_div(planner.window_seconds)) }
+
+fn name_or_none(issued: IssueTime?) -> Text { issued.map(it => editions.name(it)) else "none" }
+
+// Hours, minutes and seconds.
+fn span(seconds: Int) -> Text {
+  "{seconds / 3_600}:{(seconds / 60 % 60).zero_pad(2)}:{(seconds % 60).zero_pad(2)}"
+}

@@ -1,0 +1,23 @@
+const hour = 3_600
+
+fn at(hours: Int) -> Moment { Moment.from_seconds(hours * hour) }
+
+// Uploads a one-byte piece for each letter, and publishes them as an edition.
+fn State.publish_letters(edit self, issued_hour: Int, letters: Str) {
+  hashes = letters.char_list().map(letter => @put_piece("{letter}", at(issued_hour)))
+  @publish(issued_hour * hour, hashes, at(issued_hour))
+}
+
+test "a club's latest 1,000 decisions are kept, and another club's aren't disturbed" {
+  var state = State {}
+  state.publish_letters(0, "a")
+  _ = state.plan("reef", 1, at(0))
+  for issued_hour in 1..=1_002 {
+    state.publish_letters(issued_hour, "a")
+    _ = state.plan("bay", 1, at(issued_hour))
+  }
+
+  expect state.latest_decisions("bay", 2_000).map(decision => decision.at)
+    == List.filled_by(1_000, i => at(1_002 - i))
+  expect state.latest_decisions("reef", 2_000).size == 1
+}
