@@ -9,7 +9,7 @@ import tasks
 import server/config
 import server/listener
 import server/saved_state
-import ./state { database }
+import ./state { change, database }
 import ./talk
 
 data Options is cli.Cli {
@@ -24,6 +24,13 @@ fn read_accounts() -> talk.Accounts {
   talk.Accounts { operators, clubs }
 }
 
+fn sweep_regularly() {
+  while tasks.sleep(1m) is :woke {
+    // `change` logs a failure, and the next sweep does the same work.
+    change((state, now) => state.sweep(now)) catch _ {}
+  }
+}
+
 fn run_listener(address: net.Address, accounts: talk.Accounts) {
   has_listened = listener.serve(
     address.host,
@@ -32,6 +39,7 @@ fn run_listener(address: net.Address, accounts: talk.Accounts) {
     port => Console.line("listening on {address.line_with_port(port)}"),
     connection => talk.handle_connection(edit connection, accounts),
     talk.send_goodbye,
+    background: sweep_regularly,
   )
   if not has_listened { tasks.quit(1) }
 }

@@ -143,7 +143,7 @@ test "published editions survive a power failure" {
     publish(6, "aca")
     restart()
     expect send("operator", "EDITIONS")
-      == "OK 2\n{at(0)} pieces=2 bytes=2000\n{at(6)} pieces=3 bytes=3000"
+      == "OK 2\n{at(0)} pieces=2 bytes=2000 committed=0\n{at(6)} pieces=3 bytes=3000 committed=0"
   })
 }
 
@@ -154,7 +154,7 @@ test "an edition has to be whole, the newest so far, and not from the future" {
     expect send("operator", "PUBLISH {at(6)} {hash('a')}") == "ERR exists"
     expect send("operator", "PUBLISH {at(5)} {hash('a')}") == "ERR stale"
     expect send("operator", "PUBLISH 2207-01-01T00:00:00Z {hash('a')}") == "ERR future"
-    expect send("operator", "EDITIONS") == "OK 1\n{at(6)} pieces=1 bytes=1000"
+    expect send("operator", "EDITIONS") == "OK 1\n{at(6)} pieces=1 bytes=1000 committed=0"
   })
 }
 
@@ -303,5 +303,32 @@ test "the operator reads each choice and its figures, newest first, after a powe
     expect why("bay 1").starts_with("OK 4\n{at(0)} finish")
     expect why("reef") == "OK 0"
     expect send("operator", "CLUBS") == "OK 1\nbay active=none download={at(0)} switches=0/2 held=1"
+  })
+}
+
+// ## Deleting
+
+fn is_stored(hour: Int) -> Bool { send("operator", "EDITIONS").contains(at(hour)) }
+
+test "an old edition and its pieces stay until the last club that's committed to it lets go" {
+  with_server(() => {
+    publish(0, "ab")
+    for club in ["bay", "reef"] { _ = plan(club) }
+    for hour in 1..=9 { publish(hour, "ac") }
+    wait(90m, jumps: 5)
+    expect is_stored(0) and not is_stored(1) and is_stored(2)
+
+    report_pieces("bay", "ab")
+    expect activate("bay", 0) == "OK"
+    wait(2m)
+    expect send("operator", "EDITIONS").contains("{at(0)} pieces=2 bytes=2000 committed=1")
+    expect send("reef", "GET {hash('b')} 999") == "OK 1\nb"
+
+    expect plan("reef") == "OK {at(9)} skip"
+    wait(2m)
+    expect not is_stored(0)
+    expect send("reef", "GET {hash('b')}") == "ERR missing"
+    expect send("reef", "GET {hash('a')} 999") == "OK 1\na"
+    expect activate("bay", 0) == "ERR already"
   })
 }

@@ -60,7 +60,8 @@ pub fn respond(edit connection: listener.Connection, words: [Str]) {
 fn list_editions(state: State) -> Text {
   reply.listing(state.issue_times().map(issued => {
     manifest = state.edition(issued).manifest
-    "{editions.name(issued)} pieces={manifest.size} bytes={manifest.sum(piece => piece.size)}"
+    size = "pieces={manifest.size} bytes={manifest.sum(piece => piece.size)}"
+    "{editions.name(issued)} {size} committed={state.committed_clubs(issued)}"
   }))
 }
 

@@ -15,15 +15,42 @@ const editions_on_offer = 8
 
 const decisions_kept_per_club = 1_000
 
+// The operator has this long to publish an edition with a piece, after uploading it.
+const upload_grace = 1h
+
+// Other writers wait for a sweep, so the rest is left for the next one.
+const max_pieces_per_sweep = 10_000
+
 data StoredPiece { bytes: List<u8>, uploaded_at: Moment }
   where 1 <= bytes.size <= pieces.max_piece_size
 
 data StoredEdition { manifest: Manifest }
 
+data EditionIndexes { piece: store.Index<Hash> }
+
+EditionIndexes is store.Indexes<IssueTime, StoredEdition> {
+  fn add_keys(edit self, _issued: IssueTime, edition: StoredEdition) {
+    claim every hash: Hash {
+      @piece.has(hash)
+        == ((old @piece).has(hash) or any piece in edition.manifest { piece.hash == hash })
+    }
+
+    for piece in edition.manifest { @piece.add(piece.hash) }
+  }
+}
+
+data ClubIndexes { download: store.Index<IssueTime> }
+
+ClubIndexes is store.Indexes<Text, Club> {
+  fn add_keys(edit self, _name: Text, club: Club) {
+    if club.download is some(download) { @download.add(download.edition) }
+  }
+}
+
 pub type State {
   pieces: store.Table<Hash, StoredPiece> = store.Table(),
-  editions: store.Table<IssueTime, StoredEdition> = store.Table(),
-  clubs: store.Table<Text, Club> = store.Table(),
+  editions: store.Table<IssueTime, StoredEdition, store.InMemory, EditionIndexes> = store.Table(),
+  clubs: store.Table<Text, Club, store.InMemory, ClubIndexes> = store.Table(),
 
   // Each club's decisions are numbered from 1.
   decisions: store.Table<(Text, Int), Decision> = store.Table(),
@@ -51,8 +78,43 @@ pub State is saved_state.Stored {
     kept_switches_counted =
       tx.keeps_rule("a download is switched at most twice before it finishes", switches_are_counted)
     proved require kept_switches_counted
+
+    commitments_are_kept = after.editions.all_changes(
+      before.editions,
+      (issued, _, new_row) => new_row is not none or after.committed_clubs(issued) == 0,
+    )
+    kept_commitments =
+      tx.keeps_rule("an edition is never deleted under a club", commitments_are_kept)
+    proved require kept_commitments
+
+    pieces_are_kept = after.pieces.all_changes(
+      before.pieces,
+      (hash, _, new_row) => new_row is not none or not after.is_in_an_edition(hash),
+    )
+    kept_pieces = tx.keeps_rule("a piece is never deleted from an edition", pieces_are_kept)
+    proved require kept_pieces
+
+    if not tx.skips_proof {
+      proved require if before.can_serve_downloads() { after.can_serve_downloads() }
+    }
   }
 }
+
+// Every club's download is of a stored edition, and every stored edition has all of its pieces.
+spec fn State.can_serve_downloads(self) -> Bool {
+  (every name: Text {
+    if @clubs.row(name) is some(club) and club.download is some(download) {
+      @editions.row(download.edition) is not none
+    }
+  })
+    and every issued: IssueTime {
+      if @editions.row(issued) is some(edition) {
+        every piece in edition.manifest { @pieces.row(piece.hash) is not none }
+      }
+    }
+}
+
+pub proof fn new_state_can_serve_downloads() { claim State {}.can_serve_downloads() }
 
 // Tests each club that has changed. None may be removed, which would forget what it has activated.
 inline fn all_club_changes(before: State, after: State, rule: fn(Club, Club) -> Bool) -> Bool {
@@ -205,4 +267,45 @@ fn State.record(edit self, name: Str, decision: Decision) {
 // Newest first.
 pub fn State.latest_decisions(self, name: Str, count: Size) -> List<Decision> {
   @decisions.all().under(name).reversed().limit(count).values()
+}
+
+// ## Deleting
+
+pub fn State.committed_clubs(self, issued: IssueTime) -> Int {
+  @clubs.count_by(it => it.download, issued)
+}
+
+fn State.is_in_an_edition(self, hash: Hash) -> Bool { @editions.count_by(it => it.piece, hash) > 0 }
+
+pub fn State.sweep(edit self, now: Moment) {
+  @delete_old_editions()
+  @delete_unused_pieces(now)
+}
+
+// Deletes the editions that are no longer on offer, unless a club is committed to them.
+fn State.delete_old_editions(edit self) {
+  times = @issue_times()
+  for issued in times[..max(times.size - editions_on_offer, 0)] {
+    if @committed_clubs(issued) == 0 { @editions.remove(issued) }
+  }
+}
+
+fn State.delete_unused_pieces(edit self, now: Moment) {
+  claim identical(self, State { ..old self, pieces: @pieces })
+  claim every hash: Hash {
+    @pieces.row(hash) == (old @pieces).row(hash) or not @is_in_an_edition(hash)
+  }
+
+  var deleted = 0
+  for hash in @pieces.all().keys() {
+    invariant every other: Hash {
+      @pieces.row(other) == (old @pieces).row(other) or not @is_in_an_edition(other)
+    }
+
+    if @is_in_an_edition(hash) { continue }
+    if @pieces.read(hash, piece => now < piece.uploaded_at + upload_grace) == true { continue }
+    @pieces.remove(hash)
+    deleted += 1
+    if deleted == max_pieces_per_sweep { return }
+  }
 }

@@ -21,3 +21,21 @@ test "a club's latest 1,000 decisions are kept, and another club's aren't distur
     == List.filled_by(1_000, i => at(1_002 - i))
   expect state.latest_decisions("reef", 2_000).size == 1
 }
+
+test "a piece that's in no edition is kept for an hour after its latest upload" {
+  var state = State {}
+  hash = state.put_piece("a", at(0))
+  _ = state.put_piece("a", at(1))
+  state.sweep(at(2) - 1s)
+  expect state.pieces.has(hash)
+  state.sweep(at(2))
+  expect not state.pieces.has(hash)
+}
+
+test "a piece that comes twice in an edition is deleted with it" {
+  var state = State {}
+  state.publish_letters(0, "aa")
+  for issued_hour in 1..=8 { state.publish_letters(issued_hour, "b") }
+  state.sweep(at(8))
+  expect state.pieces.all().keys() == [pieces.hash_of("b")]
+}
