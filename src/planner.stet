@@ -63,6 +63,17 @@ pub fn choose(club: Club, offered: [Edition], speed: Speed) -> Choice? {
     }
   }
 
+  // Work is never abandoned for nothing: a download is only left for a strictly better score.
+  claim if result is some(choice)
+      and club.download is some(current)
+      and choice.edition != current.edition {
+    any best in choice.compared {
+      best.route.edition == choice.edition and every other in choice.compared {
+        if other.route.edition == current.edition { best.staleness < other.staleness }
+      }
+    }
+  }
+
   newest = try offered.last()
   allowed = offered.filter(edition => club.may_download(edition.issued))
   routes = allowed.map(edition => route_through(edition, newest, club.held, speed))

@@ -56,6 +56,8 @@ pub type State {
   decisions: store.Table<(Text, Int), Decision> = store.Table(),
 }
 
+pub fn State.new() -> State { State {} }
+
 pub State is store.Tables
 
 pub State is saved_state.Stored {
@@ -114,7 +116,7 @@ spec fn State.can_serve_downloads(self) -> Bool {
     }
 }
 
-pub proof fn new_state_can_serve_downloads() { claim State {}.can_serve_downloads() }
+pub proof fn new_state_can_serve_downloads() { claim State().can_serve_downloads() }
 
 // Tests each club that has changed. None may be removed, which would forget what it has activated.
 inline fn all_club_changes(before: State, after: State, rule: fn(Club, Club) -> Bool) -> Bool {

@@ -1,0 +1,160 @@
+// Compares the State with a slow, plain model of README.md, which calls none of the server's code.
+import ./pieces
+import ./rejection { Rejection }
+import ./state { State }
+
+// There are few pieces, so that editions overlap. At 1 byte a second, some outlast the window.
+table Part | size: Int {
+  wind     | 700
+  swell    | 3_000
+  tide     | 4_001
+  rain     | 9_000
+  chart    | 20_000
+}
+
+table Link | speed: Int {
+  crawling | 1
+  slow     | 3
+  fast     | 5_000
+}
+
+type Name = bay | reef
+type Gap = Int where 1 <= it <= 12  // In hours.
+
+type Step =
+  | publish(Gap, Part, Part, Part)
+  | publish_many(Part)  // Enough to take every earlier edition off offer.
+  | plan(Name, Link)
+  | got(Name, Part)
+  | lost(Name, Part)
+  | activate(Name)
+  | finish(Name)  // Fetch everything, and activate.
+  | sweep
+
+data Member { active: Int? = none, target: Int? = none, switches: Int = 0, held: Set<Part> = Set() }
+
+// `editions` is in the order of issue.
+data Model {
+  now: Int = 0,
+  editions: Map<Int, List<Part>> = Map(),
+  members: Map<Name, Member> = Map(),
+}
+
+fn Model.member(self, name: Name) -> Member { @members.get(name) else Member {} }
+
+fn Model.parts(self, issued: Int?) -> List<Part> { @editions.get(issued else -1) else [] }
+
+fn seconds_to_fetch(wanted: [Part], held: Set<Part>, speed: Int) -> Int {
+  bytes = Part.all.filter(part => wanted.has(part) and not held.has(part)).sum(part => part.size)
+  (bytes + speed - 1) / speed
+}
+
+// Tries each edition, and adds up the age of the displayed forecast one second at a time.
+fn Model.best_edition(self, member: Member, speed: Int) -> Int? {
+  recent = copy @editions.keys().last_items(8)
+  var options = List<Int>()
+  if member.target is some(target) { options.push(target) }
+  for issued in reverse recent {
+    if member.switches < 2 and issued > (member.target else member.active else -1) {
+      options.push(issued)
+    }
+  }
+
+  newest = try recent.last()
+  opens = try options.map(issued => seconds_to_fetch(@parts(issued), member.held, speed)).min()
+  shown = member.active else (min(recent[0], member.target else newest) - 86_400)
+  options.min_by(issued => {
+    first = seconds_to_fetch(@parts(issued), member.held, speed)
+    second = first + seconds_to_fetch(@parts(newest), Set.of(@parts(issued)), speed)
+    var total_age = 0
+    for t in opens..opens + 21_600 {
+      total_age += @now + t - if t >= second { newest } else if t >= first { issued } else { shown }
+    }
+
+    total_age
+  })
+}
+
+fn contents(part: Part) -> Text { "x".repeat(part.size) }
+
+const hashes: List<pieces.Hash> = Part.all.map(part => pieces.hash_of(contents(part)))
+
+fn is_accepted(request: fn() fails Rejection) -> Bool {
+  request() catch _ { return false }
+  true
+}
+
+fn take_step(edit state: State, edit model: Model, step: Step) {
+  now = Moment.from_seconds(model.now)
+  match step {
+    :publish(gap, a, b, c) => {
+      model.now += gap * 3_600
+      model.editions[model.now] = [a, b, c]
+      issued_at = Moment.from_seconds(model.now)
+      state.publish(
+        model.now,
+        [a, b, c].map(part => state.put_piece(contents(part), issued_at)),
+        issued_at,
+      )
+    }
+    :publish_many(part) => for _ in 0..8 {
+      take_step(edit state, edit model, :publish(1, part, :wind, :wind))
+    }
+    :plan(name, link) => {
+      if model.editions.is_empty() { return }
+      best = model.best_edition(model.member(name), link.speed)
+      expect state.plan(name.name, link.speed, now)?.edition == best
+      edit member = model.members.get_or_insert(name, Member {})
+      if member.target is not none and member.target != best { member.switches += 1 }
+      member.target = best
+    }
+    :got(name, part) => {
+      is_wanted = model.parts(model.member(name).target).has(part)
+      expect is_accepted(() => state.gain_piece(name.name, hashes[Int(part)])) == is_wanted
+      if is_wanted { model.members.get_or_insert(name, Member {}).held.add(part) }
+    }
+    :lost(name, part) => {
+      state.lose_piece(name.name, hashes[Int(part)])
+      model.members.get_or_insert(name, Member {}).held.swap_remove(part)
+    }
+    :activate(name) => for issued in model.editions.keys() {
+      member = model.member(name)
+      parts = model.parts(issued)
+      is_ready = member.target == issued and parts.all(part => member.held.has(part))
+      expect is_accepted(() => state.activate(name.name, issued)) == is_ready
+      if is_ready {
+        model.members[name] = Member { active: issued, held: Set.of(parts) }
+      }
+    }
+    :finish(name) => {
+      for part in Part.all { take_step(edit state, edit model, :got(name, part)) }
+      take_step(edit state, edit model, :activate(name))
+    }
+    :sweep => {
+      state.sweep(now + 1h)
+      recent = copy model.editions.keys().last_items(8)
+      targets = Name.all.map(name => model.member(name).target)
+      model.editions.retain((issued, _) => recent.has(issued) or targets.has(issued))
+      for part in Part.all {
+        is_needed = model.editions.any((_, parts) => parts.has(part))
+        expect is_accepted(() => { _ = state.piece_from(hashes[Int(part)], 0) }) == is_needed
+      }
+    }
+  }
+}
+
+test "the server agrees with the model" (steps: List<Step>) {
+  set_time_limit(120s)
+  var state = State(), model = Model {}
+  for step in steps {
+    take_step(edit state, edit model, step)
+    expect state.issue_times() == model.editions.keys()
+    for name in Name.all {
+      club = state.club(name.name)
+      member = model.member(name)
+      expect club.active == member.active and club.download?.edition == member.target
+      expect (club.download?.switches else 0) == member.switches
+      expect club.held == Set.of(member.held.map(part => hashes[Int(part)]))
+    }
+  }
+}
