@@ -1,4 +1,5 @@
 // These tests run the real main on a simulated network, disk and clock.
+import tasks
 import server/scenarios {
   checkpoint, power_loss, send_sigterm, start, set_disk_fault, wait, write_bytes,
 }
@@ -330,5 +331,85 @@ test "an old edition and its pieces stay until the last club that's committed to
     expect send("reef", "GET {hash('b')}") == "ERR missing"
     expect send("reef", "GET {hash('a')} 999") == "OK 1\na"
     expect activate("bay", 0) == "ERR already"
+  })
+}
+
+// ## Races and failures
+
+test "two connections of one club share its switches, and only one can activate" {
+  with_server(() => {
+    publish(0, "a")
+    _ = plan("bay")
+    publish(1, "b")
+    expect send("bay-again", "CLUB {token_of("bay")}") == "OK"
+    simulate(only: [], () => {
+      plans = tasks.map(["bay", "bay-again"], connection => plan(connection))
+      expect plans.sorted() == ["OK {at(1)} finish", "OK {at(1)} switch"]
+      expect send("operator", "CLUBS").contains("switches=1/2")
+
+      report_pieces("bay", "b")
+      activations = tasks.map(["bay", "bay-again"], connection => activate(connection, 1))
+      expect activations.sorted() == ["ERR already", "OK"]
+    })
+  })
+}
+
+test "an activation that races with a switch either comes first or is refused" {
+  with_server(() => {
+    publish(0, "a")
+    _ = plan("bay")
+    report_pieces("bay", "a")
+    expect activate("bay", 0) == "OK"
+    publish(1, "b")
+    _ = plan("bay")
+    report_pieces("bay", "b")
+
+    // The club already holds all of this edition, so it's worth leaving a finished download for.
+    publish(2, "a")
+    expect send("bay-again", "CLUB {token_of("bay")}") == "OK"
+    outcome = simulate(only: [], () => tasks.all(() => activate("bay", 1), () => plan("bay-again")))
+    expect outcome == ("OK", "OK {at(2)} start") or outcome == ("ERR unwanted", "OK {at(2)} switch")
+  })
+}
+
+// Signs in on a new connection, since a fault may have ended the old one.
+fn ask_afresh(name: Str, request: Str) -> Text {
+  role = if name == "operator" { "OPERATOR" } else { "CLUB" }
+  expect send("{name}-afresh", "{role} {token_of(name)}") == "OK"
+  reply = send("{name}-afresh", request)
+  scenarios.close("{name}-afresh")
+  reply
+}
+
+// This runs many times, each with a different fault: a crash, a power loss, a full disk or a failed
+// sync, at each write and sync in turn.
+test "whatever fails, a switch is saved with its count and its reason, or not at all" {
+  set_time_limit(120s)
+  with_server(() => {
+    publish(0, "a")
+    _ = plan("bay")
+    publish(1, "b")
+    reply = simulate(() => plan("bay"))
+
+    club = ask_afresh("operator", "CLUBS")
+    has_reason = ask_afresh("operator", "WHY bay").contains("{at(1)} switch, because")
+    was_saved = club == "OK 1\nbay active=none download={at(1)} switches=1/2 held=0" and has_reason
+    was_dropped =
+      club == "OK 1\nbay active=none download={at(0)} switches=0/2 held=0" and not has_reason
+    expect was_saved or (was_dropped and not reply.starts_with("OK"))
+  })
+}
+
+test "whatever fails, a confirmed activation is kept, and a retry tells the club where it stands" {
+  set_time_limit(120s)
+  with_server(() => {
+    publish(0, "a")
+    _ = plan("bay")
+    report_pieces("bay", "a")
+    reply = simulate(() => activate("bay", 0))
+
+    retry = ask_afresh("bay", "ACTIVATE {at(0)}")
+    expect retry == "ERR already" or (retry == "OK" and reply != "OK")
+    expect ask_afresh("bay", "PLAN 1") == "OK current"
   })
 }

@@ -39,3 +39,59 @@ test "a piece that comes twice in an edition is deleted with it" {
   state.sweep(at(8))
   expect state.pieces.all().keys() == [pieces.hash_of("b")]
 }
+
+// ## The rules refuse a bad change, which the commands never make
+
+// The bay club shows edition 1, and holds half of edition 2, which it's downloading.
+fn is_allowed(make_edit: fn(edit State) fails Rejection) -> Bool {
+  var before = State()
+  before.publish_letters(0, "a")
+  before.publish_letters(1, "a")
+  _ = before.plan("bay", 1, at(1))
+  before.gain_piece("bay", pieces.hash_of("a"))
+  before.activate("bay", 1 * hour)
+  before.publish_letters(2, "ab")
+  _ = before.plan("bay", 1, at(2))
+
+  var after = copy before, tx = saved_state.fake_tx("", at(2))
+  tx.skip_proof()
+  make_edit(edit after)
+  saved_state.run_rules(before, after, edit tx)
+  tx.broken_rule is none
+}
+
+fn downloading(issued_hour: Int) -> Club {
+  var club = Club()
+  club.commit_to(issued_hour * hour)
+  club
+}
+
+// A club that shows this edition, whatever its real pieces are.
+fn showing(issued_hour: Int) -> Club {
+  piece = Piece { hash: pieces.hash_of("a"), size: 1 }
+  edition = Edition { issued: issued_hour * hour, manifest: [piece] }
+  var club = downloading(issued_hour)
+  club.gain_piece(edition, piece.hash)
+  club.activate(edition)
+  club
+}
+
+test "the rules refuse a partial or older bundle, and a download that's dropped or not counted" {
+  expect is_allowed(state => state.gain_piece("bay", pieces.hash_of("b")))
+  expect not is_allowed(state => state.clubs.put("bay", showing(each(0, 1, 2))))
+  expect not is_allowed(state => state.clubs.remove("bay"))
+  expect not is_allowed(state => {
+    var club = showing(1)
+    club.commit_to(3 * hour)
+    state.clubs.put("bay", club)
+  })
+}
+
+test "the rules refuse to delete or alter what a club is downloading" {
+  expect is_allowed(state => state.editions.remove(0))
+  expect not is_allowed(state => state.editions.remove(2 * hour))
+  expect not is_allowed(state => state.pieces.remove(pieces.hash_of("b")))
+  expect not is_allowed(state => {
+    state.editions.put(2 * hour, StoredEdition { manifest: state.edition(0).manifest })
+  })
+}
