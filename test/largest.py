@@ -1,0 +1,130 @@
+#!/usr/bin/env python3
+"""Runs the built server on real sockets: the largest bundle, a kill, and many clubs at once.
+
+The test runner sets PROGRAM and PORT.
+"""
+import hashlib
+import os
+import socket
+import subprocess
+import time
+from concurrent.futures import ThreadPoolExecutor
+
+MAX_PIECES, MAX_PIECE_SIZE, CLUB_COUNT = 1000, 256 << 10, 100
+PORT = int(os.environ["PORT"])
+
+
+def token(name):
+    return f"{name}-0123456789abcdef"
+
+
+def edition(hour):
+    return f"2020-01-01T{hour:02}:00:00Z"
+
+
+def start_server():
+    clubs = ",".join(f"club{i}:{token(f'club{i}')}" for i in range(CLUB_COUNT))
+    env = dict(os.environ, OPERATORS=f"operator:{token('operator')}", CLUBS=clubs)
+    command = [os.environ["PROGRAM"], "--listen", f"127.0.0.1:{PORT}"]
+    server = subprocess.Popen(command, env=env, stdout=subprocess.PIPE)
+    assert server.stdout.readline().startswith(b"listening on")
+    return server
+
+
+class Caller:
+    def __init__(self, name):
+        self.socket = socket.create_connection(("127.0.0.1", PORT), timeout=60)
+        self.replies = self.socket.makefile("rb")
+        self.ask(f"{'OPERATOR' if name == 'operator' else 'CLUB'} {token(name)}")
+
+    def ask(self, request, body=b""):
+        """Returns the words after OK."""
+        self.socket.sendall(request.encode() + b"\n" + body)
+        words = self.replies.readline().decode().split()
+        assert words[:1] == ["OK"], (request[:80], words)
+        return words[1:]
+
+    def listing(self, request):
+        [count] = self.ask(request)
+        return [self.replies.readline().decode().split() for _ in range(int(count))]
+
+    def put(self, piece):
+        [name] = self.ask(f"PUT {len(piece)}", piece)
+        assert name == hashlib.sha256(piece).hexdigest()
+        return name
+
+    def publish(self, hour, names):
+        self.ask(f"PUBLISH {edition(hour)} {' '.join(names)}")
+
+    def fetch(self, hour, limit=MAX_PIECES):
+        """Fetches and checks the pieces that are needed, and returns how many there were."""
+        manifest = self.listing(f"MANIFEST {edition(hour)}")
+        needed = [name for name, _, status in manifest if status == "needed"][:limit]
+        for name in needed:
+            [size] = self.ask(f"GET {name}")
+            assert hashlib.sha256(self.replies.read(int(size))).hexdigest() == name
+            self.ask(f"GOT {name}")
+        return len(needed)
+
+
+def largest_piece(number):
+    return number.to_bytes(4, "big") * (MAX_PIECE_SIZE // 4)
+
+
+def begin_largest_bundle():
+    operator, club = Caller("operator"), Caller("club0")
+    names = [operator.put(largest_piece(i)) for i in range(MAX_PIECES)]
+    operator.publish(0, names)
+    assert club.ask("PLAN 1") == [edition(0), "start"]
+    assert club.fetch(0, limit=600) == 600
+
+    # Each of these changes one of the pieces that the club still needs.
+    for hour in range(1, 9):
+        names[-hour] = operator.put(largest_piece(MAX_PIECES + hour))
+        operator.publish(hour, names)
+
+
+def finish_largest_bundle():
+    operator, club = Caller("operator"), Caller("club0")
+    assert club.ask("PLAN 1000000000000") == [edition(8), "skip"]
+    assert club.fetch(8) == 400
+    club.ask(f"ACTIVATE {edition(8)}")
+    assert len(operator.listing("WHY club0 1")) == 2 + 9
+    assert len(operator.listing("EDITIONS")) >= 8
+
+
+def serve_many_clubs():
+    operator = Caller("operator")
+    operator.publish(9, [operator.put(bytes([i]) * 1000) for i in range(10)])
+
+    def catch_up(number):
+        club = Caller(f"club{number}")
+        assert club.ask("PLAN 500")[0] == edition(9)
+        assert club.fetch(9) == 10
+        club.ask(f"ACTIVATE {edition(9)}")
+
+    with ThreadPoolExecutor(CLUB_COUNT) as pool:
+        list(pool.map(catch_up, range(CLUB_COUNT)))
+    clubs = operator.listing("CLUBS")
+    assert [row[1] for row in clubs] == [f"active={edition(9)}"] * CLUB_COUNT
+
+
+def timed(step):
+    began = time.monotonic()
+    result = step()
+    print(f"{step.__name__}: {time.monotonic() - began:.1f} s")
+    return result
+
+
+server = start_server()
+try:
+    timed(begin_largest_bundle)
+    server.kill()
+    server.wait()
+    server = timed(start_server)
+    timed(finish_largest_bundle)
+    timed(serve_many_clubs)
+    server.terminate()
+    assert server.wait(timeout=30) == 0
+finally:
+    server.kill()
