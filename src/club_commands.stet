@@ -30,7 +30,7 @@ fn parse(words: [Str]) -> Command? {
 
 pub fn respond(edit connection: listener.Connection, club: Str, words: [Str]) {
   text = match parse(words) else fail Rejection.bad {
-    :plan(speed) => match change((state, now) => state.plan(club, speed, now)) {
+    :plan(speed) => match save_progress((state, now) => state.plan(club, speed, now)) {
       some(choice) => "OK {editions.name(choice.edition)} {choice.verdict.name}"
       none => "OK current"
     }
@@ -40,20 +40,28 @@ pub fn respond(edit connection: listener.Connection, club: Str, words: [Str]) {
       return connection.send(concat(["OK {bytes.size}\n", bytes]))
     }
     :got(hash) => {
-      change((state, _) => state.gain_piece(club, hash))
+      save_progress((state, _) => state.gain_piece(club, hash))
       "OK"
     }
     :lost(hash) => {
-      change((state, _) => state.lose_piece(club, hash))
+      save_progress((state, _) => state.lose_piece(club, hash))
       "OK"
     }
     :activate(issued) => {
-      change((state, _) => state.activate(club, issued))
+      save_progress((state, _) => state.activate(club, issued))
       "OK"
     }
   }
 
   connection.send("{text}\n")
+}
+
+// A club's changes are small, and its finishing is what frees old editions. So they go through even
+// when uploads have filled the server.
+fn save_progress<T: Copy + Owned>(
+  apply: pure fn(edit State, Moment) -> T fails Rejection uses nothing,
+) -> T fails Rejection {
+  change(apply, even_when_full: true)
 }
 
 fn list_manifest(state: State, club: Str, issued: IssueTime) -> Text {

@@ -149,8 +149,12 @@ pub const database = saved_state.Database<State>.new()
 // they're discarded.
 pub fn change<T: Copy + Owned>(
   apply: pure fn(edit State, Moment) -> T fails Rejection uses nothing,
+  even_when_full: Bool = false,
 ) -> T fails Rejection {
-  database.change(rules.no_caller(), (state, tx) => apply(edit state, tx.now)) catch e {
+  database.change(rules.no_caller(), (state, tx) => {
+    if even_when_full { tx.allow_when_full() }
+    apply(edit state, tx.now)
+  }) catch e {
     match e {
       Rejection(reason) => fail reason
       error.Error(failure) => {
@@ -286,6 +290,12 @@ pub fn State.sweep(edit self, now: Moment) {
 
 // Deletes the editions that are no longer on offer, unless a club is committed to them.
 fn State.delete_old_editions(edit self) {
+  claim identical(self, State { ..old self, editions: @editions })
+  claim every issued: IssueTime {
+    @editions.row(issued) == (old @editions).row(issued)
+      or (@editions.row(issued) is none and @committed_clubs(issued) == 0)
+  }
+
   times = @issue_times()
   for issued in times[..max(times.size - editions_on_offer, 0)] {
     if @committed_clubs(issued) == 0 { @editions.remove(issued) }

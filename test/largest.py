@@ -1,5 +1,5 @@
 #!/usr/bin/env python3
-"""Runs the built server on real sockets: the largest bundle, a kill, and many clubs at once.
+"""Runs the built server on real sockets: the largest bundle, a kill, many clubs and full memory.
 
 The test runner sets PROGRAM and PORT.
 """
@@ -22,10 +22,10 @@ def edition(hour):
     return f"2020-01-01T{hour:02}:00:00Z"
 
 
-def start_server():
+def start_server(folder="data", **settings):
     clubs = ",".join(f"club{i}:{token(f'club{i}')}" for i in range(CLUB_COUNT))
-    env = dict(os.environ, OPERATORS=f"operator:{token('operator')}", CLUBS=clubs)
-    command = [os.environ["PROGRAM"], "--listen", f"127.0.0.1:{PORT}"]
+    env = dict(os.environ, OPERATORS=f"operator:{token('operator')}", CLUBS=clubs, **settings)
+    command = [os.environ["PROGRAM"], "--listen", f"127.0.0.1:{PORT}", "--data", folder]
     server = subprocess.Popen(command, env=env, stdout=subprocess.PIPE)
     assert server.stdout.readline().startswith(b"listening on")
     return server
@@ -109,6 +109,23 @@ def serve_many_clubs():
     assert [row[1] for row in clubs] == [f"active={edition(9)}"] * CLUB_COUNT
 
 
+def finish_when_full():
+    operator = Caller("operator")
+    operator.publish(0, [operator.put(largest_piece(i)) for i in range(10)])
+    for number in range(10, MAX_PIECES):
+        operator.socket.sendall(f"PUT {MAX_PIECE_SIZE}\n".encode() + largest_piece(number))
+        reply = operator.replies.readline()
+        if not reply.startswith(b"OK"):
+            break
+    assert reply == b"ERR full\n"
+
+    for number in range(20):
+        club = Caller(f"club{number}")
+        assert club.ask("PLAN 500") == [edition(0), "start"]
+        assert club.fetch(0) == 10
+        club.ask(f"ACTIVATE {edition(0)}")
+
+
 def timed(step):
     began = time.monotonic()
     result = step()
@@ -126,5 +143,8 @@ try:
     timed(serve_many_clubs)
     server.terminate()
     assert server.wait(timeout=30) == 0
+
+    server = start_server("small", STET_MEMORY="128M")
+    timed(finish_when_full)
 finally:
     server.kill()
