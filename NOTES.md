@@ -22,3 +22,18 @@
    never asked for a piece that it already holds.
 6. The operator can read why each choice was made.
 7. What the server has confirmed survives a crash, and only the operator can publish.
+
+## Other rules that a user would notice
+- There's one series of editions, which all clubs share.
+- An edition whose issue time is in the future is refused, since it would make real ones stale.
+- A tie goes to the current download, and otherwise to the newer edition.
+- A blank display counts as a day older than the oldest edition on offer.
+- A speed is a whole number of bytes a second, from 1 to 10^12.
+- Each minute, the server deletes the editions that aren't among the eight newest and that no club
+  is committed to. Displaying an edition isn't a commitment to it.
+- A piece that's in no edition is deleted once an hour has passed since it was last uploaded.
+- A repeated `finish` is only recorded for WHY if an edition has been published since the last
+  record. Each club's latest 1,000 records are kept.
+- When memory is full, PUT and PUBLISH get `ERR full`, and clubs can still finish.
+- A caller has a minute to sign in, and is then disconnected after two hours of silence.
+- The server won't start if a club and an operator have the same token.
