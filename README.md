@@ -79,7 +79,7 @@ be behind the newest edition on average. Times are hours, minutes and seconds.
 ## What's proved
 Of every change that the server saves:
 - A club only activates an edition that's newer than its last, and only when it's recorded as
-  holding every piece. A published edition never changes.
+  holding every piece. A stored edition's list of pieces is never edited.
 - A download is switched at most twice, and only ends by being activated.
 - While a club is committed to an edition, that edition and all its pieces are stored.
 
