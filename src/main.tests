@@ -307,6 +307,49 @@ test "the operator reads each choice and its figures, newest first, after a powe
   })
 }
 
+// ## Catching up
+
+// The pieces of editions 0 to 8, which are issued six hours apart. Each changes half of the bundle.
+const series: List<Text> = ["ab", "cb", "cd", "ed", "ef", "gf", "gh", "ih", "ij"]
+
+fn issue(number: Int) -> Text {
+  "2027-01-0{1 + number / 4}T{(number % 4 * 6).zero_pad(2)}:00:00Z"
+}
+
+// This takes 12 hours at 5 bytes a second.
+fn large_piece(letter: Char) -> Text { "{letter}".repeat(216_000) }
+
+fn publish_series(first: Int, last: Int) {
+  for number in first..=last {
+    contents = series[number].char_list().map(letter => large_piece(letter))
+    for each in contents { expect put(each) == "OK {hash_of(each)}" }
+    hashes = contents.map(each => hash_of(each))
+    expect send("operator", "PUBLISH {issue(number)} {hashes.join(" ")}") == "OK"
+  }
+}
+
+fn report_large_piece(letter: Char) {
+  expect send("bay", "GOT {hash_of(large_piece(letter))}") == "OK"
+}
+
+// The bay club shows edition 0, and the later ones up to `newest` have been published since.
+fn with_club_behind(newest: Int, scenario: fn()) {
+  with_server(() => {
+    publish_series(0, 0)
+    _ = plan("bay")
+    for letter in series[0].chars { report_large_piece(letter) }
+    expect send("bay", "ACTIVATE {issue(0)}") == "OK"
+    publish_series(1, newest)
+    scenario()
+  })
+}
+
+test "a slow club that's eight editions behind goes straight to the newest" {
+  with_club_behind(8, () => {
+    expect send("bay", "PLAN 5") == "OK 2027-01-03T00:00:00Z skip"
+  })
+}
+
 // ## Deleting
 
 fn is_stored(hour: Int) -> Bool { send("operator", "EDITIONS").contains(at(hour)) }
