@@ -74,6 +74,19 @@ pub fn choose(club: Club, offered: [Edition], speed: Speed) -> Choice? {
     }
   }
 
+  // A detour never costs a club: by the time that it has the newest edition, its display has lagged
+  // no more in total than if it had gone straight there.
+  claim if result is some(choice)
+      and club.active is some(shown)
+      and offered.last() is some(newest)
+      and club.may_download(newest.issued) {
+    any chosen in choice.compared {
+      chosen.route.edition == choice.edition
+        and total_lag(chosen.route, shown, newest.issued)
+          <= (newest.issued - shown) * newest.bytes_missing_from(club.held).ceil_div(speed)
+    }
+  }
+
   newest = try offered.last()
   allowed = offered.filter(edition => club.may_download(edition.issued))
   routes = allowed.map(edition => route_through(edition, newest, club.held, speed))
@@ -97,6 +110,11 @@ pub fn choose(club: Club, offered: [Edition], speed: Speed) -> Choice? {
     window_opens_in: opens_in,
     compared,
   }
+}
+
+// The display's lag behind the newest edition, added up from the decision to the route's end.
+spec fn total_lag(route: Route, shown: Int, newest: Int) -> Int {
+  (newest - shown) * route.ready_in + (newest - route.edition) * (route.newest_in - route.ready_in)
 }
 
 fn route_through(edition: Edition, newest: Edition, held: Set<Hash>, speed: Speed) -> Route {

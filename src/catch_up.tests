@@ -1,0 +1,114 @@
+// Follows the server's advice until a club is up to date, and adds up how far its display really
+// lagged. This knows nothing of the planner's window or its scores.
+import ./editions { IssueTime }
+import ./pieces { Hash }
+import ./state { State }
+
+// A piece takes from ten seconds to most of a day. Each speed divides each size, so that nothing
+// is rounded and the totals can be compared exactly.
+table Part | size: Int {
+  wind     | 600
+  swell    | 3_000
+  tide     | 9_000
+  rain     | 21_000
+  chart    | 24_000
+  radar    | 45_000
+  clouds   | 60_000
+}
+
+table Link | speed: Int {
+  crawling | 1
+  slow     | 3
+  fast     | 60
+}
+
+type Gap = Int where 1 <= it <= 12  // In hours.
+type Bundle = (Part, Part, Part)
+type Advances = Int where 0 <= it <= 3
+
+// An edition is published, and then the club may ask what to do, and may get some way with it.
+data Round { gap: Gap, bundle: Bundle, plans_at: Link?, advances: Advances }
+
+fn contents(part: Part) -> Text { "x".repeat(part.size) }
+
+const hashes: List<Hash> = Part.all.map(part => pieces.hash_of(contents(part)))
+const now = Moment.from_seconds(1_800_000_000)
+
+fn publish(edit state: State, issued: IssueTime, bundle: Bundle) {
+  state.publish(issued, [bundle.0, bundle.1, bundle.2].map(part => hashes[Int(part)]), now)
+}
+
+fn needed(state: State, issued: IssueTime) -> List<Part> {
+  wanted = state.edition(issued).manifest.map(piece => piece.hash)
+  held = state.club("bay").held
+  Part.all.filter(part => wanted.has(hashes[Int(part)]) and not held.has(hashes[Int(part)]))
+}
+
+// Fetches one piece of the club's download, or activates it if it's whole. Returns the bytes moved.
+fn advance(edit state: State) -> Int {
+  download = state.club("bay").download else return 0
+  part = needed(state, download.edition).first() else {
+    state.activate("bay", download.edition)
+    return 0
+  }
+
+  state.gain_piece("bay", hashes[Int(part)])
+  part.size
+}
+
+fn current_lag(state: State, newest: IssueTime) -> Int {
+  newest - (state.club("bay").active else panic("nothing is displayed"))
+}
+
+// The display's lag, added up over each second until the club is up to date.
+fn lag_as_told(edit state: State, newest: IssueTime, link: Link, asks_often: Bool) -> Int {
+  var total = 0
+  while current_lag(state, newest) > 0 {
+    if asks_often or state.club("bay").download is none { _ = state.plan("bay", link.speed, now) }
+    lag = current_lag(state, newest)
+    total += lag * (advance(edit state) / link.speed)
+  }
+
+  total
+}
+
+// Supposes that nothing more is published.
+fn expect_no_worse_than_straight(
+  take state: State,
+  newest: IssueTime,
+  link: Link,
+  asks_often: Bool,
+) {
+  // A club with no switches left has to finish, so it's judged from then on.
+  while not state.club("bay").may_download(newest) and current_lag(state, newest) > 0 {
+    _ = advance(edit state)
+  }
+
+  seconds_to_newest = needed(state, newest).sum(part => part.size) / link.speed
+  lag_going_straight = current_lag(state, newest) * seconds_to_newest
+  _ = state.plan("bay", link.speed, now)
+  expect lag_as_told(edit state, newest, link, asks_often) <= lag_going_straight
+}
+
+test "a club that follows the advice lags no more than by going straight to the newest edition" (
+  first: Bundle,
+  rounds: [Round; 10],
+  asks_often: Bool,
+) {
+  set_time_limit(120s)
+  var state = State(), newest = 0
+  for part in Part.all { _ = state.put_piece(contents(part), now) }
+  publish(edit state, newest, first)
+  _ = state.plan("bay", 1, now)
+  while state.club("bay").active is none { _ = advance(edit state) }
+
+  for round in rounds {
+    newest += round.gap * 3_600
+    publish(edit state, newest, round.bundle)
+    if round.plans_at is some(link) { _ = state.plan("bay", link.speed, now) }
+    for _ in 0..round.advances { _ = advance(edit state) }
+    for link in Link.all {
+      expect_no_worse_than_straight(copy state, newest, link, asks_often)
+    }
+  }
+}
