@@ -5,11 +5,11 @@
   already published. A club is never told to sit idle for an edition that might come.
 - **Should the server guess at editions to come?** It only compares the ones that exist. That costs
   most when small changes come far faster than a bundle downloads. In the worst simulated month,
-  the forecast was 17% older than if the club had switched whenever it could.
+  the forecast was 13% older than if the club had switched whenever it could.
 - **Who measures the speed?** The club does, and sends it whenever it asks what to do. Socket
   buffers and outages hide the real speed from the server.
 - **How many switches, and how many hours?** The spec gives no numbers. Here they're two switches,
-  and six hours.
+  and at least six hours.
 - **Does a commitment ever lapse?** The spec says that an edition is never deleted under a caller,
   so it doesn't. A club that vanishes partway through a download keeps that one edition stored.
 
@@ -20,8 +20,12 @@
 4. An edition and its pieces are never deleted while a club is committed to it.
 5. Of the choices that a club has, it's given the one that keeps its forecast freshest, and it's
    never asked for a piece that it already holds.
-6. The operator can read why each choice was made.
+6. The operator can read why each choice was made. The figures in WHY are the ones that the choice
+   was made by.
 7. What the server has confirmed survives a crash, and only the operator can publish.
+8. If nothing more is published and its speed holds, a club that shows a forecast and does as it's
+   told lags no more in total, rounding apart, than by going straight to the newest edition, where
+   that's allowed.
 
 ## Other rules that a user would notice
 - There's one series of editions, which all clubs share.

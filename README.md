@@ -64,7 +64,9 @@ through, and `ERR exists` that a PUBLISH did.
 The options are the club's current download, and those of the eight newest editions that are newer
 still. After two switches, only the current download is left. For each option the server works out
 when the club could activate it, and when it could then have the newest edition. It picks the one
-whose display would be freshest on average, over the six hours from the earliest activation.
+whose display would be freshest on average, over one window that all the options share. The window
+opens at the earliest activation. It closes six hours later, or when the last option would have the
+newest edition, whichever is later.
 
 | Choice | Means |
 |-|-|
@@ -92,7 +94,7 @@ Of the functions that decide:
 - Finding the editions to offer, working out their scores, reusing pieces, and deleting what's no
   longer needed. These are compared with a plain model, in src/model.tests.
 - That the choices keep a forecast fresh. In 27 simulated months, planning did better overall than
-  always finishing or always switching, and at least as well as both in 23 (src/season.tests).
+  always finishing or always switching, and at least as well as both in 24 (src/season.tests).
 - The recorded reasons, signing in, the protocol, races, and surviving crashes (src/main.tests).
 - The largest bundle, a hundred clubs at once, and full memory (test/largest.py).
 

@@ -3,7 +3,7 @@ import ./pieces
 import ./rejection { Rejection }
 import ./state { State }
 
-// There are few pieces, so that editions overlap. At 1 byte a second, some outlast the window.
+// There are few pieces, so that editions overlap. At 1 byte a second, some take over six hours.
 table Part | size: Int {
   wind     | 700
   swell    | 3_000
@@ -49,6 +49,12 @@ fn seconds_to_fetch(wanted: [Part], held: Set<Part>, speed: Int) -> Int {
   (bytes + speed - 1) / speed
 }
 
+// When the member could activate this edition, and when it could then activate the newest.
+fn Model.activation_times(self, member: Member, issued: Int, speed: Int) -> (Int, Int) {
+  first = seconds_to_fetch(@parts(issued), member.held, speed)
+  (first, first + seconds_to_fetch(@parts(@editions.keys().last()), Set.of(@parts(issued)), speed))
+}
+
 // Tries each edition, and adds up the age of the displayed forecast one second at a time.
 fn Model.best_edition(self, member: Member, speed: Int) -> Int? {
   recent = copy @editions.keys().last_items(8)
@@ -62,12 +68,16 @@ fn Model.best_edition(self, member: Member, speed: Int) -> Int? {
 
   newest = try recent.last()
   opens = try options.map(issued => seconds_to_fetch(@parts(issued), member.held, speed)).min()
+  var closes = opens + 21_600
+  for issued in options {
+    closes = max(closes, @activation_times(member, issued, speed).1)
+  }
+
   shown = member.active else (min(recent[0], member.target else newest) - 86_400)
   options.min_by(issued => {
-    first = seconds_to_fetch(@parts(issued), member.held, speed)
-    second = first + seconds_to_fetch(@parts(newest), Set.of(@parts(issued)), speed)
+    (first, second) = @activation_times(member, issued, speed)
     var total_age = 0
-    for t in opens..opens + 21_600 {
+    for t in opens..closes {
       total_age += @now + t - if t >= second { newest } else if t >= first { issued } else { shown }
     }
 

@@ -8,8 +8,9 @@ import ./editions { Edition, IssueTime }
 import ./pieces { Hash }
 
 // The window opens when the quickest route can first activate. Every route shows the same forecast
-// until then, and on a very slow link a window that opened now would close before any differed.
-pub const window_seconds = 6 * 3_600
+// until then. It stays open for at least this long, and until every route has reached the newest
+// edition, so that none of a route's lag falls beyond it.
+const min_window_seconds = 6 * 3_600
 
 // A display with nothing on it counts as this much older than the oldest edition on offer.
 const blank_penalty_seconds = 24 * 3_600
@@ -37,6 +38,9 @@ pub data Choice {
   edition: IssueTime,
   newest: IssueTime,
   window_opens_in: Size,
+
+  // The default is for saved choices that lack this field, which were all judged over six hours.
+  window_seconds: Size = 21_600,
   compared: List<ScoredRoute>,
 }
 
@@ -91,6 +95,7 @@ pub fn choose(club: Club, offered: [Edition], speed: Speed) -> Choice? {
   allowed = offered.filter(edition => club.may_download(edition.issued))
   routes = allowed.map(edition => route_through(edition, newest, club.held, speed))
   opens_in = try routes.map(route => route.ready_in).min()
+  closes_in = max(opens_in + min_window_seconds, try routes.map(route => route.newest_in).max())
   shown = if club.active is some(issued) {
     Int(issued)
   } else {
@@ -102,12 +107,27 @@ pub fn choose(club: Club, offered: [Edition], speed: Speed) -> Choice? {
     staleness: staleness(route, shown, newest.issued, opens_in),
   })
 
-  edition = (try least_stale(compared, club.download?.edition)).route.edition
+  winner = try least_stale(compared, club.download?.edition)
+  edition = winner.route.edition
+
+  // Each score is the route's total lag, less the part before the window, which they all share.
+  prove every scored in compared {
+    total_lag(scored.route, shown, newest.issued)
+      == scored.staleness + (newest.issued - shown) * opens_in
+  }
+
+  spec straight = route_through(newest, newest, club.held, speed)
+  prove if club.may_download(newest.issued) { routes.has(straight) }
+  prove if club.may_download(newest.issued) {
+    total_lag(winner.route, shown, newest.issued) <= total_lag(straight, shown, newest.issued)
+  }
+
   Choice {
     verdict: verdict(club, routes, edition),
     edition,
     newest: newest.issued,
     window_opens_in: opens_in,
+    window_seconds: closes_in - opens_in,
     compared,
   }
 }
@@ -132,13 +152,11 @@ fn route_through(edition: Edition, newest: Edition, held: Set<Hash>, speed: Spee
 }
 
 // Adds up, over each second of the window, how much older the displayed forecast is than the
-// newest.
+// newest. Nothing is added once the route has reached the newest, which is before the window
+// closes.
 fn staleness(route: Route, shown: Int, newest: IssueTime, opens_in: Size) -> Int {
-  closes_in = opens_in + window_seconds
-  first_change = min(route.ready_in, closes_in)
-  second_change = min(route.newest_in, closes_in)
-  (newest - shown) * (first_change - opens_in)
-    + (newest - route.edition) * (second_change - first_change)
+  (newest - shown) * (route.ready_in - opens_in)
+    + (newest - route.edition) * (route.newest_in - route.ready_in)
 }
 
 // A tie goes to the current download, which saves a switch, and otherwise to the newer edition.

@@ -42,11 +42,11 @@ test "shared pieces make a switch worthwhile" {
   expect decide(club, [edition(6, "efgh"), edition(12, "efgi")]) == "switch 12"
 }
 
-test "a slow club takes a cheap edition that a fast club skips" {
+test "an older edition is only taken if it's cheap enough to repay the delay, at any speed" {
   offered = [edition(6, "abcdefghijklmnop"), edition(12, "ABCDEFGHIJKLMNOP")]
-  var club = showing(0, "abcdefg")
-  expect decide(club, offered, speed: 10) == "start 6"
-  expect decide(club, offered, speed: 1_000) == "skip 12"
+  speed = each(10, 1_000)
+  expect decide(showing(0, "abcdefg"), offered, speed) == "skip 12"
+  expect decide(showing(0, "abcdefghi"), offered, speed) == "start 6"
 }
 
 test "an edition is skipped in the middle of a download" {

@@ -20,7 +20,7 @@ pub fn explain(decision: Decision) -> List<Text> {
   [
     "at {at}: {editions.name(choice.edition)} {choice.verdict.name}, because {reason(choice)}",
     "  {situation(decision.active, decision.download)} speed={decision.speed} window_opens={opens_in}",
-  ] + choice.compared.map(scored => "  {describe(scored)}")
+  ] + choice.compared.map(scored => "  {describe(choice, scored)}")
 }
 
 pub fn situation(active: IssueTime?, download: Download?) -> Text {
@@ -40,7 +40,8 @@ fn reason(choice: Choice) -> Text {
     else panic("the chosen edition was compared")
   rival = editions.name(runner_up.route.edition)
   if chosen.staleness < runner_up.staleness {
-    "the display lags {mean_lag(chosen)} on average, against {mean_lag(runner_up)} with {rival}"
+    lag = mean_lag(choice, chosen)
+    "the display lags {lag} on average, against {mean_lag(choice, runner_up)} with {rival}"
   } else if choice.verdict is :finish {
     "it ties with {rival}, and saves a switch"
   } else {
@@ -48,13 +49,16 @@ fn reason(choice: Choice) -> Text {
   }
 }
 
-fn describe(scored: ScoredRoute) -> Text {
+fn describe(choice: Choice, scored: ScoredRoute) -> Text {
   route = scored.route
   times = "ready={span(route.ready_in)} newest_ready={span(route.newest_in)}"
-  "option {editions.name(route.edition)} missing={route.missing_bytes} {times} lag={mean_lag(scored)}"
+  lag = mean_lag(choice, scored)
+  "option {editions.name(route.edition)} missing={route.missing_bytes} {times} lag={lag}"
 }
 
-fn mean_lag(scored: ScoredRoute) -> Text { span(scored.staleness.ceil_div(planner.window_seconds)) }
+fn mean_lag(choice: Choice, scored: ScoredRoute) -> Text {
+  span(scored.staleness.ceil_div(choice.window_seconds))
+}
 
 fn name_or_none(issued: IssueTime?) -> Text { issued.map(it => editions.name(it)) else "none" }
 

@@ -7,10 +7,17 @@ expect span(100 * 3_600 + 61) == "100:01:01"
 fn reason_for(verdict: Verdict, edition: IssueTime, lags: [Int]) -> Text {
   compared = List.filled_by(lags.size, i => ScoredRoute {
     route: Route { edition: i, missing_bytes: 0, ready_in: 0, newest_in: 0 },
-    staleness: lags[i] * planner.window_seconds,
+    staleness: lags[i] * 21_600,
   })
 
-  reason(Choice { verdict, edition, newest: 1, window_opens_in: 0, compared })
+  reason(Choice {
+    verdict,
+    edition,
+    newest: 1,
+    window_opens_in: 0,
+    window_seconds: 21_600,
+    compared,
+  })
 }
 
 test "the reason names what settled the choice" {

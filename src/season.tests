@@ -82,11 +82,11 @@ test "over many kinds of season, planning beats always finishing and always swit
 
   planned = seasons.sum(ages => ages[0])
   expect planned < seasons.sum(ages => ages[1]) and planned < seasons.sum(ages => ages[2])
-  expect seasons.count(ages => ages[0] <= min(ages[1], ages[2])) == 23
+  expect seasons.count(ages => ages[0] <= min(ages[1], ages[2])) == 24
 }
 
 // This is the worst of those seasons, and NOTES.md mentions it. A bundle takes ten hours and a
 // little of it changes every hour, so a switch also shortens downloads that the planner can't see.
 test "planning loses when small changes come much faster than a bundle downloads" {
-  expect mean_ages(season(60, 6, 20)) == [607, 585, 520]
+  expect mean_ages(season(60, 6, 20)) == [588, 585, 520]
 }
