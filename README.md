@@ -75,8 +75,9 @@ newest edition, whichever is later.
 | `switch` | Leave the current download for the next edition |
 | `skip` | Pass over the next edition, and download the later one that's named. During a download, this counts as a switch |
 
-WHY gives each option's missing bytes, its times, and its `lag`, which is how far the display would
-be behind the newest edition on average. Times are hours, minutes and seconds.
+WHY gives `window_opens` and `window_closes`, and then each option's missing bytes, its times, and
+its `lag`. That's how far the display would be behind the newest edition, averaged over the window
+and rounded up to a second. Times are hours, minutes and seconds, counted from the decision.
 
 ## What's proved
 Of every change that the server saves:

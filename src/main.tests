@@ -294,11 +294,11 @@ test "the operator reads each choice and its figures, newest first, after a powe
     expect why("bay") == """
       OK 7
       {at(0)} finish, because the display lags 0:05:34 on average, against 1:09:27 with {at(1)}
-        active=none download={at(0)} switches=0/2 speed=1 window_opens=0:16:40
+        active=none download={at(0)} switches=0/2 speed=1 window_opens=0:16:40 window_closes=6:16:40
         option {at(0)} missing=1000 ready=0:16:40 newest_ready=0:50:00 lag=0:05:34
         option {at(1)} missing=2000 ready=0:33:20 newest_ready=0:33:20 lag=1:09:27
       {at(0)} start, because there is no other edition to choose
-        active=none download=none switches=0/2 speed=1 window_opens=0:33:20
+        active=none download=none switches=0/2 speed=1 window_opens=0:33:20 window_closes=6:33:20
         option {at(0)} missing=2000 ready=0:33:20 newest_ready=0:33:20 lag=0:00:00
       """
     expect why("bay 1").starts_with("OK 4\n{at(0)} finish")
@@ -344,9 +344,61 @@ fn with_club_behind(newest: Int, scenario: fn()) {
   })
 }
 
+// The window of the bay club's latest choice, and each option's lag, oldest edition first.
+fn latest_figures() -> (Text, Text) {
+  lines = why("bay 1").lines().map(line => line.words().list())
+  window = lines[2].last_items(2).join(" ")
+  (window, lines[3..].map(words => words[words.size - 1].trim_prefix("lag=")).join(" "))
+}
+
 test "a slow club that's eight editions behind goes straight to the newest" {
   with_club_behind(8, () => {
     expect send("bay", "PLAN 5") == "OK 2027-01-03T00:00:00Z skip"
+    restart()
+    (window, lags) = latest_figures()
+    expect window == "window_opens=12:00:00 window_closes=48:00:00"
+    expect lags == "28:00:00 40:00:00 36:00:00 32:00:00 28:00:00 24:00:00 18:00:00 16:00:00"
+    expect why("bay 1").contains("because the display lags 16:00:00 on average, against 18:00:00")
+  })
+}
+
+test "a slow club that's two editions behind still takes the cheap step" {
+  with_club_behind(2, () => {
+    expect send("bay", "PLAN 5") == "OK 2027-01-01T06:00:00Z start"
+    expect latest_figures() == ("window_opens=12:00:00 window_closes=24:00:00", "6:00:00 12:00:00")
+  })
+}
+
+test "a slow club leaves an old edition that it has fetched nothing of" {
+  with_club_behind(1, () => {
+    expect send("bay", "PLAN 5") == "OK 2027-01-01T06:00:00Z start"
+    publish_series(2, 8)
+    expect send("bay", "PLAN 5") == "OK 2027-01-03T00:00:00Z skip"
+    expect send("operator", "CLUBS").contains("switches=1/2")
+  })
+}
+
+test "a slow club activates an old edition that it holds, and then goes straight to the newest" {
+  with_club_behind(1, () => {
+    expect send("bay", "PLAN 5") == "OK 2027-01-01T06:00:00Z start"
+    report_large_piece('c')
+    publish_series(2, 8)
+    expect send("bay", "PLAN 5") == "OK 2027-01-01T06:00:00Z finish"
+    (window, lags) = latest_figures()
+    expect window == "window_opens=0:00:00 window_closes=48:00:00"
+    expect lags.starts_with("21:00:00 ") and lags.ends_with(" 24:00:00")
+
+    expect send("bay", "ACTIVATE {issue(1)}") == "OK"
+    expect send("bay", "PLAN 5") == "OK 2027-01-03T00:00:00Z skip"
+  })
+}
+
+test "a fast club is judged over six hours" {
+  with_club_behind(8, () => {
+    expect send("bay", "PLAN 1000") == "OK 2027-01-03T00:00:00Z skip"
+    (window, lags) = latest_figures()
+    expect window == "window_opens=0:03:36 window_closes=6:03:36"
+    expect lags.starts_with("0:50:24 ") and lags.ends_with(" 0:28:48")
   })
 }
 

@@ -16,10 +16,11 @@ pub data Decision {
 pub fn explain(decision: Decision) -> List<Text> {
   choice = decision.choice
   at = time.Timestamp.of(decision.at.round_down(1s))
-  opens_in = span(choice.window_opens_in)
+  closes_in = choice.window_opens_in + choice.window_seconds
+  window = "window_opens={span(choice.window_opens_in)} window_closes={span(closes_in)}"
   [
     "at {at}: {editions.name(choice.edition)} {choice.verdict.name}, because {reason(choice)}",
-    "  {situation(decision.active, decision.download)} speed={decision.speed} window_opens={opens_in}",
+    "  {situation(decision.active, decision.download)} speed={decision.speed} {window}",
   ] + choice.compared.map(scored => "  {describe(choice, scored)}")
 }
 
