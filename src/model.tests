@@ -1,5 +1,7 @@
 // Compares the State with a slow, plain model of README.md, which calls none of the server's code.
 import ./pieces
+import ./planner { Choice }
+import ./reasons { Decision }
 import ./rejection { Rejection }
 import ./state { State }
 
@@ -55,8 +57,13 @@ fn Model.activation_times(self, member: Member, issued: Int, speed: Int) -> (Int
   (first, first + seconds_to_fetch(@parts(@editions.keys().last()), Set.of(@parts(issued)), speed))
 }
 
-// Tries each edition, and adds up the age of the displayed forecast one second at a time.
-fn Model.best_edition(self, member: Member, speed: Int) -> Int? {
+data Option { issued: Int, total_lag: Int }
+
+// Of two options that tie, the preferred one comes first.
+data Comparison { opens: Int, closes: Int, options: List<Option> }
+
+// Tries each edition, and adds up the lag of the displayed forecast one second at a time.
+fn Model.compare(self, member: Member, speed: Int) -> Comparison? {
   recent = copy @editions.keys().last_items(8)
   var options = List<Int>()
   if member.target is some(target) { options.push(target) }
@@ -74,15 +81,36 @@ fn Model.best_edition(self, member: Member, speed: Int) -> Int? {
   }
 
   shown = member.active else (min(recent[0], member.target else newest) - 86_400)
-  options.min_by(issued => {
+  judged = options.map(issued => {
     (first, second) = @activation_times(member, issued, speed)
-    var total_age = 0
+    var total_lag = 0
     for t in opens..closes {
-      total_age += @now + t - if t >= second { newest } else if t >= first { issued } else { shown }
+      total_lag += newest - if t >= second { newest } else if t >= first { issued } else { shown }
     }
 
-    total_age
+    Option { issued, total_lag }
   })
+
+  Comparison { opens, closes, options: judged }
+}
+
+fn clock(seconds: Int) -> Text {
+  "{seconds / 3_600}:{(seconds % 3_600 / 60).zero_pad(2)}:{(seconds % 60).zero_pad(2)}"
+}
+
+// WHY's window and lags have to be the ones that the model chose by.
+fn expect_figures(choice: Choice, speed: Int, model: Comparison) {
+  at = Moment.from_seconds(0)
+  lines = reasons.explain(Decision { at, speed, active: none, download: none, choice })
+  expect lines[1].ends_with(
+    " window_opens={clock(model.opens)} window_closes={clock(model.closes)}"
+  )
+  expect lines.size == 2 + model.options.size
+
+  length = model.closes - model.opens
+  for i, option in model.options.sorted_by(each => each.issued) {
+    expect lines[2 + i].ends_with(" lag={clock((option.total_lag + length - 1) / length)}")
+  }
 }
 
 fn contents(part: Part) -> Text { "x".repeat(part.size) }
@@ -112,8 +140,14 @@ fn take_step(edit state: State, edit model: Model, step: Step) {
     }
     :plan(name, link) => {
       if model.editions.is_empty() { return }
-      best = model.best_edition(model.member(name), link.speed)
-      expect state.plan(name.name, link.speed, now)?.edition == best
+      comparison = model.compare(model.member(name), link.speed)
+      best = comparison?.options.min_by(option => option.total_lag)?.issued
+      choice = state.plan(name.name, link.speed, now)
+      expect choice?.edition == best
+      if choice is some(made) and comparison is some(figures) {
+        expect_figures(made, link.speed, figures)
+      }
+
       edit member = model.members.get_or_insert(name, Member {})
       if member.target is not none and member.target != best { member.switches += 1 }
       member.target = best

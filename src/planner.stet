@@ -78,6 +78,16 @@ pub fn choose(club: Club, offered: [Edition], speed: Speed) -> Choice? {
     }
   }
 
+  // The window opens at the earliest activation. It closes six hours later, or when the last route
+  // reaches the newest edition, whichever is later.
+  claim if result is some(choice) {
+    opens = choice.window_opens_in
+    closes = opens + choice.window_seconds
+    choice.compared.map(scored => scored.route.ready_in).min() == opens
+      and choice.compared.map(scored => scored.route.newest_in).max() is some(latest)
+      and closes == max(opens + 6 * 3_600, latest)
+  }
+
   // A detour never costs a club: by the time that it has the newest edition, its display has lagged
   // no more in total than if it had gone straight there.
   claim if result is some(choice)

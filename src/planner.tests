@@ -81,6 +81,24 @@ test "downloads that take weeks are still compared" {
   expect decide(showing(0, "a"), offered, speed: 1) == "skip 12"
 }
 
+fn largest_edition(issued: IssueTime) -> Edition {
+  manifest = List.filled_by(editions.max_pieces, i => Piece {
+    hash: pieces.hash_of("{issued} {i}"),
+    size: pieces.max_piece_size,
+  })
+
+  Edition { issued, manifest }
+}
+
+// This is the longest window. No edition is from before 1970 or from the future, so a score fits
+// in an Int until the 26th century.
+test "the largest bundles are compared at the lowest speed, across five centuries" {
+  offered = [edition(1, "a"), largest_edition(2 * hour), largest_edition(500 * 365 * 24 * hour)]
+  choice = choose(showing(0, "a"), offered, 1) else panic("no choice")
+  expect choice.edition == 1 * hour
+  expect choice.window_seconds == 2 * editions.max_pieces * pieces.max_piece_size
+}
+
 test "a club with a blank display finishes its first bundle sooner than one with a forecast" {
   offered = [edition(1, "abcd"), edition(6, "efgh")]
   var blank = Club(), served = showing(0, "z")
