@@ -38,6 +38,8 @@
 - A piece that's in no edition is deleted once an hour has passed since it was last uploaded.
 - A repeated `finish` is only recorded for WHY if an edition has been published since the last
   record. Each club's latest 1,000 records are kept.
+- A choice that was recorded when every window was six hours keeps its verdict, reason and figures.
+  WHY shows its window closing six hours after it opened.
 - When memory is full, PUT and PUBLISH get `ERR full`, and clubs can still finish.
 - A caller has a minute to sign in, and is then disconnected after two hours of silence.
 - The server won't start if a club and an operator have the same token.
