@@ -5,7 +5,7 @@
   already published. A club is never told to sit idle for an edition that might come.
 - **Should the server guess at editions to come?** It only compares the ones that exist. That costs
   most when small changes come far faster than a bundle downloads. In the worst simulated month,
-  the forecast was 13% older than if the club had switched whenever it could.
+  the forecast was 22% older than if the club had switched whenever it could.
 - **Who measures the speed?** The club does, and sends it whenever it asks what to do. Socket
   buffers and outages hide the real speed from the server.
 - **How many switches, and how many hours?** The spec gives no numbers. Here they're two switches,

@@ -79,6 +79,27 @@ WHY gives `window_opens` and `window_closes`, and then each option's missing byt
 its `lag`. That's how far the display would be behind the newest edition, averaged over the window
 and rounded up to a second. Times are hours, minutes and seconds, counted from the decision.
 
+## How well it chooses
+This is the mean age of the displayed forecast, in hours, over 54 simulated months. Editions came
+about every 1, 3 or 6 hours, and changed from a tenth of the bundle to all of it. Planning loses a
+month if always finishing (and then taking the newest) or always switching gave a fresher forecast.
+
+| A bundle takes | Planning | Always finishing | Always switching | Months lost | Worst loss |
+|-|-|-|-|-|-|
+| 2 to 10 hours | 5.8 | 6.1 | 6.1 | 3 of 27 | 13% older |
+| 18 hours | 21.1 | 22.1 | 21.5 | 4 of 9 | 3% older |
+| 24 hours | 30.0 | 31.0 | 29.9 | 3 of 9 | 22% older |
+| 36 hours | 47.8 | 49.3 | 48.0 | 5 of 9 | 8% older |
+
+So planning beats always finishing overall, and is about level with always switching on the longest
+bundles. The worst loss was with a 24-hour bundle, 10 to 20% of which changed about every three
+hours. The forecast was 17.6 hours old, against 16.0 by always finishing and 14.5 by always
+switching. The server doesn't guess at editions to come, so it can't see that a switch would shorten
+later downloads too.
+
+In one more month, half of a 24-hour bundle changed every six hours. The forecast was 30 hours old
+with planning, 36 by always finishing and 42 by always switching.
+
 ## What's proved
 Of every change that the server saves:
 - A club only activates an edition that's newer than its last, and only when it's recorded as
@@ -94,8 +115,7 @@ Of the functions that decide:
 ## What's only tested
 - Finding the editions to offer, working out their scores, reusing pieces, and deleting what's no
   longer needed. These are compared with a plain model, in src/model.tests.
-- That the choices keep a forecast fresh. In 27 simulated months, planning did better overall than
-  always finishing or always switching, and at least as well as both in 24 (src/season.tests).
+- That the choices keep a forecast fresh while editions keep coming (src/season.tests).
 - The recorded reasons, signing in, the protocol, races, and surviving crashes (src/main.tests).
 - The largest bundle, a hundred clubs at once, and full memory (test/largest.py).
 

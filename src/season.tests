@@ -8,7 +8,8 @@ import ./planner
 
 const tick = 600  // Seconds. The link moves one piece in each tick.
 const piece_size = 6_000
-const month = 30 * 24 * 6  // In ticks.
+const day = 24 * 6  // In ticks.
+const month = 30 * day
 
 type Policy = planned | always_finish | always_switch
 
@@ -47,12 +48,14 @@ fn pick(policy: Policy, club: Club, published: [Edition]) -> editions.IssueTime?
   }
 }
 
-// Returns the mean age of the displayed forecast in minutes, from the second day on.
+// Returns the mean age of the displayed forecast in minutes. It's measured after a day, or after
+// twice the time that a bundle takes if that's longer, so that there's a forecast to measure.
 fn mean_age(policy: Policy, issued: [Edition]) -> Int {
+  warm_up = max(day, 2 * issued[0].manifest.size)
   var club = Club(), total = 0
   for at in 0..month {
     published = issued[..issued.partition_point(edition => edition.issued <= at * tick)]
-    if at >= 144 {
+    if at >= warm_up {
       total += at * tick - (club.active else panic("nothing is displayed"))
     }
 
@@ -66,27 +69,78 @@ fn mean_age(policy: Policy, issued: [Edition]) -> Int {
     if edition.manifest.all(piece => club.held.has(piece.hash)) { club.activate(edition) }
   }
 
-  total / (month - 144) / 60
+  total / (month - warm_up) / 60
 }
 
 fn mean_ages(issued: [Edition]) -> List<Int> { Policy.all.map(policy => mean_age(policy, issued)) }
 
-test "over many kinds of season, planning beats always finishing and always switching" {
-  set_time_limit(120s)
-  var seasons = List<List<Int>>()
-  for piece_count in [12, 24, 60] {
+// `ages` has each policy's mean over the months. Planning loses a month if either other policy
+// does better, and the loss is how much older its forecast was than the better one's.
+data Summary { ages: List<Int>, months_lost: Int, worst_loss_percent: Int }
+
+// Plays nine months for each size of bundle, with editions about 1, 3 or 6 hours apart.
+fn summarize(piece_counts: [Int]) -> Summary {
+  var months = List<List<Int>>()
+  for piece_count in piece_counts {
     for gap in [6, 18, 36] {
-      for churn in [20, 60, 100] { seasons.push(mean_ages(season(piece_count, gap, churn))) }
+      for churn in [20, 60, 100] { months.push(mean_ages(season(piece_count, gap, churn))) }
     }
   }
 
-  planned = seasons.sum(ages => ages[0])
-  expect planned < seasons.sum(ages => ages[1]) and planned < seasons.sum(ages => ages[2])
-  expect seasons.count(ages => ages[0] <= min(ages[1], ages[2])) == 24
+  lost = months.filter(ages => ages[0] > min(ages[1], ages[2]))
+  Summary {
+    ages: Policy.all.map(policy => months.sum(ages => ages[Int(policy)]) / months.size),
+    months_lost: lost.size,
+    worst_loss_percent: lost.map(ages => loss_percent(ages)).max() else 0,
+  }
 }
 
-// This is the worst of those seasons, and NOTES.md mentions it. A bundle takes ten hours and a
-// little of it changes every hour, so a switch also shortens downloads that the planner can't see.
+// To the nearest whole number.
+fn loss_percent(ages: [Int]) -> Int {
+  best = min(ages[1], ages[2])
+  (100 * (ages[0] - best) + best / 2) / best
+}
+
+// README.md gives the figures in these tests.
+
+test "planning beats always finishing and always switching, with bundles of 2 to 10 hours" {
+  set_time_limit(120s)
+  expect summarize([12, 24, 60])
+    == Summary { ages: [349, 364, 365], months_lost: 3, worst_loss_percent: 13 }
+}
+
+test "planning beats always finishing and always switching, with 18-hour bundles" {
+  set_time_limit(120s)
+  expect summarize([108])
+    == Summary { ages: [1_268, 1_326, 1_292], months_lost: 4, worst_loss_percent: 3 }
+}
+
+test "planning beats always finishing and about equals always switching, with 24-hour bundles" {
+  set_time_limit(120s)
+  expect summarize([144])
+    == Summary { ages: [1_797, 1_858, 1_796], months_lost: 3, worst_loss_percent: 22 }
+}
+
+test "planning beats always finishing and about equals always switching, with 36-hour bundles" {
+  set_time_limit(120s)
+  expect summarize([216])
+    == Summary { ages: [2_869, 2_959, 2_882], months_lost: 5, worst_loss_percent: 8 }
+}
+
+// These are the worst months with short bundles and with long ones. A little of the bundle changes
+// every one or three hours, so a switch also shortens downloads that the planner can't see.
 test "planning loses when small changes come much faster than a bundle downloads" {
   expect mean_ages(season(60, 6, 20)) == [588, 585, 520]
+  expect mean_ages(season(144, 18, 20)) == [1_056, 957, 868]
+}
+
+test "a club keeps up with a 24-hour bundle, half of which changes every six hours" {
+  var issued = List<Edition>(), manifest = List.filled_by(day, i => new_piece(-1, i))
+  for at in 0..month by day / 4 {
+    issued.push(Edition { issued: at * tick, manifest })
+    half = issued.size % 2
+    for i in half * day / 2..(half + 1) * day / 2 { manifest[i] = new_piece(at, i) }
+  }
+
+  expect mean_ages(issued) == [1_795, 2_155, 2_527]
 }
