@@ -8,6 +8,9 @@
   the forecast was 22% older than if the club had switched whenever it could.
 - **Who measures the speed?** The club does, and sends it whenever it asks what to do. Socket
   buffers and outages hide the real speed from the server.
+- **Should the speed change the choice?** The spec lists it among the things compared. It sets the
+  times and lags, but all of each option's lag is counted, and a slower link stretches them all
+  alike. So it only changes the answer through rounding to whole seconds.
 - **How many switches, and how many hours?** The spec gives no numbers. Here they're two switches,
   and at least six hours.
 - **Does a commitment ever lapse?** The spec says that an edition is never deleted under a caller,
@@ -31,6 +34,8 @@
 - There's one series of editions, which all clubs share.
 - An edition whose issue time is in the future is refused, since it would make real ones stale.
 - A tie goes to the current download, and otherwise to the newer edition.
+- Options are compared before their lags are rounded, so two with the same `lag` in WHY needn't tie.
+- A piece that's partly fetched counts as missing, until the club sends GOT.
 - A blank display counts as a day older than the oldest edition on offer.
 - A speed is a whole number of bytes a second, from 1 to 10^12.
 - Each minute, the server deletes the editions that aren't among the eight newest and that no club

@@ -111,13 +111,21 @@ Of the functions that decide:
 - A club that holds every piece of its download can always activate it.
 - Of the editions that the planner is offered, it compares each that the club may download, and
   picks one with the best score. It only leaves a download for a strictly better score.
+- The window that it records opens and closes as described above, given the options' times.
+- If a club shows a forecast and may go straight to the newest edition, the option that's picked
+  lags no more in total than that would. This is about one choice, and goes by the times that the
+  planner worked out, which are only tested.
 
 ## What's only tested
-- Finding the editions to offer, working out their scores, reusing pieces, and deleting what's no
-  longer needed. These are compared with a plain model, in src/model.tests.
+- Finding the editions to offer, working out their times and scores, the window and lags in WHY,
+  reusing pieces, and deleting what's no longer needed. These are compared with a plain model, in
+  src/model.tests.
+- That once publishing stops, a club that follows one choice after another lags no more in total
+  than by going straight to the newest edition (src/catch_up.tests).
 - That the choices keep a forecast fresh while editions keep coming (src/season.tests).
 - The recorded reasons, signing in, the protocol, races, and surviving crashes (src/main.tests).
 - The largest bundle, a hundred clubs at once, and full memory (test/largest.py).
+- That choices saved with a six-hour window keep their figures (test/upgrade.py).
 
 The server can't see a club's disk or screen, so it takes the club's word for its speed and for the
 pieces that it holds.
