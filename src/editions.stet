@@ -15,12 +15,42 @@ pub type Manifest = List<Piece> where 1 <= it.size <= max_pieces
 
 pub data Edition { issued: IssueTime, manifest: Manifest }
 
-pub fn Edition.hashes(self) -> Set<Hash> { Set.of(@manifest.map(piece => piece.hash)) }
+pub spec fn has_piece(manifest: [Piece], hash: Hash) -> Bool {
+  any piece in manifest { piece.hash == hash }
+}
+
+// The sizes of the pieces that aren't held, each counted where it first comes in the bundle.
+pub spec fn bytes_to_fetch(manifest: [Piece], is_held: fn(Hash) -> Bool) -> Int {
+  claim result >= 0
+
+  last = manifest.last() else return 0
+  earlier = manifest[..manifest.size - 1]
+  is_free = is_held(last.hash) or has_piece(earlier, last.hash)
+  bytes_to_fetch(earlier, is_held) + if is_free { 0 } else { last.size }
+}
+
+pub fn Edition.hashes(self) -> Set<Hash> {
+  claim every hash: Hash { result.has(hash) == has_piece(@manifest, hash) }
+
+  Set.of(@manifest.map(piece => piece.hash))
+}
 
 // How much is left to fetch. A piece that comes twice is only fetched once.
 pub fn Edition.bytes_missing_from(self, held: Set<Hash>) -> Size {
+  claim result == bytes_to_fetch(@manifest, hash => held.has(hash))
+
+  // No piece is overlooked: nothing is left to fetch only when every piece is held.
+  claim (result == 0) == every piece in @manifest { held.has(piece.hash) }
+
   var counted = Set<Hash>(), total = 0
-  for piece in @manifest {
+  for at, piece in @manifest {
+    invariant total == bytes_to_fetch(@manifest[..at], hash => held.has(hash))
+    invariant every hash: Hash {
+      counted.has(hash) == (not held.has(hash) and has_piece(@manifest[..at], hash))
+    }
+
+    invariant (total == 0) == every earlier in @manifest[..at] { held.has(earlier.hash) }
+
     if not held.has(piece.hash) and counted.add(piece.hash) { total += piece.size }
   }
 
