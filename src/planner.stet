@@ -4,7 +4,7 @@
 // go on to the newest one. A route is scored by how far the club's display would lag behind the
 // newest edition, added up over a window of the coming hours.
 import ./clubs { Club }
-import ./editions { Edition, IssueTime }
+import ./editions { bytes_to_fetch, Edition, has_piece, IssueTime }
 import ./pieces { Hash }
 
 // The window opens when the quickest route can first activate. Every route shows the same forecast
@@ -88,22 +88,50 @@ pub fn choose(club: Club, offered: [Edition], speed: Speed) -> Choice? {
       and closes == max(opens + 6 * 3_600, latest)
   }
 
+  // Each option's figures follow from the pieces that the club holds, the pieces that the edition
+  // shares with the newest, and the speed. Its score is its total lag, less the part before the
+  // window, which all the options share.
+  claim if result is some(choice) and offered.last() is some(newest) {
+    shown = displayed(club, offered[0].issued)
+    choice.newest == newest.issued and every scored in choice.compared {
+      any edition in offered {
+        club.may_download(edition.issued)
+          and is_route_through(scored.route, edition, newest, club, speed)
+          and scored.staleness + (newest.issued - shown) * choice.window_opens_in
+            == total_lag(edition, newest, shown, club, speed)
+      }
+    }
+  }
+
+  // No edition that it may download would leave its display lagging less in total.
+  claim if result is some(choice) and offered.last() is some(newest) {
+    shown = displayed(club, offered[0].issued)
+    any chosen in offered {
+      chosen.issued == choice.edition and every other in offered {
+        if club.may_download(other.issued) {
+          total_lag(chosen, newest, shown, club, speed)
+            <= total_lag(other, newest, shown, club, speed)
+        }
+      }
+    }
+  }
+
   // A detour never costs a club: by the time that it has the newest edition, its display has lagged
   // no more in total than if it had gone straight there.
   claim if result is some(choice)
       and club.active is some(shown)
       and offered.last() is some(newest)
       and club.may_download(newest.issued) {
-    any chosen in choice.compared {
-      chosen.route.edition == choice.edition
-        and total_lag(chosen.route, shown, newest.issued)
-          <= (newest.issued - shown) * newest.bytes_missing_from(club.held).ceil_div(speed)
+    any chosen in offered {
+      chosen.issued == choice.edition
+        and total_lag(chosen, newest, shown, club, speed)
+          <= (newest.issued - shown) * bytes_needed(newest, club).ceil_div(speed)
     }
   }
 
   newest = try offered.last()
   allowed = offered.filter(edition => club.may_download(edition.issued))
-  routes = allowed.map(edition => route_through(edition, newest, club.held, speed))
+  routes = allowed.map(edition => route_through(edition, newest, club, speed))
   opens_in = try routes.map(route => route.ready_in).min()
   closes_in = max(opens_in + min_window_seconds, try routes.map(route => route.newest_in).max())
   shown = if club.active is some(issued) {
@@ -117,20 +145,38 @@ pub fn choose(club: Club, offered: [Edition], speed: Speed) -> Choice? {
     staleness: staleness(route, shown, newest.issued, opens_in),
   })
 
+  prove shown == displayed(club, offered[0].issued)
+  prove every i in 0..allowed.size {
+    is_route_through(compared[i].route, allowed[i], newest, club, speed)
+  }
+
+  prove every i in 0..allowed.size {
+    compared[i].staleness + (newest.issued - shown) * opens_in
+      == total_lag(allowed[i], newest, shown, club, speed)
+  } by {
+    score_is_lag(compared[i].route, allowed[i], newest, shown, club, speed, opens_in)
+  }
+
   winner = try least_stale(compared, club.download?.edition)
   edition = winner.route.edition
 
-  // Each score is the route's total lag, less the part before the window, which they all share.
-  prove every scored in compared {
-    total_lag(scored.route, shown, newest.issued)
-      == scored.staleness + (newest.issued - shown) * opens_in
+  spec at = compared.find(winner) else 0
+  prove at < allowed.size and compared[at] == winner
+  spec chosen = allowed[at]
+  prove offered.has(chosen) and chosen.issued == edition
+  prove every i in 0..allowed.size {
+    total_lag(chosen, newest, shown, club, speed)
+      <= total_lag(allowed[i], newest, shown, club, speed)
   }
 
-  spec straight = route_through(newest, newest, club.held, speed)
-  prove if club.may_download(newest.issued) { routes.has(straight) }
-  prove if club.may_download(newest.issued) {
-    total_lag(winner.route, shown, newest.issued) <= total_lag(straight, shown, newest.issued)
+  prove every other in offered {
+    if club.may_download(other.issued) {
+      total_lag(chosen, newest, shown, club, speed) <= total_lag(other, newest, shown, club, speed)
+    }
   }
+
+  prove total_lag(newest, newest, shown, club, speed)
+    == (newest.issued - shown) * bytes_needed(newest, club).ceil_div(speed)
 
   Choice {
     verdict: verdict(club, routes, edition),
@@ -142,13 +188,50 @@ pub fn choose(club: Club, offered: [Edition], speed: Speed) -> Choice? {
   }
 }
 
-// The display's lag behind the newest edition, added up from the decision to the route's end.
-spec fn total_lag(route: Route, shown: Int, newest: Int) -> Int {
-  (newest - shown) * route.ready_in + (newest - route.edition) * (route.newest_in - route.ready_in)
+// The issue time of what a club shows. A blank display counts as a day before the oldest on offer.
+pub spec fn displayed(club: Club, oldest: Int) -> Int {
+  if club.active is some(shown) { shown } else { oldest - 24 * 3_600 }
 }
 
-fn route_through(edition: Edition, newest: Edition, held: Set<Hash>, speed: Speed) -> Route {
-  missing_bytes = edition.bytes_missing_from(held)
+pub spec fn bytes_needed(edition: Edition, club: Club) -> Int {
+  bytes_to_fetch(edition.manifest, hash => club.held.has(hash))
+}
+
+pub spec fn bytes_not_shared(newest: Edition, edition: Edition) -> Int {
+  bytes_to_fetch(newest.manifest, hash => has_piece(edition.manifest, hash))
+}
+
+// The display's lag behind the newest edition, added up over each second from the decision, if the
+// club fetches `edition`, activates it, and then fetches the rest of the newest.
+pub spec fn total_lag(
+  edition: Edition,
+  newest: Edition,
+  shown: Int,
+  club: Club,
+  speed: Speed,
+) -> Int {
+  opaque
+  (newest.issued - shown) * bytes_needed(edition, club).ceil_div(speed)
+    + (newest.issued - edition.issued) * bytes_not_shared(newest, edition).ceil_div(speed)
+}
+
+pub spec fn is_route_through(
+  route: Route,
+  edition: Edition,
+  newest: Edition,
+  club: Club,
+  speed: Speed,
+) -> Bool {
+  route.edition == edition.issued
+    and route.missing_bytes == bytes_needed(edition, club)
+    and route.ready_in == bytes_needed(edition, club).ceil_div(speed)
+    and route.newest_in == route.ready_in + bytes_not_shared(newest, edition).ceil_div(speed)
+}
+
+fn route_through(edition: Edition, newest: Edition, club: Club, speed: Speed) -> Route {
+  claim is_route_through(result, edition, newest, club, speed)
+
+  missing_bytes = edition.bytes_missing_from(club.held)
   ready_in = missing_bytes.ceil_div(speed)
 
   // Once a club has activated an edition, it holds just that edition's pieces.
@@ -167,6 +250,22 @@ fn route_through(edition: Edition, newest: Edition, held: Set<Hash>, speed: Spee
 fn staleness(route: Route, shown: Int, newest: IssueTime, opens_in: Size) -> Int {
   (newest - shown) * (route.ready_in - opens_in)
     + (newest - route.edition) * (route.newest_in - route.ready_in)
+}
+
+proof fn score_is_lag(
+  route: Route,
+  edition: Edition,
+  newest: Edition,
+  shown: Int,
+  club: Club,
+  speed: Speed,
+  opens_in: Size,
+) {
+  require is_route_through(route, edition, newest, club, speed)
+  claim (newest.issued - shown) * (route.ready_in - opens_in)
+      + (newest.issued - route.edition) * (route.newest_in - route.ready_in)
+      + (newest.issued - shown) * opens_in
+    == total_lag(edition, newest, shown, club, speed)
 }
 
 // A tie goes to the current download, which saves a switch, and otherwise to the newer edition.
