@@ -25,6 +25,16 @@ pub fn Club.new() -> Club { Club {} }
 
 // Whether the club may be told to download this edition.
 pub fn Club.may_download(self, issued: IssueTime) -> Bool {
+  // A club never goes back, can always carry on, and can move on unless it has switched twice.
+  claim if @active is some(shown) and issued <= shown { not result }
+  claim if @download is some(current) and issued <= current.edition {
+    result == (issued == current.edition)
+  }
+
+  claim if (@active else -1) < issued and (@download?.edition else -1) < issued {
+    result == (@download?.switches != 2)
+  }
+
   if @download is some(current) {
     issued == current.edition or (issued > current.edition and current.switches < max_switches)
   } else {

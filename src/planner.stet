@@ -78,6 +78,20 @@ pub fn choose(club: Club, offered: [Edition], speed: Speed) -> Choice? {
     }
   }
 
+  // Any other tie goes to the newer edition.
+  claim if result is some(choice) and club.download?.edition != choice.edition {
+    any best in choice.compared {
+      best.route.edition == choice.edition and every other in choice.compared {
+        if other.route.edition > choice.edition { best.staleness < other.staleness }
+      }
+    }
+  }
+
+  // The verdict is the word for what the club is told to do.
+  claim if result is some(choice) {
+    is_verdict_for(choice.verdict, choice.edition, club, offered)
+  }
+
   // The window opens at the earliest activation. It closes six hours later, or when the last route
   // reaches the newest edition, whichever is later.
   claim if result is some(choice) {
@@ -185,6 +199,25 @@ pub fn choose(club: Club, offered: [Edition], speed: Speed) -> Choice? {
     window_opens_in: opens_in,
     window_seconds: closes_in - opens_in,
     compared,
+  }
+}
+
+pub spec fn is_verdict_for(
+  word: Verdict,
+  chosen: IssueTime,
+  club: Club,
+  offered: [Edition],
+) -> Bool {
+  current = club.download?.edition
+  passes_one_over = any other in offered {
+    other.issued < chosen and current != other.issued and club.may_download(other.issued)
+  }
+
+  match word {
+    :finish => current == chosen
+    :start => current is none and not passes_one_over
+    :switch => current is not none and current != chosen and not passes_one_over
+    :skip => current != chosen and passes_one_over
   }
 }
 
