@@ -204,7 +204,31 @@ pub fn State.edition(self, issued: IssueTime) -> Edition {
 }
 
 // Oldest first.
-pub fn State.issue_times(self) -> List<IssueTime> { @editions.all().keys() }
+pub fn State.issue_times(self) -> List<IssueTime> {
+  claim every issued: IssueTime { result.has(issued) == (@editions.row(issued) is not none) }
+  claim every i in 0..result.size {
+    every j in i + 1..result.size { result[i] < result[j] }
+  }
+
+  @editions.all().keys()
+}
+
+// Whether it's one of the eight newest editions that are stored.
+spec fn State.is_recent(self, issued: IssueTime) -> Bool {
+  @editions.row(issued) is not none and @issue_times().count(other => other > issued) < 8
+}
+
+proof fn later_times_follow(times: [IssueTime], at: Int) {
+  require 0 <= at < times.size
+  require every i in 0..times.size {
+    every j in i + 1..times.size { times[i] < times[j] }
+  }
+
+  claim times.count(other => other > times[at]) == times.size - 1 - at
+
+  prove times[..at + 1].count(other => other > times[at]) == 0
+  prove times[at + 1..].count(other => other > times[at]) == times.size - 1 - at
+}
 
 // ## Clubs
 
@@ -213,10 +237,31 @@ pub fn State.club(self, name: Str) -> Club { @clubs.get(name) else Club() }
 
 pub fn State.all_clubs(self) -> List<(Text, Club)> { @clubs.all().to_list() }
 
-// The newest editions, and the one that the club is downloading, oldest first.
+// Whether these are the eight newest editions and the club's download, as stored, oldest first.
+spec fn State.is_offer_to(self, club: Club, offered: [Edition]) -> Bool {
+  (every edition in offered { @editions.row(edition.issued)?.manifest == edition.manifest })
+    and (every issued: IssueTime {
+      (any edition in offered { edition.issued == issued })
+        == (@is_recent(issued)
+          or (club.download?.edition == issued and @editions.row(issued) is not none))
+    })
+    and every i in 0..offered.size {
+      every j in i + 1..offered.size { offered[i].issued < offered[j].issued }
+    }
+}
+
 fn State.offered_to(self, club: Club) -> List<Edition> {
+  claim succeeds and @is_offer_to(club, result)
+
   times = @issue_times()
   recent = times.last_items(editions_on_offer)
+  prove every i in 0..times.size {
+    times.count(other => other > times[i]) == times.size - 1 - i
+  } by {
+    later_times_follow(times, i)
+  }
+
+  prove every i in 0..times.size { recent.has(times[i]) == @is_recent(times[i]) }
   times
     .filter(issued => recent.has(issued) or club.download?.edition == issued)
     .map(issued => @edition(issued))
