@@ -2,7 +2,7 @@
 import server/listener
 import ./editions { IssueTime }
 import ./pieces { Hash }
-import ./planner { Speed }
+import ./planner { Choice, Speed }
 import ./rejection { Rejection }
 import ./reply
 import ./state { change, database, State }
@@ -28,7 +28,31 @@ fn parse(words: [Str]) -> Command? {
   }
 }
 
+spec fn asks_for_plan(words: [Str]) -> Bool { words is ["PLAN", ..] }
+
+spec fn is_plan_at(words: [Str], speed: Speed) -> Bool {
+  words is [_, digits] and digits.parse_digits(10) == speed
+}
+
+spec fn is_reply_for(answer: Choice?, sent: [u8]) -> Bool {
+  match answer {
+    some(choice) => sent == "OK {editions.name(choice.edition)} {choice.verdict.name}\n".bytes
+    none => sent == "OK current\n".bytes
+  }
+}
+
 pub fn respond(edit connection: listener.Connection, club: Str, words: [Str]) {
+  // The reply to PLAN names the choice that was saved for this club, at the speed that it gave.
+  claim before listener.Connection.send(_, sent) {
+    if asks_for_plan(words) {
+      any State.plan(_, name, speed, _) returned answer {
+        name == club and is_plan_at(words, speed) and any change<Choice?>(_, _) returned saved {
+          saved == answer and is_reply_for(saved, sent)
+        }
+      }
+    }
+  }
+
   text = match parse(words) else fail Rejection.bad {
     :plan(speed) => match save_progress((state, now) => state.plan(club, speed, now)) {
       some(choice) => "OK {editions.name(choice.edition)} {choice.verdict.name}"

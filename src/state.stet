@@ -253,6 +253,13 @@ spec fn State.is_offer_to(self, club: Club, offered: [Edition]) -> Bool {
 fn State.offered_to(self, club: Club) -> List<Edition> {
   claim succeeds and @is_offer_to(club, result)
 
+  // The last of them is the newest edition of all.
+  claim if succeeds {
+    every issued: IssueTime {
+      @editions.row(issued) is none or (result.last() is some(newest) and issued <= newest.issued)
+    }
+  }
+
   times = @issue_times()
   recent = times.last_items(editions_on_offer)
   prove every i in 0..times.size {
@@ -262,6 +269,11 @@ fn State.offered_to(self, club: Club) -> List<Edition> {
   }
 
   prove every i in 0..times.size { recent.has(times[i]) == @is_recent(times[i]) }
+  prove if times.last() is some(newest) {
+    @is_recent(newest)
+      and every issued: IssueTime { @editions.row(issued) is none or issued <= newest }
+  }
+
   times
     .filter(issued => recent.has(issued) or club.download?.edition == issued)
     .map(issued => @edition(issued))
@@ -269,6 +281,52 @@ fn State.offered_to(self, club: Club) -> List<Edition> {
 
 // Chooses an edition for the club, and commits the club to it. Returns none if it's up to date.
 pub fn State.plan(edit self, name: Str, speed: Speed, now: Moment) -> Choice? {
+  spec was = (old self).club(name)
+
+  // Once anything has been published, the answer is the planner's, from the editions on offer.
+  claim succeeds == ((old @editions).size() > 0)
+  claim if succeeds {
+    result == planner.choose(was, (old self).offered_to(was), speed)
+  }
+
+  // A club is never told that it's up to date while a newer edition is stored.
+  claim if succeeds and result is none and (old self).can_serve_downloads() {
+    every issued: IssueTime {
+      @editions.row(issued) is none or issued <= (was.active else -1)
+    }
+  }
+
+  // The club is committed to the chosen edition, and keeps its display and its pieces.
+  claim if succeeds and result is some(choice) {
+    club = @club(name)
+    club.download?.edition == choice.edition and club.active == was.active and club.held == was.held
+  }
+
+  // Only a change of edition uses up a switch, and each download begins with none used.
+  claim if succeeds and result is some(choice) {
+    @club(name).download?.switches == match was.download {
+      none => 0
+      some(current) => current.switches + if current.edition == choice.edition { 0 } else { 1 }
+    }
+  }
+
+  // That same choice is the club's latest record, unless it only repeats that it should carry on.
+  claim if succeeds and result is some(choice) {
+    @has_recorded(name, Decision {
+      at: now,
+      speed,
+      active: was.active,
+      download: was.download,
+      choice,
+    })
+  }
+
+  claim if fails or result is none { identical(self, old self) }
+  claim identical(self, State { ..old self, clubs: @clubs, decisions: @decisions })
+  claim every other: Text {
+    other == name or @clubs.row(other) == (old @clubs).row(other)
+  }
+
   if @editions.size() == 0 { fail Rejection.empty }
   var club = @club(name)
   choice = try planner.choose(club, @offered_to(club), speed)
@@ -301,11 +359,39 @@ pub fn State.activate(edit self, name: Str, issued: IssueTime) {
 
 // ## Decisions
 
+spec fn State.is_latest_record(self, name: Text, number: Int) -> Bool {
+  @decisions.row((name, number)) is not none
+    and every later: Int { later <= number or @decisions.row((name, later)) is none }
+}
+
+spec fn State.has_recorded(self, name: Text, decision: Decision) -> Bool {
+  any number: Int {
+    @is_latest_record(name, number)
+      and @decisions.row((name, number)) is some(latest)
+      and (latest == decision
+        or (decision.choice.verdict is :finish and latest.choice.newest == decision.choice.newest))
+  }
+}
+
+fn State.latest_record(self, name: Str) -> (Int, Decision)? {
+  claim if result is some((number, decision)) { @decisions.row((name, number)) == decision }
+  claim if result is some((number, _)) { @is_latest_record(name, number) }
+  claim if result is none {
+    every number: Int { @decisions.row((name, number)) is none }
+  }
+
+  rows = @decisions.all().under(name).reversed().limit(1).to_list()
+  ((_, number), decision) = try rows.first()
+  (number, decision)
+}
+
 // A club may ask after every piece. Telling it again to carry on isn't a new choice, unless an
 // edition has been published since, and recording each one would soon push out the real choices.
 fn State.record(edit self, name: Str, decision: Decision) {
+  claim @has_recorded(name, decision)
+
   var number = 1
-  if @decisions.all().under(name).reversed().limit(1).to_list() is [((_, last_number), last)] {
+  if @latest_record(name) is some((last_number, last)) {
     choice = decision.choice
     if choice.verdict is :finish and choice.newest == last.choice.newest { return }
     number = last_number + 1
