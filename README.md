@@ -135,4 +135,5 @@ pieces that it holds.
   **operator_commands.stet** or **club_commands.stet**.
 - **planner.stet** makes the choice, and **reasons.stet** explains it.
 - **clubs.stet**, **editions.stet** and **pieces.stet** have the types and their rules.
-- **state.stet** has the stored tables, and the rules for every change to them.
+- **state.stet** has the stored tables and the changes to them, and **state_rules.stet** has the
+  rules that every change has to follow.

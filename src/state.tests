@@ -42,8 +42,9 @@ test "a piece that comes twice in an edition is deleted with it" {
 
 // ## The rules refuse a bad change, which the commands never make
 
-// The bay club shows edition 1, and holds half of edition 2, which it's downloading.
-fn is_allowed(make_edit: fn(edit State) fails Rejection) -> Bool {
+// Returns the name of the first rule that an edit breaks, or "allowed". The bay club shows edition
+// 1, and holds half of edition 2, which it's downloading.
+fn judge(make_edit: fn(edit State) fails Rejection) -> Text {
   var before = State()
   before.publish_letters(0, "a")
   before.publish_letters(1, "a")
@@ -57,7 +58,7 @@ fn is_allowed(make_edit: fn(edit State) fails Rejection) -> Bool {
   tx.skip_proof()
   make_edit(edit after)
   saved_state.run_rules(before, after, edit tx)
-  tx.broken_rule is none
+  tx.broken_rule?.text() else "allowed"
 }
 
 fn downloading(issued_hour: Int) -> Club {
@@ -77,21 +78,27 @@ fn showing(issued_hour: Int) -> Club {
 }
 
 test "the rules refuse a partial or older bundle, and a download that's dropped or not counted" {
-  expect is_allowed(state => state.gain_piece("bay", pieces.hash_of("b")))
-  expect not is_allowed(state => state.clubs.put("bay", showing(each(0, 1, 2))))
-  expect not is_allowed(state => state.clubs.remove("bay"))
-  expect not is_allowed(state => {
+  activation = "an activated bundle is whole, and newer than the last"
+  switching = "a download is switched at most twice before it finishes"
+  expect judge(state => state.gain_piece("bay", pieces.hash_of("b"))) == "allowed"
+  expect judge(state => state.clubs.put("bay", showing(each(0, 2, 3)))) == activation
+  expect judge(state => state.clubs.put("bay", Club())) == activation
+  expect judge(state => state.clubs.remove("bay")) == activation
+  expect judge(state => state.clubs.put("bay", showing(1))) == switching
+  expect judge(state => {
     var club = showing(1)
     club.commit_to(3 * hour)
     state.clubs.put("bay", club)
-  })
+  }) == switching
 }
 
 test "the rules refuse to delete or alter what a club is downloading" {
-  expect is_allowed(state => state.editions.remove(0))
-  expect not is_allowed(state => state.editions.remove(2 * hour))
-  expect not is_allowed(state => state.pieces.remove(pieces.hash_of("b")))
-  expect not is_allowed(state => {
+  expect judge(state => state.editions.remove(0)) == "allowed"
+  expect judge(state => state.editions.remove(2 * hour))
+    == "an edition is never deleted under a club"
+  expect judge(state => state.pieces.remove(pieces.hash_of("b")))
+    == "a piece is never deleted from an edition"
+  expect judge(state => {
     state.editions.put(2 * hour, StoredEdition { manifest: state.edition(0).manifest })
-  })
+  }) == "a published edition never changes"
 }

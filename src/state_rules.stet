@@ -1,0 +1,85 @@
+// The rules that every change to the stored data has to follow.
+part of state
+
+pub State is saved_state.Stored {
+  // This runs after every change, and nothing is saved if a rule is broken.
+  fn rules(before: State, after: State, edit tx: saved_state.Tx) {
+    editions_are_fixed = after.editions.all_changes(
+      before.editions,
+      (_, old_row, new_row) => old_row is none or new_row is none or old_row == new_row,
+    )
+    kept_editions_fixed = tx.keeps_rule("a published edition never changes", editions_are_fixed)
+    proved require kept_editions_fixed
+
+    activations_are_valid =
+      all_club_changes(before, after, (was, now) => is_valid_activation(was, now, before))
+    kept_activations_valid =
+      tx.keeps_rule("an activated bundle is whole, and newer than the last", activations_are_valid)
+    proved require kept_activations_valid
+
+    switches_are_counted = all_club_changes(before, after, is_valid_download)
+    kept_switches_counted =
+      tx.keeps_rule("a download is switched at most twice before it finishes", switches_are_counted)
+    proved require kept_switches_counted
+
+    commitments_are_kept = after.editions.all_changes(
+      before.editions,
+      (issued, _, new_row) => new_row is not none or after.committed_clubs(issued) == 0,
+    )
+    kept_commitments =
+      tx.keeps_rule("an edition is never deleted under a club", commitments_are_kept)
+    proved require kept_commitments
+
+    pieces_are_kept = after.pieces.all_changes(
+      before.pieces,
+      (hash, _, new_row) => new_row is not none or not after.is_in_an_edition(hash),
+    )
+    kept_pieces = tx.keeps_rule("a piece is never deleted from an edition", pieces_are_kept)
+    proved require kept_pieces
+
+    if not tx.skips_proof {
+      proved require if before.can_serve_downloads() { after.can_serve_downloads() }
+    }
+  }
+}
+
+// Every club's download is of a stored edition, and every stored edition has all of its pieces.
+spec fn State.can_serve_downloads(self) -> Bool {
+  (every name: Text {
+    if @clubs.row(name) is some(club) and club.download is some(download) {
+      @editions.row(download.edition) is not none
+    }
+  })
+    and every issued: IssueTime {
+      if @editions.row(issued) is some(edition) {
+        every piece in edition.manifest { @pieces.row(piece.hash) is not none }
+      }
+    }
+}
+
+pub proof fn new_state_can_serve_downloads() { claim State().can_serve_downloads() }
+
+// Tests each club that has changed. None may be removed, which would forget what it has activated.
+inline fn all_club_changes(before: State, after: State, rule: fn(Club, Club) -> Bool) -> Bool {
+  after.clubs.all_changes(
+    before.clubs,
+    (_, old_row, new_row) => new_row is some(club) and rule(old_row else Club(), club),
+  )
+}
+
+fn is_valid_activation(was: Club, now: Club, before: State) -> Bool {
+  if now.active == was.active { return true }
+  issued = now.active else return false
+  edition = before.editions.get(issued) else return false
+  is_newer = was.active is not some(last) or issued > last
+  is_newer and edition.manifest.all(piece => was.held.has(piece.hash))
+}
+
+fn is_valid_download(was: Club, now: Club) -> Bool {
+  earlier = was.download else return true
+  later = now.download else return now.active == earlier.edition
+  later == earlier
+    or (later.edition > earlier.edition
+      and later.switches == earlier.switches + 1
+      and later.switches <= 2)
+}
