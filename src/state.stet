@@ -104,7 +104,7 @@ pub fn State.publish(edit self, issued: IssueTime, hashes: [Hash], now: Moment) 
   require 1 <= hashes.size <= editions.max_pieces
 
   if @editions.has(issued) { fail Rejection.exists }
-  if @editions.all().after(issued).count() > 0 { fail Rejection.stale }
+  if @has_edition_after(issued) { fail Rejection.stale }
 
   // Otherwise a mistyped year would make every real edition stale.
   if issued > now.seconds() { fail Rejection.future }
@@ -115,6 +115,12 @@ pub fn State.publish(edit self, issued: IssueTime, hashes: [Hash], now: Moment) 
   })
 
   @editions.insert(issued, StoredEdition { manifest })
+}
+
+fn State.has_edition_after(self, issued: IssueTime) -> Bool {
+  claim result == any later: IssueTime { later > issued and @editions.row(later) is not none }
+
+  @editions.all().after(issued).count() > 0
 }
 
 pub fn State.edition(self, issued: IssueTime) -> Edition {
@@ -342,14 +348,39 @@ pub fn State.sweep(edit self, now: Moment) {
 fn State.delete_old_editions(edit self) {
   claim identical(self, State { ..old self, editions: @editions })
   claim every issued: IssueTime {
+    if (old self).is_recent(issued) or @committed_clubs(issued) > 0 {
+      @editions.row(issued) == (old @editions).row(issued)
+    } else {
+      @editions.row(issued) is none
+    }
+  }
+
+  claim every issued: IssueTime {
     @editions.row(issued) == (old @editions).row(issued)
-      or (@editions.row(issued) is none and @committed_clubs(issued) == 0)
+      or (@editions.row(issued) is none
+        and @committed_clubs(issued) == 0
+        and @has_edition_after(issued))
   }
 
   times = @issue_times()
-  for issued in times[..max(times.size - editions_on_offer, 0)] {
+  old_count = max(times.size - editions_on_offer, 0)
+  prove every i in 0..times.size { @is_recent(times[i]) == (i >= old_count) } by {
+    later_times_follow(times, i)
+  }
+
+  for at, issued in times[..old_count] {
+    invariant every other: IssueTime {
+      if times[..at].has(other) and @committed_clubs(other) == 0 {
+        @editions.row(other) is none
+      } else {
+        @editions.row(other) == (old @editions).row(other)
+      }
+    }
+
     if @committed_clubs(issued) == 0 { @editions.remove(issued) }
   }
+
+  prove if old_count > 0 { @editions.row(times[times.size - 1]) is not none }
 }
 
 fn State.delete_unused_pieces(edit self, now: Moment) {

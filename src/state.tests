@@ -42,8 +42,7 @@ test "a piece that comes twice in an edition is deleted with it" {
 
 // ## The rules refuse a bad change, which the commands never make
 
-// Returns the name of the first rule that an edit breaks, or "allowed". The bay club shows edition
-// 1, and holds half of edition 2, which it's downloading.
+// The bay club shows edition 1, and holds half of edition 2, which it's downloading.
 fn judge(make_edit: fn(edit State) fails Rejection) -> Text {
   var before = State()
   before.publish_letters(0, "a")
@@ -53,12 +52,21 @@ fn judge(make_edit: fn(edit State) fails Rejection) -> Text {
   before.activate("bay", 1 * hour)
   before.publish_letters(2, "ab")
   _ = before.plan("bay", 1, at(2))
+  judge_from(before, make_edit)
+}
 
-  var after = copy before, tx = saved_state.fake_tx("", at(2))
+// Returns the name of the first rule that an edit breaks, or "allowed". The edit is made at hour 3.
+fn judge_from(before: State, make_edit: fn(edit State) fails Rejection) -> Text {
+  var after = copy before, tx = saved_state.fake_tx("", at(3))
   tx.skip_proof()
   make_edit(edit after)
   saved_state.run_rules(before, after, edit tx)
   tx.broken_rule?.text() else "allowed"
+}
+
+// Stores edition 1's pieces under another name, without any of `publish`'s checks.
+fn State.add_copy(edit self, issued: IssueTime) {
+  @editions.put(issued, StoredEdition { manifest: @edition(1 * hour).manifest })
 }
 
 fn downloading(issued_hour: Int) -> Club {
@@ -101,4 +109,18 @@ test "the rules refuse to delete or alter what a club is downloading" {
   expect judge(state => {
     state.editions.put(2 * hour, StoredEdition { manifest: state.edition(0).manifest })
   }) == "a published edition never changes"
+}
+
+test "the rules refuse an edition that's out of order, or that takes a deleted one's name" {
+  order = "a new edition is the newest, and isn't from the future"
+  expect judge(state => state.add_copy(3 * hour)) == "allowed"
+  expect judge(state => state.add_copy(each(1, 2 * hour - 1, 3 * hour + 1))) == order
+
+  var swept = State()
+  for issued_hour in 0..=8 { swept.publish_letters(issued_hour, "a") }
+  swept.sweep(at(8))
+  expect swept.publish(0, [pieces.hash_of("a")], at(8)) fails :stale
+  expect judge_from(swept, state => state.add_copy(0)) == order
+  expect judge_from(swept, state => state.editions.remove(8 * hour))
+    == "the newest edition is never deleted"
 }

@@ -11,6 +11,15 @@ pub State is saved_state.Stored {
     kept_editions_fixed = tx.keeps_rule("a published edition never changes", editions_are_fixed)
     proved require kept_editions_fixed
 
+    editions_are_in_order = after.editions.all_changes(
+      before.editions,
+      (issued, old_row, _) => old_row is not none
+        or (not before.has_edition_after(issued) and issued <= tx.now.seconds()),
+    )
+    kept_order =
+      tx.keeps_rule("a new edition is the newest, and isn't from the future", editions_are_in_order)
+    proved require kept_order
+
     activations_are_valid =
       all_club_changes(before, after, (was, now) => is_valid_activation(was, now, before))
     kept_activations_valid =
@@ -30,6 +39,14 @@ pub State is saved_state.Stored {
       tx.keeps_rule("an edition is never deleted under a club", commitments_are_kept)
     proved require kept_commitments
 
+    // A new edition is only compared with those that are still stored, so the newest has to stay.
+    newest_is_kept = after.editions.all_changes(
+      before.editions,
+      (issued, _, new_row) => new_row is not none or after.has_edition_after(issued),
+    )
+    kept_newest = tx.keeps_rule("the newest edition is never deleted", newest_is_kept)
+    proved require kept_newest
+
     pieces_are_kept = after.pieces.all_changes(
       before.pieces,
       (hash, _, new_row) => new_row is not none or not after.is_in_an_edition(hash),
@@ -38,9 +55,25 @@ pub State is saved_state.Stored {
     proved require kept_pieces
 
     if not tx.skips_proof {
+      proved require reuses_no_name(before, after)
       proved require if before.can_serve_downloads() { after.can_serve_downloads() }
     }
   }
+}
+
+// A name that's been reached stays so, and is never given to other pieces, even once it's deleted.
+spec fn reuses_no_name(before: State, after: State) -> Bool {
+  every issued: IssueTime {
+    if before.has_reached(issued) {
+      after.has_reached(issued)
+        and (after.editions.row(issued) is none
+          or after.editions.row(issued) == before.editions.row(issued))
+    }
+  }
+}
+
+spec fn State.has_reached(self, issued: IssueTime) -> Bool {
+  any stored: IssueTime { stored >= issued and @editions.row(stored) is not none }
 }
 
 // Every club's download is of a stored edition, and every stored edition has all of its pieces.
