@@ -6,7 +6,7 @@ import server/rules
 import server/saved_state
 import server/store
 import ./clubs { Club }
-import ./editions { Edition, IssueTime, Manifest, Piece }
+import ./editions { Edition, has_piece, IssueTime, Manifest, Piece }
 import ./pieces { Hash }
 import ./planner { Choice, Speed }
 import ./reasons { Decision }
@@ -265,6 +265,23 @@ pub fn State.plan(edit self, name: Str, speed: Speed, now: Moment) -> Choice? {
 }
 
 pub fn State.gain_piece(edit self, name: Str, hash: Hash) {
+  spec was = (old self).club(name)
+
+  // Any piece of the club's download is accepted, and no other piece comes with it.
+  claim succeeds
+    == (was.download is some(download)
+      and (old @editions).row(download.edition) is some(edition)
+      and has_piece(edition.manifest, hash))
+  claim if succeeds {
+    every other: Hash {
+      @club(name).held.has(other) == (was.held.has(other) or other == hash)
+    }
+  }
+
+  claim every other: Text {
+    other == name or @clubs.row(other) == (old @clubs).row(other)
+  }
+
   var club = @club(name)
   download = club.download else fail Rejection.unwanted
   club.gain_piece(@edition(download.edition), hash)
@@ -272,10 +289,33 @@ pub fn State.gain_piece(edit self, name: Str, hash: Hash) {
 }
 
 pub fn State.lose_piece(edit self, name: Str, hash: Hash) {
+  claim every other: Hash {
+    @club(name).held.has(other) == ((old self).club(name).held.has(other) and other != hash)
+  }
+
+  claim every other: Text {
+    other == name or @clubs.row(other) == (old @clubs).row(other)
+  }
+
   _ = @clubs.update(name, club => club.lose_piece(hash))
 }
 
 pub fn State.activate(edit self, name: Str, issued: IssueTime) {
+  spec was = (old self).club(name)
+
+  // A club can activate exactly when it holds all of its download, as that was published.
+  claim succeeds
+    == (was.download?.edition == issued
+      and (old @editions).row(issued) is some(edition)
+      and every piece in edition.manifest { was.held.has(piece.hash) })
+  claim if succeeds {
+    @club(name).active == issued and @club(name).download is none
+  }
+
+  claim every other: Text {
+    other == name or @clubs.row(other) == (old @clubs).row(other)
+  }
+
   var club = @club(name)
   if club.active == issued { fail Rejection.already }
   club.activate(@edition(issued))

@@ -124,3 +124,71 @@ test "the rules refuse an edition that's out of order, or that takes a deleted o
   expect judge_from(swept, state => state.editions.remove(8 * hour))
     == "the newest edition is never deleted"
 }
+
+// Changes the bay club's row by its own methods, but with none of the State's checks.
+fn State.edit_bay(edit self, make_edit: fn(edit Club) fails Rejection) {
+  var club = @club("bay")
+  make_edit(edit club)
+  @clubs.put("bay", club)
+}
+
+// Credits the club with these pieces, whether or not its download has them.
+fn Club.credit(edit self, letters: Str) {
+  issued = @download?.edition else panic("it isn't downloading")
+  for letter in letters.chars {
+    piece = Piece { hash: pieces.hash_of("{letter}"), size: 1 }
+    @gain_piece(Edition { issued, manifest: [piece] }, piece.hash)
+  }
+}
+
+// The bay club holds these pieces of edition 1, which it's downloading. Edition 2 is out.
+fn partway(letters: Str) -> State {
+  var state = State()
+  state.publish_letters(1, "abc")
+  _ = state.plan("bay", 1, at(1))
+  state.edit_bay(club => club.credit(letters))
+  state.publish_letters(2, "abd")
+  state
+}
+
+test "the rules refuse a piece that a club can't have fetched" {
+  gaining = "a club gains one piece at a time, of its download"
+  expect judge_from(partway("a"), state => state.edit_bay(club => club.credit("b"))) == "allowed"
+  expect judge_from(
+    partway("a"),
+    state => state.edit_bay(club => club.credit(each("bc", "d", "z"))),
+  ) == gaining
+  expect judge_from(partway("a"), state => state.clubs.put("reef", state.club("bay"))) == gaining
+  expect judge_from(partway("a"), state => state.edit_bay(club => {
+    club.commit_to(2 * hour)
+    club.credit("b")
+  })) == gaining
+}
+
+test "the rules refuse to forget a club's pieces, except one that's lost" {
+  keeping = "a club keeps its pieces until it activates, and then that edition's"
+  expect judge_from(partway("abc"), state => state.lose_piece("bay", pieces.hash_of("a")))
+    == "allowed"
+  expect judge_from(partway("abc"), state => state.activate("bay", 1 * hour)) == "allowed"
+  expect judge_from(partway("abc"), state => state.clubs.put("bay", downloading(1))) == keeping
+  expect judge_from(partway("abc"), state => state.clubs.put("bay", showing(1))) == keeping
+  expect judge_from(partway("abc"), state => state.edit_bay(club => {
+    club.commit_to(2 * hour)
+    club.lose_piece(pieces.hash_of("c"))
+  })) == keeping
+}
+
+test "the rules refuse to credit a club with a piece that it dropped when it activated" {
+  expect judge_from(partway("abcd"), state => {
+    manifest = state.edition(1 * hour).manifest + state.edition(2 * hour).manifest
+    state.edit_bay(club => club.activate(Edition { issued: 1 * hour, manifest }))
+  }) == "a club keeps its pieces until it activates, and then that edition's"
+}
+
+test "the rules refuse to activate a whole edition that the club isn't downloading" {
+  var idle = State()
+  for issued_hour in 1..=2 { idle.publish_letters(issued_hour, "a") }
+  idle.clubs.put("bay", showing(1))
+  expect judge_from(idle, state => state.clubs.put("bay", showing(2)))
+    == "an activated bundle is whole, and newer than the last"
+}

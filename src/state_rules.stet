@@ -26,6 +26,19 @@ pub State is saved_state.Stored {
       tx.keeps_rule("an activated bundle is whole, and newer than the last", activations_are_valid)
     proved require kept_activations_valid
 
+    gains_are_valid = all_club_changes(before, after, (was, now) => is_valid_gain(was, now, before))
+    kept_gains_valid =
+      tx.keeps_rule("a club gains one piece at a time, of its download", gains_are_valid)
+    proved require kept_gains_valid
+
+    losses_are_valid =
+      all_club_changes(before, after, (was, now) => is_valid_loss(was, now, before))
+    kept_losses_valid = tx.keeps_rule(
+      "a club keeps its pieces until it activates, and then that edition's",
+      losses_are_valid,
+    )
+    proved require kept_losses_valid
+
     switches_are_counted = all_club_changes(before, after, is_valid_download)
     kept_switches_counted =
       tx.keeps_rule("a download is switched at most twice before it finishes", switches_are_counted)
@@ -105,7 +118,39 @@ fn is_valid_activation(was: Club, now: Club, before: State) -> Bool {
   issued = now.active else return false
   edition = before.editions.get(issued) else return false
   is_newer = was.active is not some(last) or issued > last
-  is_newer and edition.manifest.all(piece => was.held.has(piece.hash))
+  is_newer
+    and was.download?.edition == issued
+    and edition.manifest.all(piece => was.held.has(piece.hash))
+}
+
+// No piece comes with a start, a switch or an activation.
+fn is_valid_gain(was: Club, now: Club, before: State) -> Bool {
+  if was.held.has_all(now.held) { return true }
+  download = was.download else return false
+  is_wanted = before.editions.read(download.edition, edition => {
+    edition.manifest.any(piece => now.held.has(piece.hash) and not was.held.has(piece.hash))
+  })
+
+  is_wanted == true
+    and has_one_more(now.held, was.held)
+    and now.download == was.download
+    and now.active == was.active
+}
+
+// An activation keeps just its edition's pieces, as the club itself does. A start or a switch keeps
+// all of them, and otherwise they're lost one at a time.
+fn is_valid_loss(was: Club, now: Club, before: State) -> Bool {
+  if now.active != was.active and now.active is some(issued) {
+    edition = before.editions.get(issued) else return false
+    wanted = Set.of(edition.manifest.map(piece => piece.hash))
+    return now.held.has_all(wanted) and wanted.has_all(now.held)
+  }
+
+  now.held.has_all(was.held) or (has_one_more(was.held, now.held) and now.download == was.download)
+}
+
+fn has_one_more(more: Set<Hash>, fewer: Set<Hash>) -> Bool {
+  more.size == fewer.size + 1 and more.has_all(fewer)
 }
 
 fn is_valid_download(was: Club, now: Club) -> Bool {
