@@ -88,11 +88,18 @@ pub fn change<T: Copy + Owned>(
 
 pub fn State.put_piece(edit self, bytes: [u8], now: Moment) -> Hash {
   hash = pieces.hash_of(bytes)
-  @pieces.put(hash, StoredPiece { bytes, uploaded_at: now })
+  is_stored = @pieces.update(hash, piece => piece.uploaded_at = now)
+  if not is_stored {
+    @pieces.insert(hash, StoredPiece { bytes, uploaded_at: now })
+  }
+
   hash
 }
 
 pub fn State.piece_from(self, hash: Hash, offset: Size) -> List<u8> {
+  claim succeeds == (@pieces.row(hash) is some(stored) and offset <= stored.bytes.size)
+  claim if succeeds and @pieces.row(hash) is some(stored) { result == stored.bytes[offset..] }
+
   piece = @pieces.get(hash) else fail Rejection.missing
   if offset > piece.bytes.size { fail Rejection.range }
   copy piece.bytes[offset..]
@@ -102,6 +109,15 @@ pub fn State.piece_from(self, hash: Hash, offset: Size) -> List<u8> {
 
 pub fn State.publish(edit self, issued: IssueTime, hashes: [Hash], now: Moment) {
   require 1 <= hashes.size <= editions.max_pieces
+
+  // Any edition of stored pieces is accepted, if it's the newest and isn't from the future.
+  claim succeeds
+    == (not (old self).has_reached(issued)
+      and issued <= now.seconds()
+      and every hash in hashes { (old @pieces).row(hash) is not none })
+  claim if succeeds {
+    @editions.row(issued) is some(edition) and edition.manifest.map(piece => piece.hash) == hashes
+  }
 
   if @editions.has(issued) { fail Rejection.exists }
   if @has_edition_after(issued) { fail Rejection.stale }
@@ -426,13 +442,15 @@ fn State.delete_old_editions(edit self) {
 fn State.delete_unused_pieces(edit self, now: Moment) {
   claim identical(self, State { ..old self, pieces: @pieces })
   claim every hash: Hash {
-    @pieces.row(hash) == (old @pieces).row(hash) or not @is_in_an_edition(hash)
+    @pieces.row(hash) == (old @pieces).row(hash)
+      or (@pieces.row(hash) is none and not @is_in_an_edition(hash))
   }
 
   var deleted = 0
   for hash in @pieces.all().keys() {
     invariant every other: Hash {
-      @pieces.row(other) == (old @pieces).row(other) or not @is_in_an_edition(other)
+      @pieces.row(other) == (old @pieces).row(other)
+        or (@pieces.row(other) is none and not @is_in_an_edition(other))
     }
 
     if @is_in_an_edition(hash) { continue }

@@ -109,6 +109,11 @@ test "the rules refuse to delete or alter what a club is downloading" {
   expect judge(state => {
     state.editions.put(2 * hour, StoredEdition { manifest: state.edition(0).manifest })
   }) == "a published edition never changes"
+
+  expect judge(state => { _ = state.put_piece("b", at(3)) }) == "allowed"
+  expect judge(state => {
+    state.pieces.put(pieces.hash_of("b"), StoredPiece { bytes: ['x'], uploaded_at: at(3) })
+  }) == "a stored piece's bytes never change"
 }
 
 test "the rules refuse an edition that's out of order, or that takes a deleted one's name" {

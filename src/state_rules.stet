@@ -67,9 +67,28 @@ pub State is saved_state.Stored {
     kept_pieces = tx.keeps_rule("a piece is never deleted from an edition", pieces_are_kept)
     proved require kept_pieces
 
+    pieces_are_fixed = after.pieces.all_changes(
+      before.pieces,
+      (_, old_row, new_row) => old_row is not some(was)
+        or new_row is not some(now)
+        or now.bytes == was.bytes,
+    )
+    kept_pieces_fixed = tx.keeps_rule("a stored piece's bytes never change", pieces_are_fixed)
+    proved require kept_pieces_fixed
+
+    // These are only proved. To check the first, every upload would have to be hashed twice.
     if not tx.skips_proof {
+      proved require names_new_pieces_by_hash(before, after)
       proved require reuses_no_name(before, after)
       proved require if before.can_serve_downloads() { after.can_serve_downloads() }
+    }
+  }
+}
+
+spec fn names_new_pieces_by_hash(before: State, after: State) -> Bool {
+  every hash: Hash {
+    if before.pieces.row(hash) is none and after.pieces.row(hash) is some(piece) {
+      pieces.hash_of(piece.bytes) == hash
     }
   }
 }
@@ -89,7 +108,8 @@ spec fn State.has_reached(self, issued: IssueTime) -> Bool {
   any stored: IssueTime { stored >= issued and @editions.row(stored) is not none }
 }
 
-// Every club's download is of a stored edition, and every stored edition has all of its pieces.
+// Every club's download is of a stored edition, and every stored edition has all of its pieces, at
+// the sizes that it lists.
 spec fn State.can_serve_downloads(self) -> Bool {
   (every name: Text {
     if @clubs.row(name) is some(club) and club.download is some(download) {
@@ -98,7 +118,9 @@ spec fn State.can_serve_downloads(self) -> Bool {
   })
     and every issued: IssueTime {
       if @editions.row(issued) is some(edition) {
-        every piece in edition.manifest { @pieces.row(piece.hash) is not none }
+        every piece in edition.manifest {
+          @pieces.row(piece.hash) is some(stored) and stored.bytes.size == piece.size
+        }
       }
     }
 }
