@@ -370,6 +370,13 @@ fn State.latest_record(self, name: Str) -> (Int, Decision)? {
 // edition has been published since, and recording each one would soon push out the real choices.
 fn State.record(edit self, name: Str, decision: Decision) {
   claim @has_recorded(name, decision)
+  claim if decision.choice.verdict is not :finish {
+    any added: Int {
+      @is_latest_record(name, added)
+        and @decisions.row((name, added)) == decision
+        and (old @decisions).row((name, added)) is none
+    }
+  }
 
   var number = 1
   if @latest_record(name) is some((last_number, last)) {
@@ -380,6 +387,7 @@ fn State.record(edit self, name: Str, decision: Decision) {
 
   @decisions.insert((name, number), decision)
   @decisions.remove((name, number - decisions_kept_per_club))
+  prove @decisions.row((name, number)) == decision and @is_latest_record(name, number)
 }
 
 // Newest first.

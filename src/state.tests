@@ -197,3 +197,35 @@ test "the rules refuse to activate a whole edition that the club isn't downloadi
   expect judge_from(idle, state => state.clubs.put("bay", showing(2)))
     == "an activated bundle is whole, and newer than the last"
 }
+
+test "the rules refuse a start or a switch with no record of it" {
+  recording = "each start and switch is recorded"
+  expect judge_from(partway(""), state => {
+    expect state.plan("reef", 1, at(3))?.edition == 2 * hour
+  }) == "allowed"
+
+  expect judge_from(partway(""), state => state.clubs.put("reef", downloading(2))) == recording
+  expect judge_from(partway(""), state => state.edit_bay(club => club.commit_to(2 * hour)))
+    == recording
+
+  // The record names another edition than the one that the club gets.
+  expect judge_from(partway(""), state => {
+    _ = state.plan("reef", 1, at(3))
+    state.clubs.put("reef", downloading(1))
+  }) == recording
+}
+
+test "the rules refuse to edit a record, or to delete one of a club's latest 1,000" {
+  keeping = "a record is never edited, or deleted early"
+  expect judge(state => state.decisions.remove(("bay", 1))) == keeping
+  expect judge(state => { _ = state.decisions.update(("bay", 1), it => it.speed = 2) }) == keeping
+
+  var full = partway("")
+  first = full.latest_decisions("bay", 1)[0]
+  for number in 2..=1_000 { full.decisions.insert(("bay", number), first) }
+  expect judge_from(full, state => state.decisions.remove(("bay", 1))) == keeping
+  expect judge_from(full, state => {
+    _ = state.plan("bay", 1, at(3))
+    expect not state.decisions.has(("bay", 1))
+  }) == "allowed"
+}

@@ -44,6 +44,27 @@ pub State is saved_state.Stored {
       tx.keeps_rule("a download is switched at most twice before it finishes", switches_are_counted)
     proved require kept_switches_counted
 
+    choices_are_recorded = after.clubs.all_changes(
+      before.clubs,
+      (name, old_row, new_row) => is_recorded(
+        name,
+        old_row else Club(),
+        new_row else Club(),
+        before,
+        after,
+      ),
+    )
+    kept_choices_recorded = tx.keeps_rule("each start and switch is recorded", choices_are_recorded)
+    proved require kept_choices_recorded
+
+    records_are_kept = after.decisions.all_changes(
+      before.decisions,
+      ((name, number), old_row, new_row) => old_row is none
+        or (new_row is none and after.is_superseded(name, number)),
+    )
+    kept_records = tx.keeps_rule("a record is never edited, or deleted early", records_are_kept)
+    proved require kept_records
+
     commitments_are_kept = after.editions.all_changes(
       before.editions,
       (issued, _, new_row) => new_row is not none or after.committed_clubs(issued) == 0,
@@ -182,4 +203,19 @@ fn is_valid_download(was: Club, now: Club) -> Bool {
     or (later.edition > earlier.edition
       and later.switches == earlier.switches + 1
       and later.switches <= 2)
+}
+
+// A download only begins or moves along with a new record of that very choice.
+fn is_recorded(name: Str, was: Club, now: Club, before: State, after: State) -> Bool {
+  download = now.download else return true
+  if was.download?.edition == download.edition { return true }
+  (number, decision) = after.latest_record(name) else return false
+  not before.decisions.has((name, number))
+    and decision.choice.edition == download.edition
+    and decision.active == was.active
+    and decision.download == was.download
+}
+
+fn State.is_superseded(self, name: Str, number: Int) -> Bool {
+  number.checked_add(1_000) is some(later) and @decisions.has((name, later))
 }
