@@ -1,5 +1,6 @@
 // What a club can ask for.
 import server/listener
+import server/saved_state
 import ./editions { IssueTime }
 import ./pieces { Hash }
 import ./planner { Choice, Speed }
@@ -28,11 +29,20 @@ fn parse(words: [Str]) -> Command? {
   }
 }
 
-spec fn asks_for_plan(words: [Str]) -> Bool { words is ["PLAN", ..] }
-
-spec fn is_plan_at(words: [Str], speed: Speed) -> Bool {
-  words is [_, digits] and digits.parse_digits(10) == speed
+// Whether these are the protocol's words for a write.
+spec fn asks(words: [Str], command: Command) -> Bool {
+  match command {
+    :plan(speed) => words is ["PLAN", digits] and digits.parse_digits(10) == speed
+    :got(hash) => words is ["GOT", given] and given == hash
+    :lost(hash) => words is ["LOST", given] and given == hash
+    :activate(issued) => words is ["ACTIVATE", name] and name == editions.name(issued)
+    :manifest(_) | :get(_, _) => false
+  }
 }
+
+spec fn is_write(words: [Str]) -> Bool { words is ["PLAN" | "GOT" | "LOST" | "ACTIVATE", ..] }
+
+spec fn is_plan(words: [Str]) -> Bool { words is ["PLAN", ..] }
 
 spec fn is_reply_for(answer: Choice?, sent: [u8]) -> Bool {
   match answer {
@@ -42,13 +52,22 @@ spec fn is_reply_for(answer: Choice?, sent: [u8]) -> Bool {
 }
 
 pub fn respond(edit connection: listener.Connection, club: Str, words: [Str]) {
-  // The reply to PLAN names the choice that was saved for this club, at the speed that it gave.
+  // A club only changes its own record, and only in the way that it asked.
+  claim before State.plan(_, name, speed, _) { name == club and asks(words, :plan(speed)) }
+  claim before State.gain_piece(_, name, hash) { name == club and asks(words, :got(hash)) }
+  claim before State.lose_piece(_, name, hash) { name == club and asks(words, :lost(hash)) }
+  claim before State.activate(_, name, issued) { name == club and asks(words, :activate(issued)) }
+
+  // A write is only confirmed once the store has said that it's on disk.
+  claim before listener.Connection.send(_, _) {
+    if is_write(words) { saved_state.Database.change returned _ }
+  }
+
+  // The reply to PLAN names the choice that was saved.
   claim before listener.Connection.send(_, sent) {
-    if asks_for_plan(words) {
-      any State.plan(_, name, speed, _) returned answer {
-        name == club and is_plan_at(words, speed) and any change<Choice?>(_, _) returned saved {
-          saved == answer and is_reply_for(saved, sent)
-        }
+    if is_plan(words) {
+      any State.plan(_, _, _, _) returned answer {
+        any change<Choice?>(_, _) returned saved { saved == answer and is_reply_for(saved, sent) }
       }
     }
   }

@@ -9,8 +9,20 @@ import tasks
 import server/config
 import server/listener
 import server/saved_state
-import ./state { change, database }
+import ./club_commands
+import ./operator_commands
+import ./state { change, database, State }
 import ./talk
+
+// There's no way round the sign-in that `talk.handle_connection` proves.
+claim never uses operator_commands.respond except [talk.handle_connection]
+claim never uses club_commands.respond except [talk.handle_connection]
+claim never uses State.put_piece except [operator_commands.respond]
+claim never uses State.publish except [operator_commands.respond]
+claim never uses State.plan except [club_commands.respond]
+claim never uses State.gain_piece except [club_commands.respond]
+claim never uses State.lose_piece except [club_commands.respond]
+claim never uses State.activate except [club_commands.respond]
 
 data Options is cli.Cli {
   listen: net.Address,  // where clubs and operators connect

@@ -1,5 +1,6 @@
 // What an operator can ask for.
 import server/listener
+import server/saved_state
 import ./editions { IssueTime }
 import ./pieces { Hash, PieceSize }
 import ./reasons
@@ -36,7 +37,14 @@ fn parse_hashes(words: [Str]) -> List<Hash>? {
   hashes
 }
 
+spec fn is_write(words: [Str]) -> Bool { words is ["PUT" | "PUBLISH", ..] }
+
 pub fn respond(edit connection: listener.Connection, words: [Str]) {
+  // A write is only confirmed once the store has said that it's on disk.
+  claim before listener.Connection.send(_, _) {
+    if is_write(words) { saved_state.Database.change returned _ }
+  }
+
   text = match parse(words) else fail Rejection.bad {
     :put(size) => {
       bytes = connection.read_exact(size)

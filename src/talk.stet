@@ -31,6 +31,20 @@ pub data Accounts { operators: config.Tokens, clubs: config.Tokens }
 type Caller = operator | club(name: Text)
 
 pub fn handle_connection(edit connection: listener.Connection, accounts: Accounts) {
+  // Only a connection that gave an operator's token can upload or publish.
+  claim before operator_commands.respond(_, _) {
+    any auth_throttle.verify_token_text(_, _, tokens) returned :valid(_) {
+      identical(tokens, accounts.operators)
+    }
+  }
+
+  // A club only ever acts as the one whose token it gave.
+  claim before club_commands.respond(_, club, _) {
+    any auth_throttle.verify_token_text(_, _, tokens) returned :valid(owner) {
+      identical(tokens, accounts.clubs) and owner == club
+    }
+  }
+
   caller = sign_in(edit connection, accounts) catch Rejection(reason) {
     return connection.send("ERR {reason.name}\n")
   }
