@@ -90,6 +90,7 @@ test "nothing is allowed without the right token" {
 test "a club can't act as the operator" {
   with_server(() => {
     expect send_last("a", "OPERATOR {token_of("bay")}") == "ERR denied"
+    expect send_last("b", "CLUB {token_of("operator")}") == "ERR denied"
     expect send_last("bay", each("PUT 1\nx", "PUBLISH {at(0)} {hash('a')}", "EDITIONS", "WHY reef"))
       == "ERR bad"
   })
@@ -99,6 +100,33 @@ test "a club that's silent for an hour keeps its connection" {
   with_server(() => {
     wait(1h, jumps: 10)
     expect send("bay", "MANIFEST {at(0)}") == "ERR missing"
+  })
+}
+
+test "a caller has a minute to sign in, and may then be silent for two hours" {
+  with_server(() => {
+    expect not write_bytes("stranger", "", 55s).is_closed()
+    expect write_bytes("stranger", "", 10s).is_closed()
+
+    reconnect("bay")
+    wait(119m, jumps: 10)
+    expect not write_bytes("bay", "", 1s).is_closed()
+    expect write_bytes("bay", "", 2m).is_closed()
+  })
+}
+
+test "a line that isn't UTF-8 ends the connection" {
+  with_server(() => {
+    reply = write_bytes(each("stranger", "bay", "operator"), [0xff, '\n'], 10s)
+    expect reply.bytes() == "ERR bad\n".bytes and reply.is_closed()
+  })
+}
+
+test "the server won't start if a club has an operator's token" {
+  settings = ["OPERATORS=operator:{token_of("operator")}", "CLUBS=bay:{token_of("operator")}"]
+  scenarios.run(main, autostart: false, settings, () => {
+    result = scenarios.run_command("--listen 127.0.0.1:8090")
+    expect result.exit_code == 2 and result.stderr.contains("a club has an operator's token")
   })
 }
 
@@ -467,6 +495,42 @@ test "an activation that races with a switch either comes first or is refused" {
   })
 }
 
+test "when two editions are published at once, the older is either stored or refused as stale" {
+  with_server(() => {
+    publish(0, "a")
+    expect send("operator-again", "OPERATOR {token_of("operator")}") == "OK"
+    (older, newer) = simulate(
+      only: [],
+      () => tasks.all(
+        () => send("operator", "PUBLISH {at(1)} {hash('a')}"),
+        () => send("operator-again", "PUBLISH {at(2)} {hash('a')}"),
+      ),
+    )
+    expect newer == "OK" and is_stored(2)
+    expect older == if is_stored(1) { "OK" } else { "ERR stale" }
+  })
+}
+
+test "two connections of one club can't lose each other's pieces" {
+  with_server(() => {
+    publish(0, "abc")
+    _ = plan("bay")
+    report_pieces("bay", "a")
+    for name in ["bay-2", "bay-3"] { expect send(name, "CLUB {token_of("bay")}") == "OK" }
+    replies = simulate(
+      only: [],
+      () => tasks.all(
+        () => send("bay", "LOST {hash('a')}"),
+        () => send("bay-2", "GOT {hash('b')}"),
+        () => send("bay-3", "GOT {hash('c')}"),
+      ),
+    )
+    expect replies == ("OK", "OK", "OK")
+    expect send("bay", "MANIFEST {at(0)}")
+      == "OK 3\n{hash('a')} 1000 needed\n{hash('b')} 1000 held\n{hash('c')} 1000 held"
+  })
+}
+
 // Signs in on a new connection, since a fault may have ended the old one.
 fn ask_afresh(name: Str, request: Str) -> Text {
   role = if name == "operator" { "OPERATOR" } else { "CLUB" }
@@ -506,5 +570,43 @@ test "whatever fails, a confirmed activation is kept, and a retry tells the club
     retry = ask_afresh("bay", "ACTIVATE {at(0)}")
     expect retry == "ERR already" or (retry == "OK" and reply != "OK")
     expect ask_afresh("bay", "PLAN 1") == "OK current"
+  })
+}
+
+test "whatever fails, an edition is published whole or not at all, and a retry says which" {
+  set_time_limit(120s)
+  with_server(() => {
+    publish(0, "ab")
+    request = "PUBLISH {at(1)} {hash('b')} {hash('a')}"
+    reply = simulate(() => send("operator", request))
+
+    retry = ask_afresh("operator", request)
+    expect retry == "ERR exists" or (retry == "OK" and reply != "OK")
+    expect ask_afresh("bay", "MANIFEST {at(1)}")
+      == "OK 2\n{hash('b')} 1000 needed\n{hash('a')} 1000 needed"
+  })
+}
+
+test "whatever fails, a confirmed upload is kept" {
+  set_time_limit(120s)
+  with_server(() => {
+    reply = simulate(() => put("swell"))
+    stored = ask_afresh("bay", "GET {hash_of("swell")}")
+    expect stored == "OK 5\nswell" or (stored == "ERR missing" and not reply.starts_with("OK"))
+  })
+}
+
+test "whatever fails, a confirmed GOT or LOST decides whether the club can activate" {
+  set_time_limit(120s)
+  with_server(() => {
+    publish(0, "a")
+    _ = plan("bay")
+    (request, if_saved, if_dropped) =
+      each(("GOT", "OK", "ERR incomplete"), ("LOST", "ERR incomplete", "OK"))
+    if request == "LOST" { report_pieces("bay", "a") }
+    reply = simulate(() => send("bay", "{request} {hash('a')}"))
+
+    outcome = ask_afresh("bay", "ACTIVATE {at(0)}")
+    expect outcome == if_saved or (outcome == if_dropped and reply != "OK")
   })
 }

@@ -1,4 +1,5 @@
 // Compares the State with a slow, plain model of README.md, which calls none of the server's code.
+import ./editions
 import ./pieces
 import ./planner { Choice }
 import ./reasons { Decision }
@@ -46,9 +47,12 @@ fn Model.member(self, name: Name) -> Member { @members.get(name) else Member {} 
 
 fn Model.parts(self, issued: Int?) -> List<Part> { @editions.get(issued else -1) else [] }
 
+fn bytes_to_fetch(wanted: [Part], held: Set<Part>) -> Int {
+  Part.all.filter(part => wanted.has(part) and not held.has(part)).sum(part => part.size)
+}
+
 fn seconds_to_fetch(wanted: [Part], held: Set<Part>, speed: Int) -> Int {
-  bytes = Part.all.filter(part => wanted.has(part) and not held.has(part)).sum(part => part.size)
-  (bytes + speed - 1) / speed
+  (bytes_to_fetch(wanted, held) + speed - 1) / speed
 }
 
 // When the member could activate this edition, and when it could then activate the newest.
@@ -57,7 +61,7 @@ fn Model.activation_times(self, member: Member, issued: Int, speed: Int) -> (Int
   (first, first + seconds_to_fetch(@parts(@editions.keys().last()), Set.of(@parts(issued)), speed))
 }
 
-data Option { issued: Int, total_lag: Int }
+data Option { issued: Int, missing: Int, first: Int, second: Int, total_lag: Int }
 
 // Of two options that tie, the preferred one comes first.
 data Comparison { opens: Int, closes: Int, options: List<Option> }
@@ -88,7 +92,8 @@ fn Model.compare(self, member: Member, speed: Int) -> Comparison? {
       total_lag += newest - if t >= second { newest } else if t >= first { issued } else { shown }
     }
 
-    Option { issued, total_lag }
+    missing = bytes_to_fetch(@parts(issued), member.held)
+    Option { issued, missing, first, second, total_lag }
   })
 
   Comparison { opens, closes, options: judged }
@@ -98,7 +103,7 @@ fn clock(seconds: Int) -> Text {
   "{seconds / 3_600}:{(seconds % 3_600 / 60).zero_pad(2)}:{(seconds % 60).zero_pad(2)}"
 }
 
-// WHY's window and lags have to be the ones that the model chose by.
+// WHY's window, bytes, times and lags have to be the ones that the model chose by.
 fn expect_figures(choice: Choice, speed: Int, model: Comparison) {
   at = Moment.from_seconds(0)
   lines = reasons.explain(Decision { at, speed, active: none, download: none, choice })
@@ -109,7 +114,10 @@ fn expect_figures(choice: Choice, speed: Int, model: Comparison) {
 
   length = model.closes - model.opens
   for i, option in model.options.sorted_by(each => each.issued) {
-    expect lines[2 + i].ends_with(" lag={clock((option.total_lag + length - 1) / length)}")
+    times = "ready={clock(option.first)} newest_ready={clock(option.second)}"
+    lag = clock((option.total_lag + length - 1) / length)
+    expect lines[2 + i]
+      == "  option {editions.name(option.issued)} missing={option.missing} {times} lag={lag}"
   }
 }
 

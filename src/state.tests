@@ -40,6 +40,15 @@ test "a piece that comes twice in an edition is deleted with it" {
   expect state.pieces.all().keys() == [pieces.hash_of("b")]
 }
 
+test "a sweep deletes at most 10,000 pieces, and the next one takes the rest" {
+  var state = State {}
+  for number in 0..10_001 { _ = state.put_piece("{number}", at(0)) }
+  state.sweep(at(1))
+  expect state.pieces.size() == 1
+  state.sweep(at(1))
+  expect state.pieces.size() == 0
+}
+
 // ## The rules refuse a bad change, which the commands never make
 
 // The bay club shows edition 1, and holds half of edition 2, which it's downloading.
