@@ -43,8 +43,10 @@ fn put(contents: Str) -> Text {
   write_bytes("operator", "PUT {contents.size}\n{contents}", 10s).bytes().utf8_lossy().trim_end()
 }
 
-// The name of the edition that was issued this many hours into a day in the past.
-fn at(hour: Int) -> Text { "2020-01-01T{hour.zero_pad(2)}:00:00Z" }
+// The name of the edition that was issued this many hours into a month in the past.
+fn at(hour: Int) -> Text {
+  "2020-01-{(1 + hour / 24).zero_pad(2)}T{(hour % 24).zero_pad(2)}:00:00Z"
+}
 
 // In these tests a piece is one letter, repeated 1,000 times.
 fn piece(letter: Char) -> Text { "{letter}".repeat(1_000) }
@@ -608,5 +610,133 @@ test "whatever fails, a confirmed GOT or LOST decides whether the club can activ
 
     outcome = ask_afresh("bay", "ACTIVATE {at(0)}")
     expect outcome == if_saved or (outcome == if_dropped and reply != "OK")
+  })
+}
+
+// ## A club's own view
+//
+// The rules are about what a club really has, which the server can't see. This club keeps its own
+// disk and display, follows README.md, and judges each reply by them.
+
+type Letter = a | b | c | d | e
+
+type Event =
+  | publish(Letter, Letter, Letter)
+  | publish_many  // Enough to take every earlier edition off offer, and time to delete it.
+  | corrupt(Letter)
+  | power_cut
+  | ask_for_plan
+  | fetch_piece
+  | try_activating
+
+// `bundles` has the letters of each edition, and `target` and `shown` are positions in it.
+data Viewer {
+  bundles: List<Text> = [],
+  disk: Map<Text, Text> = Map(),
+  target: Int? = none,
+  switches: Int = 0,
+  shown: Int = -1,
+}
+
+fn Viewer.publish_next(edit self, letters: Str) {
+  publish(@bundles.size, letters)
+  @bundles.push(letters)
+}
+
+fn Viewer.ask_for_plan(edit self) {
+  reply = plan("bay")
+  if @shown == @bundles.size - 1 {
+    expect reply == "OK current"
+    return
+  }
+
+  chosen = List.filled_by(@bundles.size, i => at(i)).find(reply.words().list()[1])
+    else panic("it named no published edition: {reply}")
+  expect chosen > @shown
+  if @target is some(earlier) and earlier != chosen { @switches += 1 }
+  expect @switches <= 2
+
+  // WHY names the download, and a new one's missing bytes are those that aren't on the disk.
+  reasons = why("bay 1")
+  expect reasons.lines()[1].starts_with(at(chosen))
+  if @target != chosen {
+    missing = Set.of(@bundles[chosen].char_list()).count(letter => not @disk.has(hash(letter)))
+    expect reasons.contains("option {at(chosen)} missing={missing * 1_000} ")
+  }
+
+  @target = chosen
+}
+
+// Returns the hashes in the manifest, which has to ask for just the pieces that aren't on the disk.
+fn Viewer.read_manifest(self, target: Int) -> List<Text> {
+  rows = send("bay", "MANIFEST {at(target)}").lines()[1..].map(line => line.words().list())
+  expect rows.size == @bundles[target].size
+  for row in rows {
+    expect row[2] == if @disk.has(row[0]) { "held" } else { "needed" }
+  }
+
+  rows.map(row => "{row[0]}")
+}
+
+fn Viewer.fetch_piece(edit self) {
+  target = @target else return
+  needed = @read_manifest(target).first_where(name => not @disk.has(name)) else return
+  reply = send("bay", "GET {needed}")
+  @disk[needed] = reply.strip_prefix("OK 1000\n") else panic("it can't be fetched: {reply}")
+  expect send("bay", "GOT {needed}") == "OK"
+}
+
+fn Viewer.try_activating(edit self) {
+  target = @target else return
+  names = @read_manifest(target)
+  is_whole = names.all(name => @disk.has(name))
+  expect activate("bay", target) == if is_whole { "OK" } else { "ERR incomplete" }
+  if not is_whole { return }
+
+  displayed = names.filter_map(name => @disk.get(name)).join("")
+  expect displayed == @bundles[target].char_list().map(letter => piece(letter)).join("")
+  @disk.retain((name, _) => names.has(name))
+  @shown = target
+  @target = none
+  @switches = 0
+}
+
+test "a club only shows whole editions, never fetches what it has, and can always finish" (
+  events: [Event; 24],
+) {
+  set_time_limit(120s)
+  with_server(() => {
+    var viewer = Viewer {}
+    viewer.publish_next("abc")
+    viewer.ask_for_plan()
+    for event in events {
+      match event {
+        :publish(x, y, z) => viewer.publish_next(x.name + y.name + z.name)
+        :publish_many => {
+          for _ in 0..8 { viewer.publish_next("y") }
+          wait(65m, jumps: 3)
+          for name in callers { reconnect(name) }
+        }
+        :corrupt(letter) => {
+          name = hash(letter.name.char_list()[0])
+          viewer.disk.swap_remove(name)
+          expect send("bay", "LOST {name}") == "OK"
+        }
+        :power_cut => restart()
+        :ask_for_plan => viewer.ask_for_plan()
+        :fetch_piece => viewer.fetch_piece()
+        :try_activating => viewer.try_activating()
+      }
+    }
+
+    // Whatever it was left with can be finished, and it can then go on to the newest.
+    for _ in 0..viewer.bundles.size {
+      for _ in 0..3 { viewer.fetch_piece() }
+      viewer.try_activating()
+      viewer.ask_for_plan()
+      if viewer.target is none { break }
+    }
+
+    expect viewer.shown == viewer.bundles.size - 1
   })
 }
