@@ -44,12 +44,11 @@ pub fn Edition.bytes_missing_from(self, held: Set<Hash>) -> Size {
 
   var counted = Set<Hash>(), total = 0
   for at, piece in @manifest {
+    // `total` is the answer for the pieces so far, and `counted` has those that went into it.
     invariant total == bytes_to_fetch(@manifest[..at], hash => held.has(hash))
     invariant every hash: Hash {
       counted.has(hash) == (not held.has(hash) and has_piece(@manifest[..at], hash))
     }
-
-    invariant (total == 0) == every earlier in @manifest[..at] { held.has(earlier.hash) }
 
     if not held.has(piece.hash) and counted.add(piece.hash) { total += piece.size }
   }

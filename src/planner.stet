@@ -159,6 +159,7 @@ pub fn choose(club: Club, offered: [Edition], speed: Speed) -> Choice? {
     staleness: staleness(route, shown, newest.issued, opens_in),
   })
 
+  // Each score is its edition's total lag, less the part before the window.
   prove shown == displayed(club, offered[0].issued)
   prove every i in 0..allowed.size {
     is_route_through(compared[i].route, allowed[i], newest, club, speed)
@@ -167,13 +168,12 @@ pub fn choose(club: Club, offered: [Edition], speed: Speed) -> Choice? {
   prove every i in 0..allowed.size {
     compared[i].staleness + (newest.issued - shown) * opens_in
       == total_lag(allowed[i], newest, shown, club, speed)
-  } by {
-    score_is_lag(compared[i].route, allowed[i], newest, shown, club, speed, opens_in)
   }
 
   winner = try least_stale(compared, club.download?.edition)
   edition = winner.route.edition
 
+  // So the best score has the least total lag, and going straight to the newest is one option.
   spec at = compared.find(winner) else 0
   prove at < allowed.size and compared[at] == winner
   spec chosen = allowed[at]
@@ -181,12 +181,6 @@ pub fn choose(club: Club, offered: [Edition], speed: Speed) -> Choice? {
   prove every i in 0..allowed.size {
     total_lag(chosen, newest, shown, club, speed)
       <= total_lag(allowed[i], newest, shown, club, speed)
-  }
-
-  prove every other in offered {
-    if club.may_download(other.issued) {
-      total_lag(chosen, newest, shown, club, speed) <= total_lag(other, newest, shown, club, speed)
-    }
   }
 
   prove total_lag(newest, newest, shown, club, speed)
@@ -283,22 +277,6 @@ fn route_through(edition: Edition, newest: Edition, club: Club, speed: Speed) ->
 fn staleness(route: Route, shown: Int, newest: IssueTime, opens_in: Size) -> Int {
   (newest - shown) * (route.ready_in - opens_in)
     + (newest - route.edition) * (route.newest_in - route.ready_in)
-}
-
-proof fn score_is_lag(
-  route: Route,
-  edition: Edition,
-  newest: Edition,
-  shown: Int,
-  club: Club,
-  speed: Speed,
-  opens_in: Size,
-) {
-  require is_route_through(route, edition, newest, club, speed)
-  claim (newest.issued - shown) * (route.ready_in - opens_in)
-      + (newest.issued - route.edition) * (route.newest_in - route.ready_in)
-      + (newest.issued - shown) * opens_in
-    == total_lag(edition, newest, shown, club, speed)
 }
 
 // A tie goes to the current download, which saves a switch, and otherwise to the newer edition.

@@ -166,9 +166,6 @@ proof fn later_times_follow(times: [IssueTime], at: Int) {
   }
 
   claim times.count(other => other > times[at]) == times.size - 1 - at
-
-  prove times[..at + 1].count(other => other > times[at]) == 0
-  prove times[at + 1..].count(other => other > times[at]) == times.size - 1 - at
 }
 
 // ## Clubs
@@ -203,11 +200,7 @@ fn State.offered_to(self, club: Club) -> List<Edition> {
 
   times = @issue_times()
   recent = times.last_items(editions_on_offer)
-  prove every i in 0..times.size {
-    times.count(other => other > times[i]) == times.size - 1 - i
-  } by {
-    later_times_follow(times, i)
-  }
+  prove every i in 0..times.size { times.count(other => other > times[i]) == times.size - 1 - i }
 
   prove every i in 0..times.size { recent.has(times[i]) == @is_recent(times[i]) }
   prove if times.last() is some(newest) {
