@@ -174,6 +174,11 @@ test "the rules refuse a piece that a club can't have fetched" {
   ) == gaining
   expect judge_from(partway("a"), state => state.clubs.put("reef", state.club("bay"))) == gaining
   expect judge_from(partway("a"), state => state.edit_bay(club => {
+    club.lose_piece(pieces.hash_of("a"))
+    club.credit(each("b", "bc"))
+  })) == gaining
+
+  expect judge_from(partway("a"), state => state.edit_bay(club => {
     club.commit_to(2 * hour)
     club.credit("b")
   })) == gaining

@@ -168,16 +168,14 @@ fn is_valid_activation(was: Club, now: Club, before: State) -> Bool {
 
 // No piece comes with a start, a switch or an activation.
 fn is_valid_gain(was: Club, now: Club, before: State) -> Bool {
-  if was.held.has_all(now.held) { return true }
+  may_gain = now.active == was.active and now.download == was.download
+  if not may_gain or now.held.size <= was.held.size { return was.held.has_all(now.held) }
   download = was.download else return false
   is_wanted = before.editions.read(download.edition, edition => {
-    edition.manifest.any(piece => now.held.has(piece.hash) and not was.held.has(piece.hash))
+    edition.manifest.any(piece => not was.held.has(piece.hash) and now.held.has(piece.hash))
   })
 
-  is_wanted == true
-    and has_one_more(now.held, was.held)
-    and now.download == was.download
-    and now.active == was.active
+  is_wanted == true and now.held.size == was.held.size + 1 and now.held.has_all(was.held)
 }
 
 // An activation keeps just its edition's pieces, as the club itself does. A start or a switch keeps
@@ -189,11 +187,9 @@ fn is_valid_loss(was: Club, now: Club, before: State) -> Bool {
     return now.held.has_all(wanted) and wanted.has_all(now.held)
   }
 
-  now.held.has_all(was.held) or (has_one_more(was.held, now.held) and now.download == was.download)
-}
-
-fn has_one_more(more: Set<Hash>, fewer: Set<Hash>) -> Bool {
-  more.size == fewer.size + 1 and more.has_all(fewer)
+  // `is_valid_gain` has seen that the smaller set is within the larger, so the sizes tell the rest.
+  lost = was.held.size - now.held.size
+  lost <= 0 or (lost == 1 and now.download == was.download)
 }
 
 fn is_valid_download(was: Club, now: Club) -> Bool {
