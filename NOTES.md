@@ -17,7 +17,8 @@
   so it doesn't. A club that vanishes partway through a download keeps that one edition stored.
 
 ## Rules that must always hold
-1. A club only activates a bundle when it holds every piece of that one edition.
+1. A club only activates a bundle when it holds every piece of that one edition. It only counts as
+   holding a piece that it has reported, and hasn't since lost or dropped.
 2. A club's forecast never goes back: each bundle that it activates is newer than the last.
 3. A download is switched at most twice, and then it has to finish.
 4. An edition and its pieces are never deleted while a club is committed to it.
@@ -29,6 +30,8 @@
 8. If nothing more is published and its speed holds, a club that shows a forecast and does as it's
    told lags no more in total, rounding apart, than by going straight to the newest edition, where
    that's allowed.
+9. A name always means the same thing. A new edition is newer than all before it, even deleted
+   ones, and a piece's bytes never change.
 
 ## Other rules that a user would notice
 - There's one series of editions, which all clubs share.

@@ -101,31 +101,66 @@ In one more month, half of a 24-hour bundle changed every six hours. The forecas
 with planning, 36 by always finishing and 42 by always switching.
 
 ## What's proved
-Of every change that the server saves:
-- A club only activates an edition that's newer than its last, and only when it's recorded as
-  holding every piece. A stored edition's list of pieces is never edited.
+Of every change that the server saves, including those that are added later:
+- A club only activates the edition that it's downloading, only if that's newer than its last, and
+  only when it's recorded as holding every piece.
+- That record gains one piece at a time, and only a piece of the club's download. A start or a
+  switch leaves it as it was, and an activation leaves just that edition's pieces.
 - A download is switched at most twice, and only ends by being activated.
-- While a club is committed to an edition, that edition and all its pieces are stored.
+- Each start or switch is saved with a record of that choice. A record is never edited, and is only
+  deleted once the club's thousandth record after it has been saved.
+- A new edition is newer than all before it, even deleted ones, and isn't from the future. The
+  newest is never deleted, and no edition's name is ever given to other pieces.
+- A piece is stored under its SHA-256, and its bytes never change.
+- While a club is committed to an edition, that edition and all its pieces are stored, at the sizes
+  that it lists.
 
-Of the functions that decide:
-- A club that holds every piece of its download can always activate it.
-- Of the editions that the planner is offered, it compares each that the club may download, and
-  picks one with the best score. It only leaves a download for a strictly better score.
-- The window that it records opens and closes as described above, given the options' times.
-- If a club shows a forecast and may go straight to the newest edition, the option that's picked
-  lags no more in total than that would. This is about one choice, and goes by the times that the
-  planner worked out, which are only tested.
+Most of these are also checked as each change is saved. They're about changes, so nothing reads
+through a data folder to check what was there already.
+
+Of PLAN:
+- The planner is offered the eight newest editions and the club's download, as they're stored, and
+  compares just those that the club may download.
+- Each option's missing bytes are those of the pieces that the club doesn't hold, counted once each.
+  Its times follow from those, the pieces that it shares with the newest edition, and the speed. The
+  scores and the window follow from the times, as described above.
+- No option would leave the display lagging less in total than the one that's picked. So that lags
+  no more than going straight to the newest edition, where that's allowed. This is about one choice,
+  with times rounded up to a second, and supposes that nothing more is published.
+- A tie goes to the current download, and otherwise to the newer edition. The word for the choice is
+  the one in the table above.
+- The planner's choice is the one that the club is committed to, and that the reply names. It's
+  recorded with its figures, unless it's a `finish` with no new edition since the last record.
+- A club is never told `current` while a newer edition is stored.
+
+Of the other requests:
+- PUT and PUBLISH are only carried out for a connection that gave an operator's token. PLAN, GOT,
+  LOST and ACTIVATE only change the club whose token was given, with the speed, piece or edition
+  that it named. GOT and LOST change no other piece.
+- A write only gets `OK` once the store has said that it's on disk.
+- The server's own checks accept every valid PLAN, GOT, ACTIVATE and PUBLISH. So a club that holds
+  every piece of its download can activate it, unless the change can't be saved.
+- A sweep deletes just the editions that aren't among the eight newest and have no club committed.
+
+The proofs take the toolchain's word for the store, the check of a token, and SHA-256. They cover
+the calls that return, so they don't rule out a panic or running out of memory.
 
 ## What's only tested
-- Finding the editions to offer, working out their times and scores, the window and lags in WHY,
-  reusing pieces, and deleting what's no longer needed. These are compared with a plain model, in
-  src/model.tests.
+- That MANIFEST asks for just the pieces that a club lacks, and that GET sends the right bytes. In
+  src/main.tests, a club with its own disk judges the replies, through crashes and sweeps.
+- What WHY prints from a record: its figures (against a plain model, in src/model.tests), its
+  reasons and its order.
+- That unused pieces are deleted, and not within an hour of their upload (src/state.tests).
 - That once publishing stops, a club that follows one choice after another lags no more in total
   than by going straight to the newest edition (src/catch_up.tests).
 - That the choices keep a forecast fresh while editions keep coming (src/season.tests).
-- The recorded reasons, signing in, the protocol, races, and surviving crashes (src/main.tests).
+- Reading the tokens from the settings, the rest of the protocol and its timeouts, races, and that
+  each kind of write survives a crash (src/main.tests).
+- That the rules checked on saving do refuse a bad change (src/state.tests).
 - The largest bundle, a hundred clubs at once, and full memory (test/largest.py).
 - That choices saved with a six-hour window keep their figures (test/upgrade.py).
+
+Nothing tests `ERR later`, or the `ERR full` that a caller gets when there are too many connections.
 
 The server can't see a club's disk or screen, so it takes the club's word for its speed and for the
 pieces that it holds.
