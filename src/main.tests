@@ -542,22 +542,38 @@ fn ask_afresh(name: Str, request: Str) -> Text {
   reply
 }
 
-// This runs many times, each with a different fault: a crash, a power loss, a full disk or a failed
-// sync, at each write and sync in turn.
-test "whatever fails, a switch is saved with its count and its reason, or not at all" {
-  set_time_limit(120s)
+// `ask_for_switch` sends the bay club's PLAN, and returns the reply.
+fn expect_whole_switch_or_none(ask_for_switch: fn() -> Text) {
   with_server(() => {
     publish(0, "a")
     _ = plan("bay")
     publish(1, "b")
-    reply = simulate(() => plan("bay"))
+    reply = ask_for_switch()
 
+    // A write goes on after its connection is reset, and mustn't land between the two reads.
+    wait(10s)
     club = ask_afresh("operator", "CLUBS")
     has_reason = ask_afresh("operator", "WHY bay").contains("{at(1)} switch, because")
     was_saved = club == "OK 1\nbay active=none download={at(1)} switches=1/2 held=0" and has_reason
     was_dropped =
       club == "OK 1\nbay active=none download={at(0)} switches=0/2 held=0" and not has_reason
     expect was_saved or (was_dropped and not reply.starts_with("OK"))
+  })
+}
+
+// This runs many times, each with a different fault: a crash, a power loss, a full disk or a failed
+// sync, at each write and sync in turn.
+test "whatever fails, a switch is saved with its count and its reason, or not at all" {
+  set_time_limit(120s)
+  expect_whole_switch_or_none(() => simulate(() => plan("bay")))
+}
+
+test "a switch is saved whole when its connection closes during a slow flush" {
+  expect_whole_switch_or_none(() => {
+    set_disk_fault(:slow(2s))
+    expect write_bytes("bay", "PLAN 1\n", 100ms).bytes().is_empty()
+    scenarios.close("bay")
+    ""
   })
 }
 
