@@ -337,6 +337,29 @@ test "the operator reads each choice and its figures, newest first, after a powe
   })
 }
 
+// Starts a server with just these clubs, and has the first choose at speed 1, the next at 2, and so
+// on. Returns what the operator reads by asking WHY of each name that CLUBS lists.
+fn reasons_of_listed_clubs(names: [Text]) -> List<Text> {
+  tokens = List.filled_by(names.size, i => "{names[i]}:{token_of("{i}")}")
+  power_loss()
+  start(["CLUBS={tokens.join(",")}"])
+  reconnect("operator")
+  publish(0, "a")
+  for i in 0..names.size {
+    expect send("{i}", "CLUB {token_of("{i}")}") == "OK"
+    expect send("{i}", "PLAN {i + 1}") == "OK {at(0)} start"
+  }
+
+  send("operator", "CLUBS").lines()[1..].map(line => why(line.cut_text(" active=").0))
+}
+
+test "the operator can read the reasons of a club whose name has a space" {
+  with_server(() => {
+    reasons = reasons_of_listed_clubs([each("Byron Bay", "Pier 39")])
+    expect reasons.size == 1 and reasons[0].starts_with("OK 3\n{at(0)} start, because")
+  })
+}
+
 // ## Catching up
 
 // The pieces of editions 0 to 8, which are issued six hours apart. Each changes half of the bundle.
