@@ -360,6 +360,32 @@ test "the operator can read the reasons of a club whose name has a space" {
   })
 }
 
+// The settings allow any of these inside a name. They refuse a tab, or any other control character.
+table NamePart | text: Str {
+  space        | " "
+  wide_space   | "\u{a0}"
+  percent      | "%"
+  twenty       | "20"
+  plus         | "+"
+  apostrophe   | "'"
+  accent       | "ā"
+}
+
+test "whatever the clubs are called, each name in CLUBS leads WHY to that club alone" (
+  middles: [(NamePart, NamePart); 3],
+) {
+  set_time_limit(120s)
+  drawn = middles.map(((first, second)) => "Pier{first.text}{second.text}9")
+  names = Set.of(drawn + ["Pier"]).keys().sorted()
+  with_server(() => {
+    reasons = reasons_of_listed_clubs(names)
+    expect reasons.size == names.size
+    for i, reason in reasons {
+      expect reason.starts_with("OK 3\n") and reason.contains(" speed={i + 1} ")
+    }
+  })
+}
+
 // ## Catching up
 
 // The pieces of editions 0 to 8, which are issued six hours apart. Each changes half of the bundle.
