@@ -32,6 +32,7 @@ word), and a listing is `OK n` followed by n lines. A write is confirmed once it
 
 A *piece* has from 1 byte to 256 KiB, and is named by its SHA-256 in lower-case hex. An *edition* is
 from 1 to 1,000 pieces in order, and is named by when it was issued, as in `2027-01-01T06:00:00Z`.
+In a club's name, CLUBS and WHY spell a space as `%20` and a percent sign as `%25`.
 
 | An operator sends | And gets |
 |-|-|

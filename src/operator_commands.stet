@@ -24,8 +24,8 @@ fn parse(words: [Str]) -> Command? {
       :publish(try editions.parse_name(name), try parse_hashes(words[2..]))
     ["EDITIONS"] => :editions
     ["CLUBS"] => :clubs
-    ["WHY", club] => :why(club, usual_decision_count)
-    ["WHY", club, count] => :why(club, try Size.of(try count.parse_digits(10)))
+    ["WHY", club] => :why(try club.percent_decode(), usual_decision_count)
+    ["WHY", club, count] => :why(try club.percent_decode(), try Size.of(try count.parse_digits(10)))
     else => none
   }
 }
@@ -75,6 +75,12 @@ fn list_editions(state: State) -> Text {
 
 fn list_clubs(state: State) -> Text {
   reply.listing(state.all_clubs().map(((name, club)) => {
-    "{name} {reasons.situation(club.active, club.download)} held={club.held.size}"
+    "{as_word(name)} {reasons.situation(club.active, club.download)} held={club.held.size}"
   }))
 }
+
+// Spells a club's name as WHY reads it. The settings allow no separator in a name but a space.
+fn as_word(name: Str) -> Text { name.replace("%", "%25").replace(" ", "%20") }
+
+expect as_word("Byron Bay") == "Byron%20Bay"
+expect as_word("Māhia's") == "Māhia's"
