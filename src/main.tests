@@ -189,6 +189,15 @@ test "an edition has to be whole, the newest so far, and not from the future" {
   })
 }
 
+test "a PUBLISH isn't said to have gone through if other pieces have its name" {
+  with_server(() => {
+    publish(0, "ab")
+    expect put(piece('c')) == "OK {hash('c')}"
+    expect send("operator", "PUBLISH {at(0)} {hash('a')} {hash('c')}") == "ERR taken"
+    expect send("operator", "PUBLISH {at(0)} {hash('a')} {hash('b')}") == "ERR exists"
+  })
+}
+
 test "an edition has from 1 to 1,000 pieces" {
   with_server(() => {
     publish(0, "a")
