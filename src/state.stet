@@ -119,6 +119,11 @@ pub fn State.publish(edit self, issued: IssueTime, hashes: [Hash], now: Moment) 
     @editions.row(issued) is some(edition) and edition.manifest.map(piece => piece.hash) == hashes
   }
 
+  // `exists` tells an operator who retries that the request went through.
+  claim (fails :exists)
+    == ((old @editions).row(issued) is some(edition)
+      and edition.manifest.map(piece => piece.hash) == hashes)
+
   if @editions.has(issued) { fail Rejection.exists }
   if @has_edition_after(issued) { fail Rejection.stale }
 
@@ -320,6 +325,9 @@ pub fn State.activate(edit self, name: Str, issued: IssueTime) {
   claim if succeeds {
     @club(name).active == issued and @club(name).download is none
   }
+
+  // `already` tells a club that retries that it may display the bundle.
+  claim (fails :already) == (was.active == issued)
 
   claim every other: Text {
     other == name or @clubs.row(other) == (old @clubs).row(other)
