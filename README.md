@@ -59,7 +59,8 @@ It keeps every piece until it activates, and then just that edition's.
 
 The server closes the connection after `ERR bad`, `denied`, `later` or `down`. After `ERR down` or a
 lost reply, it's safe to send the request again: `ERR already` then means that an ACTIVATE went
-through, and `ERR exists` that a PUBLISH did.
+through, and `ERR exists` that a PUBLISH did. If the name was published with other pieces, the reply
+is `ERR taken`.
 
 ## How it chooses
 The options are the club's current download, and those of the eight newest editions that are newer
@@ -139,6 +140,8 @@ Of the other requests:
   LOST and ACTIVATE only change the club whose token was given, with the speed, piece or edition
   that it named. GOT and LOST change no other piece.
 - A write only gets `OK` once the store has said that it's on disk.
+- PUBLISH is refused as `exists` just when that very edition is stored, and ACTIVATE as `already`
+  just when the club has that edition active.
 - The server's own checks accept every valid PLAN, GOT, ACTIVATE and PUBLISH. So a club that holds
   every piece of its download can activate it, unless the change can't be saved.
 - A sweep deletes just the editions that aren't among the eight newest and have no club committed.

@@ -4,7 +4,8 @@ pub type Rejection =
   | denied      // The token is wrong.
   | later       // There have been too many wrong tokens from this address.
   | missing     // There's no such piece or edition.
-  | exists      // That edition has been published already.
+  | exists      // That edition has been published already, with these pieces.
+  | taken       // An edition with that name has been published, with other pieces.
   | stale       // A newer edition has been published.
   | future      // The edition's issue time hasn't come yet.
   | range       // The offset is past the end of the piece.

@@ -124,7 +124,11 @@ pub fn State.publish(edit self, issued: IssueTime, hashes: [Hash], now: Moment) 
     == ((old @editions).row(issued) is some(edition)
       and edition.manifest.map(piece => piece.hash) == hashes)
 
-  if @editions.has(issued) { fail Rejection.exists }
+  if @editions.get(issued) is some(stored) {
+    is_repeat = stored.manifest.map(piece => piece.hash) == hashes
+    fail if is_repeat { Rejection.exists } else { Rejection.taken }
+  }
+
   if @has_edition_after(issued) { fail Rejection.stale }
 
   // Otherwise a mistyped year would make every real edition stale.
