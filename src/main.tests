@@ -117,6 +117,17 @@ test "a caller has a minute to sign in, and may then be silent for two hours" {
   })
 }
 
+test "a caller can't stretch its minute to sign in by sending a byte now and then" {
+  with_server(() => {
+    gap = each(1, 11, 55)
+    for _ in 0..55 / gap {
+      expect not write_bytes("stranger", "C", Duration.from_seconds(gap)).is_closed()
+    }
+
+    expect write_bytes("stranger", "C", 10s).is_closed()
+  })
+}
+
 test "a line that isn't UTF-8 ends the connection" {
   with_server(() => {
     reply = write_bytes(each("stranger", "bay", "operator"), [0xff, '\n'], 10s)
