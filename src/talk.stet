@@ -1,6 +1,7 @@
 // Handles one connection: it signs the caller in, and then answers each line. A write gets its
 // reply only once it's safely on disk.
 import net
+import tasks
 import server/auth_throttle
 import server/config
 import server/listener
@@ -14,6 +15,9 @@ const max_line_size = 1_024
 
 // PUBLISH lists a whole manifest, and each hash takes 65 bytes with its space.
 const max_operator_line_size = max_line_size + 65 * editions.max_pieces
+
+// This is for the whole first line. The listener's own timeout begins again with each byte.
+const sign_in_time = 1m
 
 // One piece can take a slow club most of an hour, so a caller who has signed in gets this long to
 // read a reply or to send the next request.
@@ -63,7 +67,7 @@ pub fn handle_connection(edit connection: listener.Connection, accounts: Account
 
 fn sign_in(edit connection: listener.Connection, accounts: Accounts) -> Caller {
   connection.mark_idle()
-  line = read_text(edit connection, max_line_size)
+  line = tasks.limit_waits(sign_in_time, () => read_text(edit connection, max_line_size))
   match line.words().list() {
     ["CLUB", token] => :club(owner_of(connection.socket, token, accounts.clubs))
     ["OPERATOR", token] => {
