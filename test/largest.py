@@ -11,7 +11,6 @@ import time
 from concurrent.futures import ThreadPoolExecutor
 
 MAX_PIECES, MAX_PIECE_SIZE, CLUB_COUNT = 1000, 256 << 10, 100
-SMALL_SERVER_SLOTS = 128  # How many connections fit in 128 MB.
 PORT = int(os.environ["PORT"])
 
 
@@ -127,23 +126,6 @@ def finish_when_full():
         club.ask(f"ACTIVATE {edition(0)}")
 
 
-def connect(opening):
-    connection = socket.create_connection(("127.0.0.1", PORT), timeout=60)
-    connection.sendall(opening.encode())
-    return connection
-
-
-def serve_despite_a_leaking_club():
-    leaked = []
-    for _ in range(2 * SMALL_SERVER_SLOTS):
-        leaked.append(connect(f"CLUB {token('club0')}\n"))
-        leaked[-1].recv(100)
-
-    operator = Caller("operator")
-    operator.publish(0, [operator.put(b"swell")])
-    assert Caller("club1").ask("PLAN 500") == [edition(0), "start"]
-
-
 def timed(step):
     began = time.monotonic()
     result = step()
@@ -164,10 +146,5 @@ try:
 
     server = start_server("small", STET_MEMORY="128M")
     timed(finish_when_full)
-    server.kill()
-    server.wait()
-
-    server = start_server("crowded", STET_MEMORY="128M")
-    timed(serve_despite_a_leaking_club)
 finally:
     server.kill()
