@@ -57,6 +57,9 @@ A club sends PLAN with its measured speed, fetches what's needed, and activates.
 again every few minutes or after each piece, and read the new manifest if the edition has changed.
 It keeps every piece until it activates, and then just that edition's.
 
+A club may have 16 connections, and a further one ends its oldest. When the server has no room for
+another connection, a new caller gets `ERR full` and is disconnected.
+
 The server closes the connection after `ERR bad`, `denied`, `later` or `down`. After `ERR down` or a
 lost reply, it's safe to send the request again: `ERR already` then means that an ACTIVATE went
 through, and `ERR exists` that a PUBLISH did. If the name was published with other pieces, the reply
@@ -162,16 +165,18 @@ the calls that return, so they don't rule out a panic or running out of memory.
   each kind of write survives a crash (src/main.tests).
 - That the rules checked on saving do refuse a bad change (src/state.tests).
 - The largest bundle, a hundred clubs at once, and full memory (test/largest.py).
+- That neither strangers nor one club can take all the connections (test/crowds.py).
 - That choices saved with a six-hour window keep their figures (test/upgrade.py).
 
-Nothing tests `ERR later`, or the `ERR full` that a caller gets when there are too many connections.
+Nothing tests `ERR later`.
 
 The server can't see a club's disk or screen, so it takes the club's word for its speed and for the
 pieces that it holds.
 
 ## The code
 - **main.stet** starts the server, and **talk.stet** handles a connection. It passes each line to
-  **operator_commands.stet** or **club_commands.stet**.
+  **operator_commands.stet** or **club_commands.stet**. **connections.stet** limits each club's
+  connections.
 - **planner.stet** makes the choice, and **reasons.stet** explains it.
 - **clubs.stet**, **editions.stet** and **pieces.stet** have the types and their rules.
 - **state.stet** has the stored tables and the changes to them, and **state_rules.stet** has the

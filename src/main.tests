@@ -128,6 +128,37 @@ test "a caller can't stretch its minute to sign in by sending a byte now and the
   })
 }
 
+// Signs the bay club in this many more times, all at once. Returns the connections' names.
+fn join_as_bay(count: Int) -> List<Text> {
+  names = List.filled_by(count, i => "bay-{i}")
+  expect tasks.map(names, name => send(name, "CLUB {token_of("bay")}")).all(reply => reply == "OK")
+  names
+}
+
+fn is_served(connection: Str) -> Bool { send(connection, "MANIFEST {at(0)}") == "ERR missing" }
+
+test "a club can use 16 connections at once, and a further one ends just its oldest" {
+  with_server(() => {
+    others = join_as_bay(15)
+    expect is_served("bay") and others.all(name => is_served(name))
+
+    expect send("bay-again", "CLUB {token_of("bay")}") == "OK"
+    expect write_bytes("bay", "", 1s).is_closed()
+    expect (others + ["bay-again", "reef"]).all(name => is_served(name))
+  })
+}
+
+test "a club's closed connections don't count against it" {
+  with_server(() => {
+    for _ in 0..3 {
+      for name in join_as_bay(15) { scenarios.close(name) }
+      wait(1s)
+    }
+
+    expect is_served("bay")
+  })
+}
+
 test "a line that isn't UTF-8 ends the connection" {
   with_server(() => {
     reply = write_bytes(each("stranger", "bay", "operator"), [0xff, '\n'], 10s)
@@ -643,6 +674,17 @@ test "a switch is saved whole when its connection closes during a slow flush" {
     expect write_bytes("bay", "PLAN 1\n", 100ms).bytes().is_empty()
     scenarios.close("bay")
     ""
+  })
+}
+
+test "a switch is saved whole when its connection makes way for a newer one during a slow flush" {
+  expect_whole_switch_or_none(() => {
+    set_disk_fault(:slow(2s))
+    expect write_bytes("bay", "PLAN 1\n", 100ms).bytes().is_empty()
+    _ = join_as_bay(16)
+    reply = write_bytes("bay", "", 10s)
+    expect reply.is_closed()
+    reply.bytes().utf8_lossy()
   })
 }
 

@@ -6,6 +6,7 @@ import server/auth_throttle
 import server/config
 import server/listener
 import ./club_commands
+import ./connections
 import ./editions
 import ./operator_commands
 import ./pieces
@@ -53,6 +54,7 @@ pub fn handle_connection(edit connection: listener.Connection, accounts: Account
     return connection.send("ERR {reason.name}\n")
   }
 
+  if caller is :club(name) { connections.admit(name, connection.socket) }
   connection.idle_timeout = patience
   connection.write_timeout = patience
   connection.send("OK\n")
