@@ -42,7 +42,7 @@ spec fn asks(words: [Str], command: Command) -> Bool {
 
 spec fn is_write(words: [Str]) -> Bool { words is ["PLAN" | "GOT" | "LOST" | "ACTIVATE", ..] }
 
-spec fn is_plan(words: [Str]) -> Bool { words is ["PLAN", ..] }
+spec fn has_verb(words: [Str], verb: Str) -> Bool { words is [first, ..] and first == verb }
 
 spec fn is_reply_for(answer: Choice?, sent: [u8]) -> Bool {
   match answer {
@@ -63,9 +63,16 @@ pub fn respond(edit connection: listener.Connection, club: Str, words: [Str]) {
     if is_write(words) { saved_state.Database.change returned _ }
   }
 
+  // And only if the change that it asked for was accepted. A club displays a bundle on this word.
+  claim before listener.Connection.send(_, _) {
+    (if has_verb(words, "GOT") { State.gain_piece returned _ })
+      and (if has_verb(words, "LOST") { State.lose_piece returned _ })
+      and (if has_verb(words, "ACTIVATE") { State.activate returned _ })
+  }
+
   // The reply to PLAN names the choice that was saved.
   claim before listener.Connection.send(_, sent) {
-    if is_plan(words) {
+    if has_verb(words, "PLAN") {
       any State.plan(_, _, _, _) returned answer {
         any change<Choice?>(_, _) returned saved { saved == answer and is_reply_for(saved, sent) }
       }

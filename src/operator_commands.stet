@@ -39,11 +39,32 @@ fn parse_hashes(words: [Str]) -> List<Hash>? {
 
 spec fn is_write(words: [Str]) -> Bool { words is ["PUT" | "PUBLISH", ..] }
 
+spec fn is_upload(words: [Str]) -> Bool { words is ["PUT", ..] }
+
+spec fn asks_to_publish(words: [Str], issued: IssueTime, hashes: [Hash]) -> Bool {
+  words is ["PUBLISH", name, ..]
+    and name == editions.name(issued)
+    and hashes.size == words.size - 2
+    and every i in 0..hashes.size { hashes[i] == words[i + 2] }
+}
+
 pub fn respond(edit connection: listener.Connection, words: [Str]) {
   // A write is only confirmed once the store has said that it's on disk.
   claim before listener.Connection.send(_, _) {
     if is_write(words) { saved_state.Database.change returned _ }
   }
+
+  // And only if the change that it asked for was accepted.
+  claim before listener.Connection.send(_, _) {
+    if is_upload(words) {
+      State.put_piece returned _
+    } else if is_write(words) {
+      State.publish returned _
+    }
+  }
+
+  // An edition is published under the name that was given, with those pieces in that order.
+  claim before State.publish(_, issued, hashes, _) { asks_to_publish(words, issued, hashes) }
 
   text = match parse(words) else fail Rejection.bad {
     :put(size) => {

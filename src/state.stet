@@ -409,6 +409,12 @@ pub fn State.committed_clubs(self, issued: IssueTime) -> Int {
 fn State.is_in_an_edition(self, hash: Hash) -> Bool { @editions.count_by(it => it.piece, hash) > 0 }
 
 pub fn State.sweep(edit self, now: Moment) {
+  claim every issued: IssueTime {
+    (@editions.row(issued) is not none)
+      == ((old self).is_recent(issued)
+        or ((old @editions).row(issued) is not none and (old self).committed_clubs(issued) > 0))
+  }
+
   @delete_old_editions()
   @delete_unused_pieces(now)
 }
