@@ -168,8 +168,6 @@ the calls that return, so they don't rule out a panic or running out of memory.
 - That neither strangers nor one club can take all the connections (test/crowds.py).
 - That choices saved with a six-hour window keep their figures (test/upgrade.py).
 
-Nothing tests `ERR later`.
-
 The server can't see a club's disk or screen, so it takes the club's word for its speed and for the
 pieces that it holds.
 

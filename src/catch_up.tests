@@ -105,7 +105,12 @@ test "a club that follows the advice lags no more than by going straight to the 
   for round in rounds {
     newest += round.gap * 3_600
     publish(edit state, newest, round.bundle)
-    if round.plans_at is some(link) { _ = state.plan("bay", link.speed, now) }
+    if round.plans_at is some(link) {
+      // A retry after a lost reply gets the same edition, and so doesn't use up a switch.
+      first_answer = state.plan("bay", link.speed, now)?.edition
+      expect state.plan("bay", link.speed, now)?.edition == first_answer
+    }
+
     for _ in 0..round.advances { _ = advance(edit state) }
     for link in Link.all {
       expect_no_worse_than_straight(copy state, newest, link, asks_often)

@@ -1,4 +1,5 @@
 // These tests run the real main on a simulated network, disk and clock.
+import net
 import tasks
 import server/scenarios {
   checkpoint, power_loss, send_sigterm, start, set_disk_fault, wait, write_bytes,
@@ -86,6 +87,19 @@ test "nothing is allowed without the right token" {
     expect send_last("a", "PUT 1\nx") == "ERR bad"
     expect send_last("b", "OPERATOR guess\nPUT 1\nx") == "ERR denied"
     expect send_last("c", "OPERATOR {"x".repeat(2_000)}") == "ERR bad"
+  })
+}
+
+test "an Internet address is told to try later after 30 wrong tokens, but a right one still works" {
+  with_server(() => {
+    // A scene's addresses are private, which aren't limited. Each connection asks three times.
+    for _ in 0..3 * 32 {
+      Net.peer_key.answer_next(net.PeerKey { network: 1, subnet: 1, is_public: true })
+    }
+
+    replies = tasks.map_index(31, i => send_last("guess-{i}", "CLUB guess"))
+    expect replies.sorted() == List<Text>.filled(30, "ERR denied") + ["ERR later"]
+    reconnect("bay")
   })
 }
 
@@ -699,6 +713,20 @@ test "whatever fails, a confirmed activation is kept, and a retry tells the club
     retry = ask_afresh("bay", "ACTIVATE {at(0)}")
     expect retry == "ERR already" or (retry == "OK" and reply != "OK")
     expect ask_afresh("bay", "PLAN 1") == "OK current"
+  })
+}
+
+test "whatever fails, a retry that overtakes its activation only says `already` once that's saved" {
+  set_time_limit(120s)
+  with_server(() => {
+    publish(0, "a")
+    _ = plan("bay")
+    report_pieces("bay", "a")
+    expect send("bay-again", "CLUB {token_of("bay")}") == "OK"
+    replies = simulate(() => tasks.map(["bay", "bay-again"], connection => activate(connection, 0)))
+
+    may_display = replies.has("OK") or replies.has("ERR already")
+    expect not may_display or ask_afresh("bay", "PLAN 1") == "OK current"
   })
 }
 
