@@ -1,6 +1,21 @@
 # Notes
 
 ## Open questions about the spec
+- **Should an option be scored by the best way on from it?** It's scored as if the club then went
+  straight to the newest edition, so rule 5 only holds among such routes. Say that a club shows
+  `abcd`, each piece takes an hour, and `ebcd`, `efcd`, `efgd` and `hfgi` are out, six hours apart.
+  It's told to skip to `efgd`. Taking each in turn would reach the newest just as soon, with 21%
+  less lag. Scoring that way would change the lags in WHY.
+- **Should a blank display's penalty stay fixed during a download?** It's counted from the oldest
+  edition on offer, which may be the club's own download. Leaving that one lowers the penalty, so
+  the same PLAN, sent again at once, can use up the second switch. The alternative is to go on
+  counting from the edition that the club first started.
+- **Should a piece that's partly fetched count?** It counts as missing until the club sends GOT. So
+  a club that's minutes from the end of a 12-hour piece can be told to abandon it. PLAN would have
+  to carry the club's progress. Until then, small pieces keep the loss small.
+- **Should a club be able to repair the bundle that it shows?** After LOST, it can GET the piece
+  while that's stored. But PLAN says `current`, and GOT is refused outside a download, so the next
+  choice counts that piece as missing. The alternative is to accept GOT for the active edition too.
 - **What does it mean to skip an edition?** Here it means going straight to a later edition that's
   already published. A club is never told to sit idle for an edition that might come.
 - **Should the server guess at editions to come?** It only compares the ones that exist. That costs
@@ -14,7 +29,8 @@
 - **How many switches, and how many hours?** The spec gives no numbers. Here they're two switches,
   and at least six hours.
 - **Does a commitment ever lapse?** The spec says that an edition is never deleted under a caller,
-  so it doesn't. A club that vanishes partway through a download keeps that one edition stored.
+  so it doesn't. A club that vanishes partway through a download keeps that one edition stored,
+  even once it's taken out of CLUBS, and the operator has no command to release it.
 
 ## Rules that must always hold
 1. A club only activates a bundle when it holds every piece of that one edition. It only counts as
@@ -32,13 +48,13 @@
    that's allowed.
 9. A name always means the same thing. A new edition is newer than all before it, even deleted
    ones, and a piece's bytes never change.
+10. No one club can take the connections that the operator and the other clubs need.
 
 ## Other rules that a user would notice
 - There's one series of editions, which all clubs share.
 - An edition whose issue time is in the future is refused, since it would make real ones stale.
 - A tie goes to the current download, and otherwise to the newer edition.
 - Options are compared before their lags are rounded, so two with the same `lag` in WHY needn't tie.
-- A piece that's partly fetched counts as missing, until the club sends GOT.
 - A blank display counts as a day older than the oldest edition on offer.
 - A speed is a whole number of bytes a second, from 1 to 10^12.
 - Each minute, the server deletes the editions that aren't among the eight newest and that no club
@@ -49,5 +65,6 @@
 - A choice that was recorded when every window was six hours keeps its verdict, reason and figures.
   WHY shows its window closing six hours after it opened.
 - When memory is full, PUT and PUBLISH get `ERR full`, and clubs can still finish.
+- A token has to be one word of about 1,000 bytes at most, or it can't be used to sign in.
 - A caller has a minute to sign in, and is then disconnected after two hours of silence.
 - The server won't start if a club and an operator have the same token.

@@ -22,9 +22,13 @@ Once it's listening, this publishes a one-piece edition and downloads it, in the
     echo 'WHY bay' >&3
     head -4 <&3
 
-Everything is saved in the data folder, and also held in memory. Allow room for eight editions, and
-for any older ones that clubs are still downloading. Nothing is encrypted, so use a tunnel on a
-network that you don't trust.
+Everything is saved in the data folder, and also held in memory. Allow room for nine editions, since
+one is only deleted once eight newer ones are stored. With less, publishing stops until you add
+more. Also allow for those uploaded in the last hour, and older ones that clubs are still
+downloading. All that should fit in half of the memory (`STET_MEMORY`, or else the machine's), and
+five times over on the disk.
+
+Nothing is encrypted, so use a tunnel on a network that you don't trust.
 
 ## The protocol
 A request is one line of words. The reply is `OK …` or `ERR word` (src/rejection.stet explains each
@@ -49,13 +53,14 @@ In a club's name, CLUBS and WHY spell a space as `%20` and a percent sign as `%2
 | `PLAN bytes-per-second` | `OK edition choice`, which commits it to that edition, or `OK current` |
 | `MANIFEST edition` | A listing of `hash size held` or `hash size needed`, in the bundle's order |
 | `GET hash [offset]` | `OK n`, and then the piece's last n bytes |
-| `GOT hash` | `OK`. Send it once the piece has been checked against its hash and saved |
+| `GOT hash` | `OK`, for a piece of its download. Send it once the piece has been checked against its hash and saved |
 | `LOST hash` | `OK`. The piece has to be fetched again |
 | `ACTIVATE edition` | `OK`, and only then should it display the bundle |
 
 A club sends PLAN with its measured speed, fetches what's needed, and activates. It should send PLAN
 again every few minutes or after each piece, and read the new manifest if the edition has changed.
-It keeps every piece until it activates, and then just that edition's.
+It keeps every piece until it activates, and then just that edition's. If a piece that it has is
+listed as `needed`, it can send GOT without fetching it.
 
 A club may have 16 connections, and a further one ends its oldest. When the server has no room for
 another connection, a new caller gets `ERR full` and is disconnected.
@@ -63,15 +68,16 @@ another connection, a new caller gets `ERR full` and is disconnected.
 The server closes the connection after `ERR bad`, `denied`, `later` or `down`. After `ERR down` or a
 lost reply, it's safe to send the request again: `ERR already` then means that an ACTIVATE went
 through, and `ERR exists` that a PUBLISH did. If the name was published with other pieces, the reply
-is `ERR taken`.
+is `ERR taken`. A repeated PLAN is a new choice, which can use up another switch for a club that has
+never activated (see NOTES.md).
 
 ## How it chooses
 The options are the club's current download, and those of the eight newest editions that are newer
 still. After two switches, only the current download is left. For each option the server works out
-when the club could activate it, and when it could then have the newest edition. It picks the one
-whose display would be freshest on average, over one window that all the options share. The window
-opens at the earliest activation. It closes six hours later, or when the last option would have the
-newest edition, whichever is later.
+when the club could activate it, and when it could have the newest edition by going straight on to
+that. It picks the one whose display would be freshest on average, over one window that all the
+options share. The window opens at the earliest activation. It closes six hours later, or when the
+last option would have the newest edition, whichever is later.
 
 | Choice | Means |
 |-|-|
@@ -129,9 +135,10 @@ Of PLAN:
 - Each option's missing bytes are those of the pieces that the club doesn't hold, counted once each.
   Its times follow from those, the pieces that it shares with the newest edition, and the speed. The
   scores and the window follow from the times, as described above.
-- No option would leave the display lagging less in total than the one that's picked. So that lags
-  no more than going straight to the newest edition, where that's allowed. This is about one choice,
-  with times rounded up to a second, and supposes that nothing more is published.
+- No option would leave the display lagging less in total than the one that's picked, if each were
+  followed by the newest edition. So it lags no more than going straight there, where that's
+  allowed. This is about one choice, with times rounded up to a second, and supposes that nothing
+  more is published. Taking several editions in turn can lag less than the pick.
 - A tie goes to the current download, and otherwise to the newer edition. The word for the choice is
   the one in the table above.
 - The planner's choice is the one that the club is committed to, and that the reply names. It's
@@ -142,11 +149,12 @@ Of the other requests:
 - PUT and PUBLISH are only carried out for a connection that gave an operator's token. PLAN, GOT,
   LOST and ACTIVATE only change the club whose token was given, with the speed, piece or edition
   that it named. GOT and LOST change no other piece.
-- A write only gets `OK` once the store has said that it's on disk.
+- An edition is published under the name that was sent, with the pieces that were sent, in order.
+- A write only gets `OK` if its change was accepted, and the store has said that it's on disk.
 - PUBLISH is refused as `exists` just when that very edition is stored, and ACTIVATE as `already`
   just when the club has that edition active.
-- The server's own checks accept every valid PLAN, GOT, ACTIVATE and PUBLISH. So a club that holds
-  every piece of its download can activate it, unless the change can't be saved.
+- Once its line has been read, every valid PLAN, GOT, ACTIVATE and PUBLISH is accepted. So a club
+  that holds every piece of its download can activate it, unless the change can't be saved.
 - A sweep deletes just the editions that aren't among the eight newest and have no club committed.
 
 The proofs take the toolchain's word for the store, the check of a token, and SHA-256. They cover
@@ -157,11 +165,12 @@ the calls that return, so they don't rule out a panic or running out of memory.
   src/main.tests, a club with its own disk judges the replies, through crashes and sweeps.
 - What WHY prints from a record: its figures (against a plain model, in src/model.tests), its
   reasons and its order.
-- That unused pieces are deleted, and not within an hour of their upload (src/state.tests).
+- That sweeps are run (src/main.tests), and delete unused pieces, though not within an hour of their
+  upload (src/state.tests).
 - That once publishing stops, a club that follows one choice after another lags no more in total
   than by going straight to the newest edition (src/catch_up.tests).
 - That the choices keep a forecast fresh while editions keep coming (src/season.tests).
-- Reading the tokens from the settings, the rest of the protocol and its timeouts, races, and that
+- Reading the settings and each request, the rest of the protocol and its timeouts, races, and that
   each kind of write survives a crash (src/main.tests).
 - That the rules checked on saving do refuse a bad change (src/state.tests).
 - The largest bundle, a hundred clubs at once, and full memory (test/largest.py).
