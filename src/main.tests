@@ -546,6 +546,66 @@ test "a fast club is judged over six hours" {
   })
 }
 
+// ## A blank display
+
+// Publishes editions with one piece each, of 12 hours at 1 byte a second. Two are a little smaller.
+fn publish_unrelated(first: Int, last: Int) {
+  for number in first..=last {
+    size = match number {
+      6 => 36_000
+      8 => 39_600
+      else => 43_200
+    }
+
+    contents = number.zero_pad(2).repeat(size / 2)
+    expect put(contents) == "OK {hash_of(contents)}"
+    expect send("operator", "PUBLISH {issue(number)} {hash_of(contents)}") == "OK"
+  }
+}
+
+// The bay club has never activated. It started edition 0, and has just left it for edition 8.
+fn with_blank_club_after_skip(scenario: fn()) {
+  with_server(() => {
+    publish_unrelated(0, 0)
+    expect plan("bay") == "OK 2027-01-01T00:00:00Z start"
+    publish_unrelated(1, 9)
+    expect plan("bay") == "OK 2027-01-03T00:00:00Z skip"
+    scenario()
+  })
+}
+
+test "a new club that sends PLAN again keeps its edition, and its last switch for a later one" {
+  with_blank_club_after_skip(() => {
+    expect latest_figures().1.ends_with(" 10:42:52 11:08:35")
+    expect plan("bay") == "OK 2027-01-03T00:00:00Z finish"
+    expect send("operator", "CLUBS").contains("switches=1/2")
+
+    publish_unrelated(10, 10)
+    expect plan("bay") == "OK 2027-01-03T12:00:00Z skip"
+    expect latest_figures()
+      == ("window_opens=11:00:00 window_closes=24:00:00", "11:04:37 12:00:00 6:27:42")
+    expect send("operator", "CLUBS").contains("switches=2/2")
+  })
+}
+
+test "a new club's repeated PLAN gets the same edition after a sweep and a power failure" {
+  with_blank_club_after_skip(() => {
+    wait(2m)
+    expect send("operator", "EDITIONS").starts_with("OK 8\n{issue(2)} ")
+    restart()
+    expect plan("bay") == "OK 2027-01-03T00:00:00Z finish"
+  })
+}
+
+test "a new club that's started on a later edition isn't switched by asking again" {
+  with_server(() => {
+    publish_unrelated(0, 7)
+    expect plan("bay") == "OK 2027-01-02T12:00:00Z skip"
+    expect plan("bay") == "OK 2027-01-02T12:00:00Z finish"
+    expect send("operator", "CLUBS").contains("switches=0/2")
+  })
+}
+
 // ## Deleting
 
 fn is_stored(hour: Int) -> Bool { send("operator", "EDITIONS").contains(at(hour)) }

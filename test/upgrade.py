@@ -1,9 +1,7 @@
 #!/usr/bin/env python3
-"""Starts the built server on data from a release whose window was always six hours.
-
-In that data, the bay club shows the first of nine editions, and has been told to start the second.
-They're the `series` of src/main.tests. The test runner sets PROGRAM and PORT.
-"""
+"""Starts the built server on data from earlier releases. The test runner sets PROGRAM and PORT."""
+import contextlib
+import hashlib
 import os
 import socket
 import subprocess
@@ -12,12 +10,13 @@ from pathlib import Path
 
 PORT = int(os.environ["PORT"])
 OPERATOR_TOKEN, CLUB_TOKEN = "operator-0123456789abcdef", "bay-0123456789abcdef"
+OPERATOR, CLUB = f"OPERATOR {OPERATOR_TOKEN}", f"CLUB {CLUB_TOKEN}"
 
 
-def ask(sign_in, request):
+def ask(sign_in, request, body=""):
     """Returns the lines of the reply."""
     with socket.create_connection(("127.0.0.1", PORT), timeout=60) as connection:
-        connection.sendall(f"{sign_in}\n{request}\n".encode())
+        connection.sendall(f"{sign_in}\n{request}\n{body}".encode())
         replies = connection.makefile()
         assert replies.readline() == "OK\n"
         first = replies.readline().strip()
@@ -26,24 +25,43 @@ def ask(sign_in, request):
 
 
 def why(count):
-    return ask(f"OPERATOR {OPERATOR_TOKEN}", f"WHY bay {count}")[1:]
+    return ask(OPERATOR, f"WHY bay {count}")[1:]
 
 
 def lags(record):
     return [line.split("lag=")[1] for line in record[2:]]
 
 
-with tarfile.open(Path(__file__).parent / "data" / "six_hour_window.tar.xz") as archive:
-    archive.extractall("data")
+@contextlib.contextmanager
+def server_on(name):
+    with tarfile.open(Path(__file__).parent / "data" / f"{name}.tar.xz") as archive:
+        archive.extractall(name)
 
-server = subprocess.Popen(
-    [os.environ["PROGRAM"], "--listen", f"127.0.0.1:{PORT}", "--data", "data"],
-    env=dict(os.environ, OPERATORS=f"operator:{OPERATOR_TOKEN}", CLUBS=f"bay:{CLUB_TOKEN}"),
-    stdout=subprocess.PIPE,
-)
-try:
-    assert server.stdout.readline().startswith(b"listening on")
+    server = subprocess.Popen(
+        [os.environ["PROGRAM"], "--listen", f"127.0.0.1:{PORT}", "--data", name],
+        env=dict(os.environ, OPERATORS=f"operator:{OPERATOR_TOKEN}", CLUBS=f"bay:{CLUB_TOKEN}"),
+        stdout=subprocess.PIPE,
+    )
+    try:
+        assert server.stdout.readline().startswith(b"listening on")
+        yield
+    finally:
+        server.kill()
+        server.wait()
 
+
+def publish_unrelated(number):
+    """Publishes the same edition as its namesake in src/main.tests."""
+    contents = f"{number:02}" * ({6: 36_000, 8: 39_600}.get(number, 43_200) // 2)
+    piece = hashlib.sha256(contents.encode()).hexdigest()
+    assert ask(OPERATOR, f"PUT {len(contents)}", contents) == [f"OK {piece}"]
+    name = f"2027-01-{1 + number // 4:02}T{number % 4 * 6:02}:00:00Z"
+    assert ask(OPERATOR, f"PUBLISH {name} {piece}") == ["OK"]
+
+
+# This release's window was always six hours. The bay club shows the first of nine editions, and has
+# been told to start the second. They're the `series` of src/main.tests.
+with server_on("six_hour_window"):
     old = why(1)
     assert old[0].endswith(
         ": 2027-01-01T06:00:00Z start, because the display lags 42:00:00 on average,"
@@ -52,10 +70,22 @@ try:
     assert old[1].endswith(" window_opens=12:00:00 window_closes=18:00:00"), old
     assert lags(old) == ["42:00:00"] + ["48:00:00"] * 7, old
 
-    assert ask(f"CLUB {CLUB_TOKEN}", "PLAN 5") == ["OK 2027-01-03T00:00:00Z skip"]
+    assert ask(CLUB, "PLAN 5") == ["OK 2027-01-03T00:00:00Z skip"]
     new = why(1)
     assert ": 2027-01-03T00:00:00Z skip, because" in new[0], new
     assert new[1].endswith(" window_opens=12:00:00 window_closes=48:00:00"), new
     assert why(2) == new + old
-finally:
-    server.kill()
+
+# This release saved no time for a blank display. The bay club has never activated, and has been
+# told to start edition 0, which is the only one.
+with server_on("blank_download"):
+    old = why(1)
+    assert old[1].endswith(" window_opens=12:00:00 window_closes=18:00:00"), old
+    for number in range(1, 10):
+        publish_unrelated(number)
+
+    assert ask(CLUB, "PLAN 1") == ["OK 2027-01-03T00:00:00Z skip"]
+    new = why(1)
+    assert lags(new)[-2:] == ["10:42:52", "11:08:35"], new
+    assert ask(CLUB, "PLAN 1") == ["OK 2027-01-03T00:00:00Z finish"]
+    assert why(2) == new + old
