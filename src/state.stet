@@ -253,6 +253,11 @@ pub fn State.plan(edit self, name: Str, speed: Speed, now: Moment) -> Choice? {
     }
   }
 
+  // Asked again at the same speed, the planner names the same edition. So a retry uses no switch.
+  claim if succeeds and (old self).can_serve_downloads() {
+    planner.choose(@club(name), @offered_to(@club(name)), speed)?.edition == result?.edition
+  }
+
   // That same choice is the club's latest record, unless it only repeats that it should carry on.
   claim if succeeds and result is some(choice) {
     @has_recorded(name, Decision {
