@@ -6,10 +6,6 @@
   `abcd`, each piece takes an hour, and `ebcd`, `efcd`, `efgd` and `hfgi` are out, six hours apart.
   It's told to skip to `efgd`. Taking each in turn would reach the newest just as soon, with 21%
   less lag. Scoring that way would change the lags in WHY.
-- **Should a blank display's penalty stay fixed during a download?** It's counted from the oldest
-  edition on offer, which may be the club's own download. Leaving that one lowers the penalty, so
-  the same PLAN, sent again at once, can use up the second switch. The alternative is to go on
-  counting from the edition that the club first started.
 - **Should a piece that's partly fetched count?** It counts as missing until the club sends GOT. So
   a club that's minutes from the end of a 12-hour piece can be told to abandon it. PLAN would have
   to carry the club's progress. Until then, small pieces keep the loss small.
@@ -49,13 +45,20 @@
 9. A name always means the same thing. A new edition is newer than all before it, even deleted
    ones, and a piece's bytes never change.
 10. No one club can take the connections that the operator and the other clubs need.
+11. A PLAN that's sent again at the same speed, with no PUBLISH, GOT, LOST, ACTIVATE or other PLAN in
+    between, names the same edition and uses up no switch. This holds for every club, blank or not.
 
 ## Other rules that a user would notice
 - There's one series of editions, which all clubs share.
 - An edition whose issue time is in the future is refused, since it would make real ones stale.
 - A tie goes to the current download, and otherwise to the newer edition.
 - Options are compared before their lags are rounded, so two with the same `lag` in WHY needn't tie.
-- A blank display counts as a day older than the oldest edition on offer.
+- A blank display counts as a day older than the oldest edition that was on offer at the club's
+  first PLAN that named an edition. That time stays fixed until the club activates, through
+  switches, new editions, deletions and restarts.
+- A blank club that's downloading in data from before that time was saved has it fixed at its next
+  PLAN, as a day before the oldest of its download and the editions on offer. Rule 11 holds from
+  that PLAN on. That one PLAN may use a switch, even if it repeats one sent to the earlier release.
 - A speed is a whole number of bytes a second, from 1 to 10^12.
 - Each minute, the server deletes the editions that aren't among the eight newest and that no club
   is committed to. Displaying an edition isn't a commitment to it.

@@ -68,8 +68,8 @@ another connection, a new caller gets `ERR full` and is disconnected.
 The server closes the connection after `ERR bad`, `denied`, `later` or `down`. After `ERR down` or a
 lost reply, it's safe to send the request again: `ERR already` then means that an ACTIVATE went
 through, and `ERR exists` that a PUBLISH did. If the name was published with other pieces, the reply
-is `ERR taken`. A repeated PLAN is a new choice, which can use up another switch for a club that has
-never activated (see NOTES.md).
+is `ERR taken`. A repeated PLAN names the same edition and uses up no switch, so long as it gives the
+same speed, nothing has been published, and the club has sent no other write in between.
 
 ## How it chooses
 The options are the club's current download, and those of the eight newest editions that are newer
@@ -118,6 +118,7 @@ Of every change that the server saves, including those that are added later:
 - That record gains one piece at a time, and only a piece of the club's download. A start or a
   switch leaves it as it was, and an activation leaves just that edition's pieces.
 - A download is switched at most twice, and only ends by being activated.
+- Once the time that a blank display counts as has been fixed, it stays until the club activates.
 - Each start or switch is saved with a record of that choice. A record is never edited, and is only
   deleted once the club's thousandth record after it has been saved.
 - A new edition is newer than all before it, even deleted ones, and isn't from the future. The
@@ -144,6 +145,10 @@ Of PLAN:
 - The planner's choice is the one that the club is committed to, and that the reply names. It's
   recorded with its figures, unless it's a `finish` with no new edition since the last record.
 - A club is never told `current` while a newer edition is stored.
+- A blank club's first PLAN that names an edition fixes its display's time, at a day before the
+  oldest edition on offer.
+- Sent again straight away at the same speed, it names the same edition and uses up no switch. That
+  a sweep or a restart in between makes no difference is only tested.
 
 Of the other requests:
 - PUT and PUBLISH are only carried out for a connection that gave an operator's token. PLAN, GOT,
@@ -169,13 +174,16 @@ the calls that return, so they don't rule out a panic or running out of memory.
   upload (src/state.tests).
 - That once publishing stops, a club that follows one choice after another lags no more in total
   than by going straight to the newest edition (src/catch_up.tests).
+- That a repeated PLAN names the same edition after a sweep (src/retry.tests), or after a crash
+  (src/main.tests).
 - That the choices keep a forecast fresh while editions keep coming (src/season.tests).
 - Reading the settings and each request, the rest of the protocol and its timeouts, races, and that
   each kind of write survives a crash (src/main.tests).
 - That the rules checked on saving do refuse a bad change (src/state.tests).
 - The largest bundle, a hundred clubs at once, and full memory (test/largest.py).
 - That neither strangers nor one club can take all the connections (test/crowds.py).
-- That choices saved with a six-hour window keep their figures (test/upgrade.py).
+- That data from earlier releases opens, that its choices keep their figures, and that a blank club
+  in it can repeat a PLAN (test/upgrade.py).
 
 The server can't see a club's disk or screen, so it takes the club's word for its speed and for the
 pieces that it holds.

@@ -16,6 +16,10 @@ pub type Club {
   pub readonly active: IssueTime? = none,
   pub readonly download: Download? = none,
   pub readonly held: Set<Hash> = Set(),
+
+  // The oldest edition on offer at its first PLAN, which a blank display's age is counted from.
+  // It's none once the club has activated, and in a row that was saved before this was kept.
+  pub readonly earliest_offer: IssueTime? = none,
 } where if active is some(shown) and download is some(next) { next.edition > shown }
 
 pub Club is store.Row
@@ -40,6 +44,13 @@ pub fn Club.may_download(self, issued: IssueTime) -> Bool {
   } else {
     @active is not some(shown) or issued > shown
   }
+}
+
+// Only a blank club's first offer is kept. Returns whether this was it.
+pub fn Club.note_offer(edit self, oldest: IssueTime) -> Bool {
+  is_first = @active is none and @earliest_offer is none
+  if is_first { @earliest_offer = oldest }
+  is_first
 }
 
 // Starts a download, carries on with it or switches it. The club keeps its pieces in each case.
@@ -80,5 +91,5 @@ pub fn Club.activate(edit self, edition: Edition) {
 
   if @download?.edition != edition.issued { fail Rejection.unwanted }
   if not edition.manifest.all(piece => @held.has(piece.hash)) { fail Rejection.incomplete }
-  self = Club { active: edition.issued, held: edition.hashes() }
+  self = Club { active: edition.issued, held: edition.hashes(), earliest_offer: none }
 }

@@ -742,6 +742,20 @@ test "whatever fails, a switch is saved with its count and its reason, or not at
   expect_whole_switch_or_none(() => simulate(() => plan("bay")))
 }
 
+test "whatever fails, a new club that sends PLAN again has used just the one switch" {
+  set_time_limit(120s)
+  with_server(() => {
+    publish_unrelated(0, 0)
+    _ = plan("bay")
+    publish_unrelated(1, 9)
+    expect send("bay-again", "CLUB {token_of("bay")}") == "OK"
+    _ = simulate(() => tasks.map(["bay", "bay-again"], connection => plan(connection)))
+
+    expect ask_afresh("bay", "PLAN 1").starts_with("OK {issue(8)} ")
+    expect ask_afresh("operator", "CLUBS").contains("download={issue(8)} switches=1/2")
+  })
+}
+
 test "a switch is saved whole when its connection closes during a slow flush" {
   expect_whole_switch_or_none(() => {
     set_disk_fault(:slow(2s))

@@ -34,7 +34,13 @@ type Step =
   | finish(Name)  // Fetch everything, and activate.
   | sweep
 
-data Member { active: Int? = none, target: Int? = none, switches: Int = 0, held: Set<Part> = Set() }
+data Member {
+  active: Int? = none,
+  blank_time: Int? = none,
+  target: Int? = none,
+  switches: Int = 0,
+  held: Set<Part> = Set(),
+}
 
 // `editions` is in the order of issue.
 data Model {
@@ -84,7 +90,7 @@ fn Model.compare(self, member: Member, speed: Int) -> Comparison? {
     closes = max(closes, @activation_times(member, issued, speed).1)
   }
 
-  shown = member.active else (min(recent[0], member.target else newest) - 86_400)
+  shown = member.active else member.blank_time else panic("a blank display has no time")
   judged = options.map(issued => {
     (first, second) = @activation_times(member, issued, speed)
     var total_lag = 0
@@ -148,6 +154,11 @@ fn take_step(edit state: State, edit model: Model, step: Step) {
     }
     :plan(name, link) => {
       if model.editions.is_empty() { return }
+      if model.member(name).active is none and model.member(name).blank_time is none {
+        oldest = model.editions.keys().last_items(8)[0]
+        model.members.get_or_insert(name, Member {}).blank_time = oldest - 86_400
+      }
+
       comparison = model.compare(model.member(name), link.speed)
       best = comparison?.options.min_by(option => option.total_lag)?.issued
       choice = state.plan(name.name, link.speed, now)

@@ -12,7 +12,8 @@ import ./pieces { Hash }
 // edition, so that none of a route's lag falls beyond it.
 const min_window_seconds = 6 * 3_600
 
-// A display with nothing on it counts as this much older than the oldest edition on offer.
+// A display with nothing on it counts as this much older than the oldest edition that the club was
+// first offered.
 const blank_penalty_seconds = 24 * 3_600
 
 pub type Speed = Int where 1 <= it <= 1_000_000_000_000  // In bytes a second.
@@ -151,7 +152,7 @@ pub fn choose(club: Club, offered: [Edition], speed: Speed) -> Choice? {
   shown = if club.active is some(issued) {
     Int(issued)
   } else {
-    offered[0].issued - blank_penalty_seconds
+    (club.earliest_offer else offered[0].issued) - blank_penalty_seconds
   }
 
   compared = routes.map(route => ScoredRoute {
@@ -196,6 +197,37 @@ pub fn choose(club: Club, offered: [Edition], speed: Speed) -> Choice? {
   }
 }
 
+// A choice stands. Once the club is committed to it, the options that are left score as they did,
+// so it's chosen again.
+pub proof fn choice_stands(
+  was: Club,
+  offered: [Edition],
+  now: Club,
+  still_offered: [Edition],
+  speed: Speed,
+) {
+  require offered.size > 0 and still_offered.size > 0
+  require identical(now.held, was.held)
+  require displayed(now, still_offered[0].issued) == displayed(was, offered[0].issued)
+  require still_offered.last() == offered.last()
+  require every edition in still_offered {
+    offered.has(edition)
+      and if now.may_download(edition.issued) { was.may_download(edition.issued) }
+  }
+
+  require every a in offered {
+    every b in offered {
+      if a.issued == b.issued { a == b }
+    }
+  }
+
+  require any edition in still_offered { now.download?.edition == edition.issued }
+
+  claim if choose(was, offered, speed)?.edition == now.download?.edition {
+    choose(now, still_offered, speed)?.edition == now.download?.edition
+  }
+}
+
 pub spec fn is_verdict_for(
   word: Verdict,
   chosen: IssueTime,
@@ -215,9 +247,10 @@ pub spec fn is_verdict_for(
   }
 }
 
-// The issue time of what a club shows. A blank display counts as a day before the oldest on offer.
+// The issue time of what a club shows. A blank display counts as a day before the oldest edition in
+// the club's first offer. If it has had none, that's the present one, which begins with `oldest`.
 pub spec fn displayed(club: Club, oldest: Int) -> Int {
-  if club.active is some(shown) { shown } else { oldest - 24 * 3_600 }
+  if club.active is some(shown) { shown } else { (club.earliest_offer else oldest) - 24 * 3_600 }
 }
 
 pub spec fn bytes_needed(edition: Edition, club: Club) -> Int {

@@ -253,9 +253,14 @@ pub fn State.plan(edit self, name: Str, speed: Speed, now: Moment) -> Choice? {
     }
   }
 
+  // A blank club's first answer fixes the edition that its display's age is counted from.
+  claim if succeeds and result is not none and was.active is none {
+    @club(name).earliest_offer == (was.earliest_offer else (old self).offered_to(was)[0].issued)
+  }
+
   // Asked again at the same speed, the planner names the same edition. So a retry uses no switch.
-  claim if succeeds and (old self).can_serve_downloads() {
-    planner.choose(@club(name), @offered_to(@club(name)), speed)?.edition == result?.edition
+  claim if succeeds and planner.choose(@club(name), @offered_to(@club(name)), speed) returns again {
+    again?.edition == result?.edition
   }
 
   // That same choice is the club's latest record, unless it only repeats that it should carry on.
@@ -277,13 +282,21 @@ pub fn State.plan(edit self, name: Str, speed: Speed, now: Moment) -> Choice? {
 
   if @editions.size() == 0 { fail Rejection.empty }
   var club = @club(name)
-  choice = try planner.choose(club, @offered_to(club), speed)
+  offered = @offered_to(club)
+  choice = try planner.choose(club, offered, speed)
   @record(name, Decision { at: now, speed, active: club.active, download: club.download, choice })
-  if choice.verdict is not :finish {
+  is_first_offer = club.note_offer(offered[0].issued)
+  if is_first_offer or choice.verdict is not :finish {
     club.commit_to(choice.edition)
     @clubs.put(name, club)
   }
 
+  // The editions that are still on offer are among those that were, and include the chosen one.
+  prove @issue_times() == (old self).issue_times()
+  spec still_offered = @offered_to(@club(name))
+  prove every edition in still_offered { offered.has(edition) }
+  prove still_offered.last() == offered.last()
+  proof planner.choice_stands(was, offered, @club(name), still_offered, speed)
   choice
 }
 

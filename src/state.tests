@@ -49,6 +49,20 @@ test "a sweep deletes at most 10,000 pieces, and the next one takes the rest" {
   expect state.pieces.size() == 0
 }
 
+test "a blank download from an earlier release has its time fixed by the next PLAN, even a finish" {
+  (download, oldest) = each((0, 0), (9, 2))
+  var state = State {}
+  for issued_hour in 0..=9 { state.publish_letters(issued_hour, "{issued_hour}") }
+  state.clubs.put("bay", downloading(download))
+  expect state.plan("bay", 1, at(9))?.verdict == if download == 9 { :finish } else { :skip }
+  expect state.club("bay").earliest_offer == oldest * hour
+
+  for issued_hour in 10..=20 { state.publish_letters(issued_hour, "a") }
+  _ = state.plan("bay", 1, at(20))
+  state.sweep(at(20))
+  expect state.club("bay").earliest_offer == oldest * hour
+}
+
 // ## The rules refuse a bad change, which the commands never make
 
 // The bay club shows edition 1, and holds half of edition 2, which it's downloading.
@@ -210,6 +224,16 @@ test "the rules refuse to activate a whole edition that the club isn't downloadi
   idle.clubs.put("bay", showing(1))
   expect judge_from(idle, state => state.clubs.put("bay", showing(2)))
     == "an activated bundle is whole, and newer than the last"
+}
+
+test "the rules refuse to move or forget a blank display's time" {
+  fixing = "a blank display's time is fixed until the club activates"
+  expect judge_from(partway(""), state => state.clubs.put("bay", downloading(1))) == fixing
+  expect judge_from(partway(""), state => {
+    var club = downloading(1)
+    _ = club.note_offer(each(0, 2 * hour))
+    state.clubs.put("bay", club)
+  }) == fixing
 }
 
 test "the rules refuse a start or a switch with no record of it" {

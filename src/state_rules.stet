@@ -44,6 +44,11 @@ pub State is saved_state.Stored {
       tx.keeps_rule("a download is switched at most twice before it finishes", switches_are_counted)
     proved require kept_switches_counted
 
+    offers_are_fixed = all_club_changes(before, after, keeps_earliest_offer)
+    kept_offers_fixed =
+      tx.keeps_rule("a blank display's time is fixed until the club activates", offers_are_fixed)
+    proved require kept_offers_fixed
+
     choices_are_recorded = after.clubs.all_changes(
       before.clubs,
       (name, old_row, new_row) => is_recorded(
@@ -199,6 +204,10 @@ fn is_valid_download(was: Club, now: Club) -> Bool {
     or (later.edition > earlier.edition
       and later.switches == earlier.switches + 1
       and later.switches <= 2)
+}
+
+fn keeps_earliest_offer(was: Club, now: Club) -> Bool {
+  was.earliest_offer is none or now.earliest_offer == was.earliest_offer or now.active is not none
 }
 
 // A download only begins or moves along with a new record of that very choice.
