@@ -463,12 +463,15 @@ fn issue(number: Int) -> Text {
 // This takes 12 hours at 5 bytes a second.
 fn large_piece(letter: Char) -> Text { "{letter}".repeat(216_000) }
 
+fn publish_issue(number: Int, contents: [Text]) {
+  for each in contents { expect put(each) == "OK {hash_of(each)}" }
+  hashes = contents.map(each => hash_of(each))
+  expect send("operator", "PUBLISH {issue(number)} {hashes.join(" ")}") == "OK"
+}
+
 fn publish_series(first: Int, last: Int) {
   for number in first..=last {
-    contents = series[number].char_list().map(letter => large_piece(letter))
-    for each in contents { expect put(each) == "OK {hash_of(each)}" }
-    hashes = contents.map(each => hash_of(each))
-    expect send("operator", "PUBLISH {issue(number)} {hashes.join(" ")}") == "OK"
+    publish_issue(number, series[number].char_list().map(letter => large_piece(letter)))
   }
 }
 
@@ -557,9 +560,7 @@ fn publish_unrelated(first: Int, last: Int) {
       else => 43_200
     }
 
-    contents = number.zero_pad(2).repeat(size / 2)
-    expect put(contents) == "OK {hash_of(contents)}"
-    expect send("operator", "PUBLISH {issue(number)} {hash_of(contents)}") == "OK"
+    publish_issue(number, [number.zero_pad(2).repeat(size / 2)])
   }
 }
 
@@ -603,6 +604,67 @@ test "a new club that's started on a later edition isn't switched by asking agai
     expect plan("bay") == "OK 2027-01-02T12:00:00Z skip"
     expect plan("bay") == "OK 2027-01-02T12:00:00Z finish"
     expect send("operator", "CLUBS").contains("switches=0/2")
+  })
+}
+
+// ## Repairing
+
+// This takes an hour at 1 byte a second.
+fn hour_piece(letter: Char) -> Text { "{letter}".repeat(3_600) }
+
+fn publish_hour_pieces(number: Int, letters: Str) {
+  publish_issue(number, letters.char_list().map(letter => hour_piece(letter)))
+}
+
+fn report(verb: Str, letter: Char) -> Text { send("bay", "{verb} {hash_of(hour_piece(letter))}") }
+
+// The bay club has activated edition 0, which is the pieces a and b.
+fn with_club_showing(scenario: fn()) {
+  with_server(() => {
+    publish_hour_pieces(0, "ab")
+    _ = plan("bay")
+    for letter in "ab".chars { expect report("GOT", letter) == "OK" }
+    expect send("bay", "ACTIVATE {issue(0)}") == "OK"
+    scenario()
+  })
+}
+
+test "a club repairs the bundle that it shows, and the next choice counts that piece as held" {
+  with_club_showing(() => {
+    expect report("LOST", 'a') == "OK"
+    expect plan("bay") == "OK current"
+    expect report("GOT", 'a') == "OK"
+    expect send("operator", "CLUBS").ends_with(" download=none switches=0/2 held=2")
+    expect report("GOT", 'c') == "ERR unwanted"
+
+    restart()
+    publish_hour_pieces(1, "ac")
+    expect plan("bay") == "OK 2027-01-01T06:00:00Z start"
+    expect why("bay 1").contains(" missing=3600 ")
+  })
+}
+
+test "a repair during a download doesn't complete it, and is dropped when the club activates" {
+  with_club_showing(() => {
+    publish_hour_pieces(1, "bc")
+    expect plan("bay") == "OK {issue(1)} start"
+    expect report("LOST", 'a') == "OK"
+    expect report("GOT", 'a') == "OK"
+    expect send("bay", "ACTIVATE {issue(1)}") == "ERR incomplete"
+    expect report("GOT", 'c') == "OK"
+    expect send("bay", "ACTIVATE {issue(1)}") == "OK"
+    expect send("operator", "CLUBS").ends_with(" held=2")
+    expect report("GOT", 'a') == "ERR unwanted"
+  })
+}
+
+test "a displayed edition can still be deleted, and then can't be repaired" {
+  with_club_showing(() => {
+    expect report("LOST", 'a') == "OK"
+    for number in 1..=8 { publish_hour_pieces(number, "c") }
+    wait(2m)
+    expect send("bay", "MANIFEST {issue(0)}") == "ERR missing"
+    expect report("GOT", 'a') == "ERR unwanted"
   })
 }
 
