@@ -918,6 +918,7 @@ type Event =
   | power_cut
   | ask_for_plan
   | fetch_piece
+  | repair
   | try_activating
 
 // `bundles` has the letters of each edition, and `target` and `shown` are positions in it.
@@ -970,8 +971,21 @@ fn Viewer.read_manifest(self, target: Int) -> List<Text> {
 }
 
 fn Viewer.fetch_piece(edit self) {
-  target = @target else return
-  needed = @read_manifest(target).first_where(name => not @disk.has(name)) else return
+  if @target is some(target) { @fetch_piece_of(target) }
+}
+
+// An older display than this may be deleted at any moment. The model's test covers those.
+fn Viewer.repair(edit self) {
+  if @shown >= max(@bundles.size - 8, 0) { @fetch_piece_of(@shown) }
+}
+
+fn Viewer.corrupt(edit self, letter: Char) {
+  @disk.swap_remove(hash(letter))
+  expect send("bay", "LOST {hash(letter)}") == "OK"
+}
+
+fn Viewer.fetch_piece_of(edit self, edition: Int) {
+  needed = @read_manifest(edition).first_where(name => not @disk.has(name)) else return
   reply = send("bay", "GET {needed}")
   @disk[needed] = reply.strip_prefix("OK 1000\n") else panic("it can't be fetched: {reply}")
   expect send("bay", "GOT {needed}") == "OK"
@@ -1008,14 +1022,11 @@ test "a club only shows whole editions, never fetches what it has, and can alway
           wait(65m, jumps: 3)
           for name in callers { reconnect(name) }
         }
-        :corrupt(letter) => {
-          name = hash(letter.name.char_list()[0])
-          viewer.disk.swap_remove(name)
-          expect send("bay", "LOST {name}") == "OK"
-        }
+        :corrupt(letter) => viewer.corrupt(letter.name.char_list()[0])
         :power_cut => restart()
         :ask_for_plan => viewer.ask_for_plan()
         :fetch_piece => viewer.fetch_piece()
+        :repair => viewer.repair()
         :try_activating => viewer.try_activating()
       }
     }
@@ -1029,5 +1040,10 @@ test "a club only shows whole editions, never fetches what it has, and can alway
     }
 
     expect viewer.shown == viewer.bundles.size - 1
+
+    // It can then mend whatever it shows, and isn't asked for that piece again.
+    viewer.corrupt(viewer.bundles[viewer.shown].char_list()[0])
+    viewer.repair()
+    expect viewer.read_manifest(viewer.shown).all(name => viewer.disk.has(name))
   })
 }

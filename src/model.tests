@@ -172,7 +172,8 @@ fn take_step(edit state: State, edit model: Model, step: Step) {
       member.target = best
     }
     :got(name, part) => {
-      is_wanted = model.parts(model.member(name).target).has(part)
+      member = model.member(name)
+      is_wanted = model.parts(member.target).has(part) or model.parts(member.active).has(part)
       expect is_accepted(() => state.gain_piece(name.name, hashes[Int(part)])) == is_wanted
       if is_wanted { model.members.get_or_insert(name, Member {}).held.add(part) }
     }

@@ -300,14 +300,19 @@ pub fn State.plan(edit self, name: Str, speed: Speed, now: Moment) -> Choice? {
   choice
 }
 
+spec fn State.lists_piece(self, edition: IssueTime?, hash: Hash) -> Bool {
+  edition is some(issued)
+    and @editions.row(issued) is some(stored)
+    and has_piece(stored.manifest, hash)
+}
+
 pub fn State.gain_piece(edit self, name: Str, hash: Hash) {
   spec was = (old self).club(name)
 
-  // Any piece of the club's download is accepted, and no other piece comes with it.
+  // Any piece of the club's download or of its stored display is accepted, and no other comes too.
   claim succeeds
-    == (was.download is some(download)
-      and (old @editions).row(download.edition) is some(edition)
-      and has_piece(edition.manifest, hash))
+    == ((old self).lists_piece(was.download?.edition, hash)
+      or (old self).lists_piece(was.active, hash))
   claim if succeeds {
     every other: Hash {
       @club(name).held.has(other) == (was.held.has(other) or other == hash)
