@@ -9,9 +9,6 @@
 - **Should a piece that's partly fetched count?** It counts as missing until the club sends GOT. So
   a club that's minutes from the end of a 12-hour piece can be told to abandon it. PLAN would have
   to carry the club's progress. Until then, small pieces keep the loss small.
-- **Should a club be able to repair the bundle that it shows?** After LOST, it can GET the piece
-  while that's stored. But PLAN says `current`, and GOT is refused outside a download, so the next
-  choice counts that piece as missing. The alternative is to accept GOT for the active edition too.
 - **What does it mean to skip an edition?** Here it means going straight to a later edition that's
   already published. A club is never told to sit idle for an edition that might come.
 - **Should the server guess at editions to come?** It only compares the ones that exist. That costs
@@ -30,7 +27,8 @@
 
 ## Rules that must always hold
 1. A club only activates a bundle when it holds every piece of that one edition. It only counts as
-   holding a piece that it has reported, and hasn't since lost or dropped.
+   holding a piece that it has reported, and hasn't since lost or dropped. When it was reported, the
+   piece was in the club's download or in the edition that it showed.
 2. A club's forecast never goes back: each bundle that it activates is newer than the last.
 3. A download is switched at most twice, and then it has to finish.
 4. An edition and its pieces are never deleted while a club is committed to it.

@@ -53,7 +53,7 @@ In a club's name, CLUBS and WHY spell a space as `%20` and a percent sign as `%2
 | `PLAN bytes-per-second` | `OK edition choice`, which commits it to that edition, or `OK current` |
 | `MANIFEST edition` | A listing of `hash size held` or `hash size needed`, in the bundle's order |
 | `GET hash [offset]` | `OK n`, and then the piece's last n bytes |
-| `GOT hash` | `OK`, for a piece of its download. Send it once the piece has been checked against its hash and saved |
+| `GOT hash` | `OK`, for a piece of its download, or of the edition that it shows while that's stored. Send it once the piece has been checked against its hash and saved |
 | `LOST hash` | `OK`. The piece has to be fetched again |
 | `ACTIVATE edition` | `OK`, and only then should it display the bundle |
 
@@ -61,6 +61,14 @@ A club sends PLAN with its measured speed, fetches what's needed, and activates.
 again every few minutes or after each piece, and read the new manifest if the edition has changed.
 It keeps every piece until it activates, and then just that edition's. If a piece that it has is
 listed as `needed`, it can send GOT without fetching it.
+
+To repair the bundle that it shows, a club sends LOST for the damaged piece, fetches it with GET,
+checks and saves it, and sends GOT. The piece then counts as held again. This works with or without
+a download in progress, and MANIFEST of the displayed edition lists what's still `needed`. PLAN
+doesn't ask for a repair, and says `current` if nothing is newer. A repair commits the club to
+nothing, so the edition can be deleted once eight newer ones are out. MANIFEST then gets
+`ERR missing`, as GET may, and GOT gets `ERR unwanted` unless the piece is in the club's download.
+The club should then send PLAN, and move on to a newer edition.
 
 A club may have 16 connections, and a further one ends its oldest. When the server has no room for
 another connection, a new caller gets `ERR full` and is disconnected.
@@ -115,8 +123,9 @@ with planning, 36 by always finishing and 42 by always switching.
 Of every change that the server saves, including those that are added later:
 - A club only activates the edition that it's downloading, only if that's newer than its last, and
   only when it's recorded as holding every piece.
-- That record gains one piece at a time, and only a piece of the club's download. A start or a
-  switch leaves it as it was, and an activation leaves just that edition's pieces.
+- That record gains one piece at a time, and only a piece of the club's download or of the stored
+  edition that it shows. A start or a switch leaves it as it was, and an activation leaves just that
+  edition's pieces.
 - A download is switched at most twice, and only ends by being activated.
 - Once the time that a blank display counts as has been fixed, it stays until the club activates.
 - Each start or switch is saved with a record of that choice. A record is never edited, and is only
@@ -153,7 +162,7 @@ Of PLAN:
 Of the other requests:
 - PUT and PUBLISH are only carried out for a connection that gave an operator's token. PLAN, GOT,
   LOST and ACTIVATE only change the club whose token was given, with the speed, piece or edition
-  that it named. GOT and LOST change no other piece.
+  that it named. GOT and LOST change no other piece, and GOT commits the club to nothing.
 - An edition is published under the name that was sent, with the pieces that were sent, in order.
 - A write only gets `OK` if its change was accepted, and the store has said that it's on disk.
 - PUBLISH is refused as `exists` just when that very edition is stored, and ACTIVATE as `already`

@@ -65,9 +65,10 @@ pub fn Club.commit_to(edit self, issued: IssueTime) {
   @download = Download { edition: issued, switches }
 }
 
-// Only the pieces of its download count, which keeps `held` from growing without limit.
+// Only the pieces of its download or its display count, which keeps `held` from growing without
+// limit.
 pub fn Club.gain_piece(edit self, edition: Edition, hash: Hash) {
-  require @download?.edition == edition.issued
+  require @download?.edition == edition.issued or @active == edition.issued
 
   if not edition.manifest.any(piece => piece.hash == hash) { fail Rejection.unwanted }
   @held.add(hash)

@@ -313,7 +313,9 @@ test "unchanged pieces are reused, even after a power failure, and a club can't 
 
     restart()
     expect send("bay", "MANIFEST {at(6)}") == "OK 2\n{hash('a')} 1000 held\n{hash('c')} 1000 needed"
-    expect send("bay", "GOT {hash('b')}") == "ERR unwanted"
+    expect send("bay", "GOT {hash('b')}") == "OK"
+    expect put(piece('d')) == "OK {hash('d')}"
+    expect send("bay", "GOT {hash('d')}") == "ERR unwanted"
     report_pieces("bay", "c")
     expect activate("bay", 6) == "OK"
     expect activate("bay", 0) == "ERR unwanted"
@@ -766,6 +768,21 @@ test "two connections of one club can't lose each other's pieces" {
     expect replies == ("OK", "OK", "OK")
     expect send("bay", "MANIFEST {at(0)}")
       == "OK 3\n{hash('a')} 1000 needed\n{hash('b')} 1000 held\n{hash('c')} 1000 held"
+  })
+}
+
+test "a repair that races with an activation leaves the club with just the new edition's pieces" {
+  with_club_showing(() => {
+    publish_hour_pieces(1, "bc")
+    _ = plan("bay")
+    expect report("GOT", 'c') == "OK" and report("LOST", 'a') == "OK"
+    expect send("bay-again", "CLUB {token_of("bay")}") == "OK"
+    outcome = simulate(
+      only: [],
+      () => tasks.all(() => report("GOT", 'a'), () => send("bay-again", "ACTIVATE {issue(1)}")),
+    )
+    expect outcome == ("OK", "OK") or outcome == ("ERR unwanted", "OK")
+    expect send("operator", "CLUBS").ends_with(" held=2")
   })
 }
 

@@ -10,7 +10,7 @@ pub type Rejection =
   | future      // The edition's issue time hasn't come yet.
   | range       // The offset is past the end of the piece.
   | empty       // Nothing has been published yet.
-  | unwanted    // The club isn't downloading that edition, or one that has that piece.
+  | unwanted    // The club isn't downloading that edition, or can't report that piece with GOT.
   | incomplete  // The club doesn't hold every piece of the edition.
   | already     // That edition is already the club's active one.
   | full        // The server has no room for more data.

@@ -319,14 +319,26 @@ pub fn State.gain_piece(edit self, name: Str, hash: Hash) {
     }
   }
 
+  // A repair commits the club to nothing.
+  claim @club(name).download == was.download and @club(name).active == was.active
+
   claim every other: Text {
     other == name or @clubs.row(other) == (old @clubs).row(other)
   }
 
   var club = @club(name)
-  download = club.download else fail Rejection.unwanted
-  club.gain_piece(@edition(download.edition), hash)
+  edition = @edition_with(club.download?.edition, hash)
+    else @edition_with(club.active, hash)
+    else fail Rejection.unwanted
+  club.gain_piece(edition, hash)
   @clubs.put(name, club)
+}
+
+// Returns that edition, if it's stored and has the piece.
+fn State.edition_with(self, named: IssueTime?, hash: Hash) -> Edition? {
+  issued = try named
+  manifest = (try @editions.get(issued)).manifest
+  if manifest.any(piece => piece.hash == hash) { Edition { issued, manifest } } else { none }
 }
 
 pub fn State.lose_piece(edit self, name: Str, hash: Hash) {

@@ -160,9 +160,9 @@ fn State.edit_bay(edit self, make_edit: fn(edit Club) fails Rejection) {
   @clubs.put("bay", club)
 }
 
-// Credits the club with these pieces, whether or not its download has them.
+// Credits the club with these pieces, whether or not its download or display has them.
 fn Club.credit(edit self, letters: Str) {
-  issued = @download?.edition else panic("it isn't downloading")
+  issued = @download?.edition else @active else panic("it has no edition")
   for letter in letters.chars {
     piece = Piece { hash: pieces.hash_of("{letter}"), size: 1 }
     @gain_piece(Edition { issued, manifest: [piece] }, piece.hash)
@@ -180,7 +180,7 @@ fn partway(letters: Str) -> State {
 }
 
 test "the rules refuse a piece that a club can't have fetched" {
-  gaining = "a club gains one piece at a time, of its download"
+  gaining = "a club gains one piece at a time, of its download or display"
   expect judge_from(partway("a"), state => state.edit_bay(club => club.credit("b"))) == "allowed"
   expect judge_from(
     partway("a"),
@@ -196,6 +196,20 @@ test "the rules refuse a piece that a club can't have fetched" {
     club.commit_to(2 * hour)
     club.credit("b")
   })) == gaining
+}
+
+test "the rules only allow a repair of one piece of the displayed edition, while that's stored" {
+  gaining = "a club gains one piece at a time, of its download or display"
+  var damaged = partway("abc")
+  damaged.activate("bay", 1 * hour)
+  for letter in ["b", "c"] { damaged.lose_piece("bay", pieces.hash_of(letter)) }
+  if each(false, true) { _ = damaged.plan("bay", 1, at(2)) }
+  expect judge_from(damaged, state => state.edit_bay(club => club.credit("c"))) == "allowed"
+  expect judge_from(damaged, state => state.edit_bay(club => club.credit(each("bc", "z"))))
+    == gaining
+
+  _ = damaged.editions.remove(1 * hour)
+  expect judge_from(damaged, state => state.edit_bay(club => club.credit("c"))) == gaining
 }
 
 test "the rules refuse to forget a club's pieces, except one that's lost" {

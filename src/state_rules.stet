@@ -28,7 +28,7 @@ pub State is saved_state.Stored {
 
     gains_are_valid = all_club_changes(before, after, (was, now) => is_valid_gain(was, now, before))
     kept_gains_valid =
-      tx.keeps_rule("a club gains one piece at a time, of its download", gains_are_valid)
+      tx.keeps_rule("a club gains one piece at a time, of its download or display", gains_are_valid)
     proved require kept_gains_valid
 
     losses_are_valid =
@@ -175,12 +175,18 @@ fn is_valid_activation(was: Club, now: Club, before: State) -> Bool {
 fn is_valid_gain(was: Club, now: Club, before: State) -> Bool {
   may_gain = now.active == was.active and now.download == was.download
   if not may_gain or now.held.size <= was.held.size { return was.held.has_all(now.held) }
-  download = was.download else return false
-  is_wanted = before.editions.read(download.edition, edition => {
+  is_wanted = gains_piece_of(was.download?.edition, was, now, before)
+    or gains_piece_of(was.active, was, now, before)
+  is_wanted and now.held.size == was.held.size + 1 and now.held.has_all(was.held)
+}
+
+fn gains_piece_of(named: IssueTime?, was: Club, now: Club, before: State) -> Bool {
+  issued = named else return false
+  has_gained = before.editions.read(issued, edition => {
     edition.manifest.any(piece => not was.held.has(piece.hash) and now.held.has(piece.hash))
   })
 
-  is_wanted == true and now.held.size == was.held.size + 1 and now.held.has_all(was.held)
+  has_gained == true
 }
 
 // An activation keeps just its edition's pieces, as the club itself does. A start or a switch keeps

@@ -93,6 +93,15 @@ def finish_largest_bundle():
     assert len(operator.listing("EDITIONS")) >= 8
 
 
+def repair_largest_bundle():
+    club = Caller("club0")
+    for name, _, _ in club.listing(f"MANIFEST {edition(8)}")[-100:]:
+        club.ask(f"LOST {name}")
+    assert club.fetch(8) == 100
+    assert club.fetch(8) == 0
+    assert club.ask("PLAN 1") == ["current"]
+
+
 def serve_many_clubs():
     operator = Caller("operator")
     operator.publish(9, [operator.put(bytes([i]) * 1000) for i in range(10)])
@@ -140,6 +149,7 @@ try:
     server.wait()
     server = timed(start_server)
     timed(finish_largest_bundle)
+    timed(repair_largest_bundle)
     timed(serve_many_clubs)
     server.terminate()
     assert server.wait(timeout=30) == 0
