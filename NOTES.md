@@ -1,29 +1,7 @@
 # Notes
 
 ## Open questions about the spec
-- **Should an option be scored by the best way on from it?** It's scored as if the club then went
-  straight to the newest edition, so rule 5 only holds among such routes. Say that a club shows
-  `abcd`, each piece takes an hour, and `ebcd`, `efcd`, `efgd` and `hfgi` are out, six hours apart.
-  It's told to skip to `efgd`. Taking each in turn would reach the newest just as soon, with 21%
-  less lag. Scoring that way would change the lags in WHY.
-- **Should a piece that's partly fetched count?** It counts as missing until the club sends GOT. So
-  a club that's minutes from the end of a 12-hour piece can be told to abandon it. PLAN would have
-  to carry the club's progress. Until then, small pieces keep the loss small.
-- **What does it mean to skip an edition?** Here it means going straight to a later edition that's
-  already published. A club is never told to sit idle for an edition that might come.
-- **Should the server guess at editions to come?** It only compares the ones that exist. That costs
-  most when small changes come far faster than a bundle downloads. In the worst simulated month,
-  the forecast was 22% older than if the club had switched whenever it could.
-- **Who measures the speed?** The club does, and sends it whenever it asks what to do. Socket
-  buffers and outages hide the real speed from the server.
-- **Should the speed change the choice?** The spec lists it among the things compared. It sets the
-  times and lags, but all of each option's lag is counted, and a slower link stretches them all
-  alike. So it only changes the answer through rounding to whole seconds.
-- **How many switches, and how many hours?** The spec gives no numbers. Here they're two switches,
-  and at least six hours.
-- **Does a commitment ever lapse?** The spec says that an edition is never deleted under a caller,
-  so it doesn't. A club that vanishes partway through a download keeps that one edition stored,
-  even once it's taken out of CLUBS, and the operator has no command to release it.
+None.
 
 ## Rules that must always hold
 1. A club only activates a bundle when it holds every piece of that one edition. It only counts as
@@ -31,9 +9,12 @@
    piece was in the club's download or in the edition that it showed.
 2. A club's forecast never goes back: each bundle that it activates is newer than the last.
 3. A download is switched at most twice, and then it has to finish.
-4. An edition and its pieces are never deleted while a club is committed to it.
-5. Of the choices that a club has, it's given the one that keeps its forecast freshest, and it's
-   never asked for a piece that it already holds.
+4. An edition and its pieces are never deleted while a club is committed to it. A commitment never
+   lapses by itself, even for a club that's no longer in the settings.
+5. Each edition that a club may download gives one route: fetch it, activate it, and go straight on
+   to the newest. Of those routes, the club is given the one that keeps its forecast freshest.
+   Routes through further editions aren't compared. A club is never asked for a piece that it
+   already holds.
 6. The operator can read why each choice was made. The figures in WHY are the ones that the choice
    was made by.
 7. What the server has confirmed survives a crash, and only the operator can publish.
@@ -43,8 +24,8 @@
 9. A name always means the same thing. A new edition is newer than all before it, even deleted
    ones, and a piece's bytes never change.
 10. No one club can take the connections that the operator and the other clubs need.
-11. A PLAN that's sent again at the same speed, with no PUBLISH, GOT, LOST, ACTIVATE or other PLAN in
-    between, names the same edition and uses up no switch. This holds for every club, blank or not.
+11. A PLAN that's sent again at the same speed, with no PUBLISH, GOT, LOST, ACTIVATE or other PLAN
+    in between, names the same edition and uses up no switch, whether or not the club is blank.
 
 ## Other rules that a user would notice
 - There's one series of editions, which all clubs share.

@@ -26,7 +26,8 @@ Everything is saved in the data folder, and also held in memory. Allow room for 
 one is only deleted once eight newer ones are stored. With less, publishing stops until you add
 more. Also allow for those uploaded in the last hour, and older ones that clubs are still
 downloading. All that should fit in half of the memory (`STET_MEMORY`, or else the machine's), and
-five times over on the disk.
+five times over on the disk. A commitment never lapses by itself, so a club that vanishes partway
+through a download keeps that edition stored, even once it's taken out of CLUBS.
 
 Nothing is encrypted, so use a tunnel on a network that you don't trust.
 
@@ -57,10 +58,14 @@ In a club's name, CLUBS and WHY spell a space as `%20` and a percent sign as `%2
 | `LOST hash` | `OK`. The piece has to be fetched again |
 | `ACTIVATE edition` | `OK`, and only then should it display the bundle |
 
-A club sends PLAN with its measured speed, fetches what's needed, and activates. It should send PLAN
-again every few minutes or after each piece, and read the new manifest if the edition has changed.
-It keeps every piece until it activates, and then just that edition's. If a piece that it has is
-listed as `needed`, it can send GOT without fetching it.
+A club sends PLAN with its measured speed, fetches what's needed, and activates. It keeps every
+piece until it activates, and then just that edition's. If a piece that it has is listed as
+`needed`, it can send GOT without fetching it.
+
+It should send PLAN again between pieces, after each GOT, and read the new manifest if the edition
+has changed. A partly fetched piece counts as missing. So a club that asks in the middle of one may
+be told to leave its edition, even minutes from the end of a 12-hour piece. That uses up a switch,
+and wastes what it has fetched of the piece unless the new edition has it too.
 
 To repair the bundle that it shows, a club sends LOST for the damaged piece, fetches it with GET,
 checks and saves it, and sends GOT. The piece then counts as held again. This works with or without
@@ -76,8 +81,8 @@ another connection, a new caller gets `ERR full` and is disconnected.
 The server closes the connection after `ERR bad`, `denied`, `later` or `down`. After `ERR down` or a
 lost reply, it's safe to send the request again: `ERR already` then means that an ACTIVATE went
 through, and `ERR exists` that a PUBLISH did. If the name was published with other pieces, the reply
-is `ERR taken`. A repeated PLAN names the same edition and uses up no switch, so long as it gives the
-same speed, nothing has been published, and the club has sent no other write in between.
+is `ERR taken`. A repeated PLAN names the same edition and uses up no switch, so long as it gives
+the same speed, nothing has been published, and the club has sent no other write in between.
 
 ## How it chooses
 The options are the club's current download, and those of the eight newest editions that are newer
@@ -86,6 +91,10 @@ when the club could activate it, and when it could have the newest edition by go
 that. It picks the one whose display would be freshest on average, over one window that all the
 options share. The window opens at the earliest activation. It closes six hours later, or when the
 last option would have the newest edition, whichever is later.
+
+Only editions that have been published are compared, and a club is never told to sit idle for one to
+come. The club measures its own speed. That sets the times and lags, but a slower link stretches all
+the options alike, so it only changes the choice through rounding to whole seconds.
 
 | Choice | Means |
 |-|-|
