@@ -11,6 +11,7 @@ from pathlib import Path
 PORT = int(os.environ["PORT"])
 OPERATOR_TOKEN, CLUB_TOKEN = "operator-0123456789abcdef", "bay-0123456789abcdef"
 OPERATOR, CLUB = f"OPERATOR {OPERATOR_TOKEN}", f"CLUB {CLUB_TOKEN}"
+LISTINGS = ["WHY", "CLUBS", "EDITIONS"]
 
 
 def ask(sign_in, request, body=""):
@@ -20,7 +21,7 @@ def ask(sign_in, request, body=""):
         replies = connection.makefile()
         assert replies.readline() == "OK\n"
         first = replies.readline().strip()
-        count = int(first.split()[1]) if request.startswith("WHY") else 0
+        count = int(first.split()[1]) if request.split()[0] in LISTINGS else 0
         return [first] + [replies.readline().strip() for _ in range(count)]
 
 
@@ -89,3 +90,28 @@ with server_on("blank_download"):
     assert lags(new)[-2:] == ["10:42:52", "11:08:35"], new
     assert ask(CLUB, "PLAN 1") == ["OK 2027-01-03T00:00:00Z finish"]
     assert why(2) == new + old
+
+# This release had one series of editions, and gave these very listings. The bay club shows E0, which
+# is the pieces a and b. It has started E1, which is c and d, and holds c.
+with server_on("one_series"):
+    E0, E1 = "2027-01-01T00:00:00Z", "2027-01-01T06:00:00Z"
+    assert ask(OPERATOR, "CLUBS") == ["OK 1", f"bay active={E0} download={E1} switches=0/2 held=3"]
+    assert ask(OPERATOR, "EDITIONS") == [
+        "OK 2",
+        f"{E0} pieces=2 bytes=7200 committed=0",
+        f"{E1} pieces=2 bytes=7200 committed=1",
+    ]
+    old = []
+    for started, shown in [(E1, E0), (E0, "none")]:
+        old += [
+            f"at 2027-01-09T12:43:33Z: {started} start, because there is no other edition to choose",
+            f"active={shown} download=none switches=0/2 speed=1"
+            " window_opens=2:00:00 window_closes=8:00:00",
+            f"option {started} missing=7200 ready=2:00:00 newest_ready=2:00:00 lag=0:00:00",
+        ]
+    assert why(10) == old
+
+    assert ask(CLUB, "PLAN 1") == [f"OK {E1} finish"]
+    assert why(10) == old
+    assert ask(CLUB, f"GOT {hashlib.sha256(b'd' * 3_600).hexdigest()}") == ["OK"]
+    assert ask(CLUB, f"ACTIVATE {E1}") == ["OK"]
