@@ -1,6 +1,6 @@
 // Follows the server's advice until a club is up to date, and adds up how far its display really
 // lagged. This knows nothing of the planner's window or its scores.
-import ./editions { IssueTime }
+import ./editions { EditionId, in_main, IssueTime }
 import ./pieces { Hash }
 import ./state { State }
 
@@ -35,11 +35,11 @@ const hashes: List<Hash> = Part.all.map(part => pieces.hash_of(contents(part)))
 const now = Moment.from_seconds(1_800_000_000)
 
 fn publish(edit state: State, issued: IssueTime, bundle: Bundle) {
-  state.publish(issued, [bundle.0, bundle.1, bundle.2].map(part => hashes[Int(part)]), now)
+  state.publish(in_main(issued), [bundle.0, bundle.1, bundle.2].map(part => hashes[Int(part)]), now)
 }
 
-fn needed(state: State, issued: IssueTime) -> List<Part> {
-  wanted = state.edition(issued).manifest.map(piece => piece.hash)
+fn needed(state: State, id: EditionId) -> List<Part> {
+  wanted = state.edition(id).manifest.map(piece => piece.hash)
   held = state.club("bay").held
   Part.all.filter(part => wanted.has(hashes[Int(part)]) and not held.has(hashes[Int(part)]))
 }
@@ -57,7 +57,7 @@ fn advance(edit state: State) -> Int {
 }
 
 fn current_lag(state: State, newest: IssueTime) -> Int {
-  newest - (state.club("bay").active else panic("nothing is displayed"))
+  newest - (state.club("bay").active?.issued else panic("nothing is displayed"))
 }
 
 // The display's lag, added up over each second until the club is up to date.
@@ -80,11 +80,11 @@ fn expect_no_worse_than_straight(
   asks_often: Bool,
 ) {
   // A club with no switches left has to finish, so it's judged from then on.
-  while not state.club("bay").may_download(newest) and current_lag(state, newest) > 0 {
+  while not state.club("bay").may_download(in_main(newest)) and current_lag(state, newest) > 0 {
     _ = advance(edit state)
   }
 
-  seconds_to_newest = needed(state, newest).sum(part => part.size) / link.speed
+  seconds_to_newest = needed(state, in_main(newest)).sum(part => part.size) / link.speed
   lag_going_straight = current_lag(state, newest) * seconds_to_newest
   _ = state.plan("bay", link.speed, now)
   expect lag_as_told(edit state, newest, link, asks_often) <= lag_going_straight

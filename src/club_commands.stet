@@ -1,7 +1,7 @@
 // What a club can ask for.
 import server/listener
 import server/saved_state
-import ./editions { IssueTime }
+import ./editions { EditionId }
 import ./pieces { Hash }
 import ./planner { Choice, Speed }
 import ./rejection { Rejection }
@@ -10,11 +10,11 @@ import ./state { change, database, State }
 
 type Command =
   | plan(Speed)
-  | manifest(IssueTime)
+  | manifest(EditionId)
   | get(Hash, offset: Size)
   | got(Hash)
   | lost(Hash)
-  | activate(IssueTime)
+  | activate(EditionId)
 
 fn parse(words: [Str]) -> Command? {
   match words {
@@ -35,7 +35,7 @@ spec fn asks(words: [Str], command: Command) -> Bool {
     :plan(speed) => words is ["PLAN", digits] and digits.parse_digits(10) == speed
     :got(hash) => words is ["GOT", given] and given == hash
     :lost(hash) => words is ["LOST", given] and given == hash
-    :activate(issued) => words is ["ACTIVATE", name] and name == editions.name(issued)
+    :activate(id) => words is ["ACTIVATE", name] and name == editions.name(id)
     :manifest(_) | :get(_, _) => false
   }
 }
@@ -56,7 +56,7 @@ pub fn respond(edit connection: listener.Connection, club: Str, words: [Str]) {
   claim before State.plan(_, name, speed, _) { name == club and asks(words, :plan(speed)) }
   claim before State.gain_piece(_, name, hash) { name == club and asks(words, :got(hash)) }
   claim before State.lose_piece(_, name, hash) { name == club and asks(words, :lost(hash)) }
-  claim before State.activate(_, name, issued) { name == club and asks(words, :activate(issued)) }
+  claim before State.activate(_, name, id) { name == club and asks(words, :activate(id)) }
 
   // A write is only confirmed once the store has said that it's on disk.
   claim before listener.Connection.send(_, _) {
@@ -84,7 +84,7 @@ pub fn respond(edit connection: listener.Connection, club: Str, words: [Str]) {
       some(choice) => "OK {editions.name(choice.edition)} {choice.verdict.name}"
       none => "OK current"
     }
-    :manifest(issued) => list_manifest(database.state(), club, issued)
+    :manifest(id) => list_manifest(database.state(), club, id)
     :get(hash, offset) => {
       bytes = database.state().piece_from(hash, offset)
       return connection.send(concat(["OK {bytes.size}\n", bytes]))
@@ -97,8 +97,8 @@ pub fn respond(edit connection: listener.Connection, club: Str, words: [Str]) {
       save_progress((state, _) => state.lose_piece(club, hash))
       "OK"
     }
-    :activate(issued) => {
-      save_progress((state, _) => state.activate(club, issued))
+    :activate(id) => {
+      save_progress((state, _) => state.activate(club, id))
       "OK"
     }
   }
@@ -114,9 +114,9 @@ fn save_progress<T: Copy + Owned>(
   change(apply, even_when_full: true)
 }
 
-fn list_manifest(state: State, club: Str, issued: IssueTime) -> Text {
+fn list_manifest(state: State, club: Str, id: EditionId) -> Text {
   held = state.club(club).held
-  reply.listing(state.edition(issued).manifest.map(piece => {
+  reply.listing(state.edition(id).manifest.map(piece => {
     "{piece.hash} {piece.size} {if held.has(piece.hash) { "held" } else { "needed" }}"
   }))
 }

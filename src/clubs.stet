@@ -1,7 +1,7 @@
 // One club: what it displays, what it's downloading and the pieces that it holds. Other modules
 // can't write its fields.
 import server/store
-import ./editions { Edition, IssueTime }
+import ./editions { Edition, EditionId, IssueTime }
 import ./pieces { Hash }
 import ./rejection { Rejection }
 
@@ -10,17 +10,17 @@ pub const max_switches = 2
 pub type Switches = Int where 0 <= it <= max_switches
 
 // The edition that a club is committed to, and how often it has switched since it last activated.
-pub data Download { edition: IssueTime, switches: Switches }
+pub data Download { edition: EditionId, switches: Switches }
 
 pub type Club {
-  pub readonly active: IssueTime? = none,
+  pub readonly active: EditionId? = none,
   pub readonly download: Download? = none,
   pub readonly held: Set<Hash> = Set(),
 
   // The oldest edition on offer at its first PLAN, which a blank display's age is counted from.
   // It's none once the club has activated, and in a row that was saved before this was kept.
   pub readonly earliest_offer: IssueTime? = none,
-} where if active is some(shown) and download is some(next) { next.edition > shown }
+} where if active is some(shown) and download is some(next) { next.edition.issued > shown.issued }
 
 pub Club is store.Row
 pub Club is Equal
@@ -28,21 +28,23 @@ pub Club is Equal
 pub fn Club.new() -> Club { Club {} }
 
 // Whether the club may be told to download this edition.
-pub fn Club.may_download(self, issued: IssueTime) -> Bool {
+pub fn Club.may_download(self, id: EditionId) -> Bool {
   // A club never goes back, can always carry on, and can move on unless it has switched twice.
-  claim if @active is some(shown) and issued <= shown { not result }
-  claim if @download is some(current) and issued <= current.edition {
-    result == (issued == current.edition)
+  claim if @active is some(shown) and id.issued <= shown.issued { not result }
+  claim if @download is some(current) and id.issued <= current.edition.issued {
+    result == (id == current.edition)
   }
 
-  claim if (@active else -1) < issued and (@download?.edition else -1) < issued {
+  claim if (@active?.issued else -1) < id.issued
+      and (@download?.edition.issued else -1) < id.issued {
     result == (@download?.switches != 2)
   }
 
   if @download is some(current) {
-    issued == current.edition or (issued > current.edition and current.switches < max_switches)
+    id == current.edition
+      or (id.issued > current.edition.issued and current.switches < max_switches)
   } else {
-    @active is not some(shown) or issued > shown
+    @active is not some(shown) or id.issued > shown.issued
   }
 }
 
@@ -54,21 +56,21 @@ pub fn Club.note_offer(edit self, oldest: IssueTime) -> Bool {
 }
 
 // Starts a download, carries on with it or switches it. The club keeps its pieces in each case.
-pub fn Club.commit_to(edit self, issued: IssueTime) {
-  proved require @may_download(issued)
+pub fn Club.commit_to(edit self, id: EditionId) {
+  proved require @may_download(id)
 
   switches = match @download {
     none => 0
-    some(current) => if current.edition == issued { current.switches } else { current.switches + 1 }
+    some(current) => if current.edition == id { current.switches } else { current.switches + 1 }
   }
 
-  @download = Download { edition: issued, switches }
+  @download = Download { edition: id, switches }
 }
 
 // Only the pieces of its download or its display count, which keeps `held` from growing without
 // limit.
 pub fn Club.gain_piece(edit self, edition: Edition, hash: Hash) {
-  require @download?.edition == edition.issued or @active == edition.issued
+  require @download?.edition == edition.id or @active == edition.id
 
   if not edition.manifest.any(piece => piece.hash == hash) { fail Rejection.unwanted }
   @held.add(hash)
@@ -79,9 +81,9 @@ pub fn Club.lose_piece(edit self, hash: Hash) { @held.swap_remove(hash) }
 pub fn Club.activate(edit self, edition: Edition) {
   // A club can activate exactly when it has every piece of the edition that it's committed to.
   claim succeeds
-    == (old @download?.edition == edition.issued
+    == (old @download?.edition == edition.id
       and every piece in edition.manifest { (old @held).has(piece.hash) })
-  claim if succeeds { @active == edition.issued and @download is none }
+  claim if succeeds { @active == edition.id and @download is none }
 
   // It then holds that edition's pieces and no others, for the next download to reuse.
   claim if succeeds {
@@ -90,7 +92,7 @@ pub fn Club.activate(edit self, edition: Edition) {
     }
   }
 
-  if @download?.edition != edition.issued { fail Rejection.unwanted }
+  if @download?.edition != edition.id { fail Rejection.unwanted }
   if not edition.manifest.all(piece => @held.has(piece.hash)) { fail Rejection.incomplete }
-  self = Club { active: edition.issued, held: edition.hashes(), earliest_offer: none }
+  self = Club { active: edition.id, held: edition.hashes(), earliest_offer: none }
 }

@@ -1,19 +1,34 @@
 // An edition is one issue of the forecast bundle.
 import time
+import server/store
 import ./pieces { Hash, PieceSize }
+import ./regions { main_region, Region }
 
 pub const max_pieces = 1_000
 
-// An edition is named by when it was issued, so a newer one has a later time. This counts seconds
-// from 1970, up to the end of the year 9999.
+// When an edition was issued, in seconds from 1970, up to the end of the year 9999.
 pub type IssueTime = Int where 0 <= it <= 253_402_300_799
+
+pub data EditionId { region: Region, issued: IssueTime }
+
+// This order keeps each region's editions together in the store. To tell which of two editions is
+// newer, compare `issued`.
+pub EditionId is Ordered
+
+// Before there were regions, an edition was saved as just its time.
+pub EditionId is store.Row {
+  version = 2
+  fn upgrade(take old: IssueTime) -> EditionId { in_main(old) }
+}
+
+pub fn in_main(issued: IssueTime) -> EditionId { EditionId { region: main_region, issued } }
 
 pub data Piece { hash: Hash, size: PieceSize }
 
 // A bundle is these pieces joined in order. The same piece may come more than once.
 pub type Manifest = List<Piece> where 1 <= it.size <= max_pieces
 
-pub data Edition { issued: IssueTime, manifest: Manifest }
+pub data Edition { id: EditionId, manifest: Manifest }
 
 pub spec fn has_piece(manifest: [Piece], hash: Hash) -> Bool {
   any piece in manifest { piece.hash == hash }
@@ -56,10 +71,10 @@ pub fn Edition.bytes_missing_from(self, held: Set<Hash>) -> Size {
   total
 }
 
-pub fn name(issued: IssueTime) -> Text { "{time.Timestamp.of(Moment.from_seconds(issued))}" }
+pub fn name(id: EditionId) -> Text { "{time.Timestamp.of(Moment.from_seconds(id.issued))}" }
 
 // Accepts only the spelling that `name` gives.
-pub fn parse_name(text: Str) -> IssueTime? {
-  issued = try IssueTime.of((try time.parse(text)).seconds())
-  if name(issued) == text { issued } else { none }
+pub fn parse_name(text: Str) -> EditionId? {
+  id = in_main(try IssueTime.of((try time.parse(text)).seconds()))
+  if name(id) == text { id } else { none }
 }

@@ -1,5 +1,5 @@
 // Compares the State with a slow, plain model of README.md, which calls none of the server's code.
-import ./editions
+import ./editions { in_main }
 import ./pieces
 import ./planner { Choice }
 import ./reasons { Decision }
@@ -123,7 +123,7 @@ fn expect_figures(choice: Choice, speed: Int, model: Comparison) {
     times = "ready={clock(option.first)} newest_ready={clock(option.second)}"
     lag = clock((option.total_lag + length - 1) / length)
     expect lines[2 + i]
-      == "  option {editions.name(option.issued)} missing={option.missing} {times} lag={lag}"
+      == "  option {editions.name(in_main(option.issued))} missing={option.missing} {times} lag={lag}"
   }
 }
 
@@ -144,7 +144,7 @@ fn take_step(edit state: State, edit model: Model, step: Step) {
       model.editions[model.now] = [a, b, c]
       issued_at = Moment.from_seconds(model.now)
       state.publish(
-        model.now,
+        in_main(model.now),
         [a, b, c].map(part => state.put_piece(contents(part), issued_at)),
         issued_at,
       )
@@ -162,7 +162,7 @@ fn take_step(edit state: State, edit model: Model, step: Step) {
       comparison = model.compare(model.member(name), link.speed)
       best = comparison?.options.min_by(option => option.total_lag)?.issued
       choice = state.plan(name.name, link.speed, now)
-      expect choice?.edition == best
+      expect choice?.edition.issued == best
       if choice is some(made) and comparison is some(figures) {
         expect_figures(made, link.speed, figures)
       }
@@ -185,7 +185,7 @@ fn take_step(edit state: State, edit model: Model, step: Step) {
       member = model.member(name)
       parts = model.parts(issued)
       is_ready = member.target == issued and parts.all(part => member.held.has(part))
-      expect is_accepted(() => state.activate(name.name, issued)) == is_ready
+      expect is_accepted(() => state.activate(name.name, in_main(issued))) == is_ready
       if is_ready {
         model.members[name] = Member { active: issued, held: Set.of(parts) }
       }
@@ -212,11 +212,11 @@ test "the server agrees with the model" (steps: List<Step>) {
   var state = State(), model = Model {}
   for step in steps {
     take_step(edit state, edit model, step)
-    expect state.issue_times() == model.editions.keys()
+    expect state.edition_ids().map(id => id.issued) == model.editions.keys()
     for name in Name.all {
       club = state.club(name.name)
       member = model.member(name)
-      expect club.active == member.active and club.download?.edition == member.target
+      expect club.active?.issued == member.active and club.download?.edition.issued == member.target
       expect (club.download?.switches else 0) == member.switches
       expect club.held == Set.of(member.held.map(part => hashes[Int(part)]))
     }

@@ -1,7 +1,7 @@
 // What an operator can ask for.
 import server/listener
 import server/saved_state
-import ./editions { IssueTime }
+import ./editions { EditionId }
 import ./pieces { Hash, PieceSize }
 import ./reasons
 import ./rejection { Rejection }
@@ -12,7 +12,7 @@ const usual_decision_count = 10
 
 type Command =
   | put(PieceSize)
-  | publish(IssueTime, List<Hash>)
+  | publish(EditionId, List<Hash>)
   | editions
   | clubs
   | why(club: Text, count: Size)
@@ -41,9 +41,9 @@ spec fn is_write(words: [Str]) -> Bool { words is ["PUT" | "PUBLISH", ..] }
 
 spec fn is_upload(words: [Str]) -> Bool { words is ["PUT", ..] }
 
-spec fn asks_to_publish(words: [Str], issued: IssueTime, hashes: [Hash]) -> Bool {
+spec fn asks_to_publish(words: [Str], id: EditionId, hashes: [Hash]) -> Bool {
   words is ["PUBLISH", name, ..]
-    and name == editions.name(issued)
+    and name == editions.name(id)
     and hashes.size == words.size - 2
     and every i in 0..hashes.size { hashes[i] == words[i + 2] }
 }
@@ -64,15 +64,15 @@ pub fn respond(edit connection: listener.Connection, words: [Str]) {
   }
 
   // An edition is published under the name that was given, with those pieces in that order.
-  claim before State.publish(_, issued, hashes, _) { asks_to_publish(words, issued, hashes) }
+  claim before State.publish(_, id, hashes, _) { asks_to_publish(words, id, hashes) }
 
   text = match parse(words) else fail Rejection.bad {
     :put(size) => {
       bytes = connection.read_exact(size)
       "OK {change((state, now) => state.put_piece(bytes, now))}"
     }
-    :publish(issued, hashes) => {
-      change((state, now) => state.publish(issued, hashes, now))
+    :publish(id, hashes) => {
+      change((state, now) => state.publish(id, hashes, now))
       "OK"
     }
     :editions => list_editions(database.state())
@@ -87,10 +87,10 @@ pub fn respond(edit connection: listener.Connection, words: [Str]) {
 }
 
 fn list_editions(state: State) -> Text {
-  reply.listing(state.issue_times().map(issued => {
-    manifest = state.edition(issued).manifest
+  reply.listing(state.edition_ids().map(id => {
+    manifest = state.edition(id).manifest
     size = "pieces={manifest.size} bytes={manifest.sum(piece => piece.size)}"
-    "{editions.name(issued)} {size} committed={state.committed_clubs(issued)}"
+    "{editions.name(id)} {size} committed={state.committed_clubs(id)}"
   }))
 }
 

@@ -4,7 +4,7 @@
 // go on to the newest one. A route is scored by how far the club's display would lag behind the
 // newest edition, added up over a window of the coming hours.
 import ./clubs { Club }
-import ./editions { bytes_to_fetch, Edition, has_piece, IssueTime }
+import ./editions { bytes_to_fetch, Edition, EditionId, has_piece }
 import ./pieces { Hash }
 
 // The window opens when the quickest route can first activate. Every route shows the same forecast
@@ -26,7 +26,7 @@ pub type Verdict =
 
 // Times are in seconds from the decision.
 pub data Route {
-  edition: IssueTime,
+  edition: EditionId,
   missing_bytes: Size,
   ready_in: Size,   // when this edition can be activated
   newest_in: Size,  // when the newest one can
@@ -36,8 +36,8 @@ pub data ScoredRoute { route: Route, staleness: Int }
 
 pub data Choice {
   verdict: Verdict,
-  edition: IssueTime,
-  newest: IssueTime,
+  edition: EditionId,
+  newest: EditionId,
   window_opens_in: Size,
 
   // The default is for saved choices that lack this field, which were all judged over six hours.
@@ -48,15 +48,15 @@ pub data Choice {
 // `offered` is oldest first. Returns none if the club is up to date.
 pub fn choose(club: Club, offered: [Edition], speed: Speed) -> Choice? {
   // A club is only told to download what it may, and is never left idle when it could catch up.
-  claim (result is not none) == offered.any(edition => club.may_download(edition.issued))
+  claim (result is not none) == offered.any(edition => club.may_download(edition.id))
   claim if result is some(choice) { club.may_download(choice.edition) }
-  claim if result is some(choice) { offered.any(edition => edition.issued == choice.edition) }
+  claim if result is some(choice) { offered.any(edition => edition.id == choice.edition) }
 
   // Every edition that it may download is compared, and none scores better than the chosen one.
   claim if result is some(choice) {
     every edition in offered {
-      if club.may_download(edition.issued) {
-        any scored in choice.compared { scored.route.edition == edition.issued }
+      if club.may_download(edition.id) {
+        any scored in choice.compared { scored.route.edition == edition.id }
       }
     }
   }
@@ -83,7 +83,7 @@ pub fn choose(club: Club, offered: [Edition], speed: Speed) -> Choice? {
   claim if result is some(choice) and club.download?.edition != choice.edition {
     any best in choice.compared {
       best.route.edition == choice.edition and every other in choice.compared {
-        if other.route.edition > choice.edition { best.staleness < other.staleness }
+        if other.route.edition.issued > choice.edition.issued { best.staleness < other.staleness }
       }
     }
   }
@@ -107,12 +107,12 @@ pub fn choose(club: Club, offered: [Edition], speed: Speed) -> Choice? {
   // shares with the newest, and the speed. Its score is its total lag, less the part before the
   // window, which all the options share.
   claim if result is some(choice) and offered.last() is some(newest) {
-    shown = displayed(club, offered[0].issued)
-    choice.newest == newest.issued and every scored in choice.compared {
+    shown = displayed(club, offered[0].id.issued)
+    choice.newest == newest.id and every scored in choice.compared {
       any edition in offered {
-        club.may_download(edition.issued)
+        club.may_download(edition.id)
           and is_route_through(scored.route, edition, newest, club, speed)
-          and scored.staleness + (newest.issued - shown) * choice.window_opens_in
+          and scored.staleness + (newest.id.issued - shown) * choice.window_opens_in
             == total_lag(edition, newest, shown, club, speed)
       }
     }
@@ -120,10 +120,10 @@ pub fn choose(club: Club, offered: [Edition], speed: Speed) -> Choice? {
 
   // No edition that it may download would leave its display lagging less in total.
   claim if result is some(choice) and offered.last() is some(newest) {
-    shown = displayed(club, offered[0].issued)
+    shown = displayed(club, offered[0].id.issued)
     any chosen in offered {
-      chosen.issued == choice.edition and every other in offered {
-        if club.may_download(other.issued) {
+      chosen.id == choice.edition and every other in offered {
+        if club.may_download(other.id) {
           total_lag(chosen, newest, shown, club, speed)
             <= total_lag(other, newest, shown, club, speed)
         }
@@ -134,40 +134,40 @@ pub fn choose(club: Club, offered: [Edition], speed: Speed) -> Choice? {
   // A detour never costs a club: by the time that it has the newest edition, its display has lagged
   // no more in total than if it had gone straight there.
   claim if result is some(choice)
-      and club.active is some(shown)
+      and club.active?.issued is some(shown)
       and offered.last() is some(newest)
-      and club.may_download(newest.issued) {
+      and club.may_download(newest.id) {
     any chosen in offered {
-      chosen.issued == choice.edition
+      chosen.id == choice.edition
         and total_lag(chosen, newest, shown, club, speed)
-          <= (newest.issued - shown) * bytes_needed(newest, club).ceil_div(speed)
+          <= (newest.id.issued - shown) * bytes_needed(newest, club).ceil_div(speed)
     }
   }
 
   newest = try offered.last()
-  allowed = offered.filter(edition => club.may_download(edition.issued))
+  allowed = offered.filter(edition => club.may_download(edition.id))
   routes = allowed.map(edition => route_through(edition, newest, club, speed))
   opens_in = try routes.map(route => route.ready_in).min()
   closes_in = max(opens_in + min_window_seconds, try routes.map(route => route.newest_in).max())
-  shown = if club.active is some(issued) {
-    Int(issued)
+  shown = if club.active is some(active) {
+    Int(active.issued)
   } else {
-    (club.earliest_offer else offered[0].issued) - blank_penalty_seconds
+    (club.earliest_offer else offered[0].id.issued) - blank_penalty_seconds
   }
 
   compared = routes.map(route => ScoredRoute {
     route,
-    staleness: staleness(route, shown, newest.issued, opens_in),
+    staleness: staleness(route, shown, newest.id, opens_in),
   })
 
   // Each score is its edition's total lag, less the part before the window.
-  prove shown == displayed(club, offered[0].issued)
+  prove shown == displayed(club, offered[0].id.issued)
   prove every i in 0..allowed.size {
     is_route_through(compared[i].route, allowed[i], newest, club, speed)
   }
 
   prove every i in 0..allowed.size {
-    compared[i].staleness + (newest.issued - shown) * opens_in
+    compared[i].staleness + (newest.id.issued - shown) * opens_in
       == total_lag(allowed[i], newest, shown, club, speed)
   }
 
@@ -178,19 +178,19 @@ pub fn choose(club: Club, offered: [Edition], speed: Speed) -> Choice? {
   spec at = compared.find(winner) else 0
   prove at < allowed.size and compared[at] == winner
   spec chosen = allowed[at]
-  prove offered.has(chosen) and chosen.issued == edition
+  prove offered.has(chosen) and chosen.id == edition
   prove every i in 0..allowed.size {
     total_lag(chosen, newest, shown, club, speed)
       <= total_lag(allowed[i], newest, shown, club, speed)
   }
 
   prove total_lag(newest, newest, shown, club, speed)
-    == (newest.issued - shown) * bytes_needed(newest, club).ceil_div(speed)
+    == (newest.id.issued - shown) * bytes_needed(newest, club).ceil_div(speed)
 
   Choice {
     verdict: verdict(club, routes, edition),
     edition,
-    newest: newest.issued,
+    newest: newest.id,
     window_opens_in: opens_in,
     window_seconds: closes_in - opens_in,
     compared,
@@ -208,20 +208,19 @@ pub proof fn choice_stands(
 ) {
   require offered.size > 0 and still_offered.size > 0
   require identical(now.held, was.held)
-  require displayed(now, still_offered[0].issued) == displayed(was, offered[0].issued)
+  require displayed(now, still_offered[0].id.issued) == displayed(was, offered[0].id.issued)
   require still_offered.last() == offered.last()
   require every edition in still_offered {
-    offered.has(edition)
-      and if now.may_download(edition.issued) { was.may_download(edition.issued) }
+    offered.has(edition) and if now.may_download(edition.id) { was.may_download(edition.id) }
   }
 
   require every a in offered {
     every b in offered {
-      if a.issued == b.issued { a == b }
+      if a.id == b.id { a == b }
     }
   }
 
-  require any edition in still_offered { now.download?.edition == edition.issued }
+  require any edition in still_offered { now.download?.edition == edition.id }
 
   claim if choose(was, offered, speed)?.edition == now.download?.edition {
     choose(now, still_offered, speed)?.edition == now.download?.edition
@@ -230,13 +229,13 @@ pub proof fn choice_stands(
 
 pub spec fn is_verdict_for(
   word: Verdict,
-  chosen: IssueTime,
+  chosen: EditionId,
   club: Club,
   offered: [Edition],
 ) -> Bool {
   current = club.download?.edition
   passes_one_over = any other in offered {
-    other.issued < chosen and current != other.issued and club.may_download(other.issued)
+    other.id.issued < chosen.issued and current != other.id and club.may_download(other.id)
   }
 
   match word {
@@ -250,7 +249,11 @@ pub spec fn is_verdict_for(
 // The issue time of what a club shows. A blank display counts as a day before the oldest edition in
 // the club's first offer. If it has had none, that's the present one, which begins with `oldest`.
 pub spec fn displayed(club: Club, oldest: Int) -> Int {
-  if club.active is some(shown) { shown } else { (club.earliest_offer else oldest) - 24 * 3_600 }
+  if club.active is some(shown) {
+    shown.issued
+  } else {
+    (club.earliest_offer else oldest) - 24 * 3_600
+  }
 }
 
 pub spec fn bytes_needed(edition: Edition, club: Club) -> Int {
@@ -271,8 +274,8 @@ pub spec fn total_lag(
   speed: Speed,
 ) -> Int {
   opaque
-  (newest.issued - shown) * bytes_needed(edition, club).ceil_div(speed)
-    + (newest.issued - edition.issued) * bytes_not_shared(newest, edition).ceil_div(speed)
+  (newest.id.issued - shown) * bytes_needed(edition, club).ceil_div(speed)
+    + (newest.id.issued - edition.id.issued) * bytes_not_shared(newest, edition).ceil_div(speed)
 }
 
 pub spec fn is_route_through(
@@ -282,7 +285,7 @@ pub spec fn is_route_through(
   club: Club,
   speed: Speed,
 ) -> Bool {
-  route.edition == edition.issued
+  route.edition == edition.id
     and route.missing_bytes == bytes_needed(edition, club)
     and route.ready_in == bytes_needed(edition, club).ceil_div(speed)
     and route.newest_in == route.ready_in + bytes_not_shared(newest, edition).ceil_div(speed)
@@ -297,7 +300,7 @@ fn route_through(edition: Edition, newest: Edition, club: Club, speed: Speed) ->
   // Once a club has activated an edition, it holds just that edition's pieces.
   onward_bytes = newest.bytes_missing_from(edition.hashes())
   Route {
-    edition: edition.issued,
+    edition: edition.id,
     missing_bytes,
     ready_in,
     newest_in: ready_in + onward_bytes.ceil_div(speed),
@@ -307,21 +310,24 @@ fn route_through(edition: Edition, newest: Edition, club: Club, speed: Speed) ->
 // Adds up, over each second of the window, how much older the displayed forecast is than the
 // newest. Nothing is added once the route has reached the newest, which is before the window
 // closes.
-fn staleness(route: Route, shown: Int, newest: IssueTime, opens_in: Size) -> Int {
-  (newest - shown) * (route.ready_in - opens_in)
-    + (newest - route.edition) * (route.newest_in - route.ready_in)
+fn staleness(route: Route, shown: Int, newest: EditionId, opens_in: Size) -> Int {
+  (newest.issued - shown) * (route.ready_in - opens_in)
+    + (newest.issued - route.edition.issued) * (route.newest_in - route.ready_in)
 }
 
 // A tie goes to the current download, which saves a switch, and otherwise to the newer edition.
-fn least_stale(compared: [ScoredRoute], current: IssueTime?) -> ScoredRoute? {
+fn least_stale(compared: [ScoredRoute], current: EditionId?) -> ScoredRoute? {
   compared.min_by(
-    scored => (scored.staleness, current != scored.route.edition, -scored.route.edition)
+    scored => (scored.staleness, current != scored.route.edition, -scored.route.edition.issued)
   )
 }
 
-fn verdict(club: Club, routes: [Route], chosen: IssueTime) -> Verdict {
+fn verdict(club: Club, routes: [Route], chosen: EditionId) -> Verdict {
   current = club.download?.edition
   if current == chosen { return :finish }
-  if routes.any(route => route.edition < chosen and current != route.edition) { return :skip }
+  if routes.any(route => route.edition.issued < chosen.issued and current != route.edition) {
+    return :skip
+  }
+
   if current is none { :start } else { :switch }
 }

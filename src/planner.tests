@@ -1,4 +1,4 @@
-import ./editions { Piece }
+import ./editions { in_main, IssueTime, Piece }
 import ./pieces
 
 const hour = 3_600
@@ -7,11 +7,14 @@ const hour = 3_600
 fn piece(letter: Char) -> Piece { Piece { hash: pieces.hash_of("{letter}"), size: 10 * hour } }
 
 fn edition(issued_hour: Int, letters: Str) -> Edition {
-  Edition { issued: issued_hour * hour, manifest: letters.char_list().map(letter => piece(letter)) }
+  Edition {
+    id: in_main(issued_hour * hour),
+    manifest: letters.char_list().map(letter => piece(letter)),
+  }
 }
 
 fn Club.download_part(edit self, target: Edition, letters: Str) {
-  @commit_to(target.issued)
+  @commit_to(target.id)
   for letter in letters.chars { @gain_piece(target, piece(letter).hash) }
 }
 
@@ -24,7 +27,7 @@ fn showing(issued_hour: Int, letters: Str) -> Club {
 
 fn decide(club: Club, offered: [Edition], speed: Speed = 10) -> Text {
   choice = choose(club, offered, speed) else return "current"
-  "{choice.verdict.name} {choice.edition / hour}"
+  "{choice.verdict.name} {choice.edition.issued / hour}"
 }
 
 test "a download that's nearly done is finished, and one that has barely begun is switched" {
@@ -69,8 +72,8 @@ test "a tie goes to the current download" {
   club.download_part(offered[0], "bc")
   choice = choose(club, offered, 10) else panic("no choice")
   tied = choice.compared.map(scored => ScoredRoute { ..scored, staleness: 7 })
-  expect least_stale(tied, 6 * hour)?.route.edition == 6 * hour
-  expect least_stale(tied, none)?.route.edition == 12 * hour
+  expect least_stale(tied, offered[0].id)?.route.edition == offered[0].id
+  expect least_stale(tied, none)?.route.edition == offered[1].id
 }
 
 test "downloads that take weeks are still compared" {
@@ -87,7 +90,7 @@ fn largest_edition(issued: IssueTime) -> Edition {
     size: pieces.max_piece_size,
   })
 
-  Edition { issued, manifest }
+  Edition { id: in_main(issued), manifest }
 }
 
 // This is the longest window. No edition is from before 1970 or from the future, so a score fits
@@ -95,7 +98,7 @@ fn largest_edition(issued: IssueTime) -> Edition {
 test "the largest bundles are compared at the lowest speed, across five centuries" {
   offered = [edition(1, "a"), largest_edition(2 * hour), largest_edition(500 * 365 * 24 * hour)]
   choice = choose(showing(0, "a"), offered, 1) else panic("no choice")
-  expect choice.edition == 1 * hour
+  expect choice.edition == in_main(1 * hour)
   expect choice.window_seconds == 2 * editions.max_pieces * pieces.max_piece_size
 }
 

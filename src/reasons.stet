@@ -1,14 +1,14 @@
 // The record of a choice, and its explanation for the operator.
 import time
 import ./clubs { Download }
-import ./editions { IssueTime }
+import ./editions { EditionId }
 import ./planner { Choice, ScoredRoute, Speed }
 
 // A choice, with the club's situation just before it.
 pub data Decision {
   at: Moment,
   speed: Speed,
-  active: IssueTime?,
+  active: EditionId?,
   download: Download?,
   choice: Choice,
 }
@@ -24,7 +24,7 @@ pub fn explain(decision: Decision) -> List<Text> {
   ] + choice.compared.map(scored => "  {describe(choice, scored)}")
 }
 
-pub fn situation(active: IssueTime?, download: Download?) -> Text {
+pub fn situation(active: EditionId?, download: Download?) -> Text {
   switches = "{download?.switches else 0}/{clubs.max_switches}"
   "active={name_or_none(active)} download={name_or_none(download?.edition)} switches={switches}"
 }
@@ -61,7 +61,7 @@ fn mean_lag(choice: Choice, scored: ScoredRoute) -> Text {
   span(scored.staleness.ceil_div(choice.window_seconds))
 }
 
-fn name_or_none(issued: IssueTime?) -> Text { issued.map(it => editions.name(it)) else "none" }
+fn name_or_none(id: EditionId?) -> Text { id.map(it => editions.name(it)) else "none" }
 
 // Hours, minutes and seconds.
 fn span(seconds: Int) -> Text {

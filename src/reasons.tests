@@ -1,3 +1,4 @@
+import ./editions { in_main, IssueTime }
 import ./planner { Route, Verdict }
 
 expect span(0) == "0:00:00"
@@ -6,14 +7,14 @@ expect span(100 * 3_600 + 61) == "100:01:01"
 // Each lag is that of an edition issued at its position, in seconds, and edition 1 is the newest.
 fn reason_for(verdict: Verdict, edition: IssueTime, lags: [Int]) -> Text {
   compared = List.filled_by(lags.size, i => ScoredRoute {
-    route: Route { edition: i, missing_bytes: 0, ready_in: 0, newest_in: 0 },
+    route: Route { edition: in_main(i), missing_bytes: 0, ready_in: 0, newest_in: 0 },
     staleness: lags[i] * 21_600,
   })
 
   reason(Choice {
     verdict,
-    edition,
-    newest: 1,
+    edition: in_main(edition),
+    newest: in_main(1),
     window_opens_in: 0,
     window_seconds: 21_600,
     compared,

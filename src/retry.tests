@@ -1,5 +1,6 @@
 // A club that loses the reply to PLAN sends it again, and mustn't pay for that. This knows nothing
 // of how the planner scores its options.
+import ./editions { in_main }
 import ./pieces { Hash }
 import ./state { State }
 
@@ -46,11 +47,11 @@ test "a PLAN that's sent again names the same edition and uses up no switch, eve
 ) {
   var state = State(), newest = 0
   for part in Part.all { _ = state.put_piece(contents(part), now) }
-  state.publish(newest, [hashes[0]], now)
+  state.publish(in_main(newest), [hashes[0]], now)
   for round in rounds {
     for (gap, a, b) in round.editions[..round.count] {
       newest += gap * 3_600
-      state.publish(newest, [hashes[Int(a)], hashes[Int(b)]], now)
+      state.publish(in_main(newest), [hashes[Int(a)], hashes[Int(b)]], now)
     }
 
     answer = state.plan("bay", round.speed, now)?.edition

@@ -2,7 +2,7 @@
 // forecast fresh. The planner only looks at editions that exist, and here more keep arriving.
 import random
 import ./clubs { Club }
-import ./editions { Edition, Piece }
+import ./editions { Edition, EditionId, in_main, Piece }
 import ./pieces
 import ./planner
 
@@ -19,7 +19,7 @@ fn season(piece_count: Int, gap: Int, churn_percent: Int) -> List<Edition> {
   var rng = random.new(1), issued = List<Edition>(), at = 0
   var manifest = List.filled_by(piece_count, i => new_piece(-1, i))
   while at < month {
-    issued.push(Edition { issued: at * tick, manifest })
+    issued.push(Edition { id: in_main(at * tick), manifest })
     at += gap / 2 + rng.below(gap + 1)
     share = churn_percent / 2 + rng.below(churn_percent / 2 + 1)
     for i in 0..piece_count {
@@ -34,13 +34,13 @@ fn new_piece(at: Int, position: Int) -> Piece {
   Piece { hash: pieces.hash_of("{at} {position}"), size: piece_size }
 }
 
-fn pick(policy: Policy, club: Club, published: [Edition]) -> editions.IssueTime? {
+fn pick(policy: Policy, club: Club, published: [Edition]) -> EditionId? {
   current = club.download?.edition
   recent = published.last_items(8)
-  newest = recent.last_where(edition => club.may_download(edition.issued))?.issued
+  newest = recent.last_where(edition => club.may_download(edition.id))?.id
   match policy {
     :planned => {
-      older = published[..published.size - recent.size].filter(edition => current == edition.issued)
+      older = published[..published.size - recent.size].filter(edition => current == edition.id)
       planner.choose(club, older + recent, piece_size / tick)?.edition
     }
     :always_finish => current else newest
@@ -54,14 +54,14 @@ fn mean_age(policy: Policy, issued: [Edition]) -> Int {
   warm_up = max(day, 2 * issued[0].manifest.size)
   var club = Club(), total = 0
   for at in 0..month {
-    published = issued[..issued.partition_point(edition => edition.issued <= at * tick)]
+    published = issued[..issued.partition_point(edition => edition.id.issued <= at * tick)]
     if at >= warm_up {
-      total += at * tick - (club.active else panic("nothing is displayed"))
+      total += at * tick - (club.active?.issued else panic("nothing is displayed"))
     }
 
     target = pick(policy, club, published) else continue
-    edition = published.last_where(each => each.issued == target) else panic("it isn't published")
-    _ = club.note_offer(published.last_items(8)[0].issued)
+    edition = published.last_where(each => each.id == target) else panic("it isn't published")
+    _ = club.note_offer(published.last_items(8)[0].id.issued)
     club.commit_to(target)
     if edition.manifest.first_where(piece => not club.held.has(piece.hash)) is some(piece) {
       club.gain_piece(edition, piece.hash)
@@ -138,7 +138,7 @@ test "planning loses when small changes come much faster than a bundle downloads
 test "a club keeps up with a 24-hour bundle, half of which changes every six hours" {
   var issued = List<Edition>(), manifest = List.filled_by(day, i => new_piece(-1, i))
   for at in 0..month by day / 4 {
-    issued.push(Edition { issued: at * tick, manifest })
+    issued.push(Edition { id: in_main(at * tick), manifest })
     half = issued.size % 2
     for i in half * day / 2..(half + 1) * day / 2 { manifest[i] = new_piece(at, i) }
   }

@@ -6,7 +6,7 @@ import server/rules
 import server/saved_state
 import server/store
 import ./clubs { Club }
-import ./editions { Edition, has_piece, IssueTime, Manifest, Piece }
+import ./editions { Edition, EditionId, has_piece, IssueTime, Manifest, Piece }
 import ./pieces { Hash }
 import ./planner { Choice, Speed }
 import ./reasons { Decision }
@@ -30,8 +30,8 @@ data StoredEdition { manifest: Manifest }
 
 data EditionIndexes { piece: store.Index<Hash> }
 
-EditionIndexes is store.Indexes<IssueTime, StoredEdition> {
-  fn add_keys(edit self, _issued: IssueTime, edition: StoredEdition) {
+EditionIndexes is store.Indexes<EditionId, StoredEdition> {
+  fn add_keys(edit self, _id: EditionId, edition: StoredEdition) {
     claim every hash: Hash {
       @piece.has(hash)
         == ((old @piece).has(hash) or any piece in edition.manifest { piece.hash == hash })
@@ -41,7 +41,7 @@ EditionIndexes is store.Indexes<IssueTime, StoredEdition> {
   }
 }
 
-data ClubIndexes { download: store.Index<IssueTime> }
+data ClubIndexes { download: store.Index<EditionId> }
 
 ClubIndexes is store.Indexes<Text, Club> {
   fn add_keys(edit self, _name: Text, club: Club) {
@@ -51,7 +51,7 @@ ClubIndexes is store.Indexes<Text, Club> {
 
 pub type State {
   pieces: store.Table<Hash, StoredPiece> = store.Table(),
-  editions: store.Table<IssueTime, StoredEdition, store.InMemory, EditionIndexes> = store.Table(),
+  editions: store.Table<EditionId, StoredEdition, store.InMemory, EditionIndexes> = store.Table(),
   clubs: store.Table<Text, Club, store.InMemory, ClubIndexes> = store.Table(),
 
   // Each club's decisions are numbered from 1.
@@ -60,7 +60,9 @@ pub type State {
 
 pub fn State.new() -> State { State {} }
 
-pub State is store.Tables
+pub State is store.Tables { editions as store.key_version(2, by: key_in_main) }
+
+fn key_in_main(issued: IssueTime) -> EditionId? { editions.in_main(issued) }
 
 pub const database = saved_state.Database<State>.new()
 
@@ -107,55 +109,55 @@ pub fn State.piece_from(self, hash: Hash, offset: Size) -> List<u8> {
 
 // ## Editions
 
-pub fn State.publish(edit self, issued: IssueTime, hashes: [Hash], now: Moment) {
+pub fn State.publish(edit self, id: EditionId, hashes: [Hash], now: Moment) {
   require 1 <= hashes.size <= editions.max_pieces
 
   // Any edition of stored pieces is accepted, if it's the newest and isn't from the future.
   claim succeeds
-    == (not (old self).has_reached(issued)
-      and issued <= now.seconds()
+    == (not (old self).has_reached(id)
+      and id.issued <= now.seconds()
       and every hash in hashes { (old @pieces).row(hash) is not none })
   claim if succeeds {
-    @editions.row(issued) is some(edition) and edition.manifest.map(piece => piece.hash) == hashes
+    @editions.row(id) is some(edition) and edition.manifest.map(piece => piece.hash) == hashes
   }
 
   // `exists` tells an operator who retries that the request went through.
   claim (fails :exists)
-    == ((old @editions).row(issued) is some(edition)
+    == ((old @editions).row(id) is some(edition)
       and edition.manifest.map(piece => piece.hash) == hashes)
 
-  if @editions.get(issued) is some(stored) {
+  if @editions.get(id) is some(stored) {
     is_repeat = stored.manifest.map(piece => piece.hash) == hashes
     fail if is_repeat { Rejection.exists } else { Rejection.taken }
   }
 
-  if @has_edition_after(issued) { fail Rejection.stale }
+  if @has_edition_after(id) { fail Rejection.stale }
 
   // Otherwise a mistyped year would make every real edition stale.
-  if issued > now.seconds() { fail Rejection.future }
+  if id.issued > now.seconds() { fail Rejection.future }
 
   manifest = hashes.map(hash => {
     size = @pieces.read(hash, piece => piece.bytes.size) else fail Rejection.missing
     Piece { hash, size }
   })
 
-  @editions.insert(issued, StoredEdition { manifest })
+  @editions.insert(id, StoredEdition { manifest })
 }
 
-fn State.has_edition_after(self, issued: IssueTime) -> Bool {
-  claim result == any later: IssueTime { later > issued and @editions.row(later) is not none }
+fn State.has_edition_after(self, id: EditionId) -> Bool {
+  claim result == any later: EditionId { later > id and @editions.row(later) is not none }
 
-  @editions.all().after(issued).count() > 0
+  @editions.all().after(id).count() > 0
 }
 
-pub fn State.edition(self, issued: IssueTime) -> Edition {
-  stored = @editions.get(issued) else fail Rejection.missing
-  Edition { issued, manifest: stored.manifest }
+pub fn State.edition(self, id: EditionId) -> Edition {
+  stored = @editions.get(id) else fail Rejection.missing
+  Edition { id, manifest: stored.manifest }
 }
 
 // Oldest first.
-pub fn State.issue_times(self) -> List<IssueTime> {
-  claim every issued: IssueTime { result.has(issued) == (@editions.row(issued) is not none) }
+pub fn State.edition_ids(self) -> List<EditionId> {
+  claim every id: EditionId { result.has(id) == (@editions.row(id) is not none) }
   claim every i in 0..result.size {
     every j in i + 1..result.size { result[i] < result[j] }
   }
@@ -164,17 +166,17 @@ pub fn State.issue_times(self) -> List<IssueTime> {
 }
 
 // Whether it's one of the eight newest editions that are stored.
-spec fn State.is_recent(self, issued: IssueTime) -> Bool {
-  @editions.row(issued) is not none and @issue_times().count(other => other > issued) < 8
+spec fn State.is_recent(self, id: EditionId) -> Bool {
+  @editions.row(id) is not none and @edition_ids().count(other => other > id) < 8
 }
 
-proof fn later_times_follow(times: [IssueTime], at: Int) {
-  require 0 <= at < times.size
-  require every i in 0..times.size {
-    every j in i + 1..times.size { times[i] < times[j] }
+proof fn later_ids_follow(ids: [EditionId], at: Int) {
+  require 0 <= at < ids.size
+  require every i in 0..ids.size {
+    every j in i + 1..ids.size { ids[i] < ids[j] }
   }
 
-  claim times.count(other => other > times[at]) == times.size - 1 - at
+  claim ids.count(other => other > ids[at]) == ids.size - 1 - at
 }
 
 // ## Clubs
@@ -186,14 +188,13 @@ pub fn State.all_clubs(self) -> List<(Text, Club)> { @clubs.all().to_list() }
 
 // Whether these are the eight newest editions and the club's download, as stored, oldest first.
 spec fn State.is_offer_to(self, club: Club, offered: [Edition]) -> Bool {
-  (every edition in offered { @editions.row(edition.issued)?.manifest == edition.manifest })
-    and (every issued: IssueTime {
-      (any edition in offered { edition.issued == issued })
-        == (@is_recent(issued)
-          or (club.download?.edition == issued and @editions.row(issued) is not none))
+  (every edition in offered { @editions.row(edition.id)?.manifest == edition.manifest })
+    and (every id: EditionId {
+      (any edition in offered { edition.id == id })
+        == (@is_recent(id) or (club.download?.edition == id and @editions.row(id) is not none))
     })
     and every i in 0..offered.size {
-      every j in i + 1..offered.size { offered[i].issued < offered[j].issued }
+      every j in i + 1..offered.size { offered[i].id < offered[j].id }
     }
 }
 
@@ -202,24 +203,21 @@ fn State.offered_to(self, club: Club) -> List<Edition> {
 
   // The last of them is the newest edition of all.
   claim if succeeds {
-    every issued: IssueTime {
-      @editions.row(issued) is none or (result.last() is some(newest) and issued <= newest.issued)
+    every id: EditionId {
+      @editions.row(id) is none or (result.last() is some(newest) and id <= newest.id)
     }
   }
 
-  times = @issue_times()
-  recent = times.last_items(editions_on_offer)
-  prove every i in 0..times.size { times.count(other => other > times[i]) == times.size - 1 - i }
+  ids = @edition_ids()
+  recent = ids.last_items(editions_on_offer)
+  prove every i in 0..ids.size { ids.count(other => other > ids[i]) == ids.size - 1 - i }
 
-  prove every i in 0..times.size { recent.has(times[i]) == @is_recent(times[i]) }
-  prove if times.last() is some(newest) {
-    @is_recent(newest)
-      and every issued: IssueTime { @editions.row(issued) is none or issued <= newest }
+  prove every i in 0..ids.size { recent.has(ids[i]) == @is_recent(ids[i]) }
+  prove if ids.last() is some(newest) {
+    @is_recent(newest) and every id: EditionId { @editions.row(id) is none or id <= newest }
   }
 
-  times
-    .filter(issued => recent.has(issued) or club.download?.edition == issued)
-    .map(issued => @edition(issued))
+  ids.filter(id => recent.has(id) or club.download?.edition == id).map(id => @edition(id))
 }
 
 // Chooses an edition for the club, and commits the club to it. Returns none if it's up to date.
@@ -234,8 +232,8 @@ pub fn State.plan(edit self, name: Str, speed: Speed, now: Moment) -> Choice? {
 
   // A club is never told that it's up to date while a newer edition is stored.
   claim if succeeds and result is none and (old self).can_serve_downloads() {
-    every issued: IssueTime {
-      @editions.row(issued) is none or issued <= (was.active else -1)
+    every id: EditionId {
+      @editions.row(id) is none or id.issued <= (was.active?.issued else -1)
     }
   }
 
@@ -255,7 +253,7 @@ pub fn State.plan(edit self, name: Str, speed: Speed, now: Moment) -> Choice? {
 
   // A blank club's first answer fixes the edition that its display's age is counted from.
   claim if succeeds and result is not none and was.active is none {
-    @club(name).earliest_offer == (was.earliest_offer else (old self).offered_to(was)[0].issued)
+    @club(name).earliest_offer == (was.earliest_offer else (old self).offered_to(was)[0].id.issued)
   }
 
   // Asked again at the same speed, the planner names the same edition. So a retry uses no switch.
@@ -285,14 +283,14 @@ pub fn State.plan(edit self, name: Str, speed: Speed, now: Moment) -> Choice? {
   offered = @offered_to(club)
   choice = try planner.choose(club, offered, speed)
   @record(name, Decision { at: now, speed, active: club.active, download: club.download, choice })
-  is_first_offer = club.note_offer(offered[0].issued)
+  is_first_offer = club.note_offer(offered[0].id.issued)
   if is_first_offer or choice.verdict is not :finish {
     club.commit_to(choice.edition)
     @clubs.put(name, club)
   }
 
   // The editions that are still on offer are among those that were, and include the chosen one.
-  prove @issue_times() == (old self).issue_times()
+  prove @edition_ids() == (old self).edition_ids()
   spec still_offered = @offered_to(@club(name))
   prove every edition in still_offered { offered.has(edition) }
   prove still_offered.last() == offered.last()
@@ -300,10 +298,8 @@ pub fn State.plan(edit self, name: Str, speed: Speed, now: Moment) -> Choice? {
   choice
 }
 
-spec fn State.lists_piece(self, edition: IssueTime?, hash: Hash) -> Bool {
-  edition is some(issued)
-    and @editions.row(issued) is some(stored)
-    and has_piece(stored.manifest, hash)
+spec fn State.lists_piece(self, edition: EditionId?, hash: Hash) -> Bool {
+  edition is some(id) and @editions.row(id) is some(stored) and has_piece(stored.manifest, hash)
 }
 
 pub fn State.gain_piece(edit self, name: Str, hash: Hash) {
@@ -335,10 +331,10 @@ pub fn State.gain_piece(edit self, name: Str, hash: Hash) {
 }
 
 // Returns that edition, if it's stored and has the piece.
-fn State.edition_with(self, named: IssueTime?, hash: Hash) -> Edition? {
-  issued = try named
-  manifest = (try @editions.get(issued)).manifest
-  if manifest.any(piece => piece.hash == hash) { Edition { issued, manifest } } else { none }
+fn State.edition_with(self, named: EditionId?, hash: Hash) -> Edition? {
+  id = try named
+  manifest = (try @editions.get(id)).manifest
+  if manifest.any(piece => piece.hash == hash) { Edition { id, manifest } } else { none }
 }
 
 pub fn State.lose_piece(edit self, name: Str, hash: Hash) {
@@ -353,28 +349,26 @@ pub fn State.lose_piece(edit self, name: Str, hash: Hash) {
   _ = @clubs.update(name, club => club.lose_piece(hash))
 }
 
-pub fn State.activate(edit self, name: Str, issued: IssueTime) {
+pub fn State.activate(edit self, name: Str, id: EditionId) {
   spec was = (old self).club(name)
 
   // A club can activate exactly when it holds all of its download, as that was published.
   claim succeeds
-    == (was.download?.edition == issued
-      and (old @editions).row(issued) is some(edition)
+    == (was.download?.edition == id
+      and (old @editions).row(id) is some(edition)
       and every piece in edition.manifest { was.held.has(piece.hash) })
-  claim if succeeds {
-    @club(name).active == issued and @club(name).download is none
-  }
+  claim if succeeds { @club(name).active == id and @club(name).download is none }
 
   // `already` tells a club that retries that it may display the bundle.
-  claim (fails :already) == (was.active == issued)
+  claim (fails :already) == (was.active == id)
 
   claim every other: Text {
     other == name or @clubs.row(other) == (old @clubs).row(other)
   }
 
   var club = @club(name)
-  if club.active == issued { fail Rejection.already }
-  club.activate(@edition(issued))
+  if club.active == id { fail Rejection.already }
+  club.activate(@edition(id))
   @clubs.put(name, club)
 }
 
@@ -437,17 +431,15 @@ pub fn State.latest_decisions(self, name: Str, count: Size) -> List<Decision> {
 
 // ## Deleting
 
-pub fn State.committed_clubs(self, issued: IssueTime) -> Int {
-  @clubs.count_by(it => it.download, issued)
-}
+pub fn State.committed_clubs(self, id: EditionId) -> Int { @clubs.count_by(it => it.download, id) }
 
 fn State.is_in_an_edition(self, hash: Hash) -> Bool { @editions.count_by(it => it.piece, hash) > 0 }
 
 pub fn State.sweep(edit self, now: Moment) {
-  claim every issued: IssueTime {
-    (@editions.row(issued) is not none)
-      == ((old self).is_recent(issued)
-        or ((old @editions).row(issued) is not none and (old self).committed_clubs(issued) > 0))
+  claim every id: EditionId {
+    (@editions.row(id) is not none)
+      == ((old self).is_recent(id)
+        or ((old @editions).row(id) is not none and (old self).committed_clubs(id) > 0))
   }
 
   @delete_old_editions()
@@ -457,40 +449,38 @@ pub fn State.sweep(edit self, now: Moment) {
 // Deletes the editions that are no longer on offer, unless a club is committed to them.
 fn State.delete_old_editions(edit self) {
   claim identical(self, State { ..old self, editions: @editions })
-  claim every issued: IssueTime {
-    if (old self).is_recent(issued) or @committed_clubs(issued) > 0 {
-      @editions.row(issued) == (old @editions).row(issued)
+  claim every id: EditionId {
+    if (old self).is_recent(id) or @committed_clubs(id) > 0 {
+      @editions.row(id) == (old @editions).row(id)
     } else {
-      @editions.row(issued) is none
+      @editions.row(id) is none
     }
   }
 
-  claim every issued: IssueTime {
-    @editions.row(issued) == (old @editions).row(issued)
-      or (@editions.row(issued) is none
-        and @committed_clubs(issued) == 0
-        and @has_edition_after(issued))
+  claim every id: EditionId {
+    @editions.row(id) == (old @editions).row(id)
+      or (@editions.row(id) is none and @committed_clubs(id) == 0 and @has_edition_after(id))
   }
 
-  times = @issue_times()
-  old_count = max(times.size - editions_on_offer, 0)
-  prove every i in 0..times.size { @is_recent(times[i]) == (i >= old_count) } by {
-    later_times_follow(times, i)
+  ids = @edition_ids()
+  old_count = max(ids.size - editions_on_offer, 0)
+  prove every i in 0..ids.size { @is_recent(ids[i]) == (i >= old_count) } by {
+    later_ids_follow(ids, i)
   }
 
-  for at, issued in times[..old_count] {
-    invariant every other: IssueTime {
-      if times[..at].has(other) and @committed_clubs(other) == 0 {
+  for at, id in ids[..old_count] {
+    invariant every other: EditionId {
+      if ids[..at].has(other) and @committed_clubs(other) == 0 {
         @editions.row(other) is none
       } else {
         @editions.row(other) == (old @editions).row(other)
       }
     }
 
-    if @committed_clubs(issued) == 0 { @editions.remove(issued) }
+    if @committed_clubs(id) == 0 { @editions.remove(id) }
   }
 
-  prove if old_count > 0 { @editions.row(times[times.size - 1]) is not none }
+  prove if old_count > 0 { @editions.row(ids[ids.size - 1]) is not none }
 }
 
 fn State.delete_unused_pieces(edit self, now: Moment) {

@@ -2,10 +2,12 @@ const hour = 3_600
 
 fn at(hours: Int) -> Moment { Moment.from_seconds(hours * hour) }
 
+fn id_at(hours: Int) -> EditionId { editions.in_main(hours * hour) }
+
 // Uploads a one-byte piece for each letter, and publishes them as an edition.
 fn State.publish_letters(edit self, issued_hour: Int, letters: Str) {
   hashes = letters.char_list().map(letter => @put_piece("{letter}", at(issued_hour)))
-  @publish(issued_hour * hour, hashes, at(issued_hour))
+  @publish(id_at(issued_hour), hashes, at(issued_hour))
 }
 
 test "a club's latest 1,000 decisions are kept, and another club's aren't disturbed" {
@@ -72,7 +74,7 @@ fn judge(make_edit: fn(edit State) fails Rejection) -> Text {
   before.publish_letters(1, "a")
   _ = before.plan("bay", 1, at(1))
   before.gain_piece("bay", pieces.hash_of("a"))
-  before.activate("bay", 1 * hour)
+  before.activate("bay", id_at(1))
   before.publish_letters(2, "ab")
   _ = before.plan("bay", 1, at(2))
   judge_from(before, make_edit)
@@ -89,19 +91,19 @@ fn judge_from(before: State, make_edit: fn(edit State) fails Rejection) -> Text 
 
 // Stores edition 1's pieces under another name, without any of `publish`'s checks.
 fn State.add_copy(edit self, issued: IssueTime) {
-  @editions.put(issued, StoredEdition { manifest: @edition(1 * hour).manifest })
+  @editions.put(editions.in_main(issued), StoredEdition { manifest: @edition(id_at(1)).manifest })
 }
 
 fn downloading(issued_hour: Int) -> Club {
   var club = Club()
-  club.commit_to(issued_hour * hour)
+  club.commit_to(id_at(issued_hour))
   club
 }
 
 // A club that shows this edition, whatever its real pieces are.
 fn showing(issued_hour: Int) -> Club {
   piece = Piece { hash: pieces.hash_of("a"), size: 1 }
-  edition = Edition { issued: issued_hour * hour, manifest: [piece] }
+  edition = Edition { id: id_at(issued_hour), manifest: [piece] }
   var club = downloading(issued_hour)
   club.gain_piece(edition, piece.hash)
   club.activate(edition)
@@ -118,19 +120,19 @@ test "the rules refuse a partial or older bundle, and a download that's dropped 
   expect judge(state => state.clubs.put("bay", showing(1))) == switching
   expect judge(state => {
     var club = showing(1)
-    club.commit_to(3 * hour)
+    club.commit_to(id_at(3))
     state.clubs.put("bay", club)
   }) == switching
 }
 
 test "the rules refuse to delete or alter what a club is downloading" {
-  expect judge(state => state.editions.remove(0)) == "allowed"
-  expect judge(state => state.editions.remove(2 * hour))
+  expect judge(state => state.editions.remove(id_at(0))) == "allowed"
+  expect judge(state => state.editions.remove(id_at(2)))
     == "an edition is never deleted under a club"
   expect judge(state => state.pieces.remove(pieces.hash_of("b")))
     == "a piece is never deleted from an edition"
   expect judge(state => {
-    state.editions.put(2 * hour, StoredEdition { manifest: state.edition(0).manifest })
+    state.editions.put(id_at(2), StoredEdition { manifest: state.edition(id_at(0)).manifest })
   }) == "a published edition never changes"
 
   expect judge(state => { _ = state.put_piece("b", at(3)) }) == "allowed"
@@ -147,9 +149,9 @@ test "the rules refuse an edition that's out of order, or that takes a deleted o
   var swept = State()
   for issued_hour in 0..=8 { swept.publish_letters(issued_hour, "a") }
   swept.sweep(at(8))
-  expect swept.publish(0, [pieces.hash_of("a")], at(8)) fails :stale
+  expect swept.publish(id_at(0), [pieces.hash_of("a")], at(8)) fails :stale
   expect judge_from(swept, state => state.add_copy(0)) == order
-  expect judge_from(swept, state => state.editions.remove(8 * hour))
+  expect judge_from(swept, state => state.editions.remove(id_at(8)))
     == "the newest edition is never deleted"
 }
 
@@ -162,10 +164,10 @@ fn State.edit_bay(edit self, make_edit: fn(edit Club) fails Rejection) {
 
 // Credits the club with these pieces, whether or not its download or display has them.
 fn Club.credit(edit self, letters: Str) {
-  issued = @download?.edition else @active else panic("it has no edition")
+  id = @download?.edition else @active else panic("it has no edition")
   for letter in letters.chars {
     piece = Piece { hash: pieces.hash_of("{letter}"), size: 1 }
-    @gain_piece(Edition { issued, manifest: [piece] }, piece.hash)
+    @gain_piece(Edition { id, manifest: [piece] }, piece.hash)
   }
 }
 
@@ -193,7 +195,7 @@ test "the rules refuse a piece that a club can't have fetched" {
   })) == gaining
 
   expect judge_from(partway("a"), state => state.edit_bay(club => {
-    club.commit_to(2 * hour)
+    club.commit_to(id_at(2))
     club.credit("b")
   })) == gaining
 }
@@ -201,14 +203,14 @@ test "the rules refuse a piece that a club can't have fetched" {
 test "the rules only allow a repair of one piece of the displayed edition, while that's stored" {
   gaining = "a club gains one piece at a time, of its download or display"
   var damaged = partway("abc")
-  damaged.activate("bay", 1 * hour)
+  damaged.activate("bay", id_at(1))
   for letter in ["b", "c"] { damaged.lose_piece("bay", pieces.hash_of(letter)) }
   if each(false, true) { _ = damaged.plan("bay", 1, at(2)) }
   expect judge_from(damaged, state => state.edit_bay(club => club.credit("c"))) == "allowed"
   expect judge_from(damaged, state => state.edit_bay(club => club.credit(each("bc", "z"))))
     == gaining
 
-  _ = damaged.editions.remove(1 * hour)
+  _ = damaged.editions.remove(id_at(1))
   expect judge_from(damaged, state => state.edit_bay(club => club.credit("c"))) == gaining
 }
 
@@ -216,19 +218,19 @@ test "the rules refuse to forget a club's pieces, except one that's lost" {
   keeping = "a club keeps its pieces until it activates, and then that edition's"
   expect judge_from(partway("abc"), state => state.lose_piece("bay", pieces.hash_of("a")))
     == "allowed"
-  expect judge_from(partway("abc"), state => state.activate("bay", 1 * hour)) == "allowed"
+  expect judge_from(partway("abc"), state => state.activate("bay", id_at(1))) == "allowed"
   expect judge_from(partway("abc"), state => state.clubs.put("bay", downloading(1))) == keeping
   expect judge_from(partway("abc"), state => state.clubs.put("bay", showing(1))) == keeping
   expect judge_from(partway("abc"), state => state.edit_bay(club => {
-    club.commit_to(2 * hour)
+    club.commit_to(id_at(2))
     club.lose_piece(pieces.hash_of("c"))
   })) == keeping
 }
 
 test "the rules refuse to credit a club with a piece that it dropped when it activated" {
   expect judge_from(partway("abcd"), state => {
-    manifest = state.edition(1 * hour).manifest + state.edition(2 * hour).manifest
-    state.edit_bay(club => club.activate(Edition { issued: 1 * hour, manifest }))
+    manifest = state.edition(id_at(1)).manifest + state.edition(id_at(2)).manifest
+    state.edit_bay(club => club.activate(Edition { id: id_at(1), manifest }))
   }) == "a club keeps its pieces until it activates, and then that edition's"
 }
 
@@ -253,11 +255,11 @@ test "the rules refuse to move or forget a blank display's time" {
 test "the rules refuse a start or a switch with no record of it" {
   recording = "each start and switch is recorded"
   expect judge_from(partway(""), state => {
-    expect state.plan("reef", 1, at(3))?.edition == 2 * hour
+    expect state.plan("reef", 1, at(3))?.edition == id_at(2)
   }) == "allowed"
 
   expect judge_from(partway(""), state => state.clubs.put("reef", downloading(2))) == recording
-  expect judge_from(partway(""), state => state.edit_bay(club => club.commit_to(2 * hour)))
+  expect judge_from(partway(""), state => state.edit_bay(club => club.commit_to(id_at(2))))
     == recording
 
   // The record names another edition than the one that the club gets.

@@ -13,8 +13,8 @@ pub State is saved_state.Stored {
 
     editions_are_in_order = after.editions.all_changes(
       before.editions,
-      (issued, old_row, _) => old_row is not none
-        or (not before.has_edition_after(issued) and issued <= tx.now.seconds()),
+      (id, old_row, _) => old_row is not none
+        or (not before.has_edition_after(id) and id.issued <= tx.now.seconds()),
     )
     kept_order =
       tx.keeps_rule("a new edition is the newest, and isn't from the future", editions_are_in_order)
@@ -72,7 +72,7 @@ pub State is saved_state.Stored {
 
     commitments_are_kept = after.editions.all_changes(
       before.editions,
-      (issued, _, new_row) => new_row is not none or after.committed_clubs(issued) == 0,
+      (id, _, new_row) => new_row is not none or after.committed_clubs(id) == 0,
     )
     kept_commitments =
       tx.keeps_rule("an edition is never deleted under a club", commitments_are_kept)
@@ -81,7 +81,7 @@ pub State is saved_state.Stored {
     // A new edition is only compared with those that are still stored, so the newest has to stay.
     newest_is_kept = after.editions.all_changes(
       before.editions,
-      (issued, _, new_row) => new_row is not none or after.has_edition_after(issued),
+      (id, _, new_row) => new_row is not none or after.has_edition_after(id),
     )
     kept_newest = tx.keeps_rule("the newest edition is never deleted", newest_is_kept)
     proved require kept_newest
@@ -121,17 +121,16 @@ spec fn names_new_pieces_by_hash(before: State, after: State) -> Bool {
 
 // A name that's been reached stays so, and is never given to other pieces, even once it's deleted.
 spec fn reuses_no_name(before: State, after: State) -> Bool {
-  every issued: IssueTime {
-    if before.has_reached(issued) {
-      after.has_reached(issued)
-        and (after.editions.row(issued) is none
-          or after.editions.row(issued) == before.editions.row(issued))
+  every id: EditionId {
+    if before.has_reached(id) {
+      after.has_reached(id)
+        and (after.editions.row(id) is none or after.editions.row(id) == before.editions.row(id))
     }
   }
 }
 
-spec fn State.has_reached(self, issued: IssueTime) -> Bool {
-  any stored: IssueTime { stored >= issued and @editions.row(stored) is not none }
+spec fn State.has_reached(self, id: EditionId) -> Bool {
+  any stored: EditionId { stored >= id and @editions.row(stored) is not none }
 }
 
 // Every club's download is of a stored edition, and every stored edition has all of its pieces, at
@@ -142,8 +141,8 @@ spec fn State.can_serve_downloads(self) -> Bool {
       @editions.row(download.edition) is not none
     }
   })
-    and every issued: IssueTime {
-      if @editions.row(issued) is some(edition) {
+    and every id: EditionId {
+      if @editions.row(id) is some(edition) {
         every piece in edition.manifest {
           @pieces.row(piece.hash) is some(stored) and stored.bytes.size == piece.size
         }
@@ -163,11 +162,11 @@ inline fn all_club_changes(before: State, after: State, rule: fn(Club, Club) -> 
 
 fn is_valid_activation(was: Club, now: Club, before: State) -> Bool {
   if now.active == was.active { return true }
-  issued = now.active else return false
-  edition = before.editions.get(issued) else return false
-  is_newer = was.active is not some(last) or issued > last
+  id = now.active else return false
+  edition = before.editions.get(id) else return false
+  is_newer = was.active is not some(last) or id.issued > last.issued
   is_newer
-    and was.download?.edition == issued
+    and was.download?.edition == id
     and edition.manifest.all(piece => was.held.has(piece.hash))
 }
 
@@ -180,9 +179,9 @@ fn is_valid_gain(was: Club, now: Club, before: State) -> Bool {
   is_wanted and now.held.size == was.held.size + 1 and now.held.has_all(was.held)
 }
 
-fn gains_piece_of(named: IssueTime?, was: Club, now: Club, before: State) -> Bool {
-  issued = named else return false
-  has_gained = before.editions.read(issued, edition => {
+fn gains_piece_of(named: EditionId?, was: Club, now: Club, before: State) -> Bool {
+  id = named else return false
+  has_gained = before.editions.read(id, edition => {
     edition.manifest.any(piece => not was.held.has(piece.hash) and now.held.has(piece.hash))
   })
 
@@ -192,8 +191,8 @@ fn gains_piece_of(named: IssueTime?, was: Club, now: Club, before: State) -> Boo
 // An activation keeps just its edition's pieces, as the club itself does. A start or a switch keeps
 // all of them, and otherwise they're lost one at a time.
 fn is_valid_loss(was: Club, now: Club, before: State) -> Bool {
-  if now.active != was.active and now.active is some(issued) {
-    edition = before.editions.get(issued) else return false
+  if now.active != was.active and now.active is some(id) {
+    edition = before.editions.get(id) else return false
     wanted = Set.of(edition.manifest.map(piece => piece.hash))
     return now.held.has_all(wanted) and wanted.has_all(now.held)
   }
@@ -207,7 +206,7 @@ fn is_valid_download(was: Club, now: Club) -> Bool {
   earlier = was.download else return true
   later = now.download else return now.active == earlier.edition
   later == earlier
-    or (later.edition > earlier.edition
+    or (later.edition.issued > earlier.edition.issued
       and later.switches == earlier.switches + 1
       and later.switches <= 2)
 }
