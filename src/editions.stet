@@ -6,8 +6,10 @@ import ./regions { main_region, Region }
 
 pub const max_pieces = 1_000
 
-// When an edition was issued, in seconds from 1970, up to the end of the year 9999.
-pub type IssueTime = Int where 0 <= it <= 253_402_300_799
+pub const last_issue_time = 253_402_300_799  // The end of the year 9999.
+
+// When an edition was issued, in seconds from 1970.
+pub type IssueTime = Int where 0 <= it <= last_issue_time
 
 pub data EditionId { region: Region, issued: IssueTime }
 
@@ -71,10 +73,23 @@ pub fn Edition.bytes_missing_from(self, held: Set<Hash>) -> Size {
   total
 }
 
-pub fn name(id: EditionId) -> Text { "{time.Timestamp.of(Moment.from_seconds(id.issued))}" }
+// An edition of `main` is named by its time alone.
+pub fn name(id: EditionId) -> Text {
+  issued = time.Timestamp.of(Moment.from_seconds(id.issued))
+  if id.region == main_region { "{issued}" } else { "{id.region}/{issued}" }
+}
 
 // Accepts only the spelling that `name` gives.
 pub fn parse_name(text: Str) -> EditionId? {
-  id = in_main(try IssueTime.of((try time.parse(text)).seconds()))
+  id = match text.cut('/') {
+    (region, some(issued)) => EditionId {
+      region: try Region.of(region),
+      issued: try parse_time(issued),
+    }
+    (issued, none) => in_main(try parse_time(issued))
+  }
+
   if name(id) == text { id } else { none }
 }
+
+fn parse_time(text: Str) -> IssueTime? { IssueTime.of((try time.parse(text)).seconds()) }

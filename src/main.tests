@@ -670,6 +670,60 @@ test "a displayed edition can still be deleted, and then can't be repaired" {
   })
 }
 
+// ## Regions
+
+fn north(number: Int) -> Text { "north/{issue(number)}" }
+
+fn east(number: Int) -> Text { "east/{issue(number)}" }
+
+fn operator(request: Str) -> Text { send("operator", request) }
+
+// Uploads an hour's piece for each letter, and returns the reply to PUBLISH.
+fn try_publishing(name: Str, letters: Str) -> Text {
+  contents = letters.char_list().map(letter => hour_piece(letter))
+  for each in contents { expect put(each) == "OK {hash_of(each)}" }
+  operator("PUBLISH {name} {contents.map(each => hash_of(each)).join(" ")}")
+}
+
+fn publish_as(name: Str, letters: Str) { expect try_publishing(name, letters) == "OK" }
+
+fn listed_editions() -> List<Text> {
+  operator("EDITIONS").lines()[1..].map(line => "{line.cut(' ').0}")
+}
+
+fn with_three_regions(scenario: fn()) {
+  with_server(() => {
+    publish_as(issue(1), "ab")
+    publish_as(north(1), "ac")
+    publish_as(east(0), "d")
+    scenario()
+  })
+}
+
+test "each region is its own series of editions" {
+  with_three_regions(() => {
+    expect try_publishing(north(1), "ac") == "ERR exists"
+    expect try_publishing(north(1), "ad") == "ERR taken"
+    expect try_publishing(north(0), "a") == "ERR stale"
+    expect try_publishing("north/2207-01-01T00:00:00Z", "a") == "ERR future"
+    restart()
+    expect listed_editions() == [issue(1), east(0), north(1)]
+    expect try_publishing("{each("main", "North", "")}/{issue(2)}", "a") == "ERR bad"
+  })
+}
+
+test "a club can read another region's edition, but isn't offered it" {
+  with_server(() => {
+    publish_as(north(1), "a")
+    expect send("bay", "MANIFEST {north(1)}") == "OK 1\n{hash_of(hour_piece('a'))} 3600 needed"
+    expect send("bay", "GET {hash_of(hour_piece('a'))} 3599") == "OK 1\na"
+    expect send("bay", "MANIFEST {issue(1)}") == "ERR missing"
+    expect plan("bay") == "ERR empty"
+    publish_as(issue(0), "b")
+    expect plan("bay") == "OK {issue(0)} start"
+  })
+}
+
 // ## Deleting
 
 fn is_stored(hour: Int) -> Bool { send("operator", "EDITIONS").contains(at(hour)) }

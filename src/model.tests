@@ -212,7 +212,7 @@ test "the server agrees with the model" (steps: List<Step>) {
   var state = State(), model = Model {}
   for step in steps {
     take_step(edit state, edit model, step)
-    expect state.edition_ids().map(id => id.issued) == model.editions.keys()
+    expect state.series("main").map(id => id.issued) == model.editions.keys()
     for name in Name.all {
       club = state.club(name.name)
       member = model.member(name)

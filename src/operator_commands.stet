@@ -87,7 +87,8 @@ pub fn respond(edit connection: listener.Connection, words: [Str]) {
 }
 
 fn list_editions(state: State) -> Text {
-  reply.listing(state.edition_ids().map(id => {
+  ids = state.regions().flat_map(region => state.series(region))
+  reply.listing(ids.map(id => {
     manifest = state.edition(id).manifest
     size = "pieces={manifest.size} bytes={manifest.sum(piece => piece.size)}"
     "{editions.name(id)} {size} committed={state.committed_clubs(id)}"

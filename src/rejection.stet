@@ -6,7 +6,7 @@ pub type Rejection =
   | missing     // There's no such piece or edition.
   | exists      // That edition has been published already, with these pieces.
   | taken       // An edition with that name has been published, with other pieces.
-  | stale       // A newer edition has been published.
+  | stale       // A newer edition has been published in that region.
   | future      // The edition's issue time hasn't come yet.
   | range       // The offset is past the end of the piece.
   | empty       // Nothing has been published yet.

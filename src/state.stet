@@ -10,9 +10,10 @@ import ./editions { Edition, EditionId, has_piece, IssueTime, Manifest, Piece }
 import ./pieces { Hash }
 import ./planner { Choice, Speed }
 import ./reasons { Decision }
+import ./regions { main_region, Region }
 import ./rejection { Rejection }
 
-// A club can only start on, or switch to, one of this many newest editions.
+// A club can only start on, or switch to, one of this many newest editions of its region.
 const editions_on_offer = 8
 
 const decisions_kept_per_club = 1_000
@@ -112,13 +113,20 @@ pub fn State.piece_from(self, hash: Hash, offset: Size) -> List<u8> {
 pub fn State.publish(edit self, id: EditionId, hashes: [Hash], now: Moment) {
   require 1 <= hashes.size <= editions.max_pieces
 
-  // Any edition of stored pieces is accepted, if it's the newest and isn't from the future.
+  // Any edition of stored pieces is accepted, if it's its region's newest and isn't from the
+  // future.
   claim succeeds
     == (not (old self).has_reached(id)
       and id.issued <= now.seconds()
       and every hash in hashes { (old @pieces).row(hash) is not none })
   claim if succeeds {
     @editions.row(id) is some(edition) and edition.manifest.map(piece => piece.hash) == hashes
+  }
+
+  // No other edition is touched, in this region or another, and nor is any club.
+  claim identical(self, State { ..old self, editions: @editions })
+  claim every other: EditionId {
+    other == id or @editions.row(other) == (old @editions).row(other)
   }
 
   // `exists` tells an operator who retries that the request went through.
@@ -145,9 +153,12 @@ pub fn State.publish(edit self, id: EditionId, hashes: [Hash], now: Moment) {
 }
 
 fn State.has_edition_after(self, id: EditionId) -> Bool {
-  claim result == any later: EditionId { later > id and @editions.row(later) is not none }
+  claim result == any later: EditionId {
+    later.region == id.region and later.issued > id.issued and @editions.row(later) is not none
+  }
 
-  @editions.all().after(id).count() > 0
+  @editions.all().after(id).through(EditionId { ..id, issued: editions.last_issue_time }).count()
+    > 0
 }
 
 pub fn State.edition(self, id: EditionId) -> Edition {
@@ -155,28 +166,41 @@ pub fn State.edition(self, id: EditionId) -> Edition {
   Edition { id, manifest: stored.manifest }
 }
 
-// Oldest first.
-pub fn State.edition_ids(self) -> List<EditionId> {
-  claim every id: EditionId { result.has(id) == (@editions.row(id) is not none) }
-  claim every i in 0..result.size {
-    every j in i + 1..result.size { result[i] < result[j] }
+// The regions that have an edition: `main` first, and then the others by name.
+pub fn State.regions(self) -> List<Region> {
+  claim every id: EditionId { @editions.row(id) is none or result.has(id.region) }
+
+  names = Set.of(@editions.all().keys().map(id => id.region)).keys()
+  names.sorted_by(region => (region != main_region, region[..]))
+}
+
+// A region's stored editions, oldest first.
+pub fn State.series(self, region: Region) -> List<EditionId> {
+  claim every id: EditionId {
+    result.has(id) == (id.region == region and @editions.row(id) is not none)
   }
 
-  @editions.all().keys()
+  claim every i in 0..result.size {
+    every j in i + 1..result.size { result[i].issued < result[j].issued }
+  }
+
+  first = EditionId { region, issued: 0 }
+  last = EditionId { region, issued: editions.last_issue_time }
+  @editions.all().from(first).through(last).keys()
 }
 
-// Whether it's one of the eight newest editions that are stored.
+// Whether it's one of the eight newest editions that are stored for its region.
 spec fn State.is_recent(self, id: EditionId) -> Bool {
-  @editions.row(id) is not none and @edition_ids().count(other => other > id) < 8
+  @editions.row(id) is not none and @series(id.region).count(other => other.issued > id.issued) < 8
 }
 
-proof fn later_ids_follow(ids: [EditionId], at: Int) {
+proof fn later_editions_follow(ids: [EditionId], at: Int) {
   require 0 <= at < ids.size
   require every i in 0..ids.size {
-    every j in i + 1..ids.size { ids[i] < ids[j] }
+    every j in i + 1..ids.size { ids[i].issued < ids[j].issued }
   }
 
-  claim ids.count(other => other > ids[at]) == ids.size - 1 - at
+  claim ids.count(other => other.issued > ids[at].issued) == ids.size - 1 - at
 }
 
 // ## Clubs
@@ -208,7 +232,7 @@ fn State.offered_to(self, club: Club) -> List<Edition> {
     }
   }
 
-  ids = @edition_ids()
+  ids = @series(main_region)
   recent = ids.last_items(editions_on_offer)
   prove every i in 0..ids.size { ids.count(other => other > ids[i]) == ids.size - 1 - i }
 
@@ -225,7 +249,7 @@ pub fn State.plan(edit self, name: Str, speed: Speed, now: Moment) -> Choice? {
   spec was = (old self).club(name)
 
   // Once anything has been published, the answer is the planner's, from the editions on offer.
-  claim succeeds == ((old @editions).size() > 0)
+  claim succeeds == ((old self).series(main_region).size > 0)
   claim if succeeds {
     result == planner.choose(was, (old self).offered_to(was), speed)
   }
@@ -278,7 +302,7 @@ pub fn State.plan(edit self, name: Str, speed: Speed, now: Moment) -> Choice? {
     other == name or @clubs.row(other) == (old @clubs).row(other)
   }
 
-  if @editions.size() == 0 { fail Rejection.empty }
+  if @series(main_region).is_empty() { fail Rejection.empty }
   var club = @club(name)
   offered = @offered_to(club)
   choice = try planner.choose(club, offered, speed)
@@ -290,7 +314,7 @@ pub fn State.plan(edit self, name: Str, speed: Speed, now: Moment) -> Choice? {
   }
 
   // The editions that are still on offer are among those that were, and include the chosen one.
-  prove @edition_ids() == (old self).edition_ids()
+  prove @series(main_region) == (old self).series(main_region)
   spec still_offered = @offered_to(@club(name))
   prove every edition in still_offered { offered.has(edition) }
   prove still_offered.last() == offered.last()
@@ -462,15 +486,10 @@ fn State.delete_old_editions(edit self) {
       or (@editions.row(id) is none and @committed_clubs(id) == 0 and @has_edition_after(id))
   }
 
-  ids = @edition_ids()
-  old_count = max(ids.size - editions_on_offer, 0)
-  prove every i in 0..ids.size { @is_recent(ids[i]) == (i >= old_count) } by {
-    later_ids_follow(ids, i)
-  }
-
-  for at, id in ids[..old_count] {
+  outdated = @regions().flat_map(region => @off_offer(region))
+  for at, id in outdated {
     invariant every other: EditionId {
-      if ids[..at].has(other) and @committed_clubs(other) == 0 {
+      if outdated[..at].has(other) and @committed_clubs(other) == 0 {
         @editions.row(other) is none
       } else {
         @editions.row(other) == (old @editions).row(other)
@@ -479,8 +498,21 @@ fn State.delete_old_editions(edit self) {
 
     if @committed_clubs(id) == 0 { @editions.remove(id) }
   }
+}
 
-  prove if old_count > 0 { @editions.row(ids[ids.size - 1]) is not none }
+// A region's stored editions that aren't among its eight newest.
+fn State.off_offer(self, region: Region) -> List<EditionId> {
+  claim every id: EditionId {
+    result.has(id) == (id.region == region and @editions.row(id) is not none and not @is_recent(id))
+  }
+
+  ids = @series(region)
+  old_count = max(ids.size - editions_on_offer, 0)
+  prove every i in 0..ids.size { @is_recent(ids[i]) == (i >= old_count) } by {
+    later_editions_follow(ids, i)
+  }
+
+  copy ids[..old_count]
 }
 
 fn State.delete_unused_pieces(edit self, now: Moment) {

@@ -2,12 +2,14 @@ const hour = 3_600
 
 fn at(hours: Int) -> Moment { Moment.from_seconds(hours * hour) }
 
-fn id_at(hours: Int) -> EditionId { editions.in_main(hours * hour) }
+fn id_at(hours: Int, region: Region = main_region) -> EditionId {
+  EditionId { region, issued: hours * hour }
+}
 
 // Uploads a one-byte piece for each letter, and publishes them as an edition.
-fn State.publish_letters(edit self, issued_hour: Int, letters: Str) {
+fn State.publish_letters(edit self, issued_hour: Int, letters: Str, region: Region = main_region) {
   hashes = letters.char_list().map(letter => @put_piece("{letter}", at(issued_hour)))
-  @publish(id_at(issued_hour), hashes, at(issued_hour))
+  @publish(id_at(issued_hour, region), hashes, at(issued_hour))
 }
 
 test "a club's latest 1,000 decisions are kept, and another club's aren't disturbed" {
@@ -40,6 +42,27 @@ test "a piece that comes twice in an edition is deleted with it" {
   for issued_hour in 1..=8 { state.publish_letters(issued_hour, "b") }
   state.sweep(at(8))
   expect state.pieces.all().keys() == [pieces.hash_of("b")]
+}
+
+test "a piece is kept while any region's edition has it" {
+  var state = State {}
+  state.publish_letters(0, "ab")
+  state.publish_letters(0, "a", "north")
+  for issued_hour in 1..=8 { state.publish_letters(issued_hour, "c") }
+  state.sweep(at(8))
+  expect state.pieces.has(pieces.hash_of("a")) and not state.pieces.has(pieces.hash_of("b"))
+
+  for issued_hour in 1..=8 { state.publish_letters(issued_hour, "c", "north") }
+  state.sweep(at(8))
+  expect state.pieces.all().keys() == [pieces.hash_of("c")]
+}
+
+test "main is listed first, and regions whose names begin alike are kept apart" {
+  names: List<Region> = ["main", "a", "main-2", "n", "n-e", "n1", "na"]
+  var state = State {}
+  for name in reverse names { state.publish_letters(0, "a", name) }
+  expect state.regions() == names
+  for name in names { expect state.series(name) == [id_at(0, name)] }
 }
 
 test "a sweep deletes at most 10,000 pieces, and the next one takes the rest" {
@@ -142,7 +165,7 @@ test "the rules refuse to delete or alter what a club is downloading" {
 }
 
 test "the rules refuse an edition that's out of order, or that takes a deleted one's name" {
-  order = "a new edition is the newest, and isn't from the future"
+  order = "a new edition is its region's newest, and isn't from the future"
   expect judge(state => state.add_copy(3 * hour)) == "allowed"
   expect judge(state => state.add_copy(each(1, 2 * hour - 1, 3 * hour + 1))) == order
 
@@ -152,7 +175,21 @@ test "the rules refuse an edition that's out of order, or that takes a deleted o
   expect swept.publish(id_at(0), [pieces.hash_of("a")], at(8)) fails :stale
   expect judge_from(swept, state => state.add_copy(0)) == order
   expect judge_from(swept, state => state.editions.remove(id_at(8)))
-    == "the newest edition is never deleted"
+    == "a region's newest edition is never deleted"
+}
+
+test "the rules judge an edition's order, and which is the newest, within its region" {
+  var state = State()
+  state.publish_letters(1, "a")
+  state.publish_letters(2, "a", "north")
+  stored = StoredEdition { manifest: state.edition(id_at(1)).manifest }
+  expect judge_from(state, it => it.editions.put(id_at(0, each("east", "west")), stored))
+    == "allowed"
+  expect judge_from(state, it => it.editions.put(id_at(2), stored)) == "allowed"
+  expect judge_from(state, it => it.editions.put(id_at(1, "north"), stored))
+    == "a new edition is its region's newest, and isn't from the future"
+  expect judge_from(state, it => it.editions.remove(id_at(1)))
+    == "a region's newest edition is never deleted"
 }
 
 // Changes the bay club's row by its own methods, but with none of the State's checks.

@@ -16,8 +16,10 @@ pub State is saved_state.Stored {
       (id, old_row, _) => old_row is not none
         or (not before.has_edition_after(id) and id.issued <= tx.now.seconds()),
     )
-    kept_order =
-      tx.keeps_rule("a new edition is the newest, and isn't from the future", editions_are_in_order)
+    kept_order = tx.keeps_rule(
+      "a new edition is its region's newest, and isn't from the future",
+      editions_are_in_order,
+    )
     proved require kept_order
 
     activations_are_valid =
@@ -83,7 +85,7 @@ pub State is saved_state.Stored {
       before.editions,
       (id, _, new_row) => new_row is not none or after.has_edition_after(id),
     )
-    kept_newest = tx.keeps_rule("the newest edition is never deleted", newest_is_kept)
+    kept_newest = tx.keeps_rule("a region's newest edition is never deleted", newest_is_kept)
     proved require kept_newest
 
     pieces_are_kept = after.pieces.all_changes(
@@ -130,7 +132,9 @@ spec fn reuses_no_name(before: State, after: State) -> Bool {
 }
 
 spec fn State.has_reached(self, id: EditionId) -> Bool {
-  any stored: EditionId { stored >= id and @editions.row(stored) is not none }
+  any stored: EditionId {
+    stored.region == id.region and stored.issued >= id.issued and @editions.row(stored) is not none
+  }
 }
 
 // Every club's download is of a stored edition, and every stored edition has all of its pieces, at
