@@ -1,8 +1,9 @@
-// One club: what it displays, what it's downloading and the pieces that it holds. Other modules
-// can't write its fields.
+// One club: its region, what it displays, what it's downloading and the pieces that it holds. Other
+// modules can't write its fields.
 import server/store
 import ./editions { Edition, EditionId, IssueTime }
 import ./pieces { Hash }
+import ./regions { main_region, Region }
 import ./rejection { Rejection }
 
 pub const max_switches = 2
@@ -13,6 +14,7 @@ pub type Switches = Int where 0 <= it <= max_switches
 pub data Download { edition: EditionId, switches: Switches }
 
 pub type Club {
+  pub readonly region: Region = main_region,
   pub readonly active: EditionId? = none,
   pub readonly download: Download? = none,
   pub readonly held: Set<Hash> = Set(),
@@ -27,22 +29,29 @@ pub Club is Equal
 
 pub fn Club.new() -> Club { Club {} }
 
+pub fn Club.move_to(edit self, region: Region) { @region = region }
+
 // Whether the club may be told to download this edition.
 pub fn Club.may_download(self, id: EditionId) -> Bool {
-  // A club never goes back, can always carry on, and can move on unless it has switched twice.
+  // A club can always carry on. It never goes back, or on to another region's edition.
+  claim if @download?.edition == id { result }
+  claim if @download?.edition != id and id.region != @region { not result }
   claim if @active is some(shown) and id.issued <= shown.issued { not result }
   claim if @download is some(current) and id.issued <= current.edition.issued {
     result == (id == current.edition)
   }
 
-  claim if (@active?.issued else -1) < id.issued
+  // It can move on unless it has switched twice.
+  claim if id.region == @region
+      and (@active?.issued else -1) < id.issued
       and (@download?.edition.issued else -1) < id.issued {
     result == (@download?.switches != 2)
   }
 
+  if @download?.edition == id { return true }
+  if id.region != @region { return false }
   if @download is some(current) {
-    id == current.edition
-      or (id.issued > current.edition.issued and current.switches < max_switches)
+    id.issued > current.edition.issued and current.switches < max_switches
   } else {
     @active is not some(shown) or id.issued > shown.issued
   }
@@ -83,7 +92,9 @@ pub fn Club.activate(edit self, edition: Edition) {
   claim succeeds
     == (old @download?.edition == edition.id
       and every piece in edition.manifest { (old @held).has(piece.hash) })
-  claim if succeeds { @active == edition.id and @download is none }
+  claim if succeeds {
+    @active == edition.id and @download is none and @region == old @region
+  }
 
   // It then holds that edition's pieces and no others, for the next download to reuse.
   claim if succeeds {
@@ -94,5 +105,5 @@ pub fn Club.activate(edit self, edition: Edition) {
 
   if @download?.edition != edition.id { fail Rejection.unwanted }
   if not edition.manifest.all(piece => @held.has(piece.hash)) { fail Rejection.incomplete }
-  self = Club { active: edition.id, held: edition.hashes(), earliest_offer: none }
+  self = Club { region: @region, active: edition.id, held: edition.hashes(), earliest_offer: none }
 }

@@ -19,6 +19,7 @@ claim never uses operator_commands.respond except [talk.handle_connection]
 claim never uses club_commands.respond except [talk.handle_connection]
 claim never uses State.put_piece except [operator_commands.respond]
 claim never uses State.publish except [operator_commands.respond]
+claim never uses State.assign except [operator_commands.respond]
 claim never uses State.plan except [club_commands.respond]
 claim never uses State.gain_piece except [club_commands.respond]
 claim never uses State.lose_piece except [club_commands.respond]

@@ -107,8 +107,10 @@ test "a club can't act as the operator" {
   with_server(() => {
     expect send_last("a", "OPERATOR {token_of("bay")}") == "ERR denied"
     expect send_last("b", "CLUB {token_of("operator")}") == "ERR denied"
-    expect send_last("bay", each("PUT 1\nx", "PUBLISH {at(0)} {hash('a')}", "EDITIONS", "WHY reef"))
-      == "ERR bad"
+    expect send_last(
+      "bay",
+      each("PUT 1\nx", "PUBLISH {at(0)} {hash('a')}", "EDITIONS", "WHY reef", "ASSIGN bay main"),
+    ) == "ERR bad"
   })
 }
 
@@ -721,6 +723,151 @@ test "a club can read another region's edition, but isn't offered it" {
     expect plan("bay") == "ERR empty"
     publish_as(issue(0), "b")
     expect plan("bay") == "OK {issue(0)} start"
+  })
+}
+
+// ## Moving a club
+
+fn assign(club: Str, region: Str) { expect operator("ASSIGN {club} {region}") == "OK" }
+
+fn fetch_and_activate(name: Str, letters: Str) {
+  for letter in letters.chars { expect report("GOT", letter) == "OK" }
+  expect send("bay", "ACTIVATE {name}") == "OK"
+}
+
+fn record_count() -> Int {
+  operator("WHY bay 1000").lines().count(line => line.starts_with("at "))
+}
+
+// The bay club's latest record, without the line on its situation.
+fn latest_record() -> List<Text> {
+  lines = why("bay 1").lines().map(line => "{line.trim()}")
+  [lines[1]] + lines[3..]
+}
+
+test "a move survives a power failure, and the club is then served by its region" {
+  with_three_regions(() => {
+    assign("bay", "north")
+    expect operator("ASSIGN bay west") == "ERR missing"
+    expect operator("ASSIGN nobody north") == "ERR missing"
+    restart()
+    expect operator("CLUBS")
+      == "OK 1\nbay active=none download=none switches=0/2 held=0 region=north"
+    expect plan("bay") == "OK {north(1)} start"
+    expect plan("reef") == "OK {issue(1)} start"
+    expect report("GOT", 'b') == "ERR unwanted"
+    expect report("GOT", 'a') == "OK" and report("GOT", 'c') == "OK"
+    expect send("bay", "ACTIVATE {issue(1)}") == "ERR unwanted"
+    expect send("bay", "ACTIVATE {north(1)}") == "OK"
+    expect operator("CLUBS").contains("{north(1)} download=none switches=0/2 held=2 region=north\n")
+  })
+}
+
+test "naming a club's present region changes nothing, and a club that's moved back stays listed" {
+  with_server(() => {
+    publish_as(north(0), "a")
+    expect operator("ASSIGN bay main") == "ERR missing"
+    publish_as(issue(0), "a")
+    assign("bay", "main")
+    expect operator("CLUBS") == "OK 0"
+    for region in ["north", "north", "main"] { assign("bay", region) }
+    expect operator("CLUBS") == "OK 1\nbay active=none download=none switches=0/2 held=0"
+  })
+}
+
+test "ASSIGN spells a club as WHY does, and needs a well-formed region" {
+  with_three_regions(() => {
+    power_loss()
+    start(["CLUBS=Byron Bay:{token_of("bay")}"])
+    reconnect("operator")
+    assign("Byron%20Bay", "north")
+    expect operator("CLUBS").starts_with("OK 1\nByron%20Bay active=none ")
+    expect operator("ASSIGN {each("bay", "operator")} north") == "ERR missing"
+    arguments = each("", "Byron%20Bay", "Byron Bay north", "Byron%20Bay North", "Byron%2 north")
+    expect send_last("operator", "ASSIGN {arguments}") == "ERR bad"
+  })
+}
+
+test "a moved club waits for an edition that was issued later than the one that it shows" {
+  with_server(() => {
+    publish_as(issue(1), "ab")
+    _ = plan("bay")
+    fetch_and_activate(issue(1), "ab")
+    publish_as(north(1), "ac")
+    assign("bay", "north")
+    publish_as(issue(2), "b")
+    expect plan("bay") == "OK current"
+    expect send("bay", "ACTIVATE {north(1)}") == "ERR unwanted"
+
+    // It can still repair what it shows.
+    expect report("LOST", 'a') == "OK" and report("GOT", 'a') == "OK"
+    publish_as(north(2), "ad")
+    expect plan("bay") == "OK {north(2)} start"
+    expect why("bay 1").contains(" missing=3600 ")
+  })
+}
+
+// The bay club has switched twice, to edition 2 of main, and has just been moved to north.
+fn with_club_moved_after_two_switches(scenario: fn()) {
+  with_server(() => {
+    for number, (letter, word) in [("a", "start"), ("b", "switch"), ("c", "switch")] {
+      publish_as(issue(number), letter)
+      expect plan("bay") == "OK {issue(number)} {word}"
+    }
+
+    publish_as(north(3), "d")
+    assign("bay", "north")
+    scenario()
+  })
+}
+
+test "a moved club with no switch left finishes its download first" {
+  with_club_moved_after_two_switches(() => {
+    expect plan("bay") == "OK {issue(2)} finish"
+    expect latest_record() == [
+      "{issue(2)} finish, because it can't move to north yet",
+      "option {issue(2)} missing=3600 ready=1:00:00 newest_ready=1:00:00 lag=0:00:00",
+    ]
+    fetch_and_activate(issue(2), "c")
+    expect plan("bay") == "OK {north(3)} start"
+    expect operator("CLUBS").contains(" switches=0/2 ")
+  })
+}
+
+test "a repeated finish is only recorded if the club's region or its newest edition differs" {
+  with_club_moved_after_two_switches(() => {
+    publish_as(east(3), "d")
+    for (request, records) in [
+      ("ASSIGN bay north", 4),
+      ("PUBLISH {issue(4)} {hash_of(hour_piece('a'))}", 4),
+      ("PUBLISH {north(4)} {hash_of(hour_piece('a'))}", 5),
+      ("ASSIGN bay east", 6),
+      ("ASSIGN bay main", 7),
+    ] {
+      expect operator(request) == "OK"
+      for _ in 0..2 { expect plan("bay") == "OK {issue(2)} finish" }
+      expect record_count() == records
+    }
+
+    expect latest_record()[0] == "{issue(2)} finish, because no switches are left"
+    for region in ["north", "main"] { assign("bay", region) }
+    expect plan("bay") == "OK {issue(2)} finish" and record_count() == 7
+  })
+}
+
+test "a sweep goes by region, and keeps what a moved club is committed to" {
+  with_server(() => {
+    for name in [east(0), north(0)] { publish_as(name, "a") }
+    publish_as(issue(0), "b")
+    expect plan("bay") == "OK {issue(0)} start"
+    assign("reef", "north")
+    expect plan("reef") == "OK {north(0)} start"
+    assign("reef", "east")
+    for number in 1..=9 { publish_as(north(number), "c") }
+    wait(2m)
+    expect listed_editions() == [issue(0), east(0), north(0)] + List.filled_by(8, i => north(2 + i))
+    expect plan("bay") == "OK {issue(0)} finish"
+    expect record_count() == 1
   })
 }
 

@@ -1,9 +1,11 @@
 // What an operator can ask for.
+import server/config
 import server/listener
 import server/saved_state
 import ./editions { EditionId }
 import ./pieces { Hash, PieceSize }
 import ./reasons
+import ./regions { main_region, Region }
 import ./rejection { Rejection }
 import ./reply
 import ./state { change, database, State }
@@ -13,6 +15,7 @@ const usual_decision_count = 10
 type Command =
   | put(PieceSize)
   | publish(EditionId, List<Hash>)
+  | assign(club: Text, region: Region)
   | editions
   | clubs
   | why(club: Text, count: Size)
@@ -22,6 +25,7 @@ fn parse(words: [Str]) -> Command? {
     ["PUT", size] => :put(try PieceSize.of(try size.parse_digits(10)))
     ["PUBLISH", name, _, ..] =>
       :publish(try editions.parse_name(name), try parse_hashes(words[2..]))
+    ["ASSIGN", club, region] => :assign(try club.percent_decode(), try Region.of(region))
     ["EDITIONS"] => :editions
     ["CLUBS"] => :clubs
     ["WHY", club] => :why(try club.percent_decode(), usual_decision_count)
@@ -37,9 +41,15 @@ fn parse_hashes(words: [Str]) -> List<Hash>? {
   hashes
 }
 
-spec fn is_write(words: [Str]) -> Bool { words is ["PUT" | "PUBLISH", ..] }
+spec fn is_write(words: [Str]) -> Bool { words is ["PUT" | "PUBLISH" | "ASSIGN", ..] }
 
 spec fn is_upload(words: [Str]) -> Bool { words is ["PUT", ..] }
+
+spec fn is_move(words: [Str]) -> Bool { words is ["ASSIGN", ..] }
+
+spec fn asks_to_assign(words: [Str], club: Str, region: Region) -> Bool {
+  words is ["ASSIGN", spelled, named] and spelled.percent_decode() == club and named == region
+}
 
 spec fn asks_to_publish(words: [Str], id: EditionId, hashes: [Hash]) -> Bool {
   words is ["PUBLISH", name, ..]
@@ -48,7 +58,7 @@ spec fn asks_to_publish(words: [Str], id: EditionId, hashes: [Hash]) -> Bool {
     and every i in 0..hashes.size { hashes[i] == words[i + 2] }
 }
 
-pub fn respond(edit connection: listener.Connection, words: [Str]) {
+pub fn respond(edit connection: listener.Connection, known_clubs: config.Tokens, words: [Str]) {
   // A write is only confirmed once the store has said that it's on disk.
   claim before listener.Connection.send(_, _) {
     if is_write(words) { saved_state.Database.change returned _ }
@@ -58,6 +68,8 @@ pub fn respond(edit connection: listener.Connection, words: [Str]) {
   claim before listener.Connection.send(_, _) {
     if is_upload(words) {
       State.put_piece returned _
+    } else if is_move(words) {
+      State.assign returned _
     } else if is_write(words) {
       State.publish returned _
     }
@@ -66,6 +78,9 @@ pub fn respond(edit connection: listener.Connection, words: [Str]) {
   // An edition is published under the name that was given, with those pieces in that order.
   claim before State.publish(_, id, hashes, _) { asks_to_publish(words, id, hashes) }
 
+  // Only the club that was named is moved, and to the region that was named.
+  claim before State.assign(_, club, region) { asks_to_assign(words, club, region) }
+
   text = match parse(words) else fail Rejection.bad {
     :put(size) => {
       bytes = connection.read_exact(size)
@@ -73,6 +88,14 @@ pub fn respond(edit connection: listener.Connection, words: [Str]) {
     }
     :publish(id, hashes) => {
       change((state, now) => state.publish(id, hashes, now))
+      "OK"
+    }
+    :assign(club, region) => {
+      if not known_clubs.has(club) { fail Rejection.missing }
+
+      // A move adds one small row at most, so it goes through even when uploads have filled the
+      // server.
+      change((state, _) => state.assign(club, region), even_when_full: true)
       "OK"
     }
     :editions => list_editions(database.state())
@@ -97,7 +120,8 @@ fn list_editions(state: State) -> Text {
 
 fn list_clubs(state: State) -> Text {
   reply.listing(state.all_clubs().map(((name, club)) => {
-    "{as_word(name)} {reasons.situation(club.active, club.download)} held={club.held.size}"
+    region = if club.region == main_region { "" } else { " region={club.region}" }
+    "{as_word(name)} {reasons.situation(club.active, club.download)} held={club.held.size}{region}"
   }))
 }
 

@@ -11,7 +11,13 @@ pub data Decision {
   active: EditionId?,
   download: Download?,
   choice: Choice,
+
+  // The newest edition of the club's region, if it was told to finish another region's download.
+  waits_for: EditionId? = none,
 }
+
+// The newest edition of the region that the club was in.
+pub fn Decision.newest_in_region(self) -> EditionId { @waits_for else @choice.newest }
 
 pub fn explain(decision: Decision) -> List<Text> {
   choice = decision.choice
@@ -19,7 +25,7 @@ pub fn explain(decision: Decision) -> List<Text> {
   closes_in = choice.window_opens_in + choice.window_seconds
   window = "window_opens={span(choice.window_opens_in)} window_closes={span(closes_in)}"
   [
-    "at {at}: {editions.name(choice.edition)} {choice.verdict.name}, because {reason(choice)}",
+    "at {at}: {editions.name(choice.edition)} {choice.verdict.name}, because {reason(decision)}",
     "  {situation(decision.active, decision.download)} speed={decision.speed} {window}",
   ] + choice.compared.map(scored => "  {describe(choice, scored)}")
 }
@@ -29,7 +35,12 @@ pub fn situation(active: EditionId?, download: Download?) -> Text {
   "active={name_or_none(active)} download={name_or_none(download?.edition)} switches={switches}"
 }
 
-fn reason(choice: Choice) -> Text {
+fn reason(decision: Decision) -> Text {
+  if decision.waits_for is some(newest) { return "it can't move to {newest.region} yet" }
+  reason_by_scores(decision.choice)
+}
+
+fn reason_by_scores(choice: Choice) -> Text {
   others = choice.compared.filter(scored => scored.route.edition != choice.edition)
   runner_up = others.min_by(scored => scored.staleness) else {
     // The newest edition is only left out of the comparison when the club can't switch to it.

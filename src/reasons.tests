@@ -11,7 +11,7 @@ fn reason_for(verdict: Verdict, edition: IssueTime, lags: [Int]) -> Text {
     staleness: lags[i] * 21_600,
   })
 
-  reason(Choice {
+  reason_by_scores(Choice {
     verdict,
     edition: in_main(edition),
     newest: in_main(1),

@@ -3,13 +3,13 @@ pub type Rejection =
   | bad         // It isn't a command that this caller has, or an argument is malformed.
   | denied      // The token is wrong.
   | later       // There have been too many wrong tokens from this address.
-  | missing     // There's no such piece or edition.
+  | missing     // There's no such piece, edition, region or club.
   | exists      // That edition has been published already, with these pieces.
   | taken       // An edition with that name has been published, with other pieces.
   | stale       // A newer edition has been published in that region.
   | future      // The edition's issue time hasn't come yet.
   | range       // The offset is past the end of the piece.
-  | empty       // Nothing has been published yet.
+  | empty       // Nothing has been published in the club's region yet.
   | unwanted    // The club isn't downloading that edition, or can't report that piece with GOT.
   | incomplete  // The club doesn't hold every piece of the edition.
   | already     // That edition is already the club's active one.

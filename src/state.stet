@@ -189,6 +189,20 @@ pub fn State.series(self, region: Region) -> List<EditionId> {
   @editions.all().from(first).through(last).keys()
 }
 
+pub fn State.newest_in(self, region: Region) -> EditionId? {
+  claim if result is some(newest) {
+    newest.region == region and @editions.row(newest) is not none
+  }
+
+  claim every id: EditionId {
+    if id.region == region and @editions.row(id) is not none {
+      result is some(newest) and id.issued <= newest.issued
+    }
+  }
+
+  @series(region).last()
+}
+
 // Whether it's one of the eight newest editions that are stored for its region.
 spec fn State.is_recent(self, id: EditionId) -> Bool {
   @editions.row(id) is not none and @series(id.region).count(other => other.issued > id.issued) < 8
@@ -205,66 +219,107 @@ proof fn later_editions_follow(ids: [EditionId], at: Int) {
 
 // ## Clubs
 
-// A club that hasn't asked for anything yet has no row.
+// A club that hasn't been moved or asked for anything yet has no row.
 pub fn State.club(self, name: Str) -> Club { @clubs.get(name) else Club() }
 
 pub fn State.all_clubs(self) -> List<(Text, Club)> { @clubs.all().to_list() }
 
-// Whether these are the eight newest editions and the club's download, as stored, oldest first.
+pub fn State.assign(edit self, name: Str, region: Region) {
+  spec was = (old self).club(name)
+
+  // Any region that has an edition is accepted, and nothing changes but that club's region.
+  claim succeeds
+    == any id: EditionId { id.region == region and (old @editions).row(id) is not none }
+  claim if succeeds {
+    @club(name).region == region and is_only_moved(was, @club(name))
+  }
+
+  claim if fails or region == was.region { identical(self, old self) }
+  claim identical(self, State { ..old self, clubs: @clubs })
+  claim every other: Text {
+    other == name or @clubs.row(other) == (old @clubs).row(other)
+  }
+
+  if @newest_in(region) is none { fail Rejection.missing }
+  var club = @club(name)
+  if club.region == region { return }
+  club.move_to(region)
+  @clubs.put(name, club)
+}
+
+// Whether the club has a download from another region, which it has to finish first.
+spec fn State.is_held_back(self, club: Club) -> Bool {
+  club.download is some(download) and download.edition.region != club.region
+}
+
+// A club that's held back is offered just its download. Any other is offered its region's eight
+// newest editions, and its download if that's from there.
+spec fn State.is_on_offer(self, club: Club, id: EditionId) -> Bool {
+  is_download = club.download?.edition == id and @editions.row(id) is not none
+  if @is_held_back(club) {
+    is_download
+  } else {
+    id.region == club.region and (@is_recent(id) or is_download)
+  }
+}
+
+// Whether these are the editions on offer to the club, as stored, oldest first.
 spec fn State.is_offer_to(self, club: Club, offered: [Edition]) -> Bool {
   (every edition in offered { @editions.row(edition.id)?.manifest == edition.manifest })
     and (every id: EditionId {
-      (any edition in offered { edition.id == id })
-        == (@is_recent(id) or (club.download?.edition == id and @editions.row(id) is not none))
+      (any edition in offered { edition.id == id }) == @is_on_offer(club, id)
     })
     and every i in 0..offered.size {
-      every j in i + 1..offered.size { offered[i].id < offered[j].id }
+      every j in i + 1..offered.size { offered[i].id.issued < offered[j].id.issued }
     }
 }
 
 fn State.offered_to(self, club: Club) -> List<Edition> {
   claim succeeds and @is_offer_to(club, result)
 
-  // The last of them is the newest edition of all.
-  claim if succeeds {
-    every id: EditionId {
-      @editions.row(id) is none or (result.last() is some(newest) and id <= newest.id)
-    }
-  }
+  // Unless the club is held back, the last of them is its region's newest edition.
+  claim if succeeds and not @is_held_back(club) { result.last()?.id == @newest_in(club.region) }
 
-  ids = @series(main_region)
+  ids = @series(club.region)
   recent = ids.last_items(editions_on_offer)
-  prove every i in 0..ids.size { ids.count(other => other > ids[i]) == ids.size - 1 - i }
-
-  prove every i in 0..ids.size { recent.has(ids[i]) == @is_recent(ids[i]) }
-  prove if ids.last() is some(newest) {
-    @is_recent(newest) and every id: EditionId { @editions.row(id) is none or id <= newest }
+  prove every i in 0..ids.size { recent.has(ids[i]) == @is_recent(ids[i]) } by {
+    later_editions_follow(ids, i)
   }
 
-  ids.filter(id => recent.has(id) or club.download?.edition == id).map(id => @edition(id))
+  download = club.download?.edition
+  if download is some(id) and id.region != club.region {
+    return if @editions.has(id) { [@edition(id)] } else { [] }
+  }
+
+  ids.filter(id => recent.has(id) or download == id).map(id => @edition(id))
 }
 
 // Chooses an edition for the club, and commits the club to it. Returns none if it's up to date.
 pub fn State.plan(edit self, name: Str, speed: Speed, now: Moment) -> Choice? {
   spec was = (old self).club(name)
 
-  // Once anything has been published, the answer is the planner's, from the editions on offer.
-  claim succeeds == ((old self).series(main_region).size > 0)
+  // Once its region has an edition, the answer is the planner's, from the editions on offer.
+  claim succeeds == ((old self).newest_in(was.region) is not none)
   claim if succeeds {
     result == planner.choose(was, (old self).offered_to(was), speed)
   }
 
-  // A club is never told that it's up to date while a newer edition is stored.
+  // A club is never told that it's up to date while its region has a newer edition.
   claim if succeeds and result is none and (old self).can_serve_downloads() {
     every id: EditionId {
-      @editions.row(id) is none or id.issued <= (was.active?.issued else -1)
+      id.region != was.region
+        or @editions.row(id) is none
+        or id.issued <= (was.active?.issued else -1)
     }
   }
 
-  // The club is committed to the chosen edition, and keeps its display and its pieces.
+  // The club is committed to the chosen edition, and keeps its region, its display and its pieces.
   claim if succeeds and result is some(choice) {
     club = @club(name)
-    club.download?.edition == choice.edition and club.active == was.active and club.held == was.held
+    club.download?.edition == choice.edition
+      and club.region == was.region
+      and club.active == was.active
+      and club.held == was.held
   }
 
   // Only a change of edition uses up a switch, and each download begins with none used.
@@ -293,6 +348,7 @@ pub fn State.plan(edit self, name: Str, speed: Speed, now: Moment) -> Choice? {
       active: was.active,
       download: was.download,
       choice,
+      waits_for: if (old self).is_held_back(was) { @newest_in(was.region) } else { none },
     })
   }
 
@@ -302,11 +358,20 @@ pub fn State.plan(edit self, name: Str, speed: Speed, now: Moment) -> Choice? {
     other == name or @clubs.row(other) == (old @clubs).row(other)
   }
 
-  if @series(main_region).is_empty() { fail Rejection.empty }
   var club = @club(name)
+  newest = @newest_in(club.region) else fail Rejection.empty
   offered = @offered_to(club)
   choice = try planner.choose(club, offered, speed)
-  @record(name, Decision { at: now, speed, active: club.active, download: club.download, choice })
+  waits_for = if choice.edition.region == club.region { none } else { some(newest) }
+  @record(name, Decision {
+    at: now,
+    speed,
+    active: club.active,
+    download: club.download,
+    choice,
+    waits_for,
+  })
+
   is_first_offer = club.note_offer(offered[0].id.issued)
   if is_first_offer or choice.verdict is not :finish {
     club.commit_to(choice.edition)
@@ -314,7 +379,7 @@ pub fn State.plan(edit self, name: Str, speed: Speed, now: Moment) -> Choice? {
   }
 
   // The editions that are still on offer are among those that were, and include the chosen one.
-  prove @series(main_region) == (old self).series(main_region)
+  prove @series(was.region) == (old self).series(was.region)
   spec still_offered = @offered_to(@club(name))
   prove every edition in still_offered { offered.has(edition) }
   prove still_offered.last() == offered.last()
@@ -408,7 +473,8 @@ spec fn State.has_recorded(self, name: Text, decision: Decision) -> Bool {
     @is_latest_record(name, number)
       and @decisions.row((name, number)) is some(latest)
       and (latest == decision
-        or (decision.choice.verdict is :finish and latest.choice.newest == decision.choice.newest))
+        or (decision.choice.verdict is :finish
+          and latest.newest_in_region() == decision.newest_in_region()))
   }
 }
 
@@ -424,8 +490,8 @@ fn State.latest_record(self, name: Str) -> (Int, Decision)? {
   (number, decision)
 }
 
-// A club may ask after every piece. Telling it again to carry on isn't a new choice, unless an
-// edition has been published since, and recording each one would soon push out the real choices.
+// A club may ask after every piece. Telling it again to carry on isn't a new choice, unless it's
+// in another region or that has a new edition. Recording each would soon push out the real choices.
 fn State.record(edit self, name: Str, decision: Decision) {
   claim @has_recorded(name, decision)
   claim if decision.choice.verdict is not :finish {
@@ -438,8 +504,8 @@ fn State.record(edit self, name: Str, decision: Decision) {
 
   var number = 1
   if @latest_record(name) is some((last_number, last)) {
-    choice = decision.choice
-    if choice.verdict is :finish and choice.newest == last.choice.newest { return }
+    has_news = decision.newest_in_region() != last.newest_in_region()
+    if decision.choice.verdict is :finish and not has_news { return }
     number = last_number + 1
   }
 

@@ -279,6 +279,23 @@ test "the rules refuse to activate a whole edition that the club isn't downloadi
     == "an activated bundle is whole, and newer than the last"
 }
 
+test "the rules refuse another region's edition, and a move that changes anything else" {
+  var state = partway("a")
+  state.publish_letters(3, "a", "north")
+  expect judge_from(state, it => it.assign("bay", "north")) == "allowed"
+  expect judge_from(state, it => it.edit_bay(club => {
+    club.move_to("north")
+    club.lose_piece(pieces.hash_of("a"))
+  })) == "a move changes nothing else about a club"
+
+  state.assign("reef", "north")
+  expect judge_from(state, it => {
+    var club = downloading(2)
+    club.move_to("north")
+    it.clubs.put("reef", club)
+  }) == "a club only starts on, or switches to, an edition of its region"
+}
+
 test "the rules refuse to move or forget a blank display's time" {
   fixing = "a blank display's time is fixed until the club activates"
   expect judge_from(partway(""), state => state.clubs.put("bay", downloading(1))) == fixing

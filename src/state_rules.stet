@@ -46,6 +46,21 @@ pub State is saved_state.Stored {
       tx.keeps_rule("a download is switched at most twice before it finishes", switches_are_counted)
     proved require kept_switches_counted
 
+    regions_are_followed = all_club_changes(before, after, stays_in_region)
+    kept_regions_followed = tx.keeps_rule(
+      "a club only starts on, or switches to, an edition of its region",
+      regions_are_followed,
+    )
+    proved require kept_regions_followed
+
+    moves_are_valid = all_club_changes(
+      before,
+      after,
+      (was, now) => now.region == was.region or is_only_moved(was, now),
+    )
+    kept_moves_valid = tx.keeps_rule("a move changes nothing else about a club", moves_are_valid)
+    proved require kept_moves_valid
+
     offers_are_fixed = all_club_changes(before, after, keeps_earliest_offer)
     kept_offers_fixed =
       tx.keeps_rule("a blank display's time is fixed until the club activates", offers_are_fixed)
@@ -213,6 +228,18 @@ fn is_valid_download(was: Club, now: Club) -> Bool {
     or (later.edition.issued > earlier.edition.issued
       and later.switches == earlier.switches + 1
       and later.switches <= 2)
+}
+
+fn stays_in_region(was: Club, now: Club) -> Bool {
+  download = now.download else return true
+  was.download?.edition == download.edition or download.edition.region == now.region
+}
+
+fn is_only_moved(was: Club, now: Club) -> Bool {
+  now.active == was.active
+    and now.download == was.download
+    and now.held == was.held
+    and now.earliest_offer == was.earliest_offer
 }
 
 fn keeps_earliest_offer(was: Club, now: Club) -> Bool {

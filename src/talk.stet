@@ -36,8 +36,8 @@ pub data Accounts { operators: config.Tokens, clubs: config.Tokens }
 type Caller = operator | club(name: Text)
 
 pub fn handle_connection(edit connection: listener.Connection, accounts: Accounts) {
-  // Only a connection that gave an operator's token can upload or publish.
-  claim before operator_commands.respond(_, _) {
+  // Only a connection that gave an operator's token can upload, publish or move a club.
+  claim before operator_commands.respond(_, _, _) {
     any auth_throttle.verify_token_text(_, _, tokens) returned :valid(_) {
       identical(tokens, accounts.operators)
     }
@@ -60,7 +60,7 @@ pub fn handle_connection(edit connection: listener.Connection, accounts: Account
   connection.send("OK\n")
   loop {
     connection.mark_idle()  // A shutdown doesn't wait for a connection that is between requests.
-    answer_request(edit connection, caller) catch Rejection(reason) {
+    answer_request(edit connection, caller, accounts) catch Rejection(reason) {
       connection.send("ERR {reason.name}\n")
       if reason.closes_connection() { return }
     }
@@ -88,11 +88,11 @@ fn owner_of(socket: net.Conn, token: Str, tokens: config.Tokens) -> Text {
   }
 }
 
-fn answer_request(edit connection: listener.Connection, caller: Caller) {
+fn answer_request(edit connection: listener.Connection, caller: Caller, accounts: Accounts) {
   match caller {
     :operator => {
       line = read_text(edit connection, max_operator_line_size)
-      operator_commands.respond(edit connection, line.words().list())
+      operator_commands.respond(edit connection, accounts.clubs, line.words().list())
     }
     :club(name) => {
       line = read_text(edit connection, max_line_size)
