@@ -19,7 +19,7 @@ pub type Club {
   pub readonly download: Download? = none,
   pub readonly held: Set<Hash> = Set(),
 
-  // The oldest edition on offer at its first PLAN, which a blank display's age is counted from.
+  // The time that a blank display's age is counted from, as `blank_origin` gives it.
   // It's none once the club has activated, and in a row that was saved before this was kept.
   pub readonly earliest_offer: IssueTime? = none,
 } where if active is some(shown) and download is some(next) { next.edition.issued > shown.issued }
@@ -37,31 +37,40 @@ pub fn Club.may_download(self, id: EditionId) -> Bool {
   claim if @download?.edition == id { result }
   claim if @download?.edition != id and id.region != @region { not result }
   claim if @active is some(shown) and id.issued <= shown.issued { not result }
-  claim if @download is some(current) and id.issued <= current.edition.issued {
+  claim if @download is some(current)
+      and current.edition.region == id.region
+      and id.issued <= current.edition.issued {
     result == (id == current.edition)
   }
 
-  // It can move on unless it has switched twice.
+  // Unless it has switched twice, it can move on to a later edition than its download, or leave
+  // another region's download for an earlier one.
   claim if id.region == @region
       and (@active?.issued else -1) < id.issued
-      and (@download?.edition.issued else -1) < id.issued {
+      and (@download?.edition.region != @region
+        or (@download?.edition.issued else -1) < id.issued) {
     result == (@download?.switches != 2)
   }
 
   if @download?.edition == id { return true }
-  if id.region != @region { return false }
-  if @download is some(current) {
-    id.issued > current.edition.issued and current.switches < max_switches
-  } else {
-    @active is not some(shown) or id.issued > shown.issued
-  }
+  if id.region != @region or @download?.switches == max_switches { return false }
+  to_pass = if @download?.edition.region == @region { @download?.edition } else { @active }
+  to_pass is not some(earlier) or id.issued > earlier.issued
 }
 
-// Only a blank club's first offer is kept. Returns whether this was it.
-pub fn Club.note_offer(edit self, oldest: IssueTime) -> Bool {
-  is_first = @active is none and @earliest_offer is none
-  if is_first { @earliest_offer = oldest }
-  is_first
+// The time that a blank display's age is counted from, given an offer that begins with `oldest`.
+// It's that of the club's first offer, or of one that takes it from another region's download.
+pub fn Club.blank_origin(self, oldest: EditionId) -> IssueTime {
+  is_leaving = @download is some(current) and current.edition.region != oldest.region
+  if is_leaving { oldest.issued } else { @earliest_offer else oldest.issued }
+}
+
+// Keeps a blank display's time. Returns whether this offer has changed it.
+pub fn Club.note_offer(edit self, oldest: EditionId) -> Bool {
+  origin = @blank_origin(oldest)
+  is_new = @active is none and @earliest_offer != origin
+  if is_new { @earliest_offer = origin }
+  is_new
 }
 
 // Starts a download, carries on with it or switches it. The club keeps its pieces in each case.

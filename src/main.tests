@@ -807,6 +807,66 @@ test "a moved club waits for an edition that was issued later than the one that 
   })
 }
 
+test "a moved club finishes its download until there's a candidate, and then has to leave it" {
+  with_server(() => {
+    publish_as(issue(0), "ab")
+    _ = plan("bay")
+    fetch_and_activate(issue(0), "ab")
+    publish_as(issue(2), "cd")
+    expect plan("bay") == "OK {issue(2)} start" and report("GOT", 'c') == "OK"
+    publish_as(north(0), "ae")
+    assign("bay", "north")
+    expect plan("bay") == "OK {issue(2)} finish"
+    expect latest_record()[0] == "{issue(2)} finish, because it can't move to north yet"
+
+    publish_as(north(1), "ce")
+    expect operator("EDITIONS").contains("\n{issue(2)} pieces=2 bytes=7200 committed=1")
+    expect plan("bay") == "OK {north(1)} switch"
+    expect plan("bay") == "OK {north(1)} finish"
+    restart()
+    expect latest_record() == [
+      "{north(1)} switch, because it has moved to north",
+      "option {north(1)} missing=3600 ready=1:00:00 newest_ready=1:00:00 lag=0:00:00",
+    ]
+    expect why("bay 2").contains("because it can't move to north yet")
+    expect operator("CLUBS")
+      == "OK 1\nbay active={issue(0)} download={north(1)} switches=1/2 held=3 region=north"
+    expect operator("EDITIONS").contains("\n{issue(2)} pieces=2 bytes=7200 committed=0")
+  })
+}
+
+test "a blank club's time is fixed afresh when it leaves another region's download" {
+  with_server(() => {
+    publish_as(issue(9), "a")
+    expect plan("bay") == "OK {issue(9)} start"
+    publish_as(north(0), "b")
+    publish_as(north(1), "bcd")
+    assign("bay", "north")
+    expect plan("bay") == "OK {north(0)} switch"
+    expect latest_figures() == ("window_opens=1:00:00 window_closes=7:00:00", "2:00:00 10:00:00")
+    expect plan("bay") == "OK {north(0)} finish"
+  })
+}
+
+test "a moved club leaves even a whole download, and moving it about gives it no third switch" {
+  with_server(() => {
+    publish_as(issue(1), "a")
+    expect plan("bay") == "OK {issue(1)} start" and report("GOT", 'a') == "OK"
+    publish_as(north(0), "b")
+    publish_as(north(1), "c")
+    assign("bay", "north")
+    expect plan("bay") == "OK {north(1)} skip"
+    expect latest_record()[0] == "{north(1)} skip, because it has moved to north"
+    assign("bay", "main")
+    expect plan("bay") == "OK {issue(1)} switch"
+    expect latest_record()[0] == "{issue(1)} switch, because it has moved to main"
+    assign("bay", "north")
+    expect plan("bay") == "OK {issue(1)} finish"
+    expect send("bay", "ACTIVATE {issue(1)}") == "OK"
+    expect plan("bay") == "OK current"
+  })
+}
+
 // The bay club has switched twice, to edition 2 of main, and has just been moved to north.
 fn with_club_moved_after_two_switches(scenario: fn()) {
   with_server(() => {
@@ -1033,6 +1093,49 @@ test "whatever fails, a new club that sends PLAN again has used just the one swi
 
     expect ask_afresh("bay", "PLAN 1").starts_with("OK {issue(8)} ")
     expect ask_afresh("operator", "CLUBS").contains("download={issue(8)} switches=1/2")
+  })
+}
+
+test "a move, a PLAN and an activation that race with each other happen in some order" {
+  with_server(() => {
+    publish_as(issue(1), "a")
+    publish_as(north(0), "b")
+    expect plan("bay") == "OK {issue(1)} start" and report("GOT", 'a') == "OK"
+    expect send("bay-again", "CLUB {token_of("bay")}") == "OK"
+    (_, planned, activated) = simulate(
+      only: [],
+      () => tasks.all(
+        () => assign("bay", "north"),
+        () => plan("bay"),
+        () => send("bay-again", "ACTIVATE {issue(1)}"),
+      ),
+    )
+
+    situation = if activated == "OK" {
+      expect planned == "OK current" or planned == "OK {issue(1)} finish"
+      "active={issue(1)} download=none switches=0/2"
+    } else {
+      expect activated == "ERR unwanted" and planned == "OK {north(0)} switch"
+      "active=none download={north(0)} switches=1/2"
+    }
+
+    expect operator("CLUBS") == "OK 1\nbay {situation} held=1 region=north"
+  })
+}
+
+test "whatever fails, a confirmed move is kept, and it's safe to send again" {
+  set_time_limit(120s)
+  with_server(() => {
+    publish_as(issue(1), "a")
+    publish_as(north(0), "b")
+    _ = plan("bay")
+    reply = simulate(() => operator("ASSIGN bay north"))
+
+    unmoved = "OK 1\nbay active=none download={issue(1)} switches=0/2 held=0"
+    club = ask_afresh("operator", "CLUBS")
+    expect club == "{unmoved} region=north" or (club == unmoved and reply != "OK")
+    expect ask_afresh("operator", "ASSIGN bay north") == "OK"
+    expect ask_afresh("bay", "PLAN 1") == "OK {north(0)} switch"
   })
 }
 

@@ -13,7 +13,7 @@ import ./pieces { Hash }
 const min_window_seconds = 6 * 3_600
 
 // A display with nothing on it counts as this much older than the oldest edition that the club was
-// first offered.
+// first offered, or was offered when it last left another region's download.
 const blank_penalty_seconds = 24 * 3_600
 
 pub type Speed = Int where 1 <= it <= 1_000_000_000_000  // In bytes a second.
@@ -45,7 +45,7 @@ pub data Choice {
   compared: List<ScoredRoute>,
 }
 
-// `offered` is oldest first. Returns none if the club is up to date.
+// `offered` is from one region, oldest first. Returns none if the club is up to date.
 pub fn choose(club: Club, offered: [Edition], speed: Speed) -> Choice? {
   // A club is only told to download what it may, and is never left idle when it could catch up.
   claim (result is not none) == offered.any(edition => club.may_download(edition.id))
@@ -107,7 +107,7 @@ pub fn choose(club: Club, offered: [Edition], speed: Speed) -> Choice? {
   // shares with the newest, and the speed. Its score is its total lag, less the part before the
   // window, which all the options share.
   claim if result is some(choice) and offered.last() is some(newest) {
-    shown = displayed(club, offered[0].id.issued)
+    shown = displayed(club, offered[0].id)
     choice.newest == newest.id and every scored in choice.compared {
       any edition in offered {
         club.may_download(edition.id)
@@ -120,7 +120,7 @@ pub fn choose(club: Club, offered: [Edition], speed: Speed) -> Choice? {
 
   // No edition that it may download would leave its display lagging less in total.
   claim if result is some(choice) and offered.last() is some(newest) {
-    shown = displayed(club, offered[0].id.issued)
+    shown = displayed(club, offered[0].id)
     any chosen in offered {
       chosen.id == choice.edition and every other in offered {
         if club.may_download(other.id) {
@@ -152,7 +152,7 @@ pub fn choose(club: Club, offered: [Edition], speed: Speed) -> Choice? {
   shown = if club.active is some(active) {
     Int(active.issued)
   } else {
-    (club.earliest_offer else offered[0].id.issued) - blank_penalty_seconds
+    club.blank_origin(offered[0].id) - blank_penalty_seconds
   }
 
   compared = routes.map(route => ScoredRoute {
@@ -161,7 +161,7 @@ pub fn choose(club: Club, offered: [Edition], speed: Speed) -> Choice? {
   })
 
   // Each score is its edition's total lag, less the part before the window.
-  prove shown == displayed(club, offered[0].id.issued)
+  prove shown == displayed(club, offered[0].id)
   prove every i in 0..allowed.size {
     is_route_through(compared[i].route, allowed[i], newest, club, speed)
   }
@@ -208,7 +208,7 @@ pub proof fn choice_stands(
 ) {
   require offered.size > 0 and still_offered.size > 0
   require identical(now.held, was.held)
-  require displayed(now, still_offered[0].id.issued) == displayed(was, offered[0].id.issued)
+  require displayed(now, still_offered[0].id) == displayed(was, offered[0].id)
   require still_offered.last() == offered.last()
   require every edition in still_offered {
     offered.has(edition) and if now.may_download(edition.id) { was.may_download(edition.id) }
@@ -247,13 +247,15 @@ pub spec fn is_verdict_for(
 }
 
 // The issue time of what a club shows. A blank display counts as a day before the oldest edition in
-// the club's first offer. If it has had none, that's the present one, which begins with `oldest`.
-pub spec fn displayed(club: Club, oldest: Int) -> Int {
-  if club.active is some(shown) {
-    shown.issued
-  } else {
-    (club.earliest_offer else oldest) - 24 * 3_600
+// the club's first offer. If it has had none, or is leaving another region's download, that's the
+// present offer, which begins with `oldest`.
+pub spec fn displayed(club: Club, oldest: EditionId) -> Int {
+  if club.active is some(shown) { return shown.issued }
+  if club.download is some(current) and current.edition.region != oldest.region {
+    return oldest.issued - 24 * 3_600
   }
+
+  (club.earliest_offer else oldest.issued) - 24 * 3_600
 }
 
 pub spec fn bytes_needed(edition: Edition, club: Club) -> Int {

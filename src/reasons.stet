@@ -37,6 +37,11 @@ pub fn situation(active: EditionId?, download: Download?) -> Text {
 
 fn reason(decision: Decision) -> Text {
   if decision.waits_for is some(newest) { return "it can't move to {newest.region} yet" }
+  region = decision.choice.edition.region
+  if decision.download is some(left) and left.edition.region != region {
+    return "it has moved to {region}"
+  }
+
   reason_by_scores(decision.choice)
 }
 

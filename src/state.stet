@@ -247,9 +247,20 @@ pub fn State.assign(edit self, name: Str, region: Region) {
   @clubs.put(name, club)
 }
 
-// Whether the club has a download from another region, which it has to finish first.
-spec fn State.is_held_back(self, club: Club) -> Bool {
+// Whether the club has a download from another region.
+spec fn has_foreign_download(club: Club) -> Bool {
   club.download is some(download) and download.edition.region != club.region
+}
+
+// Whether it's one of the eight newest in the club's region, and later than what the club shows.
+spec fn State.is_candidate(self, club: Club, id: EditionId) -> Bool {
+  id.region == club.region and @is_recent(id) and id.issued > (club.active?.issued else -1)
+}
+
+// Whether the club has to finish another region's download, with no switch left or no candidate.
+spec fn State.is_held_back(self, club: Club) -> Bool {
+  has_foreign_download(club)
+    and (club.download?.switches == 2 or not any id: EditionId { @is_candidate(club, id) })
 }
 
 // A club that's held back is offered just its download. Any other is offered its region's eight
@@ -287,7 +298,9 @@ fn State.offered_to(self, club: Club) -> List<Edition> {
   }
 
   download = club.download?.edition
-  if download is some(id) and id.region != club.region {
+  if download is some(id)
+      and id.region != club.region
+      and not recent.any(it => club.may_download(it)) {
     return if @editions.has(id) { [@edition(id)] } else { [] }
   }
 
@@ -322,6 +335,16 @@ pub fn State.plan(edit self, name: Str, speed: Speed, now: Moment) -> Choice? {
       and club.held == was.held
   }
 
+  // It keeps another region's download just when it has no switch left or no candidate.
+  claim if succeeds and has_foreign_download(was) and (old self).can_serve_downloads() {
+    result is some(choice)
+      and if (old self).is_held_back(was) {
+        was.download?.edition == choice.edition
+      } else {
+        (old self).is_candidate(was, choice.edition)
+      }
+  }
+
   // Only a change of edition uses up a switch, and each download begins with none used.
   claim if succeeds and result is some(choice) {
     @club(name).download?.switches == match was.download {
@@ -330,9 +353,12 @@ pub fn State.plan(edit self, name: Str, speed: Speed, now: Moment) -> Choice? {
     }
   }
 
-  // A blank club's first answer fixes the edition that its display's age is counted from.
+  // A blank club's first answer fixes the edition that its display's age is counted from, and so
+  // does one that takes it from another region's download.
   claim if succeeds and result is not none and was.active is none {
-    @club(name).earliest_offer == (was.earliest_offer else (old self).offered_to(was)[0].id.issued)
+    oldest = (old self).offered_to(was)[0].id.issued
+    is_leaving = has_foreign_download(was) and not (old self).is_held_back(was)
+    @club(name).earliest_offer == if is_leaving { oldest } else { was.earliest_offer else oldest }
   }
 
   // Asked again at the same speed, the planner names the same edition. So a retry uses no switch.
@@ -372,8 +398,8 @@ pub fn State.plan(edit self, name: Str, speed: Speed, now: Moment) -> Choice? {
     waits_for,
   })
 
-  is_first_offer = club.note_offer(offered[0].id.issued)
-  if is_first_offer or choice.verdict is not :finish {
+  has_fixed_time = club.note_offer(offered[0].id)
+  if has_fixed_time or choice.verdict is not :finish {
     club.commit_to(choice.edition)
     @clubs.put(name, club)
   }

@@ -297,13 +297,27 @@ test "the rules refuse another region's edition, and a move that changes anythin
 }
 
 test "the rules refuse to move or forget a blank display's time" {
-  fixing = "a blank display's time is fixed until the club activates"
+  fixing = "a blank display's time is fixed until it activates or changes series"
   expect judge_from(partway(""), state => state.clubs.put("bay", downloading(1))) == fixing
   expect judge_from(partway(""), state => {
     var club = downloading(1)
-    _ = club.note_offer(each(0, 2 * hour))
+    _ = club.note_offer(id_at(each(0, 2)))
     state.clubs.put("bay", club)
   }) == fixing
+}
+
+test "the rules only let a move fix a blank display's time afresh along with its switch" {
+  var moved = partway("")
+  moved.publish_letters(0, "a", "north")
+  moved.assign("bay", "north")
+  expect judge_from(moved, state => {
+    expect state.plan("bay", 1, at(3))?.edition == id_at(0, "north")
+    expect state.club("bay").earliest_offer == 0
+  }) == "allowed"
+
+  expect judge_from(moved, state => state.edit_bay(club => {
+    _ = club.note_offer(id_at(0, "north"))
+  })) == "a blank display's time is fixed until it activates or changes series"
 }
 
 test "the rules refuse a start or a switch with no record of it" {

@@ -62,8 +62,10 @@ pub State is saved_state.Stored {
     proved require kept_moves_valid
 
     offers_are_fixed = all_club_changes(before, after, keeps_earliest_offer)
-    kept_offers_fixed =
-      tx.keeps_rule("a blank display's time is fixed until the club activates", offers_are_fixed)
+    kept_offers_fixed = tx.keeps_rule(
+      "a blank display's time is fixed until it activates or changes series",
+      offers_are_fixed,
+    )
     proved require kept_offers_fixed
 
     choices_are_recorded = after.clubs.all_changes(
@@ -225,7 +227,8 @@ fn is_valid_download(was: Club, now: Club) -> Bool {
   earlier = was.download else return true
   later = now.download else return now.active == earlier.edition
   later == earlier
-    or (later.edition.issued > earlier.edition.issued
+    or ((later.edition.issued > earlier.edition.issued
+        or later.edition.region != earlier.edition.region)
       and later.switches == earlier.switches + 1
       and later.switches <= 2)
 }
@@ -243,7 +246,13 @@ fn is_only_moved(was: Club, now: Club) -> Bool {
 }
 
 fn keeps_earliest_offer(was: Club, now: Club) -> Bool {
-  was.earliest_offer is none or now.earliest_offer == was.earliest_offer or now.active is not none
+  changes_series = was.download is some(earlier)
+    and now.download is some(later)
+    and later.edition.region != earlier.edition.region
+  was.earliest_offer is none
+    or now.earliest_offer == was.earliest_offer
+    or now.active is not none
+    or changes_series
 }
 
 // A download only begins or moves along with a new record of that very choice.
