@@ -109,7 +109,14 @@ test "a club can't act as the operator" {
     expect send_last("b", "CLUB {token_of("operator")}") == "ERR denied"
     expect send_last(
       "bay",
-      each("PUT 1\nx", "PUBLISH {at(0)} {hash('a')}", "EDITIONS", "WHY reef", "ASSIGN bay main"),
+      each(
+        "PUT 1\nx",
+        "PUBLISH {at(0)} {hash('a')}",
+        "EDITIONS",
+        "WHY reef",
+        "ASSIGN bay main",
+        "REGIONS",
+      ),
     ) == "ERR bad"
   })
 }
@@ -760,6 +767,12 @@ test "a move survives a power failure, and the club is then served by its region
     expect send("bay", "ACTIVATE {issue(1)}") == "ERR unwanted"
     expect send("bay", "ACTIVATE {north(1)}") == "OK"
     expect operator("CLUBS").contains("{north(1)} download=none switches=0/2 held=2 region=north\n")
+    expect operator("REGIONS") == """
+      OK 3
+      main newest={issue(1)} clubs=1 behind=1
+      east newest={east(0)} clubs=0 behind=0
+      north newest={north(1)} clubs=1 behind=0
+      """
   })
 }
 
@@ -772,6 +785,24 @@ test "naming a club's present region changes nothing, and a club that's moved ba
     expect operator("CLUBS") == "OK 0"
     for region in ["north", "north", "main"] { assign("bay", region) }
     expect operator("CLUBS") == "OK 1\nbay active=none download=none switches=0/2 held=0"
+  })
+}
+
+test "REGIONS leaves out an empty main, and counts another region's display as behind" {
+  with_server(() => {
+    expect operator("REGIONS") == "OK 0"
+    publish_as(north(1), "a")
+    assign("bay", "north")
+    _ = plan("bay")
+    fetch_and_activate(north(1), "a")
+    expect operator("REGIONS") == "OK 1\nnorth newest={north(1)} clubs=1 behind=0"
+
+    // Its display is as new as east's newest edition, or newer, but isn't that one.
+    newest = east(each(0, 1))
+    publish_as(newest, "a")
+    for club in ["bay", "reef"] { assign(club, "east") }
+    expect operator("REGIONS")
+      == "OK 2\neast newest={newest} clubs=2 behind=2\nnorth newest={north(1)} clubs=0 behind=0"
   })
 }
 

@@ -18,6 +18,7 @@ type Command =
   | assign(club: Text, region: Region)
   | editions
   | clubs
+  | regions
   | why(club: Text, count: Size)
 
 fn parse(words: [Str]) -> Command? {
@@ -28,6 +29,7 @@ fn parse(words: [Str]) -> Command? {
     ["ASSIGN", club, region] => :assign(try club.percent_decode(), try Region.of(region))
     ["EDITIONS"] => :editions
     ["CLUBS"] => :clubs
+    ["REGIONS"] => :regions
     ["WHY", club] => :why(try club.percent_decode(), usual_decision_count)
     ["WHY", club, count] => :why(try club.percent_decode(), try Size.of(try count.parse_digits(10)))
     else => none
@@ -100,6 +102,7 @@ pub fn respond(edit connection: listener.Connection, known_clubs: config.Tokens,
     }
     :editions => list_editions(database.state())
     :clubs => list_clubs(database.state())
+    :regions => list_regions(database.state())
     :why(club, count) => {
       decisions = database.state().latest_decisions(club, count)
       reply.listing(decisions.flat_map(decision => reasons.explain(decision)))
@@ -122,6 +125,17 @@ fn list_clubs(state: State) -> Text {
   reply.listing(state.all_clubs().map(((name, club)) => {
     region = if club.region == main_region { "" } else { " region={club.region}" }
     "{as_word(name)} {reasons.situation(club.active, club.download)} held={club.held.size}{region}"
+  }))
+}
+
+fn list_regions(state: State) -> Text {
+  var displays = Map<Region, List<EditionId?>>()
+  for (_, club) in state.all_clubs() { displays.get_or_insert(club.region, []).push(club.active) }
+  reply.listing(state.regions().map(region => {
+    newest = state.newest_in(region) else panic("a region has an edition")
+    shown = displays.get(region) else []
+    behind = shown.count(active => active != newest)
+    "{region} newest={editions.name(newest)} clubs={shown.size} behind={behind}"
   }))
 }
 

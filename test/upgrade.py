@@ -11,7 +11,7 @@ from pathlib import Path
 PORT = int(os.environ["PORT"])
 OPERATOR_TOKEN, CLUB_TOKEN = "operator-0123456789abcdef", "bay-0123456789abcdef"
 OPERATOR, CLUB = f"OPERATOR {OPERATOR_TOKEN}", f"CLUB {CLUB_TOKEN}"
-LISTINGS = ["WHY", "CLUBS", "EDITIONS"]
+LISTINGS = ["WHY", "CLUBS", "EDITIONS", "REGIONS"]
 
 
 def ask(sign_in, request, body=""):
@@ -33,13 +33,16 @@ def lags(record):
     return [line.split("lag=")[1] for line in record[2:]]
 
 
-@contextlib.contextmanager
-def server_on(name):
+def server_on(name, folder=None):
     with tarfile.open(Path(__file__).parent / "data" / f"{name}.tar.xz") as archive:
-        archive.extractall(name)
+        archive.extractall(folder or name)
+    return server_in(folder or name)
 
+
+@contextlib.contextmanager
+def server_in(folder):
     server = subprocess.Popen(
-        [os.environ["PROGRAM"], "--listen", f"127.0.0.1:{PORT}", "--data", name],
+        [os.environ["PROGRAM"], "--listen", f"127.0.0.1:{PORT}", "--data", folder],
         env=dict(os.environ, OPERATORS=f"operator:{OPERATOR_TOKEN}", CLUBS=f"bay:{CLUB_TOKEN}"),
         stdout=subprocess.PIPE,
     )
@@ -101,6 +104,7 @@ with server_on("one_series"):
         f"{E0} pieces=2 bytes=7200 committed=0",
         f"{E1} pieces=2 bytes=7200 committed=1",
     ]
+    assert ask(OPERATOR, "REGIONS") == ["OK 1", f"main newest={E1} clubs=1 behind=1"]
     old = []
     for started, shown in [(E1, E0), (E0, "none")]:
         old += [
@@ -115,3 +119,14 @@ with server_on("one_series"):
     assert why(10) == old
     assert ask(CLUB, f"GOT {hashlib.sha256(b'd' * 3_600).hexdigest()}") == ["OK"]
     assert ask(CLUB, f"ACTIVATE {E1}") == ["OK"]
+
+# The same club is moved, and the server is killed and started again on the data that it has upgraded.
+with server_on("one_series", "moved"):
+    piece = hashlib.sha256(b"c" * 3_600).hexdigest()
+    assert ask(OPERATOR, f"PUBLISH north/{E1} {piece}") == ["OK"]
+    assert ask(OPERATOR, "ASSIGN bay north") == ["OK"]
+
+with server_in("moved"):
+    assert ask(CLUB, "PLAN 1") == [f"OK north/{E1} switch"]
+    assert why(10)[3:] == old
+    assert ask(CLUB, f"ACTIVATE north/{E1}") == ["OK"]
