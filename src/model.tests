@@ -1,8 +1,8 @@
 // Compares the State with a slow, plain model of README.md, which calls none of the server's code.
-import ./editions { in_main }
+import ./editions { EditionId }
 import ./pieces
-import ./planner { Choice }
 import ./reasons { Decision }
+import ./regions { Region }
 import ./rejection { Rejection }
 import ./state { State }
 
@@ -21,12 +21,19 @@ table Link | speed: Int {
   fast     | 5_000
 }
 
+table Coast | region: Region {
+  main      | "main"
+  north     | "north"
+  east      | "east"
+}
+
 type Name = bay | reef
 type Gap = Int where 1 <= it <= 12  // In hours.
 
 type Step =
-  | publish(Gap, Part, Part, Part)
-  | publish_many(Part)  // Enough to take every earlier edition off offer.
+  | publish(Coast, Gap, Part, Part, Part)
+  | publish_many(Coast, Part)  // Enough to take every earlier edition off offer.
+  | assign(Name, Coast)
   | plan(Name, Link)
   | got(Name, Part)
   | lost(Name, Part)
@@ -35,23 +42,54 @@ type Step =
   | sweep
 
 data Member {
-  active: Int? = none,
+  region: Region = "main",
+  active: EditionId? = none,
   blank_time: Int? = none,
-  target: Int? = none,
+  target: EditionId? = none,
   switches: Int = 0,
   held: Set<Part> = Set(),
+  records: Int = 0,
+  newest_at_last_record: EditionId? = none,
 }
 
-// `editions` is in the order of issue.
+// `editions` is in the order of publishing. Each region keeps its own pace, so their times overlap.
 data Model {
   now: Int = 0,
-  editions: Map<Int, List<Part>> = Map(),
+  editions: Map<EditionId, List<Part>> = Map(),
   members: Map<Name, Member> = Map(),
 }
 
 fn Model.member(self, name: Name) -> Member { @members.get(name) else Member {} }
 
-fn Model.parts(self, issued: Int?) -> List<Part> { @editions.get(issued else -1) else [] }
+fn Model.parts(self, id: EditionId?) -> List<Part> { @editions.get(id else return []) else [] }
+
+fn Model.series(self, region: Region) -> List<EditionId> {
+  @editions.keys().filter(id => id.region == region)
+}
+
+fn Model.recent(self, region: Region) -> List<EditionId> { copy @series(region).last_items(8) }
+
+// `at_home` is a club with no download, or one from its own region.
+type Standing = at_home | leaving | waiting
+
+// The editions that are compared. Of two that tie, the preferred one comes first.
+fn Model.options(self, member: Member) -> (Standing, List<EditionId>) {
+  candidates =
+    @recent(member.region).reversed().filter(id => id.issued > (member.active?.issued else -1))
+  target = member.target else return (:at_home, candidates)
+  if target.region == member.region {
+    return (
+      :at_home,
+      [target] + candidates.filter(id => member.switches < 2 and id.issued > target.issued),
+    )
+  }
+
+  if member.switches < 2 and candidates.size > 0 {
+    (:leaving, candidates)
+  } else {
+    (:waiting, [target])
+  }
+}
 
 fn bytes_to_fetch(wanted: [Part], held: Set<Part>) -> Int {
   Part.all.filter(part => wanted.has(part) and not held.has(part)).sum(part => part.size)
@@ -62,44 +100,42 @@ fn seconds_to_fetch(wanted: [Part], held: Set<Part>, speed: Int) -> Int {
 }
 
 // When the member could activate this edition, and when it could then activate the newest.
-fn Model.activation_times(self, member: Member, issued: Int, speed: Int) -> (Int, Int) {
-  first = seconds_to_fetch(@parts(issued), member.held, speed)
-  (first, first + seconds_to_fetch(@parts(@editions.keys().last()), Set.of(@parts(issued)), speed))
+fn Model.activation_times(
+  self,
+  member: Member,
+  id: EditionId,
+  newest: EditionId,
+  speed: Int,
+) -> (Int, Int) {
+  first = seconds_to_fetch(@parts(id), member.held, speed)
+  (first, first + seconds_to_fetch(@parts(newest), Set.of(@parts(id)), speed))
 }
 
-data Option { issued: Int, missing: Int, first: Int, second: Int, total_lag: Int }
+data Option { id: EditionId, missing: Int, first: Int, second: Int, total_lag: Int }
 
-// Of two options that tie, the preferred one comes first.
 data Comparison { opens: Int, closes: Int, options: List<Option> }
 
 // Tries each edition, and adds up the lag of the displayed forecast one second at a time.
 fn Model.compare(self, member: Member, speed: Int) -> Comparison? {
-  recent = copy @editions.keys().last_items(8)
-  var options = List<Int>()
-  if member.target is some(target) { options.push(target) }
-  for issued in reverse recent {
-    if member.switches < 2 and issued > (member.target else member.active else -1) {
-      options.push(issued)
-    }
-  }
-
-  newest = try recent.last()
-  opens = try options.map(issued => seconds_to_fetch(@parts(issued), member.held, speed)).min()
+  (standing, options) = @options(member)
+  newest = try if standing is :waiting { member.target } else { @series(member.region).last() }
+  opens = try options.map(id => seconds_to_fetch(@parts(id), member.held, speed)).min()
   var closes = opens + 21_600
-  for issued in options {
-    closes = max(closes, @activation_times(member, issued, speed).1)
+  for id in options {
+    closes = max(closes, @activation_times(member, id, newest, speed).1)
   }
 
-  shown = member.active else member.blank_time else panic("a blank display has no time")
-  judged = options.map(issued => {
-    (first, second) = @activation_times(member, issued, speed)
+  shown = member.active?.issued else member.blank_time else panic("a blank display has no time")
+  judged = options.map(id => {
+    (first, second) = @activation_times(member, id, newest, speed)
+    (goal, issued) = (Int(newest.issued), Int(id.issued))
     var total_lag = 0
     for t in opens..closes {
-      total_lag += newest - if t >= second { newest } else if t >= first { issued } else { shown }
+      total_lag += goal - if t >= second { goal } else if t >= first { issued } else { shown }
     }
 
-    missing = bytes_to_fetch(@parts(issued), member.held)
-    Option { issued, missing, first, second, total_lag }
+    missing = bytes_to_fetch(@parts(id), member.held)
+    Option { id, missing, first, second, total_lag }
   })
 
   Comparison { opens, closes, options: judged }
@@ -110,20 +146,19 @@ fn clock(seconds: Int) -> Text {
 }
 
 // WHY's window, bytes, times and lags have to be the ones that the model chose by.
-fn expect_figures(choice: Choice, speed: Int, model: Comparison) {
-  at = Moment.from_seconds(0)
-  lines = reasons.explain(Decision { at, speed, active: none, download: none, choice })
+fn expect_figures(decision: Decision, model: Comparison) {
+  lines = reasons.explain(decision)
   expect lines[1].ends_with(
     " window_opens={clock(model.opens)} window_closes={clock(model.closes)}"
   )
   expect lines.size == 2 + model.options.size
 
   length = model.closes - model.opens
-  for i, option in model.options.sorted_by(each => each.issued) {
+  for i, option in model.options.sorted_by(each => each.id.issued) {
     times = "ready={clock(option.first)} newest_ready={clock(option.second)}"
     lag = clock((option.total_lag + length - 1) / length)
     expect lines[2 + i]
-      == "  option {editions.name(in_main(option.issued))} missing={option.missing} {times} lag={lag}"
+      == "  option {editions.name(option.id)} missing={option.missing} {times} lag={lag}"
   }
 }
 
@@ -136,41 +171,73 @@ fn is_accepted(request: fn() fails Rejection) -> Bool {
   true
 }
 
+fn word_for(chosen: EditionId, member: Member, options: [EditionId]) -> Str {
+  if member.target == chosen { return "finish" }
+  next = options.filter(id => member.target != id).min_by(id => id.issued)
+  if next != chosen { "skip" } else if member.target is none { "start" } else { "switch" }
+}
+
+fn take_plan(edit state: State, edit model: Model, name: Name, speed: Int) {
+  now = Moment.from_seconds(model.now)
+  var member = model.member(name)
+  newest = model.series(member.region).last() else {
+    expect state.plan(name.name, speed, now) fails :empty
+    return
+  }
+
+  (standing, options) = model.options(member)
+  if member.active is none and (member.blank_time is none or standing is :leaving) {
+    member.blank_time = model.recent(member.region)[0].issued - 86_400
+  }
+
+  choice = state.plan(name.name, speed, now)
+  comparison = model.compare(member, speed)
+  best = comparison?.options.min_by(option => option.total_lag)?.id
+  expect choice?.edition == best
+  if choice is some(made) and comparison is some(figures) {
+    word = word_for(made.edition, member, options)
+    expect made.verdict.name == word
+    latest = state.latest_decisions(name.name, 1)[0]
+    expect_figures(Decision { ..latest, choice: made }, figures)
+    if word != "finish" or member.newest_at_last_record != newest {
+      member.records += 1
+      member.newest_at_last_record = newest
+      expect latest.choice == made
+      reason = reasons.explain(latest)[0]
+      expect reason.ends_with("because it has moved to {member.region}") == (standing is :leaving)
+      expect reason.ends_with("because it can't move to {member.region} yet")
+        == (standing is :waiting)
+    }
+  }
+
+  expect state.latest_decisions(name.name, 1_000).size == min(member.records, 1_000)
+  if member.target is not none and member.target != best { member.switches += 1 }
+  member.target = best
+  model.members[name] = member
+}
+
 fn take_step(edit state: State, edit model: Model, step: Step) {
   now = Moment.from_seconds(model.now)
   match step {
-    :publish(gap, a, b, c) => {
-      model.now += gap * 3_600
-      model.editions[model.now] = [a, b, c]
-      issued_at = Moment.from_seconds(model.now)
-      state.publish(
-        in_main(model.now),
-        [a, b, c].map(part => state.put_piece(contents(part), issued_at)),
-        issued_at,
-      )
+    :publish(coast, gap, a, b, c) => {
+      issued = (model.series(coast.region).last()?.issued else 0) + gap * 3_600
+      id = EditionId { region: coast.region, issued }
+      model.now = max(model.now, issued)
+      model.editions[id] = [a, b, c]
+      sent_at = Moment.from_seconds(model.now)
+      state.publish(id, [a, b, c].map(part => state.put_piece(contents(part), sent_at)), sent_at)
     }
-    :publish_many(part) => for _ in 0..8 {
-      take_step(edit state, edit model, :publish(1, part, :wind, :wind))
+    :publish_many(coast, part) => for _ in 0..8 {
+      take_step(edit state, edit model, :publish(coast, 1, part, :wind, :wind))
     }
-    :plan(name, link) => {
-      if model.editions.is_empty() { return }
-      if model.member(name).active is none and model.member(name).blank_time is none {
-        oldest = model.editions.keys().last_items(8)[0]
-        model.members.get_or_insert(name, Member {}).blank_time = oldest - 86_400
+    :assign(name, coast) => {
+      exists = model.series(coast.region).size > 0
+      expect is_accepted(() => state.assign(name.name, coast.region)) == exists
+      if exists {
+        model.members.get_or_insert(name, Member {}).region = coast.region
       }
-
-      comparison = model.compare(model.member(name), link.speed)
-      best = comparison?.options.min_by(option => option.total_lag)?.issued
-      choice = state.plan(name.name, link.speed, now)
-      expect choice?.edition.issued == best
-      if choice is some(made) and comparison is some(figures) {
-        expect_figures(made, link.speed, figures)
-      }
-
-      edit member = model.members.get_or_insert(name, Member {})
-      if member.target is not none and member.target != best { member.switches += 1 }
-      member.target = best
     }
+    :plan(name, link) => take_plan(edit state, edit model, name, link.speed)
     :got(name, part) => {
       member = model.member(name)
       is_wanted = model.parts(member.target).has(part) or model.parts(member.active).has(part)
@@ -181,13 +248,19 @@ fn take_step(edit state: State, edit model: Model, step: Step) {
       state.lose_piece(name.name, hashes[Int(part)])
       model.members.get_or_insert(name, Member {}).held.swap_remove(part)
     }
-    :activate(name) => for issued in model.editions.keys() {
+    :activate(name) => for id in model.editions.keys() {
       member = model.member(name)
-      parts = model.parts(issued)
-      is_ready = member.target == issued and parts.all(part => member.held.has(part))
-      expect is_accepted(() => state.activate(name.name, in_main(issued))) == is_ready
+      parts = model.parts(id)
+      is_ready = member.target == id and parts.all(part => member.held.has(part))
+      expect is_accepted(() => state.activate(name.name, id)) == is_ready
       if is_ready {
-        model.members[name] = Member { active: issued, held: Set.of(parts) }
+        model.members[name] = Member {
+          ..member,
+          active: id,
+          target: none,
+          switches: 0,
+          held: Set.of(parts),
+        }
       }
     }
     :finish(name) => {
@@ -196,9 +269,9 @@ fn take_step(edit state: State, edit model: Model, step: Step) {
     }
     :sweep => {
       state.sweep(now + 1h)
-      recent = copy model.editions.keys().last_items(8)
+      recent = Coast.all.flat_map(coast => model.recent(coast.region))
       targets = Name.all.map(name => model.member(name).target)
-      model.editions.retain((issued, _) => recent.has(issued) or targets.has(issued))
+      model.editions.retain((id, _) => recent.has(id) or targets.has(id))
       for part in Part.all {
         is_needed = model.editions.any((_, parts) => parts.has(part))
         expect is_accepted(() => { _ = state.piece_from(hashes[Int(part)], 0) }) == is_needed
@@ -207,18 +280,49 @@ fn take_step(edit state: State, edit model: Model, step: Step) {
   }
 }
 
-test "the server agrees with the model" (steps: List<Step>) {
-  set_time_limit(120s)
+fn expect_agreement(steps: [Step]) {
   var state = State(), model = Model {}
   for step in steps {
     take_step(edit state, edit model, step)
-    expect state.series("main").map(id => id.issued) == model.editions.keys()
+    for coast in Coast.all {
+      expect state.series(coast.region) == model.series(coast.region)
+    }
+
     for name in Name.all {
       club = state.club(name.name)
       member = model.member(name)
-      expect club.active?.issued == member.active and club.download?.edition.issued == member.target
+      expect club.region == member.region
+      expect club.active == member.active and club.download?.edition == member.target
       expect (club.download?.switches else 0) == member.switches
       expect club.held == Set.of(member.held.map(part => hashes[Int(part)]))
     }
   }
+}
+
+test "the server agrees with the model" (steps: List<Step>) {
+  set_time_limit(120s)
+  expect_agreement(steps)
+}
+
+// One region gets longer runs of editions than three do.
+test "the server agrees with the model when only main is used" (steps: List<Step>) {
+  set_time_limit(120s)
+  expect_agreement(steps.map(step => match step {
+    :publish(_, gap, a, b, c) => :publish(:main, gap, a, b, c)
+    :publish_many(_, part) => :publish_many(:main, part)
+    else => step
+  }))
+}
+
+// Few drawn runs move a club in the middle of a download, so here each round moves one and asks.
+test "the server agrees with the model when a club is moved often" (
+  rounds: [(Step, Step, Coast, Link); 6],
+) {
+  set_time_limit(120s)
+  var steps = Coast.all.map(coast => Step.publish(coast, 1, :wind, :swell, :tide))
+  for (first, second, coast, link) in rounds {
+    steps.append([first, second, :assign(:bay, coast), :plan(:bay, link)])
+  }
+
+  expect_agreement(steps)
 }

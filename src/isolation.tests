@@ -1,0 +1,100 @@
+// What happens in one region mustn't reach another's clubs. Two servers take the same requests,
+// except that one of them also has editions published in main. This knows nothing of the planner.
+import ./editions { EditionId }
+import ./pieces { Hash }
+import ./regions { Region }
+import ./state { State }
+
+table Part | size: Int {
+  wind     | 700
+  swell    | 3_000
+  tide     | 9_000
+  chart    | 20_000
+}
+
+type Coast = north | east
+type Gap = Int where 1 <= it <= 12    // In hours.
+type Count = Int where 0 <= it <= 10  // The most take every earlier edition off offer.
+type Progress = nothing | fetch(Part) | finish | move(Coast)
+
+data Batch { count: Count, gap: Gap, parts: (Part, Part) }
+
+// Editions are published and swept, and then the club asks, and may get some way with the answer.
+data Round { coast: Coast, there: Batch, in_main: Batch, progress: Progress }
+
+const now = Moment.from_seconds(1_800_000_000)
+
+fn contents(part: Part) -> Text { "x".repeat(part.size) }
+
+const hashes: List<Hash> = Part.all.map(part => pieces.hash_of(contents(part)))
+
+fn region_of(coast: Coast) -> Region {
+  if coast is :north { "north" } else { "east" }
+}
+
+fn publish(edit state: State, region: Region, batch: Batch) {
+  for _ in 0..batch.count {
+    issued = (state.newest_in(region)?.issued else 0) + batch.gap * 3_600
+    wanted = [hashes[Int(batch.parts.0)], hashes[Int(batch.parts.1)]]
+    state.publish(EditionId { region, issued }, wanted, now)
+  }
+}
+
+// The bay club has begun one of main's editions, and been moved to north. It never returns.
+fn moved_from_main(gap: Gap) -> State {
+  var state = State()
+  for part in Part.all { _ = state.put_piece(contents(part), now) }
+  publish(edit state, "main", Batch { count: 1, gap, parts: (:wind, :chart) })
+  for coast in Coast.all {
+    publish(edit state, region_of(coast), Batch { count: 1, gap: 3, parts: (:wind, :tide) })
+  }
+
+  _ = state.plan("bay", 1, now)
+  state.assign("bay", "north")
+  state
+}
+
+fn make_progress(edit state: State, progress: Progress) {
+  if progress is :move(coast) { return state.assign("bay", region_of(coast)) }
+  download = state.club("bay").download else return
+  for hash in state.edition(download.edition).hashes() {
+    if progress is :finish or (progress is :fetch(part) and hash == hashes[Int(part)]) {
+      state.gain_piece("bay", hash)
+    }
+  }
+
+  if progress is :finish { state.activate("bay", download.edition) }
+}
+
+test "publishing in main changes nothing for a club that has left it, or for another region" (
+  gap: Gap,
+  first: Progress,
+  rounds: [Round; 6],
+) {
+  var quiet = moved_from_main(gap), busy = moved_from_main(gap)
+  make_progress(edit quiet, first)
+  make_progress(edit busy, first)
+  for round in rounds {
+    publish(edit quiet, region_of(round.coast), round.there)
+    publish(edit busy, region_of(round.coast), round.there)
+    publish(edit busy, "main", round.in_main)
+    quiet.sweep(now)
+    busy.sweep(now)
+    for coast in Coast.all {
+      expect busy.series(region_of(coast)) == quiet.series(region_of(coast))
+    }
+
+    answer = busy.plan("bay", 1, now)
+    expect answer == quiet.plan("bay", 1, now)
+    expect busy.latest_decisions("bay", 10) == quiet.latest_decisions("bay", 10)
+
+    // Nor does it change the answer to a retry, which uses no switch.
+    download = busy.club("bay").download
+    publish(edit busy, "main", round.in_main)
+    expect busy.plan("bay", 1, now)?.edition == answer?.edition
+    expect busy.club("bay").download == download
+
+    make_progress(edit quiet, round.progress)
+    make_progress(edit busy, round.progress)
+  }
+}
