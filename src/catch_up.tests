@@ -1,7 +1,8 @@
 // Follows the server's advice until a club is up to date, and adds up how far its display really
 // lagged. This knows nothing of the planner's window or its scores.
-import ./editions { EditionId, in_main, IssueTime }
+import ./editions { EditionId, IssueTime }
 import ./pieces { Hash }
+import ./regions { Region }
 import ./state { State }
 
 // A piece takes from ten seconds to most of a day. Each speed divides each size, so that nothing
@@ -34,8 +35,11 @@ fn contents(part: Part) -> Text { "x".repeat(part.size) }
 const hashes: List<Hash> = Part.all.map(part => pieces.hash_of(contents(part)))
 const now = Moment.from_seconds(1_800_000_000)
 
-fn publish(edit state: State, issued: IssueTime, bundle: Bundle) {
-  state.publish(in_main(issued), [bundle.0, bundle.1, bundle.2].map(part => hashes[Int(part)]), now)
+// The club is moved to the edition's region, if it isn't there already.
+fn publish(edit state: State, region: Region, issued: IssueTime, bundle: Bundle) {
+  wanted = [bundle.0, bundle.1, bundle.2].map(part => hashes[Int(part)])
+  state.publish(EditionId { region, issued }, wanted, now)
+  state.assign("bay", region)
 }
 
 fn needed(state: State, id: EditionId) -> List<Part> {
@@ -79,32 +83,29 @@ fn expect_no_worse_than_straight(
   link: Link,
   asks_often: Bool,
 ) {
+  goal = EditionId { region: state.club("bay").region, issued: newest }
+
   // A club with no switches left has to finish, so it's judged from then on.
-  while not state.club("bay").may_download(in_main(newest)) and current_lag(state, newest) > 0 {
+  while not state.club("bay").may_download(goal) and current_lag(state, newest) > 0 {
     _ = advance(edit state)
   }
 
-  seconds_to_newest = needed(state, in_main(newest)).sum(part => part.size) / link.speed
+  seconds_to_newest = needed(state, goal).sum(part => part.size) / link.speed
   lag_going_straight = current_lag(state, newest) * seconds_to_newest
   _ = state.plan("bay", link.speed, now)
   expect lag_as_told(edit state, newest, link, asks_often) <= lag_going_straight
 }
 
-test "a club that follows the advice lags no more than by going straight to the newest edition" (
-  first: Bundle,
-  rounds: [Round; 10],
-  asks_often: Bool,
-) {
-  set_time_limit(120s)
+fn expect_no_detours(first: Bundle, rounds: [Round], in_north: [Bool], asks_often: Bool) {
   var state = State(), newest = 0
   for part in Part.all { _ = state.put_piece(contents(part), now) }
-  publish(edit state, newest, first)
+  publish(edit state, "main", newest, first)
   _ = state.plan("bay", 1, now)
   while state.club("bay").active is none { _ = advance(edit state) }
 
-  for round in rounds {
+  for at, round in rounds {
     newest += round.gap * 3_600
-    publish(edit state, newest, round.bundle)
+    publish(edit state, if in_north[at] { "north" } else { "main" }, newest, round.bundle)
     if round.plans_at is some(link) {
       // A retry after a lost reply gets the same edition, and so doesn't use up a switch.
       first_answer = state.plan("bay", link.speed, now)?.edition
@@ -116,4 +117,23 @@ test "a club that follows the advice lags no more than by going straight to the 
       expect_no_worse_than_straight(copy state, newest, link, asks_often)
     }
   }
+}
+
+test "a club that follows the advice lags no more than by going straight to the newest edition" (
+  first: Bundle,
+  rounds: [Round; 10],
+  asks_often: Bool,
+) {
+  set_time_limit(120s)
+  expect_no_detours(first, rounds, [false; 10], asks_often)
+}
+
+test "nor does a club that's moved between regions" (
+  first: Bundle,
+  rounds: [Round; 10],
+  in_north: [Bool; 10],
+  asks_often: Bool,
+) {
+  set_time_limit(120s)
+  expect_no_detours(first, rounds, in_north, asks_often)
 }

@@ -1,5 +1,6 @@
 #!/usr/bin/env python3
-"""Runs the built server on real sockets: the largest bundle, a kill, many clubs and full memory.
+"""Runs the built server on real sockets: the largest bundle, a kill, many clubs and regions,
+and full memory.
 
 The test runner sets PROGRAM and PORT.
 """
@@ -10,7 +11,8 @@ import subprocess
 import time
 from concurrent.futures import ThreadPoolExecutor
 
-MAX_PIECES, MAX_PIECE_SIZE, CLUB_COUNT = 1000, 256 << 10, 100
+MAX_PIECES, MAX_PIECE_SIZE, CLUB_COUNT, REGION_COUNT = 1000, 256 << 10, 100, 500
+LONGEST_NAMES = ["x" * 32, "y" * 32]
 PORT = int(os.environ["PORT"])
 
 
@@ -118,9 +120,44 @@ def serve_many_clubs():
     assert [row[1] for row in clubs] == [f"active={edition(9)}"] * CLUB_COUNT
 
 
+def serve_many_regions():
+    operator = Caller("operator")
+    piece = operator.put(b"swell")
+    regions = [f"coast-{number:026}" for number in range(REGION_COUNT)]
+
+    def publish_series(region):
+        caller = Caller("operator")
+        for hour in range(10, 19):
+            caller.ask(f"PUBLISH {region}/{edition(hour)} {piece}")
+        caller.socket.close()
+
+    with ThreadPoolExecutor(20) as pool:
+        list(pool.map(publish_series, regions))
+    for number in range(CLUB_COUNT):
+        operator.ask(f"ASSIGN club{number} {regions[number]}")
+        club = Caller(f"club{number}")
+        assert club.ask("PLAN 500") == [f"{regions[number]}/{edition(18)}", "skip"]
+    assert [row[0] for row in operator.listing("REGIONS")] == ["main"] + regions + LONGEST_NAMES
+    assert len(operator.listing("EDITIONS")) >= 8 * REGION_COUNT
+
+
+def move_during_largest_bundle():
+    """The longest line that PUBLISH can have, and a switch from one largest bundle to another."""
+    operator, club = Caller("operator"), Caller("club0")
+    names = [name for name, _, _ in club.listing(f"MANIFEST {edition(8)}")]
+    for region in LONGEST_NAMES:
+        for hour in range(9, 17):
+            operator.ask(f"PUBLISH {region}/{edition(hour)} {' '.join(names)}")
+        operator.ask(f"ASSIGN club0 {region}")
+        assert club.ask("PLAN 1") == [f"{region}/{edition(16)}", "skip"]
+    operator.ask("ASSIGN club0 main")
+
+
 def finish_when_full():
     operator = Caller("operator")
-    operator.publish(0, [operator.put(largest_piece(i)) for i in range(10)])
+    names = [operator.put(largest_piece(i)) for i in range(10)]
+    operator.publish(0, names)
+    operator.ask(f"PUBLISH north/{edition(0)} {' '.join(names)}")
     for number in range(10, MAX_PIECES):
         operator.socket.sendall(f"PUT {MAX_PIECE_SIZE}\n".encode() + largest_piece(number))
         reply = operator.replies.readline()
@@ -133,6 +170,9 @@ def finish_when_full():
         assert club.ask("PLAN 500") == [edition(0), "start"]
         assert club.fetch(0) == 10
         club.ask(f"ACTIVATE {edition(0)}")
+
+    operator.ask("ASSIGN club20 north")
+    assert Caller("club20").ask("PLAN 500") == [f"north/{edition(0)}", "start"]
 
 
 def timed(step):
@@ -150,7 +190,9 @@ try:
     server = timed(start_server)
     timed(finish_largest_bundle)
     timed(repair_largest_bundle)
+    timed(move_during_largest_bundle)
     timed(serve_many_clubs)
+    timed(serve_many_regions)
     server.terminate()
     assert server.wait(timeout=30) == 0
 
