@@ -1,5 +1,5 @@
 // The stored data, and the changes that can be made to it.
-part state_rules
+part state_lemmas, state_rules
 
 import error
 import server/rules
@@ -129,6 +129,21 @@ pub fn State.publish(edit self, id: EditionId, hashes: [Hash], now: Moment) {
     other == id or @editions.row(other) == (old @editions).row(other)
   }
 
+  // Another region keeps the same editions, and its clubs are offered the same ones as before.
+  claim every other: EditionId {
+    other.region == id.region or @is_recent(other) == (old self).is_recent(other)
+  } by {
+    if other.region != id.region { series_is_its_own(self, old self, other.region) }
+  }
+
+  claim every club: Club {
+    if club.region != id.region and club.download?.edition != id {
+      @offered_to(club) == (old self).offered_to(club)
+    }
+  } by {
+    offer_is_its_own(self, old self, club)
+  }
+
   // `exists` tells an operator who retries that the request went through.
   claim (fails :exists)
     == ((old @editions).row(id) is some(edition)
@@ -206,15 +221,6 @@ pub fn State.newest_in(self, region: Region) -> EditionId? {
 // Whether it's one of the eight newest editions that are stored for its region.
 spec fn State.is_recent(self, id: EditionId) -> Bool {
   @editions.row(id) is not none and @series(id.region).count(other => other.issued > id.issued) < 8
-}
-
-proof fn later_editions_follow(ids: [EditionId], at: Int) {
-  require 0 <= at < ids.size
-  require every i in 0..ids.size {
-    every j in i + 1..ids.size { ids[i].issued < ids[j].issued }
-  }
-
-  claim ids.count(other => other.issued > ids[at].issued) == ids.size - 1 - at
 }
 
 // ## Clubs
@@ -404,11 +410,10 @@ pub fn State.plan(edit self, name: Str, speed: Speed, now: Moment) -> Choice? {
     @clubs.put(name, club)
   }
 
-  // The editions that are still on offer are among those that were, and include the chosen one.
-  prove @series(was.region) == (old self).series(was.region)
+  prove @club(name).download?.edition == choice.edition
+  proof offer_is_its_own(self, old self, @club(name))
+  proof offer_only_shrinks(old self, was, @club(name))
   spec still_offered = @offered_to(@club(name))
-  prove every edition in still_offered { offered.has(edition) }
-  prove still_offered.last() == offered.last()
   proof planner.choice_stands(was, offered, @club(name), still_offered, speed)
   choice
 }
@@ -500,7 +505,8 @@ spec fn State.has_recorded(self, name: Text, decision: Decision) -> Bool {
       and @decisions.row((name, number)) is some(latest)
       and (latest == decision
         or (decision.choice.verdict is :finish
-          and latest.newest_in_region() == decision.newest_in_region()))
+          and (latest.waits_for else latest.choice.newest)
+            == (decision.waits_for else decision.choice.newest)))
   }
 }
 
@@ -558,6 +564,9 @@ pub fn State.sweep(edit self, now: Moment) {
         or ((old @editions).row(id) is not none and (old self).committed_clubs(id) > 0))
   }
 
+  claim if (old self).can_serve_downloads() { @can_serve_downloads() }
+  claim reuses_no_name(old self, self)
+
   @delete_old_editions()
   @delete_unused_pieces(now)
 }
@@ -578,6 +587,9 @@ fn State.delete_old_editions(edit self) {
       or (@editions.row(id) is none and @committed_clubs(id) == 0 and @has_edition_after(id))
   }
 
+  claim if (old self).can_serve_downloads() { @can_serve_downloads() }
+  claim reuses_no_name(old self, self)
+
   outdated = @regions().flat_map(region => @off_offer(region))
   for at, id in outdated {
     invariant every other: EditionId {
@@ -589,6 +601,26 @@ fn State.delete_old_editions(edit self) {
     }
 
     if @committed_clubs(id) == 0 { @editions.remove(id) }
+  }
+
+  // Whatever was deleted is followed by its region's newest edition, which has been kept.
+  prove every id in outdated { @has_edition_after(id) } by {
+    spec newest = (old self).newest_in(id.region) else id
+    prove (old self).is_recent(newest)
+    prove newest.region == id.region
+      and newest.issued > id.issued
+      and @editions.row(newest) is not none
+  }
+
+  // So a name that had been reached still is.
+  prove every id: EditionId {
+    if (old self).has_reached(id) { @has_reached(id) }
+  } by {
+    spec newest = (old self).newest_in(id.region) else id
+    prove (old self).is_recent(newest)
+    prove newest.region == id.region
+      and newest.issued >= id.issued
+      and @editions.row(newest) is not none
   }
 }
 
@@ -613,6 +645,8 @@ fn State.delete_unused_pieces(edit self, now: Moment) {
     @pieces.row(hash) == (old @pieces).row(hash)
       or (@pieces.row(hash) is none and not @is_in_an_edition(hash))
   }
+
+  claim if (old self).can_serve_downloads() { @can_serve_downloads() }
 
   var deleted = 0
   for hash in @pieces.all().keys() {
