@@ -650,6 +650,7 @@ fn State.delete_unused_pieces(edit self, now: Moment) {
 
   var deleted = 0
   for hash in @pieces.all().keys() {
+    // So far, only pieces that are in no edition have gone.
     invariant every other: Hash {
       @pieces.row(other) == (old @pieces).row(other)
         or (@pieces.row(other) is none and not @is_in_an_edition(other))

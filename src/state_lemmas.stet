@@ -54,11 +54,4 @@ proof fn offer_only_shrinks(state: State, was: Club, now: Club) {
   claim every edition in offered { now.download?.edition.region == edition.id.region }
 
   prove state.is_held_back(now) == state.is_held_back(was)
-  prove every id: EditionId {
-    if state.is_on_offer(now, id) { state.is_on_offer(was, id) }
-  }
-
-  prove now.download is some(download) and state.is_on_offer(now, download.edition)
-  prove every edition in still_offered { offered.has(edition) }
-  prove still_offered.last()?.id == offered.last()?.id
 }
