@@ -1,8 +1,8 @@
 # Notes
 
 ## Open questions about the spec
-- What should `ASSIGN bay main` get while bay is in `main` and `main` has no edition? The ticket says
-  `ERR missing` for a region with no edition, and `OK` for the club's present region. It gets
+- What should `ASSIGN bay main` get while bay is in `main` and `main` has no edition? The ticket
+  says `ERR missing` for a region with no edition, and `OK` for the club's present region. It gets
   `ERR missing`, since a region exists from its first edition. Nothing changes either way.
 
 ## Rules that must always hold
@@ -29,8 +29,9 @@
 9. A name always means the same thing. A new edition is newer than all before it in its region,
    even deleted ones, and a piece's bytes never change.
 10. No one club can take the connections that the operator and the other clubs need.
-11. A PLAN that's sent again at the same speed, with no PUBLISH, GOT, LOST, ACTIVATE, other PLAN or
-    move in between, names the same edition and uses up no switch, whether or not the club is blank.
+11. A PLAN that's sent again at the same speed, with no PUBLISH in its region, GOT, LOST, ACTIVATE,
+    other PLAN or move in between, names the same edition and uses up no switch, whether or not the
+    club is blank.
 12. A club only starts on, or switches to, an edition of the region that it's in.
 13. Publishing in one region never changes what PLAN tells another region's clubs, or which editions
     another region keeps.

@@ -1,7 +1,8 @@
 # Overtaken by a Newer Forecast
 A TCP server that hands forecast bundles to surf clubs on slow links. When a new edition comes out
 in the middle of a download, it decides whether the club should finish, switch or skip ahead, and
-records why. Pieces that haven't changed are never fetched again.
+records why. Pieces that haven't changed are never fetched again. Each stretch of coast can be a
+*region*, with its own editions.
 
 ## Running it
 Build it with `stet build`. Give each operator and each club a random token, as `name:token` pairs
@@ -22,12 +23,26 @@ Once it's listening, this publishes a one-piece edition and downloads it, in the
     echo 'WHY bay' >&3
     head -4 <&3
 
-Everything is saved in the data folder, and also held in memory. Allow room for nine editions, since
-one is only deleted once eight newer ones are stored. With less, publishing stops until you add
-more. Also allow for those uploaded in the last hour, and older ones that clubs are still
+That edition and that club are in the region `main`. To set up a second region, publish its first
+edition with the region's name in front, and then move its clubs there:
+
+    printf '%s\n' "PUBLISH north/2027-01-01T12:00:00Z $piece" 'ASSIGN bay north' REGIONS >&3
+    head -5 <&3
+    echo 'PLAN 300' >&4
+    head -1 <&4
+
+Everything is saved in the data folder, and also held in memory. Allow room for nine editions of
+each region, since one is only deleted once its region has eight newer ones. So six regions with
+20 MB bundles need up to 6 × 9 × 20 MB, or about 1.1 GB. A piece that editions or regions share is
+stored once. The regions share the room, so with less, publishing stops in all of them until you add
+more. Also allow for pieces uploaded in the last hour, and older editions that clubs are still
 downloading. All that should fit in half of the memory (`STET_MEMORY`, or else the machine's), and
 five times over on the disk. A commitment never lapses by itself, so a club that vanishes partway
-through a download keeps that edition stored, even once it's taken out of CLUBS.
+through a download keeps that edition stored, even once it's taken out of CLUBS. Nor can a region be
+removed: it keeps its eight newest editions even if it has no clubs, or its name was mistyped.
+
+Data from before there were regions opens with everything in `main`. An earlier release refuses it
+from then on, so take a backup first if you may want to go back.
 
 Nothing is encrypted, so use a tunnel on a network that you don't trust.
 
@@ -37,21 +52,26 @@ word), and a listing is `OK n` followed by n lines. A write is confirmed once it
 
 A *piece* has from 1 byte to 256 KiB, and is named by its SHA-256 in lower-case hex. An *edition* is
 from 1 to 1,000 pieces in order, and is named by when it was issued, as in `2027-01-01T06:00:00Z`.
-In a club's name, CLUBS and WHY spell a space as `%20` and a percent sign as `%25`.
+Outside `main`, its region comes first, as in `north/2027-01-01T06:00:00Z`. A region's name is 1 to
+32 characters from a-z, 0-9 and hyphen, beginning with a letter. Any other form gets `ERR bad`, as
+does `main/` before a time. In a club's name, ASSIGN, CLUBS and WHY spell a space as `%20` and a
+percent sign as `%25`.
 
 | An operator sends | And gets |
 |-|-|
 | `OPERATOR token` | `OK`. This comes first |
 | `PUT size`, and then that many bytes | `OK hash` |
-| `PUBLISH edition hash…` | `OK`, if the pieces are stored and the edition is the newest so far |
-| `EDITIONS` | A listing of the stored editions, and how many clubs are committed to each |
-| `CLUBS` | A listing of what each club shows and is downloading |
+| `PUBLISH edition hash…` | `OK`, if the pieces are stored and the edition is its region's newest so far |
+| `ASSIGN club region` | `OK` once the club is there, or `ERR missing` if it isn't in the settings or the region has no edition |
+| `EDITIONS` | A listing of the stored editions, and how many clubs are committed to each. `main` is first, then the other regions by name, each oldest first |
+| `CLUBS` | A listing of what each club shows and is downloading, once it has started or been moved. Outside `main`, a line ends with ` region=north` |
+| `REGIONS` | A listing of `north newest=edition clubs=3 behind=1`, in the order of EDITIONS. It counts the region's clubs that CLUBS lists, and those of them that don't show that very edition |
 | `WHY club [count]` | A listing that explains the club's latest choices, newest first (10 by default) |
 
 | A club sends | And gets |
 |-|-|
 | `CLUB token` | `OK`. This comes first |
-| `PLAN bytes-per-second` | `OK edition choice`, which commits it to that edition, or `OK current` |
+| `PLAN bytes-per-second` | `OK edition choice`, which commits it to that edition, or `OK current`. It's `ERR empty` if its region has no edition |
 | `MANIFEST edition` | A listing of `hash size held` or `hash size needed`, in the bundle's order |
 | `GET hash [offset]` | `OK n`, and then the piece's last n bytes |
 | `GOT hash` | `OK`, for a piece of its download, or of the edition that it shows while that's stored. Send it once the piece has been checked against its hash and saved |
@@ -60,7 +80,7 @@ In a club's name, CLUBS and WHY spell a space as `%20` and a percent sign as `%2
 
 A club sends PLAN with its measured speed, fetches what's needed, and activates. It keeps every
 piece until it activates, and then just that edition's. If a piece that it has is listed as
-`needed`, it can send GOT without fetching it.
+`needed`, it can send GOT without fetching it. Any club may read any region's manifests and pieces.
 
 It should send PLAN again between pieces, after each GOT, and read the new manifest if the edition
 has changed. A partly fetched piece counts as missing. So a club that asks in the middle of one may
@@ -71,9 +91,9 @@ To repair the bundle that it shows, a club sends LOST for the damaged piece, fet
 checks and saves it, and sends GOT. The piece then counts as held again. This works with or without
 a download in progress, and MANIFEST of the displayed edition lists what's still `needed`. PLAN
 doesn't ask for a repair, and says `current` if nothing is newer. A repair commits the club to
-nothing, so the edition can be deleted once eight newer ones are out. MANIFEST then gets
-`ERR missing`, as GET may, and GOT gets `ERR unwanted` unless the piece is in the club's download.
-The club should then send PLAN, and move on to a newer edition.
+nothing, so the edition can be deleted once its region has eight newer ones. MANIFEST then gets `ERR
+missing`, as GET may, and GOT gets `ERR unwanted` unless the piece is in the club's download. The
+club should then send PLAN, and move on to a newer edition, which a moved club may have to wait for.
 
 A club may have 16 connections, and a further one ends its oldest. When the server has no room for
 another connection, a new caller gets `ERR full` and is disconnected.
@@ -82,15 +102,16 @@ The server closes the connection after `ERR bad`, `denied`, `later` or `down`. A
 lost reply, it's safe to send the request again: `ERR already` then means that an ACTIVATE went
 through, and `ERR exists` that a PUBLISH did. If the name was published with other pieces, the reply
 is `ERR taken`. A repeated PLAN names the same edition and uses up no switch, so long as it gives
-the same speed, nothing has been published, and the club has sent no other write in between.
+the same speed, nothing has been published in its region, and the club hasn't been moved or sent
+another write in between.
 
 ## How it chooses
-The options are the club's current download, and those of the eight newest editions that are newer
-still. After two switches, only the current download is left. For each option the server works out
-when the club could activate it, and when it could have the newest edition by going straight on to
-that. It picks the one whose display would be freshest on average, over one window that all the
-options share. The window opens at the earliest activation. It closes six hours later, or when the
-last option would have the newest edition, whichever is later.
+The options are the club's current download, and those of its region's eight newest editions that
+are newer still. After two switches, only the current download is left. For each option the server
+works out when the club could activate it, and when it could have the newest edition by going
+straight on to that. It picks the one whose display would be freshest on average, over one window
+that all the options share. The window opens at the earliest activation. It closes six hours later,
+or when the last option would have the newest edition, whichever is later.
 
 Only editions that have been published are compared, and a club is never told to sit idle for one to
 come. The club measures its own speed. That sets the times and lags, but a slower link stretches all
@@ -106,6 +127,19 @@ the options alike, so it only changes the choice through rounding to whole secon
 WHY gives `window_opens` and `window_closes`, and then each option's missing bytes, its times, and
 its `lag`. That's how far the display would be behind the newest edition, averaged over the window
 and rounded up to a second. Times are hours, minutes and seconds, counted from the decision.
+
+## Moving a club
+Every club begins in `main`. A move leaves its display, pieces, switches and commitment as they
+were, so it can still activate its download. Its *candidates* are those of its new region's eight
+newest editions that were issued later than the one that it shows, or all eight if it's blank.
+
+| The club has | PLAN | WHY's reason |
+|-|-|-|
+| No download | Chooses among the candidates, or says `current` if there are none | As usual |
+| Another region's download, a switch left and a candidate | Compares just the candidates, even if they're earlier than the download, and uses one switch. It says `switch` for the oldest, and otherwise `skip` | `it has moved to north` |
+| Such a download, but no switch left or no candidate | Says `finish`, and scores the download as if it were the newest | `it can't move to north yet` |
+
+So a club goes on showing its old coast's forecast until it has a later one from its new coast.
 
 ## How well it chooses
 This is the mean age of the displayed forecast, in hours, over 54 simulated months. Editions came
@@ -136,11 +170,15 @@ Of every change that the server saves, including those that are added later:
   edition that it shows. A start or a switch leaves it as it was, and an activation leaves just that
   edition's pieces.
 - A download is switched at most twice, and only ends by being activated.
-- Once the time that a blank display counts as has been fixed, it stays until the club activates.
+- A club only starts on, or switches to, an edition of the region that it's in.
+- A move changes nothing else about the club. The other rules here hold through any moves, so none
+  takes its forecast back, gives it a third switch or deletes its download.
+- Once the time that a blank display counts as has been fixed, it stays until the club activates, or
+  switches from one region's edition to another's.
 - Each start or switch is saved with a record of that choice. A record is never edited, and is only
   deleted once the club's thousandth record after it has been saved.
-- A new edition is newer than all before it, even deleted ones, and isn't from the future. The
-  newest is never deleted, and no edition's name is ever given to other pieces.
+- A new edition is newer than all before it in its region, even deleted ones, and isn't from the
+  future. A region's newest is never deleted, and no edition's name is ever given to other pieces.
 - A piece is stored under its SHA-256, and its bytes never change.
 - While a club is committed to an edition, that edition and all its pieces are stored, at the sizes
   that it lists.
@@ -149,8 +187,10 @@ Most of these are also checked as each change is saved. They're about changes, s
 through a data folder to check what was there already.
 
 Of PLAN:
-- The planner is offered the eight newest editions and the club's download, as they're stored, and
-  compares just those that the club may download.
+- The planner is offered the eight newest editions of the club's region, and its download if that's
+  from there, as they're stored. It compares just those that the club may download.
+- A club with another region's download leaves it for a candidate, unless it has no switch left or
+  no candidate. Then it's offered just that download, which counts as the newest below.
 - Each option's missing bytes are those of the pieces that the club doesn't hold, counted once each.
   Its times follow from those, the pieces that it shares with the newest edition, and the speed. The
   scores and the window follow from the times, as described above.
@@ -161,24 +201,30 @@ Of PLAN:
 - A tie goes to the current download, and otherwise to the newer edition. The word for the choice is
   the one in the table above.
 - The planner's choice is the one that the club is committed to, and that the reply names. It's
-  recorded with its figures, unless it's a `finish` with no new edition since the last record.
-- A club is never told `current` while a newer edition is stored.
+  recorded with its figures, unless it's a `finish` with the same region and newest edition as the
+  last record.
+- A club is never told `current` while its region has an edition that's later than its display.
 - A blank club's first PLAN that names an edition fixes its display's time, at a day before the
-  oldest edition on offer.
+  oldest edition on offer. A PLAN that leaves another region's download does that afresh.
 - Sent again straight away at the same speed, it names the same edition and uses up no switch. That
   a sweep or a restart in between makes no difference is only tested.
 
 Of the other requests:
-- PUT and PUBLISH are only carried out for a connection that gave an operator's token. PLAN, GOT,
-  LOST and ACTIVATE only change the club whose token was given, with the speed, piece or edition
-  that it named. GOT and LOST change no other piece, and GOT commits the club to nothing.
+- PUT, PUBLISH and ASSIGN are only carried out for a connection that gave an operator's token. PLAN,
+  GOT, LOST and ACTIVATE only change the club whose token was given, with the speed, piece or
+  edition that it named. GOT and LOST change no other piece, and GOT commits the club to nothing.
 - An edition is published under the name that was sent, with the pieces that were sent, in order.
+- PUBLISH changes no club and no other edition. Another region has the same eight newest as before,
+  and its clubs are offered the same editions, so PLAN tells them the same.
+- ASSIGN moves just the club that was named, to the region that was named, and only if that has an
+  edition. Naming its present region changes nothing. Refusing an unknown club is only tested.
 - A write only gets `OK` if its change was accepted, and the store has said that it's on disk.
 - PUBLISH is refused as `exists` just when that very edition is stored, and ACTIVATE as `already`
   just when the club has that edition active.
 - Once its line has been read, every valid PLAN, GOT, ACTIVATE and PUBLISH is accepted. So a club
   that holds every piece of its download can activate it, unless the change can't be saved.
-- A sweep deletes just the editions that aren't among the eight newest and have no club committed.
+- A sweep deletes just the editions that aren't among their region's eight newest and have no club
+  committed.
 
 The proofs take the toolchain's word for the store, the check of a token, and SHA-256. They cover
 the calls that return, so they don't rule out a panic or running out of memory.
@@ -188,6 +234,10 @@ the calls that return, so they don't rule out a panic or running out of memory.
   src/main.tests, a club with its own disk judges the replies, through crashes and sweeps.
 - What WHY prints from a record: its figures (against a plain model, in src/model.tests), its
   reasons and its order.
+- How an edition's or a region's name is spelled (src/editions.tests), and what EDITIONS, CLUBS and
+  REGIONS list (src/main.tests).
+- That a run of publishing and sweeps in one region leaves another's answers and records as they'd
+  have been without it (src/isolation.tests).
 - That sweeps are run (src/main.tests), and delete unused pieces, though not within an hour of their
   upload (src/state.tests).
 - That once publishing stops, a club that follows one choice after another lags no more in total
@@ -198,7 +248,7 @@ the calls that return, so they don't rule out a panic or running out of memory.
 - Reading the settings and each request, the rest of the protocol and its timeouts, races, and that
   each kind of write survives a crash (src/main.tests).
 - That the rules checked on saving do refuse a bad change (src/state.tests).
-- The largest bundle, a hundred clubs at once, and full memory (test/largest.py).
+- The largest bundle, a hundred clubs at once, 500 regions, and full memory (test/largest.py).
 - That neither strangers nor one club can take all the connections (test/crowds.py).
 - That data from earlier releases opens, that its choices keep their figures, and that a blank club
   in it can repeat a PLAN (test/upgrade.py).
@@ -211,6 +261,7 @@ pieces that it holds.
   **operator_commands.stet** or **club_commands.stet**. **connections.stet** limits each club's
   connections.
 - **planner.stet** makes the choice, and **reasons.stet** explains it.
-- **clubs.stet**, **editions.stet** and **pieces.stet** have the types and their rules.
+- **clubs.stet**, **editions.stet**, **pieces.stet** and **regions.stet** have the types and their
+  rules.
 - **state.stet** has the stored tables and the changes to them, and **state_rules.stet** has the
-  rules that every change has to follow.
+  rules that every change has to follow. **state_lemmas.stet** has facts for their proofs.

@@ -94,8 +94,8 @@ with server_on("blank_download"):
     assert ask(CLUB, "PLAN 1") == ["OK 2027-01-03T00:00:00Z finish"]
     assert why(2) == new + old
 
-# This release had one series of editions, and gave these very listings. The bay club shows E0, which
-# is the pieces a and b. It has started E1, which is c and d, and holds c.
+# This release had one series of editions, and gave these very listings. The bay club shows E0,
+# which is the pieces a and b. It has started E1, which is c and d, and holds c.
 with server_on("one_series"):
     E0, E1 = "2027-01-01T00:00:00Z", "2027-01-01T06:00:00Z"
     assert ask(OPERATOR, "CLUBS") == ["OK 1", f"bay active={E0} download={E1} switches=0/2 held=3"]
@@ -108,7 +108,8 @@ with server_on("one_series"):
     old = []
     for started, shown in [(E1, E0), (E0, "none")]:
         old += [
-            f"at 2027-01-09T12:43:33Z: {started} start, because there is no other edition to choose",
+            f"at 2027-01-09T12:43:33Z: {started} start,"
+            " because there is no other edition to choose",
             f"active={shown} download=none switches=0/2 speed=1"
             " window_opens=2:00:00 window_closes=8:00:00",
             f"option {started} missing=7200 ready=2:00:00 newest_ready=2:00:00 lag=0:00:00",
@@ -120,7 +121,7 @@ with server_on("one_series"):
     assert ask(CLUB, f"GOT {hashlib.sha256(b'd' * 3_600).hexdigest()}") == ["OK"]
     assert ask(CLUB, f"ACTIVATE {E1}") == ["OK"]
 
-# The same club is moved, and the server is killed and started again on the data that it has upgraded.
+# The same club is moved, and the server is killed and started again on the upgraded data.
 with server_on("one_series", "moved"):
     piece = hashlib.sha256(b"c" * 3_600).hexdigest()
     assert ask(OPERATOR, f"PUBLISH north/{E1} {piece}") == ["OK"]
