@@ -91,9 +91,10 @@ To repair the bundle that it shows, a club sends LOST for the damaged piece, fet
 checks and saves it, and sends GOT. The piece then counts as held again. This works with or without
 a download in progress, and MANIFEST of the displayed edition lists what's still `needed`. PLAN
 doesn't ask for a repair, and says `current` if nothing is newer. A repair commits the club to
-nothing, so the edition can be deleted once its region has eight newer ones. MANIFEST then gets `ERR
-missing`, as GET may, and GOT gets `ERR unwanted` unless the piece is in the club's download. The
-club should then send PLAN, and move on to a newer edition, which a moved club may have to wait for.
+nothing, so the edition can be deleted once its region has eight newer ones. MANIFEST then gets
+`ERR missing`, as GET may, and GOT gets `ERR unwanted` unless the piece is in the club's download.
+The club should then send PLAN, and move on to a newer edition. A moved club may have to wait for
+its new region to issue one.
 
 A club may have 16 connections, and a further one ends its oldest. When the server has no room for
 another connection, a new caller gets `ERR full` and is disconnected.
