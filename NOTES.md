@@ -1,9 +1,12 @@
 # Notes
 
 ## Open questions about the spec
-- What should `ASSIGN bay main` get while bay is in `main` and `main` has no edition? The ticket
-  says `ERR missing` for a region with no edition, and `OK` for the club's present region. It gets
-  `ERR missing`, since a region exists from its first edition. Nothing changes either way.
+- What should WITHDRAW do with an edition that a club is downloading? The ticket says that it's
+  deleted at once, but SPEC.md and rule 4 say that it's never deleted while a club is committed to
+  it. The rule is kept: WITHDRAW gets `ERR committed`, and nothing changes. So the bad edition stays
+  on offer to other clubs until every such club has activated it or switched, or its region has
+  eight newer ones. Should WITHDRAW take it off offer and let those clubs finish, or should it end
+  their downloads? The second would need a change to SPEC.md, and to rules 3 and 4.
 
 ## Rules that must always hold
 1. A club only activates a bundle when it holds every piece of that one edition. It only counts as
@@ -22,26 +25,32 @@
    already holds.
 6. The operator can read why each choice was made. The figures in WHY are the ones that the choice
    was made by.
-7. What the server has confirmed survives a crash, and only the operator can publish or move a club.
+7. What the server has confirmed survives a crash, and only the operator can publish, withdraw or
+   move a club.
 8. If nothing more is published and its speed holds, a club that shows a forecast and does as it's
    told lags no more in total, rounding apart, than by going straight to its region's newest
    edition, where that's allowed.
 9. A name always means the same thing. A new edition is newer than all before it in its region,
    even deleted ones, and a piece's bytes never change.
 10. No one club can take the connections that the operator and the other clubs need.
-11. A PLAN that's sent again at the same speed, with no PUBLISH in its region, GOT, LOST, ACTIVATE,
-    other PLAN or move in between, names the same edition and uses up no switch, whether or not the
-    club is blank.
+11. A PLAN that's sent again at the same speed, with no PUBLISH or withdrawal in its region, GOT,
+    LOST, ACTIVATE, other PLAN or move in between, names the same edition and uses up no switch,
+    whether or not the club is blank.
 12. A club only starts on, or switches to, an edition of the region that it's in.
 13. Publishing in one region never changes what PLAN tells another region's clubs, or which editions
     another region keeps.
 14. A move leaves the club's display, pieces, switches and commitment as they were.
+15. Once WITHDRAW has got `OK`, no club starts on that edition or switches to it, even after a
+    crash.
+16. WITHDRAW deletes no edition but the one that was named, and never a region's newest.
 
 ## Other rules that a user would notice
 - REGIONS leaves out `main` until it has an edition, as it does any other region.
 - Regions are sorted by their names' bytes, so a hyphen comes before a digit, and a digit before a
   letter.
 - ASSIGN gets `ERR bad` for a region's name that's malformed, whichever club it names.
+- `ASSIGN bay main` gets `ERR missing` while `main` has no edition, even if bay is in `main`.
+- WITHDRAW of a region's newest edition gets `ERR newest`, whether or not a club is downloading it.
 - An edition whose issue time is in the future is refused, since it would make real ones stale.
 - A tie goes to the current download, and otherwise to the newer edition.
 - Options are compared before their lags are rounded, so two with the same `lag` in WHY needn't tie.
@@ -57,10 +66,12 @@
   that no club is committed to. Displaying an edition isn't a commitment to it.
 - A piece that's in no edition is deleted once an hour has passed since it was last uploaded.
 - A repeated `finish` is only recorded for WHY if the club's region, or that region's newest
-  edition, differs from its last record's. Each club's latest 1,000 records are kept.
+  edition, differs from its last record's. A withdrawal changes neither. Each club's latest 1,000
+  records are kept.
 - A choice that was recorded when every window was six hours keeps its verdict, reason and figures.
   WHY shows its window closing six hours after it opened.
-- When memory is full, PUT and PUBLISH get `ERR full`, and clubs can still finish or be moved.
+- When memory is full, PUT and PUBLISH get `ERR full`. Clubs can still finish or be moved, and an
+  edition can still be withdrawn.
 - A token has to be one word of about 1,000 bytes at most, or it can't be used to sign in.
 - A caller has a minute to sign in, and is then disconnected after two hours of silence.
 - The server won't start if a club and an operator have the same token.
