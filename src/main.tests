@@ -112,6 +112,7 @@ test "a club can't act as the operator" {
       each(
         "PUT 1\nx",
         "PUBLISH {at(0)} {hash('a')}",
+        "WITHDRAW {at(0)}",
         "EDITIONS",
         "WHY reef",
         "ASSIGN bay main",
@@ -752,6 +753,9 @@ fn latest_record() -> List<Text> {
   [lines[1]] + lines[3..]
 }
 
+// The editions that the bay club's latest record compares.
+fn latest_options() -> List<Text> { latest_record()[1..].map(line => "{line.words().list()[1]}") }
+
 test "a move survives a power failure, and the club is then served by its region" {
   with_three_regions(() => {
     assign("bay", "north")
@@ -986,6 +990,114 @@ test "an old edition and its pieces stay until the last club that's committed to
     expect send("reef", "GET {hash('b')}") == "ERR missing"
     expect send("reef", "GET {hash('a')} 999") == "OK 1\na"
     expect activate("bay", 0) == "ERR already"
+  })
+}
+
+// ## Withdrawing
+
+fn withdraw(name: Str) -> Text { operator("WITHDRAW {name}") }
+
+test "a withdrawn edition is gone for good, and the club goes straight to the correction" {
+  with_club_showing(() => {
+    publish_as(issue(1), "c")
+    publish_as(issue(2), "cde")
+    expect withdraw(issue(1)) == "OK"
+    expect listed_editions() == [issue(0), issue(2)]
+    expect send("bay", "MANIFEST {issue(1)}") == "ERR missing"
+    expect plan("bay") == "OK {issue(2)} start"
+    expect latest_record()[1..]
+      == ["option {issue(2)} missing=10800 ready=3:00:00 newest_ready=3:00:00 lag=0:00:00"]
+
+    restart()
+    expect withdraw(issue(1)) == "ERR missing"
+    expect try_publishing(issue(1), "c") == "ERR stale"
+    expect listed_editions() == [issue(0), issue(2)]
+  })
+}
+
+test "only an operator withdraws, just the edition that's named, and never a region's newest" {
+  with_server(() => {
+    for name in [issue(0), issue(1), north(0), north(1)] { publish_as(name, "a") }
+    expect withdraw(north(0)) == "OK"
+    expect withdraw(north(1)) == "ERR newest"
+    expect withdraw(east(0)) == "ERR missing"
+    expect listed_editions() == [issue(0), issue(1), north(1)]
+
+    arguments = each("main/{issue(0)}", "", "2027-01-01", "{issue(0)} {issue(1)}")
+    expect send_last("operator", "WITHDRAW {arguments}") == "ERR bad"
+    expect send_last("bay", "WITHDRAW {issue(0)}") == "ERR bad"
+    reconnect("operator")
+    expect listed_editions() == [issue(0), issue(1), north(1)]
+  })
+}
+
+test "a club that shows a withdrawn edition keeps its display, its pieces and its records" {
+  with_club_showing(() => {
+    publish_as(issue(1), "ac")
+    records = operator("WHY bay")
+    expect withdraw(issue(0)) == "OK"
+    expect operator("CLUBS") == "OK 1\nbay active={issue(0)} download=none switches=0/2 held=2"
+    expect operator("WHY bay") == records and records.contains("{issue(0)} start, because")
+    expect report("GOT", 'b') == "ERR unwanted"
+    expect plan("bay") == "OK {issue(1)} start"
+    expect why("bay 1").contains(" missing=3600 ")
+  })
+}
+
+test "passing over a withdrawn edition is a switch, and not a skip" {
+  with_server(() => {
+    publish_as(issue(0), "abc")
+    expect plan("bay") == "OK {issue(0)} start"
+    publish_as(issue(1), "d")
+    publish_as(issue(2), "e")
+    expect withdraw(issue(1)) == "OK"
+    expect plan("bay") == "OK {issue(2)} switch"
+    expect latest_options() == [issue(0), issue(2)]
+    expect latest_figures().1 == "14:00:00 0:00:00"
+  })
+}
+
+test "a region's eight newest are counted among the editions that are left" {
+  with_server(() => {
+    publish_as(issue(0), "a")
+    for number in 1..=8 { publish_as(issue(number), "abcd") }
+    expect withdraw(issue(4)) == "OK"
+    expect plan("bay") == "OK {issue(0)} start"
+    expect latest_options() == [0, 1, 2, 3, 5, 6, 7, 8].map(number => issue(number))
+    expect latest_figures().1 == "24:00:00{" 36:00:00".repeat(7)}"
+  })
+}
+
+test "a withdrawn edition's pieces are swept after their hour, unless another edition has them" {
+  with_server(() => {
+    publish(0, "ab")
+    publish(1, "ac")
+    expect withdraw(at(0)) == "OK"
+    wait(55m, jumps: 5)
+    expect send("bay", "GET {hash('b')} 999") == "OK 1\nb"
+    wait(10m, jumps: 5)
+    expect send("bay", "GET {hash('b')}") == "ERR missing"
+    expect send("bay", "GET {hash('a')} 999") == "OK 1\na"
+  })
+}
+
+test "an edition can't be withdrawn until the last club that's committed to it lets go" {
+  with_server(() => {
+    publish_as(issue(0), "a")
+    for club in ["bay", "reef"] { expect plan(club) == "OK {issue(0)} start" }
+    expect withdraw(issue(0)) == "ERR newest"
+    publish_as(issue(1), "bcd")
+    expect withdraw(issue(0)) == "ERR committed"
+    expect plan("bay") == "OK {issue(0)} finish"
+    fetch_and_activate(issue(0), "a")
+
+    // A club that has been moved is still committed, until it's told to switch.
+    publish_as(north(0), "b")
+    assign("reef", "north")
+    expect withdraw(issue(0)) == "ERR committed"
+    expect listed_editions() == [issue(0), issue(1), north(0)]
+    expect plan("reef") == "OK {north(0)} switch"
+    expect withdraw(issue(0)) == "OK"
   })
 }
 

@@ -15,6 +15,7 @@ const usual_decision_count = 10
 type Command =
   | put(PieceSize)
   | publish(EditionId, List<Hash>)
+  | withdraw(EditionId)
   | assign(club: Text, region: Region)
   | editions
   | clubs
@@ -26,6 +27,7 @@ fn parse(words: [Str]) -> Command? {
     ["PUT", size] => :put(try PieceSize.of(try size.parse_digits(10)))
     ["PUBLISH", name, _, ..] =>
       :publish(try editions.parse_name(name), try parse_hashes(words[2..]))
+    ["WITHDRAW", name] => :withdraw(try editions.parse_name(name))
     ["ASSIGN", club, region] => :assign(try club.percent_decode(), try Region.of(region))
     ["EDITIONS"] => :editions
     ["CLUBS"] => :clubs
@@ -90,6 +92,10 @@ pub fn respond(edit connection: listener.Connection, known_clubs: config.Tokens,
     }
     :publish(id, hashes) => {
       change((state, now) => state.publish(id, hashes, now))
+      "OK"
+    }
+    :withdraw(id) => {
+      change((state, _) => state.withdraw(id), even_when_full: true)
       "OK"
     }
     :assign(club, region) => {

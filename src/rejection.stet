@@ -8,6 +8,8 @@ pub type Rejection =
   | taken       // An edition with that name has been published, with other pieces.
   | stale       // A newer edition has been published in that region.
   | future      // The edition's issue time hasn't come yet.
+  | newest      // It's its region's newest edition, which can't be withdrawn.
+  | committed   // A club is downloading that edition, so it can't be withdrawn yet.
   | range       // The offset is past the end of the piece.
   | empty       // Nothing has been published in the club's region yet.
   | unwanted    // The club isn't downloading that edition, or can't report that piece with GOT.

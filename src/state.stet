@@ -557,6 +557,15 @@ pub fn State.committed_clubs(self, id: EditionId) -> Int { @clubs.count_by(it =>
 
 fn State.is_in_an_edition(self, hash: Hash) -> Bool { @editions.count_by(it => it.piece, hash) > 0 }
 
+pub fn State.withdraw(edit self, id: EditionId) {
+  if not @editions.has(id) { fail Rejection.missing }
+
+  // The later edition is also what makes this name stale, if it's published again.
+  if not @has_edition_after(id) { fail Rejection.newest }
+  if @committed_clubs(id) > 0 { fail Rejection.committed }
+  @editions.remove(id)
+}
+
 pub fn State.sweep(edit self, now: Moment) {
   claim every id: EditionId {
     (@editions.row(id) is not none)
