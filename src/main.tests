@@ -997,10 +997,17 @@ test "an old edition and its pieces stay until the last club that's committed to
 
 fn withdraw(name: Str) -> Text { operator("WITHDRAW {name}") }
 
-test "a withdrawn edition is gone for good, and the club goes straight to the correction" {
+// Edition 1 is a bad one, which the bay club would be told to start, and edition 2 corrects it.
+fn with_bad_edition(scenario: fn()) {
   with_club_showing(() => {
     publish_as(issue(1), "c")
     publish_as(issue(2), "cde")
+    scenario()
+  })
+}
+
+test "a withdrawn edition is gone for good, and the club goes straight to the correction" {
+  with_bad_edition(() => {
     expect withdraw(issue(1)) == "OK"
     expect listed_editions() == [issue(0), issue(2)]
     expect send("bay", "MANIFEST {issue(1)}") == "ERR missing"
@@ -1341,6 +1348,34 @@ test "whatever fails, an edition is published whole or not at all, and a retry s
     expect retry == "ERR exists" or (retry == "OK" and reply != "OK")
     expect ask_afresh("bay", "MANIFEST {at(1)}")
       == "OK 2\n{hash('b')} 1000 needed\n{hash('a')} 1000 needed"
+  })
+}
+
+test "a withdrawal that races with a PLAN either comes first or is refused" {
+  with_bad_edition(() => {
+    outcome = simulate(only: [], () => tasks.all(() => withdraw(issue(1)), () => plan("bay")))
+    if outcome.0 == "OK" {
+      expect outcome.1 == "OK {issue(2)} start" and listed_editions() == [issue(0), issue(2)]
+    } else {
+      expect outcome == ("ERR committed", "OK {issue(1)} start")
+      fetch_and_activate(issue(1), "c")
+    }
+  })
+}
+
+test "whatever fails, no club starts on an edition once it's said to be withdrawn, or missing" {
+  set_time_limit(120s)
+  with_bad_edition(() => {
+    expect send("operator-again", "OPERATOR {token_of("operator")}") == "OK"
+    request = "WITHDRAW {issue(1)}"
+    replies = simulate(() => tasks.map(["operator", "operator-again"], name => send(name, request)))
+    expect replies.count(reply => reply == "OK") <= 1
+
+    is_said_to_be_gone = replies.has("OK") or replies.has("ERR missing")
+    retry = ask_afresh("operator", request)
+    expect retry == "ERR missing" or (retry == "OK" and not is_said_to_be_gone)
+    expect ask_afresh("bay", "PLAN 1") == "OK {issue(2)} start"
+    expect ask_afresh("operator", "EDITIONS").starts_with("OK 2\n{issue(0)} ")
   })
 }
 

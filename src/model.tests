@@ -29,10 +29,12 @@ table Coast | region: Region {
 
 type Name = bay | reef
 type Gap = Int where 1 <= it <= 12  // In hours.
+type Age = Int where 0 <= it <= 9   // How many editions its region has published since.
 
 type Step =
   | publish(Coast, Gap, Part, Part, Part)
   | publish_many(Coast, Part)  // Enough to take every earlier edition off offer.
+  | withdraw(Coast, Age)
   | assign(Name, Coast)
   | plan(Name, Link)
   | got(Name, Part)
@@ -56,6 +58,7 @@ data Member {
 data Model {
   now: Int = 0,
   editions: Map<EditionId, List<Part>> = Map(),
+  published: List<EditionId> = [],  // This keeps those that have been deleted.
   members: Map<Name, Member> = Map(),
 }
 
@@ -216,6 +219,20 @@ fn take_plan(edit state: State, edit model: Model, name: Name, speed: Int) {
   model.members[name] = member
 }
 
+fn take_withdrawal(edit state: State, edit model: Model, id: EditionId) {
+  if not model.editions.has(id) {
+    expect state.withdraw(id) fails :missing
+  } else if model.series(id.region).last() == id {
+    expect state.withdraw(id) fails :newest
+  } else if model.members.any((_, member) => member.target == id) {
+    expect state.withdraw(id) fails :committed
+  } else {
+    state.withdraw(id)
+    model.editions.retain((other, _) => other != id)
+    expect state.publish(id, [hashes[0]], Moment.from_seconds(model.now)) fails :stale
+  }
+}
+
 fn take_step(edit state: State, edit model: Model, step: Step) {
   now = Moment.from_seconds(model.now)
   match step {
@@ -224,11 +241,17 @@ fn take_step(edit state: State, edit model: Model, step: Step) {
       id = EditionId { region: coast.region, issued }
       model.now = max(model.now, issued)
       model.editions[id] = [a, b, c]
+      model.published.push(id)
       sent_at = Moment.from_seconds(model.now)
       state.publish(id, [a, b, c].map(part => state.put_piece(contents(part), sent_at)), sent_at)
     }
     :publish_many(coast, part) => for _ in 0..8 {
       take_step(edit state, edit model, :publish(coast, 1, part, :wind, :wind))
+    }
+    :withdraw(coast, age) => {
+      newest_first = model.published.filter(id => id.region == coast.region).reversed()
+      id = newest_first.get(age) else EditionId { region: coast.region, issued: 0 }
+      take_withdrawal(edit state, edit model, id)
     }
     :assign(name, coast) => {
       exists = model.series(coast.region).size > 0
@@ -310,6 +333,7 @@ test "the server agrees with the model when only main is used" (steps: List<Step
   expect_agreement(steps.map(step => match step {
     :publish(_, gap, a, b, c) => :publish(:main, gap, a, b, c)
     :publish_many(_, part) => :publish_many(:main, part)
+    :withdraw(_, age) => :withdraw(:main, age)
     else => step
   }))
 }
@@ -322,6 +346,20 @@ test "the server agrees with the model when a club is moved often" (
   var steps = Coast.all.map(coast => Step.publish(coast, 1, :wind, :swell, :tide))
   for (first, second, coast, link) in rounds {
     steps.append([first, second, :assign(:bay, coast), :plan(:bay, link)])
+  }
+
+  expect_agreement(steps)
+}
+
+// Few drawn runs withdraw from a long series that clubs are downloading, so here each round does.
+test "the server agrees with the model when editions are withdrawn often" (
+  rounds: [(Step, Gap, Part, Age, Name, Link); 8],
+) {
+  set_time_limit(120s)
+  var steps: List<Step> = [:publish_many(:main, :swell)]
+  for (other, gap, part, age, name, link) in rounds {
+    steps.append([:publish(:main, gap, part, :wind, :tide), other])
+    steps.append([:withdraw(:main, age), :plan(name, link)])
   }
 
   expect_agreement(steps)
