@@ -64,11 +64,25 @@ fn current_lag(state: State, newest: IssueTime) -> Int {
   newest - (state.club("bay").active?.issued else panic("nothing is displayed"))
 }
 
+// What goes on while the club catches up. If `is_withdrawing`, an edition goes before each step.
+data Conditions { asks_often: Bool, is_withdrawing: Bool }
+
+fn withdraw_latest_allowed(edit state: State) {
+  for id in state.series(state.club("bay").region).reversed() {
+    state.withdraw(id) catch :newest | :committed { continue }
+    return
+  }
+}
+
 // The display's lag, added up over each second until the club is up to date.
-fn lag_as_told(edit state: State, newest: IssueTime, link: Link, asks_often: Bool) -> Int {
+fn lag_as_told(edit state: State, newest: IssueTime, link: Link, conditions: Conditions) -> Int {
   var total = 0
   while current_lag(state, newest) > 0 {
-    if asks_often or state.club("bay").download is none { _ = state.plan("bay", link.speed, now) }
+    if conditions.is_withdrawing { withdraw_latest_allowed(edit state) }
+    if conditions.asks_often or state.club("bay").download is none {
+      _ = state.plan("bay", link.speed, now)
+    }
+
     lag = current_lag(state, newest)
     total += lag * (advance(edit state) / link.speed)
   }
@@ -81,7 +95,7 @@ fn expect_no_worse_than_straight(
   take state: State,
   newest: IssueTime,
   link: Link,
-  asks_often: Bool,
+  conditions: Conditions,
 ) {
   goal = EditionId { region: state.club("bay").region, issued: newest }
 
@@ -93,10 +107,10 @@ fn expect_no_worse_than_straight(
   seconds_to_newest = needed(state, goal).sum(part => part.size) / link.speed
   lag_going_straight = current_lag(state, newest) * seconds_to_newest
   _ = state.plan("bay", link.speed, now)
-  expect lag_as_told(edit state, newest, link, asks_often) <= lag_going_straight
+  expect lag_as_told(edit state, newest, link, conditions) <= lag_going_straight
 }
 
-fn expect_no_detours(first: Bundle, rounds: [Round], in_north: [Bool], asks_often: Bool) {
+fn expect_no_detours(first: Bundle, rounds: [Round], in_north: [Bool], conditions: Conditions) {
   var state = State(), newest = 0
   for part in Part.all { _ = state.put_piece(contents(part), now) }
   publish(edit state, "main", newest, first)
@@ -114,7 +128,7 @@ fn expect_no_detours(first: Bundle, rounds: [Round], in_north: [Bool], asks_ofte
 
     for _ in 0..round.advances { _ = advance(edit state) }
     for link in Link.all {
-      expect_no_worse_than_straight(copy state, newest, link, asks_often)
+      expect_no_worse_than_straight(copy state, newest, link, conditions)
     }
   }
 }
@@ -125,7 +139,7 @@ test "a club that follows the advice lags no more than by going straight to the 
   asks_often: Bool,
 ) {
   set_time_limit(120s)
-  expect_no_detours(first, rounds, [false; 10], asks_often)
+  expect_no_detours(first, rounds, [false; 10], Conditions { asks_often, is_withdrawing: false })
 }
 
 test "nor does a club that's moved between regions" (
@@ -135,5 +149,14 @@ test "nor does a club that's moved between regions" (
   asks_often: Bool,
 ) {
   set_time_limit(120s)
-  expect_no_detours(first, rounds, in_north, asks_often)
+  expect_no_detours(first, rounds, in_north, Conditions { asks_often, is_withdrawing: false })
+}
+
+test "nor does a club whose options are withdrawn as it goes" (
+  first: Bundle,
+  rounds: [Round; 10],
+  asks_often: Bool,
+) {
+  set_time_limit(120s)
+  expect_no_detours(first, rounds, [false; 10], Conditions { asks_often, is_withdrawing: true })
 }

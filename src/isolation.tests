@@ -1,5 +1,6 @@
 // What happens in one region mustn't reach another's clubs. Two servers take the same requests,
-// except that one of them also has editions published in main. This knows nothing of the planner.
+// except that one of them also has editions published and withdrawn in main. This knows nothing of
+// the planner.
 import ./editions { EditionId }
 import ./pieces { Hash }
 import ./regions { Region }
@@ -20,7 +21,7 @@ type Progress = nothing | fetch(Part) | finish | move(Coast)
 data Batch { count: Count, gap: Gap, parts: (Part, Part) }
 
 // Editions are published and swept, and then the club asks, and may get some way with the answer.
-data Round { coast: Coast, there: Batch, in_main: Batch, progress: Progress }
+data Round { coast: Coast, there: Batch, in_main: Batch, withdraws: Bool, progress: Progress }
 
 const now = Moment.from_seconds(1_800_000_000)
 
@@ -37,6 +38,12 @@ fn publish(edit state: State, region: Region, batch: Batch) {
     issued = (state.newest_in(region)?.issued else 0) + batch.gap * 3_600
     wanted = [hashes[Int(batch.parts.0)], hashes[Int(batch.parts.1)]]
     state.publish(EditionId { region, issued }, wanted, now)
+  }
+}
+
+fn withdraw_all_from_main(edit state: State) {
+  for id in state.series("main") {
+    state.withdraw(id) catch :newest | :committed {}
   }
 }
 
@@ -78,6 +85,7 @@ test "publishing in main changes nothing for a club that has left it, or for ano
     publish(edit quiet, region_of(round.coast), round.there)
     publish(edit busy, region_of(round.coast), round.there)
     publish(edit busy, "main", round.in_main)
+    if round.withdraws { withdraw_all_from_main(edit busy) }
     quiet.sweep(now)
     busy.sweep(now)
     for coast in Coast.all {
@@ -91,6 +99,7 @@ test "publishing in main changes nothing for a club that has left it, or for ano
     // Nor does it change the answer to a retry, which uses no switch.
     download = busy.club("bay").download
     publish(edit busy, "main", round.in_main)
+    if round.withdraws { withdraw_all_from_main(edit busy) }
     expect busy.plan("bay", 1, now)?.edition == answer?.edition
     expect busy.club("bay").download == download
 

@@ -19,8 +19,15 @@ type Gap = Int where 1 <= it <= 12    // In hours.
 type Count = Int where 0 <= it <= 10  // The most take every earlier edition off offer.
 type Progress = nothing | fetch(Part) | lose(Part) | finish
 
-// The first `count` of these editions are published, and then the club asks, and asks again.
-data Round { editions: [(Gap, Part, Part); 10], count: Count, speed: Speed, progress: Progress }
+// The first `count` of these editions are published, and the one at a position in the series may be
+// withdrawn. Then the club asks, and asks again.
+data Round {
+  editions: [(Gap, Part, Part); 10],
+  count: Count,
+  withdrawn: Count?,
+  speed: Speed,
+  progress: Progress,
+}
 
 const now = Moment.from_seconds(1_800_000_000)
 
@@ -52,6 +59,10 @@ test "a PLAN that's sent again names the same edition and uses up no switch, eve
     for (gap, a, b) in round.editions[..round.count] {
       newest += gap * 3_600
       state.publish(in_main(newest), [hashes[Int(a)], hashes[Int(b)]], now)
+    }
+
+    if round.withdrawn is some(at) and state.series("main").get(at) is some(id) {
+      state.withdraw(id) catch :newest | :committed {}
     }
 
     answer = state.plan("bay", round.speed, now)?.edition
