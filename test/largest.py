@@ -153,17 +153,34 @@ def move_during_largest_bundle():
     operator.ask("ASSIGN club0 main")
 
 
+def withdraw_largest_bundles():
+    operator, region = Caller("operator"), LONGEST_NAMES[0]
+    for hour in range(9, 16):
+        operator.ask(f"WITHDRAW {region}/{edition(hour)}")
+
+
+def find_largest_bundles_withdrawn():
+    region = LONGEST_NAMES[0]
+    names = [row[0] for row in Caller("operator").listing("EDITIONS")]
+    assert [name for name in names if name.startswith(region)] == [f"{region}/{edition(16)}"]
+
+
 def finish_when_full():
     operator = Caller("operator")
     names = [operator.put(largest_piece(i)) for i in range(10)]
     operator.publish(0, names)
     operator.ask(f"PUBLISH north/{edition(0)} {' '.join(names)}")
+    for hour in range(2):
+        operator.ask(f"PUBLISH east/{edition(hour)} {' '.join(names * (MAX_PIECES // 10))}")
     for number in range(10, MAX_PIECES):
         operator.socket.sendall(f"PUT {MAX_PIECE_SIZE}\n".encode() + largest_piece(number))
         reply = operator.replies.readline()
         if not reply.startswith(b"OK"):
             break
     assert reply == b"ERR full\n"
+
+    operator.ask(f"WITHDRAW east/{edition(0)}")
+    assert f"east/{edition(0)}" not in [row[0] for row in operator.listing("EDITIONS")]
 
     for number in range(20):
         club = Caller(f"club{number}")
@@ -193,6 +210,11 @@ try:
     timed(move_during_largest_bundle)
     timed(serve_many_clubs)
     timed(serve_many_regions)
+    timed(withdraw_largest_bundles)
+    server.kill()
+    server.wait()
+    server = timed(start_server)
+    timed(find_largest_bundles_withdrawn)
     server.terminate()
     assert server.wait(timeout=30) == 0
 
