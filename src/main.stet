@@ -19,11 +19,15 @@ claim never uses operator_commands.respond except [talk.handle_connection]
 claim never uses club_commands.respond except [talk.handle_connection]
 claim never uses State.put_piece except [operator_commands.respond]
 claim never uses State.publish except [operator_commands.respond]
+claim never uses State.withdraw except [operator_commands.respond]
 claim never uses State.assign except [operator_commands.respond]
 claim never uses State.plan except [club_commands.respond]
 claim never uses State.gain_piece except [club_commands.respond]
 claim never uses State.lose_piece except [club_commands.respond]
 claim never uses State.activate except [club_commands.respond]
+
+// No request sets off a sweep, so WITHDRAW is the only one that deletes an edition.
+claim never uses State.sweep except [sweep_regularly]
 
 data Options is cli.Cli {
   listen: net.Address,  // where clubs and operators connect

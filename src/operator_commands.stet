@@ -45,11 +45,17 @@ fn parse_hashes(words: [Str]) -> List<Hash>? {
   hashes
 }
 
-spec fn is_write(words: [Str]) -> Bool { words is ["PUT" | "PUBLISH" | "ASSIGN", ..] }
+spec fn is_write(words: [Str]) -> Bool { words is ["PUT" | "PUBLISH" | "WITHDRAW" | "ASSIGN", ..] }
 
 spec fn is_upload(words: [Str]) -> Bool { words is ["PUT", ..] }
 
 spec fn is_move(words: [Str]) -> Bool { words is ["ASSIGN", ..] }
+
+spec fn is_withdrawal(words: [Str]) -> Bool { words is ["WITHDRAW", ..] }
+
+spec fn asks_to_withdraw(words: [Str], id: EditionId) -> Bool {
+  words is ["WITHDRAW", name] and name == editions.name(id)
+}
 
 spec fn asks_to_assign(words: [Str], club: Str, region: Region) -> Bool {
   words is ["ASSIGN", spelled, named] and spelled.percent_decode() == club and named == region
@@ -74,6 +80,8 @@ pub fn respond(edit connection: listener.Connection, known_clubs: config.Tokens,
       State.put_piece returned _
     } else if is_move(words) {
       State.assign returned _
+    } else if is_withdrawal(words) {
+      State.withdraw returned _
     } else if is_write(words) {
       State.publish returned _
     }
@@ -81,6 +89,9 @@ pub fn respond(edit connection: listener.Connection, known_clubs: config.Tokens,
 
   // An edition is published under the name that was given, with those pieces in that order.
   claim before State.publish(_, id, hashes, _) { asks_to_publish(words, id, hashes) }
+
+  // Only the edition that was named is withdrawn.
+  claim before State.withdraw(_, id) { asks_to_withdraw(words, id) }
 
   // Only the club that was named is moved, and to the region that was named.
   claim before State.assign(_, club, region) { asks_to_assign(words, club, region) }

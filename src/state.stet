@@ -558,6 +558,23 @@ pub fn State.committed_clubs(self, id: EditionId) -> Int { @clubs.count_by(it =>
 fn State.is_in_an_edition(self, hash: Hash) -> Bool { @editions.count_by(it => it.piece, hash) > 0 }
 
 pub fn State.withdraw(edit self, id: EditionId) {
+  spec was_stored = (old @editions).row(id) is not none
+  spec was_newest = (old self).newest_in(id.region) == id
+  spec was_wanted = any name: Text { (old self).club(name).download?.edition == id }
+
+  // Any stored edition is accepted, unless it's its region's newest or a club is downloading it.
+  claim succeeds == (was_stored and not was_newest and not was_wanted)
+  claim (fails :missing) == not was_stored
+  claim (fails :newest) == was_newest
+  claim if succeeds { @is_gone(id) }
+
+  // No other edition is touched, and nor is any piece, club or record.
+  claim if fails { identical(self, old self) }
+  claim identical(self, State { ..old self, editions: @editions })
+  claim every other: EditionId {
+    other == id or @editions.row(other) == (old @editions).row(other)
+  }
+
   if not @editions.has(id) { fail Rejection.missing }
 
   // The later edition is also what makes this name stale, if it's published again.

@@ -125,6 +125,7 @@ pub State is saved_state.Stored {
     if not tx.skips_proof {
       proved require names_new_pieces_by_hash(before, after)
       proved require reuses_no_name(before, after)
+      proved require shuns_gone_editions(before, after)
       proved require if before.can_serve_downloads() { after.can_serve_downloads() }
     }
   }
@@ -146,6 +147,22 @@ spec fn reuses_no_name(before: State, after: State) -> Bool {
         and (after.editions.row(id) is none or after.editions.row(id) == before.editions.row(id))
     }
   }
+}
+
+// An edition that's gone stays so, and no club starts on it or switches to it.
+spec fn shuns_gone_editions(before: State, after: State) -> Bool {
+  every id: EditionId {
+    if before.is_gone(id) {
+      after.is_gone(id) and every name: Text {
+        after.club(name).download?.edition != id or before.club(name).download?.edition == id
+      }
+    }
+  }
+}
+
+// Whether it isn't stored, and its region has gone past it.
+spec fn State.is_gone(self, id: EditionId) -> Bool {
+  @editions.row(id) is none and @has_reached(id)
 }
 
 spec fn State.has_reached(self, id: EditionId) -> Bool {

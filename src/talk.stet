@@ -36,7 +36,7 @@ pub data Accounts { operators: config.Tokens, clubs: config.Tokens }
 type Caller = operator | club(name: Text)
 
 pub fn handle_connection(edit connection: listener.Connection, accounts: Accounts) {
-  // Only a connection that gave an operator's token can upload, publish or move a club.
+  // Only a connection that gave an operator's token can upload, publish, withdraw or move a club.
   claim before operator_commands.respond(_, _, _) {
     any auth_throttle.verify_token_text(_, _, tokens) returned :valid(_) {
       identical(tokens, accounts.operators)
