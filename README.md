@@ -32,7 +32,7 @@ edition with the region's name in front, and then move its clubs there:
     head -1 <&4
 
 Everything is saved in the data folder, and also held in memory. Allow room for nine editions of
-each region, since one is only deleted once its region has eight newer ones. So six regions with
+each region, since one is only swept once its region has eight newer ones. So six regions with
 20 MB bundles need up to 6 × 9 × 20 MB, or about 1.1 GB. A piece that editions or regions share is
 stored once. The regions share the room, so with less, publishing stops in all of them until you add
 more. Also allow for pieces uploaded in the last hour, and older editions that clubs are still
@@ -45,6 +45,25 @@ Data from before there were regions opens with everything in `main`. An earlier 
 from then on, so take a backup first if you may want to go back.
 
 Nothing is encrypted, so use a tunnel on a network that you don't trust.
+
+## Replacing a bad edition
+Publish the correction first, with a later issue time, and then withdraw the bad edition. Going on
+in the same shell, this replaces the first example's edition:
+
+    fixed=$(printf '3m SW' | sha256sum | cut -c1-64)
+    printf 'PUT 5\n3m SWPUBLISH 2027-01-01T06:10:00Z %s\nWITHDRAW %s\n' $fixed $edition >&3
+    head -3 <&3
+
+Once WITHDRAW gets `OK`, the edition is deleted, no club can start on it or switch to it, and
+publishing its name again gets `ERR stale`. A club that shows it goes on showing it until it
+activates a later one, and keeps its pieces. WHY's records stay as they are, and the edition's
+pieces are left for the sweep. The region's eight newest are counted among those that are left, so
+an older edition that hasn't been swept can come back on offer.
+
+**An edition can't be withdrawn while a club is downloading it.** WITHDRAW then gets
+`ERR committed`, and the edition stays on offer to other clubs too. CLUBS shows which clubs have it
+as their `download`. Send WITHDRAW again once they've activated it or switched, when EDITIONS shows
+`committed=0`.
 
 ## The protocol
 A request is one line of words. The reply is `OK …` or `ERR word` (src/rejection.stet explains each
@@ -62,6 +81,7 @@ percent sign as `%25`.
 | `OPERATOR token` | `OK`. This comes first |
 | `PUT size`, and then that many bytes | `OK hash` |
 | `PUBLISH edition hash…` | `OK`, if the pieces are stored and the edition is its region's newest so far |
+| `WITHDRAW edition` | `OK` once it's deleted, even when memory is full. It's `ERR missing` if it isn't stored, `ERR newest` if it's its region's newest, or else `ERR committed` if a club is downloading it |
 | `ASSIGN club region` | `OK` once the club is there, or `ERR missing` if it isn't in the settings or the region has no edition |
 | `EDITIONS` | A listing of the stored editions, and how many clubs are committed to each. `main` is first, then the other regions by name, each oldest first |
 | `CLUBS` | A listing of what each club shows and is downloading, once it has started or been moved. Outside `main`, a line ends with ` region=north` |
@@ -91,10 +111,10 @@ To repair the bundle that it shows, a club sends LOST for the damaged piece, fet
 checks and saves it, and sends GOT. The piece then counts as held again. This works with or without
 a download in progress, and MANIFEST of the displayed edition lists what's still `needed`. PLAN
 doesn't ask for a repair, and says `current` if nothing is newer. A repair commits the club to
-nothing, so the edition can be deleted once its region has eight newer ones. MANIFEST then gets
-`ERR missing`, as GET may, and GOT gets `ERR unwanted` unless the piece is in the club's download.
-The club should then send PLAN, and move on to a newer edition. A moved club may have to wait for
-its new region to issue one.
+nothing, so the edition can be withdrawn, or swept once its region has eight newer ones. MANIFEST
+then gets `ERR missing`, as GET may, and GOT gets `ERR unwanted` unless the piece is in the club's
+download. The club should then send PLAN, and move on to a newer edition. A moved club may have to
+wait for its new region to issue one.
 
 A club may have 16 connections, and a further one ends its oldest. When the server has no room for
 another connection, a new caller gets `ERR full` and is disconnected.
@@ -102,9 +122,9 @@ another connection, a new caller gets `ERR full` and is disconnected.
 The server closes the connection after `ERR bad`, `denied`, `later` or `down`. After `ERR down` or a
 lost reply, it's safe to send the request again: `ERR already` then means that an ACTIVATE went
 through, and `ERR exists` that a PUBLISH did. If the name was published with other pieces, the reply
-is `ERR taken`. A repeated PLAN names the same edition and uses up no switch, so long as it gives
-the same speed, nothing has been published in its region, and the club hasn't been moved or sent
-another write in between.
+is `ERR taken`. A WITHDRAW that went through gets `ERR missing`. A repeated PLAN names the same
+edition and uses up no switch, so long as it gives the same speed, nothing has been published or
+withdrawn in its region, and the club hasn't been moved or sent another write in between.
 
 ## How it chooses
 The options are the club's current download, and those of its region's eight newest editions that
@@ -180,6 +200,8 @@ Of every change that the server saves, including those that are added later:
   deleted once the club's thousandth record after it has been saved.
 - A new edition is newer than all before it in its region, even deleted ones, and isn't from the
   future. A region's newest is never deleted, and no edition's name is ever given to other pieces.
+- An edition that has been withdrawn or swept never comes back, and no club starts on it or switches
+  to it.
 - A piece is stored under its SHA-256, and its bytes never change.
 - While a club is committed to an edition, that edition and all its pieces are stored, at the sizes
   that it lists.
@@ -211,12 +233,17 @@ Of PLAN:
   a sweep or a restart in between makes no difference is only tested.
 
 Of the other requests:
-- PUT, PUBLISH and ASSIGN are only carried out for a connection that gave an operator's token. PLAN,
-  GOT, LOST and ACTIVATE only change the club whose token was given, with the speed, piece or
-  edition that it named. GOT and LOST change no other piece, and GOT commits the club to nothing.
+- PUT, PUBLISH, WITHDRAW and ASSIGN are only carried out for a connection that gave an operator's
+  token. PLAN, GOT, LOST and ACTIVATE only change the club whose token was given, with the speed,
+  piece or edition that it named. GOT and LOST change no other piece, and GOT commits the club to
+  nothing.
 - An edition is published under the name that was sent, with the pieces that were sent, in order.
 - PUBLISH changes no club and no other edition. Another region has the same eight newest as before,
   and its clubs are offered the same editions, so PLAN tells them the same.
+- WITHDRAW deletes just the edition that was named, and changes no piece, club or record. Once its
+  line has been read, it's accepted for any stored edition that isn't its region's newest and that
+  no club is downloading, unless the change can't be saved. Any other is refused, and nothing
+  changes.
 - ASSIGN moves just the club that was named, to the region that was named, and only if that has an
   edition. Naming its present region changes nothing. Refusing an unknown club is only tested.
 - A write only gets `OK` if its change was accepted, and the store has said that it's on disk.
@@ -237,12 +264,14 @@ the calls that return, so they don't rule out a panic or running out of memory.
   reasons and its order.
 - How an edition's or a region's name is spelled (src/editions.tests), and what EDITIONS, CLUBS and
   REGIONS list (src/main.tests).
-- That a run of publishing and sweeps in one region leaves another's answers and records as they'd
-  have been without it (src/isolation.tests).
+- That a run of publishing, withdrawals and sweeps in one region leaves another's answers and
+  records as they'd have been without it (src/isolation.tests).
+- That WITHDRAW works when memory is full (test/largest.py), and that a withdrawn name is refused
+  with the word `stale` (src/model.tests).
 - That sweeps are run (src/main.tests), and delete unused pieces, though not within an hour of their
   upload (src/state.tests).
 - That once publishing stops, a club that follows one choice after another lags no more in total
-  than by going straight to the newest edition (src/catch_up.tests).
+  than by going straight to the newest edition, even if others are withdrawn (src/catch_up.tests).
 - That a repeated PLAN names the same edition after a sweep (src/retry.tests), or after a crash
   (src/main.tests).
 - That the choices keep a forecast fresh while editions keep coming (src/season.tests).
