@@ -5,7 +5,8 @@ I ran the built server against a separate model of README.md's rules: about 570,
 up to three regions, with withdrawals, moves and 3,000 kills. Every reply, listing and figure in WHY
 agreed. I also tried WITHDRAW in races with PLAN and with itself, strangers, odd names, requests cut
 short, a second server on one folder, a damaged log, README.md's examples, and full memory with
-limits from 64 MB to 1 GB. I found one bug.
+limits from 64 MB to 1 GB. Four servers, three of them full, ran for over an hour after withdrawals.
+Each swept just the unused pieces, and then took uploads. I found one bug.
 
 ### Bug: when memory is full, a club can't finish a bundle of more than 128 pieces
 Input, with `STET_MEMORY=1G` and just one club:
