@@ -134,6 +134,9 @@ straight on to that. It picks the one whose display would be freshest on average
 that all the options share. The window opens at the earliest activation. It closes six hours later,
 or when the last option would have the newest edition, whichever is later.
 
+A club that has never activated a bundle is *blank*. Its display is scored as if it showed a
+forecast from a day before the oldest edition that it was first offered.
+
 Only editions that have been published are compared, and a club is never told to sit idle for one to
 come. The club measures its own speed. That sets the times and lags, but a slower link stretches all
 the options alike, so it only changes the choice through rounding to whole seconds.
@@ -184,20 +187,20 @@ In one more month, half of a 24-hour bundle changed every six hours. The forecas
 with planning, 36 by always finishing and 42 by always switching.
 
 ## What's proved
-Of every change that the server saves, including those that are added later:
+Of every change that the server saves:
 - A club only activates the edition that it's downloading, only if that's newer than its last, and
-  only when it's recorded as holding every piece.
-- That record gains one piece at a time, and only a piece of the club's download or of the stored
-  edition that it shows. A start or a switch leaves it as it was, and an activation leaves just that
-  edition's pieces.
+  only when the server counts every piece as held.
+- A club gains one piece at a time, and only a piece of its download or of the stored edition that
+  it shows. It keeps all its pieces when it starts or switches, and just that edition's when it
+  activates.
 - A download is switched at most twice, and only ends by being activated.
 - A club only starts on, or switches to, an edition of the region that it's in.
 - A move changes nothing else about the club. The other rules here hold through any moves, so none
   takes its forecast back, gives it a third switch or deletes its download.
-- Once the time that a blank display counts as has been fixed, it stays until the club activates, or
-  switches from one region's edition to another's.
-- Each start or switch is saved with a record of that choice. A record is never edited, and is only
-  deleted once the club's thousandth record after it has been saved.
+- A blank display is scored from the same time until the club activates, or switches from one
+  region's edition to another's.
+- Each start or switch is saved with a record for WHY. A record is never edited, and is only deleted
+  once the club has 1,000 later ones.
 - A new edition is newer than all before it in its region, even deleted ones, and isn't from the
   future. A region's newest is never deleted, and no edition's name is ever given to other pieces.
 - An edition that has been withdrawn or swept never comes back, and no club starts on it or switches
@@ -206,14 +209,14 @@ Of every change that the server saves, including those that are added later:
 - While a club is committed to an edition, that edition and all its pieces are stored, at the sizes
   that it lists.
 
-Most of these are also checked as each change is saved. They're about changes, so nothing reads
-through a data folder to check what was there already.
+Most of these are also checked as each change is saved. Data that was already in the folder at
+startup isn't checked against them.
 
 Of PLAN:
-- The planner is offered the eight newest editions of the club's region, and its download if that's
-  from there, as they're stored. It compares just those that the club may download.
+- The options come from the eight newest editions of the club's region, and its download if that's
+  from there. Just those that the club may download are compared.
 - A club with another region's download leaves it for a candidate, unless it has no switch left or
-  no candidate. Then it's offered just that download, which counts as the newest below.
+  no candidate. Then that download is its only option, and is scored as if it were the newest.
 - Each option's missing bytes are those of the pieces that the club doesn't hold, counted once each.
   Its times follow from those, the pieces that it shares with the newest edition, and the speed. The
   scores and the window follow from the times, as described above.
@@ -222,15 +225,15 @@ Of PLAN:
   allowed. This is about one choice, with times rounded up to a second, and supposes that nothing
   more is published. Taking several editions in turn can lag less than the pick.
 - A tie goes to the current download, and otherwise to the newer edition. The word for the choice is
-  the one in the table above.
-- The planner's choice is the one that the club is committed to, and that the reply names. It's
-  recorded with its figures, unless it's a `finish` with the same region and newest edition as the
-  last record.
+  the one in the table under "How it chooses".
+- The club is committed to the edition that was picked, and the reply names it. The choice is
+  recorded with its figures, unless it's a `finish` and the club's region and that region's newest
+  edition are the same as in its last record.
 - A club is never told `current` while its region has an edition that's later than its display.
-- A blank club's first PLAN that names an edition fixes its display's time, at a day before the
-  oldest edition on offer. A PLAN that leaves another region's download does that afresh.
-- Sent again straight away at the same speed, it names the same edition and uses up no switch. That
-  a sweep or a restart in between makes no difference is only tested.
+- A blank display is scored from a day before the oldest edition on offer when PLAN first named one.
+  That time is set afresh when the club leaves another region's download.
+- A PLAN that's sent again straight away at the same speed names the same edition and uses up no
+  switch. That a sweep or a restart in between makes no difference is only tested.
 
 Of the other requests:
 - PUT, PUBLISH, WITHDRAW and ASSIGN are only carried out for a connection that gave an operator's
@@ -240,22 +243,25 @@ Of the other requests:
 - An edition is published under the name that was sent, with the pieces that were sent, in order.
 - PUBLISH changes no club and no other edition. Another region has the same eight newest as before,
   and its clubs are offered the same editions, so PLAN tells them the same.
-- WITHDRAW deletes just the edition that was named, and changes no piece, club or record. Once its
-  line has been read, it's accepted for any stored edition that isn't its region's newest and that
-  no club is downloading, unless the change can't be saved. Any other is refused, and nothing
-  changes.
+- WITHDRAW deletes just the edition that was named, and changes no piece, club or record. It's
+  allowed for any stored edition that isn't its region's newest and that no club is downloading. Any
+  other is refused, and nothing changes.
 - ASSIGN moves just the club that was named, to the region that was named, and only if that has an
   edition. Naming its present region changes nothing. Refusing an unknown club is only tested.
 - A write only gets `OK` if its change was accepted, and the store has said that it's on disk.
 - PUBLISH is refused as `exists` just when that very edition is stored, and ACTIVATE as `already`
   just when the club has that edition active.
-- Once its line has been read, every valid PLAN, GOT, ACTIVATE and PUBLISH is accepted. So a club
-  that holds every piece of its download can activate it, unless the change can't be saved.
+- Every valid PLAN, GOT, ACTIVATE and PUBLISH is allowed. So a club that holds every piece of its
+  download may activate it.
 - A sweep deletes just the editions that aren't among their region's eight newest and have no club
   committed.
 
-The proofs take the toolchain's word for the store, the check of a token, and SHA-256. They cover
-the calls that return, so they don't rule out a panic or running out of memory.
+**It isn't proved that an allowed request goes through.** That its line is understood and its change
+is saved is only tested, and nothing rules out a panic. When memory is full, even a club's valid
+PLAN or GOT can get `ERR full` or lose its connection. So filling the server, from any region, can
+stop a club from finishing its download (see REVIEWS.md).
+
+The proofs take the toolchain's word for the store, the check of a token, and SHA-256.
 
 ## What's only tested
 - That MANIFEST asks for just the pieces that a club lacks, and that GET sends the right bytes. In
@@ -278,7 +284,8 @@ the calls that return, so they don't rule out a panic or running out of memory.
 - Reading the settings and each request, the rest of the protocol and its timeouts, races, and that
   each kind of write survives a crash (src/main.tests).
 - That the rules checked on saving do refuse a bad change (src/state.tests).
-- The largest bundle, a hundred clubs at once, 500 regions, and full memory (test/largest.py).
+- The largest bundle, a hundred clubs at once, 500 regions, and that clubs can finish a ten-piece
+  bundle when memory is full (test/largest.py).
 - That neither strangers nor one club can take all the connections (test/crowds.py).
 - That data from earlier releases opens, that its choices keep their figures, and that a blank club
   in it can repeat a PLAN (test/upgrade.py).
