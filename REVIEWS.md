@@ -48,3 +48,57 @@ README.md or NOTES.md allows each of these. I saw each one, and each could hurt 
 7. **A log that's been cut short opens as older data.** With half of it gone, as from a bad copy,
    the server started with 183 of its 391 editions, and just logged that it had removed a torn line.
    A flipped bit or an empty log stops it with exit code 4.
+
+## 2027-01-09, at 0a7a913
+This one looked where the review above didn't, and its bug and gaps still stand. I found one more
+bug. All of these went as they should:
+- Data written by two earlier releases, with up to 1,500 editions or nine 20 MB bundles, and kills
+  as the new one started on it.
+- 49 kills and shutdowns with 20 clubs busy, 15 of them during a rewrite of the log.
+- README.md's six regions of 20 MB bundles in 2.2 GB, with 120 clubs fetching at once.
+- Eight servers of 64 MB to 2.2 GB, full of small pieces. Each was swept after the hour.
+- A 256 KiB piece fetched at 70 bytes a second and uploaded at 100, a caller that stops sending
+  before it reads, one club flooding the server, and odd names for clubs.
+- A data folder that's reached through a link, or is removed or replaced while in use.
+
+### Bug: after an archive is published, every sweep fails, and holds up all the clubs
+Input, with no `STET_MEMORY` on a 24 GB machine. It all has to arrive between two sweeps, as from a
+script that loads past forecasts into a new server. It took 25 seconds, and every reply was `OK`.
+1. Upload 1,000 different pieces of 2,000 bytes (a 2 MB bundle).
+2. For each of 2,920 editions, six hours apart (two years), upload one new piece in place of one of
+   those, and publish the 1,000.
+3. Publish nine editions of three pieces in `north`, and move a club there. Have it send PLAN, and
+   then GOT and LOST in turn, five times a second.
+
+The right answer is that EDITIONS lists 16 after a minute. NOTES.md says "Each minute, the server
+deletes the editions that aren't among their region's eight newest and that no club is committed
+to", and README.md says to allow room for just nine editions of each region.
+
+Nothing was deleted, in either region: EDITIONS listed all 2,929 four minutes later, and after a
+restart. At each try, the club in `north` waited about 30 seconds for its reply. In a run of just
+steps 1 and 2, all 41 sweeps in 64 minutes failed, and a piece that was in no edition outlived its
+hour. So such a server can only fill up. It logs "a change can write at most 67108864 bytes", with
+no word of the sweep, and uploads still get `OK`. Six regions of 480 editions stopped it too.
+
+It takes less on a smaller server. With `STET_MEMORY=256M` and 1,460 editions, nothing had been
+deleted after four minutes and a restart. The process neared 500 MB at times, and the club had its
+connection reset four times and got `ERR full` twice. On a 64M server that was then filled with
+uploads, 120 editions were enough to stop the sweep for the four minutes that I watched.
+
+With 4G, 1,460 editions were swept. Withdrawing three quarters of the editions, one at a time, got
+the sweep going again on both the 24 GB and the 256M server.
+
+### For the owner to decide
+I saw each of these, and each could hurt a user.
+1. **A club whose machine is wiped is told `current`, and can't find out what to fetch.** If it had
+   activated the newest edition, the reply names none, MANIFEST needs a name, and EDITIONS is for
+   operators. So it stays blank until the next edition, unless the operator tells it the name.
+2. **When the disk is full, clubs can't finish.** With a limit on the size of the server's files
+   standing in for that, 47 of 300 GOTs got `OK`, and the rest `ERR full`. NOTES.md only speaks of
+   memory. Busy clubs can also need more than README.md's "five times over": nine 20 MB editions
+   took up to 1,170 MB while 30 clubs fetched them over loopback.
+3. **Copying a backup over the log of a running server isn't noticed.** PUBLISH went on getting
+   `OK`, and the next start stopped with exit code 4. Replacing the whole folder gives `ERR down`.
+   README.md says to take a backup, but not how to take or restore one.
+4. **WHY of a mistyped club gets `OK 0`,** just like a real club that has never asked. ASSIGN says
+   `ERR missing` for the same name.
