@@ -414,6 +414,25 @@ test "the operator reads each choice and its figures, newest first, after a powe
   })
 }
 
+// Starts the server again with just these clubs in its settings.
+fn restart_with_clubs(names: [Text]) {
+  power_loss()
+  start(["CLUBS={names.map(name => "{name}:{token_of(name)}").join(",")}"])
+  reconnect("operator")
+}
+
+test "WHY tells a mistyped club from one that has never asked, or has left the settings" {
+  with_server(() => {
+    publish(0, "a")
+    expect plan("bay") == "OK {at(0)} start"
+    expect why("bya") == "ERR missing"
+    expect why("reef") == "OK 0"
+
+    restart_with_clubs(["reef"])
+    expect why("bay").starts_with("OK 3\n{at(0)} start, because")
+  })
+}
+
 // Starts a server with just these clubs, and has the first choose at speed 1, the next at 2, and so
 // on. Returns what the operator reads by asking WHY of each name that CLUBS lists.
 fn reasons_of_listed_clubs(names: [Text]) -> List<Text> {
