@@ -433,6 +433,30 @@ test "WHY tells a mistyped club from one that has never asked, or has left the s
   })
 }
 
+type Past = nothing | was_moved | has_asked
+
+test "a command that names a club says when there's no such club, and keeps the connection" {
+  (past, is_in_settings) = (each(Past.all), each(false, true))
+  with_server(() => {
+    for name in [issue(0), north(0)] { publish_as(name, "a") }
+    match past {
+      :nothing => {}
+      :was_moved => assign("bay", "north")
+      :has_asked => _ = plan("bay")
+    }
+
+    restart_with_clubs(if is_in_settings { ["bay", "reef"] } else { ["reef"] })
+    for name in ["bay", "Bay", "ba", "bay%20", "operator"] {
+      is_known = name == "bay" and is_in_settings
+      has_records = name == "bay" and past is :has_asked
+      listing = if has_records { "OK 3" } else if is_known { "OK 0" } else { "ERR missing" }
+      for count in ["", " 1"] { expect why(name + count).lines()[0] == listing }
+      expect why("{name} 0") == if has_records { "OK 0" } else { listing }
+      expect operator("ASSIGN {name} north") == if is_known { "OK" } else { "ERR missing" }
+    }
+  })
+}
+
 // Starts a server with just these clubs, and has the first choose at speed 1, the next at 2, and so
 // on. Returns what the operator reads by asking WHY of each name that CLUBS lists.
 fn reasons_of_listed_clubs(names: [Text]) -> List<Text> {
