@@ -86,7 +86,7 @@ percent sign as `%25`.
 | `EDITIONS` | A listing of the stored editions, and how many clubs are committed to each. `main` is first, then the other regions by name, each oldest first |
 | `CLUBS` | A listing of what each club shows and is downloading, once it has started or been moved. Outside `main`, a line ends with ` region=north` |
 | `REGIONS` | A listing of `north newest=edition clubs=3 behind=1`, in the order of EDITIONS. It counts the region's clubs that CLUBS lists, and those of them that don't show that very edition |
-| `WHY club [count]` | A listing that explains the club's latest choices, newest first (10 by default) |
+| `WHY club [count]` | A listing that explains the club's latest choices, newest first (10 by default). It's `ERR missing` if the club isn't in the settings and has no records |
 
 | A club sends | And gets |
 |-|-|

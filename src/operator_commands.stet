@@ -121,7 +121,9 @@ pub fn respond(edit connection: listener.Connection, known_clubs: config.Tokens,
     :clubs => list_clubs(database.state())
     :regions => list_regions(database.state())
     :why(club, count) => {
-      decisions = database.state().latest_decisions(club, count)
+      saved = database.state()
+      if not known_clubs.has(club) and not saved.has_decisions(club) { fail Rejection.missing }
+      decisions = saved.latest_decisions(club, count)
       reply.listing(decisions.flat_map(decision => reasons.explain(decision)))
     }
   }

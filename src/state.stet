@@ -546,6 +546,8 @@ fn State.record(edit self, name: Str, decision: Decision) {
   prove @decisions.row((name, number)) == decision and @is_latest_record(name, number)
 }
 
+pub fn State.has_decisions(self, name: Str) -> Bool { @latest_record(name) is not none }
+
 // Newest first.
 pub fn State.latest_decisions(self, name: Str, count: Size) -> List<Decision> {
   @decisions.all().under(name).reversed().limit(count).values()
