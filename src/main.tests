@@ -723,6 +723,26 @@ test "a displayed edition can still be deleted, and then can't be repaired" {
   })
 }
 
+test "a club whose machine was wiped learns from STATUS what to fetch" {
+  with_club_showing(() => {
+    expect send("reef", "STATUS") == "OK active=none download=none switches=0/2"
+    expect send("operator", "CLUBS").starts_with("OK 1\nbay ")
+
+    reconnect("bay")
+    expect plan("bay") == "OK current"
+    expect send("bay", "STATUS") == "OK active={issue(0)} download=none switches=0/2"
+    for letter in "ab".chars { expect report("LOST", letter) == "OK" }
+    expect send("bay", "MANIFEST {issue(0)}").count(" needed") == 2
+    for letter in "ab".chars { expect report("GOT", letter) == "OK" }
+
+    publish_hour_pieces(1, "ac")
+    expect plan("bay") == "OK {issue(1)} start"
+    expect send("bay", "STATUS") == "OK active={issue(0)} download={issue(1)} switches=0/2"
+    expect send_last("bay", "STATUS reef") == "ERR bad"
+    expect send_last("operator", "STATUS") == "ERR bad"
+  })
+}
+
 // ## Regions
 
 fn north(number: Int) -> Text { "north/{issue(number)}" }
