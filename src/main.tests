@@ -1477,6 +1477,7 @@ type Event =
   | publish(Letter, Letter, Letter)
   | publish_many  // Enough to take every earlier edition off offer, and time to delete it.
   | corrupt(Letter)
+  | wipe
   | power_cut
   | ask_for_plan
   | fetch_piece
@@ -1487,6 +1488,7 @@ type Event =
 data Viewer {
   bundles: List<Text> = [],
   disk: Map<Text, Text> = Map(),
+  wiped: Set<Text> = Set(),  // The pieces that a wipe took, until the server has been told.
   target: Int? = none,
   switches: Int = 0,
   shown: Int = -1,
@@ -1496,6 +1498,8 @@ fn Viewer.publish_next(edit self, letters: Str) {
   publish(@bundles.size, letters)
   @bundles.push(letters)
 }
+
+fn Viewer.has_reported(self, name: Str) -> Bool { @disk.has(name) or @wiped.has(name) }
 
 fn Viewer.ask_for_plan(edit self) {
   reply = plan("bay")
@@ -1514,22 +1518,37 @@ fn Viewer.ask_for_plan(edit self) {
   reasons = why("bay 1")
   expect reasons.lines()[1].starts_with(at(chosen))
   if @target != chosen {
-    missing = Set.of(@bundles[chosen].char_list()).count(letter => not @disk.has(hash(letter)))
+    missing = Set.of(@bundles[chosen].char_list()).count(letter => not @has_reported(hash(letter)))
     expect reasons.contains("option {at(chosen)} missing={missing * 1_000} ")
   }
 
   @target = chosen
 }
 
-// Returns the hashes in the manifest, which has to ask for just the pieces that aren't on the disk.
-fn Viewer.read_manifest(self, target: Int) -> List<Text> {
+// Returns the hashes in the manifest, which has to ask for just the pieces that haven't been
+// reported. Any other that isn't on the disk is then reported lost.
+fn Viewer.read_manifest(edit self, target: Int) -> List<Text> {
   rows = send("bay", "MANIFEST {at(target)}").lines()[1..].map(line => line.words().list())
   expect rows.size == @bundles[target].size
   for row in rows {
-    expect row[2] == if @disk.has(row[0]) { "held" } else { "needed" }
+    expect row[2] == if @has_reported(row[0]) { "held" } else { "needed" }
+  }
+
+  for row in rows {
+    if @wiped.swap_remove(row[0]) { expect send("bay", "LOST {row[0]}") == "OK" }
   }
 
   rows.map(row => "{row[0]}")
+}
+
+// The club loses its disk, and the server has to tell it all that it knew of where it stood.
+fn Viewer.wipe(edit self) {
+  @wiped.extend(@disk.keys())
+  @disk.clear()
+  reconnect("bay")
+  active = if @shown < 0 { "none" } else { at(@shown) }
+  download = @target.map(target => at(target)) else "none"
+  expect send("bay", "STATUS") == "OK active={active} download={download} switches={@switches}/2"
 }
 
 fn Viewer.fetch_piece(edit self) {
@@ -1543,6 +1562,7 @@ fn Viewer.repair(edit self) {
 
 fn Viewer.corrupt(edit self, letter: Char) {
   @disk.swap_remove(hash(letter))
+  @wiped.swap_remove(hash(letter))
   expect send("bay", "LOST {hash(letter)}") == "OK"
 }
 
@@ -1563,6 +1583,7 @@ fn Viewer.try_activating(edit self) {
   displayed = names.filter_map(name => @disk.get(name)).join("")
   expect displayed == @bundles[target].char_list().map(letter => piece(letter)).join("")
   @disk.retain((name, _) => names.has(name))
+  @wiped.clear()
   @shown = target
   @target = none
   @switches = 0
@@ -1585,6 +1606,7 @@ test "a club only shows whole editions, never fetches what it has, and can alway
           for name in callers { reconnect(name) }
         }
         :corrupt(letter) => viewer.corrupt(letter.name.char_list()[0])
+        :wipe => viewer.wipe()
         :power_cut => restart()
         :ask_for_plan => viewer.ask_for_plan()
         :fetch_piece => viewer.fetch_piece()
@@ -1603,9 +1625,12 @@ test "a club only shows whole editions, never fetches what it has, and can alway
 
     expect viewer.shown == viewer.bundles.size - 1
 
-    // It can then mend whatever it shows, and isn't asked for that piece again.
+    // It can then fetch all that it shows again, or mend one piece, and isn't asked for more.
+    viewer.wipe()
+    for _ in 0..3 { viewer.repair() }
     viewer.corrupt(viewer.bundles[viewer.shown].char_list()[0])
     viewer.repair()
-    expect viewer.read_manifest(viewer.shown).all(name => viewer.disk.has(name))
+    names = viewer.read_manifest(viewer.shown)
+    expect names.all(name => viewer.disk.has(name))
   })
 }
