@@ -91,6 +91,7 @@ percent sign as `%25`.
 | A club sends | And gets |
 |-|-|
 | `CLUB token` | `OK`. This comes first |
+| `STATUS` | `OK active=edition download=edition switches=0/2`, spelled as in CLUBS, where an edition may be `none`. It changes nothing |
 | `PLAN bytes-per-second` | `OK edition choice`, which commits it to that edition, or `OK current`. It's `ERR empty` if its region has no edition |
 | `MANIFEST edition` | A listing of `hash size held` or `hash size needed`, in the bundle's order |
 | `GET hash [offset]` | `OK n`, and then the piece's last n bytes |
@@ -115,6 +116,21 @@ nothing, so the edition can be withdrawn, or swept once its region has eight new
 then gets `ERR missing`, as GET may, and GOT gets `ERR unwanted` unless the piece is in the club's
 download. The club should then send PLAN, and move on to a newer edition. A moved club may have to
 wait for its new region to issue one.
+
+A club whose machine has been wiped sends STATUS to learn its editions. The server still counts the
+lost pieces as held, so the club reads MANIFEST of each, and sends LOST for every piece that's
+called `held`. It then fetches the `active` edition as in a repair, and shows it once it's whole,
+with no ACTIVATE. It carries on with any `download` as usual. With a bundle of one piece:
+
+    STATUS                            OK active=2027-01-01T06:00:00Z download=none switches=0/2
+    MANIFEST 2027-01-01T06:00:00Z     OK 1, and then: HASH 5 held
+    LOST HASH                         OK
+    GET HASH                          OK 5, and then the piece
+    GOT HASH                          OK
+
+If the `active` edition is no longer stored, the club sends PLAN and moves on. It may also be
+credited with pieces that neither manifest listed. So until it next activates, it should check each
+new manifest in the same way, and send LOST for any `held` piece that it doesn't have.
 
 A club may have 16 connections, and a further one ends its oldest. When the server has no room for
 another connection, a new caller gets `ERR full` and is disconnected.
@@ -265,7 +281,8 @@ The proofs take the toolchain's word for the store, the check of a token, and SH
 
 ## What's only tested
 - That MANIFEST asks for just the pieces that a club lacks, and that GET sends the right bytes. In
-  src/main.tests, a club with its own disk judges the replies, through crashes and sweeps.
+  src/main.tests, a club with its own disk judges the replies, and those of STATUS, through crashes,
+  wipes and sweeps.
 - What WHY prints from a record: its figures (against a plain model, in src/model.tests), its
   reasons and its order.
 - How an edition's or a region's name is spelled (src/editions.tests), and what EDITIONS, CLUBS and

@@ -4,11 +4,13 @@ import server/saved_state
 import ./editions { EditionId }
 import ./pieces { Hash }
 import ./planner { Choice, Speed }
+import ./reasons
 import ./rejection { Rejection }
 import ./reply
 import ./state { change, database, State }
 
 type Command =
+  | status
   | plan(Speed)
   | manifest(EditionId)
   | get(Hash, offset: Size)
@@ -18,6 +20,7 @@ type Command =
 
 fn parse(words: [Str]) -> Command? {
   match words {
+    ["STATUS"] => :status
     ["PLAN", speed] => :plan(try Speed.of(try speed.parse_digits(10)))
     ["MANIFEST", name] => :manifest(try editions.parse_name(name))
     ["GET", hash] => :get(try Hash.of(hash), 0)
@@ -36,7 +39,7 @@ spec fn asks(words: [Str], command: Command) -> Bool {
     :got(hash) => words is ["GOT", given] and given == hash
     :lost(hash) => words is ["LOST", given] and given == hash
     :activate(id) => words is ["ACTIVATE", name] and name == editions.name(id)
-    :manifest(_) | :get(_, _) => false
+    :status | :manifest(_) | :get(_, _) => false
   }
 }
 
@@ -80,6 +83,10 @@ pub fn respond(edit connection: listener.Connection, club: Str, words: [Str]) {
   }
 
   text = match parse(words) else fail Rejection.bad {
+    :status => {
+      saved = database.state().club(club)
+      "OK {reasons.situation(saved.active, saved.download)}"
+    }
     :plan(speed) => match save_progress((state, now) => state.plan(club, speed, now)) {
       some(choice) => "OK {editions.name(choice.edition)} {choice.verdict.name}"
       none => "OK current"
