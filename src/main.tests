@@ -1171,6 +1171,91 @@ test "an edition can't be withdrawn until the last club that's committed to it l
   })
 }
 
+test "an edition that a club has started goes off offer at once, and is swept once it has left" {
+  with_club_showing(() => {
+    expect plan("reef") == "OK {issue(0)} start"
+    for letter in "ab".chars {
+      expect send("reef", "GOT {hash_of(hour_piece(letter))}") == "OK"
+    }
+
+    expect send("reef", "ACTIVATE {issue(0)}") == "OK"
+    publish_as(issue(1), "c")
+    expect plan("bay") == "OK {issue(1)} start"
+    publish_as(issue(2), "cde")
+    expect withdraw(issue(1)) == "OK"
+
+    restart()
+    expect operator("EDITIONS") == """
+      OK 3
+      {issue(0)} pieces=2 bytes=7200 committed=0
+      {issue(1)} pieces=1 bytes=3600 committed=1 withdrawn
+      {issue(2)} pieces=3 bytes=10800 committed=0
+      """
+    expect withdraw(issue(1)) == "OK"
+    for letters in ["c", "d"] { expect try_publishing(issue(1), letters) == "ERR stale" }
+
+    option = "option {issue(2)} missing=10800 ready=3:00:00 newest_ready=3:00:00 lag=0:00:00"
+    expect plan("reef") == "OK {issue(2)} start"
+    expect why("reef 1").lines()[3..] == ["  {option}"]
+    expect plan("bay") == "OK {issue(2)} switch"
+    expect latest_record() == ["{issue(2)} switch, because its download was withdrawn", option]
+    expect plan("bay") == "OK {issue(2)} finish"
+    expect operator("CLUBS").contains("bay active={issue(0)} download={issue(2)} switches=1/2 ")
+    wait(2m)
+    expect listed_editions() == [issue(0), issue(2)]
+  })
+}
+
+test "a club with no switch left finishes a withdrawn edition" {
+  with_server(() => {
+    for number, (letters, word) in [("abcd", "start"), ("efg", "switch"), ("hi", "switch")] {
+      publish_as(issue(number), letters)
+      expect plan("bay") == "OK {issue(number)} {word}"
+    }
+
+    publish_as(issue(3), "j")
+    expect withdraw(issue(2)) == "OK"
+    expect plan("bay") == "OK {issue(2)} finish"
+    expect latest_record()[0] == "{issue(2)} finish, because no switches are left"
+
+    // This is long enough for a piece that's in no edition to be swept.
+    wait(65m, jumps: 5)
+    (h, i) = (hour_piece('h'), hour_piece('i'))
+    expect send("bay", "MANIFEST {issue(2)}")
+      == "OK 2\n{hash_of(h)} 3600 needed\n{hash_of(i)} 3600 needed"
+    for contents in [h, i] {
+      expect send("bay", "GET {hash_of(contents)}") == "OK 3600\n{contents}"
+    }
+
+    fetch_and_activate(issue(2), "hi")
+    expect plan("bay") == "OK {issue(3)} start"
+  })
+}
+
+test "a withdrawn edition that's still stored isn't counted among the eight newest" {
+  with_server(() => {
+    publish_as(issue(0), "a")
+    _ = plan("bay")
+    fetch_and_activate(issue(0), "a")
+    publish_as(issue(1), "abcd")
+    expect plan("bay") == "OK {issue(1)} start"
+    for number in 2..=8 { publish_as(issue(number), "abcd") }
+    expect withdraw(issue(1)) == "OK"
+
+    later = List.filled_by(7, i => issue(2 + i))
+    expect plan("reef") == "OK {issue(0)} start"
+    options = why("reef 1").lines()[3..].map(line => line.words().list())
+    expect options.map(words => "{words[1]} {words[5]}")
+      == ["{issue(0)} lag=24:00:00"] + later.map(name => "{name} lag=36:00:00")
+
+    expect plan("bay") == "OK {issue(8)} skip"
+    expect latest_record()
+      == ["{issue(8)} skip, because its download was withdrawn"] + later.map(
+        name => "option {name} missing=10800 ready=3:00:00 newest_ready=3:00:00 lag=0:00:00"
+      )
+  })
+}
+
 // ## Races and failures
 
 test "two connections of one club share its switches, and only one can activate" {
