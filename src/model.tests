@@ -35,6 +35,7 @@ type Step =
   | publish(Coast, Gap, Part, Part, Part)
   | publish_many(Coast, Part)  // Enough to take every earlier edition off offer.
   | withdraw(Coast, Age)
+  | withdraw_download(Name)
   | assign(Name, Coast)
   | plan(Name, Link)
   | got(Name, Part)
@@ -58,7 +59,8 @@ data Member {
 data Model {
   now: Int = 0,
   editions: Map<EditionId, List<Part>> = Map(),
-  published: List<EditionId> = [],  // This keeps those that have been deleted.
+  published: List<EditionId> = [],    // This keeps those that have been deleted.
+  withdrawn: Set<EditionId> = Set(),  // So does this.
   members: Map<Name, Member> = Map(),
 }
 
@@ -70,10 +72,13 @@ fn Model.series(self, region: Region) -> List<EditionId> {
   @editions.keys().filter(id => id.region == region)
 }
 
-fn Model.recent(self, region: Region) -> List<EditionId> { copy @series(region).last_items(8) }
+fn Model.recent(self, region: Region) -> List<EditionId> {
+  copy @series(region).filter(id => not @withdrawn.has(id)).last_items(8)
+}
 
-// `at_home` is a club with no download, or one from its own region.
-type Standing = at_home | leaving | waiting
+// `at_home` is a club with no download, or one from its own region that it may keep. `recalled` is
+// one that has to leave a withdrawn edition.
+type Standing = at_home | recalled | leaving | waiting
 
 // The editions that are compared. Of two that tie, the preferred one comes first.
 fn Model.options(self, member: Member) -> (Standing, List<EditionId>) {
@@ -81,10 +86,9 @@ fn Model.options(self, member: Member) -> (Standing, List<EditionId>) {
     @recent(member.region).reversed().filter(id => id.issued > (member.active?.issued else -1))
   target = member.target else return (:at_home, candidates)
   if target.region == member.region {
-    return (
-      :at_home,
-      [target] + candidates.filter(id => member.switches < 2 and id.issued > target.issued),
-    )
+    if member.switches == 2 { return (:at_home, [target]) }
+    later = candidates.filter(id => id.issued > target.issued)
+    return if @withdrawn.has(target) { (:recalled, later) } else { (:at_home, [target] + later) }
   }
 
   if member.switches < 2 and candidates.size > 0 {
@@ -196,6 +200,10 @@ fn take_plan(edit state: State, edit model: Model, name: Name, speed: Int) {
   choice = state.plan(name.name, speed, now)
   comparison = model.compare(member, speed)
   best = comparison?.options.min_by(option => option.total_lag)?.id
+  if choice is some(made) and model.withdrawn.has(made.edition) {
+    expect member.target == made.edition
+  }
+
   expect choice?.edition == best
   if choice is some(made) and comparison is some(figures) {
     word = word_for(made.edition, member, options)
@@ -207,6 +215,7 @@ fn take_plan(edit state: State, edit model: Model, name: Name, speed: Int) {
       member.newest_at_last_record = newest
       expect latest.choice == made
       reason = reasons.explain(latest)[0]
+      expect reason.ends_with("because its download was withdrawn") == (standing is :recalled)
       expect reason.ends_with("because it has moved to {member.region}") == (standing is :leaving)
       expect reason.ends_with("because it can't move to {member.region} yet")
         == (standing is :waiting)
@@ -224,11 +233,13 @@ fn take_withdrawal(edit state: State, edit model: Model, id: EditionId) {
     expect state.withdraw(id) fails :missing
   } else if model.series(id.region).last() == id {
     expect state.withdraw(id) fails :newest
-  } else if model.members.any((_, member) => member.target == id) {
-    expect state.withdraw(id) fails :committed
   } else {
     state.withdraw(id)
-    model.editions.retain((other, _) => other != id)
+    model.withdrawn.add(id)
+    if not model.members.any((_, member) => member.target == id) {
+      model.editions.retain((other, _) => other != id)
+    }
+
     expect state.publish(id, [hashes[0]], Moment.from_seconds(model.now)) fails :stale
   }
 }
@@ -251,6 +262,9 @@ fn take_step(edit state: State, edit model: Model, step: Step) {
     :withdraw(coast, age) => {
       newest_first = model.published.filter(id => id.region == coast.region).reversed()
       id = newest_first.get(age) else EditionId { region: coast.region, issued: 0 }
+      take_withdrawal(edit state, edit model, id)
+    }
+    :withdraw_download(name) => if model.member(name).target is some(id) {
       take_withdrawal(edit state, edit model, id)
     }
     :assign(name, coast) => {
@@ -360,6 +374,20 @@ test "the server agrees with the model when editions are withdrawn often" (
   for (other, gap, part, age, name, link) in rounds {
     steps.append([:publish(:main, gap, part, :wind, :tide), other])
     steps.append([:withdraw(:main, age), :plan(name, link)])
+  }
+
+  expect_agreement(steps)
+}
+
+test "the server agrees with the model when a club's own download is withdrawn often" (
+  rounds: [(Coast, Gap, Part, Step, Name, Link); 8],
+) {
+  set_time_limit(120s)
+  var steps = List<Step>()
+  for (coast, gap, part, other, name, link) in rounds {
+    steps.append([:publish(coast, gap, part, :wind, :tide), :withdraw_download(name), other])
+    steps.append([:assign(name, coast), :plan(name, link), :publish(coast, 1, part, part, :rain)])
+    steps.append([:withdraw_download(name), :plan(name, link)])
   }
 
   expect_agreement(steps)

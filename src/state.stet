@@ -564,8 +564,10 @@ pub fn State.withdraw(edit self, id: EditionId) {
   spec was_newest = (old self).newest_in(id.region) == id
   spec was_wanted = any name: Text { (old self).club(name).download?.edition == id }
 
-  // Any stored edition is accepted, unless it's its region's newest or a club is downloading it.
-  claim succeeds == (was_stored and not was_newest and not was_wanted)
+  // Any stored edition is accepted, unless it's its region's newest. It's kept just if a club is
+  // downloading it.
+  claim succeeds == (was_stored and not was_newest)
+  claim if succeeds { (@editions.row(id) is not none) == was_wanted }
   claim (fails :missing) == not was_stored
   claim (fails :newest) == was_newest
   claim if succeeds { @is_gone(id) }
