@@ -1,12 +1,7 @@
 # Notes
 
 ## Open questions about the spec
-- What should WITHDRAW do with an edition that a club is downloading? The ticket says that it's
-  deleted at once, but SPEC.md and rule 4 say that it's never deleted while a club is committed to
-  it. The rule is kept: WITHDRAW gets `ERR committed`, and nothing changes. So the bad edition stays
-  on offer to other clubs until every such club has activated it or switched, or its region has
-  eight newer ones. Should WITHDRAW take it off offer and let those clubs finish, or should it end
-  their downloads? The second would need a change to SPEC.md, and to rules 3 and 4.
+None.
 
 ## Rules that must always hold
 1. A club only activates a bundle when it holds every piece of that one edition. It only counts as
@@ -21,15 +16,16 @@
 5. Each edition that a club may download gives one route: fetch it, activate it, and go straight on
    to the newest. Of those routes, the club is given the one that keeps its forecast freshest.
    Routes through further editions aren't compared. A moved club may only keep another region's
-   download while it has no switch left or no candidate. A club is never asked for a piece that it
-   already holds.
+   download while it has no switch left or no candidate, and any other club may only keep a
+   withdrawn download while it has no switch left. A club is never asked for a piece that it already
+   holds.
 6. The operator can read why each choice was made. The figures in WHY are the ones that the choice
    was made by.
 7. What the server has confirmed survives a crash, and only the operator can publish, withdraw or
    move a club.
 8. If nothing more is published and its speed holds, a club that shows a forecast and does as it's
    told lags no more in total, rounding apart, than by going straight to its region's newest
-   edition, where that's allowed.
+   edition, where that's allowed. If its own download is withdrawn, this counts afresh from then.
 9. A name always means the same thing. A new edition is newer than all before it in its region,
    even deleted ones, and a piece's bytes never change.
 10. No one club can take the connections that the operator and the other clubs need.
@@ -41,8 +37,8 @@
     another region keeps.
 14. A move leaves the club's display, pieces, switches and commitment as they were.
 15. Once WITHDRAW has got `OK`, no club starts on that edition or switches to it, even after a
-    crash.
-16. WITHDRAW deletes no edition but the one that was named, and never a region's newest.
+    crash. Rule 4 still holds for it.
+16. WITHDRAW touches no edition but the one that was named, and never a region's newest.
 
 ## Other rules that a user would notice
 - REGIONS leaves out `main` until it has an edition, as it does any other region.
@@ -62,9 +58,12 @@
   PLAN, as a day before the oldest of its download and the editions on offer. Rule 11 holds from
   that PLAN on. That one PLAN may use a switch, even if it repeats one sent to the earlier release.
 - A speed is a whole number of bytes a second, from 1 to 10^12.
-- Each minute, the server deletes the editions that aren't among their region's eight newest and
-  that no club is committed to. Displaying an edition isn't a commitment to it.
+- Each minute, the server deletes the editions that are withdrawn or aren't among their region's
+  eight newest, and that no club is committed to. Displaying an edition isn't a commitment to it.
 - A piece that's in no edition is deleted once an hour has passed since it was last uploaded.
+- A club can still activate a withdrawn download if it does so before its next PLAN. That PLAN takes
+  it off the edition even if it holds every piece.
+- A withdrawn name gets `ERR stale` from PUBLISH whichever pieces are sent.
 - A repeated `finish` is only recorded for WHY if the club's region, or that region's newest
   edition, differs from its last record's. A withdrawal changes neither. Each club's latest 1,000
   records are kept.

@@ -54,16 +54,19 @@ in the same shell, this replaces the first example's edition:
     printf 'PUT 5\n3m SWPUBLISH 2027-01-01T06:10:00Z %s\nWITHDRAW %s\n' $fixed $edition >&3
     head -3 <&3
 
-Once WITHDRAW gets `OK`, the edition is deleted, no club can start on it or switch to it, and
-publishing its name again gets `ERR stale`. A club that shows it goes on showing it until it
-activates a later one, and keeps its pieces. WHY's records stay as they are, and the edition's
-pieces are left for the sweep. The region's eight newest are counted among those that are left, so
-an older edition that hasn't been swept can come back on offer.
+Once WITHDRAW gets `OK`, no club can start on the edition or switch to it, and publishing its name
+again gets `ERR stale`. A club that shows it goes on showing it until it activates a later one, and
+keeps its pieces. WHY's records stay as they are, and the edition's pieces are left for the sweep.
+The region's eight newest are counted among those that haven't been withdrawn, so an older edition
+that hasn't been swept can come back on offer.
 
-**An edition can't be withdrawn while a club is downloading it.** WITHDRAW then gets
-`ERR committed`, and the edition stays on offer to other clubs too. CLUBS shows which clubs have it
-as their `download`. Send WITHDRAW again once they've activated it or switched, when EDITIONS shows
-`committed=0`.
+If no club is downloading the edition, it's deleted at once. Otherwise it stays stored, its line in
+EDITIONS ends with ` withdrawn`, and those clubs can still fetch and activate it. At its next PLAN,
+each of them uses one switch to leave it, and just the later editions on offer are compared. The
+word is `switch` for the oldest and otherwise `skip`, and WHY's reason is `its download was
+withdrawn`. **A club with no switch left is told to `finish` the bad edition.** One that's now in
+another region follows the rules of a move. Once no club is committed, a sweep or another WITHDRAW
+deletes the edition. An earlier release refuses data that has such an edition.
 
 ## The protocol
 A request is one line of words. The reply is `OK …` or `ERR word` (src/rejection.stet explains each
@@ -81,9 +84,9 @@ percent sign as `%25`.
 | `OPERATOR token` | `OK`. This comes first |
 | `PUT size`, and then that many bytes | `OK hash` |
 | `PUBLISH edition hash…` | `OK`, if the pieces are stored and the edition is its region's newest so far |
-| `WITHDRAW edition` | `OK` once it's deleted, even when memory is full. It's `ERR missing` if it isn't stored, `ERR newest` if it's its region's newest, or else `ERR committed` if a club is downloading it |
+| `WITHDRAW edition` | `OK` once it's off offer, even when memory is full. It's `ERR missing` if it isn't stored, or `ERR newest` if it's its region's newest |
 | `ASSIGN club region` | `OK` once the club is there, or `ERR missing` if it isn't in the settings or the region has no edition |
-| `EDITIONS` | A listing of the stored editions, and how many clubs are committed to each. `main` is first, then the other regions by name, each oldest first |
+| `EDITIONS` | A listing of the stored editions, how many clubs are committed to each, and which are `withdrawn`. `main` is first, then the other regions by name, each oldest first |
 | `CLUBS` | A listing of what each club shows and is downloading, once it has started or been moved. Outside `main`, a line ends with ` region=north` |
 | `REGIONS` | A listing of `north newest=edition clubs=3 behind=1`, in the order of EDITIONS. It counts the region's clubs that CLUBS lists, and those of them that don't show that very edition |
 | `WHY club [count]` | A listing that explains the club's latest choices, newest first (10 by default). It's `ERR missing` if the club isn't in the settings and has no records |
@@ -138,17 +141,19 @@ another connection, a new caller gets `ERR full` and is disconnected.
 The server closes the connection after `ERR bad`, `denied`, `later` or `down`. After `ERR down` or a
 lost reply, it's safe to send the request again: `ERR already` then means that an ACTIVATE went
 through, and `ERR exists` that a PUBLISH did. If the name was published with other pieces, the reply
-is `ERR taken`. A WITHDRAW that went through gets `ERR missing`. A repeated PLAN names the same
-edition and uses up no switch, so long as it gives the same speed, nothing has been published or
-withdrawn in its region, and the club hasn't been moved or sent another write in between.
+is `ERR taken`. A WITHDRAW that went through gets `ERR missing`, or `OK` while the edition is still
+stored. A repeated PLAN names the same edition and uses up no switch, so long as it gives the same
+speed, nothing has been published or withdrawn in its region, and the club hasn't been moved or sent
+another write in between.
 
 ## How it chooses
-The options are the club's current download, and those of its region's eight newest editions that
-are newer still. After two switches, only the current download is left. For each option the server
-works out when the club could activate it, and when it could have the newest edition by going
-straight on to that. It picks the one whose display would be freshest on average, over one window
-that all the options share. The window opens at the earliest activation. It closes six hours later,
-or when the last option would have the newest edition, whichever is later.
+The options are the club's current download, unless that has been withdrawn, and those of its
+region's eight newest editions that are newer still. After two switches, the current download is the
+only option, withdrawn or not. For each option the server works out when the club could activate it,
+and when it could have the newest edition by going straight on to that. It picks the one whose
+display would be freshest on average, over one window that all the options share. The window opens
+at the earliest activation. It closes six hours later, or when the last option would have the newest
+edition, whichever is later.
 
 A club that has never activated a bundle is *blank*. Its display is scored as if it showed a
 forecast from a day before the oldest edition that it was first offered.

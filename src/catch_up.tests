@@ -27,8 +27,9 @@ type Gap = Int where 1 <= it <= 12  // In hours.
 type Bundle = (Part, Part, Part)
 type Advances = Int where 0 <= it <= 3
 
-// An edition is published, and then the club may ask what to do, and may get some way with it.
-data Round { gap: Gap, bundle: Bundle, plans_at: Link?, advances: Advances }
+// An edition is published, and the club's download may be withdrawn. Then the club may ask what to
+// do, and may get some way with it.
+data Round { gap: Gap, bundle: Bundle, recalls: Bool, plans_at: Link?, advances: Advances }
 
 fn contents(part: Part) -> Text { "x".repeat(part.size) }
 
@@ -67,9 +68,11 @@ fn current_lag(state: State, newest: IssueTime) -> Int {
 // What goes on while the club catches up. If `is_withdrawing`, an edition goes before each step.
 data Conditions { asks_often: Bool, is_withdrawing: Bool }
 
-fn withdraw_latest_allowed(edit state: State) {
+// This leaves the club's download alone, since losing that can cost it time.
+fn withdraw_latest_other(edit state: State) {
   for id in state.series(state.club("bay").region).reversed() {
-    state.withdraw(id) catch :newest | :committed { continue }
+    if state.club("bay").download?.edition == id { continue }
+    state.withdraw(id) catch :newest { continue }
     return
   }
 }
@@ -78,7 +81,7 @@ fn withdraw_latest_allowed(edit state: State) {
 fn lag_as_told(edit state: State, newest: IssueTime, link: Link, conditions: Conditions) -> Int {
   var total = 0
   while current_lag(state, newest) > 0 {
-    if conditions.is_withdrawing { withdraw_latest_allowed(edit state) }
+    if conditions.is_withdrawing { withdraw_latest_other(edit state) }
     if conditions.asks_often or state.club("bay").download is none {
       _ = state.plan("bay", link.speed, now)
     }
@@ -120,6 +123,10 @@ fn expect_no_detours(first: Bundle, rounds: [Round], in_north: [Bool], condition
   for at, round in rounds {
     newest += round.gap * 3_600
     publish(edit state, if in_north[at] { "north" } else { "main" }, newest, round.bundle)
+    if conditions.is_withdrawing and round.recalls and state.club("bay").download is some(current) {
+      state.withdraw(current.edition)
+    }
+
     if round.plans_at is some(link) {
       // A retry after a lost reply gets the same edition, and so doesn't use up a switch.
       first_answer = state.plan("bay", link.speed, now)?.edition

@@ -59,10 +59,12 @@ pub fn Club.may_download(self, id: EditionId) -> Bool {
 }
 
 // The time that a blank display's age is counted from, given an offer that begins with `oldest`.
-// It's that of the club's first offer, or of one that takes it from another region's download.
+// It's that of the club's first offer, or of one that takes it from another region's download. In a
+// row that has no time saved, the download counts as offered, even if it has been withdrawn.
 pub fn Club.blank_origin(self, oldest: EditionId) -> IssueTime {
-  is_leaving = @download is some(current) and current.edition.region != oldest.region
-  if is_leaving { oldest.issued } else { @earliest_offer else oldest.issued }
+  current = @download?.edition else oldest
+  if current.region != oldest.region { return oldest.issued }
+  @earliest_offer else min(oldest.issued, current.issued)
 }
 
 // Keeps a blank display's time. Returns whether this offer has changed it.

@@ -43,7 +43,7 @@ fn publish(edit state: State, region: Region, batch: Batch) {
 
 fn withdraw_all_from_main(edit state: State) {
   for id in state.series("main") {
-    state.withdraw(id) catch :newest | :committed {}
+    state.withdraw(id) catch :newest {}
   }
 }
 

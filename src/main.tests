@@ -1151,23 +1151,26 @@ test "a withdrawn edition's pieces are swept after their hour, unless another ed
   })
 }
 
-test "an edition can't be withdrawn until the last club that's committed to it lets go" {
+test "a withdrawn edition isn't deleted until the last club that's committed to it lets go" {
   with_server(() => {
     publish_as(issue(0), "a")
     for club in ["bay", "reef"] { expect plan(club) == "OK {issue(0)} start" }
     expect withdraw(issue(0)) == "ERR newest"
     publish_as(issue(1), "bcd")
-    expect withdraw(issue(0)) == "ERR committed"
-    expect plan("bay") == "OK {issue(0)} finish"
+    expect withdraw(issue(0)) == "OK"
     fetch_and_activate(issue(0), "a")
 
     // A club that has been moved is still committed, until it's told to switch.
     publish_as(north(0), "b")
     assign("reef", "north")
-    expect withdraw(issue(0)) == "ERR committed"
+    expect withdraw(issue(0)) == "OK"
+    wait(2m)
     expect listed_editions() == [issue(0), issue(1), north(0)]
     expect plan("reef") == "OK {north(0)} switch"
+    expect why("reef 1").contains("because it has moved to north")
     expect withdraw(issue(0)) == "OK"
+    expect listed_editions() == [issue(1), north(0)]
+    expect withdraw(issue(0)) == "ERR missing"
   })
 }
 
@@ -1499,15 +1502,30 @@ test "whatever fails, an edition is published whole or not at all, and a retry s
   })
 }
 
-test "a withdrawal that races with a PLAN either comes first or is refused" {
+test "a withdrawal that races with a PLAN either comes first, or takes the club off the edition" {
   with_bad_edition(() => {
     outcome = simulate(only: [], () => tasks.all(() => withdraw(issue(1)), () => plan("bay")))
-    if outcome.0 == "OK" {
-      expect outcome.1 == "OK {issue(2)} start" and listed_editions() == [issue(0), issue(2)]
+    if outcome == ("OK", "OK {issue(2)} start") {
+      expect listed_editions() == [issue(0), issue(2)]
     } else {
-      expect outcome == ("ERR committed", "OK {issue(1)} start")
-      fetch_and_activate(issue(1), "c")
+      expect outcome == ("OK", "OK {issue(1)} start")
+      expect listed_editions() == [issue(0), issue(1), issue(2)]
+      expect plan("bay") == "OK {issue(2)} switch"
     }
+  })
+}
+
+test "whatever fails, a confirmed withdrawal of a club's download is kept, and so is the edition" {
+  set_time_limit(120s)
+  with_bad_edition(() => {
+    expect plan("bay") == "OK {issue(1)} start"
+    expect send("operator-again", "OPERATOR {token_of("operator")}") == "OK"
+    request = "WITHDRAW {issue(1)}"
+    replies = simulate(() => tasks.map(["operator", "operator-again"], name => send(name, request)))
+    if not replies.has("OK") { expect ask_afresh("operator", request) == "OK" }
+
+    expect ask_afresh("operator", "EDITIONS").contains(" committed=1 withdrawn\n{issue(2)} ")
+    expect ask_afresh("bay", "PLAN 1") == "OK {issue(2)} switch"
   })
 }
 

@@ -136,7 +136,8 @@ fn list_editions(state: State) -> Text {
   reply.listing(ids.map(id => {
     manifest = state.edition(id).manifest
     size = "pieces={manifest.size} bytes={manifest.sum(piece => piece.size)}"
-    "{editions.name(id)} {size} committed={state.committed_clubs(id)}"
+    mark = if state.is_withdrawn(id) { " withdrawn" } else { "" }
+    "{editions.name(id)} {size} committed={state.committed_clubs(id)}{mark}"
   }))
 }
 

@@ -248,14 +248,15 @@ pub spec fn is_verdict_for(
 
 // The issue time of what a club shows. A blank display counts as a day before the oldest edition in
 // the club's first offer. If it has had none, or is leaving another region's download, that's the
-// present offer, which begins with `oldest`.
+// present offer, which begins with `oldest`. An older download from that region counts as offered.
 pub spec fn displayed(club: Club, oldest: EditionId) -> Int {
   if club.active is some(shown) { return shown.issued }
   if club.download is some(current) and current.edition.region != oldest.region {
     return oldest.issued - 24 * 3_600
   }
 
-  (club.earliest_offer else oldest.issued) - 24 * 3_600
+  present = min(oldest.issued, club.download?.edition.issued else oldest.issued)
+  (club.earliest_offer else present) - 24 * 3_600
 }
 
 pub spec fn bytes_needed(edition: Edition, club: Club) -> Int {

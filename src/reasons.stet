@@ -14,6 +14,9 @@ pub data Decision {
 
   // The newest edition of the club's region, if it was told to finish another region's download.
   waits_for: EditionId? = none,
+
+  // Whether it had to leave its own region's download, because that had been withdrawn.
+  leaves_withdrawn: Bool = false,
 }
 
 // The newest edition of the region that the club was in.
@@ -42,6 +45,7 @@ fn reason(decision: Decision) -> Text {
     return "it has moved to {region}"
   }
 
+  if decision.leaves_withdrawn { return "its download was withdrawn" }
   reason_by_scores(decision.choice)
 }
 

@@ -6,10 +6,9 @@ pub type Rejection =
   | missing     // There's no such piece, edition, region or club.
   | exists      // That edition has been published already, with these pieces.
   | taken       // An edition with that name has been published, with other pieces.
-  | stale       // A newer edition has been published in that region.
+  | stale       // A newer edition has been published in that region, or that one was withdrawn.
   | future      // The edition's issue time hasn't come yet.
   | newest      // It's its region's newest edition, which can't be withdrawn.
-  | committed   // A club is downloading that edition, so it can't be withdrawn yet.
   | range       // The offset is past the end of the piece.
   | empty       // Nothing has been published in the club's region yet.
   | unwanted    // The club isn't downloading that edition, or can't report that piece with GOT.

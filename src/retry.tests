@@ -62,7 +62,7 @@ test "a PLAN that's sent again names the same edition and uses up no switch, eve
     }
 
     if round.withdrawn is some(at) and state.series("main").get(at) is some(id) {
-      state.withdraw(id) catch :newest | :committed {}
+      state.withdraw(id) catch :newest {}
     }
 
     answer = state.plan("bay", round.speed, now)?.edition

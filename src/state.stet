@@ -5,7 +5,7 @@ import error
 import server/rules
 import server/saved_state
 import server/store
-import ./clubs { Club }
+import ./clubs { Club, max_switches }
 import ./editions { Edition, EditionId, has_piece, IssueTime, Manifest, Piece }
 import ./pieces { Hash }
 import ./planner { Choice, Speed }
@@ -13,7 +13,8 @@ import ./reasons { Decision }
 import ./regions { main_region, Region }
 import ./rejection { Rejection }
 
-// A club can only start on, or switch to, one of this many newest editions of its region.
+// A club can only start on, or switch to, one of this many newest editions of its region. Those
+// that have been withdrawn aren't counted.
 const editions_on_offer = 8
 
 const decisions_kept_per_club = 1_000
@@ -28,6 +29,8 @@ data StoredPiece { bytes: List<u8>, uploaded_at: Moment }
   where 1 <= bytes.size <= pieces.max_piece_size
 
 data StoredEdition { manifest: Manifest }
+
+data Withdrawal {}
 
 data EditionIndexes { piece: store.Index<Hash> }
 
@@ -54,6 +57,10 @@ pub type State {
   pieces: store.Table<Hash, StoredPiece> = store.Table(),
   editions: store.Table<EditionId, StoredEdition, store.InMemory, EditionIndexes> = store.Table(),
   clubs: store.Table<Text, Club, store.InMemory, ClubIndexes> = store.Table(),
+
+  // The editions that are off offer, but were kept for the clubs that were downloading them. This
+  // isn't a field of the edition, whose row may be too large to write again when memory is full.
+  withdrawn: store.Table<EditionId, Withdrawal> = store.Table(),
 
   // Each club's decisions are numbered from 1.
   decisions: store.Table<(Text, Int), Decision> = store.Table(),
@@ -117,6 +124,7 @@ pub fn State.publish(edit self, id: EditionId, hashes: [Hash], now: Moment) {
   // future.
   claim succeeds
     == (not (old self).has_reached(id)
+      and not (old self).is_withdrawn(id)
       and id.issued <= now.seconds()
       and every hash in hashes { (old @pieces).row(hash) is not none })
   claim if succeeds {
@@ -146,9 +154,11 @@ pub fn State.publish(edit self, id: EditionId, hashes: [Hash], now: Moment) {
 
   // `exists` tells an operator who retries that the request went through.
   claim (fails :exists)
-    == ((old @editions).row(id) is some(edition)
+    == (not (old self).is_withdrawn(id)
+      and (old @editions).row(id) is some(edition)
       and edition.manifest.map(piece => piece.hash) == hashes)
 
+  if @is_withdrawn(id) { fail Rejection.stale }
   if @editions.get(id) is some(stored) {
     is_repeat = stored.manifest.map(piece => piece.hash) == hashes
     fail if is_repeat { Rejection.exists } else { Rejection.taken }
@@ -218,9 +228,27 @@ pub fn State.newest_in(self, region: Region) -> EditionId? {
   @series(region).last()
 }
 
-// Whether it's one of the eight newest editions that are stored for its region.
+// This is false again once the edition has been deleted.
+pub fn State.is_withdrawn(self, id: EditionId) -> Bool { @withdrawn.has(id) }
+
+// Whether it's one of the eight newest of its region's editions that are stored and not withdrawn.
 spec fn State.is_recent(self, id: EditionId) -> Bool {
-  @editions.row(id) is not none and @series(id.region).count(other => other.issued > id.issued) < 8
+  @editions.row(id) is not none
+    and not @is_withdrawn(id)
+    and @series(id.region).count(other => other.issued > id.issued and not @is_withdrawn(other)) < 8
+}
+
+// Oldest first.
+fn State.recent(self, region: Region) -> List<EditionId> {
+  claim every id: EditionId { result.has(id) == (id.region == region and @is_recent(id)) }
+
+  ids = @series(region).filter(id => not @is_withdrawn(id))
+  recent = ids.last_items(editions_on_offer)
+  prove every i in 0..ids.size { recent.has(ids[i]) == @is_recent(ids[i]) } by {
+    later_editions_follow(ids, i)
+  }
+
+  copy recent
 }
 
 // ## Clubs
@@ -269,14 +297,22 @@ spec fn State.is_held_back(self, club: Club) -> Bool {
     and (club.download?.switches == 2 or not any id: EditionId { @is_candidate(club, id) })
 }
 
+// Whether the club is downloading a withdrawn edition of its own region, and has a switch left.
+spec fn State.is_recalled(self, club: Club) -> Bool {
+  club.download is some(download)
+    and download.edition.region == club.region
+    and @is_withdrawn(download.edition)
+    and download.switches < 2
+}
+
 // A club that's held back is offered just its download. Any other is offered its region's eight
-// newest editions, and its download if that's from there.
+// newest editions, and its download if that's from there and the club hasn't been recalled from it.
 spec fn State.is_on_offer(self, club: Club, id: EditionId) -> Bool {
   is_download = club.download?.edition == id and @editions.row(id) is not none
   if @is_held_back(club) {
     is_download
   } else {
-    id.region == club.region and (@is_recent(id) or is_download)
+    id.region == club.region and (@is_recent(id) or (is_download and not @is_recalled(club)))
   }
 }
 
@@ -297,12 +333,7 @@ fn State.offered_to(self, club: Club) -> List<Edition> {
   // Unless the club is held back, the last of them is its region's newest edition.
   claim if succeeds and not @is_held_back(club) { result.last()?.id == @newest_in(club.region) }
 
-  ids = @series(club.region)
-  recent = ids.last_items(editions_on_offer)
-  prove every i in 0..ids.size { recent.has(ids[i]) == @is_recent(ids[i]) } by {
-    later_editions_follow(ids, i)
-  }
-
+  recent = @recent(club.region)
   download = club.download?.edition
   if download is some(id)
       and id.region != club.region
@@ -310,7 +341,11 @@ fn State.offered_to(self, club: Club) -> List<Edition> {
     return if @editions.has(id) { [@edition(id)] } else { [] }
   }
 
-  ids.filter(id => recent.has(id) or download == id).map(id => @edition(id))
+  is_kept =
+    download is some(id) and (club.download?.switches == max_switches or not @is_withdrawn(id))
+  @series(club.region)
+    .filter(id => recent.has(id) or (is_kept and download == id))
+    .map(id => @edition(id))
 }
 
 // Chooses an edition for the club, and commits the club to it. Returns none if it's up to date.
@@ -351,6 +386,13 @@ pub fn State.plan(edit self, name: Str, speed: Speed, now: Moment) -> Choice? {
       }
   }
 
+  // It leaves a withdrawn edition of its own region for a later one, if it has a switch left.
+  claim if succeeds and (old self).is_recalled(was) and (old self).can_serve_downloads() {
+    result is some(choice)
+      and (old self).is_recent(choice.edition)
+      and choice.edition.issued > (was.download?.edition.issued else -1)
+  }
+
   // Only a change of edition uses up a switch, and each download begins with none used.
   claim if succeeds and result is some(choice) {
     @club(name).download?.switches == match was.download {
@@ -364,7 +406,8 @@ pub fn State.plan(edit self, name: Str, speed: Speed, now: Moment) -> Choice? {
   claim if succeeds and result is not none and was.active is none {
     oldest = (old self).offered_to(was)[0].id.issued
     is_leaving = has_foreign_download(was) and not (old self).is_held_back(was)
-    @club(name).earliest_offer == if is_leaving { oldest } else { was.earliest_offer else oldest }
+    first = was.earliest_offer else min(oldest, was.download?.edition.issued else oldest)
+    @club(name).earliest_offer == if is_leaving { oldest } else { first }
   }
 
   // Asked again at the same speed, the planner names the same edition. So a retry uses no switch.
@@ -381,6 +424,7 @@ pub fn State.plan(edit self, name: Str, speed: Speed, now: Moment) -> Choice? {
       download: was.download,
       choice,
       waits_for: if (old self).is_held_back(was) { @newest_in(was.region) } else { none },
+      leaves_withdrawn: (old self).is_recalled(was),
     })
   }
 
@@ -395,6 +439,10 @@ pub fn State.plan(edit self, name: Str, speed: Speed, now: Moment) -> Choice? {
   offered = @offered_to(club)
   choice = try planner.choose(club, offered, speed)
   waits_for = if choice.edition.region == club.region { none } else { some(newest) }
+  leaves_withdrawn = club.download?.edition is some(left)
+    and left != choice.edition
+    and left.region == club.region
+    and @is_withdrawn(left)
   @record(name, Decision {
     at: now,
     speed,
@@ -402,6 +450,7 @@ pub fn State.plan(edit self, name: Str, speed: Speed, now: Moment) -> Choice? {
     download: club.download,
     choice,
     waits_for,
+    leaves_withdrawn,
   })
 
   has_fixed_time = club.note_offer(offered[0].id)
@@ -570,21 +619,27 @@ pub fn State.withdraw(edit self, id: EditionId) {
   claim if succeeds { (@editions.row(id) is not none) == was_wanted }
   claim (fails :missing) == not was_stored
   claim (fails :newest) == was_newest
-  claim if succeeds { @is_gone(id) }
+  claim if succeeds { @is_retired(id) }
 
   // No other edition is touched, and nor is any piece, club or record.
   claim if fails { identical(self, old self) }
-  claim identical(self, State { ..old self, editions: @editions })
+  claim identical(self, State { ..old self, editions: @editions, withdrawn: @withdrawn })
   claim every other: EditionId {
-    other == id or @editions.row(other) == (old @editions).row(other)
+    other == id
+      or (@editions.row(other) == (old @editions).row(other)
+        and @is_withdrawn(other) == (old self).is_withdrawn(other))
   }
 
   if not @editions.has(id) { fail Rejection.missing }
 
   // The later edition is also what makes this name stale, if it's published again.
   if not @has_edition_after(id) { fail Rejection.newest }
-  if @committed_clubs(id) > 0 { fail Rejection.committed }
+  if @committed_clubs(id) > 0 { @withdrawn.put(id, Withdrawal {}) } else { @delete_edition(id) }
+}
+
+fn State.delete_edition(edit self, id: EditionId) {
   @editions.remove(id)
+  @withdrawn.remove(id)
 }
 
 pub fn State.sweep(edit self, now: Moment) {
@@ -603,7 +658,7 @@ pub fn State.sweep(edit self, now: Moment) {
 
 // Deletes the editions that are no longer on offer, unless a club is committed to them.
 fn State.delete_old_editions(edit self) {
-  claim identical(self, State { ..old self, editions: @editions })
+  claim identical(self, State { ..old self, editions: @editions, withdrawn: @withdrawn })
   claim every id: EditionId {
     if (old self).is_recent(id) or @committed_clubs(id) > 0 {
       @editions.row(id) == (old @editions).row(id)
@@ -630,7 +685,7 @@ fn State.delete_old_editions(edit self) {
       }
     }
 
-    if @committed_clubs(id) == 0 { @editions.remove(id) }
+    if @committed_clubs(id) == 0 { @delete_edition(id) }
   }
 
   // Whatever was deleted is followed by its region's newest edition, which has been kept.
@@ -660,13 +715,8 @@ fn State.off_offer(self, region: Region) -> List<EditionId> {
     result.has(id) == (id.region == region and @editions.row(id) is not none and not @is_recent(id))
   }
 
-  ids = @series(region)
-  old_count = max(ids.size - editions_on_offer, 0)
-  prove every i in 0..ids.size { @is_recent(ids[i]) == (i >= old_count) } by {
-    later_editions_follow(ids, i)
-  }
-
-  copy ids[..old_count]
+  recent = @recent(region)
+  @series(region).filter(id => not recent.has(id))
 }
 
 fn State.delete_unused_pieces(edit self, now: Moment) {

@@ -88,6 +88,15 @@ test "a blank download from an earlier release has its time fixed by the next PL
   expect state.club("bay").earliest_offer == oldest * hour
 }
 
+test "a blank download from an earlier release still sets the time once it's withdrawn" {
+  var state = State {}
+  for issued_hour in 0..=1 { state.publish_letters(issued_hour, "{issued_hour}") }
+  state.clubs.put("bay", downloading(0))
+  state.withdraw(id_at(0))
+  expect state.plan("bay", 1, at(1))?.edition == id_at(1)
+  expect state.club("bay").earliest_offer == 0
+}
+
 // ## The rules refuse a bad change, which the commands never make
 
 // The bay club shows edition 1, and holds half of edition 2, which it's downloading.
@@ -300,8 +309,9 @@ test "the rules refuse to move or forget a blank display's time" {
   fixing = "a blank display's time is fixed until it activates or changes series"
   expect judge_from(partway(""), state => state.clubs.put("bay", downloading(1))) == fixing
   expect judge_from(partway(""), state => {
-    var club = downloading(1)
+    var club = Club()
     _ = club.note_offer(id_at(each(0, 2)))
+    club.commit_to(id_at(1))
     state.clubs.put("bay", club)
   }) == fixing
 }

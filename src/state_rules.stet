@@ -125,7 +125,7 @@ pub State is saved_state.Stored {
     if not tx.skips_proof {
       proved require names_new_pieces_by_hash(before, after)
       proved require reuses_no_name(before, after)
-      proved require shuns_gone_editions(before, after)
+      proved require shuns_retired_editions(before, after)
       proved require if before.can_serve_downloads() { after.can_serve_downloads() }
     }
   }
@@ -149,20 +149,20 @@ spec fn reuses_no_name(before: State, after: State) -> Bool {
   }
 }
 
-// An edition that's gone stays so, and no club starts on it or switches to it.
-spec fn shuns_gone_editions(before: State, after: State) -> Bool {
+// An edition that's retired stays so, and no club starts on it or switches to it.
+spec fn shuns_retired_editions(before: State, after: State) -> Bool {
   every id: EditionId {
-    if before.is_gone(id) {
-      after.is_gone(id) and every name: Text {
+    if before.is_retired(id) {
+      after.is_retired(id) and every name: Text {
         after.club(name).download?.edition != id or before.club(name).download?.edition == id
       }
     }
   }
 }
 
-// Whether it isn't stored, and its region has gone past it.
-spec fn State.is_gone(self, id: EditionId) -> Bool {
-  @editions.row(id) is none and @has_reached(id)
+// Whether its region has reached it, but it's withdrawn or isn't stored.
+spec fn State.is_retired(self, id: EditionId) -> Bool {
+  (@editions.row(id) is none or @is_withdrawn(id)) and @has_reached(id)
 }
 
 spec fn State.has_reached(self, id: EditionId) -> Bool {
@@ -172,13 +172,16 @@ spec fn State.has_reached(self, id: EditionId) -> Bool {
 }
 
 // Every club's download is of a stored edition, and every stored edition has all of its pieces, at
-// the sizes that it lists.
+// the sizes that it lists. A withdrawn edition has a later one for its clubs to go on to.
 spec fn State.can_serve_downloads(self) -> Bool {
   (every name: Text {
     if @clubs.row(name) is some(club) and club.download is some(download) {
       @editions.row(download.edition) is not none
     }
   })
+    and (every id: EditionId {
+      if @is_withdrawn(id) { @has_edition_after(id) }
+    })
     and every id: EditionId {
       if @editions.row(id) is some(edition) {
         every piece in edition.manifest {
