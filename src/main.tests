@@ -1056,6 +1056,20 @@ test "an old edition and its pieces stay until the last club that's committed to
   })
 }
 
+test "a sweep that fails is named in the log, and a later one does its work" {
+  with_server(() => {
+    for hour in 0..=8 { publish(hour, "a") }
+    since = checkpoint()
+    set_disk_fault(:full)
+    wait(90s)
+    expect is_stored(0) and since.was_logged("a sweep failed")
+
+    set_disk_fault(:ok)
+    wait(1m)
+    expect not is_stored(0)
+  })
+}
+
 // ## Withdrawing
 
 fn withdraw(name: Str) -> Text { operator("WITHDRAW {name}") }
