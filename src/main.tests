@@ -1,5 +1,6 @@
 // These tests run the real main on a simulated network, disk and clock.
 import net
+import runtime
 import tasks
 import server/scenarios {
   checkpoint, power_loss, send_sigterm, start, set_disk_fault, wait, write_bytes,
@@ -1067,6 +1068,56 @@ test "a sweep that fails is named in the log, and a later one does its work" {
     set_disk_fault(:ok)
     wait(1m)
     expect not is_stored(0)
+  })
+}
+
+type SeriesSize = Int where 1 <= it <= 40
+
+// Sends all of the requests at once, so that they arrive between two sweeps.
+fn publish_backlog(names: [Text]) {
+  requests = names.map(name => "PUBLISH {name} {hash('a')}\n").join("")
+  wanted = "OK\n".repeat(names.size)
+  replies =
+    scenarios.write_bytes_until("operator", requests, 10s, it => it.bytes().size >= wanted.size)
+  expect replies.bytes() == wanted.bytes
+}
+
+test "a sweep clears any backlog, even when memory is full, and deletes nothing else" (
+  sizes: [SeriesSize; 3],
+  is_full: Bool,
+) {
+  set_time_limit(120s)
+  with_server(() => {
+    publish(0, "a")
+    expect plan("bay") == "OK {at(0)} start"
+    var kept: List<Text> = [at(0)]
+    for i, prefix in ["", "east/", "north/"] {
+      names = List.filled_by(sizes[i], hour => prefix + at(1 + hour))
+      publish_backlog(names)
+      kept.extend(names.last_items(8))
+    }
+
+    runtime.simulate_memory_shortage(is_full)
+    wait(1m)
+    expect listed_editions() == kept
+  })
+}
+
+test "a backlog that outlasts several sweeps doesn't hold up another region's" {
+  with_server(() => {
+    expect put(piece('a')) == "OK {hash('a')}"
+    publish_backlog(List.filled_by(400, hour => at(hour)) + List.filled_by(9, i => north(i)))
+    set_disk_fault(:slow(2s))
+    wait(70s)
+    expect listed_editions().last_items(9) == [at(399)] + List.filled_by(8, i => north(1 + i))
+
+    // This one falls due while main's are still going.
+    expect operator("PUBLISH {north(9)} {hash('a')}") == "OK"
+    wait(70s)
+    expect not listed_editions().has(north(1))
+
+    wait(4m)
+    expect listed_editions().size == 16
   })
 }
 

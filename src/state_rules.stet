@@ -126,6 +126,7 @@ pub State is saved_state.Stored {
       proved require names_new_pieces_by_hash(before, after)
       proved require reuses_no_name(before, after)
       proved require shuns_retired_editions(before, after)
+      proved require deletes_little(before, after)
       proved require if before.can_serve_downloads() { after.can_serve_downloads() }
     }
   }
@@ -147,6 +148,13 @@ spec fn reuses_no_name(before: State, after: State) -> Bool {
         and (after.editions.row(id) is none or after.editions.row(id) == before.editions.row(id))
     }
   }
+}
+
+// Clubs wait for a change, and the store refuses one that's too large. So however much is due to be
+// deleted, no one change takes more than this.
+spec fn deletes_little(before: State, after: State) -> Bool {
+  after.editions.size() >= before.editions.size() - 4
+    and after.pieces.size() >= before.pieces.size() - 1_000
 }
 
 // An edition that's retired stays so, and no club starts on it or switches to it.
