@@ -39,6 +39,8 @@ None.
 15. Once WITHDRAW has got `OK`, no club starts on that edition or switches to it, even after a
     crash. Rule 4 still holds for it.
 16. WITHDRAW touches no edition but the one that was named, and never a region's newest.
+17. Every edition that's due to be swept is deleted in the end, and no other is. That holds for any
+    backlog, even when memory is full, and a sweep doesn't hold up the clubs.
 
 ## Other rules that a user would notice
 - REGIONS leaves out `main` until it has an edition, as it does any other region.
@@ -60,6 +62,9 @@ None.
 - A speed is a whole number of bytes a second, from 1 to 10^12.
 - Each minute, the server deletes the editions that are withdrawn or aren't among their region's
   eight newest, and that no club is committed to. Displaying an edition isn't a commitment to it.
+- A sweep deletes four editions at a time, oldest first, and the regions take turns. What's left of
+  a backlog after a minute waits for the next sweep. One that fails logs `a sweep failed`, and keeps
+  the deletions that it had saved.
 - A piece that's in no edition is deleted once an hour has passed since it was last uploaded.
 - A club can still activate a withdrawn download if it does so before its next PLAN. That PLAN takes
   it off the edition even if it holds every piece.

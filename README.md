@@ -324,3 +324,4 @@ pieces that it holds.
   rules.
 - **state.stet** has the stored tables and the changes to them, and **state_rules.stet** has the
   rules that every change has to follow. **state_lemmas.stet** has facts for their proofs.
+- **sweep.stet** deletes what's no longer needed, a batch at a time.

@@ -2,6 +2,7 @@
 // except that one of them also has editions published and withdrawn in main. This knows nothing of
 // the planner.
 import ./editions { EditionId }
+import ./helpers { sweep }
 import ./pieces { Hash }
 import ./regions { Region }
 import ./state { State }
@@ -86,8 +87,8 @@ test "publishing in main changes nothing for a club that has left it, or for ano
     publish(edit busy, region_of(round.coast), round.there)
     publish(edit busy, "main", round.in_main)
     if round.withdraws { withdraw_all_from_main(edit busy) }
-    quiet.sweep(now)
-    busy.sweep(now)
+    sweep(edit quiet, now)
+    sweep(edit busy, now)
     for coast in Coast.all {
       expect busy.series(region_of(coast)) == quiet.series(region_of(coast))
     }

@@ -11,7 +11,8 @@ import server/listener
 import server/saved_state
 import ./club_commands
 import ./operator_commands
-import ./state { change, database, State }
+import ./state { database, State }
+import ./sweep
 import ./talk
 
 // There's no way round the sign-in that `talk.handle_connection` proves.
@@ -27,7 +28,8 @@ claim never uses State.lose_piece except [club_commands.respond]
 claim never uses State.activate except [club_commands.respond]
 
 // No request sets off a sweep, so WITHDRAW is the only one that deletes an edition.
-claim never uses State.sweep except [sweep_regularly]
+claim never uses State.sweep_editions except [sweep.run_regularly]
+claim never uses State.sweep_pieces except [sweep.run_regularly]
 
 data Options is cli.Cli {
   listen: net.Address,  // where clubs and operators connect
@@ -41,13 +43,6 @@ fn read_accounts() -> talk.Accounts {
   talk.Accounts { operators, clubs }
 }
 
-fn sweep_regularly() {
-  while tasks.sleep(1m) is :woke {
-    // `change` logs a failure, and the next sweep does the same work.
-    change((state, now) => state.sweep(now)) catch _ {}
-  }
-}
-
 fn run_listener(address: net.Address, accounts: talk.Accounts) {
   has_listened = listener.serve(
     address.host,
@@ -56,7 +51,7 @@ fn run_listener(address: net.Address, accounts: talk.Accounts) {
     port => Console.line("listening on {address.line_with_port(port)}"),
     connection => talk.handle_connection(edit connection, accounts),
     talk.send_goodbye,
-    background: sweep_regularly,
+    background: sweep.run_regularly,
   )
   if not has_listened { tasks.quit(1) }
 }

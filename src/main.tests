@@ -1108,13 +1108,13 @@ test "a backlog that outlasts several sweeps doesn't hold up another region's" {
     expect put(piece('a')) == "OK {hash('a')}"
     publish_backlog(List.filled_by(400, hour => at(hour)) + List.filled_by(9, i => north(i)))
     set_disk_fault(:slow(2s))
-    wait(70s)
+    wait(80s)
     expect listed_editions().last_items(9) == [at(399)] + List.filled_by(8, i => north(1 + i))
 
     // This one falls due while main's are still going.
     expect operator("PUBLISH {north(9)} {hash('a')}") == "OK"
     wait(70s)
-    expect not listed_editions().has(north(1))
+    expect not listed_editions().has(north(1)) and is_stored(300)
 
     wait(4m)
     expect listed_editions().size == 16

@@ -1,5 +1,6 @@
 // Compares the State with a slow, plain model of README.md, which calls none of the server's code.
 import ./editions { EditionId }
+import ./helpers { sweep }
 import ./pieces
 import ./reasons { Decision }
 import ./regions { Region }
@@ -305,7 +306,7 @@ fn take_step(edit state: State, edit model: Model, step: Step) {
       take_step(edit state, edit model, :activate(name))
     }
     :sweep => {
-      state.sweep(now + 1h)
+      sweep(edit state, now + 1h)
       recent = Coast.all.flat_map(coast => model.recent(coast.region))
       targets = Name.all.map(name => model.member(name).target)
       model.editions.retain((id, _) => recent.has(id) or targets.has(id))

@@ -1,6 +1,7 @@
 // A club that loses the reply to PLAN sends it again, and mustn't pay for that. This knows nothing
 // of how the planner scores its options.
 import ./editions { in_main }
+import ./helpers { sweep }
 import ./pieces { Hash }
 import ./state { State }
 
@@ -68,7 +69,7 @@ test "a PLAN that's sent again names the same edition and uses up no switch, eve
     answer = state.plan("bay", round.speed, now)?.edition
     download = state.club("bay").download
     for is_swept in [false, true] {
-      if is_swept { state.sweep(now) }
+      if is_swept { sweep(edit state, now) }
       expect state.plan("bay", round.speed, now + 1m)?.edition == answer
       expect state.club("bay").download == download
     }

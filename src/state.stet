@@ -22,8 +22,9 @@ const decisions_kept_per_club = 1_000
 // The operator has this long to publish an edition with a piece, after uploading it.
 const upload_grace = 1h
 
-// Other writers wait for a sweep, so the rest is left for the next one.
-const max_pieces_per_sweep = 10_000
+// Other writers wait for each batch of a sweep, and it has to fit when memory is full.
+const editions_per_batch = 4
+const pieces_per_batch = 1_000
 
 data StoredPiece { bytes: List<u8>, uploaded_at: Moment }
   where 1 <= bytes.size <= pieces.max_piece_size
@@ -199,15 +200,34 @@ pub fn State.regions(self) -> List<Region> {
   names.sorted_by(region => (region != main_region, region[..]))
 }
 
-// A region's stored editions, oldest first.
+// The next region by name that has an edition, or the first if there's no `last`.
+pub fn State.region_after(self, last: Region?) -> Region? {
+  claim every id: EditionId {
+    if @editions.row(id) is not none and (last is not some(passed) or id.region > passed) {
+      result is some(next) and next <= id.region
+    }
+  }
+
+  claim if result is some(next) and last is some(passed) { next > passed }
+
+  end = last.map(region => EditionId { region, issued: editions.last_issue_time })
+  (try @editions.all().after(end).limit(1).keys().first()).region
+}
+
+spec fn is_oldest_first(ids: [EditionId]) -> Bool {
+  every i in 0..ids.size {
+    every j in i + 1..ids.size { ids[i].issued < ids[j].issued }
+  }
+}
+
+// A region's stored editions, oldest first. There may be any number, so a club's requests and the
+// sweep do without this.
 pub fn State.series(self, region: Region) -> List<EditionId> {
   claim every id: EditionId {
     result.has(id) == (id.region == region and @editions.row(id) is not none)
   }
 
-  claim every i in 0..result.size {
-    every j in i + 1..result.size { result[i].issued < result[j].issued }
-  }
+  claim is_oldest_first(result)
 
   first = EditionId { region, issued: 0 }
   last = EditionId { region, issued: editions.last_issue_time }
@@ -225,7 +245,24 @@ pub fn State.newest_in(self, region: Region) -> EditionId? {
     }
   }
 
-  @series(region).last()
+  @latest_before(region, editions.last_issue_time + 1)
+}
+
+fn State.latest_before(self, region: Region, time: Int) -> EditionId? {
+  claim if result is some(latest) {
+    latest.region == region and latest.issued < time and @editions.row(latest) is not none
+  }
+
+  claim every id: EditionId {
+    if id.region == region and id.issued < time and @editions.row(id) is not none {
+      result is some(latest) and id.issued <= latest.issued
+    }
+  }
+
+  if time <= 0 { return none }
+  first = EditionId { region, issued: 0 }
+  last = EditionId { region, issued: min(time - 1, editions.last_issue_time) }
+  @editions.all().from(first).through(last).reversed().limit(1).keys().first()
 }
 
 // This is false again once the edition has been deleted.
@@ -238,17 +275,17 @@ spec fn State.is_recent(self, id: EditionId) -> Bool {
     and @series(id.region).count(other => other.issued > id.issued and not @is_withdrawn(other)) < 8
 }
 
-// Oldest first.
 fn State.recent(self, region: Region) -> List<EditionId> {
   claim every id: EditionId { result.has(id) == (id.region == region and @is_recent(id)) }
+  claim is_oldest_first(result)
 
-  ids = @series(region).filter(id => not @is_withdrawn(id))
-  recent = ids.last_items(editions_on_offer)
-  prove every i in 0..ids.size { recent.has(ids[i]) == @is_recent(ids[i]) } by {
-    later_editions_follow(ids, i)
+  var found = List<EditionId>(), next = @newest_in(region)
+  while found.size < editions_on_offer and next is some(id) {
+    if not @is_withdrawn(id) { found.insert(0, id) }
+    next = @latest_before(region, id.issued)
   }
 
-  copy recent
+  found
 }
 
 // ## Clubs
@@ -333,19 +370,25 @@ fn State.offered_to(self, club: Club) -> List<Edition> {
   // Unless the club is held back, the last of them is its region's newest edition.
   claim if succeeds and not @is_held_back(club) { result.last()?.id == @newest_in(club.region) }
 
+  @ids_offered_to(club).map(id => @edition(id))
+}
+
+fn State.ids_offered_to(self, club: Club) -> List<EditionId> {
+  claim every id: EditionId { result.has(id) == @is_on_offer(club, id) }
+  claim is_oldest_first(result)
+
   recent = @recent(club.region)
-  download = club.download?.edition
-  if download is some(id)
-      and id.region != club.region
-      and not recent.any(it => club.may_download(it)) {
-    return if @editions.has(id) { [@edition(id)] } else { [] }
+  download = club.download else return recent
+  current = download.edition
+  stored: List<EditionId> = if @editions.has(current) { [current] } else { [] }
+  if current.region != club.region {
+    return if recent.any(id => club.may_download(id)) { recent } else { stored }
   }
 
-  is_kept =
-    download is some(id) and (club.download?.switches == max_switches or not @is_withdrawn(id))
-  @series(club.region)
-    .filter(id => recent.has(id) or (is_kept and download == id))
-    .map(id => @edition(id))
+  if @is_withdrawn(current) and download.switches < max_switches { return recent }
+  recent.filter(id => id.issued < current.issued)
+    + stored
+    + recent.filter(id => id.issued > current.issued)
 }
 
 // Chooses an edition for the club, and commits the club to it. Returns none if it's up to date.
@@ -642,104 +685,83 @@ fn State.delete_edition(edit self, id: EditionId) {
   @withdrawn.remove(id)
 }
 
-pub fn State.sweep(edit self, now: Moment) {
-  claim every id: EditionId {
-    (@editions.row(id) is not none)
-      == ((old self).is_recent(id)
-        or ((old @editions).row(id) is not none and (old self).committed_clubs(id) > 0))
-  }
-
-  claim if (old self).can_serve_downloads() { @can_serve_downloads() }
-  claim reuses_no_name(old self, self)
-
-  @delete_old_editions()
-  @delete_unused_pieces(now)
+// Whether it's withdrawn or isn't among its region's eight newest, and no club is committed to it.
+spec fn State.is_due(self, id: EditionId) -> Bool {
+  @editions.row(id) is not none
+    and not @is_recent(id)
+    and @committed_clubs(id) == 0
+    and @has_edition_after(id)
 }
 
-// Deletes the editions that are no longer on offer, unless a club is committed to them.
-fn State.delete_old_editions(edit self) {
+// Deletes a batch of the region's editions that are due. Returns whether there may be more.
+pub fn State.sweep_editions(edit self, region: Region) -> Bool {
+  // Nothing is touched but the editions that were due in that region.
   claim identical(self, State { ..old self, editions: @editions, withdrawn: @withdrawn })
   claim every id: EditionId {
-    if (old self).is_recent(id) or @committed_clubs(id) > 0 {
-      @editions.row(id) == (old @editions).row(id)
-    } else {
-      @editions.row(id) is none
-    }
+    (@editions.row(id) == (old @editions).row(id)
+        and @is_withdrawn(id) == (old self).is_withdrawn(id))
+      or (id.region == region
+        and (old self).is_due(id)
+        and @editions.row(id) is none
+        and not @is_withdrawn(id))
   }
 
-  claim every id: EditionId {
-    @editions.row(id) == (old @editions).row(id)
-      or (@editions.row(id) is none and @committed_clubs(id) == 0 and @has_edition_after(id))
+  // Either it has deleted a whole batch, or all that were due.
+  claim 0 <= (old @editions).size() - @editions.size() <= 4
+  claim if result { (old @editions).size() - @editions.size() == 4 }
+  claim if not result {
+    every id: EditionId {
+      if id.region == region and (old self).is_due(id) { @editions.row(id) is none }
+    }
   }
 
   claim if (old self).can_serve_downloads() { @can_serve_downloads() }
   claim reuses_no_name(old self, self)
 
-  outdated = @regions().flat_map(region => @off_offer(region))
-  for at, id in outdated {
-    invariant every other: EditionId {
-      if outdated[..at].has(other) and @committed_clubs(other) == 0 {
-        @editions.row(other) is none
-      } else {
-        @editions.row(other) == (old @editions).row(other)
-      }
-    }
-
-    if @committed_clubs(id) == 0 { @delete_edition(id) }
-  }
-
-  // Whatever was deleted is followed by its region's newest edition, which has been kept.
-  prove every id in outdated { @has_edition_after(id) } by {
-    spec newest = (old self).newest_in(id.region) else id
-    prove (old self).is_recent(newest)
-    prove newest.region == id.region
-      and newest.issued > id.issued
-      and @editions.row(newest) is not none
-  }
-
-  // So a name that had been reached still is.
-  prove every id: EditionId {
-    if (old self).has_reached(id) { @has_reached(id) }
-  } by {
-    spec newest = (old self).newest_in(id.region) else id
-    prove (old self).is_recent(newest)
-    prove newest.region == id.region
-      and newest.issued >= id.issued
-      and @editions.row(newest) is not none
-  }
+  due = @oldest_due(region)
+  for id in due { @delete_edition(id) }
+  due.size == editions_per_batch
 }
 
-// A region's stored editions that aren't among its eight newest.
-fn State.off_offer(self, region: Region) -> List<EditionId> {
-  claim every id: EditionId {
-    result.has(id) == (id.region == region and @editions.row(id) is not none and not @is_recent(id))
-  }
-
+fn State.oldest_due(self, region: Region) -> List<EditionId> {
+  newest = @newest_in(region) else return []
   recent = @recent(region)
-  @series(region).filter(id => not recent.has(id))
+  var due = List<EditionId>()
+  for row in @editions.all().from(EditionId { region, issued: 0 }).before(newest) {
+    id = row.key()
+    if not recent.has(id) and @committed_clubs(id) == 0 { due.push(id) }
+    if due.size == editions_per_batch { break }
+  }
+
+  due
 }
 
-fn State.delete_unused_pieces(edit self, now: Moment) {
+// Deletes the unused ones among a batch of the pieces that come after `last`. Returns the batch's
+// last piece, unless it has reached the end.
+pub fn State.sweep_pieces(edit self, last: Hash?, now: Moment) -> Hash? {
   claim identical(self, State { ..old self, pieces: @pieces })
   claim every hash: Hash {
     @pieces.row(hash) == (old @pieces).row(hash)
       or (@pieces.row(hash) is none and not @is_in_an_edition(hash))
   }
 
+  claim (old @pieces).size() - @pieces.size() <= 1_000
   claim if (old self).can_serve_downloads() { @can_serve_downloads() }
 
-  var deleted = 0
-  for hash in @pieces.all().keys() {
+  batch = @pieces.all().after(last).limit(pieces_per_batch).keys()
+  for at, hash in batch {
     // So far, only pieces that are in no edition have gone.
     invariant every other: Hash {
       @pieces.row(other) == (old @pieces).row(other)
         or (@pieces.row(other) is none and not @is_in_an_edition(other))
     }
 
+    invariant (old @pieces).size() - @pieces.size() <= at
+
     if @is_in_an_edition(hash) { continue }
     if @pieces.read(hash, piece => now < piece.uploaded_at + upload_grace) == true { continue }
     @pieces.remove(hash)
-    deleted += 1
-    if deleted == max_pieces_per_sweep { return }
   }
+
+  if batch.size == pieces_per_batch { batch.last() } else { none }
 }

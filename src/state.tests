@@ -1,3 +1,5 @@
+import ./helpers { sweep }
+
 const hour = 3_600
 
 fn at(hours: Int) -> Moment { Moment.from_seconds(hours * hour) }
@@ -30,9 +32,9 @@ test "a piece that's in no edition is kept for an hour after its latest upload" 
   var state = State {}
   hash = state.put_piece("a", at(0))
   _ = state.put_piece("a", at(1))
-  state.sweep(at(2) - 1s)
+  sweep(edit state, at(2) - 1s)
   expect state.pieces.has(hash)
-  state.sweep(at(2))
+  sweep(edit state, at(2))
   expect not state.pieces.has(hash)
 }
 
@@ -40,7 +42,7 @@ test "a piece that comes twice in an edition is deleted with it" {
   var state = State {}
   state.publish_letters(0, "aa")
   for issued_hour in 1..=8 { state.publish_letters(issued_hour, "b") }
-  state.sweep(at(8))
+  sweep(edit state, at(8))
   expect state.pieces.all().keys() == [pieces.hash_of("b")]
 }
 
@@ -49,11 +51,11 @@ test "a piece is kept while any region's edition has it" {
   state.publish_letters(0, "ab")
   state.publish_letters(0, "a", "north")
   for issued_hour in 1..=8 { state.publish_letters(issued_hour, "c") }
-  state.sweep(at(8))
+  sweep(edit state, at(8))
   expect state.pieces.has(pieces.hash_of("a")) and not state.pieces.has(pieces.hash_of("b"))
 
   for issued_hour in 1..=8 { state.publish_letters(issued_hour, "c", "north") }
-  state.sweep(at(8))
+  sweep(edit state, at(8))
   expect state.pieces.all().keys() == [pieces.hash_of("c")]
 }
 
@@ -62,15 +64,24 @@ test "main is listed first, and regions whose names begin alike are kept apart" 
   var state = State {}
   for name in reverse names { state.publish_letters(0, "a", name) }
   expect state.regions() == names
+  expect state.region_after(none) == "a"
+  for i, name in names.sorted() { expect state.region_after(name) == names.sorted().get(i + 1) }
   for name in names { expect state.series(name) == [id_at(0, name)] }
 }
 
-test "a sweep deletes at most 10,000 pieces, and the next one takes the rest" {
+test "a batch of a sweep takes 1,000 pieces, and the next goes on from there" {
   var state = State {}
   for number in 0..10_001 { _ = state.put_piece("{number}", at(0)) }
-  state.sweep(at(1))
-  expect state.pieces.size() == 1
-  state.sweep(at(1))
+  last = state.sweep_pieces(none, at(1))
+  expect state.pieces.size() == 9_001
+
+  // A batch that has nothing to delete still moves on.
+  later = state.sweep_pieces(last, at(0))
+  expect state.pieces.size() == 9_001
+  _ = state.sweep_pieces(later, at(1))
+  expect state.pieces.size() == 8_001 and state.pieces.all().after(later).count() == 7_001
+
+  sweep(edit state, at(1))
   expect state.pieces.size() == 0
 }
 
@@ -84,7 +95,7 @@ test "a blank download from an earlier release has its time fixed by the next PL
 
   for issued_hour in 10..=20 { state.publish_letters(issued_hour, "a") }
   _ = state.plan("bay", 1, at(20))
-  state.sweep(at(20))
+  sweep(edit state, at(20))
   expect state.club("bay").earliest_offer == oldest * hour
 }
 
@@ -180,7 +191,7 @@ test "the rules refuse an edition that's out of order, or that takes a deleted o
 
   var swept = State()
   for issued_hour in 0..=8 { swept.publish_letters(issued_hour, "a") }
-  swept.sweep(at(8))
+  sweep(edit swept, at(8))
   expect swept.publish(id_at(0), [pieces.hash_of("a")], at(8)) fails :stale
   expect judge_from(swept, state => state.add_copy(0)) == order
   expect judge_from(swept, state => state.editions.remove(id_at(8)))
