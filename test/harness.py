@@ -63,6 +63,17 @@ class Caller:
                 return number
         return count
 
+    def fill_memory(self, size=256 << 10):
+        """Uploads different pieces until one is refused. Returns how many were accepted."""
+        count = 0
+        while self.offer(f"PUT {size}", piece(10**9 + count, size)):
+            count += 1
+        return count
+
+    def report_all(self, name):
+        for piece_name, _, _ in self.listing(f"MANIFEST {name}"):
+            self.ask(f"GOT {piece_name}")
+
 
 @contextmanager
 def server(memory=None, clubs=20):
