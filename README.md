@@ -66,7 +66,7 @@ each of them uses one switch to leave it, and just the later editions on offer a
 word is `switch` for the oldest and otherwise `skip`, and WHY's reason is `its download was
 withdrawn`. **A club with no switch left is told to `finish` the bad edition.** One that's now in
 another region follows the rules of a move. Once no club is committed, a sweep or another WITHDRAW
-deletes the edition. An earlier release refuses data that has such an edition.
+deletes the edition. An earlier release may refuse data in which a download has been withdrawn.
 
 ## The protocol
 A request is one line of words. The reply is `OK …` or `ERR word` (src/rejection.stet explains each

@@ -1324,6 +1324,15 @@ test "a withdrawn edition that's still stored isn't counted among the eight newe
   })
 }
 
+test "a club's download can be withdrawn even when the store allows nothing more to be added" {
+  with_bad_edition(() => {
+    expect plan("bay") == "OK {issue(1)} start"
+    runtime.simulate_memory_shortage(true)
+    expect withdraw(issue(1)) == "OK"
+    expect operator("EDITIONS").contains(" committed=1 withdrawn\n")
+  })
+}
+
 // ## Races and failures
 
 test "two connections of one club share its switches, and only one can activate" {

@@ -29,9 +29,8 @@ const pieces_per_batch = 1_000
 data StoredPiece { bytes: List<u8>, uploaded_at: Moment }
   where 1 <= bytes.size <= pieces.max_piece_size
 
-data StoredEdition { manifest: Manifest }
-
-data Withdrawal {}
+// Setting the flag adds nothing to memory, so the store allows it however full that is.
+data StoredEdition { manifest: Manifest, is_withdrawn: Bool = false }
 
 data EditionIndexes { piece: store.Index<Hash> }
 
@@ -58,10 +57,6 @@ pub type State {
   pieces: store.Table<Hash, StoredPiece> = store.Table(),
   editions: store.Table<EditionId, StoredEdition, store.InMemory, EditionIndexes> = store.Table(),
   clubs: store.Table<Text, Club, store.InMemory, ClubIndexes> = store.Table(),
-
-  // The editions that are off offer, but were kept for the clubs that were downloading them. This
-  // isn't a field of the edition, whose row may be too large to write again when memory is full.
-  withdrawn: store.Table<EditionId, Withdrawal> = store.Table(),
 
   // Each club's decisions are numbered from 1.
   decisions: store.Table<(Text, Int), Decision> = store.Table(),
@@ -125,7 +120,6 @@ pub fn State.publish(edit self, id: EditionId, hashes: [Hash], now: Moment) {
   // future.
   claim succeeds
     == (not (old self).has_reached(id)
-      and not (old self).is_withdrawn(id)
       and id.issued <= now.seconds()
       and every hash in hashes { (old @pieces).row(hash) is not none })
   claim if succeeds {
@@ -266,7 +260,9 @@ fn State.latest_before(self, region: Region, time: Int) -> EditionId? {
 }
 
 // This is false again once the edition has been deleted.
-pub fn State.is_withdrawn(self, id: EditionId) -> Bool { @withdrawn.has(id) }
+pub fn State.is_withdrawn(self, id: EditionId) -> Bool {
+  @editions.read(id, edition => edition.is_withdrawn) == true
+}
 
 // Whether it's one of the eight newest of its region's editions that are stored and not withdrawn.
 spec fn State.is_recent(self, id: EditionId) -> Bool {
@@ -666,23 +662,20 @@ pub fn State.withdraw(edit self, id: EditionId) {
 
   // No other edition is touched, and nor is any piece, club or record.
   claim if fails { identical(self, old self) }
-  claim identical(self, State { ..old self, editions: @editions, withdrawn: @withdrawn })
+  claim identical(self, State { ..old self, editions: @editions })
   claim every other: EditionId {
-    other == id
-      or (@editions.row(other) == (old @editions).row(other)
-        and @is_withdrawn(other) == (old self).is_withdrawn(other))
+    other == id or @editions.row(other) == (old @editions).row(other)
   }
 
   if not @editions.has(id) { fail Rejection.missing }
 
   // The later edition is also what makes this name stale, if it's published again.
   if not @has_edition_after(id) { fail Rejection.newest }
-  if @committed_clubs(id) > 0 { @withdrawn.put(id, Withdrawal {}) } else { @delete_edition(id) }
-}
-
-fn State.delete_edition(edit self, id: EditionId) {
-  @editions.remove(id)
-  @withdrawn.remove(id)
+  if @committed_clubs(id) > 0 {
+    _ = @editions.update(id, edition => edition.is_withdrawn = true)
+  } else {
+    @editions.remove(id)
+  }
 }
 
 // Whether it's withdrawn or isn't among its region's eight newest, and no club is committed to it.
@@ -696,14 +689,10 @@ spec fn State.is_due(self, id: EditionId) -> Bool {
 // Deletes a batch of the region's editions that are due. Returns whether there may be more.
 pub fn State.sweep_editions(edit self, region: Region) -> Bool {
   // Nothing is touched but the editions that were due in that region.
-  claim identical(self, State { ..old self, editions: @editions, withdrawn: @withdrawn })
+  claim identical(self, State { ..old self, editions: @editions })
   claim every id: EditionId {
-    (@editions.row(id) == (old @editions).row(id)
-        and @is_withdrawn(id) == (old self).is_withdrawn(id))
-      or (id.region == region
-        and (old self).is_due(id)
-        and @editions.row(id) is none
-        and not @is_withdrawn(id))
+    @editions.row(id) == (old @editions).row(id)
+      or (id.region == region and (old self).is_due(id) and @editions.row(id) is none)
   }
 
   // Either it has deleted a whole batch, or all that were due.
@@ -719,7 +708,7 @@ pub fn State.sweep_editions(edit self, region: Region) -> Bool {
   claim reuses_no_name(old self, self)
 
   due = @oldest_due(region)
-  for id in due { @delete_edition(id) }
+  for id in due { @editions.remove(id) }
   due.size == editions_per_batch
 }
 

@@ -176,7 +176,7 @@ test "the rules refuse to delete or alter what a club is downloading" {
     == "a piece is never deleted from an edition"
   expect judge(state => {
     state.editions.put(id_at(2), StoredEdition { manifest: state.edition(id_at(0)).manifest })
-  }) == "a published edition never changes"
+  }) == "a published edition never changes, except to be withdrawn"
 
   expect judge(state => { _ = state.put_piece("b", at(3)) }) == "allowed"
   expect judge(state => {
@@ -236,6 +236,15 @@ fn partway(letters: Str) -> State {
   state.edit_bay(club => club.credit(letters))
   state.publish_letters(2, "abd")
   state
+}
+
+test "the rules refuse to put a withdrawn edition back on offer" {
+  var state = partway("a")
+  expect judge_from(state, it => it.withdraw(id_at(1))) == "allowed"
+  state.withdraw(id_at(1))
+  expect judge_from(state, it => {
+    _ = it.editions.update(id_at(1), edition => edition.is_withdrawn = false)
+  }) == "a published edition never changes, except to be withdrawn"
 }
 
 test "the rules refuse a piece that a club can't have fetched" {

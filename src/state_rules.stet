@@ -6,9 +6,12 @@ pub State is saved_state.Stored {
   fn rules(before: State, after: State, edit tx: saved_state.Tx) {
     editions_are_fixed = after.editions.all_changes(
       before.editions,
-      (_, old_row, new_row) => old_row is none or new_row is none or old_row == new_row,
+      (_, old_row, new_row) => old_row is not some(was)
+        or new_row is not some(now)
+        or (now.manifest == was.manifest and (now.is_withdrawn or not was.is_withdrawn)),
     )
-    kept_editions_fixed = tx.keeps_rule("a published edition never changes", editions_are_fixed)
+    kept_editions_fixed =
+      tx.keeps_rule("a published edition never changes, except to be withdrawn", editions_are_fixed)
     proved require kept_editions_fixed
 
     editions_are_in_order = after.editions.all_changes(
@@ -145,7 +148,8 @@ spec fn reuses_no_name(before: State, after: State) -> Bool {
   every id: EditionId {
     if before.has_reached(id) {
       after.has_reached(id)
-        and (after.editions.row(id) is none or after.editions.row(id) == before.editions.row(id))
+        and (after.editions.row(id) is none
+          or after.editions.row(id)?.manifest == before.editions.row(id)?.manifest)
     }
   }
 }
