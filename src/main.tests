@@ -274,6 +274,21 @@ test "an edition has from 1 to 1,000 pieces" {
   })
 }
 
+test "when memory is full, an upload is refused and its connection stays in step" {
+  with_bad_edition(() => {
+    runtime.simulate_memory_shortage(true)
+    c = hash_of(hour_piece('c'))
+    expect put("swell") == "ERR full"
+    expect operator("PUBLISH {issue(3)} {c}") == "ERR full"
+    expect operator("PUBLISH {issue(3)}{" {c}".repeat(1_000)}") == "ERR full"
+
+    // An operator who retries still learns what became of the first try.
+    expect operator("PUBLISH {issue(1)} {c}") == "ERR exists"
+    runtime.simulate_memory_shortage(false)
+    publish_as(issue(3), "c")
+  })
+}
+
 // ## Fetching
 
 test "a club reads a manifest and its pieces, and can resume one partway" {

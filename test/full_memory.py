@@ -1,5 +1,6 @@
 #!/usr/bin/env python3
 """Fills the built server's memory, which a scenario test has no limit on, and has clubs finish."""
+import threading
 from concurrent.futures import ThreadPoolExecutor
 
 from harness import edition, piece, server
@@ -33,5 +34,48 @@ def twenty_clubs_finish_1000_pieces():
         finish_together(sign_in, 20)
 
 
+def clubs_finish_during_a_flood(request_for):
+    """As many operators as README.md allows fill memory at once, and go on trying."""
+    with server("256M") as sign_in, ThreadPoolExecutor(64) as pool:
+        operator, is_full, is_over = sign_in("operator"), threading.Event(), threading.Event()
+        assert operator.publish_series(8) == 8
+        names = [row[0] for row in sign_in("club0").listing(f"MANIFEST {edition(0)}")]
+
+        def flood(sender):
+            caller, number = sign_in("operator") if sender else operator, 0
+            while not is_over.is_set():
+                number += 1
+                if caller.offer(*request_for(sender, number, names)) is None:
+                    is_full.set()
+                    is_over.wait(0.1)
+
+        floods = [pool.submit(flood, sender) for sender in range(64)]
+        try:
+            assert is_full.wait(120)
+            finish_together(sign_in, 5)
+        finally:
+            is_over.set()
+        for each in floods:
+            each.result()
+
+
+def new_piece(size):
+    return lambda sender, number, _: (f"PUT {size}", piece(sender << 32 | number, size))
+
+
+def new_edition(sender, number, names):
+    return (f"PUBLISH coast-{sender}/{edition(number)} {' '.join(names)}",)
+
+
+def half_of_memory_is_accepted(size):
+    """README.md's advice on room. A piece that's just over a power of two wastes the most."""
+    with server("256M") as sign_in:
+        assert sign_in("operator").fill_memory(size) * (size + 300) >= 128 << 20, size
+
+
 one_club_finishes_200_pieces()
 twenty_clubs_finish_1000_pieces()
+for request_for in [new_piece(256 << 10), new_piece(20_000), new_edition]:
+    clubs_finish_during_a_flood(request_for)
+for size in [16_385, 65_537, 131_073]:
+    half_of_memory_is_accepted(size)
