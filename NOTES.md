@@ -41,6 +41,8 @@ None.
 16. WITHDRAW touches no edition but the one that was named, and never a region's newest.
 17. Every edition that's due to be swept is deleted in the end, and no other is. That holds for any
     backlog, even when memory is full, and a sweep doesn't hold up the clubs.
+18. Within README.md's limits, no amount of uploading or publishing stops a club from finishing its
+    download.
 
 ## Other rules that a user would notice
 - REGIONS leaves out `main` until it has an edition, as it does any other region.
@@ -74,8 +76,8 @@ None.
   records are kept.
 - A choice that was recorded when every window was six hours keeps its verdict, reason and figures.
   WHY shows its window closing six hours after it opened.
-- When memory is full, PUT and PUBLISH get `ERR full`. Clubs can still finish or be moved, and an
-  edition can still be withdrawn.
+- When memory is full, PUT gets `ERR full` even for a piece that's stored. PUBLISH only gets it if
+  it would otherwise have been accepted. Clubs can still be moved.
 - A token has to be one word of about 1,000 bytes at most, or it can't be used to sign in.
 - A caller has a minute to sign in, and is then disconnected after two hours of silence.
 - The server won't start if a club and an operator have the same token.

@@ -34,12 +34,22 @@ edition with the region's name in front, and then move its clubs there:
 Everything is saved in the data folder, and also held in memory. Allow room for nine editions of
 each region, since one is only swept once its region has eight newer ones. So six regions with
 20 MB bundles need up to 6 × 9 × 20 MB, or about 1.1 GB. A piece that editions or regions share is
-stored once. The regions share the room, so with less, publishing stops in all of them until you add
-more. Also allow for pieces uploaded in the last hour, and older editions that clubs are still
-downloading. All that should fit in half of the memory (`STET_MEMORY`, or else the machine's), and
-five times over on the disk. A commitment never lapses by itself, so a club that vanishes partway
-through a download keeps that edition stored, even once it's taken out of CLUBS. Nor can a region be
-removed: it keeps its eight newest editions even if it has no clubs, or its name was mistyped.
+stored once, and each takes about 300 bytes more than its size. The regions share the room, so with
+less, publishing stops in all of them until you add more. Also allow for pieces uploaded in the last
+hour, and older editions that clubs are still downloading. All that should fit in half of the memory
+(`STET_MEMORY`, or else the machine's), and five times over on the disk. A commitment never lapses
+by itself, so a club that vanishes partway through a download keeps that edition stored, even once
+it's taken out of CLUBS. Nor can a region be removed: it keeps its eight newest editions even if it
+has no clubs, or its name was mistyped.
+
+PUT and PUBLISH get `ERR full` once 70% of the memory is in use, which leaves room for the clubs.
+**No amount of uploading or publishing stops a club from finishing, within these limits:**
+- The server has at least 256 MB, and 12 MB for each club. That's 21 clubs at 256M, or 85 at 1G,
+  whatever the size of their bundles.
+- Each club uses one or two connections at a time, and operators have at most one for each 4 MB.
+
+Data that an earlier release filled, or that was saved with more memory, may already take the clubs'
+room. Give that server more memory, or wait for sweeps to free some.
 
 Data from before there were regions opens with everything in `main`. An earlier release refuses it
 from then on, so take a backup first if you may want to go back.
@@ -136,7 +146,8 @@ credited with pieces that neither manifest listed. So until it next activates, i
 new manifest in the same way, and send LOST for any `held` piece that it doesn't have.
 
 A club may have 16 connections, and a further one ends its oldest. When the server has no room for
-another connection, a new caller gets `ERR full` and is disconnected.
+another connection, a new caller gets `ERR full` and is disconnected. As memory fills, uploads take
+turns, and the same happens to one that has waited a minute for its turn.
 
 The server closes the connection after `ERR bad`, `denied`, `later` or `down`. After `ERR down` or a
 lost reply, it's safe to send the request again: `ERR already` then means that an ACTIVATE went
@@ -278,9 +289,8 @@ Of the other requests:
   committed.
 
 **It isn't proved that an allowed request goes through.** That its line is understood and its change
-is saved is only tested, and nothing rules out a panic. When memory is full, even a club's valid
-PLAN or GOT can get `ERR full` or lose its connection. So filling the server, from any region, can
-stop a club from finishing its download (see REVIEWS.md).
+is saved is only tested, and nothing rules out a panic. Nor is anything proved of how much memory
+the server takes, so the limits under "Running it" come from tests.
 
 The proofs take the toolchain's word for the store, the check of a token, and SHA-256.
 
@@ -324,4 +334,5 @@ pieces that it holds.
   rules.
 - **state.stet** has the stored tables and the changes to them, and **state_rules.stet** has the
   rules that every change has to follow. **state_lemmas.stet** has facts for their proofs.
-- **sweep.stet** deletes what's no longer needed, a batch at a time.
+- **sweep.stet** deletes what's no longer needed, a batch at a time, and **room.stet** keeps back
+  memory for the clubs.

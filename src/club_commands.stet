@@ -7,6 +7,7 @@ import ./planner { Choice, Speed }
 import ./reasons
 import ./rejection { Rejection }
 import ./reply
+import ./room
 import ./state { change, database, State }
 
 type Command =
@@ -113,12 +114,12 @@ pub fn respond(edit connection: listener.Connection, club: Str, words: [Str]) {
   connection.send("{text}\n")
 }
 
-// A club's changes are small, and its finishing is what frees old editions. So they go through even
-// when uploads have filled the server.
+// A club's finishing is what frees old editions, so its changes may use the memory that uploads are
+// kept out of, and then the store's own reserve.
 fn save_progress<T: Copy + Owned>(
   apply: pure fn(edit State, Moment) -> T fails Rejection uses nothing,
 ) -> T fails Rejection {
-  change(apply, even_when_full: true)
+  room.save_in_turn(() => change(apply, even_when_full: true)) else fail Rejection.down
 }
 
 fn list_manifest(state: State, club: Str, id: EditionId) -> Text {

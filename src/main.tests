@@ -289,6 +289,27 @@ test "when memory is full, an upload is refused and its connection stays in step
   })
 }
 
+test "when memory is full, uploads that have stalled don't hold up a withdrawal or a club" {
+  with_bad_edition(() => {
+    for i in 0..6 {
+      expect send("stalled-{i}", "OPERATOR {token_of("operator")}") == "OK"
+    }
+
+    runtime.simulate_memory_shortage(true)
+    for i in 0..6 {
+      expect write_bytes("stalled-{i}", "PUT 5\nsw", 1s).bytes().is_empty()
+    }
+
+    expect withdraw(issue(1)) == "OK" and report("LOST", 'a') == "OK"
+
+    // One that has had no turn for a minute is turned away.
+    reply = write_bytes("stalled-5", "", 1m)
+    expect reply.bytes() == "ERR full\n".bytes and reply.is_closed()
+    expect write_bytes("stalled-0", "ell", 1s).bytes() == "ERR full\n".bytes
+    expect send("stalled-0", "WHY reef") == "OK 0"
+  })
+}
+
 // ## Fetching
 
 test "a club reads a manifest and its pieces, and can resume one partway" {

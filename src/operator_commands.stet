@@ -8,6 +8,7 @@ import ./reasons
 import ./regions { main_region, Region }
 import ./rejection { Rejection }
 import ./reply
+import ./room
 import ./state { change, database, State }
 
 const usual_decision_count = 10
@@ -87,6 +88,12 @@ pub fn respond(edit connection: listener.Connection, known_clubs: config.Tokens,
     }
   }
 
+  // Nothing is uploaded or published into the memory that's kept for clubs.
+  claim before State.put_piece(_, _, _) { last room.is_full_for_uploads() returned false }
+  claim before listener.Connection.send(_, _) {
+    if words is ["PUBLISH", ..] { last room.is_full_for_uploads() returned false }
+  }
+
   // An edition is published under the name that was given, with those pieces in that order.
   claim before State.publish(_, id, hashes, _) { asks_to_publish(words, id, hashes) }
 
@@ -99,10 +106,17 @@ pub fn respond(edit connection: listener.Connection, known_clubs: config.Tokens,
   text = match parse(words) else fail Rejection.bad {
     :put(size) => {
       bytes = connection.read_exact(size)
+      if room.is_full_for_uploads() { fail Rejection.full }
       "OK {change((state, now) => state.put_piece(bytes, now))}"
     }
     :publish(id, hashes) => {
-      change((state, now) => state.publish(id, hashes, now))
+      // Any other rejection comes first, so that a retry still learns whether it went through.
+      is_full = room.is_full_for_uploads()
+      change((state, now) => {
+        state.publish(id, hashes, now)
+        if is_full { fail Rejection.full }
+      })
+
       "OK"
     }
     :withdraw(id) => {

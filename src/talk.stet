@@ -11,6 +11,7 @@ import ./editions
 import ./operator_commands
 import ./pieces
 import ./rejection { Rejection }
+import ./room
 
 const max_line_size = 1_024
 
@@ -91,8 +92,19 @@ fn owner_of(socket: net.Conn, token: Str, tokens: config.Tokens) -> Text {
 fn answer_request(edit connection: listener.Connection, caller: Caller, accounts: Accounts) {
   match caller {
     :operator => {
-      line = read_text(edit connection, max_operator_line_size)
-      operator_commands.respond(edit connection, accounts.clubs, line.words().list())
+      // Only PUBLISH needs a long line, and that's left unread until its turn.
+      short: Text? = read_text(edit connection, max_line_size) catch listener.EndReason.too_long {
+        none
+      }
+
+      if short is some(line) and line.words().first() is not some("PUT" | "PUBLISH") {
+        return operator_commands.respond(edit connection, accounts.clubs, line.words().list())
+      }
+
+      room.serve_upload(() => {
+        line = short else read_text(edit connection, max_operator_line_size)
+        operator_commands.respond(edit connection, accounts.clubs, line.words().list())
+      })
     }
     :club(name) => {
       line = read_text(edit connection, max_line_size)
