@@ -88,10 +88,9 @@ pub fn respond(edit connection: listener.Connection, known_clubs: config.Tokens,
     }
   }
 
-  // Nothing is uploaded or published into the memory that's kept for clubs.
-  claim before State.put_piece(_, _, _) { last room.is_full_for_uploads() returned false }
+  // No upload is accepted into the memory that's kept for clubs.
   claim before listener.Connection.send(_, _) {
-    if words is ["PUBLISH", ..] { last room.is_full_for_uploads() returned false }
+    if words is ["PUT" | "PUBLISH", ..] { last room.is_full_for_uploads() returned false }
   }
 
   // An edition is published under the name that was given, with those pieces in that order.

@@ -136,7 +136,7 @@ pub fn State.publish(edit self, id: EditionId, hashes: [Hash], now: Moment) {
   claim every other: EditionId {
     other.region == id.region or @is_recent(other) == (old self).is_recent(other)
   } by {
-    if other.region != id.region { series_is_its_own(self, old self, other.region) }
+    if other.region != id.region { recent_is_its_own(self, old self, other.region) }
   }
 
   claim every club: Club {
@@ -172,10 +172,14 @@ pub fn State.publish(edit self, id: EditionId, hashes: [Hash], now: Moment) {
   @editions.insert(id, StoredEdition { manifest })
 }
 
-fn State.has_edition_after(self, id: EditionId) -> Bool {
-  claim result == any later: EditionId {
+spec fn State.is_followed(self, id: EditionId) -> Bool {
+  any later: EditionId {
     later.region == id.region and later.issued > id.issued and @editions.row(later) is not none
   }
+}
+
+fn State.has_edition_after(self, id: EditionId) -> Bool {
+  claim result == @is_followed(id)
 
   @editions.all().after(id).through(EditionId { ..id, issued: editions.last_issue_time }).count()
     > 0
@@ -259,28 +263,74 @@ fn State.latest_before(self, region: Region, time: Int) -> EditionId? {
   @editions.all().from(first).through(last).reversed().limit(1).keys().first()
 }
 
+fn State.earliest_after(self, region: Region, time: Int) -> EditionId? {
+  claim if result is some(earliest) {
+    earliest.region == region and earliest.issued > time and @editions.row(earliest) is not none
+  }
+
+  claim every id: EditionId {
+    if id.region == region and id.issued > time and @editions.row(id) is not none {
+      result is some(earliest) and id.issued >= earliest.issued
+    }
+  }
+
+  if time >= editions.last_issue_time { return none }
+  first = EditionId { region, issued: max(time + 1, 0) }
+  last = EditionId { region, issued: editions.last_issue_time }
+  @editions.all().from(first).through(last).limit(1).keys().first()
+}
+
 // This is false again once the edition has been deleted.
 pub fn State.is_withdrawn(self, id: EditionId) -> Bool {
   @editions.read(id, edition => edition.is_withdrawn) == true
 }
 
-// Whether it's one of the eight newest of its region's editions that are stored and not withdrawn.
+// Whether it's stored, and hasn't been withdrawn.
+spec fn State.is_live(self, id: EditionId) -> Bool { @editions.row(id)?.is_withdrawn == false }
+
+// The region's live editions that were issued after this time.
+spec fn State.live_after(self, region: Region, time: Int) -> List<EditionId> {
+  opaque
+
+  claim every id: EditionId {
+    result.has(id) == (id.region == region and id.issued > time and @is_live(id))
+  }
+
+  claim is_oldest_first(result)
+
+  ids = @editions.entries().map(((id, _)) => id)
+  ids.filter(id => id.region == region and id.issued > time and @is_live(id))
+}
+
+// Whether it's one of the eight newest of its region's live editions.
 spec fn State.is_recent(self, id: EditionId) -> Bool {
-  @editions.row(id) is not none
-    and not @is_withdrawn(id)
-    and @series(id.region).count(other => other.issued > id.issued and not @is_withdrawn(other)) < 8
+  @is_live(id) and @live_after(id.region, id.issued).size < 8
 }
 
 fn State.recent(self, region: Region) -> List<EditionId> {
   claim every id: EditionId { result.has(id) == (id.region == region and @is_recent(id)) }
   claim is_oldest_first(result)
 
+  // It has the latest live edition, whatever others it leaves out.
+  claim every id: EditionId {
+    if id.region == region and @is_live(id) and not result.has(id) {
+      result.size > 0 and every later in result { id.issued < later.issued }
+    }
+  }
+
   var found = List<EditionId>(), next = @newest_in(region)
   while found.size < editions_on_offer and next is some(id) {
+    invariant found.size <= 8 and is_oldest_first(found)
+    invariant if next is some(it) { it.region == region and @editions.row(it) is not none }
+    invariant every it: EditionId {
+      found.has(it) == (it.region == region and it.issued > (next?.issued else -1) and @is_live(it))
+    }
+
     if not @is_withdrawn(id) { found.insert(0, id) }
     next = @latest_before(region, id.issued)
   }
 
+  proof latest_are_recent(self, region, found, next?.issued else -1)
   found
 }
 
@@ -364,7 +414,9 @@ fn State.offered_to(self, club: Club) -> List<Edition> {
   claim succeeds and @is_offer_to(club, result)
 
   // Unless the club is held back, the last of them is its region's newest edition.
-  claim if succeeds and not @is_held_back(club) { result.last()?.id == @newest_in(club.region) }
+  claim if succeeds and not @is_held_back(club) and @can_serve_downloads() {
+    result.last()?.id == @newest_stored(club.region)
+  }
 
   @ids_offered_to(club).map(id => @edition(id))
 }
@@ -643,7 +695,11 @@ pub fn State.latest_decisions(self, name: Str, count: Size) -> List<Decision> {
 
 // ## Deleting
 
-pub fn State.committed_clubs(self, id: EditionId) -> Int { @clubs.count_by(it => it.download, id) }
+pub fn State.committed_clubs(self, id: EditionId) -> Int {
+  claim (result == 0) == every name: Text { @clubs.row(name)?.download?.edition != id }
+
+  @clubs.count_by(it => it.download, id)
+}
 
 fn State.is_in_an_edition(self, hash: Hash) -> Bool { @editions.count_by(it => it.piece, hash) > 0 }
 
@@ -679,11 +735,12 @@ pub fn State.withdraw(edit self, id: EditionId) {
 }
 
 // Whether it's withdrawn or isn't among its region's eight newest, and no club is committed to it.
+// A region's newest is never due.
 spec fn State.is_due(self, id: EditionId) -> Bool {
   @editions.row(id) is not none
     and not @is_recent(id)
-    and @committed_clubs(id) == 0
-    and @has_edition_after(id)
+    and @is_followed(id)
+    and every name: Text { @clubs.row(name)?.download?.edition != id }
 }
 
 // Deletes a batch of the region's editions that are due. Returns whether there may be more.
@@ -708,18 +765,47 @@ pub fn State.sweep_editions(edit self, region: Region) -> Bool {
   claim reuses_no_name(old self, self)
 
   due = @oldest_due(region)
-  for id in due { @editions.remove(id) }
+  for at, id in due {
+    invariant @editions.size() == (old @editions).size() - at
+    invariant every other: EditionId {
+      if due[..at].has(other) {
+        @editions.row(other) is none
+      } else {
+        @editions.row(other) == (old @editions).row(other)
+      }
+    }
+
+    @editions.remove(id)
+  }
+
+  proof newest_outlasts(old self, self)
   due.size == editions_per_batch
 }
 
 fn State.oldest_due(self, region: Region) -> List<EditionId> {
-  newest = @newest_in(region) else return []
+  claim result.size <= 4 and is_oldest_first(result)
+  claim every id in result { id.region == region and @is_due(id) }
+  claim every id: EditionId {
+    if id.region == region and @is_due(id) { result.has(id) or result.size == 4 }
+  }
+
   recent = @recent(region)
-  var due = List<EditionId>()
-  for row in @editions.all().from(EditionId { region, issued: 0 }).before(newest) {
-    id = row.key()
-    if not recent.has(id) and @committed_clubs(id) == 0 { due.push(id) }
-    if due.size == editions_per_batch { break }
+  var due = List<EditionId>(), next = @earliest_after(region, -1)
+  while due.size < editions_per_batch and next is some(id) {
+    invariant due.size <= 4 and is_oldest_first(due)
+    invariant if next is some(it) { it.region == region and @editions.row(it) is not none }
+    invariant every it: EditionId {
+      due.has(it)
+        == (it.region == region
+          and @is_due(it)
+          and (next is not some(end) or it.issued < end.issued))
+    }
+
+    later = @earliest_after(region, id.issued)
+    is_due = later is not none and not recent.has(id) and @committed_clubs(id) == 0
+    prove is_due == @is_due(id)
+    if is_due { due.push(id) }
+    next = later
   }
 
   due

@@ -192,7 +192,7 @@ spec fn State.can_serve_downloads(self) -> Bool {
     }
   })
     and (every id: EditionId {
-      if @is_withdrawn(id) { @has_edition_after(id) }
+      if @is_withdrawn(id) { @is_followed(id) }
     })
     and every id: EditionId {
       if @editions.row(id) is some(edition) {
