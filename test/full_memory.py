@@ -34,6 +34,20 @@ def twenty_clubs_finish_1000_pieces():
         finish_together(sign_in, 20)
 
 
+def largest_download_is_withdrawn():
+    with server("256M") as sign_in:
+        operator, club = sign_in("operator"), sign_in("club0")
+        assert operator.publish_series(1) == 1
+        assert club.ask("PLAN 300") == [edition(0), "start"]
+        operator.ask(f"PUBLISH {edition(1)} {operator.put(b'swell')}")
+        operator.fill_memory()
+        operator.fill_memory(2000)
+        operator.ask(f"WITHDRAW {edition(0)}")
+        assert operator.listing("EDITIONS")[0][-2:] == ["committed=1", "withdrawn"]
+        club.report_all(edition(0))
+        assert club.ask("PLAN 300") == [edition(1), "switch"]
+
+
 def clubs_finish_during_a_flood(request_for):
     """As many operators as README.md allows fill memory at once, and go on trying."""
     with server("256M") as sign_in, ThreadPoolExecutor(64) as pool:
@@ -75,6 +89,7 @@ def half_of_memory_is_accepted(size):
 
 one_club_finishes_200_pieces()
 twenty_clubs_finish_1000_pieces()
+largest_download_is_withdrawn()
 for request_for in [new_piece(256 << 10), new_piece(20_000), new_edition]:
     clubs_finish_during_a_flood(request_for)
 for size in [16_385, 65_537, 131_073]:

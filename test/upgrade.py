@@ -131,3 +131,15 @@ with server_in("moved"):
     assert ask(CLUB, "PLAN 1") == [f"OK north/{E1} switch"]
     assert why(10)[3:] == old
     assert ask(CLUB, f"ACTIVATE north/{E1}") == ["OK"]
+
+# The same club's download is withdrawn, and the server is killed and started again.
+E2 = "2027-01-01T12:00:00Z"
+with server_on("one_series", "withdrawn"):
+    assert ask(OPERATOR, f"PUBLISH {E2} {piece}") == ["OK"]
+    assert ask(OPERATOR, f"WITHDRAW {E1}") == ["OK"]
+
+with server_in("withdrawn"):
+    assert ask(OPERATOR, "EDITIONS")[2] == f"{E1} pieces=2 bytes=7200 committed=1 withdrawn"
+    assert ask(CLUB, "PLAN 1") == [f"OK {E2} switch"]
+    assert why(10)[0].endswith("because its download was withdrawn")
+    assert why(10)[3:] == old
