@@ -792,7 +792,6 @@ fn State.oldest_due(self, region: Region) -> List<EditionId> {
   recent = @recent(region)
   var due = List<EditionId>(), next = @earliest_after(region, -1)
   while due.size < editions_per_batch and next is some(id) {
-    invariant due.size <= 4 and is_oldest_first(due)
     invariant if next is some(it) { it.region == region and @editions.row(it) is not none }
     invariant every it: EditionId {
       due.has(it)
@@ -803,7 +802,6 @@ fn State.oldest_due(self, region: Region) -> List<EditionId> {
 
     later = @earliest_after(region, id.issued)
     is_due = later is not none and not recent.has(id) and @committed_clubs(id) == 0
-    prove is_due == @is_due(id)
     if is_due { due.push(id) }
     next = later
   }

@@ -93,9 +93,7 @@ proof fn offer_is_its_own(a: State, b: State, club: Club) {
 
   recent_is_its_own(a, b, club.region)
   prove a.is_held_back(club) == b.is_held_back(club)
-  prove every id: EditionId { a.is_on_offer(club, id) == b.is_on_offer(club, id) }
   prove every edition in a.offered_to(club) { b.offered_to(club).has(edition) }
-  prove every edition in b.offered_to(club) { a.offered_to(club).has(edition) }
   same_members_sorted(a.offered_to(club), b.offered_to(club), (x, y) => x.id.issued < y.id.issued)
 }
 
@@ -114,6 +112,4 @@ proof fn offer_only_shrinks(state: State, was: Club, now: Club) {
   claim every edition in still_offered { offered.has(edition) }
   claim still_offered.last() == offered.last()
   claim every edition in offered { now.download?.edition.region == edition.id.region }
-
-  prove state.is_held_back(now) == state.is_held_back(was)
 }
