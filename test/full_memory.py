@@ -61,7 +61,7 @@ def clubs_finish_during_a_flood(request_for):
                 number += 1
                 if caller.offer(*request_for(sender, number, names)) is None:
                     is_full.set()
-                    is_over.wait(0.1)
+                    is_over.wait(1)
 
         floods = [pool.submit(flood, sender) for sender in range(64)]
         try:
