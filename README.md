@@ -51,8 +51,8 @@ PUT and PUBLISH get `ERR full` once 70% of the memory is in use, which leaves ro
 Data that an earlier release filled, or that was saved with more memory, may already take the clubs'
 room. Give that server more memory, or wait for sweeps to free some.
 
-Data from before there were regions opens with everything in `main`. An earlier release refuses it
-from then on, so take a backup first if you may want to go back.
+Data from before there were regions opens with everything in `main`. An earlier release may refuse
+data that this one has written, so take a backup first if you may want to go back.
 
 Nothing is encrypted, so use a tunnel on a network that you don't trust.
 
@@ -76,7 +76,7 @@ each of them uses one switch to leave it, and just the later editions on offer a
 word is `switch` for the oldest and otherwise `skip`, and WHY's reason is `its download was
 withdrawn`. **A club with no switch left is told to `finish` the bad edition.** One that's now in
 another region follows the rules of a move. Once no club is committed, a sweep or another WITHDRAW
-deletes the edition. An earlier release may refuse data in which a download has been withdrawn.
+deletes the edition.
 
 ## The protocol
 A request is one line of words. The reply is `OK …` or `ERR word` (src/rejection.stet explains each
@@ -235,8 +235,9 @@ Of every change that the server saves:
   once the club has 1,000 later ones.
 - A new edition is newer than all before it in its region, even deleted ones, and isn't from the
   future. A region's newest is never deleted, and no edition's name is ever given to other pieces.
-- An edition that has been withdrawn or swept never comes back, and no club starts on it or switches
-  to it.
+- An edition that has been withdrawn or swept never comes back on offer, and no club starts on it or
+  switches to it.
+- No change takes away more than four editions or 1,000 pieces.
 - A piece is stored under its SHA-256, and its bytes never change.
 - While a club is committed to an edition, that edition and all its pieces are stored, at the sizes
   that it lists.
@@ -245,8 +246,10 @@ Most of these are also checked as each change is saved. Data that was already in
 startup isn't checked against them.
 
 Of PLAN:
-- The options come from the eight newest editions of the club's region, and its download if that's
-  from there. Just those that the club may download are compared.
+- The options come from the eight newest editions of the club's region that haven't been withdrawn,
+  and its download if that's from there. Just those that the club may download are compared.
+- A club with a withdrawn download from its own region leaves it for a later edition, if it has a
+  switch left. That download then isn't compared.
 - A club with another region's download leaves it for a candidate, unless it has no switch left or
   no candidate. Then that download is its only option, and is scored as if it were the newest.
 - Each option's missing bytes are those of the pieces that the club doesn't hold, counted once each.
@@ -275,18 +278,19 @@ Of the other requests:
 - An edition is published under the name that was sent, with the pieces that were sent, in order.
 - PUBLISH changes no club and no other edition. Another region has the same eight newest as before,
   and its clubs are offered the same editions, so PLAN tells them the same.
-- WITHDRAW deletes just the edition that was named, and changes no piece, club or record. It's
-  allowed for any stored edition that isn't its region's newest and that no club is downloading. Any
-  other is refused, and nothing changes.
+- WITHDRAW touches just the edition that was named, and changes no piece, club or record. It keeps
+  the edition if a club is downloading it, and otherwise deletes it. It's allowed for any stored
+  edition that isn't its region's newest. Any other is refused, and nothing changes.
 - ASSIGN moves just the club that was named, to the region that was named, and only if that has an
   edition. Naming its present region changes nothing. Refusing an unknown club is only tested.
 - A write only gets `OK` if its change was accepted, and the store has said that it's on disk.
-- PUBLISH is refused as `exists` just when that very edition is stored, and ACTIVATE as `already`
-  just when the club has that edition active.
-- Every valid PLAN, GOT, ACTIVATE and PUBLISH is allowed. So a club that holds every piece of its
-  download may activate it.
-- A sweep deletes just the editions that aren't among their region's eight newest and have no club
-  committed.
+- PUBLISH is refused as `exists` just when that very edition is stored and hasn't been withdrawn,
+  and ACTIVATE as `already` just when the club has that edition active.
+- Every valid PLAN, GOT, ACTIVATE and PUBLISH is allowed, memory apart. So a club that holds every
+  piece of its download may activate it.
+- Each batch of a sweep deletes only editions that are withdrawn or aren't among their region's
+  eight newest, and have no club committed. It deletes four of its region's, or else all of them.
+  That a sweep goes on until none is left is only tested.
 
 **It isn't proved that an allowed request goes through.** That its line is understood and its change
 is saved is only tested, and nothing rules out a panic. Nor is anything proved of how much memory
@@ -304,12 +308,17 @@ The proofs take the toolchain's word for the store, the check of a token, and SH
   REGIONS list (src/main.tests).
 - That a run of publishing, withdrawals and sweeps in one region leaves another's answers and
   records as they'd have been without it (src/isolation.tests).
-- That WITHDRAW works when memory is full (test/largest.py), and that a withdrawn name is refused
-  with the word `stale` (src/model.tests).
-- That sweeps are run (src/main.tests), and delete unused pieces, though not within an hour of their
-  upload (src/state.tests).
+- That WITHDRAW works when memory is full (test/largest.py, test/full_memory.py), and that a
+  withdrawn name is refused with the word `stale` (src/model.tests).
+- That sweeps are run, take the regions in turn and log a failure (src/main.tests), and delete
+  unused pieces, though not within an hour of their upload (src/state.tests).
+- That sweeps clear thousands of the largest editions, even when memory is full, while a club gets
+  each reply within two seconds (slow/backlog.py).
+- That clubs can finish when memory is full, even during a flood of uploads, and that half of the
+  memory can be used for pieces (test/full_memory.py, slow/most_pieces.py).
 - That once publishing stops, a club that follows one choice after another lags no more in total
-  than by going straight to the newest edition, even if others are withdrawn (src/catch_up.tests).
+  than by going straight to the newest edition, even if editions other than its download are
+  withdrawn (src/catch_up.tests).
 - That a repeated PLAN names the same edition after a sweep (src/retry.tests), or after a crash
   (src/main.tests).
 - That the choices keep a forecast fresh while editions keep coming (src/season.tests).
@@ -321,6 +330,8 @@ The proofs take the toolchain's word for the store, the check of a token, and SH
 - That neither strangers nor one club can take all the connections (test/crowds.py).
 - That data from earlier releases opens, that its choices keep their figures, and that a blank club
   in it can repeat a PLAN (test/upgrade.py).
+
+The scripts in slow/ take minutes, so they're run by hand. Each says how.
 
 The server can't see a club's disk or screen, so it takes the club's word for its speed and for the
 pieces that it holds.
