@@ -300,7 +300,7 @@ test "when memory is full, uploads that have stalled don't hold up a withdrawal 
       expect write_bytes("stalled-{i}", "PUT 5\nsw", 1s).bytes().is_empty()
     }
 
-    expect withdraw(issue(1)) == "OK" and report("LOST", 'a') == "OK"
+    expect operator("WITHDRAW {issue(1)}\nPUT 5\nsw") == "OK" and report("LOST", 'a') == "OK"
 
     // One that has had no turn for a minute is turned away.
     reply = write_bytes("stalled-5", "", 1m)

@@ -101,6 +101,7 @@ fn answer_request(edit connection: listener.Connection, caller: Caller, accounts
         return operator_commands.respond(edit connection, accounts.clubs, line.words().list())
       }
 
+      connection.flush()  // Earlier replies mustn't wait for this upload's turn.
       room.serve_upload(() => {
         line = short else read_text(edit connection, max_operator_line_size)
         operator_commands.respond(edit connection, accounts.clubs, line.words().list())
