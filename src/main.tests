@@ -1,4 +1,5 @@
 // These tests run the real main on a simulated network, disk and clock.
+import codec
 import net
 import runtime
 import tasks
@@ -12,7 +13,8 @@ with scenarios
 // Each caller's name is also the name of its connection.
 const callers: List<Text> = ["operator", "bay", "reef"]
 
-fn token_of(name: Str) -> Text { "{name}-0123456789abcdef" }
+// A token has to be one word, whatever is in the name.
+fn token_of(name: Str) -> Text { "{codec.hex(name)}-0123456789abcdef" }
 
 fn with_server(scenario: fn()) {
   operators = "OPERATORS=operator:{token_of("operator")}"
@@ -36,9 +38,10 @@ fn send_last(connection: Str, request: Str) -> Text {
   reply.bytes().utf8_lossy().trim_end()
 }
 
-fn sign_in(name: Str) {
-  role = if name == "operator" { "OPERATOR" } else { "CLUB" }
-  expect send(name, "{role} {token_of(name)}") == "OK"
+// Signs a caller in, on the connection that has its name unless another is given.
+fn sign_in(caller: Str, connection: Str? = none) {
+  role = if caller == "operator" { "OPERATOR" } else { "CLUB" }
+  expect send(connection else caller, "{role} {token_of(caller)}") == "OK"
 }
 
 fn put(contents: Str) -> Text {
@@ -156,7 +159,7 @@ test "a caller can't stretch its minute to sign in by sending a byte now and the
 // Signs the bay club in this many more times, all at once. Returns the connections' names.
 fn join_as_bay(count: Int) -> List<Text> {
   names = List.filled_by(count, i => "bay-{i}")
-  expect tasks.map(names, name => send(name, "CLUB {token_of("bay")}")).all(reply => reply == "OK")
+  _ = tasks.map(names, name => sign_in("bay", connection: name))
   names
 }
 
@@ -167,7 +170,7 @@ test "a club can use 16 connections at once, and a further one ends just its old
     others = join_as_bay(15)
     expect is_served("bay") and others.all(name => is_served(name))
 
-    expect send("bay-again", "CLUB {token_of("bay")}") == "OK"
+    sign_in("bay", connection: "bay-again")
     expect write_bytes("bay", "", 1s).is_closed()
     expect (others + ["bay-again", "reef"]).all(name => is_served(name))
   })
@@ -279,11 +282,11 @@ test "when memory is full, an upload is refused and its connection stays in step
     runtime.simulate_memory_shortage(true)
     c = hash_of(hour_piece('c'))
     expect put("swell") == "ERR full"
-    expect operator("PUBLISH {issue(3)} {c}") == "ERR full"
-    expect operator("PUBLISH {issue(3)}{" {c}".repeat(1_000)}") == "ERR full"
+    expect send("operator", "PUBLISH {issue(3)} {c}") == "ERR full"
+    expect send("operator", "PUBLISH {issue(3)}{" {c}".repeat(1_000)}") == "ERR full"
 
     // An operator who retries still learns what became of the first try.
-    expect operator("PUBLISH {issue(1)} {c}") == "ERR exists"
+    expect send("operator", "PUBLISH {issue(1)} {c}") == "ERR exists"
     runtime.simulate_memory_shortage(false)
     publish_as(issue(3), "c")
   })
@@ -291,16 +294,15 @@ test "when memory is full, an upload is refused and its connection stays in step
 
 test "when memory is full, uploads that have stalled don't hold up a withdrawal or a club" {
   with_bad_edition(() => {
-    for i in 0..6 {
-      expect send("stalled-{i}", "OPERATOR {token_of("operator")}") == "OK"
-    }
+    for i in 0..6 { sign_in("operator", connection: "stalled-{i}") }
 
     runtime.simulate_memory_shortage(true)
     for i in 0..6 {
       expect write_bytes("stalled-{i}", "PUT 5\nsw", 1s).bytes().is_empty()
     }
 
-    expect operator("WITHDRAW {issue(1)}\nPUT 5\nsw") == "OK" and report("LOST", 'a') == "OK"
+    expect send("operator", "WITHDRAW {issue(1)}\nPUT 5\nsw") == "OK"
+      and report("LOST", 'a') == "OK"
 
     // One that has had no turn for a minute is turned away.
     reply = write_bytes("stalled-5", "", 1m)
@@ -451,7 +453,7 @@ test "the operator reads each choice and its figures, newest first, after a powe
   })
 }
 
-// Starts the server again with just these clubs in its settings.
+// Starts the server again with just these clubs in its settings, and signs the operator in.
 fn restart_with_clubs(names: [Text]) {
   power_loss()
   start(["CLUBS={names.map(name => "{name}:{token_of(name)}").join(",")}"])
@@ -489,7 +491,7 @@ test "a command that names a club says when there's no such club, and keeps the 
       listing = if has_records { "OK 3" } else if is_known { "OK 0" } else { "ERR missing" }
       for count in ["", " 1"] { expect why(name + count).lines()[0] == listing }
       expect why("{name} 0") == if has_records { "OK 0" } else { listing }
-      expect operator("ASSIGN {name} north") == if is_known { "OK" } else { "ERR missing" }
+      expect send("operator", "ASSIGN {name} north") == if is_known { "OK" } else { "ERR missing" }
     }
   })
 }
@@ -497,14 +499,11 @@ test "a command that names a club says when there's no such club, and keeps the 
 // Starts a server with just these clubs, and has the first choose at speed 1, the next at 2, and so
 // on. Returns what the operator reads by asking WHY of each name that CLUBS lists.
 fn reasons_of_listed_clubs(names: [Text]) -> List<Text> {
-  tokens = List.filled_by(names.size, i => "{names[i]}:{token_of("{i}")}")
-  power_loss()
-  start(["CLUBS={tokens.join(",")}"])
-  reconnect("operator")
+  restart_with_clubs(names)
   publish(0, "a")
-  for i in 0..names.size {
-    expect send("{i}", "CLUB {token_of("{i}")}") == "OK"
-    expect send("{i}", "PLAN {i + 1}") == "OK {at(0)} start"
+  for i, name in names {
+    sign_in(name)
+    expect send(name, "PLAN {i + 1}") == "OK {at(0)} start"
   }
 
   send("operator", "CLUBS").lines()[1..].map(line => why(line.cut_text(" active=").0))
@@ -786,19 +785,17 @@ fn north(number: Int) -> Text { "north/{issue(number)}" }
 
 fn east(number: Int) -> Text { "east/{issue(number)}" }
 
-fn operator(request: Str) -> Text { send("operator", request) }
-
 // Uploads an hour's piece for each letter, and returns the reply to PUBLISH.
 fn try_publishing(name: Str, letters: Str) -> Text {
   contents = letters.char_list().map(letter => hour_piece(letter))
   for each in contents { expect put(each) == "OK {hash_of(each)}" }
-  operator("PUBLISH {name} {contents.map(each => hash_of(each)).join(" ")}")
+  send("operator", "PUBLISH {name} {contents.map(each => hash_of(each)).join(" ")}")
 }
 
 fn publish_as(name: Str, letters: Str) { expect try_publishing(name, letters) == "OK" }
 
 fn listed_editions() -> List<Text> {
-  operator("EDITIONS").lines()[1..].map(line => "{line.cut(' ').0}")
+  send("operator", "EDITIONS").lines()[1..].map(line => "{line.cut(' ').0}")
 }
 
 fn with_three_regions(scenario: fn()) {
@@ -836,7 +833,7 @@ test "a club can read another region's edition, but isn't offered it" {
 
 // ## Moving a club
 
-fn assign(club: Str, region: Str) { expect operator("ASSIGN {club} {region}") == "OK" }
+fn assign(club: Str, region: Str) { expect send("operator", "ASSIGN {club} {region}") == "OK" }
 
 fn fetch_and_activate(name: Str, letters: Str) {
   for letter in letters.chars { expect report("GOT", letter) == "OK" }
@@ -844,7 +841,7 @@ fn fetch_and_activate(name: Str, letters: Str) {
 }
 
 fn record_count() -> Int {
-  operator("WHY bay 1000").lines().count(line => line.starts_with("at "))
+  send("operator", "WHY bay 1000").lines().count(line => line.starts_with("at "))
 }
 
 // The bay club's latest record, without the line on its situation.
@@ -859,10 +856,10 @@ fn latest_options() -> List<Text> { latest_record()[1..].map(line => "{line.word
 test "a move survives a power failure, and the club is then served by its region" {
   with_three_regions(() => {
     assign("bay", "north")
-    expect operator("ASSIGN bay west") == "ERR missing"
-    expect operator("ASSIGN nobody north") == "ERR missing"
+    expect send("operator", "ASSIGN bay west") == "ERR missing"
+    expect send("operator", "ASSIGN nobody north") == "ERR missing"
     restart()
-    expect operator("CLUBS")
+    expect send("operator", "CLUBS")
       == "OK 1\nbay active=none download=none switches=0/2 held=0 region=north"
     expect plan("bay") == "OK {north(1)} start"
     expect plan("reef") == "OK {issue(1)} start"
@@ -870,8 +867,9 @@ test "a move survives a power failure, and the club is then served by its region
     expect report("GOT", 'a') == "OK" and report("GOT", 'c') == "OK"
     expect send("bay", "ACTIVATE {issue(1)}") == "ERR unwanted"
     expect send("bay", "ACTIVATE {north(1)}") == "OK"
-    expect operator("CLUBS").contains("{north(1)} download=none switches=0/2 held=2 region=north\n")
-    expect operator("REGIONS") == """
+    expect send("operator", "CLUBS")
+      .contains("{north(1)} download=none switches=0/2 held=2 region=north\n")
+    expect send("operator", "REGIONS") == """
       OK 3
       main newest={issue(1)} clubs=1 behind=1
       east newest={east(0)} clubs=0 behind=0
@@ -883,41 +881,39 @@ test "a move survives a power failure, and the club is then served by its region
 test "naming a club's present region changes nothing, and a club that's moved back stays listed" {
   with_server(() => {
     publish_as(north(0), "a")
-    expect operator("ASSIGN bay main") == "ERR missing"
+    expect send("operator", "ASSIGN bay main") == "ERR missing"
     publish_as(issue(0), "a")
     assign("bay", "main")
-    expect operator("CLUBS") == "OK 0"
+    expect send("operator", "CLUBS") == "OK 0"
     for region in ["north", "north", "main"] { assign("bay", region) }
-    expect operator("CLUBS") == "OK 1\nbay active=none download=none switches=0/2 held=0"
+    expect send("operator", "CLUBS") == "OK 1\nbay active=none download=none switches=0/2 held=0"
   })
 }
 
 test "REGIONS leaves out an empty main, and counts another region's display as behind" {
   with_server(() => {
-    expect operator("REGIONS") == "OK 0"
+    expect send("operator", "REGIONS") == "OK 0"
     publish_as(north(1), "a")
     assign("bay", "north")
     _ = plan("bay")
     fetch_and_activate(north(1), "a")
-    expect operator("REGIONS") == "OK 1\nnorth newest={north(1)} clubs=1 behind=0"
+    expect send("operator", "REGIONS") == "OK 1\nnorth newest={north(1)} clubs=1 behind=0"
 
     // Its display is as new as east's newest edition, or newer, but isn't that one.
     newest = east(each(0, 1))
     publish_as(newest, "a")
     for club in ["bay", "reef"] { assign(club, "east") }
-    expect operator("REGIONS")
+    expect send("operator", "REGIONS")
       == "OK 2\neast newest={newest} clubs=2 behind=2\nnorth newest={north(1)} clubs=0 behind=0"
   })
 }
 
 test "ASSIGN spells a club as WHY does, and needs a well-formed region" {
   with_three_regions(() => {
-    power_loss()
-    start(["CLUBS=Byron Bay:{token_of("bay")}"])
-    reconnect("operator")
+    restart_with_clubs(["Byron Bay"])
     assign("Byron%20Bay", "north")
-    expect operator("CLUBS").starts_with("OK 1\nByron%20Bay active=none ")
-    expect operator("ASSIGN {each("bay", "operator")} north") == "ERR missing"
+    expect send("operator", "CLUBS").starts_with("OK 1\nByron%20Bay active=none ")
+    expect send("operator", "ASSIGN {each("bay", "operator")} north") == "ERR missing"
     arguments = each("", "Byron%20Bay", "Byron Bay north", "Byron%20Bay North", "Byron%2 north")
     expect send_last("operator", "ASSIGN {arguments}") == "ERR bad"
   })
@@ -955,7 +951,7 @@ test "a moved club finishes its download until there's a candidate, and then has
     expect latest_record()[0] == "{issue(2)} finish, because it can't move to north yet"
 
     publish_as(north(1), "ce")
-    expect operator("EDITIONS").contains("\n{issue(2)} pieces=2 bytes=7200 committed=1")
+    expect send("operator", "EDITIONS").contains("\n{issue(2)} pieces=2 bytes=7200 committed=1")
     expect plan("bay") == "OK {north(1)} switch"
     expect plan("bay") == "OK {north(1)} finish"
     restart()
@@ -964,9 +960,9 @@ test "a moved club finishes its download until there's a candidate, and then has
       "option {north(1)} missing=3600 ready=1:00:00 newest_ready=1:00:00 lag=0:00:00",
     ]
     expect why("bay 2").contains("because it can't move to north yet")
-    expect operator("CLUBS")
+    expect send("operator", "CLUBS")
       == "OK 1\nbay active={issue(0)} download={north(1)} switches=1/2 held=3 region=north"
-    expect operator("EDITIONS").contains("\n{issue(2)} pieces=2 bytes=7200 committed=0")
+    expect send("operator", "EDITIONS").contains("\n{issue(2)} pieces=2 bytes=7200 committed=0")
   })
 }
 
@@ -1025,7 +1021,7 @@ test "a moved club with no switch left finishes its download first" {
     ]
     fetch_and_activate(issue(2), "c")
     expect plan("bay") == "OK {north(3)} start"
-    expect operator("CLUBS").contains(" switches=0/2 ")
+    expect send("operator", "CLUBS").contains(" switches=0/2 ")
   })
 }
 
@@ -1039,7 +1035,7 @@ test "a repeated finish is only recorded if the club's region or its newest edit
       ("ASSIGN bay east", 6),
       ("ASSIGN bay main", 7),
     ] {
-      expect operator(request) == "OK"
+      expect send("operator", request) == "OK"
       for _ in 0..2 { expect plan("bay") == "OK {issue(2)} finish" }
       expect record_count() == records
     }
@@ -1148,7 +1144,7 @@ test "a backlog that outlasts several sweeps doesn't hold up another region's" {
     expect listed_editions().last_items(9) == [at(399)] + List.filled_by(8, i => north(1 + i))
 
     // This one falls due while main's are still going.
-    expect operator("PUBLISH {north(9)} {hash('a')}") == "OK"
+    expect send("operator", "PUBLISH {north(9)} {hash('a')}") == "OK"
     wait(70s)
     expect not listed_editions().has(north(1)) and is_stored(300)
 
@@ -1159,7 +1155,7 @@ test "a backlog that outlasts several sweeps doesn't hold up another region's" {
 
 // ## Withdrawing
 
-fn withdraw(name: Str) -> Text { operator("WITHDRAW {name}") }
+fn withdraw(name: Str) -> Text { send("operator", "WITHDRAW {name}") }
 
 // Edition 1 is a bad one, which the bay club would be told to start, and edition 2 corrects it.
 fn with_bad_edition(scenario: fn()) {
@@ -1205,10 +1201,11 @@ test "only an operator withdraws, just the edition that's named, and never a reg
 test "a club that shows a withdrawn edition keeps its display, its pieces and its records" {
   with_club_showing(() => {
     publish_as(issue(1), "ac")
-    records = operator("WHY bay")
+    records = send("operator", "WHY bay")
     expect withdraw(issue(0)) == "OK"
-    expect operator("CLUBS") == "OK 1\nbay active={issue(0)} download=none switches=0/2 held=2"
-    expect operator("WHY bay") == records and records.contains("{issue(0)} start, because")
+    expect send("operator", "CLUBS")
+      == "OK 1\nbay active={issue(0)} download=none switches=0/2 held=2"
+    expect send("operator", "WHY bay") == records and records.contains("{issue(0)} start, because")
     expect report("GOT", 'b') == "ERR unwanted"
     expect plan("bay") == "OK {issue(1)} start"
     expect why("bay 1").contains(" missing=3600 ")
@@ -1289,7 +1286,7 @@ test "an edition that a club has started goes off offer at once, and is swept on
     expect withdraw(issue(1)) == "OK"
 
     restart()
-    expect operator("EDITIONS") == """
+    expect send("operator", "EDITIONS") == """
       OK 3
       {issue(0)} pieces=2 bytes=7200 committed=0
       {issue(1)} pieces=1 bytes=3600 committed=1 withdrawn
@@ -1304,7 +1301,8 @@ test "an edition that a club has started goes off offer at once, and is swept on
     expect plan("bay") == "OK {issue(2)} switch"
     expect latest_record() == ["{issue(2)} switch, because its download was withdrawn", option]
     expect plan("bay") == "OK {issue(2)} finish"
-    expect operator("CLUBS").contains("bay active={issue(0)} download={issue(2)} switches=1/2 ")
+    expect send("operator", "CLUBS")
+      .contains("bay active={issue(0)} download={issue(2)} switches=1/2 ")
     wait(2m)
     expect listed_editions() == [issue(0), issue(2)]
   })
@@ -1365,7 +1363,7 @@ test "a club's download can be withdrawn even when the store allows nothing more
     expect plan("bay") == "OK {issue(1)} start"
     runtime.simulate_memory_shortage(true)
     expect withdraw(issue(1)) == "OK"
-    expect operator("EDITIONS").contains(" committed=1 withdrawn\n")
+    expect send("operator", "EDITIONS").contains(" committed=1 withdrawn\n")
   })
 }
 
@@ -1376,7 +1374,7 @@ test "two connections of one club share its switches, and only one can activate"
     publish(0, "a")
     _ = plan("bay")
     publish(1, "b")
-    expect send("bay-again", "CLUB {token_of("bay")}") == "OK"
+    sign_in("bay", connection: "bay-again")
     simulate(only: [], () => {
       plans = tasks.map(["bay", "bay-again"], connection => plan(connection))
       expect plans.sorted() == ["OK {at(1)} finish", "OK {at(1)} switch"]
@@ -1401,7 +1399,7 @@ test "an activation that races with a switch either comes first or is refused" {
 
     // The club already holds all of this edition, so it's worth leaving a finished download for.
     publish(2, "a")
-    expect send("bay-again", "CLUB {token_of("bay")}") == "OK"
+    sign_in("bay", connection: "bay-again")
     outcome = simulate(only: [], () => tasks.all(() => activate("bay", 1), () => plan("bay-again")))
     expect outcome == ("OK", "OK {at(2)} start") or outcome == ("ERR unwanted", "OK {at(2)} switch")
   })
@@ -1410,7 +1408,7 @@ test "an activation that races with a switch either comes first or is refused" {
 test "when two editions are published at once, the older is either stored or refused as stale" {
   with_server(() => {
     publish(0, "a")
-    expect send("operator-again", "OPERATOR {token_of("operator")}") == "OK"
+    sign_in("operator", connection: "operator-again")
     (older, newer) = simulate(
       only: [],
       () => tasks.all(
@@ -1428,7 +1426,7 @@ test "two connections of one club can't lose each other's pieces" {
     publish(0, "abc")
     _ = plan("bay")
     report_pieces("bay", "a")
-    for name in ["bay-2", "bay-3"] { expect send(name, "CLUB {token_of("bay")}") == "OK" }
+    for name in ["bay-2", "bay-3"] { sign_in("bay", connection: name) }
     replies = simulate(
       only: [],
       () => tasks.all(
@@ -1448,7 +1446,7 @@ test "a repair that races with an activation leaves the club with just the new e
     publish_hour_pieces(1, "bc")
     _ = plan("bay")
     expect report("GOT", 'c') == "OK" and report("LOST", 'a') == "OK"
-    expect send("bay-again", "CLUB {token_of("bay")}") == "OK"
+    sign_in("bay", connection: "bay-again")
     outcome = simulate(
       only: [],
       () => tasks.all(() => report("GOT", 'a'), () => send("bay-again", "ACTIVATE {issue(1)}")),
@@ -1460,8 +1458,7 @@ test "a repair that races with an activation leaves the club with just the new e
 
 // Signs in on a new connection, since a fault may have ended the old one.
 fn ask_afresh(name: Str, request: Str) -> Text {
-  role = if name == "operator" { "OPERATOR" } else { "CLUB" }
-  expect send("{name}-afresh", "{role} {token_of(name)}") == "OK"
+  sign_in(name, connection: "{name}-afresh")
   reply = send("{name}-afresh", request)
   scenarios.close("{name}-afresh")
   reply
@@ -1499,7 +1496,7 @@ test "whatever fails, a new club that sends PLAN again has used just the one swi
     publish_unrelated(0, 0)
     _ = plan("bay")
     publish_unrelated(1, 9)
-    expect send("bay-again", "CLUB {token_of("bay")}") == "OK"
+    sign_in("bay", connection: "bay-again")
     _ = simulate(() => tasks.map(["bay", "bay-again"], connection => plan(connection)))
 
     expect ask_afresh("bay", "PLAN 1").starts_with("OK {issue(8)} ")
@@ -1512,7 +1509,7 @@ test "a move, a PLAN and an activation that race with each other happen in some 
     publish_as(issue(1), "a")
     publish_as(north(0), "b")
     expect plan("bay") == "OK {issue(1)} start" and report("GOT", 'a') == "OK"
-    expect send("bay-again", "CLUB {token_of("bay")}") == "OK"
+    sign_in("bay", connection: "bay-again")
     (_, planned, activated) = simulate(
       only: [],
       () => tasks.all(
@@ -1530,7 +1527,7 @@ test "a move, a PLAN and an activation that race with each other happen in some 
       "active=none download={north(0)} switches=1/2"
     }
 
-    expect operator("CLUBS") == "OK 1\nbay {situation} held=1 region=north"
+    expect send("operator", "CLUBS") == "OK 1\nbay {situation} held=1 region=north"
   })
 }
 
@@ -1540,7 +1537,7 @@ test "whatever fails, a confirmed move is kept, and it's safe to send again" {
     publish_as(issue(1), "a")
     publish_as(north(0), "b")
     _ = plan("bay")
-    reply = simulate(() => operator("ASSIGN bay north"))
+    reply = simulate(() => send("operator", "ASSIGN bay north"))
 
     unmoved = "OK 1\nbay active=none download={issue(1)} switches=0/2 held=0"
     club = ask_afresh("operator", "CLUBS")
@@ -1590,7 +1587,7 @@ test "whatever fails, a retry that overtakes its activation only says `already` 
     publish(0, "a")
     _ = plan("bay")
     report_pieces("bay", "a")
-    expect send("bay-again", "CLUB {token_of("bay")}") == "OK"
+    sign_in("bay", connection: "bay-again")
     replies = simulate(() => tasks.map(["bay", "bay-again"], connection => activate(connection, 0)))
 
     may_display = replies.has("OK") or replies.has("ERR already")
@@ -1629,7 +1626,7 @@ test "whatever fails, a confirmed withdrawal of a club's download is kept, and s
   set_time_limit(120s)
   with_bad_edition(() => {
     expect plan("bay") == "OK {issue(1)} start"
-    expect send("operator-again", "OPERATOR {token_of("operator")}") == "OK"
+    sign_in("operator", connection: "operator-again")
     request = "WITHDRAW {issue(1)}"
     replies = simulate(() => tasks.map(["operator", "operator-again"], name => send(name, request)))
     if not replies.has("OK") { expect ask_afresh("operator", request) == "OK" }
@@ -1642,7 +1639,7 @@ test "whatever fails, a confirmed withdrawal of a club's download is kept, and s
 test "whatever fails, no club starts on an edition once it's said to be withdrawn, or missing" {
   set_time_limit(120s)
   with_bad_edition(() => {
-    expect send("operator-again", "OPERATOR {token_of("operator")}") == "OK"
+    sign_in("operator", connection: "operator-again")
     request = "WITHDRAW {issue(1)}"
     replies = simulate(() => tasks.map(["operator", "operator-again"], name => send(name, request)))
     expect replies.count(reply => reply == "OK") <= 1
