@@ -3,6 +3,7 @@ import codec
 import net
 import runtime
 import tasks
+import time
 import server/scenarios {
   checkpoint, power_loss, send_sigterm, start, set_disk_fault, wait, write_bytes,
 }
@@ -48,30 +49,57 @@ fn put(contents: Str) -> Text {
   write_bytes("operator", "PUT {contents.size}\n{contents}", 10s).bytes().utf8_lossy().trim_end()
 }
 
-// The name of the edition that was issued this many hours into a month in the past.
-fn at(hour: Int) -> Text {
-  "2020-01-{(1 + hour / 24).zero_pad(2)}T{(hour % 24).zero_pad(2)}:00:00Z"
+// Editions are numbered. Edition 0 was issued at 2027-01-01T00:00:00Z, and they're six hours apart.
+// A scenario begins on 2027-03-01, so the numbers past 237 are in the future.
+fn edition(number: Int) -> Text {
+  "{time.Timestamp.of(Moment.from_seconds(1_798_761_600) + 6h * number)}"
 }
 
-// In these tests a piece is one letter, repeated 1,000 times.
-fn piece(letter: Char) -> Text { "{letter}".repeat(1_000) }
+fn north(number: Int) -> Text { "north/{edition(number)}" }
+
+fn east(number: Int) -> Text { "east/{edition(number)}" }
+
+// A piece is one letter, repeated. A small letter's takes an hour at 1 byte a second, and a
+// capital's takes 12 hours at 5 bytes a second.
+fn piece(letter: Char) -> Text {
+  "{letter}".repeat(if letter is 'A'..='Z' { 216_000 } else { 3_600 })
+}
 
 fn hash(letter: Char) -> Text { hash_of(piece(letter)) }
 
-// Uploads a piece for each letter, and publishes them as an edition.
-fn publish(hour: Int, letters: Str) {
-  for letter in letters.chars { expect put(piece(letter)) == "OK {hash(letter)}" }
-  hashes = letters.char_list().map(letter => hash(letter)).join(" ")
-  expect send("operator", "PUBLISH {at(hour)} {hashes}") == "OK"
+// Returns the reply to PUBLISH. This is for pieces that no letter stands for.
+fn upload_and_publish(name: Str, contents: [Text]) -> Text {
+  hashes = contents.map(each => hash_of(each))
+  for i, each in contents { expect put(each) == "OK {hashes[i]}" }
+  send("operator", "PUBLISH {name} {hashes.join(" ")}")
 }
 
-fn plan(club: Str) -> Text { send(club, "PLAN 1") }
+// Uploads a piece for each letter, and returns the reply to PUBLISH.
+fn try_publishing(name: Str, letters: Str) -> Text {
+  upload_and_publish(name, letters.char_list().map(letter => piece(letter)))
+}
+
+fn publish(name: Str, letters: Str) { expect try_publishing(name, letters) == "OK" }
+
+fn listed_editions() -> List<Text> {
+  send("operator", "EDITIONS").lines()[1..].map(line => "{line.cut(' ').0}")
+}
+
+fn is_stored(name: Str) -> Bool { listed_editions().has(name) }
+
+fn plan(club: Str, speed: Int = 1) -> Text { send(club, "PLAN {speed}") }
 
 fn report_pieces(club: Str, letters: Str) {
   for letter in letters.chars { expect send(club, "GOT {hash(letter)}") == "OK" }
 }
 
-fn activate(club: Str, hour: Int) -> Text { send(club, "ACTIVATE {at(hour)}") }
+fn activate(club: Str, name: Str) -> Text { send(club, "ACTIVATE {name}") }
+
+// Reports the pieces that are left, and activates the edition.
+fn finish_download(club: Str, name: Str, letters: Str) {
+  report_pieces(club, letters)
+  expect activate(club, name) == "OK"
+}
 
 fn reconnect(name: Str) {
   scenarios.close(name)
@@ -115,8 +143,8 @@ test "a club can't act as the operator" {
       "bay",
       each(
         "PUT 1\nx",
-        "PUBLISH {at(0)} {hash('a')}",
-        "WITHDRAW {at(0)}",
+        "PUBLISH {edition(0)} {hash('a')}",
+        "WITHDRAW {edition(0)}",
         "EDITIONS",
         "WHY reef",
         "ASSIGN bay main",
@@ -129,7 +157,7 @@ test "a club can't act as the operator" {
 test "a club that's silent for an hour keeps its connection" {
   with_server(() => {
     wait(1h, jumps: 10)
-    expect send("bay", "MANIFEST {at(0)}") == "ERR missing"
+    expect send("bay", "MANIFEST {edition(0)}") == "ERR missing"
   })
 }
 
@@ -163,7 +191,7 @@ fn join_as_bay(count: Int) -> List<Text> {
   names
 }
 
-fn is_served(connection: Str) -> Bool { send(connection, "MANIFEST {at(0)}") == "ERR missing" }
+fn is_served(connection: Str) -> Bool { send(connection, "MANIFEST {edition(0)}") == "ERR missing" }
 
 test "a club can use 16 connections at once, and a further one ends just its oldest" {
   with_server(() => {
@@ -240,55 +268,54 @@ test "a full disk is reported, and the piece can be sent again" {
 
 test "published editions survive a power failure" {
   with_server(() => {
-    publish(0, "ab")
-    publish(6, "aca")
+    publish(edition(0), "ab")
+    publish(edition(6), "aca")
     restart()
     expect send("operator", "EDITIONS")
-      == "OK 2\n{at(0)} pieces=2 bytes=2000 committed=0\n{at(6)} pieces=3 bytes=3000 committed=0"
+      == "OK 2\n{edition(0)} pieces=2 bytes=7200 committed=0\n{edition(6)} pieces=3 bytes=10800 committed=0"
   })
 }
 
 test "an edition has to be whole, the newest so far, and not from the future" {
   with_server(() => {
-    publish(6, "a")
-    expect send("operator", "PUBLISH {at(7)} {hash('a')} {hash('b')}") == "ERR missing"
-    expect send("operator", "PUBLISH {at(6)} {hash('a')}") == "ERR exists"
-    expect send("operator", "PUBLISH {at(5)} {hash('a')}") == "ERR stale"
+    publish(edition(6), "a")
+    expect send("operator", "PUBLISH {edition(7)} {hash('a')} {hash('b')}") == "ERR missing"
+    expect send("operator", "PUBLISH {edition(6)} {hash('a')}") == "ERR exists"
+    expect send("operator", "PUBLISH {edition(5)} {hash('a')}") == "ERR stale"
     expect send("operator", "PUBLISH 2207-01-01T00:00:00Z {hash('a')}") == "ERR future"
-    expect send("operator", "EDITIONS") == "OK 1\n{at(6)} pieces=1 bytes=1000 committed=0"
+    expect send("operator", "EDITIONS") == "OK 1\n{edition(6)} pieces=1 bytes=3600 committed=0"
   })
 }
 
 test "a PUBLISH isn't said to have gone through if other pieces have its name" {
   with_server(() => {
-    publish(0, "ab")
+    publish(edition(0), "ab")
     expect put(piece('c')) == "OK {hash('c')}"
-    expect send("operator", "PUBLISH {at(0)} {hash('a')} {hash('c')}") == "ERR taken"
-    expect send("operator", "PUBLISH {at(0)} {hash('a')} {hash('b')}") == "ERR exists"
+    expect send("operator", "PUBLISH {edition(0)} {hash('a')} {hash('c')}") == "ERR taken"
+    expect send("operator", "PUBLISH {edition(0)} {hash('a')} {hash('b')}") == "ERR exists"
   })
 }
 
 test "an edition has from 1 to 1,000 pieces" {
   with_server(() => {
-    publish(0, "a")
-    expect send("operator", "PUBLISH {at(1)}{" {hash('a')}".repeat(1_000)}") == "OK"
+    publish(edition(0), "a")
+    expect send("operator", "PUBLISH {edition(1)}{" {hash('a')}".repeat(1_000)}") == "OK"
     count = each(0, 1_001)
-    expect send_last("operator", "PUBLISH {at(2)}{" {hash('a')}".repeat(count)}") == "ERR bad"
+    expect send_last("operator", "PUBLISH {edition(2)}{" {hash('a')}".repeat(count)}") == "ERR bad"
   })
 }
 
 test "when memory is full, an upload is refused and its connection stays in step" {
   with_bad_edition(() => {
     runtime.simulate_memory_shortage(true)
-    c = hash_of(hour_piece('c'))
     expect put("swell") == "ERR full"
-    expect send("operator", "PUBLISH {issue(3)} {c}") == "ERR full"
-    expect send("operator", "PUBLISH {issue(3)}{" {c}".repeat(1_000)}") == "ERR full"
+    expect send("operator", "PUBLISH {edition(3)} {hash('c')}") == "ERR full"
+    expect send("operator", "PUBLISH {edition(3)}{" {hash('c')}".repeat(1_000)}") == "ERR full"
 
     // An operator who retries still learns what became of the first try.
-    expect send("operator", "PUBLISH {issue(1)} {c}") == "ERR exists"
+    expect send("operator", "PUBLISH {edition(1)} {hash('c')}") == "ERR exists"
     runtime.simulate_memory_shortage(false)
-    publish_as(issue(3), "c")
+    publish(edition(3), "c")
   })
 }
 
@@ -301,8 +328,8 @@ test "when memory is full, uploads that have stalled don't hold up a withdrawal 
       expect write_bytes("stalled-{i}", "PUT 5\nsw", 1s).bytes().is_empty()
     }
 
-    expect send("operator", "WITHDRAW {issue(1)}\nPUT 5\nsw") == "OK"
-      and report("LOST", 'a') == "OK"
+    expect send("operator", "WITHDRAW {edition(1)}\nPUT 5\nsw") == "OK"
+      and send("bay", "LOST {hash('a')}") == "OK"
 
     // One that has had no turn for a minute is turned away.
     reply = write_bytes("stalled-5", "", 1m)
@@ -316,13 +343,13 @@ test "when memory is full, uploads that have stalled don't hold up a withdrawal 
 
 test "a club reads a manifest and its pieces, and can resume one partway" {
   with_server(() => {
-    publish(0, "aba")
-    expect send("bay", "MANIFEST {at(0)}")
-      == "OK 3\n{hash('a')} 1000 needed\n{hash('b')} 1000 needed\n{hash('a')} 1000 needed"
-    expect send("bay", "GET {hash('b')}") == "OK 1000\n{piece('b')}"
-    expect send("bay", "GET {hash('b')} 997") == "OK 3\nbbb"
-    expect send("bay", "GET {hash('b')} 1000") == "OK 0"
-    expect send("bay", "GET {hash('b')} 1001") == "ERR range"
+    publish(edition(0), "aba")
+    expect send("bay", "MANIFEST {edition(0)}")
+      == "OK 3\n{hash('a')} 3600 needed\n{hash('b')} 3600 needed\n{hash('a')} 3600 needed"
+    expect send("bay", "GET {hash('b')}") == "OK 3600\n{piece('b')}"
+    expect send("bay", "GET {hash('b')} 3597") == "OK 3\nbbb"
+    expect send("bay", "GET {hash('b')} 3600") == "OK 0"
+    expect send("bay", "GET {hash('b')} 3601") == "ERR range"
     expect send("bay", "GET {hash('c')}") == "ERR missing"
   })
 }
@@ -332,42 +359,41 @@ test "a club reads a manifest and its pieces, and can resume one partway" {
 test "a club can only activate once it holds every piece" {
   with_server(() => {
     expect plan("bay") == "ERR empty"
-    publish(0, "ab")
-    expect activate("bay", 0) == "ERR unwanted"
-    expect plan("bay") == "OK {at(0)} start"
+    publish(edition(0), "ab")
+    expect activate("bay", edition(0)) == "ERR unwanted"
+    expect plan("bay") == "OK {edition(0)} start"
     report_pieces("bay", "a")
-    expect activate("bay", 0) == "ERR incomplete"
+    expect activate("bay", edition(0)) == "ERR incomplete"
 
     report_pieces("bay", "b")
     expect send("bay", "LOST {hash('a')}") == "OK"
-    expect activate("bay", 0) == "ERR incomplete"
+    expect activate("bay", edition(0)) == "ERR incomplete"
 
     report_pieces("bay", "a")
-    expect activate("reef", 0) == "ERR unwanted"
-    expect activate("bay", 0) == "OK"
-    expect activate("bay", 0) == "ERR already"
+    expect activate("reef", edition(0)) == "ERR unwanted"
+    expect activate("bay", edition(0)) == "OK"
+    expect activate("bay", edition(0)) == "ERR already"
     expect plan("bay") == "OK current"
   })
 }
 
 test "unchanged pieces are reused, even after a power failure, and a club can't go back" {
   with_server(() => {
-    publish(0, "ab")
+    publish(edition(0), "ab")
     _ = plan("bay")
-    report_pieces("bay", "ab")
-    expect activate("bay", 0) == "OK"
-    publish(6, "ac")
+    finish_download("bay", edition(0), "ab")
+    publish(edition(6), "ac")
     expect send("bay", "GOT {hash('c')}") == "ERR unwanted"
     _ = plan("bay")
 
     restart()
-    expect send("bay", "MANIFEST {at(6)}") == "OK 2\n{hash('a')} 1000 held\n{hash('c')} 1000 needed"
-    expect send("bay", "GOT {hash('b')}") == "OK"
+    expect send("bay", "MANIFEST {edition(6)}")
+      == "OK 2\n{hash('a')} 3600 held\n{hash('c')} 3600 needed"
+    report_pieces("bay", "b")
     expect put(piece('d')) == "OK {hash('d')}"
     expect send("bay", "GOT {hash('d')}") == "ERR unwanted"
-    report_pieces("bay", "c")
-    expect activate("bay", 6) == "OK"
-    expect activate("bay", 0) == "ERR unwanted"
+    finish_download("bay", edition(6), "c")
+    expect activate("bay", edition(0)) == "ERR unwanted"
   })
 }
 
@@ -375,38 +401,36 @@ test "unchanged pieces are reused, even after a power failure, and a club can't 
 
 test "a download is switched twice and must then finish, even across a power failure" {
   with_server(() => {
-    publish(0, "a")
-    expect plan("bay") == "OK {at(0)} start"
-    publish(1, "b")
-    expect plan("bay") == "OK {at(1)} switch"
-    expect plan("bay") == "OK {at(1)} finish"
-    publish(2, "c")
-    publish(3, "d")
-    expect plan("bay") == "OK {at(3)} skip"
+    publish(edition(0), "a")
+    expect plan("bay") == "OK {edition(0)} start"
+    publish(edition(1), "b")
+    expect plan("bay") == "OK {edition(1)} switch"
+    expect plan("bay") == "OK {edition(1)} finish"
+    publish(edition(2), "c")
+    publish(edition(3), "d")
+    expect plan("bay") == "OK {edition(3)} skip"
 
     restart()
-    publish(4, "e")
-    expect plan("bay") == "OK {at(3)} finish"
-    report_pieces("bay", "d")
-    expect activate("bay", 3) == "OK"
+    publish(edition(4), "e")
+    expect plan("bay") == "OK {edition(3)} finish"
+    finish_download("bay", edition(3), "d")
 
     // The next download has switches of its own.
-    expect plan("bay") == "OK {at(4)} start"
-    publish(5, "f")
-    expect plan("bay") == "OK {at(5)} switch"
+    expect plan("bay") == "OK {edition(4)} start"
+    publish(edition(5), "f")
+    expect plan("bay") == "OK {edition(5)} switch"
   })
 }
 
 test "a switch keeps the shared pieces, and the edition that was left can't be activated" {
   with_server(() => {
-    publish(0, "abc")
+    publish(edition(0), "abc")
     _ = plan("bay")
     report_pieces("bay", "ab")
-    publish(1, "abd")
-    expect plan("bay") == "OK {at(1)} switch"
-    expect activate("bay", 0) == "ERR unwanted"
-    report_pieces("bay", "d")
-    expect activate("bay", 1) == "OK"
+    publish(edition(1), "abd")
+    expect plan("bay") == "OK {edition(1)} switch"
+    expect activate("bay", edition(0)) == "ERR unwanted"
+    finish_download("bay", edition(1), "d")
   })
 }
 
@@ -428,28 +452,32 @@ fn why(arguments: Str) -> Text {
 
 test "the operator reads each choice and its figures, newest first, after a power failure" {
   with_server(() => {
-    publish(0, "ab")
+    // With these pieces and an hour between editions, the lags have to be rounded.
+    contents = ["a", "b", "c", "d"].map(letter => letter.repeat(1_000))
+    later = "2027-01-01T01:00:00Z"
+    expect upload_and_publish(edition(0), contents[..2]) == "OK"
     _ = plan("bay")
-    report_pieces("bay", "a")
-    publish(1, "cd")
-    for _ in 0..3 { expect plan("bay") == "OK {at(0)} finish" }
+    expect send("bay", "GOT {hash_of(contents[0])}") == "OK"
+    expect upload_and_publish(later, contents[2..]) == "OK"
+    for _ in 0..3 { expect plan("bay") == "OK {edition(0)} finish" }
     restart()
 
     // Finishing lags an hour for 2,000 s. Switching leaves the display blank for 1,000 s longer,
     // which counts as 25 hours behind. Both are spread over six hours.
     expect why("bay") == """
       OK 7
-      {at(0)} finish, because the display lags 0:05:34 on average, against 1:09:27 with {at(1)}
-        active=none download={at(0)} switches=0/2 speed=1 window_opens=0:16:40 window_closes=6:16:40
-        option {at(0)} missing=1000 ready=0:16:40 newest_ready=0:50:00 lag=0:05:34
-        option {at(1)} missing=2000 ready=0:33:20 newest_ready=0:33:20 lag=1:09:27
-      {at(0)} start, because there is no other edition to choose
+      {edition(0)} finish, because the display lags 0:05:34 on average, against 1:09:27 with {later}
+        active=none download={edition(0)} switches=0/2 speed=1 window_opens=0:16:40 window_closes=6:16:40
+        option {edition(0)} missing=1000 ready=0:16:40 newest_ready=0:50:00 lag=0:05:34
+        option {later} missing=2000 ready=0:33:20 newest_ready=0:33:20 lag=1:09:27
+      {edition(0)} start, because there is no other edition to choose
         active=none download=none switches=0/2 speed=1 window_opens=0:33:20 window_closes=6:33:20
-        option {at(0)} missing=2000 ready=0:33:20 newest_ready=0:33:20 lag=0:00:00
+        option {edition(0)} missing=2000 ready=0:33:20 newest_ready=0:33:20 lag=0:00:00
       """
-    expect why("bay 1").starts_with("OK 4\n{at(0)} finish")
+    expect why("bay 1").starts_with("OK 4\n{edition(0)} finish")
     expect why("reef") == "OK 0"
-    expect send("operator", "CLUBS") == "OK 1\nbay active=none download={at(0)} switches=0/2 held=1"
+    expect send("operator", "CLUBS")
+      == "OK 1\nbay active=none download={edition(0)} switches=0/2 held=1"
   })
 }
 
@@ -462,13 +490,13 @@ fn restart_with_clubs(names: [Text]) {
 
 test "WHY tells a mistyped club from one that has never asked, or has left the settings" {
   with_server(() => {
-    publish(0, "a")
-    expect plan("bay") == "OK {at(0)} start"
+    publish(edition(0), "a")
+    expect plan("bay") == "OK {edition(0)} start"
     expect why("bya") == "ERR missing"
     expect why("reef") == "OK 0"
 
     restart_with_clubs(["reef"])
-    expect why("bay").starts_with("OK 3\n{at(0)} start, because")
+    expect why("bay").starts_with("OK 3\n{edition(0)} start, because")
   })
 }
 
@@ -477,7 +505,7 @@ type Past = nothing | was_moved | has_asked
 test "a command that names a club says when there's no such club, and keeps the connection" {
   (past, is_in_settings) = (each(Past.all), each(false, true))
   with_server(() => {
-    for name in [issue(0), north(0)] { publish_as(name, "a") }
+    for name in [edition(0), north(0)] { publish(name, "a") }
     match past {
       :nothing => {}
       :was_moved => assign("bay", "north")
@@ -500,10 +528,10 @@ test "a command that names a club says when there's no such club, and keeps the 
 // on. Returns what the operator reads by asking WHY of each name that CLUBS lists.
 fn reasons_of_listed_clubs(names: [Text]) -> List<Text> {
   restart_with_clubs(names)
-  publish(0, "a")
+  publish(edition(0), "a")
   for i, name in names {
     sign_in(name)
-    expect send(name, "PLAN {i + 1}") == "OK {at(0)} start"
+    expect plan(name, speed: i + 1) == "OK {edition(0)} start"
   }
 
   send("operator", "CLUBS").lines()[1..].map(line => why(line.cut_text(" active=").0))
@@ -512,7 +540,7 @@ fn reasons_of_listed_clubs(names: [Text]) -> List<Text> {
 test "the operator can read the reasons of a club whose name has a space" {
   with_server(() => {
     reasons = reasons_of_listed_clubs([each("Byron Bay", "Pier 39")])
-    expect reasons.size == 1 and reasons[0].starts_with("OK 3\n{at(0)} start, because")
+    expect reasons.size == 1 and reasons[0].starts_with("OK 3\n{edition(0)} start, because")
   })
 }
 
@@ -545,29 +573,10 @@ test "whatever the clubs are called, each name in CLUBS leads WHY to that club a
 // ## Catching up
 
 // The pieces of editions 0 to 8, which are issued six hours apart. Each changes half of the bundle.
-const series: List<Text> = ["ab", "cb", "cd", "ed", "ef", "gf", "gh", "ih", "ij"]
-
-fn issue(number: Int) -> Text {
-  "2027-01-0{1 + number / 4}T{(number % 4 * 6).zero_pad(2)}:00:00Z"
-}
-
-// This takes 12 hours at 5 bytes a second.
-fn large_piece(letter: Char) -> Text { "{letter}".repeat(216_000) }
-
-fn publish_issue(number: Int, contents: [Text]) {
-  for each in contents { expect put(each) == "OK {hash_of(each)}" }
-  hashes = contents.map(each => hash_of(each))
-  expect send("operator", "PUBLISH {issue(number)} {hashes.join(" ")}") == "OK"
-}
+const series: List<Text> = ["AB", "CB", "CD", "ED", "EF", "GF", "GH", "IH", "IJ"]
 
 fn publish_series(first: Int, last: Int) {
-  for number in first..=last {
-    publish_issue(number, series[number].char_list().map(letter => large_piece(letter)))
-  }
-}
-
-fn report_large_piece(letter: Char) {
-  expect send("bay", "GOT {hash_of(large_piece(letter))}") == "OK"
+  for number in first..=last { publish(edition(number), series[number]) }
 }
 
 // The bay club shows edition 0, and the later ones up to `newest` have been published since.
@@ -575,8 +584,7 @@ fn with_club_behind(newest: Int, scenario: fn()) {
   with_server(() => {
     publish_series(0, 0)
     _ = plan("bay")
-    for letter in series[0].chars { report_large_piece(letter) }
-    expect send("bay", "ACTIVATE {issue(0)}") == "OK"
+    finish_download("bay", edition(0), series[0])
     publish_series(1, newest)
     scenario()
   })
@@ -591,7 +599,7 @@ fn latest_figures() -> (Text, Text) {
 
 test "a slow club that's eight editions behind goes straight to the newest" {
   with_club_behind(8, () => {
-    expect send("bay", "PLAN 5") == "OK 2027-01-03T00:00:00Z skip"
+    expect plan("bay", speed: 5) == "OK 2027-01-03T00:00:00Z skip"
     restart()
     (window, lags) = latest_figures()
     expect window == "window_opens=12:00:00 window_closes=48:00:00"
@@ -602,38 +610,38 @@ test "a slow club that's eight editions behind goes straight to the newest" {
 
 test "a slow club that's two editions behind still takes the cheap step" {
   with_club_behind(2, () => {
-    expect send("bay", "PLAN 5") == "OK 2027-01-01T06:00:00Z start"
+    expect plan("bay", speed: 5) == "OK 2027-01-01T06:00:00Z start"
     expect latest_figures() == ("window_opens=12:00:00 window_closes=24:00:00", "6:00:00 12:00:00")
   })
 }
 
 test "a slow club leaves an old edition that it has fetched nothing of" {
   with_club_behind(1, () => {
-    expect send("bay", "PLAN 5") == "OK 2027-01-01T06:00:00Z start"
+    expect plan("bay", speed: 5) == "OK 2027-01-01T06:00:00Z start"
     publish_series(2, 8)
-    expect send("bay", "PLAN 5") == "OK 2027-01-03T00:00:00Z skip"
+    expect plan("bay", speed: 5) == "OK 2027-01-03T00:00:00Z skip"
     expect send("operator", "CLUBS").contains("switches=1/2")
   })
 }
 
 test "a slow club activates an old edition that it holds, and then goes straight to the newest" {
   with_club_behind(1, () => {
-    expect send("bay", "PLAN 5") == "OK 2027-01-01T06:00:00Z start"
-    report_large_piece('c')
+    expect plan("bay", speed: 5) == "OK 2027-01-01T06:00:00Z start"
+    report_pieces("bay", "C")
     publish_series(2, 8)
-    expect send("bay", "PLAN 5") == "OK 2027-01-01T06:00:00Z finish"
+    expect plan("bay", speed: 5) == "OK 2027-01-01T06:00:00Z finish"
     (window, lags) = latest_figures()
     expect window == "window_opens=0:00:00 window_closes=48:00:00"
     expect lags.starts_with("21:00:00 ") and lags.ends_with(" 24:00:00")
 
-    expect send("bay", "ACTIVATE {issue(1)}") == "OK"
-    expect send("bay", "PLAN 5") == "OK 2027-01-03T00:00:00Z skip"
+    expect activate("bay", edition(1)) == "OK"
+    expect plan("bay", speed: 5) == "OK 2027-01-03T00:00:00Z skip"
   })
 }
 
 test "a fast club is judged over six hours" {
   with_club_behind(8, () => {
-    expect send("bay", "PLAN 1000") == "OK 2027-01-03T00:00:00Z skip"
+    expect plan("bay", speed: 1000) == "OK 2027-01-03T00:00:00Z skip"
     (window, lags) = latest_figures()
     expect window == "window_opens=0:03:36 window_closes=6:03:36"
     expect lags.starts_with("0:50:24 ") and lags.ends_with(" 0:28:48")
@@ -651,7 +659,7 @@ fn publish_unrelated(first: Int, last: Int) {
       else => 43_200
     }
 
-    publish_issue(number, [number.zero_pad(2).repeat(size / 2)])
+    expect upload_and_publish(edition(number), [number.zero_pad(2).repeat(size / 2)]) == "OK"
   }
 }
 
@@ -683,7 +691,7 @@ test "a new club that sends PLAN again keeps its edition, and its last switch fo
 test "a new club's repeated PLAN gets the same edition after a sweep and a power failure" {
   with_blank_club_after_skip(() => {
     wait(2m)
-    expect send("operator", "EDITIONS").starts_with("OK 8\n{issue(2)} ")
+    expect send("operator", "EDITIONS").starts_with("OK 8\n{edition(2)} ")
     restart()
     expect plan("bay") == "OK 2027-01-03T00:00:00Z finish"
   })
@@ -700,36 +708,26 @@ test "a new club that's started on a later edition isn't switched by asking agai
 
 // ## Repairing
 
-// This takes an hour at 1 byte a second.
-fn hour_piece(letter: Char) -> Text { "{letter}".repeat(3_600) }
-
-fn publish_hour_pieces(number: Int, letters: Str) {
-  publish_issue(number, letters.char_list().map(letter => hour_piece(letter)))
-}
-
-fn report(verb: Str, letter: Char) -> Text { send("bay", "{verb} {hash_of(hour_piece(letter))}") }
-
 // The bay club has activated edition 0, which is the pieces a and b.
 fn with_club_showing(scenario: fn()) {
   with_server(() => {
-    publish_hour_pieces(0, "ab")
+    publish(edition(0), "ab")
     _ = plan("bay")
-    for letter in "ab".chars { expect report("GOT", letter) == "OK" }
-    expect send("bay", "ACTIVATE {issue(0)}") == "OK"
+    finish_download("bay", edition(0), "ab")
     scenario()
   })
 }
 
 test "a club repairs the bundle that it shows, and the next choice counts that piece as held" {
   with_club_showing(() => {
-    expect report("LOST", 'a') == "OK"
+    expect send("bay", "LOST {hash('a')}") == "OK"
     expect plan("bay") == "OK current"
-    expect report("GOT", 'a') == "OK"
+    report_pieces("bay", "a")
     expect send("operator", "CLUBS").ends_with(" download=none switches=0/2 held=2")
-    expect report("GOT", 'c') == "ERR unwanted"
+    expect send("bay", "GOT {hash('c')}") == "ERR unwanted"
 
     restart()
-    publish_hour_pieces(1, "ac")
+    publish(edition(1), "ac")
     expect plan("bay") == "OK 2027-01-01T06:00:00Z start"
     expect why("bay 1").contains(" missing=3600 ")
   })
@@ -737,25 +735,24 @@ test "a club repairs the bundle that it shows, and the next choice counts that p
 
 test "a repair during a download doesn't complete it, and is dropped when the club activates" {
   with_club_showing(() => {
-    publish_hour_pieces(1, "bc")
-    expect plan("bay") == "OK {issue(1)} start"
-    expect report("LOST", 'a') == "OK"
-    expect report("GOT", 'a') == "OK"
-    expect send("bay", "ACTIVATE {issue(1)}") == "ERR incomplete"
-    expect report("GOT", 'c') == "OK"
-    expect send("bay", "ACTIVATE {issue(1)}") == "OK"
+    publish(edition(1), "bc")
+    expect plan("bay") == "OK {edition(1)} start"
+    expect send("bay", "LOST {hash('a')}") == "OK"
+    report_pieces("bay", "a")
+    expect activate("bay", edition(1)) == "ERR incomplete"
+    finish_download("bay", edition(1), "c")
     expect send("operator", "CLUBS").ends_with(" held=2")
-    expect report("GOT", 'a') == "ERR unwanted"
+    expect send("bay", "GOT {hash('a')}") == "ERR unwanted"
   })
 }
 
 test "a displayed edition can still be deleted, and then can't be repaired" {
   with_club_showing(() => {
-    expect report("LOST", 'a') == "OK"
-    for number in 1..=8 { publish_hour_pieces(number, "c") }
+    expect send("bay", "LOST {hash('a')}") == "OK"
+    for number in 1..=8 { publish(edition(number), "c") }
     wait(2m)
-    expect send("bay", "MANIFEST {issue(0)}") == "ERR missing"
-    expect report("GOT", 'a') == "ERR unwanted"
+    expect send("bay", "MANIFEST {edition(0)}") == "ERR missing"
+    expect send("bay", "GOT {hash('a')}") == "ERR unwanted"
   })
 }
 
@@ -766,14 +763,14 @@ test "a club whose machine was wiped learns from STATUS what to fetch" {
 
     reconnect("bay")
     expect plan("bay") == "OK current"
-    expect send("bay", "STATUS") == "OK active={issue(0)} download=none switches=0/2"
-    for letter in "ab".chars { expect report("LOST", letter) == "OK" }
-    expect send("bay", "MANIFEST {issue(0)}").count(" needed") == 2
-    for letter in "ab".chars { expect report("GOT", letter) == "OK" }
+    expect send("bay", "STATUS") == "OK active={edition(0)} download=none switches=0/2"
+    for letter in "ab".chars { expect send("bay", "LOST {hash(letter)}") == "OK" }
+    expect send("bay", "MANIFEST {edition(0)}").count(" needed") == 2
+    report_pieces("bay", "ab")
 
-    publish_hour_pieces(1, "ac")
-    expect plan("bay") == "OK {issue(1)} start"
-    expect send("bay", "STATUS") == "OK active={issue(0)} download={issue(1)} switches=0/2"
+    publish(edition(1), "ac")
+    expect plan("bay") == "OK {edition(1)} start"
+    expect send("bay", "STATUS") == "OK active={edition(0)} download={edition(1)} switches=0/2"
     expect send_last("bay", "STATUS reef") == "ERR bad"
     expect send_last("operator", "STATUS") == "ERR bad"
   })
@@ -781,28 +778,11 @@ test "a club whose machine was wiped learns from STATUS what to fetch" {
 
 // ## Regions
 
-fn north(number: Int) -> Text { "north/{issue(number)}" }
-
-fn east(number: Int) -> Text { "east/{issue(number)}" }
-
-// Uploads an hour's piece for each letter, and returns the reply to PUBLISH.
-fn try_publishing(name: Str, letters: Str) -> Text {
-  contents = letters.char_list().map(letter => hour_piece(letter))
-  for each in contents { expect put(each) == "OK {hash_of(each)}" }
-  send("operator", "PUBLISH {name} {contents.map(each => hash_of(each)).join(" ")}")
-}
-
-fn publish_as(name: Str, letters: Str) { expect try_publishing(name, letters) == "OK" }
-
-fn listed_editions() -> List<Text> {
-  send("operator", "EDITIONS").lines()[1..].map(line => "{line.cut(' ').0}")
-}
-
 fn with_three_regions(scenario: fn()) {
   with_server(() => {
-    publish_as(issue(1), "ab")
-    publish_as(north(1), "ac")
-    publish_as(east(0), "d")
+    publish(edition(1), "ab")
+    publish(north(1), "ac")
+    publish(east(0), "d")
     scenario()
   })
 }
@@ -814,31 +794,26 @@ test "each region is its own series of editions" {
     expect try_publishing(north(0), "a") == "ERR stale"
     expect try_publishing("north/2207-01-01T00:00:00Z", "a") == "ERR future"
     restart()
-    expect listed_editions() == [issue(1), east(0), north(1)]
-    expect try_publishing("{each("main", "North", "")}/{issue(2)}", "a") == "ERR bad"
+    expect listed_editions() == [edition(1), east(0), north(1)]
+    expect try_publishing("{each("main", "North", "")}/{edition(2)}", "a") == "ERR bad"
   })
 }
 
 test "a club can read another region's edition, but isn't offered it" {
   with_server(() => {
-    publish_as(north(1), "a")
-    expect send("bay", "MANIFEST {north(1)}") == "OK 1\n{hash_of(hour_piece('a'))} 3600 needed"
-    expect send("bay", "GET {hash_of(hour_piece('a'))} 3599") == "OK 1\na"
-    expect send("bay", "MANIFEST {issue(1)}") == "ERR missing"
+    publish(north(1), "a")
+    expect send("bay", "MANIFEST {north(1)}") == "OK 1\n{hash('a')} 3600 needed"
+    expect send("bay", "GET {hash('a')} 3599") == "OK 1\na"
+    expect send("bay", "MANIFEST {edition(1)}") == "ERR missing"
     expect plan("bay") == "ERR empty"
-    publish_as(issue(0), "b")
-    expect plan("bay") == "OK {issue(0)} start"
+    publish(edition(0), "b")
+    expect plan("bay") == "OK {edition(0)} start"
   })
 }
 
 // ## Moving a club
 
 fn assign(club: Str, region: Str) { expect send("operator", "ASSIGN {club} {region}") == "OK" }
-
-fn fetch_and_activate(name: Str, letters: Str) {
-  for letter in letters.chars { expect report("GOT", letter) == "OK" }
-  expect send("bay", "ACTIVATE {name}") == "OK"
-}
 
 fn record_count() -> Int {
   send("operator", "WHY bay 1000").lines().count(line => line.starts_with("at "))
@@ -862,16 +837,16 @@ test "a move survives a power failure, and the club is then served by its region
     expect send("operator", "CLUBS")
       == "OK 1\nbay active=none download=none switches=0/2 held=0 region=north"
     expect plan("bay") == "OK {north(1)} start"
-    expect plan("reef") == "OK {issue(1)} start"
-    expect report("GOT", 'b') == "ERR unwanted"
-    expect report("GOT", 'a') == "OK" and report("GOT", 'c') == "OK"
-    expect send("bay", "ACTIVATE {issue(1)}") == "ERR unwanted"
-    expect send("bay", "ACTIVATE {north(1)}") == "OK"
+    expect plan("reef") == "OK {edition(1)} start"
+    expect send("bay", "GOT {hash('b')}") == "ERR unwanted"
+    report_pieces("bay", "ac")
+    expect activate("bay", edition(1)) == "ERR unwanted"
+    expect activate("bay", north(1)) == "OK"
     expect send("operator", "CLUBS")
       .contains("{north(1)} download=none switches=0/2 held=2 region=north\n")
     expect send("operator", "REGIONS") == """
       OK 3
-      main newest={issue(1)} clubs=1 behind=1
+      main newest={edition(1)} clubs=1 behind=1
       east newest={east(0)} clubs=0 behind=0
       north newest={north(1)} clubs=1 behind=0
       """
@@ -880,9 +855,9 @@ test "a move survives a power failure, and the club is then served by its region
 
 test "naming a club's present region changes nothing, and a club that's moved back stays listed" {
   with_server(() => {
-    publish_as(north(0), "a")
+    publish(north(0), "a")
     expect send("operator", "ASSIGN bay main") == "ERR missing"
-    publish_as(issue(0), "a")
+    publish(edition(0), "a")
     assign("bay", "main")
     expect send("operator", "CLUBS") == "OK 0"
     for region in ["north", "north", "main"] { assign("bay", region) }
@@ -893,15 +868,15 @@ test "naming a club's present region changes nothing, and a club that's moved ba
 test "REGIONS leaves out an empty main, and counts another region's display as behind" {
   with_server(() => {
     expect send("operator", "REGIONS") == "OK 0"
-    publish_as(north(1), "a")
+    publish(north(1), "a")
     assign("bay", "north")
     _ = plan("bay")
-    fetch_and_activate(north(1), "a")
+    finish_download("bay", north(1), "a")
     expect send("operator", "REGIONS") == "OK 1\nnorth newest={north(1)} clubs=1 behind=0"
 
     // Its display is as new as east's newest edition, or newer, but isn't that one.
     newest = east(each(0, 1))
-    publish_as(newest, "a")
+    publish(newest, "a")
     for club in ["bay", "reef"] { assign(club, "east") }
     expect send("operator", "REGIONS")
       == "OK 2\neast newest={newest} clubs=2 behind=2\nnorth newest={north(1)} clubs=0 behind=0"
@@ -921,18 +896,19 @@ test "ASSIGN spells a club as WHY does, and needs a well-formed region" {
 
 test "a moved club waits for an edition that was issued later than the one that it shows" {
   with_server(() => {
-    publish_as(issue(1), "ab")
+    publish(edition(1), "ab")
     _ = plan("bay")
-    fetch_and_activate(issue(1), "ab")
-    publish_as(north(1), "ac")
+    finish_download("bay", edition(1), "ab")
+    publish(north(1), "ac")
     assign("bay", "north")
-    publish_as(issue(2), "b")
+    publish(edition(2), "b")
     expect plan("bay") == "OK current"
-    expect send("bay", "ACTIVATE {north(1)}") == "ERR unwanted"
+    expect activate("bay", north(1)) == "ERR unwanted"
 
     // It can still repair what it shows.
-    expect report("LOST", 'a') == "OK" and report("GOT", 'a') == "OK"
-    publish_as(north(2), "ad")
+    expect send("bay", "LOST {hash('a')}") == "OK"
+    report_pieces("bay", "a")
+    publish(north(2), "ad")
     expect plan("bay") == "OK {north(2)} start"
     expect why("bay 1").contains(" missing=3600 ")
   })
@@ -940,18 +916,19 @@ test "a moved club waits for an edition that was issued later than the one that 
 
 test "a moved club finishes its download until there's a candidate, and then has to leave it" {
   with_server(() => {
-    publish_as(issue(0), "ab")
+    publish(edition(0), "ab")
     _ = plan("bay")
-    fetch_and_activate(issue(0), "ab")
-    publish_as(issue(2), "cd")
-    expect plan("bay") == "OK {issue(2)} start" and report("GOT", 'c') == "OK"
-    publish_as(north(0), "ae")
+    finish_download("bay", edition(0), "ab")
+    publish(edition(2), "cd")
+    expect plan("bay") == "OK {edition(2)} start"
+    report_pieces("bay", "c")
+    publish(north(0), "ae")
     assign("bay", "north")
-    expect plan("bay") == "OK {issue(2)} finish"
-    expect latest_record()[0] == "{issue(2)} finish, because it can't move to north yet"
+    expect plan("bay") == "OK {edition(2)} finish"
+    expect latest_record()[0] == "{edition(2)} finish, because it can't move to north yet"
 
-    publish_as(north(1), "ce")
-    expect send("operator", "EDITIONS").contains("\n{issue(2)} pieces=2 bytes=7200 committed=1")
+    publish(north(1), "ce")
+    expect send("operator", "EDITIONS").contains("\n{edition(2)} pieces=2 bytes=7200 committed=1")
     expect plan("bay") == "OK {north(1)} switch"
     expect plan("bay") == "OK {north(1)} finish"
     restart()
@@ -961,17 +938,17 @@ test "a moved club finishes its download until there's a candidate, and then has
     ]
     expect why("bay 2").contains("because it can't move to north yet")
     expect send("operator", "CLUBS")
-      == "OK 1\nbay active={issue(0)} download={north(1)} switches=1/2 held=3 region=north"
-    expect send("operator", "EDITIONS").contains("\n{issue(2)} pieces=2 bytes=7200 committed=0")
+      == "OK 1\nbay active={edition(0)} download={north(1)} switches=1/2 held=3 region=north"
+    expect send("operator", "EDITIONS").contains("\n{edition(2)} pieces=2 bytes=7200 committed=0")
   })
 }
 
 test "a blank club's time is fixed afresh when it leaves another region's download" {
   with_server(() => {
-    publish_as(issue(9), "a")
-    expect plan("bay") == "OK {issue(9)} start"
-    publish_as(north(0), "b")
-    publish_as(north(1), "bcd")
+    publish(edition(9), "a")
+    expect plan("bay") == "OK {edition(9)} start"
+    publish(north(0), "b")
+    publish(north(1), "bcd")
     assign("bay", "north")
     expect plan("bay") == "OK {north(0)} switch"
     expect latest_figures() == ("window_opens=1:00:00 window_closes=7:00:00", "2:00:00 10:00:00")
@@ -981,19 +958,20 @@ test "a blank club's time is fixed afresh when it leaves another region's downlo
 
 test "a moved club leaves even a whole download, and moving it about gives it no third switch" {
   with_server(() => {
-    publish_as(issue(1), "a")
-    expect plan("bay") == "OK {issue(1)} start" and report("GOT", 'a') == "OK"
-    publish_as(north(0), "b")
-    publish_as(north(1), "c")
+    publish(edition(1), "a")
+    expect plan("bay") == "OK {edition(1)} start"
+    report_pieces("bay", "a")
+    publish(north(0), "b")
+    publish(north(1), "c")
     assign("bay", "north")
     expect plan("bay") == "OK {north(1)} skip"
     expect latest_record()[0] == "{north(1)} skip, because it has moved to north"
     assign("bay", "main")
-    expect plan("bay") == "OK {issue(1)} switch"
-    expect latest_record()[0] == "{issue(1)} switch, because it has moved to main"
+    expect plan("bay") == "OK {edition(1)} switch"
+    expect latest_record()[0] == "{edition(1)} switch, because it has moved to main"
     assign("bay", "north")
-    expect plan("bay") == "OK {issue(1)} finish"
-    expect send("bay", "ACTIVATE {issue(1)}") == "OK"
+    expect plan("bay") == "OK {edition(1)} finish"
+    expect activate("bay", edition(1)) == "OK"
     expect plan("bay") == "OK current"
   })
 }
@@ -1002,11 +980,11 @@ test "a moved club leaves even a whole download, and moving it about gives it no
 fn with_club_moved_after_two_switches(scenario: fn()) {
   with_server(() => {
     for number, (letter, word) in [("a", "start"), ("b", "switch"), ("c", "switch")] {
-      publish_as(issue(number), letter)
-      expect plan("bay") == "OK {issue(number)} {word}"
+      publish(edition(number), letter)
+      expect plan("bay") == "OK {edition(number)} {word}"
     }
 
-    publish_as(north(3), "d")
+    publish(north(3), "d")
     assign("bay", "north")
     scenario()
   })
@@ -1014,12 +992,12 @@ fn with_club_moved_after_two_switches(scenario: fn()) {
 
 test "a moved club with no switch left finishes its download first" {
   with_club_moved_after_two_switches(() => {
-    expect plan("bay") == "OK {issue(2)} finish"
+    expect plan("bay") == "OK {edition(2)} finish"
     expect latest_record() == [
-      "{issue(2)} finish, because it can't move to north yet",
-      "option {issue(2)} missing=3600 ready=1:00:00 newest_ready=1:00:00 lag=0:00:00",
+      "{edition(2)} finish, because it can't move to north yet",
+      "option {edition(2)} missing=3600 ready=1:00:00 newest_ready=1:00:00 lag=0:00:00",
     ]
-    fetch_and_activate(issue(2), "c")
+    finish_download("bay", edition(2), "c")
     expect plan("bay") == "OK {north(3)} start"
     expect send("operator", "CLUBS").contains(" switches=0/2 ")
   })
@@ -1027,79 +1005,77 @@ test "a moved club with no switch left finishes its download first" {
 
 test "a repeated finish is only recorded if the club's region or its newest edition differs" {
   with_club_moved_after_two_switches(() => {
-    publish_as(east(3), "d")
+    publish(east(3), "d")
     for (request, records) in [
       ("ASSIGN bay north", 4),
-      ("PUBLISH {issue(4)} {hash_of(hour_piece('a'))}", 4),
-      ("PUBLISH {north(4)} {hash_of(hour_piece('a'))}", 5),
+      ("PUBLISH {edition(4)} {hash('a')}", 4),
+      ("PUBLISH {north(4)} {hash('a')}", 5),
       ("ASSIGN bay east", 6),
       ("ASSIGN bay main", 7),
     ] {
       expect send("operator", request) == "OK"
-      for _ in 0..2 { expect plan("bay") == "OK {issue(2)} finish" }
+      for _ in 0..2 { expect plan("bay") == "OK {edition(2)} finish" }
       expect record_count() == records
     }
 
-    expect latest_record()[0] == "{issue(2)} finish, because no switches are left"
+    expect latest_record()[0] == "{edition(2)} finish, because no switches are left"
     for region in ["north", "main"] { assign("bay", region) }
-    expect plan("bay") == "OK {issue(2)} finish" and record_count() == 7
+    expect plan("bay") == "OK {edition(2)} finish" and record_count() == 7
   })
 }
 
 test "a sweep goes by region, and keeps what a moved club is committed to" {
   with_server(() => {
-    for name in [east(0), north(0)] { publish_as(name, "a") }
-    publish_as(issue(0), "b")
-    expect plan("bay") == "OK {issue(0)} start"
+    for name in [east(0), north(0)] { publish(name, "a") }
+    publish(edition(0), "b")
+    expect plan("bay") == "OK {edition(0)} start"
     assign("reef", "north")
     expect plan("reef") == "OK {north(0)} start"
     assign("reef", "east")
-    for number in 1..=9 { publish_as(north(number), "c") }
+    for number in 1..=9 { publish(north(number), "c") }
     wait(2m)
-    expect listed_editions() == [issue(0), east(0), north(0)] + List.filled_by(8, i => north(2 + i))
-    expect plan("bay") == "OK {issue(0)} finish"
+    expect listed_editions()
+      == [edition(0), east(0), north(0)] + List.filled_by(8, i => north(2 + i))
+    expect plan("bay") == "OK {edition(0)} finish"
     expect record_count() == 1
   })
 }
 
 // ## Deleting
 
-fn is_stored(hour: Int) -> Bool { send("operator", "EDITIONS").contains(at(hour)) }
-
 test "an old edition and its pieces stay until the last club that's committed to it lets go" {
   with_server(() => {
-    publish(0, "ab")
+    publish(edition(0), "ab")
     for club in ["bay", "reef"] { _ = plan(club) }
-    for hour in 1..=9 { publish(hour, "ac") }
+    for number in 1..=9 { publish(edition(number), "ac") }
     wait(90m, jumps: 5)
-    expect is_stored(0) and not is_stored(1) and is_stored(2)
+    expect is_stored(edition(0)) and not is_stored(edition(1)) and is_stored(edition(2))
 
-    report_pieces("bay", "ab")
-    expect activate("bay", 0) == "OK"
+    finish_download("bay", edition(0), "ab")
     wait(2m)
-    expect send("operator", "EDITIONS").contains("{at(0)} pieces=2 bytes=2000 committed=1")
-    expect send("reef", "GET {hash('b')} 999") == "OK 1\nb"
+    expect send("operator", "EDITIONS").contains("{edition(0)} pieces=2 bytes=7200 committed=1")
+    expect send("reef", "GET {hash('b')} 3599") == "OK 1\nb"
 
-    expect plan("reef") == "OK {at(9)} skip"
+    expect plan("reef") == "OK {edition(9)} skip"
     wait(2m)
-    expect not is_stored(0)
+    expect not is_stored(edition(0))
     expect send("reef", "GET {hash('b')}") == "ERR missing"
-    expect send("reef", "GET {hash('a')} 999") == "OK 1\na"
-    expect activate("bay", 0) == "ERR already"
+    expect send("reef", "GET {hash('a')} 3599") == "OK 1\na"
+    expect activate("bay", edition(0)) == "ERR already"
   })
 }
 
 test "a sweep that fails is named in the log, and a later one does its work" {
   with_server(() => {
-    for hour in 0..=8 { publish(hour, "a") }
+    for number in 0..=8 { publish(edition(number), "a") }
     since = checkpoint()
     set_disk_fault(:full)
     wait(90s)
-    expect is_stored(0) and since.was_logged("a sweep failed")
+    expect is_stored(edition(0)) and since.was_logged("a sweep failed")
 
     set_disk_fault(:ok)
     wait(1m)
-    expect not is_stored(0)
+    expect not is_stored(edition(0))
   })
 }
 
@@ -1120,11 +1096,11 @@ test "a sweep clears any backlog, even when memory is full, and deletes nothing 
 ) {
   set_time_limit(120s)
   with_server(() => {
-    publish(0, "a")
-    expect plan("bay") == "OK {at(0)} start"
-    var kept: List<Text> = [at(0)]
+    publish(edition(0), "a")
+    expect plan("bay") == "OK {edition(0)} start"
+    var kept: List<Text> = [edition(0)]
     for i, prefix in ["", "east/", "north/"] {
-      names = List.filled_by(sizes[i], hour => prefix + at(1 + hour))
+      names = List.filled_by(sizes[i], number => prefix + edition(1 + number))
       publish_backlog(names)
       kept.extend(names.last_items(8))
     }
@@ -1138,15 +1114,18 @@ test "a sweep clears any backlog, even when memory is full, and deletes nothing 
 test "a backlog that outlasts several sweeps doesn't hold up another region's" {
   with_server(() => {
     expect put(piece('a')) == "OK {hash('a')}"
-    publish_backlog(List.filled_by(400, hour => at(hour)) + List.filled_by(9, i => north(i)))
+
+    // These count back from edition 0, since 400 later ones would reach into the future.
+    backlog = List.filled_by(400, i => edition(i - 400))
+    publish_backlog(backlog + List.filled_by(9, i => north(i)))
     set_disk_fault(:slow(2s))
     wait(80s)
-    expect listed_editions().last_items(9) == [at(399)] + List.filled_by(8, i => north(1 + i))
+    expect listed_editions().last_items(9) == [backlog[399]] + List.filled_by(8, i => north(1 + i))
 
     // This one falls due while main's are still going.
     expect send("operator", "PUBLISH {north(9)} {hash('a')}") == "OK"
     wait(70s)
-    expect not listed_editions().has(north(1)) and is_stored(300)
+    expect not is_stored(north(1)) and is_stored(backlog[300])
 
     wait(4m)
     expect listed_editions().size == 16
@@ -1160,199 +1139,195 @@ fn withdraw(name: Str) -> Text { send("operator", "WITHDRAW {name}") }
 // Edition 1 is a bad one, which the bay club would be told to start, and edition 2 corrects it.
 fn with_bad_edition(scenario: fn()) {
   with_club_showing(() => {
-    publish_as(issue(1), "c")
-    publish_as(issue(2), "cde")
+    publish(edition(1), "c")
+    publish(edition(2), "cde")
     scenario()
   })
 }
 
 test "a withdrawn edition is gone for good, and the club goes straight to the correction" {
   with_bad_edition(() => {
-    expect withdraw(issue(1)) == "OK"
-    expect listed_editions() == [issue(0), issue(2)]
-    expect send("bay", "MANIFEST {issue(1)}") == "ERR missing"
-    expect plan("bay") == "OK {issue(2)} start"
+    expect withdraw(edition(1)) == "OK"
+    expect listed_editions() == [edition(0), edition(2)]
+    expect send("bay", "MANIFEST {edition(1)}") == "ERR missing"
+    expect plan("bay") == "OK {edition(2)} start"
     expect latest_record()[1..]
-      == ["option {issue(2)} missing=10800 ready=3:00:00 newest_ready=3:00:00 lag=0:00:00"]
+      == ["option {edition(2)} missing=10800 ready=3:00:00 newest_ready=3:00:00 lag=0:00:00"]
 
     restart()
-    expect withdraw(issue(1)) == "ERR missing"
-    expect try_publishing(issue(1), "c") == "ERR stale"
-    expect listed_editions() == [issue(0), issue(2)]
+    expect withdraw(edition(1)) == "ERR missing"
+    expect try_publishing(edition(1), "c") == "ERR stale"
+    expect listed_editions() == [edition(0), edition(2)]
   })
 }
 
 test "only an operator withdraws, just the edition that's named, and never a region's newest" {
   with_server(() => {
-    for name in [issue(0), issue(1), north(0), north(1)] { publish_as(name, "a") }
+    for name in [edition(0), edition(1), north(0), north(1)] { publish(name, "a") }
     expect withdraw(north(0)) == "OK"
     expect withdraw(north(1)) == "ERR newest"
     expect withdraw(east(0)) == "ERR missing"
-    expect listed_editions() == [issue(0), issue(1), north(1)]
+    expect listed_editions() == [edition(0), edition(1), north(1)]
 
-    arguments = each("main/{issue(0)}", "", "2027-01-01", "{issue(0)} {issue(1)}")
+    arguments = each("main/{edition(0)}", "", "2027-01-01", "{edition(0)} {edition(1)}")
     expect send_last("operator", "WITHDRAW {arguments}") == "ERR bad"
-    expect send_last("bay", "WITHDRAW {issue(0)}") == "ERR bad"
+    expect send_last("bay", "WITHDRAW {edition(0)}") == "ERR bad"
     reconnect("operator")
-    expect listed_editions() == [issue(0), issue(1), north(1)]
+    expect listed_editions() == [edition(0), edition(1), north(1)]
   })
 }
 
 test "a club that shows a withdrawn edition keeps its display, its pieces and its records" {
   with_club_showing(() => {
-    publish_as(issue(1), "ac")
+    publish(edition(1), "ac")
     records = send("operator", "WHY bay")
-    expect withdraw(issue(0)) == "OK"
+    expect withdraw(edition(0)) == "OK"
     expect send("operator", "CLUBS")
-      == "OK 1\nbay active={issue(0)} download=none switches=0/2 held=2"
-    expect send("operator", "WHY bay") == records and records.contains("{issue(0)} start, because")
-    expect report("GOT", 'b') == "ERR unwanted"
-    expect plan("bay") == "OK {issue(1)} start"
+      == "OK 1\nbay active={edition(0)} download=none switches=0/2 held=2"
+    expect send("operator", "WHY bay") == records
+      and records.contains("{edition(0)} start, because")
+    expect send("bay", "GOT {hash('b')}") == "ERR unwanted"
+    expect plan("bay") == "OK {edition(1)} start"
     expect why("bay 1").contains(" missing=3600 ")
   })
 }
 
 test "passing over a withdrawn edition is a switch, and not a skip" {
   with_server(() => {
-    publish_as(issue(0), "abc")
-    expect plan("bay") == "OK {issue(0)} start"
-    publish_as(issue(1), "d")
-    publish_as(issue(2), "e")
-    expect withdraw(issue(1)) == "OK"
-    expect plan("bay") == "OK {issue(2)} switch"
-    expect latest_options() == [issue(0), issue(2)]
+    publish(edition(0), "abc")
+    expect plan("bay") == "OK {edition(0)} start"
+    publish(edition(1), "d")
+    publish(edition(2), "e")
+    expect withdraw(edition(1)) == "OK"
+    expect plan("bay") == "OK {edition(2)} switch"
+    expect latest_options() == [edition(0), edition(2)]
     expect latest_figures().1 == "14:00:00 0:00:00"
   })
 }
 
 test "a region's eight newest are counted among the editions that are left" {
   with_server(() => {
-    publish_as(issue(0), "a")
-    for number in 1..=8 { publish_as(issue(number), "abcd") }
-    expect withdraw(issue(4)) == "OK"
-    expect plan("bay") == "OK {issue(0)} start"
-    expect latest_options() == [0, 1, 2, 3, 5, 6, 7, 8].map(number => issue(number))
+    publish(edition(0), "a")
+    for number in 1..=8 { publish(edition(number), "abcd") }
+    expect withdraw(edition(4)) == "OK"
+    expect plan("bay") == "OK {edition(0)} start"
+    expect latest_options() == [0, 1, 2, 3, 5, 6, 7, 8].map(number => edition(number))
     expect latest_figures().1 == "24:00:00{" 36:00:00".repeat(7)}"
   })
 }
 
 test "a withdrawn edition's pieces are swept after their hour, unless another edition has them" {
   with_server(() => {
-    publish(0, "ab")
-    publish(1, "ac")
-    expect withdraw(at(0)) == "OK"
+    publish(edition(0), "ab")
+    publish(edition(1), "ac")
+    expect withdraw(edition(0)) == "OK"
     wait(55m, jumps: 5)
-    expect send("bay", "GET {hash('b')} 999") == "OK 1\nb"
+    expect send("bay", "GET {hash('b')} 3599") == "OK 1\nb"
     wait(10m, jumps: 5)
     expect send("bay", "GET {hash('b')}") == "ERR missing"
-    expect send("bay", "GET {hash('a')} 999") == "OK 1\na"
+    expect send("bay", "GET {hash('a')} 3599") == "OK 1\na"
   })
 }
 
 test "a withdrawn edition isn't deleted until the last club that's committed to it lets go" {
   with_server(() => {
-    publish_as(issue(0), "a")
-    for club in ["bay", "reef"] { expect plan(club) == "OK {issue(0)} start" }
-    expect withdraw(issue(0)) == "ERR newest"
-    publish_as(issue(1), "bcd")
-    expect withdraw(issue(0)) == "OK"
-    fetch_and_activate(issue(0), "a")
+    publish(edition(0), "a")
+    for club in ["bay", "reef"] { expect plan(club) == "OK {edition(0)} start" }
+    expect withdraw(edition(0)) == "ERR newest"
+    publish(edition(1), "bcd")
+    expect withdraw(edition(0)) == "OK"
+    finish_download("bay", edition(0), "a")
 
     // A club that has been moved is still committed, until it's told to switch.
-    publish_as(north(0), "b")
+    publish(north(0), "b")
     assign("reef", "north")
-    expect withdraw(issue(0)) == "OK"
+    expect withdraw(edition(0)) == "OK"
     wait(2m)
-    expect listed_editions() == [issue(0), issue(1), north(0)]
+    expect listed_editions() == [edition(0), edition(1), north(0)]
     expect plan("reef") == "OK {north(0)} switch"
     expect why("reef 1").contains("because it has moved to north")
-    expect withdraw(issue(0)) == "OK"
-    expect listed_editions() == [issue(1), north(0)]
-    expect withdraw(issue(0)) == "ERR missing"
+    expect withdraw(edition(0)) == "OK"
+    expect listed_editions() == [edition(1), north(0)]
+    expect withdraw(edition(0)) == "ERR missing"
   })
 }
 
 test "an edition that a club has started goes off offer at once, and is swept once it has left" {
   with_club_showing(() => {
-    expect plan("reef") == "OK {issue(0)} start"
-    for letter in "ab".chars {
-      expect send("reef", "GOT {hash_of(hour_piece(letter))}") == "OK"
-    }
-
-    expect send("reef", "ACTIVATE {issue(0)}") == "OK"
-    publish_as(issue(1), "c")
-    expect plan("bay") == "OK {issue(1)} start"
-    publish_as(issue(2), "cde")
-    expect withdraw(issue(1)) == "OK"
+    expect plan("reef") == "OK {edition(0)} start"
+    finish_download("reef", edition(0), "ab")
+    publish(edition(1), "c")
+    expect plan("bay") == "OK {edition(1)} start"
+    publish(edition(2), "cde")
+    expect withdraw(edition(1)) == "OK"
 
     restart()
     expect send("operator", "EDITIONS") == """
       OK 3
-      {issue(0)} pieces=2 bytes=7200 committed=0
-      {issue(1)} pieces=1 bytes=3600 committed=1 withdrawn
-      {issue(2)} pieces=3 bytes=10800 committed=0
+      {edition(0)} pieces=2 bytes=7200 committed=0
+      {edition(1)} pieces=1 bytes=3600 committed=1 withdrawn
+      {edition(2)} pieces=3 bytes=10800 committed=0
       """
-    expect withdraw(issue(1)) == "OK"
-    for letters in ["c", "d"] { expect try_publishing(issue(1), letters) == "ERR stale" }
+    expect withdraw(edition(1)) == "OK"
+    for letters in ["c", "d"] { expect try_publishing(edition(1), letters) == "ERR stale" }
 
-    option = "option {issue(2)} missing=10800 ready=3:00:00 newest_ready=3:00:00 lag=0:00:00"
-    expect plan("reef") == "OK {issue(2)} start"
+    option = "option {edition(2)} missing=10800 ready=3:00:00 newest_ready=3:00:00 lag=0:00:00"
+    expect plan("reef") == "OK {edition(2)} start"
     expect why("reef 1").lines()[3..] == ["  {option}"]
-    expect plan("bay") == "OK {issue(2)} switch"
-    expect latest_record() == ["{issue(2)} switch, because its download was withdrawn", option]
-    expect plan("bay") == "OK {issue(2)} finish"
+    expect plan("bay") == "OK {edition(2)} switch"
+    expect latest_record() == ["{edition(2)} switch, because its download was withdrawn", option]
+    expect plan("bay") == "OK {edition(2)} finish"
     expect send("operator", "CLUBS")
-      .contains("bay active={issue(0)} download={issue(2)} switches=1/2 ")
+      .contains("bay active={edition(0)} download={edition(2)} switches=1/2 ")
     wait(2m)
-    expect listed_editions() == [issue(0), issue(2)]
+    expect listed_editions() == [edition(0), edition(2)]
   })
 }
 
 test "a club with no switch left finishes a withdrawn edition" {
   with_server(() => {
     for number, (letters, word) in [("abcd", "start"), ("efg", "switch"), ("hi", "switch")] {
-      publish_as(issue(number), letters)
-      expect plan("bay") == "OK {issue(number)} {word}"
+      publish(edition(number), letters)
+      expect plan("bay") == "OK {edition(number)} {word}"
     }
 
-    publish_as(issue(3), "j")
-    expect withdraw(issue(2)) == "OK"
-    expect plan("bay") == "OK {issue(2)} finish"
-    expect latest_record()[0] == "{issue(2)} finish, because no switches are left"
+    publish(edition(3), "j")
+    expect withdraw(edition(2)) == "OK"
+    expect plan("bay") == "OK {edition(2)} finish"
+    expect latest_record()[0] == "{edition(2)} finish, because no switches are left"
 
     // This is long enough for a piece that's in no edition to be swept.
     wait(65m, jumps: 5)
-    (h, i) = (hour_piece('h'), hour_piece('i'))
-    expect send("bay", "MANIFEST {issue(2)}")
-      == "OK 2\n{hash_of(h)} 3600 needed\n{hash_of(i)} 3600 needed"
-    for contents in [h, i] {
-      expect send("bay", "GET {hash_of(contents)}") == "OK 3600\n{contents}"
+    expect send("bay", "MANIFEST {edition(2)}")
+      == "OK 2\n{hash('h')} 3600 needed\n{hash('i')} 3600 needed"
+    for letter in "hi".chars {
+      expect send("bay", "GET {hash(letter)}") == "OK 3600\n{piece(letter)}"
     }
 
-    fetch_and_activate(issue(2), "hi")
-    expect plan("bay") == "OK {issue(3)} start"
+    finish_download("bay", edition(2), "hi")
+    expect plan("bay") == "OK {edition(3)} start"
   })
 }
 
 test "a withdrawn edition that's still stored isn't counted among the eight newest" {
   with_server(() => {
-    publish_as(issue(0), "a")
+    publish(edition(0), "a")
     _ = plan("bay")
-    fetch_and_activate(issue(0), "a")
-    publish_as(issue(1), "abcd")
-    expect plan("bay") == "OK {issue(1)} start"
-    for number in 2..=8 { publish_as(issue(number), "abcd") }
-    expect withdraw(issue(1)) == "OK"
+    finish_download("bay", edition(0), "a")
+    publish(edition(1), "abcd")
+    expect plan("bay") == "OK {edition(1)} start"
+    for number in 2..=8 { publish(edition(number), "abcd") }
+    expect withdraw(edition(1)) == "OK"
 
-    later = List.filled_by(7, i => issue(2 + i))
-    expect plan("reef") == "OK {issue(0)} start"
+    later = List.filled_by(7, i => edition(2 + i))
+    expect plan("reef") == "OK {edition(0)} start"
     options = why("reef 1").lines()[3..].map(line => line.words().list())
     expect options.map(words => "{words[1]} {words[5]}")
-      == ["{issue(0)} lag=24:00:00"] + later.map(name => "{name} lag=36:00:00")
+      == ["{edition(0)} lag=24:00:00"] + later.map(name => "{name} lag=36:00:00")
 
-    expect plan("bay") == "OK {issue(8)} skip"
+    expect plan("bay") == "OK {edition(8)} skip"
     expect latest_record()
-      == ["{issue(8)} skip, because its download was withdrawn"] + later.map(
+      == ["{edition(8)} skip, because its download was withdrawn"] + later.map(
         name => "option {name} missing=10800 ready=3:00:00 newest_ready=3:00:00 lag=0:00:00"
       )
   })
@@ -1360,9 +1335,9 @@ test "a withdrawn edition that's still stored isn't counted among the eight newe
 
 test "a club's download can be withdrawn even when the store allows nothing more to be added" {
   with_bad_edition(() => {
-    expect plan("bay") == "OK {issue(1)} start"
+    expect plan("bay") == "OK {edition(1)} start"
     runtime.simulate_memory_shortage(true)
-    expect withdraw(issue(1)) == "OK"
+    expect withdraw(edition(1)) == "OK"
     expect send("operator", "EDITIONS").contains(" committed=1 withdrawn\n")
   })
 }
@@ -1371,17 +1346,17 @@ test "a club's download can be withdrawn even when the store allows nothing more
 
 test "two connections of one club share its switches, and only one can activate" {
   with_server(() => {
-    publish(0, "a")
+    publish(edition(0), "a")
     _ = plan("bay")
-    publish(1, "b")
+    publish(edition(1), "b")
     sign_in("bay", connection: "bay-again")
     simulate(only: [], () => {
       plans = tasks.map(["bay", "bay-again"], connection => plan(connection))
-      expect plans.sorted() == ["OK {at(1)} finish", "OK {at(1)} switch"]
+      expect plans.sorted() == ["OK {edition(1)} finish", "OK {edition(1)} switch"]
       expect send("operator", "CLUBS").contains("switches=1/2")
 
       report_pieces("bay", "b")
-      activations = tasks.map(["bay", "bay-again"], connection => activate(connection, 1))
+      activations = tasks.map(["bay", "bay-again"], connection => activate(connection, edition(1)))
       expect activations.sorted() == ["ERR already", "OK"]
     })
   })
@@ -1389,41 +1364,44 @@ test "two connections of one club share its switches, and only one can activate"
 
 test "an activation that races with a switch either comes first or is refused" {
   with_server(() => {
-    publish(0, "a")
+    publish(edition(0), "a")
     _ = plan("bay")
-    report_pieces("bay", "a")
-    expect activate("bay", 0) == "OK"
-    publish(1, "b")
+    finish_download("bay", edition(0), "a")
+    publish(edition(1), "b")
     _ = plan("bay")
     report_pieces("bay", "b")
 
     // The club already holds all of this edition, so it's worth leaving a finished download for.
-    publish(2, "a")
+    publish(edition(2), "a")
     sign_in("bay", connection: "bay-again")
-    outcome = simulate(only: [], () => tasks.all(() => activate("bay", 1), () => plan("bay-again")))
-    expect outcome == ("OK", "OK {at(2)} start") or outcome == ("ERR unwanted", "OK {at(2)} switch")
+    outcome = simulate(
+      only: [],
+      () => tasks.all(() => activate("bay", edition(1)), () => plan("bay-again")),
+    )
+    expect outcome == ("OK", "OK {edition(2)} start")
+      or outcome == ("ERR unwanted", "OK {edition(2)} switch")
   })
 }
 
 test "when two editions are published at once, the older is either stored or refused as stale" {
   with_server(() => {
-    publish(0, "a")
+    publish(edition(0), "a")
     sign_in("operator", connection: "operator-again")
     (older, newer) = simulate(
       only: [],
       () => tasks.all(
-        () => send("operator", "PUBLISH {at(1)} {hash('a')}"),
-        () => send("operator-again", "PUBLISH {at(2)} {hash('a')}"),
+        () => send("operator", "PUBLISH {edition(1)} {hash('a')}"),
+        () => send("operator-again", "PUBLISH {edition(2)} {hash('a')}"),
       ),
     )
-    expect newer == "OK" and is_stored(2)
-    expect older == if is_stored(1) { "OK" } else { "ERR stale" }
+    expect newer == "OK" and is_stored(edition(2))
+    expect older == if is_stored(edition(1)) { "OK" } else { "ERR stale" }
   })
 }
 
 test "two connections of one club can't lose each other's pieces" {
   with_server(() => {
-    publish(0, "abc")
+    publish(edition(0), "abc")
     _ = plan("bay")
     report_pieces("bay", "a")
     for name in ["bay-2", "bay-3"] { sign_in("bay", connection: name) }
@@ -1436,20 +1414,24 @@ test "two connections of one club can't lose each other's pieces" {
       ),
     )
     expect replies == ("OK", "OK", "OK")
-    expect send("bay", "MANIFEST {at(0)}")
-      == "OK 3\n{hash('a')} 1000 needed\n{hash('b')} 1000 held\n{hash('c')} 1000 held"
+    expect send("bay", "MANIFEST {edition(0)}")
+      == "OK 3\n{hash('a')} 3600 needed\n{hash('b')} 3600 held\n{hash('c')} 3600 held"
   })
 }
 
 test "a repair that races with an activation leaves the club with just the new edition's pieces" {
   with_club_showing(() => {
-    publish_hour_pieces(1, "bc")
+    publish(edition(1), "bc")
     _ = plan("bay")
-    expect report("GOT", 'c') == "OK" and report("LOST", 'a') == "OK"
+    report_pieces("bay", "c")
+    expect send("bay", "LOST {hash('a')}") == "OK"
     sign_in("bay", connection: "bay-again")
     outcome = simulate(
       only: [],
-      () => tasks.all(() => report("GOT", 'a'), () => send("bay-again", "ACTIVATE {issue(1)}")),
+      () => tasks.all(
+        () => send("bay", "GOT {hash('a')}"),
+        () => activate("bay-again", edition(1)),
+      ),
     )
     expect outcome == ("OK", "OK") or outcome == ("ERR unwanted", "OK")
     expect send("operator", "CLUBS").ends_with(" held=2")
@@ -1467,18 +1449,19 @@ fn ask_afresh(name: Str, request: Str) -> Text {
 // `ask_for_switch` sends the bay club's PLAN, and returns the reply.
 fn expect_whole_switch_or_none(ask_for_switch: fn() -> Text) {
   with_server(() => {
-    publish(0, "a")
+    publish(edition(0), "a")
     _ = plan("bay")
-    publish(1, "b")
+    publish(edition(1), "b")
     reply = ask_for_switch()
 
     // A write goes on after its connection is reset, and mustn't land between the two reads.
     wait(10s)
     club = ask_afresh("operator", "CLUBS")
-    has_reason = ask_afresh("operator", "WHY bay").contains("{at(1)} switch, because")
-    was_saved = club == "OK 1\nbay active=none download={at(1)} switches=1/2 held=0" and has_reason
+    has_reason = ask_afresh("operator", "WHY bay").contains("{edition(1)} switch, because")
+    was_saved =
+      club == "OK 1\nbay active=none download={edition(1)} switches=1/2 held=0" and has_reason
     was_dropped =
-      club == "OK 1\nbay active=none download={at(0)} switches=0/2 held=0" and not has_reason
+      club == "OK 1\nbay active=none download={edition(0)} switches=0/2 held=0" and not has_reason
     expect was_saved or (was_dropped and not reply.starts_with("OK"))
   })
 }
@@ -1499,29 +1482,30 @@ test "whatever fails, a new club that sends PLAN again has used just the one swi
     sign_in("bay", connection: "bay-again")
     _ = simulate(() => tasks.map(["bay", "bay-again"], connection => plan(connection)))
 
-    expect ask_afresh("bay", "PLAN 1").starts_with("OK {issue(8)} ")
-    expect ask_afresh("operator", "CLUBS").contains("download={issue(8)} switches=1/2")
+    expect ask_afresh("bay", "PLAN 1").starts_with("OK {edition(8)} ")
+    expect ask_afresh("operator", "CLUBS").contains("download={edition(8)} switches=1/2")
   })
 }
 
 test "a move, a PLAN and an activation that race with each other happen in some order" {
   with_server(() => {
-    publish_as(issue(1), "a")
-    publish_as(north(0), "b")
-    expect plan("bay") == "OK {issue(1)} start" and report("GOT", 'a') == "OK"
+    publish(edition(1), "a")
+    publish(north(0), "b")
+    expect plan("bay") == "OK {edition(1)} start"
+    report_pieces("bay", "a")
     sign_in("bay", connection: "bay-again")
     (_, planned, activated) = simulate(
       only: [],
       () => tasks.all(
         () => assign("bay", "north"),
         () => plan("bay"),
-        () => send("bay-again", "ACTIVATE {issue(1)}"),
+        () => activate("bay-again", edition(1)),
       ),
     )
 
     situation = if activated == "OK" {
-      expect planned == "OK current" or planned == "OK {issue(1)} finish"
-      "active={issue(1)} download=none switches=0/2"
+      expect planned == "OK current" or planned == "OK {edition(1)} finish"
+      "active={edition(1)} download=none switches=0/2"
     } else {
       expect activated == "ERR unwanted" and planned == "OK {north(0)} switch"
       "active=none download={north(0)} switches=1/2"
@@ -1534,12 +1518,12 @@ test "a move, a PLAN and an activation that race with each other happen in some 
 test "whatever fails, a confirmed move is kept, and it's safe to send again" {
   set_time_limit(120s)
   with_server(() => {
-    publish_as(issue(1), "a")
-    publish_as(north(0), "b")
+    publish(edition(1), "a")
+    publish(north(0), "b")
     _ = plan("bay")
     reply = simulate(() => send("operator", "ASSIGN bay north"))
 
-    unmoved = "OK 1\nbay active=none download={issue(1)} switches=0/2 held=0"
+    unmoved = "OK 1\nbay active=none download={edition(1)} switches=0/2 held=0"
     club = ask_afresh("operator", "CLUBS")
     expect club == "{unmoved} region=north" or (club == unmoved and reply != "OK")
     expect ask_afresh("operator", "ASSIGN bay north") == "OK"
@@ -1570,12 +1554,12 @@ test "a switch is saved whole when its connection makes way for a newer one duri
 test "whatever fails, a confirmed activation is kept, and a retry tells the club where it stands" {
   set_time_limit(120s)
   with_server(() => {
-    publish(0, "a")
+    publish(edition(0), "a")
     _ = plan("bay")
     report_pieces("bay", "a")
-    reply = simulate(() => activate("bay", 0))
+    reply = simulate(() => activate("bay", edition(0)))
 
-    retry = ask_afresh("bay", "ACTIVATE {at(0)}")
+    retry = ask_afresh("bay", "ACTIVATE {edition(0)}")
     expect retry == "ERR already" or (retry == "OK" and reply != "OK")
     expect ask_afresh("bay", "PLAN 1") == "OK current"
   })
@@ -1584,11 +1568,13 @@ test "whatever fails, a confirmed activation is kept, and a retry tells the club
 test "whatever fails, a retry that overtakes its activation only says `already` once that's saved" {
   set_time_limit(120s)
   with_server(() => {
-    publish(0, "a")
+    publish(edition(0), "a")
     _ = plan("bay")
     report_pieces("bay", "a")
     sign_in("bay", connection: "bay-again")
-    replies = simulate(() => tasks.map(["bay", "bay-again"], connection => activate(connection, 0)))
+    replies = simulate(
+      () => tasks.map(["bay", "bay-again"], connection => activate(connection, edition(0)))
+    )
 
     may_display = replies.has("OK") or replies.has("ERR already")
     expect not may_display or ask_afresh("bay", "PLAN 1") == "OK current"
@@ -1598,26 +1584,26 @@ test "whatever fails, a retry that overtakes its activation only says `already` 
 test "whatever fails, an edition is published whole or not at all, and a retry says which" {
   set_time_limit(120s)
   with_server(() => {
-    publish(0, "ab")
-    request = "PUBLISH {at(1)} {hash('b')} {hash('a')}"
+    publish(edition(0), "ab")
+    request = "PUBLISH {edition(1)} {hash('b')} {hash('a')}"
     reply = simulate(() => send("operator", request))
 
     retry = ask_afresh("operator", request)
     expect retry == "ERR exists" or (retry == "OK" and reply != "OK")
-    expect ask_afresh("bay", "MANIFEST {at(1)}")
-      == "OK 2\n{hash('b')} 1000 needed\n{hash('a')} 1000 needed"
+    expect ask_afresh("bay", "MANIFEST {edition(1)}")
+      == "OK 2\n{hash('b')} 3600 needed\n{hash('a')} 3600 needed"
   })
 }
 
 test "a withdrawal that races with a PLAN either comes first, or takes the club off the edition" {
   with_bad_edition(() => {
-    outcome = simulate(only: [], () => tasks.all(() => withdraw(issue(1)), () => plan("bay")))
-    if outcome == ("OK", "OK {issue(2)} start") {
-      expect listed_editions() == [issue(0), issue(2)]
+    outcome = simulate(only: [], () => tasks.all(() => withdraw(edition(1)), () => plan("bay")))
+    if outcome == ("OK", "OK {edition(2)} start") {
+      expect listed_editions() == [edition(0), edition(2)]
     } else {
-      expect outcome == ("OK", "OK {issue(1)} start")
-      expect listed_editions() == [issue(0), issue(1), issue(2)]
-      expect plan("bay") == "OK {issue(2)} switch"
+      expect outcome == ("OK", "OK {edition(1)} start")
+      expect listed_editions() == [edition(0), edition(1), edition(2)]
+      expect plan("bay") == "OK {edition(2)} switch"
     }
   })
 }
@@ -1625,14 +1611,14 @@ test "a withdrawal that races with a PLAN either comes first, or takes the club 
 test "whatever fails, a confirmed withdrawal of a club's download is kept, and so is the edition" {
   set_time_limit(120s)
   with_bad_edition(() => {
-    expect plan("bay") == "OK {issue(1)} start"
+    expect plan("bay") == "OK {edition(1)} start"
     sign_in("operator", connection: "operator-again")
-    request = "WITHDRAW {issue(1)}"
+    request = "WITHDRAW {edition(1)}"
     replies = simulate(() => tasks.map(["operator", "operator-again"], name => send(name, request)))
     if not replies.has("OK") { expect ask_afresh("operator", request) == "OK" }
 
-    expect ask_afresh("operator", "EDITIONS").contains(" committed=1 withdrawn\n{issue(2)} ")
-    expect ask_afresh("bay", "PLAN 1") == "OK {issue(2)} switch"
+    expect ask_afresh("operator", "EDITIONS").contains(" committed=1 withdrawn\n{edition(2)} ")
+    expect ask_afresh("bay", "PLAN 1") == "OK {edition(2)} switch"
   })
 }
 
@@ -1640,15 +1626,15 @@ test "whatever fails, no club starts on an edition once it's said to be withdraw
   set_time_limit(120s)
   with_bad_edition(() => {
     sign_in("operator", connection: "operator-again")
-    request = "WITHDRAW {issue(1)}"
+    request = "WITHDRAW {edition(1)}"
     replies = simulate(() => tasks.map(["operator", "operator-again"], name => send(name, request)))
     expect replies.count(reply => reply == "OK") <= 1
 
     is_said_to_be_gone = replies.has("OK") or replies.has("ERR missing")
     retry = ask_afresh("operator", request)
     expect retry == "ERR missing" or (retry == "OK" and not is_said_to_be_gone)
-    expect ask_afresh("bay", "PLAN 1") == "OK {issue(2)} start"
-    expect ask_afresh("operator", "EDITIONS").starts_with("OK 2\n{issue(0)} ")
+    expect ask_afresh("bay", "PLAN 1") == "OK {edition(2)} start"
+    expect ask_afresh("operator", "EDITIONS").starts_with("OK 2\n{edition(0)} ")
   })
 }
 
@@ -1664,14 +1650,14 @@ test "whatever fails, a confirmed upload is kept" {
 test "whatever fails, a confirmed GOT or LOST decides whether the club can activate" {
   set_time_limit(120s)
   with_server(() => {
-    publish(0, "a")
+    publish(edition(0), "a")
     _ = plan("bay")
     (request, if_saved, if_dropped) =
       each(("GOT", "OK", "ERR incomplete"), ("LOST", "ERR incomplete", "OK"))
     if request == "LOST" { report_pieces("bay", "a") }
     reply = simulate(() => send("bay", "{request} {hash('a')}"))
 
-    outcome = ask_afresh("bay", "ACTIVATE {at(0)}")
+    outcome = ask_afresh("bay", "ACTIVATE {edition(0)}")
     expect outcome == if_saved or (outcome == if_dropped and reply != "OK")
   })
 }
@@ -1705,7 +1691,7 @@ data Viewer {
 }
 
 fn Viewer.publish_next(edit self, letters: Str) {
-  publish(@bundles.size, letters)
+  publish(edition(@bundles.size), letters)
   @bundles.push(letters)
 }
 
@@ -1718,7 +1704,7 @@ fn Viewer.ask_for_plan(edit self) {
     return
   }
 
-  chosen = List.filled_by(@bundles.size, i => at(i)).find(reply.words().list()[1])
+  chosen = List.filled_by(@bundles.size, i => edition(i)).find(reply.words().list()[1])
     else panic("it named no published edition: {reply}")
   expect chosen > @shown
   if @target is some(earlier) and earlier != chosen { @switches += 1 }
@@ -1726,10 +1712,10 @@ fn Viewer.ask_for_plan(edit self) {
 
   // WHY names the download, and a new one's missing bytes are those that aren't on the disk.
   reasons = why("bay 1")
-  expect reasons.lines()[1].starts_with(at(chosen))
+  expect reasons.lines()[1].starts_with(edition(chosen))
   if @target != chosen {
     missing = Set.of(@bundles[chosen].char_list()).count(letter => not @has_reported(hash(letter)))
-    expect reasons.contains("option {at(chosen)} missing={missing * 1_000} ")
+    expect reasons.contains("option {edition(chosen)} missing={missing * 3_600} ")
   }
 
   @target = chosen
@@ -1738,7 +1724,7 @@ fn Viewer.ask_for_plan(edit self) {
 // Returns the hashes in the manifest, which has to ask for just the pieces that haven't been
 // reported. Any other that isn't on the disk is then reported lost.
 fn Viewer.read_manifest(edit self, target: Int) -> List<Text> {
-  rows = send("bay", "MANIFEST {at(target)}").lines()[1..].map(line => line.words().list())
+  rows = send("bay", "MANIFEST {edition(target)}").lines()[1..].map(line => line.words().list())
   expect rows.size == @bundles[target].size
   for row in rows {
     expect row[2] == if @has_reported(row[0]) { "held" } else { "needed" }
@@ -1756,8 +1742,8 @@ fn Viewer.wipe(edit self) {
   @wiped.extend(@disk.keys())
   @disk.clear()
   reconnect("bay")
-  active = if @shown < 0 { "none" } else { at(@shown) }
-  download = @target.map(target => at(target)) else "none"
+  active = if @shown < 0 { "none" } else { edition(@shown) }
+  download = @target.map(target => edition(target)) else "none"
   expect send("bay", "STATUS") == "OK active={active} download={download} switches={@switches}/2"
 }
 
@@ -1776,10 +1762,10 @@ fn Viewer.corrupt(edit self, letter: Char) {
   expect send("bay", "LOST {hash(letter)}") == "OK"
 }
 
-fn Viewer.fetch_piece_of(edit self, edition: Int) {
-  needed = @read_manifest(edition).first_where(name => not @disk.has(name)) else return
+fn Viewer.fetch_piece_of(edit self, number: Int) {
+  needed = @read_manifest(number).first_where(name => not @disk.has(name)) else return
   reply = send("bay", "GET {needed}")
-  @disk[needed] = reply.strip_prefix("OK 1000\n") else panic("it can't be fetched: {reply}")
+  @disk[needed] = reply.strip_prefix("OK 3600\n") else panic("it can't be fetched: {reply}")
   expect send("bay", "GOT {needed}") == "OK"
 }
 
@@ -1787,7 +1773,7 @@ fn Viewer.try_activating(edit self) {
   target = @target else return
   names = @read_manifest(target)
   is_whole = names.all(name => @disk.has(name))
-  expect activate("bay", target) == if is_whole { "OK" } else { "ERR incomplete" }
+  expect activate("bay", edition(target)) == if is_whole { "OK" } else { "ERR incomplete" }
   if not is_whole { return }
 
   displayed = names.filter_map(name => @disk.get(name)).join("")
