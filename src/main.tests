@@ -1,116 +1,20 @@
 // These tests run the real main on a simulated network, disk and clock.
-import codec
 import net
 import runtime
 import tasks
-import time
 import server/scenarios {
   checkpoint, power_loss, send_sigterm, start, set_disk_fault, wait, write_bytes,
 }
 import ./pieces { hash_of }
+import ./scenarios/harness {
+  activate, ask_afresh, assign, callers, east, edition, finish_download, hash, is_stored,
+  join_as_bay, latest_figures, latest_record, listed_editions, north, piece, plan, publish,
+  publish_unrelated, put, reconnect, report_pieces, restart, restart_with_clubs, send, send_last,
+  sign_in, token_of, try_publishing, upload_and_publish, why, with_bad_edition, with_club_showing,
+  with_server, withdraw,
+}
 
 with scenarios
-
-// Each caller's name is also the name of its connection.
-const callers: List<Text> = ["operator", "bay", "reef"]
-
-// A token has to be one word, whatever is in the name.
-fn token_of(name: Str) -> Text { "{codec.hex(name)}-0123456789abcdef" }
-
-fn with_server(scenario: fn()) {
-  operators = "OPERATORS=operator:{token_of("operator")}"
-  clubs = "CLUBS=bay:{token_of("bay")},reef:{token_of("reef")}"
-  scenarios.run(main, settings: ["--listen", "127.0.0.1:8090", operators, clubs], () => {
-    for name in callers { sign_in(name) }
-    scenario()
-  })
-}
-
-// Sends a request on the named connection, which stays open. Returns the reply, which is empty if
-// there wasn't one.
-fn send(connection: Str, request: Str) -> Text {
-  write_bytes(connection, "{request}\n", 10s).bytes().utf8_lossy().trim_end()
-}
-
-// Returns the reply to a request that has to end its connection.
-fn send_last(connection: Str, request: Str) -> Text {
-  reply = write_bytes(connection, "{request}\n", 10s)
-  expect reply.is_closed()
-  reply.bytes().utf8_lossy().trim_end()
-}
-
-// Signs a caller in, on the connection that has its name unless another is given.
-fn sign_in(caller: Str, connection: Str? = none) {
-  role = if caller == "operator" { "OPERATOR" } else { "CLUB" }
-  expect send(connection else caller, "{role} {token_of(caller)}") == "OK"
-}
-
-fn put(contents: Str) -> Text {
-  write_bytes("operator", "PUT {contents.size}\n{contents}", 10s).bytes().utf8_lossy().trim_end()
-}
-
-// Editions are numbered. Edition 0 was issued at 2027-01-01T00:00:00Z, and they're six hours apart.
-// A scenario begins on 2027-03-01, so the numbers past 237 are in the future.
-fn edition(number: Int) -> Text {
-  "{time.Timestamp.of(Moment.from_seconds(1_798_761_600) + 6h * number)}"
-}
-
-fn north(number: Int) -> Text { "north/{edition(number)}" }
-
-fn east(number: Int) -> Text { "east/{edition(number)}" }
-
-// A piece is one letter, repeated. A small letter's takes an hour at 1 byte a second, and a
-// capital's takes 12 hours at 5 bytes a second.
-fn piece(letter: Char) -> Text {
-  "{letter}".repeat(if letter is 'A'..='Z' { 216_000 } else { 3_600 })
-}
-
-fn hash(letter: Char) -> Text { hash_of(piece(letter)) }
-
-// Returns the reply to PUBLISH. This is for pieces that no letter stands for.
-fn upload_and_publish(name: Str, contents: [Text]) -> Text {
-  hashes = contents.map(each => hash_of(each))
-  for i, each in contents { expect put(each) == "OK {hashes[i]}" }
-  send("operator", "PUBLISH {name} {hashes.join(" ")}")
-}
-
-// Uploads a piece for each letter, and returns the reply to PUBLISH.
-fn try_publishing(name: Str, letters: Str) -> Text {
-  upload_and_publish(name, letters.char_list().map(letter => piece(letter)))
-}
-
-fn publish(name: Str, letters: Str) { expect try_publishing(name, letters) == "OK" }
-
-fn listed_editions() -> List<Text> {
-  send("operator", "EDITIONS").lines()[1..].map(line => "{line.cut(' ').0}")
-}
-
-fn is_stored(name: Str) -> Bool { listed_editions().has(name) }
-
-fn plan(club: Str, speed: Int = 1) -> Text { send(club, "PLAN {speed}") }
-
-fn report_pieces(club: Str, letters: Str) {
-  for letter in letters.chars { expect send(club, "GOT {hash(letter)}") == "OK" }
-}
-
-fn activate(club: Str, name: Str) -> Text { send(club, "ACTIVATE {name}") }
-
-// Reports the pieces that are left, and activates the edition.
-fn finish_download(club: Str, name: Str, letters: Str) {
-  report_pieces(club, letters)
-  expect activate(club, name) == "OK"
-}
-
-fn reconnect(name: Str) {
-  scenarios.close(name)
-  sign_in(name)
-}
-
-fn restart() {
-  power_loss()
-  start([])
-  for name in callers { reconnect(name) }
-}
 
 // ## Connections
 
@@ -182,13 +86,6 @@ test "a caller can't stretch its minute to sign in by sending a byte now and the
 
     expect write_bytes("stranger", "C", 10s).is_closed()
   })
-}
-
-// Signs the bay club in this many more times, all at once. Returns the connections' names.
-fn join_as_bay(count: Int) -> List<Text> {
-  names = List.filled_by(count, i => "bay-{i}")
-  _ = tasks.map(names, name => sign_in("bay", connection: name))
-  names
 }
 
 fn is_served(connection: Str) -> Bool { send(connection, "MANIFEST {edition(0)}") == "ERR missing" }
@@ -442,14 +339,6 @@ test "a speed has to be in range" {
 
 // ## Reasons
 
-// Leaves out the time of each decision.
-fn why(arguments: Str) -> Text {
-  lines = send("operator", "WHY {arguments}")
-    .lines()
-    .map(line => if line.starts_with("at ") { line[25..] } else { line })
-  lines.join("\n")
-}
-
 test "the operator reads each choice and its figures, newest first, after a power failure" {
   with_server(() => {
     // With these pieces and an hour between editions, the lags have to be rounded.
@@ -479,13 +368,6 @@ test "the operator reads each choice and its figures, newest first, after a powe
     expect send("operator", "CLUBS")
       == "OK 1\nbay active=none download={edition(0)} switches=0/2 held=1"
   })
-}
-
-// Starts the server again with just these clubs in its settings, and signs the operator in.
-fn restart_with_clubs(names: [Text]) {
-  power_loss()
-  start(["CLUBS={names.map(name => "{name}:{token_of(name)}").join(",")}"])
-  reconnect("operator")
 }
 
 test "WHY tells a mistyped club from one that has never asked, or has left the settings" {
@@ -590,13 +472,6 @@ fn with_club_behind(newest: Int, scenario: fn()) {
   })
 }
 
-// The window of the bay club's latest choice, and each option's lag, oldest edition first.
-fn latest_figures() -> (Text, Text) {
-  lines = why("bay 1").lines().map(line => line.words().list())
-  window = lines[2].last_items(2).join(" ")
-  (window, lines[3..].map(words => words[words.size - 1].trim_prefix("lag=")).join(" "))
-}
-
 test "a slow club that's eight editions behind goes straight to the newest" {
   with_club_behind(8, () => {
     expect plan("bay", speed: 5) == "OK 2027-01-03T00:00:00Z skip"
@@ -650,19 +525,6 @@ test "a fast club is judged over six hours" {
 
 // ## A blank display
 
-// Publishes editions with one piece each, of 12 hours at 1 byte a second. Two are a little smaller.
-fn publish_unrelated(first: Int, last: Int) {
-  for number in first..=last {
-    size = match number {
-      6 => 36_000
-      8 => 39_600
-      else => 43_200
-    }
-
-    expect upload_and_publish(edition(number), [number.zero_pad(2).repeat(size / 2)]) == "OK"
-  }
-}
-
 // The bay club has never activated. It started edition 0, and has just left it for edition 8.
 fn with_blank_club_after_skip(scenario: fn()) {
   with_server(() => {
@@ -707,16 +569,6 @@ test "a new club that's started on a later edition isn't switched by asking agai
 }
 
 // ## Repairing
-
-// The bay club has activated edition 0, which is the pieces a and b.
-fn with_club_showing(scenario: fn()) {
-  with_server(() => {
-    publish(edition(0), "ab")
-    _ = plan("bay")
-    finish_download("bay", edition(0), "ab")
-    scenario()
-  })
-}
 
 test "a club repairs the bundle that it shows, and the next choice counts that piece as held" {
   with_club_showing(() => {
@@ -813,16 +665,8 @@ test "a club can read another region's edition, but isn't offered it" {
 
 // ## Moving a club
 
-fn assign(club: Str, region: Str) { expect send("operator", "ASSIGN {club} {region}") == "OK" }
-
 fn record_count() -> Int {
   send("operator", "WHY bay 1000").lines().count(line => line.starts_with("at "))
-}
-
-// The bay club's latest record, without the line on its situation.
-fn latest_record() -> List<Text> {
-  lines = why("bay 1").lines().map(line => "{line.trim()}")
-  [lines[1]] + lines[3..]
 }
 
 // The editions that the bay club's latest record compares.
@@ -1134,17 +978,6 @@ test "a backlog that outlasts several sweeps doesn't hold up another region's" {
 
 // ## Withdrawing
 
-fn withdraw(name: Str) -> Text { send("operator", "WITHDRAW {name}") }
-
-// Edition 1 is a bad one, which the bay club would be told to start, and edition 2 corrects it.
-fn with_bad_edition(scenario: fn()) {
-  with_club_showing(() => {
-    publish(edition(1), "c")
-    publish(edition(2), "cde")
-    scenario()
-  })
-}
-
 test "a withdrawn edition is gone for good, and the club goes straight to the correction" {
   with_bad_edition(() => {
     expect withdraw(edition(1)) == "OK"
@@ -1436,14 +1269,6 @@ test "a repair that races with an activation leaves the club with just the new e
     expect outcome == ("OK", "OK") or outcome == ("ERR unwanted", "OK")
     expect send("operator", "CLUBS").ends_with(" held=2")
   })
-}
-
-// Signs in on a new connection, since a fault may have ended the old one.
-fn ask_afresh(name: Str, request: Str) -> Text {
-  sign_in(name, connection: "{name}-afresh")
-  reply = send("{name}-afresh", request)
-  scenarios.close("{name}-afresh")
-  reply
 }
 
 // `ask_for_switch` sends the bay club's PLAN, and returns the reply.
