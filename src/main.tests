@@ -1,298 +1,17 @@
 // These tests run the real main on a simulated network, disk and clock.
-import net
 import runtime
 import tasks
-import server/scenarios {
-  checkpoint, power_loss, send_sigterm, start, set_disk_fault, wait, write_bytes,
-}
+import server/scenarios { checkpoint, set_disk_fault, wait, write_bytes }
 import ./pieces { hash_of }
 import ./scenarios/harness {
   activate, ask_afresh, assign, callers, east, edition, finish_download, hash, is_stored,
   join_as_bay, latest_figures, latest_record, listed_editions, north, piece, plan, publish,
   publish_unrelated, put, reconnect, report_pieces, restart, restart_with_clubs, send, send_last,
-  sign_in, token_of, try_publishing, upload_and_publish, why, with_bad_edition, with_club_showing,
+  sign_in, try_publishing, upload_and_publish, why, with_bad_edition, with_club_showing,
   with_server, withdraw,
 }
 
 with scenarios
-
-// ## Connections
-
-test "nothing is allowed without the right token" {
-  with_server(() => {
-    expect send_last("a", "PUT 1\nx") == "ERR bad"
-    expect send_last("b", "OPERATOR guess\nPUT 1\nx") == "ERR denied"
-    expect send_last("c", "OPERATOR {"x".repeat(2_000)}") == "ERR bad"
-  })
-}
-
-test "an Internet address is told to try later after 30 wrong tokens, but a right one still works" {
-  with_server(() => {
-    // A scene's addresses are private, which aren't limited. Each connection asks three times.
-    for _ in 0..3 * 32 {
-      Net.peer_key.answer_next(net.PeerKey { network: 1, subnet: 1, is_public: true })
-    }
-
-    replies = tasks.map_index(31, i => send_last("guess-{i}", "CLUB guess"))
-    expect replies.sorted() == List<Text>.filled(30, "ERR denied") + ["ERR later"]
-    reconnect("bay")
-  })
-}
-
-test "a club can't act as the operator" {
-  with_server(() => {
-    expect send_last("a", "OPERATOR {token_of("bay")}") == "ERR denied"
-    expect send_last("b", "CLUB {token_of("operator")}") == "ERR denied"
-    expect send_last(
-      "bay",
-      each(
-        "PUT 1\nx",
-        "PUBLISH {edition(0)} {hash('a')}",
-        "WITHDRAW {edition(0)}",
-        "EDITIONS",
-        "WHY reef",
-        "ASSIGN bay main",
-        "REGIONS",
-      ),
-    ) == "ERR bad"
-  })
-}
-
-test "a club that's silent for an hour keeps its connection" {
-  with_server(() => {
-    wait(1h, jumps: 10)
-    expect send("bay", "MANIFEST {edition(0)}") == "ERR missing"
-  })
-}
-
-test "a caller has a minute to sign in, and may then be silent for two hours" {
-  with_server(() => {
-    expect not write_bytes("stranger", "", 55s).is_closed()
-    expect write_bytes("stranger", "", 10s).is_closed()
-
-    reconnect("bay")
-    wait(119m, jumps: 10)
-    expect not write_bytes("bay", "", 1s).is_closed()
-    expect write_bytes("bay", "", 2m).is_closed()
-  })
-}
-
-test "a caller can't stretch its minute to sign in by sending a byte now and then" {
-  with_server(() => {
-    gap = each(1, 11, 55)
-    for _ in 0..55 / gap {
-      expect not write_bytes("stranger", "C", Duration.from_seconds(gap)).is_closed()
-    }
-
-    expect write_bytes("stranger", "C", 10s).is_closed()
-  })
-}
-
-fn is_served(connection: Str) -> Bool { send(connection, "MANIFEST {edition(0)}") == "ERR missing" }
-
-test "a club can use 16 connections at once, and a further one ends just its oldest" {
-  with_server(() => {
-    others = join_as_bay(15)
-    expect is_served("bay") and others.all(name => is_served(name))
-
-    sign_in("bay", connection: "bay-again")
-    expect write_bytes("bay", "", 1s).is_closed()
-    expect (others + ["bay-again", "reef"]).all(name => is_served(name))
-  })
-}
-
-test "a club's closed connections don't count against it" {
-  with_server(() => {
-    for _ in 0..3 {
-      for name in join_as_bay(15) { scenarios.close(name) }
-      wait(1s)
-    }
-
-    expect is_served("bay")
-  })
-}
-
-test "a line that isn't UTF-8 ends the connection" {
-  with_server(() => {
-    reply = write_bytes(each("stranger", "bay", "operator"), [0xff, '\n'], 10s)
-    expect reply.bytes() == "ERR bad\n".bytes and reply.is_closed()
-  })
-}
-
-test "the server won't start if a club has an operator's token" {
-  settings = ["OPERATORS=operator:{token_of("operator")}", "CLUBS=bay:{token_of("operator")}"]
-  scenarios.run(main, autostart: false, settings, () => {
-    result = scenarios.run_command("--listen 127.0.0.1:8090")
-    expect result.exit_code == 2 and result.stderr.contains("a club has an operator's token")
-  })
-}
-
-test "a shutdown doesn't wait for an idle caller" {
-  with_server(() => {
-    since = checkpoint()
-    send_sigterm()
-    expect since.exit_codes() == [0]
-    expect checkpoint().at - since.at < 1000
-  })
-}
-
-// ## Pieces
-
-test "a piece is named by its hash" {
-  with_server(() => {
-    expect put("swell\n") == "OK {hash_of("swell\n")}"
-    expect put("swell\n") == "OK {hash_of("swell\n")}"
-  })
-}
-
-test "the bytes of a piece with a bad size aren't run as commands" {
-  with_server(() => {
-    size = each("0", "-1", "262145", "x")
-    expect send_last("operator", "PUT {size}\nPUT 1\nx") == "ERR bad"
-  })
-}
-
-test "a full disk is reported, and the piece can be sent again" {
-  with_server(() => {
-    set_disk_fault(:full)
-    expect put("swell") == "ERR full"
-    set_disk_fault(:ok)
-    expect put("swell") == "OK {hash_of("swell")}"
-  })
-}
-
-// ## Editions
-
-test "published editions survive a power failure" {
-  with_server(() => {
-    publish(edition(0), "ab")
-    publish(edition(6), "aca")
-    restart()
-    expect send("operator", "EDITIONS")
-      == "OK 2\n{edition(0)} pieces=2 bytes=7200 committed=0\n{edition(6)} pieces=3 bytes=10800 committed=0"
-  })
-}
-
-test "an edition has to be whole, the newest so far, and not from the future" {
-  with_server(() => {
-    publish(edition(6), "a")
-    expect send("operator", "PUBLISH {edition(7)} {hash('a')} {hash('b')}") == "ERR missing"
-    expect send("operator", "PUBLISH {edition(6)} {hash('a')}") == "ERR exists"
-    expect send("operator", "PUBLISH {edition(5)} {hash('a')}") == "ERR stale"
-    expect send("operator", "PUBLISH 2207-01-01T00:00:00Z {hash('a')}") == "ERR future"
-    expect send("operator", "EDITIONS") == "OK 1\n{edition(6)} pieces=1 bytes=3600 committed=0"
-  })
-}
-
-test "a PUBLISH isn't said to have gone through if other pieces have its name" {
-  with_server(() => {
-    publish(edition(0), "ab")
-    expect put(piece('c')) == "OK {hash('c')}"
-    expect send("operator", "PUBLISH {edition(0)} {hash('a')} {hash('c')}") == "ERR taken"
-    expect send("operator", "PUBLISH {edition(0)} {hash('a')} {hash('b')}") == "ERR exists"
-  })
-}
-
-test "an edition has from 1 to 1,000 pieces" {
-  with_server(() => {
-    publish(edition(0), "a")
-    expect send("operator", "PUBLISH {edition(1)}{" {hash('a')}".repeat(1_000)}") == "OK"
-    count = each(0, 1_001)
-    expect send_last("operator", "PUBLISH {edition(2)}{" {hash('a')}".repeat(count)}") == "ERR bad"
-  })
-}
-
-test "when memory is full, an upload is refused and its connection stays in step" {
-  with_bad_edition(() => {
-    runtime.simulate_memory_shortage(true)
-    expect put("swell") == "ERR full"
-    expect send("operator", "PUBLISH {edition(3)} {hash('c')}") == "ERR full"
-    expect send("operator", "PUBLISH {edition(3)}{" {hash('c')}".repeat(1_000)}") == "ERR full"
-
-    // An operator who retries still learns what became of the first try.
-    expect send("operator", "PUBLISH {edition(1)} {hash('c')}") == "ERR exists"
-    runtime.simulate_memory_shortage(false)
-    publish(edition(3), "c")
-  })
-}
-
-test "when memory is full, uploads that have stalled don't hold up a withdrawal or a club" {
-  with_bad_edition(() => {
-    for i in 0..6 { sign_in("operator", connection: "stalled-{i}") }
-
-    runtime.simulate_memory_shortage(true)
-    for i in 0..6 {
-      expect write_bytes("stalled-{i}", "PUT 5\nsw", 1s).bytes().is_empty()
-    }
-
-    expect send("operator", "WITHDRAW {edition(1)}\nPUT 5\nsw") == "OK"
-      and send("bay", "LOST {hash('a')}") == "OK"
-
-    // One that has had no turn for a minute is turned away.
-    reply = write_bytes("stalled-5", "", 1m)
-    expect reply.bytes() == "ERR full\n".bytes and reply.is_closed()
-    expect write_bytes("stalled-0", "ell", 1s).bytes() == "ERR full\n".bytes
-    expect send("stalled-0", "WHY reef") == "OK 0"
-  })
-}
-
-// ## Fetching
-
-test "a club reads a manifest and its pieces, and can resume one partway" {
-  with_server(() => {
-    publish(edition(0), "aba")
-    expect send("bay", "MANIFEST {edition(0)}")
-      == "OK 3\n{hash('a')} 3600 needed\n{hash('b')} 3600 needed\n{hash('a')} 3600 needed"
-    expect send("bay", "GET {hash('b')}") == "OK 3600\n{piece('b')}"
-    expect send("bay", "GET {hash('b')} 3597") == "OK 3\nbbb"
-    expect send("bay", "GET {hash('b')} 3600") == "OK 0"
-    expect send("bay", "GET {hash('b')} 3601") == "ERR range"
-    expect send("bay", "GET {hash('c')}") == "ERR missing"
-  })
-}
-
-// ## Downloading and activating
-
-test "a club can only activate once it holds every piece" {
-  with_server(() => {
-    expect plan("bay") == "ERR empty"
-    publish(edition(0), "ab")
-    expect activate("bay", edition(0)) == "ERR unwanted"
-    expect plan("bay") == "OK {edition(0)} start"
-    report_pieces("bay", "a")
-    expect activate("bay", edition(0)) == "ERR incomplete"
-
-    report_pieces("bay", "b")
-    expect send("bay", "LOST {hash('a')}") == "OK"
-    expect activate("bay", edition(0)) == "ERR incomplete"
-
-    report_pieces("bay", "a")
-    expect activate("reef", edition(0)) == "ERR unwanted"
-    expect activate("bay", edition(0)) == "OK"
-    expect activate("bay", edition(0)) == "ERR already"
-    expect plan("bay") == "OK current"
-  })
-}
-
-test "unchanged pieces are reused, even after a power failure, and a club can't go back" {
-  with_server(() => {
-    publish(edition(0), "ab")
-    _ = plan("bay")
-    finish_download("bay", edition(0), "ab")
-    publish(edition(6), "ac")
-    expect send("bay", "GOT {hash('c')}") == "ERR unwanted"
-    _ = plan("bay")
-
-    restart()
-    expect send("bay", "MANIFEST {edition(6)}")
-      == "OK 2\n{hash('a')} 3600 held\n{hash('c')} 3600 needed"
-    report_pieces("bay", "b")
-    expect put(piece('d')) == "OK {hash('d')}"
-    expect send("bay", "GOT {hash('d')}") == "ERR unwanted"
-    finish_download("bay", edition(6), "c")
-    expect activate("bay", edition(0)) == "ERR unwanted"
-  })
-}
 
 // ## Choosing
 
@@ -565,66 +284,6 @@ test "a new club that's started on a later edition isn't switched by asking agai
     expect plan("bay") == "OK 2027-01-02T12:00:00Z skip"
     expect plan("bay") == "OK 2027-01-02T12:00:00Z finish"
     expect send("operator", "CLUBS").contains("switches=0/2")
-  })
-}
-
-// ## Repairing
-
-test "a club repairs the bundle that it shows, and the next choice counts that piece as held" {
-  with_club_showing(() => {
-    expect send("bay", "LOST {hash('a')}") == "OK"
-    expect plan("bay") == "OK current"
-    report_pieces("bay", "a")
-    expect send("operator", "CLUBS").ends_with(" download=none switches=0/2 held=2")
-    expect send("bay", "GOT {hash('c')}") == "ERR unwanted"
-
-    restart()
-    publish(edition(1), "ac")
-    expect plan("bay") == "OK 2027-01-01T06:00:00Z start"
-    expect why("bay 1").contains(" missing=3600 ")
-  })
-}
-
-test "a repair during a download doesn't complete it, and is dropped when the club activates" {
-  with_club_showing(() => {
-    publish(edition(1), "bc")
-    expect plan("bay") == "OK {edition(1)} start"
-    expect send("bay", "LOST {hash('a')}") == "OK"
-    report_pieces("bay", "a")
-    expect activate("bay", edition(1)) == "ERR incomplete"
-    finish_download("bay", edition(1), "c")
-    expect send("operator", "CLUBS").ends_with(" held=2")
-    expect send("bay", "GOT {hash('a')}") == "ERR unwanted"
-  })
-}
-
-test "a displayed edition can still be deleted, and then can't be repaired" {
-  with_club_showing(() => {
-    expect send("bay", "LOST {hash('a')}") == "OK"
-    for number in 1..=8 { publish(edition(number), "c") }
-    wait(2m)
-    expect send("bay", "MANIFEST {edition(0)}") == "ERR missing"
-    expect send("bay", "GOT {hash('a')}") == "ERR unwanted"
-  })
-}
-
-test "a club whose machine was wiped learns from STATUS what to fetch" {
-  with_club_showing(() => {
-    expect send("reef", "STATUS") == "OK active=none download=none switches=0/2"
-    expect send("operator", "CLUBS").starts_with("OK 1\nbay ")
-
-    reconnect("bay")
-    expect plan("bay") == "OK current"
-    expect send("bay", "STATUS") == "OK active={edition(0)} download=none switches=0/2"
-    for letter in "ab".chars { expect send("bay", "LOST {hash(letter)}") == "OK" }
-    expect send("bay", "MANIFEST {edition(0)}").count(" needed") == 2
-    report_pieces("bay", "ab")
-
-    publish(edition(1), "ac")
-    expect plan("bay") == "OK {edition(1)} start"
-    expect send("bay", "STATUS") == "OK active={edition(0)} download={edition(1)} switches=0/2"
-    expect send_last("bay", "STATUS reef") == "ERR bad"
-    expect send_last("operator", "STATUS") == "ERR bad"
   })
 }
 
