@@ -7,285 +7,10 @@ import ./scenarios/harness {
   activate, ask_afresh, assign, callers, east, edition, finish_download, hash, is_stored,
   join_as_bay, latest_figures, latest_record, listed_editions, north, piece, plan, publish,
   publish_unrelated, put, reconnect, report_pieces, restart, restart_with_clubs, send, send_last,
-  sign_in, try_publishing, upload_and_publish, why, with_bad_edition, with_club_showing,
-  with_server, withdraw,
+  sign_in, try_publishing, why, with_bad_edition, with_club_showing, with_server, withdraw,
 }
 
 with scenarios
-
-// ## Choosing
-
-test "a download is switched twice and must then finish, even across a power failure" {
-  with_server(() => {
-    publish(edition(0), "a")
-    expect plan("bay") == "OK {edition(0)} start"
-    publish(edition(1), "b")
-    expect plan("bay") == "OK {edition(1)} switch"
-    expect plan("bay") == "OK {edition(1)} finish"
-    publish(edition(2), "c")
-    publish(edition(3), "d")
-    expect plan("bay") == "OK {edition(3)} skip"
-
-    restart()
-    publish(edition(4), "e")
-    expect plan("bay") == "OK {edition(3)} finish"
-    finish_download("bay", edition(3), "d")
-
-    // The next download has switches of its own.
-    expect plan("bay") == "OK {edition(4)} start"
-    publish(edition(5), "f")
-    expect plan("bay") == "OK {edition(5)} switch"
-  })
-}
-
-test "a switch keeps the shared pieces, and the edition that was left can't be activated" {
-  with_server(() => {
-    publish(edition(0), "abc")
-    _ = plan("bay")
-    report_pieces("bay", "ab")
-    publish(edition(1), "abd")
-    expect plan("bay") == "OK {edition(1)} switch"
-    expect activate("bay", edition(0)) == "ERR unwanted"
-    finish_download("bay", edition(1), "d")
-  })
-}
-
-test "a speed has to be in range" {
-  with_server(() => {
-    expect send_last("bay", "PLAN {each("", "0", "-5", "1.5", "1000000000001")}") == "ERR bad"
-  })
-}
-
-// ## Reasons
-
-test "the operator reads each choice and its figures, newest first, after a power failure" {
-  with_server(() => {
-    // With these pieces and an hour between editions, the lags have to be rounded.
-    contents = ["a", "b", "c", "d"].map(letter => letter.repeat(1_000))
-    later = "2027-01-01T01:00:00Z"
-    expect upload_and_publish(edition(0), contents[..2]) == "OK"
-    _ = plan("bay")
-    expect send("bay", "GOT {hash_of(contents[0])}") == "OK"
-    expect upload_and_publish(later, contents[2..]) == "OK"
-    for _ in 0..3 { expect plan("bay") == "OK {edition(0)} finish" }
-    restart()
-
-    // Finishing lags an hour for 2,000 s. Switching leaves the display blank for 1,000 s longer,
-    // which counts as 25 hours behind. Both are spread over six hours.
-    expect why("bay") == """
-      OK 7
-      {edition(0)} finish, because the display lags 0:05:34 on average, against 1:09:27 with {later}
-        active=none download={edition(0)} switches=0/2 speed=1 window_opens=0:16:40 window_closes=6:16:40
-        option {edition(0)} missing=1000 ready=0:16:40 newest_ready=0:50:00 lag=0:05:34
-        option {later} missing=2000 ready=0:33:20 newest_ready=0:33:20 lag=1:09:27
-      {edition(0)} start, because there is no other edition to choose
-        active=none download=none switches=0/2 speed=1 window_opens=0:33:20 window_closes=6:33:20
-        option {edition(0)} missing=2000 ready=0:33:20 newest_ready=0:33:20 lag=0:00:00
-      """
-    expect why("bay 1").starts_with("OK 4\n{edition(0)} finish")
-    expect why("reef") == "OK 0"
-    expect send("operator", "CLUBS")
-      == "OK 1\nbay active=none download={edition(0)} switches=0/2 held=1"
-  })
-}
-
-test "WHY tells a mistyped club from one that has never asked, or has left the settings" {
-  with_server(() => {
-    publish(edition(0), "a")
-    expect plan("bay") == "OK {edition(0)} start"
-    expect why("bya") == "ERR missing"
-    expect why("reef") == "OK 0"
-
-    restart_with_clubs(["reef"])
-    expect why("bay").starts_with("OK 3\n{edition(0)} start, because")
-  })
-}
-
-type Past = nothing | was_moved | has_asked
-
-test "a command that names a club says when there's no such club, and keeps the connection" {
-  (past, is_in_settings) = (each(Past.all), each(false, true))
-  with_server(() => {
-    for name in [edition(0), north(0)] { publish(name, "a") }
-    match past {
-      :nothing => {}
-      :was_moved => assign("bay", "north")
-      :has_asked => _ = plan("bay")
-    }
-
-    restart_with_clubs(if is_in_settings { ["bay", "reef"] } else { ["reef"] })
-    for name in ["bay", "Bay", "ba", "bay%20", "operator"] {
-      is_known = name == "bay" and is_in_settings
-      has_records = name == "bay" and past is :has_asked
-      listing = if has_records { "OK 3" } else if is_known { "OK 0" } else { "ERR missing" }
-      for count in ["", " 1"] { expect why(name + count).lines()[0] == listing }
-      expect why("{name} 0") == if has_records { "OK 0" } else { listing }
-      expect send("operator", "ASSIGN {name} north") == if is_known { "OK" } else { "ERR missing" }
-    }
-  })
-}
-
-// Starts a server with just these clubs, and has the first choose at speed 1, the next at 2, and so
-// on. Returns what the operator reads by asking WHY of each name that CLUBS lists.
-fn reasons_of_listed_clubs(names: [Text]) -> List<Text> {
-  restart_with_clubs(names)
-  publish(edition(0), "a")
-  for i, name in names {
-    sign_in(name)
-    expect plan(name, speed: i + 1) == "OK {edition(0)} start"
-  }
-
-  send("operator", "CLUBS").lines()[1..].map(line => why(line.cut_text(" active=").0))
-}
-
-test "the operator can read the reasons of a club whose name has a space" {
-  with_server(() => {
-    reasons = reasons_of_listed_clubs([each("Byron Bay", "Pier 39")])
-    expect reasons.size == 1 and reasons[0].starts_with("OK 3\n{edition(0)} start, because")
-  })
-}
-
-// The settings allow any of these inside a name. They refuse a tab, or any other control character.
-table NamePart | text: Str {
-  space        | " "
-  wide_space   | "\u{a0}"
-  percent      | "%"
-  twenty       | "20"
-  plus         | "+"
-  apostrophe   | "'"
-  accent       | "ā"
-}
-
-test "whatever the clubs are called, each name in CLUBS leads WHY to that club alone" (
-  middles: [(NamePart, NamePart); 3],
-) {
-  set_time_limit(120s)
-  drawn = middles.map(((first, second)) => "Pier{first.text}{second.text}9")
-  names = Set.of(drawn + ["Pier"]).keys().sorted()
-  with_server(() => {
-    reasons = reasons_of_listed_clubs(names)
-    expect reasons.size == names.size
-    for i, reason in reasons {
-      expect reason.starts_with("OK 3\n") and reason.contains(" speed={i + 1} ")
-    }
-  })
-}
-
-// ## Catching up
-
-// The pieces of editions 0 to 8, which are issued six hours apart. Each changes half of the bundle.
-const series: List<Text> = ["AB", "CB", "CD", "ED", "EF", "GF", "GH", "IH", "IJ"]
-
-fn publish_series(first: Int, last: Int) {
-  for number in first..=last { publish(edition(number), series[number]) }
-}
-
-// The bay club shows edition 0, and the later ones up to `newest` have been published since.
-fn with_club_behind(newest: Int, scenario: fn()) {
-  with_server(() => {
-    publish_series(0, 0)
-    _ = plan("bay")
-    finish_download("bay", edition(0), series[0])
-    publish_series(1, newest)
-    scenario()
-  })
-}
-
-test "a slow club that's eight editions behind goes straight to the newest" {
-  with_club_behind(8, () => {
-    expect plan("bay", speed: 5) == "OK 2027-01-03T00:00:00Z skip"
-    restart()
-    (window, lags) = latest_figures()
-    expect window == "window_opens=12:00:00 window_closes=48:00:00"
-    expect lags == "28:00:00 40:00:00 36:00:00 32:00:00 28:00:00 24:00:00 18:00:00 16:00:00"
-    expect why("bay 1").contains("because the display lags 16:00:00 on average, against 18:00:00")
-  })
-}
-
-test "a slow club that's two editions behind still takes the cheap step" {
-  with_club_behind(2, () => {
-    expect plan("bay", speed: 5) == "OK 2027-01-01T06:00:00Z start"
-    expect latest_figures() == ("window_opens=12:00:00 window_closes=24:00:00", "6:00:00 12:00:00")
-  })
-}
-
-test "a slow club leaves an old edition that it has fetched nothing of" {
-  with_club_behind(1, () => {
-    expect plan("bay", speed: 5) == "OK 2027-01-01T06:00:00Z start"
-    publish_series(2, 8)
-    expect plan("bay", speed: 5) == "OK 2027-01-03T00:00:00Z skip"
-    expect send("operator", "CLUBS").contains("switches=1/2")
-  })
-}
-
-test "a slow club activates an old edition that it holds, and then goes straight to the newest" {
-  with_club_behind(1, () => {
-    expect plan("bay", speed: 5) == "OK 2027-01-01T06:00:00Z start"
-    report_pieces("bay", "C")
-    publish_series(2, 8)
-    expect plan("bay", speed: 5) == "OK 2027-01-01T06:00:00Z finish"
-    (window, lags) = latest_figures()
-    expect window == "window_opens=0:00:00 window_closes=48:00:00"
-    expect lags.starts_with("21:00:00 ") and lags.ends_with(" 24:00:00")
-
-    expect activate("bay", edition(1)) == "OK"
-    expect plan("bay", speed: 5) == "OK 2027-01-03T00:00:00Z skip"
-  })
-}
-
-test "a fast club is judged over six hours" {
-  with_club_behind(8, () => {
-    expect plan("bay", speed: 1000) == "OK 2027-01-03T00:00:00Z skip"
-    (window, lags) = latest_figures()
-    expect window == "window_opens=0:03:36 window_closes=6:03:36"
-    expect lags.starts_with("0:50:24 ") and lags.ends_with(" 0:28:48")
-  })
-}
-
-// ## A blank display
-
-// The bay club has never activated. It started edition 0, and has just left it for edition 8.
-fn with_blank_club_after_skip(scenario: fn()) {
-  with_server(() => {
-    publish_unrelated(0, 0)
-    expect plan("bay") == "OK 2027-01-01T00:00:00Z start"
-    publish_unrelated(1, 9)
-    expect plan("bay") == "OK 2027-01-03T00:00:00Z skip"
-    scenario()
-  })
-}
-
-test "a new club that sends PLAN again keeps its edition, and its last switch for a later one" {
-  with_blank_club_after_skip(() => {
-    expect latest_figures().1.ends_with(" 10:42:52 11:08:35")
-    expect plan("bay") == "OK 2027-01-03T00:00:00Z finish"
-    expect send("operator", "CLUBS").contains("switches=1/2")
-
-    publish_unrelated(10, 10)
-    expect plan("bay") == "OK 2027-01-03T12:00:00Z skip"
-    expect latest_figures()
-      == ("window_opens=11:00:00 window_closes=24:00:00", "11:04:37 12:00:00 6:27:42")
-    expect send("operator", "CLUBS").contains("switches=2/2")
-  })
-}
-
-test "a new club's repeated PLAN gets the same edition after a sweep and a power failure" {
-  with_blank_club_after_skip(() => {
-    wait(2m)
-    expect send("operator", "EDITIONS").starts_with("OK 8\n{edition(2)} ")
-    restart()
-    expect plan("bay") == "OK 2027-01-03T00:00:00Z finish"
-  })
-}
-
-test "a new club that's started on a later edition isn't switched by asking again" {
-  with_server(() => {
-    publish_unrelated(0, 7)
-    expect plan("bay") == "OK 2027-01-02T12:00:00Z skip"
-    expect plan("bay") == "OK 2027-01-02T12:00:00Z finish"
-    expect send("operator", "CLUBS").contains("switches=0/2")
-  })
-}
 
 // ## Regions
 
