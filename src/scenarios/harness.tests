@@ -171,6 +171,11 @@ pub fn latest_record() -> List<Text> {
   [lines[1]] + lines[3..]
 }
 
+// The editions that the bay club's latest record compares.
+pub fn latest_options() -> List<Text> {
+  latest_record()[1..].map(line => "{line.words().list()[1]}")
+}
+
 // The window of the bay club's latest choice, and each option's lag, oldest edition first.
 pub fn latest_figures() -> (Text, Text) {
   lines = why("bay 1").lines().map(line => line.words().list())
