@@ -1,110 +1,15 @@
-// These tests run the real main on a simulated network, disk and clock.
+// Writes that meet a crash, a bad disk or a lost connection. A test that begins "whatever fails"
+// runs many times, each with a different fault: a crash, a power loss, a full disk or a failed
+// sync, at each write and sync in turn.
 import tasks
 import server/scenarios { set_disk_fault, wait, write_bytes }
-import ./pieces { hash_of }
-import ./scenarios/harness {
-  activate, ask_afresh, assign, edition, finish_download, hash, is_stored, join_as_bay,
-  listed_editions, north, plan, publish, publish_unrelated, put, report_pieces, send, sign_in,
-  with_bad_edition, with_club_showing, with_server, withdraw,
+import /src/pieces { hash_of }
+import ./harness {
+  activate, ask_afresh, edition, hash, join_as_bay, north, plan, publish, publish_unrelated, put,
+  report_pieces, send, sign_in, with_bad_edition, with_server,
 }
 
 with scenarios
-
-// ## Races and failures
-
-test "two connections of one club share its switches, and only one can activate" {
-  with_server(() => {
-    publish(edition(0), "a")
-    _ = plan("bay")
-    publish(edition(1), "b")
-    sign_in("bay", connection: "bay-again")
-    simulate(only: [], () => {
-      plans = tasks.map(["bay", "bay-again"], connection => plan(connection))
-      expect plans.sorted() == ["OK {edition(1)} finish", "OK {edition(1)} switch"]
-      expect send("operator", "CLUBS").contains("switches=1/2")
-
-      report_pieces("bay", "b")
-      activations = tasks.map(["bay", "bay-again"], connection => activate(connection, edition(1)))
-      expect activations.sorted() == ["ERR already", "OK"]
-    })
-  })
-}
-
-test "an activation that races with a switch either comes first or is refused" {
-  with_server(() => {
-    publish(edition(0), "a")
-    _ = plan("bay")
-    finish_download("bay", edition(0), "a")
-    publish(edition(1), "b")
-    _ = plan("bay")
-    report_pieces("bay", "b")
-
-    // The club already holds all of this edition, so it's worth leaving a finished download for.
-    publish(edition(2), "a")
-    sign_in("bay", connection: "bay-again")
-    outcome = simulate(
-      only: [],
-      () => tasks.all(() => activate("bay", edition(1)), () => plan("bay-again")),
-    )
-    expect outcome == ("OK", "OK {edition(2)} start")
-      or outcome == ("ERR unwanted", "OK {edition(2)} switch")
-  })
-}
-
-test "when two editions are published at once, the older is either stored or refused as stale" {
-  with_server(() => {
-    publish(edition(0), "a")
-    sign_in("operator", connection: "operator-again")
-    (older, newer) = simulate(
-      only: [],
-      () => tasks.all(
-        () => send("operator", "PUBLISH {edition(1)} {hash('a')}"),
-        () => send("operator-again", "PUBLISH {edition(2)} {hash('a')}"),
-      ),
-    )
-    expect newer == "OK" and is_stored(edition(2))
-    expect older == if is_stored(edition(1)) { "OK" } else { "ERR stale" }
-  })
-}
-
-test "two connections of one club can't lose each other's pieces" {
-  with_server(() => {
-    publish(edition(0), "abc")
-    _ = plan("bay")
-    report_pieces("bay", "a")
-    for name in ["bay-2", "bay-3"] { sign_in("bay", connection: name) }
-    replies = simulate(
-      only: [],
-      () => tasks.all(
-        () => send("bay", "LOST {hash('a')}"),
-        () => send("bay-2", "GOT {hash('b')}"),
-        () => send("bay-3", "GOT {hash('c')}"),
-      ),
-    )
-    expect replies == ("OK", "OK", "OK")
-    expect send("bay", "MANIFEST {edition(0)}")
-      == "OK 3\n{hash('a')} 3600 needed\n{hash('b')} 3600 held\n{hash('c')} 3600 held"
-  })
-}
-
-test "a repair that races with an activation leaves the club with just the new edition's pieces" {
-  with_club_showing(() => {
-    publish(edition(1), "bc")
-    _ = plan("bay")
-    report_pieces("bay", "c")
-    expect send("bay", "LOST {hash('a')}") == "OK"
-    sign_in("bay", connection: "bay-again")
-    outcome = simulate(
-      only: [],
-      () => tasks.all(
-        () => send("bay", "GOT {hash('a')}"),
-        () => activate("bay-again", edition(1)),
-      ),
-    )
-    expect outcome == ("OK", "OK") or outcome == ("ERR unwanted", "OK")
-    expect send("operator", "CLUBS").ends_with(" held=2")
-  })
-}
 
 // `ask_for_switch` sends the bay club's PLAN, and returns the reply.
 fn expect_whole_switch_or_none(ask_for_switch: fn() -> Text) {
@@ -126,8 +31,6 @@ fn expect_whole_switch_or_none(ask_for_switch: fn() -> Text) {
   })
 }
 
-// This runs many times, each with a different fault: a crash, a power loss, a full disk or a failed
-// sync, at each write and sync in turn.
 test "whatever fails, a switch is saved with its count and its reason, or not at all" {
   set_time_limit(120s)
   expect_whole_switch_or_none(() => simulate(() => plan("bay")))
@@ -144,34 +47,6 @@ test "whatever fails, a new club that sends PLAN again has used just the one swi
 
     expect ask_afresh("bay", "PLAN 1").starts_with("OK {edition(8)} ")
     expect ask_afresh("operator", "CLUBS").contains("download={edition(8)} switches=1/2")
-  })
-}
-
-test "a move, a PLAN and an activation that race with each other happen in some order" {
-  with_server(() => {
-    publish(edition(1), "a")
-    publish(north(0), "b")
-    expect plan("bay") == "OK {edition(1)} start"
-    report_pieces("bay", "a")
-    sign_in("bay", connection: "bay-again")
-    (_, planned, activated) = simulate(
-      only: [],
-      () => tasks.all(
-        () => assign("bay", "north"),
-        () => plan("bay"),
-        () => activate("bay-again", edition(1)),
-      ),
-    )
-
-    situation = if activated == "OK" {
-      expect planned == "OK current" or planned == "OK {edition(1)} finish"
-      "active={edition(1)} download=none switches=0/2"
-    } else {
-      expect activated == "ERR unwanted" and planned == "OK {north(0)} switch"
-      "active=none download={north(0)} switches=1/2"
-    }
-
-    expect send("operator", "CLUBS") == "OK 1\nbay {situation} held=1 region=north"
   })
 }
 
@@ -252,19 +127,6 @@ test "whatever fails, an edition is published whole or not at all, and a retry s
     expect retry == "ERR exists" or (retry == "OK" and reply != "OK")
     expect ask_afresh("bay", "MANIFEST {edition(1)}")
       == "OK 2\n{hash('b')} 3600 needed\n{hash('a')} 3600 needed"
-  })
-}
-
-test "a withdrawal that races with a PLAN either comes first, or takes the club off the edition" {
-  with_bad_edition(() => {
-    outcome = simulate(only: [], () => tasks.all(() => withdraw(edition(1)), () => plan("bay")))
-    if outcome == ("OK", "OK {edition(2)} start") {
-      expect listed_editions() == [edition(0), edition(2)]
-    } else {
-      expect outcome == ("OK", "OK {edition(1)} start")
-      expect listed_editions() == [edition(0), edition(1), edition(2)]
-      expect plan("bay") == "OK {edition(2)} switch"
-    }
   })
 }
 
