@@ -110,6 +110,16 @@ test "a line that isn't UTF-8 ends the connection" {
   })
 }
 
+test "an operator may send a long line with any command, and a club may not" {
+  with_server(() => {
+    name = "x".repeat(2_000)
+    expect send("operator", "WHY {name}") == "ERR missing"
+    expect send("operator", "EDITIONS") == "OK 0"
+    expect send_last("bay", "MANIFEST {name}") == "ERR bad"
+    expect send_last("operator", "WHY {name.repeat(40)}") == "ERR bad"
+  })
+}
+
 test "the server won't start if a club has an operator's token" {
   settings = ["OPERATORS=operator:{token_of("operator")}", "CLUBS=bay:{token_of("operator")}"]
   scenarios.run(main.main, autostart: false, settings, () => {

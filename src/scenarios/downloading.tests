@@ -1,5 +1,5 @@
 // How a club fetches a bundle, activates it and repairs it.
-import server/scenarios { wait }
+import server/scenarios { set_disk_fault, wait }
 import ./harness {
   activate, edition, finish_download, hash, piece, plan, publish, put, reconnect, report_pieces,
   restart, send, send_last, why, with_club_showing, with_server,
@@ -65,7 +65,30 @@ test "unchanged pieces are reused, even after a power failure, and a club can't 
   })
 }
 
+test "a club is refused while the disk is full, and can finish once there's room" {
+  with_server(() => {
+    publish(edition(0), "ab")
+    _ = plan("bay")
+    report_pieces("bay", "a")
+    set_disk_fault(:full)
+    expect plan("reef") == "ERR full"
+    expect send("bay", "GET {hash('b')} 3599") == "OK 1\nb"
+    expect send("bay", "GOT {hash('b')}") == "ERR full"
+
+    set_disk_fault(:ok)
+    finish_download("bay", edition(0), "b")
+  })
+}
+
 // ## Repairing
+
+test "LOST from a club that has asked for nothing is accepted, and doesn't list it in CLUBS" {
+  with_server(() => {
+    expect put(piece('a')) == "OK {hash('a')}"
+    expect send("bay", "LOST {hash('a')}") == "OK"
+    expect send("operator", "CLUBS") == "OK 0"
+  })
+}
 
 test "a club repairs the bundle that it shows, and the next choice counts that piece as held" {
   with_club_showing(() => {

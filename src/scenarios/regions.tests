@@ -164,6 +164,18 @@ test "a moved club finishes its download until there's a candidate, and then has
   })
 }
 
+test "STATUS shows a moved club's old download until PLAN switches it" {
+  with_server(() => {
+    publish(edition(0), "a")
+    expect plan("bay") == "OK {edition(0)} start"
+    publish(north(1), "b")
+    assign("bay", "north")
+    expect send("bay", "STATUS") == "OK active=none download={edition(0)} switches=0/2"
+    expect plan("bay") == "OK {north(1)} switch"
+    expect send("bay", "STATUS") == "OK active=none download={north(1)} switches=1/2"
+  })
+}
+
 test "a blank club's time is fixed afresh when it leaves another region's download" {
   with_server(() => {
     publish(edition(9), "a")

@@ -2,9 +2,9 @@
 import runtime
 import server/scenarios { wait }
 import ./harness {
-  assign, east, edition, finish_download, hash, latest_figures, latest_options, latest_record,
-  listed_editions, north, piece, plan, publish, reconnect, restart, send, send_last, try_publishing,
-  why, with_bad_edition, with_club_showing, with_server, withdraw,
+  activate, assign, east, edition, finish_download, hash, latest_figures, latest_options,
+  latest_record, listed_editions, north, piece, plan, publish, reconnect, report_pieces, restart,
+  send, send_last, try_publishing, why, with_bad_edition, with_club_showing, with_server, withdraw,
 }
 
 with scenarios
@@ -145,6 +145,20 @@ test "an edition that a club has started goes off offer at once, and is swept on
       .contains("bay active={edition(0)} download={edition(2)} switches=1/2 ")
     wait(2m)
     expect listed_editions() == [edition(0), edition(2)]
+  })
+}
+
+test "a club leaves a withdrawn download even if it holds all of it" {
+  with_server(() => {
+    publish(edition(0), "a")
+    expect plan("bay") == "OK {edition(0)} start"
+    report_pieces("bay", "a")
+    publish(edition(1), "bcd")
+    expect withdraw(edition(0)) == "OK"
+    expect plan("bay") == "OK {edition(1)} switch"
+    expect activate("bay", edition(0)) == "ERR unwanted"
+    expect send("operator", "CLUBS")
+      == "OK 1\nbay active=none download={edition(1)} switches=1/2 held=1"
   })
 }
 
