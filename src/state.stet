@@ -1,5 +1,5 @@
 // The stored data, and the changes that can be made to it.
-part state_lemmas, state_rules
+part state_lemmas, state_pieces, state_publishing, state_rules, state_series, state_sweep
 
 import error
 import server/rules
@@ -13,18 +13,7 @@ import ./reasons { Decision }
 import ./regions { main_region, Region }
 import ./rejection { Rejection }
 
-// A club can only start on, or switch to, one of this many newest editions of its region. Those
-// that have been withdrawn aren't counted.
-const editions_on_offer = 8
-
 const decisions_kept_per_club = 1_000
-
-// The operator has this long to publish an edition with a piece, after uploading it.
-const upload_grace = 1h
-
-// Other writers wait for each batch of a sweep, and it has to fit when memory is full.
-const editions_per_batch = 4
-const pieces_per_batch = 1_000
 
 data StoredPiece { bytes: List<u8>, uploaded_at: Moment }
   where 1 <= bytes.size <= pieces.max_piece_size
@@ -88,250 +77,6 @@ pub fn change<T: Copy + Owned>(
       }
     }
   }
-}
-
-// ## Pieces
-
-pub fn State.put_piece(edit self, bytes: [u8], now: Moment) -> Hash {
-  hash = pieces.hash_of(bytes)
-  is_stored = @pieces.update(hash, piece => piece.uploaded_at = now)
-  if not is_stored {
-    @pieces.insert(hash, StoredPiece { bytes, uploaded_at: now })
-  }
-
-  hash
-}
-
-pub fn State.piece_from(self, hash: Hash, offset: Size) -> List<u8> {
-  claim succeeds == (@pieces.row(hash) is some(stored) and offset <= stored.bytes.size)
-  claim if succeeds and @pieces.row(hash) is some(stored) { result == stored.bytes[offset..] }
-
-  piece = @pieces.get(hash) else fail Rejection.missing
-  if offset > piece.bytes.size { fail Rejection.range }
-  copy piece.bytes[offset..]
-}
-
-// ## Editions
-
-pub fn State.publish(edit self, id: EditionId, hashes: [Hash], now: Moment) {
-  require 1 <= hashes.size <= editions.max_pieces
-
-  // Any edition of stored pieces is accepted, if it's its region's newest and isn't from the
-  // future.
-  claim succeeds
-    == (not (old self).has_reached(id)
-      and id.issued <= now.seconds()
-      and every hash in hashes { (old @pieces).row(hash) is not none })
-  claim if succeeds {
-    @editions.row(id) is some(edition) and edition.manifest.map(piece => piece.hash) == hashes
-  }
-
-  // No other edition is touched, in this region or another, and nor is any club.
-  claim identical(self, State { ..old self, editions: @editions })
-  claim every other: EditionId {
-    other == id or @editions.row(other) == (old @editions).row(other)
-  }
-
-  // Another region keeps the same editions, and its clubs are offered the same ones as before.
-  claim every other: EditionId {
-    other.region == id.region or @is_recent(other) == (old self).is_recent(other)
-  } by {
-    if other.region != id.region { recent_is_its_own(self, old self, other.region) }
-  }
-
-  claim every club: Club {
-    if club.region != id.region and club.download?.edition != id {
-      @offered_to(club) == (old self).offered_to(club)
-    }
-  } by {
-    offer_is_its_own(self, old self, club)
-  }
-
-  // `exists` tells an operator who retries that the request went through.
-  claim (fails :exists)
-    == (not (old self).is_withdrawn(id)
-      and (old @editions).row(id) is some(edition)
-      and edition.manifest.map(piece => piece.hash) == hashes)
-
-  if @is_withdrawn(id) { fail Rejection.stale }
-  if @editions.get(id) is some(stored) {
-    is_repeat = stored.manifest.map(piece => piece.hash) == hashes
-    fail if is_repeat { Rejection.exists } else { Rejection.taken }
-  }
-
-  if @has_edition_after(id) { fail Rejection.stale }
-
-  // Otherwise a mistyped year would make every real edition stale.
-  if id.issued > now.seconds() { fail Rejection.future }
-
-  manifest = hashes.map(hash => {
-    size = @pieces.read(hash, piece => piece.bytes.size) else fail Rejection.missing
-    Piece { hash, size }
-  })
-
-  @editions.insert(id, StoredEdition { manifest })
-}
-
-spec fn State.is_followed(self, id: EditionId) -> Bool {
-  any later: EditionId {
-    later.region == id.region and later.issued > id.issued and @editions.row(later) is not none
-  }
-}
-
-fn State.has_edition_after(self, id: EditionId) -> Bool {
-  claim result == @is_followed(id)
-
-  @editions.all().after(id).through(EditionId { ..id, issued: editions.last_issue_time }).count()
-    > 0
-}
-
-pub fn State.edition(self, id: EditionId) -> Edition {
-  stored = @editions.get(id) else fail Rejection.missing
-  Edition { id, manifest: stored.manifest }
-}
-
-// The regions that have an edition: `main` first, and then the others by name.
-pub fn State.regions(self) -> List<Region> {
-  claim every id: EditionId { @editions.row(id) is none or result.has(id.region) }
-
-  names = Set.of(@editions.all().keys().map(id => id.region)).keys()
-  names.sorted_by(region => (region != main_region, region[..]))
-}
-
-// The next region by name that has an edition, or the first if there's no `last`.
-pub fn State.region_after(self, last: Region?) -> Region? {
-  claim every id: EditionId {
-    if @editions.row(id) is not none and (last is not some(passed) or id.region > passed) {
-      result is some(next) and next <= id.region
-    }
-  }
-
-  claim if result is some(next) and last is some(passed) { next > passed }
-
-  end = last.map(region => EditionId { region, issued: editions.last_issue_time })
-  (try @editions.all().after(end).limit(1).keys().first()).region
-}
-
-spec fn is_oldest_first(ids: [EditionId]) -> Bool {
-  every i in 0..ids.size {
-    every j in i + 1..ids.size { ids[i].issued < ids[j].issued }
-  }
-}
-
-// A region's stored editions, oldest first. There may be any number, so a club's requests and the
-// sweep do without this.
-pub fn State.series(self, region: Region) -> List<EditionId> {
-  claim every id: EditionId {
-    result.has(id) == (id.region == region and @editions.row(id) is not none)
-  }
-
-  claim is_oldest_first(result)
-
-  first = EditionId { region, issued: 0 }
-  last = EditionId { region, issued: editions.last_issue_time }
-  @editions.all().from(first).through(last).keys()
-}
-
-pub fn State.newest_in(self, region: Region) -> EditionId? {
-  claim if result is some(newest) {
-    newest.region == region and @editions.row(newest) is not none
-  }
-
-  claim every id: EditionId {
-    if id.region == region and @editions.row(id) is not none {
-      result is some(newest) and id.issued <= newest.issued
-    }
-  }
-
-  @latest_before(region, editions.last_issue_time + 1)
-}
-
-fn State.latest_before(self, region: Region, time: Int) -> EditionId? {
-  claim if result is some(latest) {
-    latest.region == region and latest.issued < time and @editions.row(latest) is not none
-  }
-
-  claim every id: EditionId {
-    if id.region == region and id.issued < time and @editions.row(id) is not none {
-      result is some(latest) and id.issued <= latest.issued
-    }
-  }
-
-  if time <= 0 { return none }
-  first = EditionId { region, issued: 0 }
-  last = EditionId { region, issued: min(time - 1, editions.last_issue_time) }
-  @editions.all().from(first).through(last).reversed().limit(1).keys().first()
-}
-
-fn State.earliest_after(self, region: Region, time: Int) -> EditionId? {
-  claim if result is some(earliest) {
-    earliest.region == region and earliest.issued > time and @editions.row(earliest) is not none
-  }
-
-  claim every id: EditionId {
-    if id.region == region and id.issued > time and @editions.row(id) is not none {
-      result is some(earliest) and id.issued >= earliest.issued
-    }
-  }
-
-  if time >= editions.last_issue_time { return none }
-  first = EditionId { region, issued: max(time + 1, 0) }
-  last = EditionId { region, issued: editions.last_issue_time }
-  @editions.all().from(first).through(last).limit(1).keys().first()
-}
-
-// This is false again once the edition has been deleted.
-pub fn State.is_withdrawn(self, id: EditionId) -> Bool {
-  @editions.read(id, edition => edition.is_withdrawn) == true
-}
-
-// Whether it's stored, and hasn't been withdrawn.
-spec fn State.is_live(self, id: EditionId) -> Bool { @editions.row(id)?.is_withdrawn == false }
-
-// The region's live editions that were issued after this time.
-spec fn State.live_after(self, region: Region, time: Int) -> List<EditionId> {
-  opaque
-
-  claim every id: EditionId {
-    result.has(id) == (id.region == region and id.issued > time and @is_live(id))
-  }
-
-  claim is_oldest_first(result)
-
-  ids = @editions.entries().map(((id, _)) => id)
-  ids.filter(id => id.region == region and id.issued > time and @is_live(id))
-}
-
-// Whether it's one of the eight newest of its region's live editions.
-spec fn State.is_recent(self, id: EditionId) -> Bool {
-  @is_live(id) and @live_after(id.region, id.issued).size < 8
-}
-
-fn State.recent(self, region: Region) -> List<EditionId> {
-  claim every id: EditionId { result.has(id) == (id.region == region and @is_recent(id)) }
-  claim is_oldest_first(result)
-
-  // It has the latest live edition, whatever others it leaves out.
-  claim every id: EditionId {
-    if id.region == region and @is_live(id) and not result.has(id) {
-      result.size > 0 and every later in result { id.issued < later.issued }
-    }
-  }
-
-  var found = List<EditionId>(), next = @newest_in(region)
-  while found.size < editions_on_offer and next is some(id) {
-    invariant found.size <= 8 and is_oldest_first(found)
-    invariant if next is some(it) { it.region == region and @editions.row(it) is not none }
-    invariant every it: EditionId {
-      found.has(it) == (it.region == region and it.issued > (next?.issued else -1) and @is_live(it))
-    }
-
-    if not @is_withdrawn(id) { found.insert(0, id) }
-    next = @latest_before(region, id.issued)
-  }
-
-  proof latest_are_recent(self, region, found, next?.issued else -1)
-  found
 }
 
 // ## Clubs
@@ -699,142 +444,4 @@ pub fn State.committed_clubs(self, id: EditionId) -> Int {
   claim (result == 0) == every name: Text { @clubs.row(name)?.download?.edition != id }
 
   @clubs.count_by(it => it.download, id)
-}
-
-fn State.is_in_an_edition(self, hash: Hash) -> Bool { @editions.count_by(it => it.piece, hash) > 0 }
-
-pub fn State.withdraw(edit self, id: EditionId) {
-  spec was_stored = (old @editions).row(id) is not none
-  spec was_newest = (old self).newest_in(id.region) == id
-  spec was_wanted = any name: Text { (old self).club(name).download?.edition == id }
-
-  // Any stored edition is accepted, unless it's its region's newest. It's kept just if a club is
-  // downloading it.
-  claim succeeds == (was_stored and not was_newest)
-  claim if succeeds { (@editions.row(id) is not none) == was_wanted }
-  claim (fails :missing) == not was_stored
-  claim (fails :newest) == was_newest
-  claim if succeeds { @is_retired(id) }
-
-  // No other edition is touched, and nor is any piece, club or record.
-  claim if fails { identical(self, old self) }
-  claim identical(self, State { ..old self, editions: @editions })
-  claim every other: EditionId {
-    other == id or @editions.row(other) == (old @editions).row(other)
-  }
-
-  if not @editions.has(id) { fail Rejection.missing }
-
-  // The later edition is also what makes this name stale, if it's published again.
-  if not @has_edition_after(id) { fail Rejection.newest }
-  if @committed_clubs(id) > 0 {
-    _ = @editions.update(id, edition => edition.is_withdrawn = true)
-  } else {
-    @editions.remove(id)
-  }
-}
-
-// Whether it's withdrawn or isn't among its region's eight newest, and no club is committed to it.
-// A region's newest is never due.
-spec fn State.is_due(self, id: EditionId) -> Bool {
-  @editions.row(id) is not none
-    and not @is_recent(id)
-    and @is_followed(id)
-    and every name: Text { @clubs.row(name)?.download?.edition != id }
-}
-
-// Deletes a batch of the region's editions that are due. Returns whether there may be more.
-pub fn State.sweep_editions(edit self, region: Region) -> Bool {
-  // Nothing is touched but the editions that were due in that region.
-  claim identical(self, State { ..old self, editions: @editions })
-  claim every id: EditionId {
-    @editions.row(id) == (old @editions).row(id)
-      or (id.region == region and (old self).is_due(id) and @editions.row(id) is none)
-  }
-
-  // Either it has deleted a whole batch, or all that were due.
-  claim 0 <= (old @editions).size() - @editions.size() <= 4
-  claim if result { (old @editions).size() - @editions.size() == 4 }
-  claim if not result {
-    every id: EditionId {
-      if id.region == region and (old self).is_due(id) { @editions.row(id) is none }
-    }
-  }
-
-  claim if (old self).can_serve_downloads() { @can_serve_downloads() }
-  claim reuses_no_name(old self, self)
-
-  due = @oldest_due(region)
-  for at, id in due {
-    invariant @editions.size() == (old @editions).size() - at
-    invariant every other: EditionId {
-      if due[..at].has(other) {
-        @editions.row(other) is none
-      } else {
-        @editions.row(other) == (old @editions).row(other)
-      }
-    }
-
-    @editions.remove(id)
-  }
-
-  proof newest_outlasts(old self, self)
-  due.size == editions_per_batch
-}
-
-fn State.oldest_due(self, region: Region) -> List<EditionId> {
-  claim result.size <= 4 and is_oldest_first(result)
-  claim every id in result { id.region == region and @is_due(id) }
-  claim every id: EditionId {
-    if id.region == region and @is_due(id) { result.has(id) or result.size == 4 }
-  }
-
-  recent = @recent(region)
-  var due = List<EditionId>(), next = @earliest_after(region, -1)
-  while due.size < editions_per_batch and next is some(id) {
-    invariant if next is some(it) { it.region == region and @editions.row(it) is not none }
-    invariant every it: EditionId {
-      due.has(it)
-        == (it.region == region
-          and @is_due(it)
-          and (next is not some(end) or it.issued < end.issued))
-    }
-
-    later = @earliest_after(region, id.issued)
-    is_due = later is not none and not recent.has(id) and @committed_clubs(id) == 0
-    if is_due { due.push(id) }
-    next = later
-  }
-
-  due
-}
-
-// Deletes the unused ones among a batch of the pieces that come after `last`. Returns the batch's
-// last piece, unless it has reached the end.
-pub fn State.sweep_pieces(edit self, last: Hash?, now: Moment) -> Hash? {
-  claim identical(self, State { ..old self, pieces: @pieces })
-  claim every hash: Hash {
-    @pieces.row(hash) == (old @pieces).row(hash)
-      or (@pieces.row(hash) is none and not @is_in_an_edition(hash))
-  }
-
-  claim (old @pieces).size() - @pieces.size() <= 1_000
-  claim if (old self).can_serve_downloads() { @can_serve_downloads() }
-
-  batch = @pieces.all().after(last).limit(pieces_per_batch).keys()
-  for at, hash in batch {
-    // So far, only pieces that are in no edition have gone.
-    invariant every other: Hash {
-      @pieces.row(other) == (old @pieces).row(other)
-        or (@pieces.row(other) is none and not @is_in_an_edition(other))
-    }
-
-    invariant (old @pieces).size() - @pieces.size() <= at
-
-    if @is_in_an_edition(hash) { continue }
-    if @pieces.read(hash, piece => now < piece.uploaded_at + upload_grace) == true { continue }
-    @pieces.remove(hash)
-  }
-
-  if batch.size == pieces_per_batch { batch.last() } else { none }
 }

@@ -1,0 +1,168 @@
+// Looking things up in a region's series of editions.
+part of state
+
+pub fn State.edition(self, id: EditionId) -> Edition {
+  stored = @editions.get(id) else fail Rejection.missing
+  Edition { id, manifest: stored.manifest }
+}
+
+// This is false again once the edition has been deleted.
+pub fn State.is_withdrawn(self, id: EditionId) -> Bool {
+  @editions.read(id, edition => edition.is_withdrawn) == true
+}
+
+spec fn State.is_followed(self, id: EditionId) -> Bool {
+  any later: EditionId {
+    later.region == id.region and later.issued > id.issued and @editions.row(later) is not none
+  }
+}
+
+fn State.has_edition_after(self, id: EditionId) -> Bool {
+  claim result == @is_followed(id)
+
+  @editions.all().after(id).through(EditionId { ..id, issued: editions.last_issue_time }).count()
+    > 0
+}
+
+// The regions that have an edition: `main` first, and then the others by name.
+pub fn State.regions(self) -> List<Region> {
+  claim every id: EditionId { @editions.row(id) is none or result.has(id.region) }
+
+  names = Set.of(@editions.all().keys().map(id => id.region)).keys()
+  names.sorted_by(region => (region != main_region, region[..]))
+}
+
+// The next region by name that has an edition, or the first if there's no `last`.
+pub fn State.region_after(self, last: Region?) -> Region? {
+  claim every id: EditionId {
+    if @editions.row(id) is not none and (last is not some(passed) or id.region > passed) {
+      result is some(next) and next <= id.region
+    }
+  }
+
+  claim if result is some(next) and last is some(passed) { next > passed }
+
+  end = last.map(region => EditionId { region, issued: editions.last_issue_time })
+  (try @editions.all().after(end).limit(1).keys().first()).region
+}
+
+spec fn is_oldest_first(ids: [EditionId]) -> Bool {
+  every i in 0..ids.size {
+    every j in i + 1..ids.size { ids[i].issued < ids[j].issued }
+  }
+}
+
+// A region's stored editions, oldest first. There may be any number, so a club's requests and the
+// sweep do without this.
+pub fn State.series(self, region: Region) -> List<EditionId> {
+  claim every id: EditionId {
+    result.has(id) == (id.region == region and @editions.row(id) is not none)
+  }
+
+  claim is_oldest_first(result)
+
+  first = EditionId { region, issued: 0 }
+  last = EditionId { region, issued: editions.last_issue_time }
+  @editions.all().from(first).through(last).keys()
+}
+
+pub fn State.newest_in(self, region: Region) -> EditionId? {
+  claim if result is some(newest) {
+    newest.region == region and @editions.row(newest) is not none
+  }
+
+  claim every id: EditionId {
+    if id.region == region and @editions.row(id) is not none {
+      result is some(newest) and id.issued <= newest.issued
+    }
+  }
+
+  @latest_before(region, editions.last_issue_time + 1)
+}
+
+fn State.latest_before(self, region: Region, time: Int) -> EditionId? {
+  claim if result is some(latest) {
+    latest.region == region and latest.issued < time and @editions.row(latest) is not none
+  }
+
+  claim every id: EditionId {
+    if id.region == region and id.issued < time and @editions.row(id) is not none {
+      result is some(latest) and id.issued <= latest.issued
+    }
+  }
+
+  if time <= 0 { return none }
+  first = EditionId { region, issued: 0 }
+  last = EditionId { region, issued: min(time - 1, editions.last_issue_time) }
+  @editions.all().from(first).through(last).reversed().limit(1).keys().first()
+}
+
+fn State.earliest_after(self, region: Region, time: Int) -> EditionId? {
+  claim if result is some(earliest) {
+    earliest.region == region and earliest.issued > time and @editions.row(earliest) is not none
+  }
+
+  claim every id: EditionId {
+    if id.region == region and id.issued > time and @editions.row(id) is not none {
+      result is some(earliest) and id.issued >= earliest.issued
+    }
+  }
+
+  if time >= editions.last_issue_time { return none }
+  first = EditionId { region, issued: max(time + 1, 0) }
+  last = EditionId { region, issued: editions.last_issue_time }
+  @editions.all().from(first).through(last).limit(1).keys().first()
+}
+
+// Whether it's stored, and hasn't been withdrawn.
+spec fn State.is_live(self, id: EditionId) -> Bool { @editions.row(id)?.is_withdrawn == false }
+
+// The region's live editions that were issued after this time.
+spec fn State.live_after(self, region: Region, time: Int) -> List<EditionId> {
+  opaque
+
+  claim every id: EditionId {
+    result.has(id) == (id.region == region and id.issued > time and @is_live(id))
+  }
+
+  claim is_oldest_first(result)
+
+  ids = @editions.entries().map(((id, _)) => id)
+  ids.filter(id => id.region == region and id.issued > time and @is_live(id))
+}
+
+// Whether it's one of the eight newest of its region's live editions.
+spec fn State.is_recent(self, id: EditionId) -> Bool {
+  @is_live(id) and @live_after(id.region, id.issued).size < 8
+}
+
+// A club can only start on, or switch to, one of this many newest editions of its region. Those
+// that have been withdrawn aren't counted.
+const editions_on_offer = 8
+
+fn State.recent(self, region: Region) -> List<EditionId> {
+  claim every id: EditionId { result.has(id) == (id.region == region and @is_recent(id)) }
+  claim is_oldest_first(result)
+
+  // It has the latest live edition, whatever others it leaves out.
+  claim every id: EditionId {
+    if id.region == region and @is_live(id) and not result.has(id) {
+      result.size > 0 and every later in result { id.issued < later.issued }
+    }
+  }
+
+  var found = List<EditionId>(), next = @newest_in(region)
+  while found.size < editions_on_offer and next is some(id) {
+    invariant found.size <= 8 and is_oldest_first(found)
+    invariant if next is some(it) { it.region == region and @editions.row(it) is not none }
+    invariant every it: EditionId {
+      found.has(it) == (it.region == region and it.issued > (next?.issued else -1) and @is_live(it))
+    }
+
+    if not @is_withdrawn(id) { found.insert(0, id) }
+    next = @latest_before(region, id.issued)
+  }
+
+  proof latest_are_recent(self, region, found, next?.issued else -1)
+  found
+}
