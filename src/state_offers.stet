@@ -1,0 +1,77 @@
+// Which editions a club is offered to choose among.
+part of state
+
+// Whether the club has a download from another region.
+spec fn has_foreign_download(club: Club) -> Bool {
+  club.download is some(download) and download.edition.region != club.region
+}
+
+// Whether it's one of the eight newest in the club's region, and later than what the club shows.
+spec fn State.is_candidate(self, club: Club, id: EditionId) -> Bool {
+  id.region == club.region and @is_recent(id) and id.issued > (club.active?.issued else -1)
+}
+
+// Whether the club has to finish another region's download, with no switch left or no candidate.
+spec fn State.is_held_back(self, club: Club) -> Bool {
+  has_foreign_download(club)
+    and (club.download?.switches == 2 or not any id: EditionId { @is_candidate(club, id) })
+}
+
+// Whether the club is downloading a withdrawn edition of its own region, and has a switch left.
+spec fn State.is_recalled(self, club: Club) -> Bool {
+  club.download is some(download)
+    and download.edition.region == club.region
+    and @is_withdrawn(download.edition)
+    and download.switches < 2
+}
+
+// A club that's held back is offered just its download. Any other is offered its region's eight
+// newest editions, and its download if that's from there and the club hasn't been recalled from it.
+spec fn State.is_on_offer(self, club: Club, id: EditionId) -> Bool {
+  is_download = club.download?.edition == id and @editions.row(id) is not none
+  if @is_held_back(club) {
+    is_download
+  } else {
+    id.region == club.region and (@is_recent(id) or (is_download and not @is_recalled(club)))
+  }
+}
+
+// Whether these are the editions on offer to the club, as stored, oldest first.
+spec fn State.is_offer_to(self, club: Club, offered: [Edition]) -> Bool {
+  (every edition in offered { @editions.row(edition.id)?.manifest == edition.manifest })
+    and (every id: EditionId {
+      (any edition in offered { edition.id == id }) == @is_on_offer(club, id)
+    })
+    and every i in 0..offered.size {
+      every j in i + 1..offered.size { offered[i].id.issued < offered[j].id.issued }
+    }
+}
+
+fn State.offered_to(self, club: Club) -> List<Edition> {
+  claim succeeds and @is_offer_to(club, result)
+
+  // Unless the club is held back, the last of them is its region's newest edition.
+  claim if succeeds and not @is_held_back(club) and @can_serve_downloads() {
+    result.last()?.id == @newest_stored(club.region)
+  }
+
+  @ids_offered_to(club).map(id => @edition(id))
+}
+
+fn State.ids_offered_to(self, club: Club) -> List<EditionId> {
+  claim every id: EditionId { result.has(id) == @is_on_offer(club, id) }
+  claim is_oldest_first(result)
+
+  recent = @recent(club.region)
+  download = club.download else return recent
+  current = download.edition
+  stored: List<EditionId> = if @editions.has(current) { [current] } else { [] }
+  if current.region != club.region {
+    return if recent.any(id => club.may_download(id)) { recent } else { stored }
+  }
+
+  if @is_withdrawn(current) and download.switches < max_switches { return recent }
+  recent.filter(id => id.issued < current.issued)
+    + stored
+    + recent.filter(id => id.issued > current.issued)
+}
