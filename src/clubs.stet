@@ -1,7 +1,7 @@
 // One club: its region, what it displays, what it's downloading and the pieces that it holds. Other
 // modules can't write its fields.
 import server/store
-import ./editions { Edition, EditionId, IssueTime }
+import ./editions { before_any_edition, Edition, EditionId, IssueTime }
 import ./pieces { Hash }
 import ./regions { main_region, Region }
 import ./rejection { Rejection }
@@ -46,9 +46,9 @@ pub fn Club.may_download(self, id: EditionId) -> Bool {
   // Unless it has switched twice, it can move on to a later edition than its download, or leave
   // another region's download for an earlier one.
   claim if id.region == @region
-      and (@active?.issued else -1) < id.issued
+      and (@active?.issued else before_any_edition) < id.issued
       and (@download?.edition.region != @region
-        or (@download?.edition.issued else -1) < id.issued) {
+        or (@download?.edition.issued else before_any_edition) < id.issued) {
     result == (@download?.switches != 2)
   }
 

@@ -11,6 +11,10 @@ pub const last_issue_time = 253_402_300_799  // The end of the year 9999.
 // When an edition was issued, in seconds from 1970.
 pub type IssueTime = Int where 0 <= it <= last_issue_time
 
+// This is earlier than every issue time. Claims use it in place of the time of an edition that's
+// none, so that every real edition counts as later.
+pub const before_any_edition = -1
+
 pub data EditionId { region: Region, issued: IssueTime }
 
 // This order keeps each region's editions together in the store. To tell which of two editions is

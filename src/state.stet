@@ -16,7 +16,7 @@ import server/rules
 import server/saved_state
 import server/store
 import ./clubs { Club, max_switches }
-import ./editions { Edition, EditionId, has_piece, IssueTime, Manifest, Piece }
+import ./editions { before_any_edition, Edition, EditionId, has_piece, IssueTime, Manifest, Piece }
 import ./pieces { Hash }
 import ./planner { Choice, Speed }
 import ./reasons { Decision }

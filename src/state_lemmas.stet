@@ -4,7 +4,8 @@ part of state
 // If `found` has all the live editions after some time, and is eight long or leaves none out, then
 // it has just the recent ones.
 proof fn latest_are_recent(state: State, region: Region, found: [EditionId], time: Int) {
-  require is_oldest_first(found) and (found.size == 8 or (found.size < 8 and time < 0))
+  require is_oldest_first(found)
+    and (found.size == 8 or (found.size < 8 and time <= before_any_edition))
   require every id: EditionId {
     found.has(id) == (id.region == region and id.issued > time and state.is_live(id))
   }

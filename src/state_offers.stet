@@ -8,7 +8,9 @@ spec fn has_foreign_download(club: Club) -> Bool {
 
 // Whether it's one of the eight newest in the club's region, and later than what the club shows.
 spec fn State.is_candidate(self, club: Club, id: EditionId) -> Bool {
-  id.region == club.region and @is_recent(id) and id.issued > (club.active?.issued else -1)
+  id.region == club.region
+    and @is_recent(id)
+    and id.issued > (club.active?.issued else before_any_edition)
 }
 
 // Whether the club has to finish another region's download, with no switch left or no candidate.

@@ -16,7 +16,7 @@ pub fn State.plan(edit self, name: Str, speed: Speed, now: Moment) -> Choice? {
     every id: EditionId {
       id.region != was.region
         or @editions.row(id) is none
-        or id.issued <= (was.active?.issued else -1)
+        or id.issued <= (was.active?.issued else before_any_edition)
     }
   }
 
@@ -43,7 +43,7 @@ pub fn State.plan(edit self, name: Str, speed: Speed, now: Moment) -> Choice? {
   claim if succeeds and (old self).is_recalled(was) and (old self).can_serve_downloads() {
     result is some(choice)
       and (old self).is_recent(choice.edition)
-      and choice.edition.issued > (was.download?.edition.issued else -1)
+      and choice.edition.issued > (was.download?.edition.issued else before_any_edition)
   }
 
   // Only a change of edition uses up a switch, and each download begins with none used.

@@ -1,6 +1,17 @@
 // Looking things up in a region's series of editions.
 part of state
 
+// The table keeps a region's editions together, oldest first, between these two keys.
+fn lowest_key(region: Region) -> EditionId { EditionId { region, issued: 0 } }
+
+fn highest_key(region: Region) -> EditionId {
+  EditionId { region, issued: editions.last_issue_time }
+}
+
+inline fn State.rows_in(self, region: Region) -> store.Iter<EditionId, StoredEdition> {
+  @editions.all().from(lowest_key(region)).through(highest_key(region))
+}
+
 pub fn State.edition(self, id: EditionId) -> Edition {
   stored = @editions.get(id) else fail Rejection.missing
   Edition { id, manifest: stored.manifest }
@@ -20,8 +31,7 @@ spec fn State.is_followed(self, id: EditionId) -> Bool {
 fn State.has_edition_after(self, id: EditionId) -> Bool {
   claim result == @is_followed(id)
 
-  @editions.all().after(id).through(EditionId { ..id, issued: editions.last_issue_time }).count()
-    > 0
+  @rows_in(id.region).after(id).count() > 0
 }
 
 // The regions that have an edition: `main` first, and then the others by name.
@@ -42,7 +52,7 @@ pub fn State.region_after(self, last: Region?) -> Region? {
 
   claim if result is some(next) and last is some(passed) { next > passed }
 
-  end = last.map(region => EditionId { region, issued: editions.last_issue_time })
+  end = last.map(region => highest_key(region))
   (try @editions.all().after(end).limit(1).keys().first()).region
 }
 
@@ -61,9 +71,7 @@ pub fn State.series(self, region: Region) -> List<EditionId> {
 
   claim is_oldest_first(result)
 
-  first = EditionId { region, issued: 0 }
-  last = EditionId { region, issued: editions.last_issue_time }
-  @editions.all().from(first).through(last).keys()
+  @rows_in(region).keys()
 }
 
 pub fn State.newest_in(self, region: Region) -> EditionId? {
@@ -77,41 +85,53 @@ pub fn State.newest_in(self, region: Region) -> EditionId? {
     }
   }
 
-  @latest_before(region, editions.last_issue_time + 1)
+  @rows_in(region).reversed().limit(1).keys().first()
 }
 
-fn State.latest_before(self, region: Region, time: Int) -> EditionId? {
-  claim if result is some(latest) {
-    latest.region == region and latest.issued < time and @editions.row(latest) is not none
+fn State.oldest_in(self, region: Region) -> EditionId? {
+  claim if result is some(oldest) {
+    oldest.region == region and @editions.row(oldest) is not none
   }
 
   claim every id: EditionId {
-    if id.region == region and id.issued < time and @editions.row(id) is not none {
+    if id.region == region and @editions.row(id) is not none {
+      result is some(oldest) and id.issued >= oldest.issued
+    }
+  }
+
+  @rows_in(region).limit(1).keys().first()
+}
+
+// The stored edition that comes just before this one in its region.
+fn State.edition_before(self, end: EditionId) -> EditionId? {
+  claim if result is some(latest) {
+    latest.region == end.region and latest.issued < end.issued and @editions.row(latest) is not none
+  }
+
+  claim every id: EditionId {
+    if id.region == end.region and id.issued < end.issued and @editions.row(id) is not none {
       result is some(latest) and id.issued <= latest.issued
     }
   }
 
-  if time <= 0 { return none }
-  first = EditionId { region, issued: 0 }
-  last = EditionId { region, issued: min(time - 1, editions.last_issue_time) }
-  @editions.all().from(first).through(last).reversed().limit(1).keys().first()
+  @rows_in(end.region).before(end).reversed().limit(1).keys().first()
 }
 
-fn State.earliest_after(self, region: Region, time: Int) -> EditionId? {
+// The stored edition that comes just after this one in its region.
+fn State.edition_after(self, start: EditionId) -> EditionId? {
   claim if result is some(earliest) {
-    earliest.region == region and earliest.issued > time and @editions.row(earliest) is not none
+    earliest.region == start.region
+      and earliest.issued > start.issued
+      and @editions.row(earliest) is not none
   }
 
   claim every id: EditionId {
-    if id.region == region and id.issued > time and @editions.row(id) is not none {
+    if id.region == start.region and id.issued > start.issued and @editions.row(id) is not none {
       result is some(earliest) and id.issued >= earliest.issued
     }
   }
 
-  if time >= editions.last_issue_time { return none }
-  first = EditionId { region, issued: max(time + 1, 0) }
-  last = EditionId { region, issued: editions.last_issue_time }
-  @editions.all().from(first).through(last).limit(1).keys().first()
+  @rows_in(start.region).after(start).limit(1).keys().first()
 }
 
 // Whether it's stored, and hasn't been withdrawn.
@@ -156,13 +176,16 @@ fn State.recent(self, region: Region) -> List<EditionId> {
     invariant found.size <= 8 and is_oldest_first(found)
     invariant if next is some(it) { it.region == region and @editions.row(it) is not none }
     invariant every it: EditionId {
-      found.has(it) == (it.region == region and it.issued > (next?.issued else -1) and @is_live(it))
+      found.has(it)
+        == (it.region == region
+          and it.issued > (next?.issued else before_any_edition)
+          and @is_live(it))
     }
 
     if not @is_withdrawn(id) { found.insert(0, id) }
-    next = @latest_before(region, id.issued)
+    next = @edition_before(id)
   }
 
-  proof latest_are_recent(self, region, found, next?.issued else -1)
+  proof latest_are_recent(self, region, found, next?.issued else before_any_edition)
   found
 }

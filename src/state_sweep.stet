@@ -64,7 +64,7 @@ fn State.oldest_due(self, region: Region) -> List<EditionId> {
   }
 
   recent = @recent(region)
-  var due = List<EditionId>(), next = @earliest_after(region, -1)
+  var due = List<EditionId>(), next = @oldest_in(region)
   while due.size < editions_per_batch and next is some(id) {
     invariant if next is some(it) { it.region == region and @editions.row(it) is not none }
     invariant every it: EditionId {
@@ -74,7 +74,7 @@ fn State.oldest_due(self, region: Region) -> List<EditionId> {
           and (next is not some(end) or it.issued < end.issued))
     }
 
-    later = @earliest_after(region, id.issued)
+    later = @edition_after(id)
     is_due = later is not none and not recent.has(id) and @committed_clubs(id) == 0
     if is_due { due.push(id) }
     next = later
