@@ -90,19 +90,23 @@ proof fn offer_is_its_own(a: State, b: State, club: Club) {
     }
   }
 
-  claim a.offered_to(club) == b.offered_to(club)
+  claim a.offer_to(club).editions == b.offer_to(club).editions
 
   recent_is_its_own(a, b, club.region)
   prove a.is_held_back(club) == b.is_held_back(club)
-  prove every edition in a.offered_to(club) { b.offered_to(club).has(edition) }
-  same_members_sorted(a.offered_to(club), b.offered_to(club), (x, y) => x.id.issued < y.id.issued)
+  prove every edition in a.offer_to(club).editions { b.offer_to(club).editions.has(edition) }
+  same_members_sorted(
+    a.offer_to(club).editions,
+    b.offer_to(club).editions,
+    (x, y) => x.id.issued < y.id.issued,
+  )
 }
 
 // Once a club is committed to an edition on offer, the editions that are still on offer are among
 // those that were, and include that one and the last.
 proof fn offer_only_shrinks(state: State, was: Club, now: Club) {
-  spec offered = state.offered_to(was)
-  spec still_offered = state.offered_to(now)
+  spec offered = state.offer_to(was).editions
+  spec still_offered = state.offer_to(now).editions
 
   require now.region == was.region and now.active == was.active
   require any edition in offered { now.download?.edition == edition.id }

@@ -8,7 +8,7 @@ pub fn State.plan(edit self, name: Str, speed: Speed, now: Moment) -> Choice? {
   // Once its region has an edition, the answer is the planner's, from the editions on offer.
   claim succeeds == ((old self).newest_in(was.region) is not none)
   claim if succeeds {
-    result == planner.choose(was, (old self).offered_to(was), speed)
+    result == planner.choose(was, (old self).offer_to(was).editions, speed)
   }
 
   // A club is never told that it's up to date while its region has a newer edition.
@@ -57,14 +57,15 @@ pub fn State.plan(edit self, name: Str, speed: Speed, now: Moment) -> Choice? {
   // A blank club's first answer fixes the edition that its display's age is counted from, and so
   // does one that takes it from another region's download.
   claim if succeeds and result is not none and was.active is none {
-    oldest = (old self).offered_to(was)[0].id.issued
+    oldest = (old self).offer_to(was).editions[0].id.issued
     is_leaving = has_foreign_download(was) and not (old self).is_held_back(was)
     first = was.earliest_offer else min(oldest, was.download?.edition.issued else oldest)
     @club(name).earliest_offer == if is_leaving { oldest } else { first }
   }
 
   // Asked again at the same speed, the planner names the same edition. So a retry uses no switch.
-  claim if succeeds and planner.choose(@club(name), @offered_to(@club(name)), speed) returns again {
+  claim if succeeds
+      and planner.choose(@club(name), @offer_to(@club(name)).editions, speed) returns again {
     again?.edition == result?.edition
   }
 
@@ -89,24 +90,19 @@ pub fn State.plan(edit self, name: Str, speed: Speed, now: Moment) -> Choice? {
 
   var club = @club(name)
   newest = @newest_in(club.region) else fail Rejection.empty
-  offered = @offered_to(club)
-  choice = try planner.choose(club, offered, speed)
-  waits_for = if choice.edition.region == club.region { none } else { some(newest) }
-  leaves_withdrawn = club.download?.edition is some(left)
-    and left != choice.edition
-    and left.region == club.region
-    and @is_withdrawn(left)
+  offer = @offer_to(club)
+  choice = try planner.choose(club, offer.editions, speed)
   @record(name, Decision {
     at: now,
     speed,
     active: club.active,
     download: club.download,
     choice,
-    waits_for,
-    leaves_withdrawn,
+    waits_for: if offer.standing is :held_back { newest } else { none },
+    leaves_withdrawn: offer.standing is :recalled,
   })
 
-  has_fixed_time = club.note_offer(offered[0].id)
+  has_fixed_time = club.note_offer(offer.editions[0].id)
   if has_fixed_time or choice.verdict is not :finish {
     club.commit_to(choice.edition)
     @clubs.put(name, club)
@@ -115,7 +111,7 @@ pub fn State.plan(edit self, name: Str, speed: Speed, now: Moment) -> Choice? {
   prove @club(name).download?.edition == choice.edition
   proof offer_is_its_own(self, old self, @club(name))
   proof offer_only_shrinks(old self, was, @club(name))
-  spec still_offered = @offered_to(@club(name))
-  proof planner.choice_stands(was, offered, @club(name), still_offered, speed)
+  spec still_offered = @offer_to(@club(name)).editions
+  proof planner.choice_stands(was, offer.editions, @club(name), still_offered, speed)
   choice
 }

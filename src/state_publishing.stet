@@ -29,7 +29,7 @@ pub fn State.publish(edit self, id: EditionId, hashes: [Hash], now: Moment) {
 
   claim every club: Club {
     if club.region != id.region and club.download?.edition != id {
-      @offered_to(club) == (old self).offered_to(club)
+      @offer_to(club).editions == (old self).offer_to(club).editions
     }
   } by {
     offer_is_its_own(self, old self, club)
