@@ -1,17 +1,6 @@
 // Looking things up in a region's series of editions.
 part of state
 
-// The table keeps a region's editions together, oldest first, between these two keys.
-fn lowest_key(region: Region) -> EditionId { EditionId { region, issued: 0 } }
-
-fn highest_key(region: Region) -> EditionId {
-  EditionId { region, issued: editions.last_issue_time }
-}
-
-inline fn State.rows_in(self, region: Region) -> store.Iter<EditionId, StoredEdition> {
-  @editions.all().from(lowest_key(region)).through(highest_key(region))
-}
-
 pub fn State.edition(self, id: EditionId) -> Edition {
   stored = @editions.get(id) else fail Rejection.missing
   Edition { id, manifest: stored.manifest }
@@ -22,38 +11,17 @@ pub fn State.is_withdrawn(self, id: EditionId) -> Bool {
   @editions.read(id, edition => edition.is_withdrawn) == true
 }
 
-spec fn State.is_followed(self, id: EditionId) -> Bool {
-  any later: EditionId {
-    later.region == id.region and later.issued > id.issued and @editions.row(later) is not none
-  }
+// ## A region's editions in order
+
+// The table keeps a region's editions together, oldest first, between these two keys.
+fn lowest_key(region: Region) -> EditionId { EditionId { region, issued: 0 } }
+
+fn highest_key(region: Region) -> EditionId {
+  EditionId { region, issued: editions.last_issue_time }
 }
 
-fn State.has_edition_after(self, id: EditionId) -> Bool {
-  claim result == @is_followed(id)
-
-  @rows_in(id.region).after(id).count() > 0
-}
-
-// The regions that have an edition: `main` first, and then the others by name.
-pub fn State.regions(self) -> List<Region> {
-  claim every id: EditionId { @editions.row(id) is none or result.has(id.region) }
-
-  names = Set.of(@editions.all().keys().map(id => id.region)).keys()
-  names.sorted_by(region => (region != main_region, region[..]))
-}
-
-// The next region by name that has an edition, or the first if there's no `last`.
-pub fn State.region_after(self, last: Region?) -> Region? {
-  claim every id: EditionId {
-    if @editions.row(id) is not none and (last is not some(passed) or id.region > passed) {
-      result is some(next) and next <= id.region
-    }
-  }
-
-  claim if result is some(next) and last is some(passed) { next > passed }
-
-  end = last.map(region => highest_key(region))
-  (try @editions.all().after(end).limit(1).keys().first()).region
+inline fn State.rows_in(self, region: Region) -> store.Iter<EditionId, StoredEdition> {
+  @editions.all().from(lowest_key(region)).through(highest_key(region))
 }
 
 spec fn is_oldest_first(ids: [EditionId]) -> Bool {
@@ -134,6 +102,20 @@ fn State.edition_after(self, start: EditionId) -> EditionId? {
   @rows_in(start.region).after(start).limit(1).keys().first()
 }
 
+spec fn State.is_followed(self, id: EditionId) -> Bool {
+  any later: EditionId {
+    later.region == id.region and later.issued > id.issued and @editions.row(later) is not none
+  }
+}
+
+fn State.has_edition_after(self, id: EditionId) -> Bool {
+  claim result == @is_followed(id)
+
+  @edition_after(id) is not none
+}
+
+// ## The eight newest
+
 // Whether it's stored, and hasn't been withdrawn.
 spec fn State.is_live(self, id: EditionId) -> Bool { @editions.row(id)?.is_withdrawn == false }
 
@@ -188,4 +170,28 @@ fn State.recent(self, region: Region) -> List<EditionId> {
 
   proof latest_are_recent(self, region, found, next?.issued else before_any_edition)
   found
+}
+
+// ## The regions
+
+// The regions that have an edition: `main` first, and then the others by name.
+pub fn State.regions(self) -> List<Region> {
+  claim every id: EditionId { @editions.row(id) is none or result.has(id.region) }
+
+  names = Set.of(@editions.all().keys().map(id => id.region)).keys()
+  names.sorted_by(region => (region != main_region, region[..]))
+}
+
+// The next region by name that has an edition, or the first if there's no `last`.
+pub fn State.region_after(self, last: Region?) -> Region? {
+  claim every id: EditionId {
+    if @editions.row(id) is not none and (last is not some(passed) or id.region > passed) {
+      result is some(next) and next <= id.region
+    }
+  }
+
+  claim if result is some(next) and last is some(passed) { next > passed }
+
+  end = last.map(region => highest_key(region))
+  (try @editions.all().after(end).limit(1).keys().first()).region
 }
