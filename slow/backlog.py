@@ -10,16 +10,16 @@ from concurrent.futures import ThreadPoolExecutor
 from pathlib import Path
 
 sys.path.append(str(Path(__file__).parent.parent / "test"))
-from harness import edition, piece, server
+from harness import edition, piece, running_server
 
 
 def clear_backlog(memory, count):
-    with server(memory) as sign_in:
-        operator, club = sign_in("operator"), sign_in("club0")
+    with running_server(memory) as server:
+        operator, club = server.sign_in("operator"), server.sign_in("club0")
         names = [operator.put(piece(number, 3600)) for number in range(3)]
-        north = [edition(number, "north/") for number in range(9)]
+        north = [edition(number, "north") for number in range(9)]
         for name in north:
-            operator.ask(f"PUBLISH {name} {' '.join(names)}")
+            operator.publish(name, names)
         operator.ask("ASSIGN club0 north")
         assert club.ask("PLAN 1") == [north[8], "skip"]
 
@@ -37,7 +37,7 @@ def clear_backlog(memory, count):
                 time.sleep(0.2)
 
         # The room that was freed can be used again.
-        operator.ask(f"PUBLISH {edition(accepted)} {' '.join(names)}")
+        operator.publish(edition(accepted), names)
         took = time.monotonic() - began
         print(f"{memory}: {accepted} editions, gone in {took:.0f} s, longest wait {slowest:.2f} s")
 

@@ -9,24 +9,24 @@ from concurrent.futures import ThreadPoolExecutor
 from pathlib import Path
 
 sys.path.append(str(Path(__file__).parent.parent / "test"))
-from harness import edition, piece, server
+from harness import MAX_PIECE_SIZE, club_names, edition, piece, running_server
 
-CLUB_COUNT = 256 // 12
+CLUBS = club_names(256 // 12)
 
-with server("256M", CLUB_COUNT) as sign_in, ThreadPoolExecutor(CLUB_COUNT) as pool:
-    operator = sign_in("operator")
+with running_server("256M", CLUBS) as server, ThreadPoolExecutor(len(CLUBS)) as pool:
+    operator = server.sign_in("operator")
     for coast in range(4):
         names = [operator.put(piece(coast * 1000 + number, 2000)) for number in range(1000)]
         for number in range(8):
-            operator.ask(f"PUBLISH coast-{coast}/{edition(coast * 8 + number)} {' '.join(names)}")
-    largest = operator.put(piece(0, 256 << 10))
+            operator.publish(edition(coast * 8 + number, f"coast-{coast}"), names)
+    largest = operator.put(piece(0, MAX_PIECE_SIZE))
     operator.fill_memory()
     operator.fill_memory(2000)
 
     # Each club also has a connection that's stuck partway through a piece.
-    clubs = [sign_in(f"club{number}") for number in range(CLUB_COUNT)]
-    for number in range(CLUB_COUNT):
-        sign_in(f"club{number}").socket.sendall(f"GET {largest}\n".encode() * 100)
+    clubs = [server.sign_in(name) for name in CLUBS]
+    for name in CLUBS:
+        server.sign_in(name).socket.sendall(f"GET {largest}\n".encode() * 100)
 
     def download(club, activates):
         name, _ = club.ask("PLAN 300")
@@ -36,6 +36,6 @@ with server("256M", CLUB_COUNT) as sign_in, ThreadPoolExecutor(CLUB_COUNT) as po
             club.ask(f"ACTIVATE {name}")
 
     for coast, activates in enumerate([True, False, False, True]):
-        for number in range(CLUB_COUNT):
-            operator.ask(f"ASSIGN club{number} coast-{coast}")
-        list(pool.map(download, clubs, [activates] * CLUB_COUNT))
+        for name in CLUBS:
+            operator.ask(f"ASSIGN {name} coast-{coast}")
+        list(pool.map(download, clubs, [activates] * len(CLUBS)))

@@ -3,12 +3,12 @@
 import threading
 from concurrent.futures import ThreadPoolExecutor
 
-from harness import edition, piece, server
+from harness import MAX_PIECE_SIZE, edition, piece, running_server
 
 
-def finish_together(sign_in, club_count):
+def finish_together(server, club_count):
     def finish(number):
-        club = sign_in(f"club{number}")
+        club = server.sign_in(f"club{number}")
         name, _ = club.ask("PLAN 300")
         club.report_all(name)
         club.ask(f"ACTIVATE {name}")
@@ -18,28 +18,28 @@ def finish_together(sign_in, club_count):
 
 
 def one_club_finishes_200_pieces():
-    with server("1G") as sign_in:
-        operator = sign_in("operator")
+    with running_server("1G") as server:
+        operator = server.sign_in("operator")
         names = [operator.put(piece(number, 100_000)) for number in range(200)]
-        operator.ask(f"PUBLISH {edition(0)} {' '.join(names)}")
+        operator.publish(edition(0), names)
         operator.fill_memory()
-        finish_together(sign_in, 1)
+        finish_together(server, 1)
 
 
 def twenty_clubs_finish_1000_pieces():
-    with server("256M") as sign_in:
-        operator = sign_in("operator")
+    with running_server("256M") as server:
+        operator = server.sign_in("operator")
         assert operator.publish_series(8) == 8
         operator.fill_memory()
-        finish_together(sign_in, 20)
+        finish_together(server, 20)
 
 
 def largest_download_is_withdrawn():
-    with server("256M") as sign_in:
-        operator, club = sign_in("operator"), sign_in("club0")
+    with running_server("256M") as server:
+        operator, club = server.sign_in("operator"), server.sign_in("club0")
         assert operator.publish_series(1) == 1
         assert club.ask("PLAN 300") == [edition(0), "start"]
-        operator.ask(f"PUBLISH {edition(1)} {operator.put(b'swell')}")
+        operator.publish(edition(1), [operator.put(b"swell")])
         operator.fill_memory()
         operator.fill_memory(2000)
         operator.ask(f"WITHDRAW {edition(0)}")
@@ -50,13 +50,14 @@ def largest_download_is_withdrawn():
 
 def clubs_finish_during_a_flood(request_for):
     """As many operators as README.md allows fill memory at once, and go on trying."""
-    with server("256M") as sign_in, ThreadPoolExecutor(64) as pool:
-        operator, is_full, is_over = sign_in("operator"), threading.Event(), threading.Event()
+    with running_server("256M") as server, ThreadPoolExecutor(64) as pool:
+        operator = server.sign_in("operator")
+        is_full, is_over = threading.Event(), threading.Event()
         assert operator.publish_series(8) == 8
-        names = [row[0] for row in sign_in("club0").listing(f"MANIFEST {edition(0)}")]
+        names = [row[0] for row in server.sign_in("club0").listing(f"MANIFEST {edition(0)}")]
 
         def flood(sender):
-            caller, number = sign_in("operator") if sender else operator, 0
+            caller, number = server.sign_in("operator") if sender else operator, 0
             while not is_over.is_set():
                 number += 1
                 if caller.offer(*request_for(sender, number, names)) is None:
@@ -66,7 +67,7 @@ def clubs_finish_during_a_flood(request_for):
         floods = [pool.submit(flood, sender) for sender in range(64)]
         try:
             assert is_full.wait(120)
-            finish_together(sign_in, 5)
+            finish_together(server, 5)
         finally:
             is_over.set()
         for each in floods:
@@ -78,19 +79,19 @@ def new_piece(size):
 
 
 def new_edition(sender, number, names):
-    return (f"PUBLISH coast-{sender}/{edition(number)} {' '.join(names)}",)
+    return (f"PUBLISH {edition(number, f'coast-{sender}')} {' '.join(names)}",)
 
 
 def half_of_memory_is_accepted(size):
     """README.md's advice on room. A piece that's just over a power of two wastes the most."""
-    with server("256M") as sign_in:
-        assert sign_in("operator").fill_memory(size) * (size + 300) >= 128 << 20, size
+    with running_server("256M") as server:
+        assert server.sign_in("operator").fill_memory(size) * (size + 300) >= 128 << 20, size
 
 
 one_club_finishes_200_pieces()
 twenty_clubs_finish_1000_pieces()
 largest_download_is_withdrawn()
-for request_for in [new_piece(256 << 10), new_piece(20_000), new_edition]:
+for request_for in [new_piece(MAX_PIECE_SIZE), new_piece(20_000), new_edition]:
     clubs_finish_during_a_flood(request_for)
 for size in [16_385, 65_537, 131_073]:
     half_of_memory_is_accepted(size)

@@ -1,29 +1,52 @@
 """Starts the built server for a script, and talks to it. PROGRAM names the build."""
 import datetime
+import hashlib
 import os
 import socket
 import subprocess
 import tempfile
-from contextlib import ExitStack, contextmanager
+from contextlib import contextmanager
+
+MAX_PIECES, MAX_PIECE_SIZE = 1000, 256 << 10
 
 
 def token(name):
     return f"{name}-0123456789abcdef"
 
 
-def edition(number, region=""):
-    issued = datetime.datetime(2024, 1, 1) + datetime.timedelta(hours=6 * number)
-    return f"{region}{issued.isoformat()}Z"
+def sign_in_line(name):
+    return f"{'OPERATOR' if name == 'operator' else 'CLUB'} {token(name)}"
+
+
+def club_names(count):
+    return [f"club{number}" for number in range(count)]
+
+
+def edition(number, region=None, year=2024):
+    """Editions are six hours apart, from the start of a year. The default leaves time for
+    thousands of them before today."""
+    issued = datetime.datetime(year, 1, 1) + datetime.timedelta(hours=6 * number)
+    return f"{region}/{issued.isoformat()}Z" if region else f"{issued.isoformat()}Z"
 
 
 def piece(number, size):
     return number.to_bytes(8, "big").ljust(size, b"x")
 
 
+def hash_of(contents):
+    return hashlib.sha256(contents).hexdigest()
+
+
 class Caller:
-    def __init__(self, connection, name):
-        self.socket, self.replies = connection, connection.makefile("rb")
-        self.ask(f"{'OPERATOR' if name == 'operator' else 'CLUB'} {token(name)}")
+    """One connection to the server."""
+
+    def __init__(self, address):
+        self.socket = socket.create_connection(address, timeout=60)
+        self.replies = self.socket.makefile("rb")
+
+    def close(self):
+        self.replies.close()
+        self.socket.close()
 
     def send(self, request, body=b""):
         """Returns the words of the reply."""
@@ -42,13 +65,23 @@ class Caller:
         assert words[:1] == ["OK"] or words == ["ERR", "full"], (request[:80], words)
         return words[1:] if words[0] == "OK" else None
 
-    def listing(self, request):
+    def lines(self, request):
+        """Returns the lines of a listing."""
         [count] = self.ask(request)
-        return [self.replies.readline().decode().split() for _ in range(int(count))]
+        return [self.replies.readline().decode().strip() for _ in range(int(count))]
+
+    def listing(self, request):
+        """Returns the words of each line of a listing."""
+        return [line.split() for line in self.lines(request)]
 
     def put(self, contents):
+        """Returns the piece's name."""
         [name] = self.ask(f"PUT {len(contents)}", contents)
+        assert name == hash_of(contents)
         return name
+
+    def publish(self, name, piece_names):
+        assert self.ask(f"PUBLISH {name} {' '.join(piece_names)}") == []
 
     def publish_series(self, count):
         """Publishes editions of 1,000 pieces, each with one new piece in place of one of the
@@ -63,7 +96,7 @@ class Caller:
                 return number
         return count
 
-    def fill_memory(self, size=256 << 10):
+    def fill_memory(self, size=MAX_PIECE_SIZE):
         """Uploads different pieces until one is refused. Returns how many were accepted."""
         count = 0
         while self.offer(f"PUT {size}", piece(10**9 + count, size)):
@@ -71,23 +104,68 @@ class Caller:
         return count
 
     def report_all(self, name):
+        """Sends GOT for each of an edition's pieces, without fetching them."""
         for piece_name, _, _ in self.listing(f"MANIFEST {name}"):
             self.ask(f"GOT {piece_name}")
 
 
+class Server:
+    """The built server on one data folder. It can be stopped and started again."""
+
+    def __init__(self, folder, settings):
+        self.folder, self.settings = folder, settings
+        self.process, self.address, self.callers = None, None, []
+
+    def start(self):
+        command = [os.environ["PROGRAM"], "--listen", "127.0.0.1:0", "--data", self.folder]
+        env = os.environ | self.settings
+        self.process = subprocess.Popen(command, env=env, stdout=subprocess.PIPE)
+        greeting = self.process.stdout.readline()
+        assert greeting.startswith(b"listening on"), greeting
+        self.address = ("127.0.0.1", int(greeting.split(b":")[-1]))
+
+    def stop(self):
+        """Asks it to shut down, which it has to do cleanly."""
+        self.process.terminate()
+        assert self.process.wait(timeout=30) == 0
+
+    def kill(self):
+        if self.process:
+            self.process.kill()
+            self.process.wait()
+        while self.callers:
+            self.callers.pop().close()
+
+    def restart(self):
+        self.kill()
+        self.start()
+
+    def connect(self):
+        """Returns a caller who hasn't signed in."""
+        caller = Caller(self.address)
+        self.callers.append(caller)
+        return caller
+
+    def sign_in(self, name):
+        """The name is "operator", or a club's."""
+        caller = self.connect()
+        assert caller.ask(sign_in_line(name)) == []
+        return caller
+
+
 @contextmanager
-def server(memory=None, clubs=20):
-    """Gives a function that signs in as "operator", or as "club0", "club1" and so on."""
-    env = dict(
-        os.environ,
-        OPERATORS=f"operator:{token('operator')}",
-        CLUBS=",".join(f"club{i}:{token(f'club{i}')}" for i in range(clubs)),
-        **({"STET_MEMORY": memory} if memory else {}),
-    )
-    with ExitStack() as stack:
-        folder = stack.enter_context(tempfile.TemporaryDirectory(dir="."))
-        command = [os.environ["PROGRAM"], "--listen", "127.0.0.1:0", "--data", folder]
-        process = stack.enter_context(subprocess.Popen(command, env=env, stdout=subprocess.PIPE))
-        stack.callback(process.kill)
-        address = ("127.0.0.1", int(process.stdout.readline().split(b":")[-1]))
-        yield lambda name: Caller(stack.enter_context(socket.create_connection(address, 120)), name)
+def running_server(memory=None, clubs=club_names(20)):
+    """Gives a Server that has been started on a new folder, and kills it afterward."""
+    settings = {
+        "OPERATORS": f"operator:{token('operator')}",
+        "CLUBS": ",".join(f"{name}:{token(name)}" for name in clubs),
+    }
+    if memory:
+        settings["STET_MEMORY"] = memory
+    with tempfile.TemporaryDirectory(dir=".") as folder:
+        server = Server(folder, settings)
+        try:
+            server.start()
+            yield server
+        finally:
+            server.kill()
