@@ -3,7 +3,7 @@
 import threading
 from concurrent.futures import ThreadPoolExecutor
 
-from harness import MAX_PIECE_SIZE, edition, piece, running_server
+from harness import MAX_PIECE_SIZE, MAX_PIECES, club_names, edition, piece, running_server
 
 
 def finish_together(server, club_count):
@@ -46,6 +46,32 @@ def largest_download_is_withdrawn():
         assert operator.listing("EDITIONS")[0][-2:] == ["committed=1", "withdrawn"]
         club.report_all(edition(0))
         assert club.ask("PLAN 300") == [edition(1), "switch"]
+
+
+def clubs_finish_in_turn_on_a_small_server():
+    """The operator can also withdraw an edition of the most pieces, and move a club."""
+    clubs = club_names(100)
+    with running_server("128M", clubs) as server:
+        operator = server.sign_in("operator")
+        names = [operator.put(piece(number, MAX_PIECE_SIZE)) for number in range(10)]
+        for name in [edition(0), edition(0, "north")]:
+            operator.publish(name, names)
+        for number in range(2):
+            operator.publish(edition(number, "east"), names * (MAX_PIECES // 10))
+        assert operator.fill_memory() < 990
+
+        operator.ask(f"WITHDRAW {edition(0, 'east')}")
+        assert edition(0, "east") not in [row[0] for row in operator.listing("EDITIONS")]
+
+        for name in clubs[:20]:
+            club = server.sign_in(name)
+            assert club.ask("PLAN 500") == [edition(0), "start"]
+            assert club.fetch(edition(0)) == 10
+            club.ask(f"ACTIVATE {edition(0)}")
+            club.close()
+
+        operator.ask("ASSIGN club20 north")
+        assert server.sign_in("club20").ask("PLAN 500") == [edition(0, "north"), "start"]
 
 
 def clubs_finish_during_a_flood(request_for):
@@ -91,6 +117,7 @@ def half_of_memory_is_accepted(size):
 one_club_finishes_200_pieces()
 twenty_clubs_finish_1000_pieces()
 largest_download_is_withdrawn()
+clubs_finish_in_turn_on_a_small_server()
 for request_for in [new_piece(MAX_PIECE_SIZE), new_piece(20_000), new_edition]:
     clubs_finish_during_a_flood(request_for)
 for size in [16_385, 65_537, 131_073]:

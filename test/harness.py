@@ -103,6 +103,16 @@ class Caller:
             count += 1
         return count
 
+    def fetch(self, name, limit=MAX_PIECES):
+        """Fetches, checks and reports an edition's needed pieces. Returns how many there were."""
+        manifest = self.listing(f"MANIFEST {name}")
+        needed = [piece_name for piece_name, _, status in manifest if status == "needed"][:limit]
+        for piece_name in needed:
+            [size] = self.ask(f"GET {piece_name}")
+            assert hash_of(self.replies.read(int(size))) == piece_name
+            self.ask(f"GOT {piece_name}")
+        return len(needed)
+
     def report_all(self, name):
         """Sends GOT for each of an edition's pieces, without fetching them."""
         for piece_name, _, _ in self.listing(f"MANIFEST {name}"):
@@ -137,6 +147,7 @@ class Server:
             self.callers.pop().close()
 
     def restart(self):
+        """Kills it, and starts it again on the same folder."""
         self.kill()
         self.start()
 
