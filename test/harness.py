@@ -4,6 +4,7 @@ import hashlib
 import os
 import socket
 import subprocess
+import tarfile
 import tempfile
 from contextlib import contextmanager
 
@@ -165,8 +166,9 @@ class Server:
 
 
 @contextmanager
-def running_server(memory=None, clubs=club_names(20)):
-    """Gives a Server that has been started on a new folder, and kills it afterward."""
+def running_server(memory=None, clubs=club_names(20), archive=None):
+    """Gives a Server that has been started on a new folder, and kills it afterward. The folder is
+    empty, unless there's an archive to unpack in it."""
     settings = {
         "OPERATORS": f"operator:{token('operator')}",
         "CLUBS": ",".join(f"{name}:{token(name)}" for name in clubs),
@@ -174,6 +176,9 @@ def running_server(memory=None, clubs=club_names(20)):
     if memory:
         settings["STET_MEMORY"] = memory
     with tempfile.TemporaryDirectory(dir=".") as folder:
+        if archive:
+            with tarfile.open(archive) as contents:
+                contents.extractall(folder)
         server = Server(folder, settings)
         try:
             server.start()
