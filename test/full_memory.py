@@ -74,6 +74,36 @@ def clubs_finish_in_turn_on_a_small_server():
         assert server.sign_in("club20").ask("PLAN 500") == [edition(0, "north"), "start"]
 
 
+def uploads_are_refused_and_a_move_is_saved():
+    """PUT is refused whatever it sends, and PUBLISH only if nothing else is wrong with it."""
+    with running_server("264M") as server:
+        operator = server.sign_in("operator")
+        a, b = [operator.put(piece(number, 3600)) for number in range(2)]
+        north = edition(0, "north")
+        operator.publish(edition(0), [a])
+        operator.publish(north, [b])
+        operator.fill_memory()
+
+        # The measure of memory in use wavers, so right at the mark an upload may yet be accepted.
+        # With a little less memory, the server stays past it.
+        server.settings["STET_MEMORY"] = "256M"
+        server.restart()
+        operator = server.sign_in("operator")
+        assert operator.fill_memory() == 0
+        assert operator.send("PUT 3600", piece(0, 3600)) == ["ERR", "full"]
+        assert operator.send(f"PUBLISH {edition(1)} {a}") == ["ERR", "full"]
+        assert operator.send(f"PUBLISH {edition(0)} {b}") == ["ERR", "taken"]
+        assert operator.send(f"PUBLISH {edition(0, year=2207)} {a}") == ["ERR", "future"]
+        assert operator.send(f"WITHDRAW {edition(0)}") == ["ERR", "newest"]
+        operator.ask("ASSIGN club0 north")
+
+        server.restart()
+        club = server.sign_in("club0")
+        assert club.ask("PLAN 1") == [north, "start"]
+        club.ask(f"GOT {b}")
+        club.ask(f"ACTIVATE {north}")
+
+
 def clubs_finish_during_a_flood(request_for):
     """As many operators as README.md allows fill memory at once, and go on trying."""
     with running_server("256M") as server, ThreadPoolExecutor(64) as pool:
@@ -118,6 +148,7 @@ one_club_finishes_200_pieces()
 twenty_clubs_finish_1000_pieces()
 largest_download_is_withdrawn()
 clubs_finish_in_turn_on_a_small_server()
+uploads_are_refused_and_a_move_is_saved()
 for request_for in [new_piece(MAX_PIECE_SIZE), new_piece(20_000), new_edition]:
     clubs_finish_during_a_flood(request_for)
 for size in [16_385, 65_537, 131_073]:
