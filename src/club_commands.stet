@@ -7,6 +7,7 @@ import ./planner { Choice, Speed }
 import ./reasons
 import ./rejection { Rejection }
 import ./reply
+import ./request { has_verb }
 import ./room
 import ./state { change, database, State }
 
@@ -45,8 +46,6 @@ spec fn asks(words: [Str], command: Command) -> Bool {
 }
 
 spec fn is_write(words: [Str]) -> Bool { words is ["PLAN" | "GOT" | "LOST" | "ACTIVATE", ..] }
-
-spec fn has_verb(words: [Str], verb: Str) -> Bool { words is [first, ..] and first == verb }
 
 spec fn is_reply_for(answer: Choice?, sent: [u8]) -> Bool {
   match answer {

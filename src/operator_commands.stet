@@ -8,8 +8,10 @@ import ./reasons
 import ./regions { main_region, Region }
 import ./rejection { Rejection }
 import ./reply
+import ./request { has_verb }
 import ./room
 import ./state { change, database, State }
+import ./uploads
 
 const usual_decision_count = 10
 
@@ -48,12 +50,6 @@ fn parse_hashes(words: [Str]) -> List<Hash>? {
 
 spec fn is_write(words: [Str]) -> Bool { words is ["PUT" | "PUBLISH" | "WITHDRAW" | "ASSIGN", ..] }
 
-spec fn is_upload(words: [Str]) -> Bool { words is ["PUT", ..] }
-
-spec fn is_move(words: [Str]) -> Bool { words is ["ASSIGN", ..] }
-
-spec fn is_withdrawal(words: [Str]) -> Bool { words is ["WITHDRAW", ..] }
-
 spec fn asks_to_withdraw(words: [Str], id: EditionId) -> Bool {
   words is ["WITHDRAW", name] and name == editions.name(id)
 }
@@ -77,15 +73,10 @@ pub fn respond(edit connection: listener.Connection, known_clubs: config.Tokens,
 
   // And only if the change that it asked for was accepted.
   claim before listener.Connection.send(_, _) {
-    if is_upload(words) {
-      State.put_piece returned _
-    } else if is_move(words) {
-      State.assign returned _
-    } else if is_withdrawal(words) {
-      State.withdraw returned _
-    } else if is_write(words) {
-      State.publish returned _
-    }
+    (if has_verb(words, "PUT") { State.put_piece returned _ })
+      and (if has_verb(words, "PUBLISH") { State.publish returned _ })
+      and (if has_verb(words, "WITHDRAW") { State.withdraw returned _ })
+      and (if has_verb(words, "ASSIGN") { State.assign returned _ })
   }
 
   // No upload is accepted into the memory that's kept for clubs.
@@ -103,21 +94,8 @@ pub fn respond(edit connection: listener.Connection, known_clubs: config.Tokens,
   claim before State.assign(_, club, region) { asks_to_assign(words, club, region) }
 
   text = match parse(words) else fail Rejection.bad {
-    :put(size) => {
-      bytes = connection.read_exact(size)
-      if room.is_full_for_uploads() { fail Rejection.full }
-      "OK {change((state, now) => state.put_piece(bytes, now))}"
-    }
-    :publish(id, hashes) => {
-      // Any other rejection comes first, so that a retry still learns whether it went through.
-      is_full = room.is_full_for_uploads()
-      change((state, now) => {
-        state.publish(id, hashes, now)
-        if is_full { fail Rejection.full }
-      })
-
-      "OK"
-    }
+    :put(size) => uploads.save(:piece(connection.read_exact(size)))
+    :publish(id, hashes) => uploads.save(:edition(id, hashes))
     :withdraw(id) => {
       change((state, _) => state.withdraw(id), even_when_full: true)
       "OK"

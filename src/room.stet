@@ -31,9 +31,14 @@ pub fn is_full_for_uploads() -> Bool {
 }
 
 // Reads and answers an upload in its turn. Otherwise many at once could take the clubs' memory
-// before any of them had been counted.
-pub fn serve_upload<E>(serve: fn() fails E) fails E | listener.EndReason {
-  slots.run_when_free("uploads", uploads_at_once, 1m, serve) else fail listener.EndReason.full
+// before any of them had been counted. `serve` is given the connection when the turn comes.
+pub fn serve_upload<E>(
+  edit connection: listener.Connection,
+  serve: fn(edit listener.Connection) fails E,
+) fails E | listener.EndReason {
+  connection.flush()  // Earlier replies mustn't wait for this upload's turn.
+  slots.run_when_free("uploads", uploads_at_once, 1m, () => serve(edit connection))
+    else fail listener.EndReason.full
 }
 
 fn uploads_at_once() -> Int? {

@@ -12,6 +12,7 @@ import ./operator_commands
 import ./pieces
 import ./rejection { Rejection }
 import ./room
+import ./uploads
 
 const max_line_size = 1_024
 
@@ -91,27 +92,41 @@ fn owner_of(socket: net.Conn, token: Str, tokens: config.Tokens) -> Text {
 
 fn answer_request(edit connection: listener.Connection, caller: Caller, accounts: Accounts) {
   match caller {
-    :operator => {
-      // Only PUBLISH needs a long line, and that's left unread until its turn.
-      short: Text? = read_text(edit connection, max_line_size) catch listener.EndReason.too_long {
-        none
-      }
-
-      if short is some(line) and line.words().first() is not some("PUT" | "PUBLISH") {
-        return operator_commands.respond(edit connection, accounts.clubs, line.words().list())
-      }
-
-      connection.flush()  // Earlier replies mustn't wait for this upload's turn.
-      room.serve_upload(() => {
-        line = short else read_text(edit connection, max_operator_line_size)
-        operator_commands.respond(edit connection, accounts.clubs, line.words().list())
-      })
-    }
+    :operator => answer_operator(edit connection, accounts.clubs)
     :club(name) => {
       line = read_text(edit connection, max_line_size)
       club_commands.respond(edit connection, name, line.words().list())
     }
   }
+}
+
+// An operator's next request, as far as it's been read.
+type Arrival =
+  | ordinary(line: Text)
+  | upload(line: Text)
+  | long  // None of it has been taken from the connection.
+
+// An upload waits for its turn. So does any long line, which takes memory just to read.
+fn answer_operator(edit connection: listener.Connection, clubs: config.Tokens) {
+  match next_arrival(edit connection) {
+    :ordinary(line) => operator_commands.respond(edit connection, clubs, line.words().list())
+    :upload(line) => room.serve_upload(
+      edit connection,
+      it => operator_commands.respond(edit it, clubs, line.words().list()),
+    )
+    :long => room.serve_upload(edit connection, it => {
+      line = read_text(edit it, max_operator_line_size)
+      operator_commands.respond(edit it, clubs, line.words().list())
+    })
+  }
+}
+
+fn next_arrival(edit connection: listener.Connection) -> Arrival {
+  line = read_text(edit connection, max_line_size) catch listener.EndReason.too_long {
+    return :long
+  }
+
+  if uploads.is_upload(line) { :upload(line) } else { :ordinary(line) }
 }
 
 fn read_text(edit connection: listener.Connection, max_size: Size) -> Text {
