@@ -1,20 +1,20 @@
 // Follows the server's advice until a club is up to date, and adds up how far its display really
 // lagged. This knows nothing of the planner's window or its scores.
-import ./editions { EditionId, IssueTime }
-import ./pieces { Hash }
+import ./editions { EditionId, IssueTime, Piece }
+import ./helpers { Gap, now, piece_of_size, upload }
 import ./regions { Region }
 import ./state { State }
 
 // A piece takes from ten seconds to most of a day. Each speed divides each size, so that nothing
 // is rounded and the totals can be compared exactly.
-table Part | size: Int {
-  wind     | 600
-  swell    | 3_000
-  tide     | 9_000
-  rain     | 21_000
-  chart    | 24_000
-  radar    | 45_000
-  clouds   | 60_000
+table Part | piece: Piece {
+  wind     | piece_of_size(600)
+  swell    | piece_of_size(3_000)
+  tide     | piece_of_size(9_000)
+  rain     | piece_of_size(21_000)
+  chart    | piece_of_size(24_000)
+  radar    | piece_of_size(45_000)
+  clouds   | piece_of_size(60_000)
 }
 
 table Link | speed: Int {
@@ -23,7 +23,6 @@ table Link | speed: Int {
   fast     | 60
 }
 
-type Gap = Int where 1 <= it <= 12  // In hours.
 type Bundle = (Part, Part, Part)
 type Advances = Int where 0 <= it <= 3
 
@@ -31,14 +30,9 @@ type Advances = Int where 0 <= it <= 3
 // do, and may get some way with it.
 data Round { gap: Gap, bundle: Bundle, recalls: Bool, plans_at: Link?, advances: Advances }
 
-fn contents(part: Part) -> Text { "x".repeat(part.size) }
-
-const hashes: List<Hash> = Part.all.map(part => pieces.hash_of(contents(part)))
-const now = Moment.from_seconds(1_800_000_000)
-
 // The club is moved to the edition's region, if it isn't there already.
 fn publish(edit state: State, region: Region, issued: IssueTime, bundle: Bundle) {
-  wanted = [bundle.0, bundle.1, bundle.2].map(part => hashes[Int(part)])
+  wanted = [bundle.0, bundle.1, bundle.2].map(part => part.piece.hash)
   state.publish(EditionId { region, issued }, wanted, now)
   state.assign("bay", region)
 }
@@ -46,7 +40,7 @@ fn publish(edit state: State, region: Region, issued: IssueTime, bundle: Bundle)
 fn needed(state: State, id: EditionId) -> List<Part> {
   wanted = state.edition(id).manifest.map(piece => piece.hash)
   held = state.club("bay").held
-  Part.all.filter(part => wanted.has(hashes[Int(part)]) and not held.has(hashes[Int(part)]))
+  Part.all.filter(part => wanted.has(part.piece.hash) and not held.has(part.piece.hash))
 }
 
 // Fetches one piece of the club's download, or activates it if it's whole. Returns the bytes moved.
@@ -57,8 +51,8 @@ fn advance(edit state: State) -> Int {
     return 0
   }
 
-  state.gain_piece("bay", hashes[Int(part)])
-  part.size
+  state.gain_piece("bay", part.piece.hash)
+  part.piece.size
 }
 
 fn current_lag(state: State, newest: IssueTime) -> Int {
@@ -107,7 +101,7 @@ fn expect_no_worse_than_straight(
     _ = advance(edit state)
   }
 
-  seconds_to_newest = needed(state, goal).sum(part => part.size) / link.speed
+  seconds_to_newest = needed(state, goal).sum(part => part.piece.size) / link.speed
   lag_going_straight = current_lag(state, newest) * seconds_to_newest
   _ = state.plan("bay", link.speed, now)
   expect lag_as_told(edit state, newest, link, conditions) <= lag_going_straight
@@ -115,7 +109,7 @@ fn expect_no_worse_than_straight(
 
 fn expect_no_detours(first: Bundle, rounds: [Round], in_north: [Bool], conditions: Conditions) {
   var state = State(), newest = 0
-  for part in Part.all { _ = state.put_piece(contents(part), now) }
+  for part in Part.all { _ = upload(edit state, part.piece, now) }
   publish(edit state, "main", newest, first)
   _ = state.plan("bay", 1, now)
   while state.club("bay").active is none { _ = advance(edit state) }

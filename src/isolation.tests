@@ -1,34 +1,25 @@
 // What happens in one region mustn't reach another's clubs. Two servers take the same requests,
 // except that one of them also has editions published and withdrawn in main. This knows nothing of
 // the planner.
-import ./editions { EditionId }
-import ./helpers { sweep }
-import ./pieces { Hash }
+import ./editions { EditionId, Piece }
+import ./helpers { Count, fetch_if_wanted, finish_download, Gap, now, piece_of_size, sweep, upload }
 import ./regions { Region }
 import ./state { State }
 
-table Part | size: Int {
-  wind     | 700
-  swell    | 3_000
-  tide     | 9_000
-  chart    | 20_000
+table Part | piece: Piece {
+  wind     | piece_of_size(700)
+  swell    | piece_of_size(3_000)
+  tide     | piece_of_size(9_000)
+  chart    | piece_of_size(20_000)
 }
 
 type Coast = north | east
-type Gap = Int where 1 <= it <= 12    // In hours.
-type Count = Int where 0 <= it <= 10  // The most take every earlier edition off offer.
 type Progress = nothing | fetch(Part) | finish | move(Coast)
 
 data Batch { count: Count, gap: Gap, parts: (Part, Part) }
 
 // Editions are published and swept, and then the club asks, and may get some way with the answer.
 data Round { coast: Coast, there: Batch, in_main: Batch, withdraws: Bool, progress: Progress }
-
-const now = Moment.from_seconds(1_800_000_000)
-
-fn contents(part: Part) -> Text { "x".repeat(part.size) }
-
-const hashes: List<Hash> = Part.all.map(part => pieces.hash_of(contents(part)))
 
 fn region_of(coast: Coast) -> Region {
   if coast is :north { "north" } else { "east" }
@@ -37,7 +28,7 @@ fn region_of(coast: Coast) -> Region {
 fn publish(edit state: State, region: Region, batch: Batch) {
   for _ in 0..batch.count {
     issued = (state.newest_in(region)?.issued else 0) + batch.gap * 3_600
-    wanted = [hashes[Int(batch.parts.0)], hashes[Int(batch.parts.1)]]
+    wanted = [batch.parts.0.piece.hash, batch.parts.1.piece.hash]
     state.publish(EditionId { region, issued }, wanted, now)
   }
 }
@@ -51,7 +42,7 @@ fn withdraw_all_from_main(edit state: State) {
 // The bay club has begun one of main's editions, and been moved to north. It never returns.
 fn moved_from_main(gap: Gap) -> State {
   var state = State()
-  for part in Part.all { _ = state.put_piece(contents(part), now) }
+  for part in Part.all { _ = upload(edit state, part.piece, now) }
   publish(edit state, "main", Batch { count: 1, gap, parts: (:wind, :chart) })
   for coast in Coast.all {
     publish(edit state, region_of(coast), Batch { count: 1, gap: 3, parts: (:wind, :tide) })
@@ -63,15 +54,12 @@ fn moved_from_main(gap: Gap) -> State {
 }
 
 fn make_progress(edit state: State, progress: Progress) {
-  if progress is :move(coast) { return state.assign("bay", region_of(coast)) }
-  download = state.club("bay").download else return
-  for hash in state.edition(download.edition).hashes() {
-    if progress is :finish or (progress is :fetch(part) and hash == hashes[Int(part)]) {
-      state.gain_piece("bay", hash)
-    }
+  match progress {
+    :nothing => {}
+    :fetch(part) => fetch_if_wanted(edit state, part.piece)
+    :finish => finish_download(edit state)
+    :move(coast) => state.assign("bay", region_of(coast))
   }
-
-  if progress is :finish { state.activate("bay", download.edition) }
 }
 
 test "publishing in main changes nothing for a club that has left it, or for another region" (

@@ -1,19 +1,18 @@
 // Compares the State with a slow, plain model of README.md, which calls none of the server's code.
-import ./editions { EditionId }
-import ./helpers { sweep }
-import ./pieces
+import ./editions { EditionId, Piece }
+import ./helpers { Gap, piece_of_size, sweep, upload }
 import ./reasons { Decision }
 import ./regions { Region }
 import ./rejection { Rejection }
 import ./state { State }
 
 // There are few pieces, so that editions overlap. At 1 byte a second, some take over six hours.
-table Part | size: Int {
-  wind     | 700
-  swell    | 3_000
-  tide     | 4_001
-  rain     | 9_000
-  chart    | 20_000
+table Part | piece: Piece {
+  wind     | piece_of_size(700)
+  swell    | piece_of_size(3_000)
+  tide     | piece_of_size(4_001)
+  rain     | piece_of_size(9_000)
+  chart    | piece_of_size(20_000)
 }
 
 table Link | speed: Int {
@@ -29,8 +28,7 @@ table Coast | region: Region {
 }
 
 type Name = bay | reef
-type Gap = Int where 1 <= it <= 12  // In hours.
-type Age = Int where 0 <= it <= 9   // How many editions its region has published since.
+type Age = Int where 0 <= it <= 9  // How many editions its region has published since.
 
 type Step =
   | publish(Coast, Gap, Part, Part, Part)
@@ -100,7 +98,7 @@ fn Model.options(self, member: Member) -> (Standing, List<EditionId>) {
 }
 
 fn bytes_to_fetch(wanted: [Part], held: Set<Part>) -> Int {
-  Part.all.filter(part => wanted.has(part) and not held.has(part)).sum(part => part.size)
+  Part.all.filter(part => wanted.has(part) and not held.has(part)).sum(part => part.piece.size)
 }
 
 fn seconds_to_fetch(wanted: [Part], held: Set<Part>, speed: Int) -> Int {
@@ -170,10 +168,6 @@ fn expect_figures(decision: Decision, model: Comparison) {
   }
 }
 
-fn contents(part: Part) -> Text { "x".repeat(part.size) }
-
-const hashes: List<pieces.Hash> = Part.all.map(part => pieces.hash_of(contents(part)))
-
 fn is_accepted(request: fn() fails Rejection) -> Bool {
   request() catch _ { return false }
   true
@@ -241,7 +235,7 @@ fn take_withdrawal(edit state: State, edit model: Model, id: EditionId) {
       model.editions.retain((other, _) => other != id)
     }
 
-    expect state.publish(id, [hashes[0]], Moment.from_seconds(model.now)) fails :stale
+    expect state.publish(id, [Part.wind.piece.hash], Moment.from_seconds(model.now)) fails :stale
   }
 }
 
@@ -255,7 +249,7 @@ fn take_step(edit state: State, edit model: Model, step: Step) {
       model.editions[id] = [a, b, c]
       model.published.push(id)
       sent_at = Moment.from_seconds(model.now)
-      state.publish(id, [a, b, c].map(part => state.put_piece(contents(part), sent_at)), sent_at)
+      state.publish(id, [a, b, c].map(part => upload(edit state, part.piece, sent_at)), sent_at)
     }
     :publish_many(coast, part) => for _ in 0..8 {
       take_step(edit state, edit model, :publish(coast, 1, part, :wind, :wind))
@@ -279,11 +273,11 @@ fn take_step(edit state: State, edit model: Model, step: Step) {
     :got(name, part) => {
       member = model.member(name)
       is_wanted = model.parts(member.target).has(part) or model.parts(member.active).has(part)
-      expect is_accepted(() => state.gain_piece(name.name, hashes[Int(part)])) == is_wanted
+      expect is_accepted(() => state.gain_piece(name.name, part.piece.hash)) == is_wanted
       if is_wanted { model.members.get_or_insert(name, Member {}).held.add(part) }
     }
     :lost(name, part) => {
-      state.lose_piece(name.name, hashes[Int(part)])
+      state.lose_piece(name.name, part.piece.hash)
       model.members.get_or_insert(name, Member {}).held.swap_remove(part)
     }
     :activate(name) => for id in model.editions.keys() {
@@ -312,7 +306,7 @@ fn take_step(edit state: State, edit model: Model, step: Step) {
       model.editions.retain((id, _) => recent.has(id) or targets.has(id))
       for part in Part.all {
         is_needed = model.editions.any((_, parts) => parts.has(part))
-        expect is_accepted(() => { _ = state.piece_from(hashes[Int(part)], 0) }) == is_needed
+        expect is_accepted(() => { _ = state.piece_from(part.piece.hash, 0) }) == is_needed
       }
     }
   }
@@ -332,7 +326,7 @@ fn expect_agreement(steps: [Step]) {
       expect club.region == member.region
       expect club.active == member.active and club.download?.edition == member.target
       expect (club.download?.switches else 0) == member.switches
-      expect club.held == Set.of(member.held.map(part => hashes[Int(part)]))
+      expect club.held == Set.of(member.held.map(part => part.piece.hash))
     }
   }
 }

@@ -1,23 +1,20 @@
 // A club that loses the reply to PLAN sends it again, and mustn't pay for that. This knows nothing
 // of how the planner scores its options.
-import ./editions { in_main }
-import ./helpers { sweep }
-import ./pieces { Hash }
+import ./editions { in_main, Piece }
+import ./helpers { Count, fetch_if_wanted, finish_download, Gap, now, piece_of_size, sweep, upload }
 import ./state { State }
 
 // The sizes are close, so that a small change in the scores can change the choice.
-table Part | size: Int {
-  wind     | 36_000
-  swell    | 39_600
-  tide     | 41_000
-  rain     | 43_200
-  chart    | 45_000
-  radar    | 50_001
+table Part | piece: Piece {
+  wind     | piece_of_size(36_000)
+  swell    | piece_of_size(39_600)
+  tide     | piece_of_size(41_000)
+  rain     | piece_of_size(43_200)
+  chart    | piece_of_size(45_000)
+  radar    | piece_of_size(50_001)
 }
 
 type Speed = Int where 1 <= it <= 1_000
-type Gap = Int where 1 <= it <= 12    // In hours.
-type Count = Int where 0 <= it <= 10  // The most take every earlier edition off offer.
 type Progress = nothing | fetch(Part) | lose(Part) | finish
 
 // The first `count` of these editions are published, and the one at a position in the series may be
@@ -30,36 +27,16 @@ data Round {
   progress: Progress,
 }
 
-const now = Moment.from_seconds(1_800_000_000)
-
-fn contents(part: Part) -> Text { "x".repeat(part.size) }
-
-const hashes: List<Hash> = Part.all.map(part => pieces.hash_of(contents(part)))
-
-fn make_progress(edit state: State, progress: Progress) {
-  download = state.club("bay").download else return
-  wanted = state.edition(download.edition).hashes()
-  match progress {
-    :nothing => {}
-    :fetch(part) => if wanted.has(hashes[Int(part)]) { state.gain_piece("bay", hashes[Int(part)]) }
-    :lose(part) => state.lose_piece("bay", hashes[Int(part)])
-    :finish => {
-      for hash in wanted { state.gain_piece("bay", hash) }
-      state.activate("bay", download.edition)
-    }
-  }
-}
-
 test "a PLAN that's sent again names the same edition and uses up no switch, even after a sweep" (
   rounds: [Round; 6],
 ) {
   var state = State(), newest = 0
-  for part in Part.all { _ = state.put_piece(contents(part), now) }
-  state.publish(in_main(newest), [hashes[0]], now)
+  for part in Part.all { _ = upload(edit state, part.piece, now) }
+  state.publish(in_main(newest), [Part.wind.piece.hash], now)
   for round in rounds {
     for (gap, a, b) in round.editions[..round.count] {
       newest += gap * 3_600
-      state.publish(in_main(newest), [hashes[Int(a)], hashes[Int(b)]], now)
+      state.publish(in_main(newest), [a.piece.hash, b.piece.hash], now)
     }
 
     if round.withdrawn is some(at) and state.series("main").get(at) is some(id) {
@@ -74,6 +51,11 @@ test "a PLAN that's sent again names the same edition and uses up no switch, eve
       expect state.club("bay").download == download
     }
 
-    make_progress(edit state, round.progress)
+    match round.progress {
+      :nothing => {}
+      :fetch(part) => fetch_if_wanted(edit state, part.piece)
+      :lose(part) => if download is not none { state.lose_piece("bay", part.piece.hash) }
+      :finish => finish_download(edit state)
+    }
   }
 }
