@@ -19,8 +19,9 @@ pub type Club {
   pub readonly download: Download? = none,
   pub readonly held: Set<Hash> = Set(),
 
-  // The time that a blank display's age is counted from, as `blank_origin` gives it.
-  // It's none once the club has activated, and in a row that was saved before this was kept.
+  // The blank time, which a blank display's age is counted from. `fix_blank_time` sets it, and it
+  // has this name because that's saved in the data. It's none once the club has activated, and in a
+  // row that was saved before this was kept.
   pub readonly earliest_offer: IssueTime? = none,
 } where if active is some(shown) and download is some(next) { next.edition.issued > shown.issued }
 
@@ -58,20 +59,20 @@ pub fn Club.may_download(self, id: EditionId) -> Bool {
   to_pass is not some(earlier) or id.issued > earlier.issued
 }
 
-// The time that a blank display's age is counted from, given an offer that begins with `oldest`.
-// It's that of the club's first offer, or of one that takes it from another region's download. In a
-// row that has no time saved, the download counts as offered, even if it has been withdrawn.
-pub fn Club.blank_origin(self, oldest: EditionId) -> IssueTime {
+// What the blank time is, given an offer that begins with `oldest`. It's that of the club's first
+// offer, or of one that takes it from another region's download. In a row that has no time saved,
+// the download counts as offered, even if it has been withdrawn.
+pub fn Club.blank_time_given(self, oldest: EditionId) -> IssueTime {
   current = @download?.edition else oldest
   if current.region != oldest.region { return oldest.issued }
   @earliest_offer else min(oldest.issued, current.issued)
 }
 
-// Keeps a blank display's time. Returns whether this offer has changed it.
-pub fn Club.note_offer(edit self, oldest: EditionId) -> Bool {
-  origin = @blank_origin(oldest)
-  is_new = @active is none and @earliest_offer != origin
-  if is_new { @earliest_offer = origin }
+// Keeps the blank time. Returns whether this offer has changed it.
+pub fn Club.fix_blank_time(edit self, oldest: EditionId) -> Bool {
+  blank_time = @blank_time_given(oldest)
+  is_new = @active is none and @earliest_offer != blank_time
+  if is_new { @earliest_offer = blank_time }
   is_new
 }
 

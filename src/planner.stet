@@ -152,7 +152,7 @@ pub fn choose(club: Club, offered: [Edition], speed: Speed) -> Choice? {
   shown = if club.active is some(active) {
     Int(active.issued)
   } else {
-    club.blank_origin(offered[0].id) - blank_penalty_seconds
+    club.blank_time_given(offered[0].id) - blank_penalty_seconds
   }
 
   compared = routes.map(route => ScoredRoute {

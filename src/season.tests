@@ -61,7 +61,7 @@ fn mean_age(policy: Policy, issued: [Edition]) -> Int {
 
     target = pick(policy, club, published) else continue
     edition = published.last_where(each => each.id == target) else panic("it isn't published")
-    _ = club.note_offer(published.last_items(8)[0].id)
+    _ = club.fix_blank_time(published.last_items(8)[0].id)
     club.commit_to(target)
     if edition.manifest.first_where(piece => not club.held.has(piece.hash)) is some(piece) {
       club.gain_piece(edition, piece.hash)

@@ -326,11 +326,11 @@ test "the rules refuse another region's edition, and a move that changes anythin
 }
 
 test "the rules refuse to move or forget a blank display's time" {
-  fixing = "a blank display's time is fixed until it activates or changes series"
+  fixing = "a blank display's time is fixed until it activates or its download changes region"
   expect judge_from(partway(""), state => state.clubs.put("bay", downloading(1))) == fixing
   expect judge_from(partway(""), state => {
     var club = Club()
-    _ = club.note_offer(id_at(each(0, 2)))
+    _ = club.fix_blank_time(id_at(each(0, 2)))
     club.commit_to(id_at(1))
     state.clubs.put("bay", club)
   }) == fixing
@@ -346,8 +346,8 @@ test "the rules only let a move fix a blank display's time afresh along with its
   }) == "allowed"
 
   expect judge_from(moved, state => state.edit_bay(club => {
-    _ = club.note_offer(id_at(0, "north"))
-  })) == "a blank display's time is fixed until it activates or changes series"
+    _ = club.fix_blank_time(id_at(0, "north"))
+  })) == "a blank display's time is fixed until it activates or its download changes region"
 }
 
 test "the rules refuse a start or a switch with no record of it" {

@@ -16,7 +16,7 @@ fn State.offer_to(self, club: Club) -> Offer {
   claim if succeeds { @has_standing(club, result.standing) }
 
   // Unless the club is held back, the last of them is its region's newest edition.
-  claim if succeeds and not @is_held_back(club) and @can_serve_downloads() {
+  claim if succeeds and not @is_held_back(club) and @is_valid() {
     result.editions.last()?.id == @newest_stored(club.region)
   }
 

@@ -12,7 +12,7 @@ pub fn State.plan(edit self, name: Str, speed: Speed, now: Moment) -> Choice? {
   }
 
   // A club is never told that it's up to date while its region has a newer edition.
-  claim if succeeds and result is none and (old self).can_serve_downloads() {
+  claim if succeeds and result is none and (old self).is_valid() {
     every id: EditionId {
       id.region != was.region
         or @editions.row(id) is none
@@ -30,7 +30,7 @@ pub fn State.plan(edit self, name: Str, speed: Speed, now: Moment) -> Choice? {
   }
 
   // It keeps another region's download just when it has no switch left or no candidate.
-  claim if succeeds and has_foreign_download(was) and (old self).can_serve_downloads() {
+  claim if succeeds and has_foreign_download(was) and (old self).is_valid() {
     result is some(choice)
       and if (old self).is_held_back(was) {
         was.download?.edition == choice.edition
@@ -40,7 +40,7 @@ pub fn State.plan(edit self, name: Str, speed: Speed, now: Moment) -> Choice? {
   }
 
   // It leaves a withdrawn edition of its own region for a later one, if it has a switch left.
-  claim if succeeds and (old self).is_recalled(was) and (old self).can_serve_downloads() {
+  claim if succeeds and (old self).is_recalled(was) and (old self).is_valid() {
     result is some(choice)
       and (old self).is_recent(choice.edition)
       and choice.edition.issued > (was.download?.edition.issued else before_any_edition)
@@ -102,8 +102,8 @@ pub fn State.plan(edit self, name: Str, speed: Speed, now: Moment) -> Choice? {
     leaves_withdrawn: offer.standing is :recalled,
   })
 
-  has_fixed_time = club.note_offer(offer.editions[0].id)
-  if has_fixed_time or choice.verdict is not :finish {
+  has_new_blank_time = club.fix_blank_time(offer.editions[0].id)
+  if has_new_blank_time or choice.verdict is not :finish {
     club.commit_to(choice.edition)
     @clubs.put(name, club)
   }

@@ -64,12 +64,12 @@ pub State is saved_state.Stored {
     kept_moves_valid = tx.keeps_rule("a move changes nothing else about a club", moves_are_valid)
     proved require kept_moves_valid
 
-    offers_are_fixed = all_club_changes(before, after, keeps_earliest_offer)
-    kept_offers_fixed = tx.keeps_rule(
-      "a blank display's time is fixed until it activates or changes series",
-      offers_are_fixed,
+    blank_times_are_fixed = all_club_changes(before, after, keeps_blank_time)
+    kept_blank_times = tx.keeps_rule(
+      "a blank display's time is fixed until it activates or its download changes region",
+      blank_times_are_fixed,
     )
-    proved require kept_offers_fixed
+    proved require kept_blank_times
 
     choices_are_recorded = after.clubs.all_changes(
       before.clubs,
@@ -130,7 +130,7 @@ pub State is saved_state.Stored {
       proved require reuses_no_name(before, after)
       proved require shuns_retired_editions(before, after)
       proved require deletes_little(before, after)
-      proved require if before.can_serve_downloads() { after.can_serve_downloads() }
+      proved require if before.is_valid() { after.is_valid() }
     }
   }
 }
@@ -183,9 +183,10 @@ spec fn State.has_reached(self, id: EditionId) -> Bool {
   }
 }
 
-// Every club's download is of a stored edition, and every stored edition has all of its pieces, at
-// the sizes that it lists. A withdrawn edition has a later one for its clubs to go on to.
-spec fn State.can_serve_downloads(self) -> Bool {
+// In a valid state, every club's download is of a stored edition, and every stored edition has all
+// of its pieces, at the sizes that it lists. A withdrawn edition has a later one for its clubs to
+// go on to.
+spec fn State.is_valid(self) -> Bool {
   (every name: Text {
     if @clubs.row(name) is some(club) and club.download is some(download) {
       @editions.row(download.edition) is not none
@@ -203,7 +204,7 @@ spec fn State.can_serve_downloads(self) -> Bool {
     }
 }
 
-pub proof fn new_state_can_serve_downloads() { claim State().can_serve_downloads() }
+pub proof fn new_state_is_valid() { claim State().is_valid() }
 
 // Tests each club that has changed. None may be removed, which would forget what it has activated.
 inline fn all_club_changes(before: State, after: State, rule: fn(Club, Club) -> Bool) -> Bool {
@@ -277,14 +278,14 @@ fn is_only_moved(was: Club, now: Club) -> Bool {
     and now.earliest_offer == was.earliest_offer
 }
 
-fn keeps_earliest_offer(was: Club, now: Club) -> Bool {
-  changes_series = was.download is some(earlier)
+fn keeps_blank_time(was: Club, now: Club) -> Bool {
+  changes_region = was.download is some(earlier)
     and now.download is some(later)
     and later.edition.region != earlier.edition.region
   was.earliest_offer is none
     or now.earliest_offer == was.earliest_offer
     or now.active is not none
-    or changes_series
+    or changes_region
 }
 
 // A download only begins or moves along with a new record of that very choice.

@@ -35,7 +35,7 @@ pub fn State.sweep_editions(edit self, region: Region) -> Bool {
     }
   }
 
-  claim if (old self).can_serve_downloads() { @can_serve_downloads() }
+  claim if (old self).is_valid() { @is_valid() }
   claim reuses_no_name(old self, self)
 
   due = @oldest_due(region)
@@ -95,7 +95,7 @@ pub fn State.sweep_pieces(edit self, last: Hash?, now: Moment) -> Hash? {
   }
 
   claim (old @pieces).size() - @pieces.size() <= 1_000
-  claim if (old self).can_serve_downloads() { @can_serve_downloads() }
+  claim if (old self).is_valid() { @is_valid() }
 
   batch = @pieces.all().after(last).limit(pieces_per_batch).keys()
   for at, hash in batch {
