@@ -46,22 +46,25 @@ None.
 - REGIONS leaves out `main` until it has an edition, as it does any other region.
 - Regions are sorted by their names' bytes, so a hyphen comes before a digit, and a digit before a
   letter.
-- ASSIGN gets `ERR bad` for a region's name that's malformed, whichever club it names.
+- ASSIGN gets `ERR bad` for a region's name that's malformed, whichever club it names. Naming a
+  club's present region changes nothing.
 - Options are compared before their lags are rounded, so two with the same `lag` in WHY needn't tie.
 - A blank club that's downloading in data from before its display's time was saved has that time
   fixed at its next PLAN, as a day before the oldest of its download and the editions on offer. Rule
   11 holds from that PLAN on. That one PLAN may use a switch, even if it repeats one sent to the
   earlier release.
-- A speed is a whole number of bytes a second, from 1 to 10^12.
-- A sweep runs each minute. It deletes four editions at a time, oldest first, and the regions take
-  turns. What's left of a backlog after a minute waits for the next sweep. One that fails logs
-  `a sweep failed`, and keeps the deletions that it had saved.
-- A piece that's in no edition is deleted once an hour has passed since it was last uploaded.
+- A sweep deletes four editions at a time, oldest first, and the regions take turns. What's left of
+  a backlog after a minute waits for the next sweep. One that fails logs `a sweep failed`, and keeps
+  the deletions that it had saved.
 - PLAN takes a club with a switch left off a withdrawn download even if it holds every piece.
 - A withdrawn name gets `ERR stale` from PUBLISH whichever pieces are sent.
 - WHY shows a six-hour window for a choice that was recorded before windows could be longer.
 - When memory is full, PUT gets `ERR full` even for a piece that's stored. PUBLISH only gets it if
-  it would otherwise have been accepted, and ASSIGN goes through.
+  it would otherwise have been accepted, and ASSIGN goes through. Right at the 70% mark, an upload
+  may be accepted just after one was refused.
+- An operator's line may have about 66,000 bytes, and a club's about 1,000. A longer one gets
+  `ERR bad`.
+- LOST gets `OK` for a piece that the club doesn't hold, and doesn't get the club listed in CLUBS.
 - A token has to be one word of about 1,000 bytes at most, or it can't be used to sign in.
 - A caller has a minute to sign in, and is then disconnected after two hours of silence.
 - The server won't start if a club and an operator have the same token.

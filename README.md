@@ -1,17 +1,25 @@
 # Overtaken by a Newer Forecast
-A TCP server that hands forecast bundles to surf clubs on slow links. When a new edition comes out
-in the middle of a download, it decides whether the club should finish, switch or skip ahead, and
-records why. Pieces that haven't changed are never fetched again. Each stretch of coast can be a
-*region*, with its own editions.
+This is a TCP server that hands forecasts to surf clubs whose links are so slow that a new edition
+often comes out before they have downloaded the last. Each time a club asks, the server tells it
+whether to finish its download, switch to the next edition or skip ahead, whichever keeps its
+display freshest, and records why.
+
+An *operator* uploads each forecast as a bundle of *pieces*, and publishes it as an *edition*. A
+*club* fetches just the pieces that it doesn't hold already, and *activates* the edition, which
+means that it may now display it. Each stretch of coast can be a *region*, with its own editions.
 
 ## Running it
-Build it with `stet build`. Give each operator and each club a random token, as `name:token` pairs
-separated by commas:
+Run these in one bash shell, from the top of the project. The first part builds the server, makes a
+token for one operator and one club, and starts the server with its data in the folder `data`.
 
+    stet build
     export OPERATORS=desk:$(openssl rand -hex 16) CLUBS=bay:$(openssl rand -hex 16)
     tmp/main --listen 127.0.0.1:7070 --data data &
+    sleep 1
 
-Once it's listening, this publishes a one-piece edition and downloads it, in the same bash shell:
+The operator then signs in on one connection, uploads a piece and publishes it as an edition. The
+club signs in on another, asks what to download at 300 bytes a second, fetches the piece and
+activates the edition. Last, the operator reads the reason for that choice.
 
     piece=$(printf '2m SW' | sha256sum | cut -c1-64) edition=2027-01-01T06:00:00Z
     exec 3<>/dev/tcp/127.0.0.1/7070 4<>/dev/tcp/127.0.0.1/7070
@@ -23,6 +31,14 @@ Once it's listening, this publishes a one-piece edition and downloads it, in the
     echo 'WHY bay' >&3
     head -4 <&3
 
+Every reply begins with `OK`. The club's PLAN gets `OK 2027-01-01T06:00:00Z start`, and WHY says
+that this was `because there is no other edition to choose`. `kill $!` stops the server, but the
+examples below go on with it.
+
+OPERATORS and CLUBS are lists of `name:token` pairs, separated by commas. Nothing is encrypted, so
+use a tunnel on a network that you don't trust.
+
+### Adding a region
 That edition and that club are in the region `main`. To set up a second region, publish its first
 edition with the region's name in front, and then move its clubs there:
 
@@ -31,34 +47,12 @@ edition with the region's name in front, and then move its clubs there:
     echo 'PLAN 300' >&4
     head -1 <&4
 
-Everything is saved in the data folder, and also held in memory. Allow room for nine editions of
-each region, since one is only swept once its region has eight newer ones. So six regions with
-20 MB bundles need up to 6 × 9 × 20 MB, or about 1.1 GB. A piece that editions or regions share is
-stored once, and each takes about 300 bytes more than its size. The regions share the room, so with
-less, publishing stops in all of them until you add more. Also allow for pieces uploaded in the last
-hour, and older editions that clubs are still downloading. All that should fit in half of the memory
-(`STET_MEMORY`, or else the machine's), and five times over on the disk. A commitment never lapses
-by itself, so a club that vanishes partway through a download keeps that edition stored, even once
-it's taken out of CLUBS. Nor can a region be removed: it keeps its eight newest editions even if it
-has no clubs, or its name was mistyped.
+A region can't be removed. It keeps its eight newest editions even if it has no clubs, or its name
+was mistyped.
 
-PUT and PUBLISH get `ERR full` once 70% of the memory is in use, which leaves room for the clubs.
-**No amount of uploading or publishing stops a club from finishing, within these limits:**
-- The server has at least 256 MB, and 12 MB for each club. That's 21 clubs at 256M, or 85 at 1G,
-  whatever the size of their bundles.
-- Each club uses one or two connections at a time, and operators have at most one for each 4 MB.
-
-Data that an earlier release filled, or that was saved with more memory, may already take the clubs'
-room. Give that server more memory, or wait for sweeps to free some.
-
-Data from before there were regions opens with everything in `main`. An earlier release may refuse
-data that this one has written, so take a backup first if you may want to go back.
-
-Nothing is encrypted, so use a tunnel on a network that you don't trust.
-
-## Replacing a bad edition
-Publish the correction first, with a later issue time, and then withdraw the bad edition. Going on
-in the same shell, this replaces the first example's edition:
+### Replacing a bad edition
+Publish the correction first, with a later issue time, and then withdraw the bad edition. This
+replaces the first example's edition:
 
     fixed=$(printf '3m SW' | sha256sum | cut -c1-64)
     printf 'PUT 5\n3m SWPUBLISH 2027-01-01T06:10:00Z %s\nWITHDRAW %s\n' $fixed $edition >&3
@@ -78,6 +72,84 @@ withdrawn`. **A club with no switch left is told to `finish` the bad edition.** 
 another region follows the rules of a move. Once no club is committed, a sweep or another WITHDRAW
 deletes the edition.
 
+**A bad edition that's its region's newest can't be replaced while memory is full.** WITHDRAW gets
+`ERR newest`, and the correction's PUT and PUBLISH get `ERR full`. Give the server more memory, or
+wait for a sweep to free some.
+
+## Looking after it
+### What it keeps
+Everything is saved in the data folder, and also held in memory. Each minute, a *sweep* deletes the
+editions that have been withdrawn or aren't among their region's eight newest, unless a club is
+*committed* to one, which means that it's downloading it. The sweep also deletes any piece that's in
+no edition, once an hour has passed since it was last uploaded.
+
+A commitment never lapses by itself. So a club that vanishes partway through a download keeps that
+edition stored, even once it's taken out of CLUBS.
+
+### Memory
+Allow room for nine editions of each region, since one is only swept once its region has eight newer
+ones. So six regions with 20 MB bundles need up to 6 × 9 × 20 MB, or about 1.1 GB. A piece that
+editions or regions share is stored once, and each takes about 300 bytes more than its size. Also
+allow for pieces uploaded in the last hour, and older editions that clubs are still downloading.
+
+All that should fit in half of the server's memory, which is `STET_MEMORY` (such as `1G`) or else
+the machine's. The regions share the room, so with less, publishing stops in all of them until you
+add more.
+
+PUT and PUBLISH get `ERR full` once 70% of the memory is in use, which leaves room for the clubs.
+**So long as the disk has room, no amount of uploading or publishing stops a club from finishing,
+within these limits:**
+- The server has at least 256 MB, and 12 MB for each club. That's 21 clubs at 256M, or 85 at 1G,
+  whatever the size of their bundles.
+- Each club uses one or two connections at a time, and operators have at most one for each 4 MB.
+
+Data that an earlier release filled, or that was saved with more memory, may already take the clubs'
+room. Give that server more memory, or wait for sweeps to free some.
+
+### Disk
+Allow twelve times the size of the data, which is about 13 GB for those six regions. The server adds
+each change to a log that it only rewrites now and then, so busy clubs take disk space too. Nine
+editions of 20 MB, or 180 MB in all, have been seen to take 1,170 MB while 30 clubs fetched them.
+Twelve times is the toolchain's advice for a store that's written to without a pause.
+
+No disk is kept back for the clubs. While the disk is full, a request that has a change to save gets
+`ERR full`, and that includes a club's PLAN, GOT and ACTIVATE. Once there's room, the club can send
+it again and finish.
+
+### Backups
+To take a backup, stop the server, copy the whole data folder, and start the server again:
+
+    kill $!; wait
+    cp -a data backup
+    tmp/main --listen 127.0.0.1:7070 --data data &
+
+To restore one, stop the server, replace the whole folder with the copy, and start it again:
+
+    kill $!; wait
+    mv data replaced && cp -a backup data
+    tmp/main --listen 127.0.0.1:7070 --data data &
+
+**The server has to be stopped for a restore.** If files are copied over those of a running server,
+it may go on answering `OK`, and then refuse to start with exit code 4, which means damaged data.
+
+**A log that was cut short, as by a copy that didn't finish, can open as older data.** The server
+refuses it if the folder was copied after a clean stop. If the server was running or had been
+killed, it may just log that it removed some bytes, and start. So after a restore, check that
+EDITIONS and CLUBS list what you expect.
+
+A restore loses everything since the backup: uploads, editions, withdrawals, moves, each club's
+progress and WHY's records. So afterward:
+- Publish the lost editions again, and repeat any WITHDRAW and ASSIGN. Until then, a withdrawn
+  edition may be back on offer, and a club may be sent to an older edition than the one it displays.
+- Have each club send STATUS to learn where the server thinks it stands, and check each manifest as
+  a wiped club does (see "The protocol"). It sends LOST for a `held` piece that it no longer has,
+  and GOT for a `needed` one that it has.
+
+### Upgrading
+Data from earlier releases opens, and if it's from before there were regions, everything in it is in
+`main`. An earlier release may refuse data that this one has written, so take a backup first if you
+may want to go back.
+
 ## The protocol
 A request is one line of words. The reply is `OK …` or `ERR word` (src/rejection.stet explains each
 word), and a listing is `OK n` followed by n lines. A write is confirmed once it's on disk.
@@ -87,13 +159,13 @@ from 1 to 1,000 pieces in order, and is named by when it was issued, as in `2027
 Outside `main`, its region comes first, as in `north/2027-01-01T06:00:00Z`. A region's name is 1 to
 32 characters from a-z, 0-9 and hyphen, beginning with a letter. Any other form gets `ERR bad`, as
 does `main/` before a time. In a club's name, ASSIGN, CLUBS and WHY spell a space as `%20` and a
-percent sign as `%25`.
+percent sign as `%25`. A speed is a whole number of bytes a second, from 1 to 10^12.
 
 | An operator sends | And gets |
 |-|-|
 | `OPERATOR token` | `OK`. This comes first |
 | `PUT size`, and then that many bytes | `OK hash` |
-| `PUBLISH edition hash…` | `OK`, if the pieces are stored and the edition is its region's newest so far |
+| `PUBLISH edition hash…` | `OK`, if the pieces are stored and the edition is its region's newest so far and isn't from the future |
 | `WITHDRAW edition` | `OK` once it's off offer, even when memory is full. It's `ERR missing` if it isn't stored, or `ERR newest` if it's its region's newest |
 | `ASSIGN club region` | `OK` once the club is there, or `ERR missing` if it isn't in the settings or the region has no edition |
 | `EDITIONS` | A listing of the stored editions, how many clubs are committed to each, and which are `withdrawn`. `main` is first, then the other regions by name, each oldest first |
@@ -164,10 +236,12 @@ only option, withdrawn or not. For each option the server works out when the clu
 and when it could have the newest edition by going straight on to that. It picks the one whose
 display would be freshest on average, over one window that all the options share. The window opens
 at the earliest activation. It closes six hours later, or when the last option would have the newest
-edition, whichever is later.
+edition, whichever is later. A tie goes to the current download, and otherwise to the newer edition.
 
 A club that has never activated a bundle is *blank*. Its display is scored as if it showed a
-forecast from a day before the oldest edition that it was first offered.
+forecast from a day before the oldest edition that it was first offered. That time stays fixed until
+the club activates, unless it leaves another region's download, which fixes the time afresh at a day
+before the oldest edition that it's then offered.
 
 Only editions that have been published are compared, and a club is never told to sit idle for one to
 come. The club measures its own speed. That sets the times and lags, but a slower link stretches all
@@ -182,7 +256,9 @@ the options alike, so it only changes the choice through rounding to whole secon
 
 WHY gives `window_opens` and `window_closes`, and then each option's missing bytes, its times, and
 its `lag`. That's how far the display would be behind the newest edition, averaged over the window
-and rounded up to a second. Times are hours, minutes and seconds, counted from the decision.
+and rounded up to a second. Times are hours, minutes and seconds, counted from the decision. Each
+club's latest 1,000 choices are kept. A repeated `finish` is only recorded if the club's region, or
+that region's newest edition, differs from its last record's.
 
 ## Moving a club
 Every club begins in `main`. A move leaves its display, pieces, switches and commitment as they
@@ -219,131 +295,76 @@ In one more month, half of a 24-hour bundle changed every six hours. The forecas
 with planning, 36 by always finishing and 42 by always switching.
 
 ## What's proved
-Of every change that the server saves:
-- A club only activates the edition that it's downloading, only if that's newer than its last, and
-  only when the server counts every piece as held.
-- A club gains one piece at a time, and only a piece of its download or of the stored edition that
-  it shows. It keeps all its pieces when it starts or switches, and just that edition's when it
-  activates.
-- A download is switched at most twice, and only ends by being activated.
-- A club only starts on, or switches to, an edition of the region that it's in.
-- A move changes nothing else about the club. The other rules here hold through any moves, so none
-  takes its forecast back, gives it a third switch or deletes its download.
-- A blank display is scored from the same time until the club activates, or switches from one
-  region's edition to another's.
-- Each start or switch is saved with a record for WHY. A record is never edited, and is only deleted
-  once the club has 1,000 later ones.
-- A new edition is newer than all before it in its region, even deleted ones, and isn't from the
-  future. A region's newest is never deleted, and no edition's name is ever given to other pieces.
-- An edition that has been withdrawn or swept never comes back on offer, and no club starts on it or
-  switches to it.
-- No change takes away more than four editions or 1,000 pieces.
-- A piece is stored under its SHA-256, and its bytes never change.
-- While a club is committed to an edition, that edition and all its pieces are stored, at the sizes
-  that it lists.
+`stet prove` checks these for every input. The claims in the source have their exact wording.
 
-Most of these are also checked as each change is saved. Data that was already in the folder at
+- **Bundles are whole, and never go back.** A club only activates the edition that it's downloading,
+  when that's newer than its last and the server counts every piece as held. The server only counts
+  a piece that the club has reported, and goes on counting it until the club loses it or activates
+  an edition that lacks it.
+- **A download isn't restarted forever.** It's switched at most twice, and only ends by being
+  activated. Its edition and pieces stay stored while the club is committed to it, and a club that
+  holds all of it may activate.
+- **PLAN chooses as described above,** from the right options and with the right figures. No option
+  would leave the display lagging less in total, if each were followed by the newest edition and
+  nothing more were published. That's about one choice, with times rounded up to a second, and
+  taking several editions in turn can lag less. The same PLAN sent again straight away names the
+  same edition, and uses no switch.
+- **Each start or switch is recorded** with the figures that it was chosen by. A record is never
+  edited, and stays until the club has 1,000 later ones.
+- **Names keep their meaning.** A piece is stored under its SHA-256, and an edition has the pieces
+  that were sent for it. A piece's bytes never change, and an edition's name is never given to other
+  pieces.
+- **Only the right editions go.** WITHDRAW touches just the edition that was named, a sweep deletes
+  only what "What it keeps" allows, and neither takes a region's newest. No club then starts on that
+  edition, or switches to it.
+- **Regions are kept apart.** A club only starts on, or switches to, an edition of its region, and a
+  move changes nothing else about it. Publishing in one region doesn't change what another's clubs
+  are offered.
+- **Callers only do what they may.** Uploading, publishing, withdrawing and moving need an
+  operator's token, and a club only changes its own progress. A write only gets `OK` if its change
+  was accepted, and the store has said that it's on disk.
+
+Many of these rules are also checked as each change is saved. Data that was already in the folder at
 startup isn't checked against them.
 
-Of PLAN:
-- The options come from the eight newest editions of the club's region that haven't been withdrawn,
-  and its download if that's from there. Just those that the club may download are compared.
-- A club with a withdrawn download from its own region leaves it for a later edition, if it has a
-  switch left. That download then isn't compared.
-- A club with another region's download leaves it for a candidate, unless it has no switch left or
-  no candidate. Then that download is its only option, and is scored as if it were the newest.
-- Each option's missing bytes are those of the pieces that the club doesn't hold, counted once each.
-  Its times follow from those, the pieces that it shares with the newest edition, and the speed. The
-  scores and the window follow from the times, as described above.
-- No option would leave the display lagging less in total than the one that's picked, if each were
-  followed by the newest edition. So it lags no more than going straight there, where that's
-  allowed. This is about one choice, with times rounded up to a second, and supposes that nothing
-  more is published. Taking several editions in turn can lag less than the pick.
-- A tie goes to the current download, and otherwise to the newer edition. The word for the choice is
-  the one in the table under "How it chooses".
-- The club is committed to the edition that was picked, and the reply names it. The choice is
-  recorded with its figures, unless it's a `finish` and the club's region and that region's newest
-  edition are the same as in its last record.
-- A club is never told `current` while its region has an edition that's later than its display.
-- A blank display is scored from a day before the oldest edition on offer when PLAN first named one.
-  That time is set afresh when the club leaves another region's download.
-- A PLAN that's sent again straight away at the same speed names the same edition and uses up no
-  switch. That a sweep or a restart in between makes no difference is only tested.
-
-Of the other requests:
-- PUT, PUBLISH, WITHDRAW and ASSIGN are only carried out for a connection that gave an operator's
-  token. PLAN, GOT, LOST and ACTIVATE only change the club whose token was given, with the speed,
-  piece or edition that it named. GOT and LOST change no other piece, and GOT commits the club to
-  nothing.
-- An edition is published under the name that was sent, with the pieces that were sent, in order.
-- PUBLISH changes no club and no other edition. Another region has the same eight newest as before,
-  and its clubs are offered the same editions, so PLAN tells them the same.
-- WITHDRAW touches just the edition that was named, and changes no piece, club or record. It keeps
-  the edition if a club is downloading it, and otherwise deletes it. It's allowed for any stored
-  edition that isn't its region's newest. Any other is refused, and nothing changes.
-- ASSIGN moves just the club that was named, to the region that was named, and only if that has an
-  edition. Naming its present region changes nothing. Refusing an unknown club is only tested.
-- A write only gets `OK` if its change was accepted, and the store has said that it's on disk.
-- PUBLISH is refused as `exists` just when that very edition is stored and hasn't been withdrawn,
-  and ACTIVATE as `already` just when the club has that edition active.
-- Every valid PLAN, GOT, ACTIVATE and PUBLISH is allowed, memory apart. So a club that holds every
-  piece of its download may activate it.
-- Each batch of a sweep deletes only editions that are withdrawn or aren't among their region's
-  eight newest, and have no club committed. It deletes four of its region's, or else all of them.
-  That a sweep goes on until none is left is only tested.
-
 **It isn't proved that an allowed request goes through.** That its line is understood and its change
-is saved is only tested, and nothing rules out a panic. Nor is anything proved of how much memory
-the server takes, so the limits under "Running it" come from tests.
-
-The proofs take the toolchain's word for the store, the check of a token, and SHA-256.
+is saved is only tested, and nothing rules out a panic. The proofs take the toolchain's word for the
+store, the check of a token, and SHA-256. The server can't see a club's disk or screen, so it takes
+the club's word for its speed and for the pieces that it holds.
 
 ## What's only tested
-- That MANIFEST asks for just the pieces that a club lacks, and that GET sends the right bytes. In
-  src/main.tests, a club with its own disk judges the replies, and those of STATUS, through crashes,
-  wipes and sweeps.
-- What WHY prints from a record: its figures (against a plain model, in src/model.tests), its
-  reasons and its order.
-- How an edition's or a region's name is spelled (src/editions.tests), and what EDITIONS, CLUBS and
-  REGIONS list (src/main.tests).
-- That a run of publishing, withdrawals and sweeps in one region leaves another's answers and
-  records as they'd have been without it (src/isolation.tests).
-- That WITHDRAW works when memory is full (test/largest.py, test/full_memory.py), and that a
-  withdrawn name is refused with the word `stale` (src/model.tests).
-- That sweeps are run, take the regions in turn and log a failure (src/main.tests), and delete
-  unused pieces, though not within an hour of their upload (src/state.tests).
-- That sweeps clear thousands of the largest editions, even when memory is full, while a club gets
-  each reply within two seconds (slow/backlog.py).
-- That clubs can finish when memory is full, even during a flood of uploads, and that half of the
-  memory can be used for pieces (test/full_memory.py, slow/most_pieces.py).
-- That once publishing stops, a club that follows one choice after another lags no more in total
-  than by going straight to the newest edition, even if editions other than its download are
-  withdrawn (src/catch_up.tests).
-- That a repeated PLAN names the same edition after a sweep (src/retry.tests), or after a crash
-  (src/main.tests).
-- That the choices keep a forecast fresh while editions keep coming (src/season.tests).
-- Reading the settings and each request, the rest of the protocol and its timeouts, races, and that
-  each kind of write survives a crash (src/main.tests).
-- That the rules checked on saving do refuse a bad change (src/state.tests).
-- The largest bundle, a hundred clubs at once, 500 regions, and that clubs can finish a ten-piece
-  bundle when memory is full (test/largest.py).
-- That neither strangers nor one club can take all the connections (test/crowds.py).
-- That data from earlier releases opens, that its choices keep their figures, and that a blank club
-  in it can repeat a PLAN (test/upgrade.py).
+`stet test --scripts` runs all but the scripts in slow/, which take minutes and say how to run them.
 
-The scripts in slow/ take minutes, so they're run by hand. Each says how.
-
-The server can't see a club's disk or screen, so it takes the club's word for its speed and for the
-pieces that it holds.
+- The protocol is tested on the real server, with a simulated network and disk (src/scenarios/).
+  That covers the settings, reading each request, the listings, the bytes that GET sends, timeouts,
+  races, a full disk, and that each kind of write survives a crash.
+- What WHY prints is compared with a plain model of this page (src/model.tests).
+- Longer runs of choices are tested. Once publishing stops, a club that does as it's told lags no
+  more than by going straight to the newest edition (src/catch_up.tests). Forecasts stay fresh while
+  editions keep coming (src/season.tests). A sweep or a crash doesn't change a repeated PLAN
+  (src/retry.tests, src/scenarios/), and nor does another region's activity (src/isolation.tests).
+- Sweeps are tested to run, to clear any backlog without holding up the clubs, and to leave an
+  unused piece for its hour (src/scenarios/sweeping.tests, src/state.tests, slow/backlog.py).
+- The limits on memory and connections come from tests of the built server (test/full_memory.py,
+  test/crowds.py, slow/most_pieces.py). It's also run with the largest bundle, a hundred clubs at
+  once and 500 regions (test/largest.py). The advice on disk space is neither proved nor tested.
+- Restoring a backup, and opening data from earlier releases, are tested on real folders
+  (test/backup.py, test/upgrade.py).
 
 ## The code
+These are in src/.
 - **main.stet** starts the server, and **talk.stet** handles a connection. It passes each line to
   **operator_commands.stet** or **club_commands.stet**. **connections.stet** limits each club's
   connections.
+- **uploads.stet** saves a PUT or a PUBLISH if there's room, and **room.stet** keeps back memory for
+  the clubs.
 - **planner.stet** makes the choice, and **reasons.stet** explains it.
 - **clubs.stet**, **editions.stet**, **pieces.stet** and **regions.stet** have the types and their
   rules.
-- **state.stet** has the stored tables and the changes to them, and **state_rules.stet** has the
-  rules that every change has to follow. **state_lemmas.stet** has facts for their proofs.
-- **sweep.stet** deletes what's no longer needed, a batch at a time, and **room.stet** keeps back
-  memory for the clubs.
+- **state.stet** has the stored tables, and a part for each subject, such as **state_offers.stet**
+  and **state_plan.stet**. **state_rules.stet** has the rules that every change has to follow, and
+  **state_lemmas.stet** has facts for the proofs.
+- **sweep.stet** deletes what's no longer needed, a batch at a time.
+
+The tests have three sets of helpers. src/scenarios/harness.tests is for tests of the whole server,
+src/helpers.tests is for tests of a plain State, and test/harness.py is for the scripts.
