@@ -1,4 +1,4 @@
-// Facts about a region's editions that state.stet's proofs use.
+// Facts about a region's editions that the other parts' proofs use.
 part of state
 
 // If `found` has all the live editions after some time, and is eight long or leaves none out, then
@@ -94,7 +94,6 @@ proof fn offer_is_its_own(a: State, b: State, club: Club) {
 
   recent_is_its_own(a, b, club.region)
   prove a.is_held_back(club) == b.is_held_back(club)
-  prove every edition in a.offer_to(club).editions { b.offer_to(club).editions.has(edition) }
   same_members_sorted(
     a.offer_to(club).editions,
     b.offer_to(club).editions,

@@ -155,7 +155,6 @@ fn State.recent(self, region: Region) -> List<EditionId> {
 
   var found = List<EditionId>(), next = @newest_in(region)
   while found.size < editions_on_offer and next is some(id) {
-    invariant found.size <= 8 and is_oldest_first(found)
     invariant if next is some(it) { it.region == region and @editions.row(it) is not none }
     invariant every it: EditionId {
       found.has(it)
